@@ -1,0 +1,48 @@
+# Notes
+
+## Open questions
+The brief leaves these open. Each says what the app does for now.
+
+- **How wide are the margins?** A day earns 1 point at 10% over the usual day, 2 at 25% and 3 at 50%.
+- **What stops someone declaring too low a usual day?** Only the coordinator's approval. Steps are taken on trust too.
+- **May a coordinator walk?** Yes, but another coordinator has to approve their usual day. Every coordinator sees everyone's steps.
+- **Are a walker's points private?** No. Everyone who is signed in sees them. Someone who has been told a walker's usual day could work out a range for their steps.
+- **Who counts as a colleague?** Anyone who can reach the site and confirm an email address can join and watch the race. share/joining.stet can make it invitation only.
+
+## Rules that always hold
+
+### Who sees and does what
+- A visitor who isn't signed in sees nothing of the challenge.
+- Everyone who is signed in sees the team race: the teams, who is on them, and their points.
+- Only the walker and the coordinators see a walker's step counts, their usual day, and any note about it.
+- Only the walker declares their usual day, and only they enter or clear their steps.
+- Only a coordinator plans a challenge, approves or sends back a usual day, makes teams and places walkers on them.
+- Nobody approves their own usual day.
+
+### The usual day
+- Nobody is on a team without an approved usual day, or on two teams at once.
+- An approval is for the figure that the coordinator saw. A new figure needs a new approval.
+- An approved usual day can't change once the challenge starts, and can't be sent back or withdrawn either.
+- Once a challenge has started, its first day and its time zone can't change, so it can't be made to start again.
+
+### Points
+- A day never earns more than three points.
+- A day's points always follow from that day's count and the walker's own usual day.
+- Entering a day again replaces the earlier count, even with a lower one.
+- Steps are only entered by someone on a team, for a day of the challenge that has begun.
+- Teams are ranked by points per member, so size gives no advantage.
+- Once the results are final, nothing about that challenge changes.
+
+## Other rules that people will notice
+- One challenge runs at a time, for 1 to 100 days. It can start today, but not earlier. The next can be planned once the results are final, and begins with no walkers or teams.
+- Days begin and end in the challenge's time zone, wherever the walker is.
+- The last day can be moved until the results are final, but not to a day that has passed.
+- Missed days can be filled in until three days after the last day. Then the results are final.
+- A usual day is 100 to 100,000 steps, and a day's count is 0 to 200,000. Targets are rounded up to a whole step.
+- A day that isn't entered earns nothing, and its walker still counts as a member of their team.
+- Before the start, changing, withdrawing or sending back an approved usual day takes the walker off their team.
+- Latecomers can join after the start, and can fill in the days that they missed.
+- A coordinator can move a walker, or take them off their team, until the results are final. Their points go with them.
+- Disabling someone's account leaves them on their team until a coordinator takes them off.
+- Teams in a challenge have different names, whatever their case. Only an empty team can be deleted, and an empty team isn't in the race.
+- Teams with exactly the same points per member share a place. Ranking uses the exact figure, and the page shows two decimals.
