@@ -1,10 +1,9 @@
 // The first screen, which shows a walker whatever they need to do next.
 import ../../src/challenges
-import ./layout { Layout }
+import ./layout { Shell }
 
-view TodayScreen() at "/" in Layout {
+view TodayScreen() at "/" in Shell {
   live season = await Server.challenges.current()
 
   <h1>{@season?.challenge.name else "No challenge is planned yet"}</h1>
-  <button on.click={Server.sign_out("/")}>"Sign out"</button>
 }
