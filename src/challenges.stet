@@ -1,6 +1,8 @@
 // Planning a challenge, and finding out where it stands.
+import calls { Edit }
 import time { Date }
-import server/backend { Now, User }
+import tzdata
+import server/backend { Now, Staff, User }
 import ../share/schedule { Challenge, Phase }
 import ./state { State }
 import ./zones
@@ -22,4 +24,81 @@ pub fn latest(db: State, now: Moment) -> Season? {
   Season(number, try db.challenges.get(number), now)
 }
 
+pub fn numbered(db: State, number: Int, now: Moment) -> Season {
+  challenge = db.challenges.get(number) else fail calls.not_found("There's no such challenge.")
+  Season(number, challenge, now)
+}
+
+// Each change names the challenge that its screen showed, so that one from an old screen can't land
+// in the next challenge.
+pub fn still_open(db: State, number: Int, now: Moment) -> Season {
+  season = numbered(db, number, now)
+  if season.phase is :final {
+    fail calls.invalid("That challenge is over, and its results are final.")
+  }
+
+  season
+}
+
 export query current(_user: User, db: State, now: Now) -> Season? { latest(db, now) }
+
+export query time_zones(_staff: Staff) -> List<Text> { tzdata.names() }
+
+// allow(mass-assignment): A coordinator chooses every field of a challenge.
+export mutation plan(_staff: Staff, edit db: State, now: Now, challenge: Challenge) {
+  if latest(db, now) is some(season) and season.phase is not :final {
+    fail calls.invalid("{season.challenge.name} has to finish before you can plan another.")
+  }
+
+  check_start(challenge, now)
+  check_end(challenge, now)
+  db.challenges.insert(db.challenges.size() + 1, challenge)
+}
+
+// allow(mass-assignment): A coordinator chooses every field of a challenge.
+export mutation change(
+  _staff: Staff,
+  edit db: State,
+  now: Now,
+  number: Int,
+  edited: Edit<Challenge>,
+) -> Challenge {
+  season = still_open(db, number, now)
+  saved = season.challenge
+  challenge = edited.over(saved)
+  if challenge.first_day != saved.first_day or challenge.zone != saved.zone {
+    if season.phase is not :upcoming {
+      fail calls.invalid("The challenge has started, so its first day and time zone can't change.")
+    }
+
+    check_start(challenge, now)
+  }
+
+  if season.phase is :upcoming or challenge.last_day != saved.last_day { check_end(challenge, now) }
+  db.challenges.put(number, challenge)
+  challenge
+}
+
+fn check_start(challenge: Challenge, now: Moment) {
+  if not zones.exists(challenge.zone) {
+    fail calls.invalid("Choose a time zone from the list.", field: "zone")
+  }
+
+  if challenge.first_day < zones.today(challenge, now) {
+    fail calls.invalid("That day has already passed.", field: "first_day")
+  }
+}
+
+fn check_end(challenge: Challenge, now: Moment) {
+  if challenge.last_day < challenge.first_day {
+    fail calls.invalid("The last day can't be before the first.", field: "last_day")
+  }
+
+  if challenge.length() > schedule.max_days {
+    fail calls.invalid("A challenge can last up to {schedule.max_days} days.", field: "last_day")
+  }
+
+  if challenge.last_day < zones.today(challenge, now) {
+    fail calls.invalid("That day has already passed.", field: "last_day")
+  }
+}

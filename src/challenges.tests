@@ -1,11 +1,97 @@
-import test_tabs
+import test_tabs { css }
 import server/scenarios { anonymous }
-import ./account { joined }
+import ../share/schedule { march, spring }
+import ./account { joined, signed_in }
 import ./main { play }
+import ./scenes { go_to_march, planned, refusal }
 
 test "a new server has no challenge, and tells a visitor nothing" with scenarios, test_tabs {
   play(() => {
     expect joined("ann").open_tab("/").is_visible("No challenge is planned yet")
     expect anonymous().send(Server.challenges.current()) fails e and e.kind is :signed_out
+  })
+}
+
+fn change_to(challenge: Challenge) -> calls.ExportCall<Challenge> {
+  Server.challenges.change(1, Edit.of(spring(), challenge))
+}
+
+test "a coordinator plans a challenge, after a slip with its dates" with scenarios, test_tabs {
+  play(() => {
+    coordinator = signed_in("admin")
+    tab = coordinator.open_tab("/challenge")
+    tab.type("Name", "Spring Stride")
+    tab.type("First day", "2027-02-28")
+    tab.type("Last day", "2027-03-15")
+    tab.click("Plan the challenge")
+    expect tab.is_visible("That day has already passed.")
+    tab.type("First day", "2027-03-02")
+    tab.type("Time zone", "new york")
+    tab.click("America/New York")
+    tab.click("Plan the challenge")
+    expect coordinator.send(Server.challenges.current())?.challenge
+      == Challenge { ..spring(), zone: "America/New_York" }
+    expect tab.has_text(
+      css("main"),
+      "Missed days can be filled in through Thursday, March 18, 2027",
+    )
+  })
+}
+
+test "a plan needs sensible dates, a real time zone and a coordinator" with scenarios {
+  play(() => {
+    (challenge, message) = each(
+      (Challenge { ..spring(), last_day: march(1) }, "The last day can't be before the first."),
+      (
+        Challenge { ..spring(), last_day: Date { year: 2027, month: 6, day: 10 } },
+        "A challenge can last up to 100 days.",
+      ),
+      (Challenge { ..spring(), zone: "Narnia" }, "Choose a time zone from the list."),
+    )
+    expect refusal(signed_in("admin"), Server.challenges.plan(challenge)) == message
+    expect joined("ann").send(Server.challenges.plan(spring())) fails e and e.kind is :forbidden
+  })
+}
+
+test "once it has started, a challenge's end can move but its start can't"
+    with scenarios, test_tabs {
+  play(() => {
+    coordinator = planned()
+    go_to_march(5)
+    locked = "The challenge has started, so its first day and time zone can't change."
+    expect refusal(coordinator, change_to(Challenge { ..spring(), first_day: march(9) })) == locked
+    expect refusal(coordinator, change_to(Challenge { ..spring(), zone: "Asia/Tokyo" })) == locked
+    expect refusal(coordinator, change_to(Challenge { ..spring(), last_day: march(4) }))
+      == "That day has already passed."
+
+    tab = coordinator.open_tab("/challenge")
+    expect tab.is_disabled("First day") and tab.is_disabled("Time zone")
+    tab.type("Last day", "2027-03-05")
+    tab.click("Save changes")
+    expect coordinator.send(Server.challenges.current())?.challenge.last_day == march(5)
+  })
+}
+
+test "a new first day that's still unsaved at the start is put back" with scenarios, test_tabs {
+  play(() => {
+    tab = planned().open_tab("/challenge")
+    tab.type("First day", "2027-03-09")
+    go_to_march(2)
+    expect tab.value("First day") == "2027-03-02"
+  })
+}
+
+test "the next challenge waits for final results, which then stay as they are" with scenarios {
+  play(() => {
+    coordinator = planned()
+    next =
+      Server.challenges.plan(Challenge { ..spring(), first_day: march(22), last_day: march(28) })
+    go_to_march(18)
+    expect refusal(coordinator, next) == "Spring Stride has to finish before you can plan another."
+    go_to_march(19)
+    expect refusal(coordinator, change_to(Challenge { ..spring(), last_day: march(31) }))
+      == "That challenge is over, and its results are final."
+    coordinator.send(next)
+    expect coordinator.send(Server.challenges.current())?.number == 2
   })
 }

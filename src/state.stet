@@ -7,6 +7,7 @@ import server/saved_state
 import server/store
 import ../share/schedule { Challenge }
 import ./roles { Role }
+import ./zones
 
 // A form shows the message that follows each `where`.
 pub type UserName = Text

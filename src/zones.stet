@@ -11,3 +11,5 @@ pub fn today(challenge: Challenge, now: Moment) -> Date {
 pub fn phase(challenge: Challenge, now: Moment) -> Phase {
   challenge.phase_on(today(challenge, now))
 }
+
+pub fn exists(zone: Str) -> Bool { tzdata.load(zone) is not none }

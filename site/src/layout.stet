@@ -33,6 +33,9 @@ pub view Shell(children: view()) in Layout {
       <a class="brand" href="/"><Icon name={icons.footprints}/>"Beat Your Usual"</a>
       <nav>
         <NavLink path="" icon={icons.sun} label="Today"/>
+        if @me.is_coordinator {
+          <NavLink path="challenge" icon={icons.calendar_days} label="Challenge"/>
+        }
       </nav>
       <AccountMenu me={@me}/>
     </header>

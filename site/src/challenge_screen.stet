@@ -1,0 +1,138 @@
+// Where a coordinator plans a challenge, or changes the current one.
+import editing { Draft }
+import locale
+import text_search
+import widgets/combobox
+import widgets/toasts
+import ../../share/schedule { Challenge }
+import ../../src/challenges { Season }
+import ./layout { Field, Shell }
+
+view ChallengeScreen() at "/challenge" in Shell {
+  live season = await Server.challenges.current()
+  live zones = await Server.challenges.time_zones()
+
+  <title>"Challenge"</title>
+  if @season is some(season) and season.phase is not :final {
+    <h1>"Challenge settings"</h1>
+    <div class="columns">
+      <ChangeForm key={season.number} season={season} zones={@zones}/>
+      <Timeline challenge={season.challenge}/>
+    </div>
+  } else {
+    <hgroup>
+      <h1>"Plan a challenge"</h1>
+      <p>"Leave a few days before the start, so that everyone can declare their usual day."</p>
+    </hgroup>
+    <PlanForm zones={@zones}/>
+  }
+}
+
+view PlanForm(zones: [Text]) {
+  var draft =
+    Draft<Challenge>.blank().preset((edit new) => new.zone.set(locale.zone_name() else "UTC"))
+
+  <form
+    class="card plan-form"
+    edits={edit @draft}
+    key={0}
+    on.submit={
+      await Server.challenges.plan(form)
+      toasts.show("It's planned. Colleagues can now declare their usual day.", kind: :success)
+    }
+  >
+    <ChallengeFields challenge={edit @draft} zones={zones} has_started={false}/>
+    <footer><button class="primary">"Plan the challenge"</button></footer>
+  </form>
+}
+
+view ChangeForm(season: Season, zones: [Text]) {
+  var draft = Draft.of(season.challenge)
+  live has_started = season.phase is not :upcoming
+
+  // What was typed in a field that's now disabled could be neither saved nor corrected.
+  task restore_locked_fields {
+    run while @has_started
+
+    @draft.first_day.set(season.challenge.first_day)
+    @draft.zone.set(season.challenge.zone)
+  }
+
+  <form
+    class="card"
+    edits={edit @draft}
+    key={season.number}
+    on.submit={
+      await Server.challenges.change(season.number, form)
+      toasts.show("Your changes are saved.", kind: :success)
+    }
+  >
+    <ChallengeFields challenge={edit @draft} zones={zones} has_started={@has_started}/>
+    <footer><button class="primary">"Save changes"</button></footer>
+  </form>
+}
+
+view ChallengeFields(edit challenge: Draft<Challenge>, zones: [Text], has_started: Bool) {
+  <Field label="Name" value={edit @challenge.name} placeholder="Spring Stride" required/>
+  <div class="inline-form">
+    <Field
+      label="First day"
+      type="date"
+      value={edit @challenge.first_day}
+      disabled={has_started}
+      required
+    />
+    <Field label="Last day" type="date" value={edit @challenge.last_day} required/>
+  </div>
+  <fieldset class="bare" disabled={has_started}>
+    <ZoneField zone={edit @challenge.zone} zones={zones}/>
+  </fieldset>
+  <p class="muted">"The first day and the time zone can't change once the challenge starts."</p>
+}
+
+view ZoneField(edit zone: Draft<Text>, zones: [Text]) {
+  var search = ""
+  live matches =
+    zones.map(zone_option).filter(option => text_search.contains(option.label, @search))
+
+  <label>
+    "Time zone"
+    <combobox.SelectField
+      aria-label="Time zone"
+      value={edit @zone}
+      options={@matches}
+      saved={@zone.value().map(zone_option)}
+      on.search={@search = value}
+    />
+  </label>
+}
+
+fn zone_option(zone: Text) -> combobox.Option {
+  combobox.Option { value: zone, label: zone.replace("_", " ") }
+}
+
+view Timeline(challenge: Challenge) {
+  <ol class="timeline">
+    <li>
+      <strong>"Before the start"</strong>
+      <p>
+        "Send colleagues this site's address, or " <a href="/people">"invite them by email"</a>
+        ". Approve their usual days, and place them on teams."
+      </p>
+    </li>
+    <li>
+      <strong>{locale.date(challenge.first_day, :full)}</strong>
+      <p>"The race begins, and approved usual days are locked. Latecomers can still join."</p>
+    </li>
+    <li>
+      <strong>{locale.date(challenge.last_day, :full)}</strong>
+      <p>"This is the last day that counts."</p>
+    </li>
+    <li>
+      <strong>"Final results"</strong>
+      <p>
+        "Missed days can be filled in through {locale.date(challenge.last_entry_day(), :full)}. After that, nothing changes."
+      </p>
+    </li>
+  </ol>
+}
