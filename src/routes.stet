@@ -4,9 +4,11 @@ import server/http
 import ./account
 import ./account_mail
 import ./challenges
+import ./diaries
 import ./people
 import ./reset
 import ./state { database }
+import ./usuals
 
 // To keep one user from filling the server, add `calls_per_tenant` (`stet doc OVERLOAD`).
 pub fn config() -> http.Config {
@@ -19,8 +21,10 @@ pub fn config() -> http.Config {
 pub fn add(edit router: backend.Router) {
   account.add_routes(edit router)
   challenges.add_routes(edit router)
+  diaries.add_routes(edit router)
   people.add_routes(edit router)
   reset.add_routes(edit router)
+  usuals.add_routes(edit router)
   backend.add_sign_out(edit router, database)
   router.background(() => account_mail.send_codes(database))
   router.background(() => account_mail.send_links(database))

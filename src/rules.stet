@@ -9,7 +9,7 @@ pub State is saved_state.Stored {
 
   fn rules(before: State, after: State, edit tx: saved_state.Tx) {
     // A new table won't compile until it's listed here, as a reminder to give it rules.
-    State { names, challenges } = after
+    State { names, challenges, usuals } = after
     is_coordinator = tx.role >= Role.coordinator.rank()
 
     only_own_name = names.all_changes(before.names, (id, _, _) => id == tx.user_id)
@@ -26,6 +26,33 @@ pub State is saved_state.Stored {
 
     kept_results = tx.keeps_rule("final results never change", keeps_results(before, after, tx.now))
     proved require kept_results
+
+    kept_owners = tx.keeps_rule(
+      "a private row is owned by the walker whom it's about",
+      usuals.all_changes(
+        before.usuals,
+        ((_, walker_id), _, row) => row is none or row?.owner == walker_id,
+      ),
+    )
+    proved require kept_owners
+
+    kept_declaring = tx.keeps_rule(
+      "only the walker declares their usual day",
+      declares_own_usual(before, after, tx.user_id),
+    )
+    proved require kept_declaring
+
+    kept_reviewing = tx.keeps_rule(
+      "only a coordinator reviews a usual day, and never their own",
+      reviews_for_another(before, after, tx.user_id, is_coordinator),
+    )
+    proved require kept_reviewing
+
+    kept_lock = tx.keeps_rule(
+      "an approved usual day can't change once the challenge starts",
+      keeps_approved_usuals(before, after, tx.now),
+    )
+    proved require kept_lock
   }
 }
 
@@ -39,8 +66,41 @@ fn keeps_start(before: State, after: State, now: Moment) -> Bool {
 }
 
 fn keeps_results(before: State, after: State, now: Moment) -> Bool {
-  after.challenges.all_old_rows(
-    before.challenges,
-    challenge => zones.phase(challenge, now) is not :final,
-  )
+  after.challenges.all_old_rows(before.challenges, row => zones.phase(row, now) is not :final)
+    and after.usuals.all_changes(before.usuals, (key, _, _) => before.is_open(key.0, now))
+}
+
+fn declares_own_usual(before: State, after: State, user_id: Str) -> Bool {
+  after.usuals.all_changes(before.usuals, (key, _, _) => {
+    key.1 == user_id or after.usual_at(key)?.steps == before.usual_at(key)?.steps
+  })
+}
+
+// Since only the walker can change the figure, it follows that a new one waits for approval.
+fn reviews_for_another(before: State, after: State, user_id: Str, is_coordinator: Bool) -> Bool {
+  after.usuals.all_changes(before.usuals, (key, _, _) => {
+    changed = after.usual_at(key) else return true
+    changed.review is :waiting or (is_coordinator and key.1 != user_id)
+  })
+}
+
+fn keeps_approved_usuals(before: State, after: State, now: Moment) -> Bool {
+  after.usuals.all_changes(before.usuals, (key, _, _) => {
+    before.usual_at(key)?.review != :approved or before.phase_of(key.0, now) == :upcoming
+  })
+}
+
+// ## What the rules look up
+
+fn State.phase_of(self, number: Int, now: Moment) -> Phase? {
+  zones.phase(try @challenges.get(number), now)
+}
+
+fn State.is_open(self, number: Int, now: Moment) -> Bool {
+  @phase_of(number, now) is some(phase) and phase is not :final
+}
+
+fn State.usual_at(self, key: WalkerKey) -> Usual? {
+  stored = try @usuals.get(key)
+  stored.read(private_rows.read_as(stored.owner))
 }

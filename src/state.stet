@@ -3,9 +3,11 @@
 part rules
 
 import server/members
+import server/private_rows { Private }
 import server/saved_state
 import server/store
-import ../share/schedule { Challenge }
+import ../share/schedule { Challenge, Phase }
+import ../share/usual { Usual }
 import ./roles { Role }
 import ./zones
 
@@ -13,11 +15,15 @@ import ./zones
 pub type UserName = Text
   where not it.is_blank() and it.char_count() <= 100, "Enter a name of up to 100 characters."
 
+// A challenge's number, and a walker's user id.
+pub type WalkerKey = (Int, Text)
+
 pub type State {
   // By user id. Show these to others, and not email addresses.
   pub names: store.Table<Text, UserName> = store.Table(),
   // By number, counting from 1. The last is the current one.
   pub challenges: store.Table<Int, Challenge> = store.Table(),
+  pub usuals: store.Table<WalkerKey, Private<Usual>> = store.Table(),
 }
 
 pub State is store.Tables

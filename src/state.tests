@@ -1,11 +1,20 @@
 // These tests break each rule in rules.stet on purpose. The mutations never do, so nothing else
 // would notice if a rule were weakened or removed.
 import ../share/schedule { march, spring }
+import ../share/scoring { UsualSteps }
+import ../share/usual { Review }
 
+// Ann's usual day is approved, and Bo's is waiting.
 fn sample() -> State {
   var db = State {}
   db.challenges.insert(1, spring())
+  set_usual(edit db, "ann", 4_000, :approved)
+  set_usual(edit db, "bo", 9_000, :waiting)
   db
+}
+
+fn set_usual(edit db: State, walker_id: Text, steps: UsualSteps, review: Review) {
+  db.usuals.put((1, walker_id), Private(walker_id, Usual { steps, review }))
 }
 
 // Returns the name of the rule that this edit breaks, or "" if it's allowed. Cora is a coordinator.
@@ -40,4 +49,32 @@ test "final results never change" {
   (day, rule) = each((18, ""), (19, "final results never change"))
   longer = Challenge { ..spring(), last_day: march(31) }
   expect broken_by("cora", day, db => db.challenges.put(1, longer)) == rule
+  expect broken_by("bo", day, db => set_usual(edit db, "bo", 8_000, :waiting)) == rule
+}
+
+test "a private row is owned by the walker whom it's about" {
+  misfiled = Private("ann", Usual { steps: 9_000, review: :waiting })
+  rule = "a private row is owned by the walker whom it's about"
+  expect broken_by("bo", 2, db => db.usuals.put((1, "bo"), misfiled)) == rule
+}
+
+test "only the walker declares their usual day" {
+  rule = "only the walker declares their usual day"
+  user_id = each("ann", "cora")
+  expect broken_by(user_id, 1, db => set_usual(edit db, each("bo", "cy"), 8_000, :waiting)) == rule
+  expect broken_by(user_id, 1, db => db.usuals.remove((1, "bo"))) == rule
+}
+
+test "only a coordinator reviews a usual day, and never their own" {
+  expect broken_by("cora", 2, db => set_usual(edit db, "bo", 9_000, :approved)) == ""
+  (user_id, walker_id) = each(("ann", "bo"), ("bo", "bo"), ("cora", "cora"))
+  expect broken_by(user_id, 1, db => set_usual(edit db, walker_id, 9_000, :approved))
+    == "only a coordinator reviews a usual day, and never their own"
+}
+
+test "an approved usual day can't change once the challenge starts" {
+  (day, rule) = each((1, ""), (2, "an approved usual day can't change once the challenge starts"))
+  expect broken_by("ann", day, db => set_usual(edit db, "ann", 3_000, :waiting)) == rule
+  expect broken_by("ann", day, db => db.usuals.remove((1, "ann"))) == rule
+  expect broken_by("cora", day, db => set_usual(edit db, "ann", 4_000, :sent_back("Why?"))) == rule
 }

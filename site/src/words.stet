@@ -1,0 +1,26 @@
+// Phrases that several screens use.
+import locale
+import time { Date }
+import ../../src/challenges { Season }
+
+pub fn points(count: Int) -> Text { count.with_noun("point", "points") }
+
+pub fn steps(count: Int) -> Text {
+  if count == 1 { "1 step" } else { "{count.with_commas()} steps" }
+}
+
+pub fn day(date: Date) -> Text {
+  "{locale.date(date, :short_weekday)}, {locale.date(date, :month_and_day)}"
+}
+
+pub fn progress(season: Season) -> Text {
+  challenge = season.challenge
+  days_in = time.days_between(challenge.first_day, season.today)
+  match season.phase {
+    :upcoming if days_in == -1 => "Starts tomorrow"
+    :upcoming => "Starts in {-days_in} days, on {day(challenge.first_day)}"
+    :running => "Day {days_in + 1} of {challenge.length()}"
+    :catching_up => "Ended. Missed days can be filled in through {day(challenge.last_entry_day())}"
+    :final => "Final results"
+  }
+}

@@ -1,0 +1,33 @@
+// What a walker does with their own usual day.
+import calls
+import server/backend { Now, User }
+import server/private_rows { Private }
+import ../share/scoring { UsualSteps }
+import ../share/usual { Usual }
+import ./access
+import ./challenges { Season }
+import ./state { State }
+
+export mutation declare(user: User, edit db: State, now: Now, number: Int, steps: UsualSteps) {
+  season = challenges.still_open(db, number, now)
+  if access.usual_of(db, user, number, user.id) is some(saved) {
+    // Sending the approved figure again mustn't cost the walker their approval.
+    if saved == (Usual { steps, review: :approved }) { return }
+    check_unlocked(saved, season)
+  }
+
+  db.usuals.put((number, user.id), Private(user.id, Usual { steps, review: :waiting }))
+}
+
+export mutation withdraw(user: User, edit db: State, now: Now, number: Int) {
+  season = challenges.still_open(db, number, now)
+  saved = access.usual_of(db, user, number, user.id) else return
+  check_unlocked(saved, season)
+  db.usuals.remove((number, user.id))
+}
+
+pub fn check_unlocked(saved: Usual, season: Season) {
+  if saved.review is :approved and season.phase is not :upcoming {
+    fail calls.invalid("The challenge has started, so an approved usual day can't change.")
+  }
+}

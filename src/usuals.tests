@@ -1,0 +1,50 @@
+import test_tabs { css }
+import server/scenarios
+import ./account { joined }
+import ./main { play }
+import ./scenes { go_to_march, planned, refusal }
+
+test "a walker sees their targets as they type, and declares, changes and withdraws"
+    with scenarios, test_tabs {
+  play(() => {
+    _ = planned()
+    tab = joined("ann").open_tab("/")
+    expect tab.is_visible("Starts tomorrow")
+    tab.type("Usual daily steps", "4000")
+    expect tab.texts(css(".targets strong")) == ["4,400 steps", "5,000 steps", "6,000 steps"]
+    tab.click("Send for approval")
+    expect tab.is_visible("4,000 steps")
+      and tab.is_visible("Waiting for a coordinator to approve it")
+
+    tab.click("Change it")
+    tab.type("Usual daily steps", "8,000")
+    tab.click("Send for approval")
+    expect tab.is_visible("8,000 steps")
+    expect tab.texts(css(".targets strong")) == ["8,800 steps", "10,000 steps", "12,000 steps"]
+
+    tab.click("Leave the challenge")
+    tab.click("Leave")
+    expect tab.value("Usual daily steps") == ""
+  })
+}
+
+test "an impossible usual day is explained" with scenarios, test_tabs {
+  play(() => {
+    _ = planned()
+    tab = joined("ann").open_tab("/")
+    tab.type("Usual daily steps", each("99", "100001"))
+    tab.click("Send for approval")
+    expect tab.is_visible("Enter a whole number of steps from 100 to 100,000.")
+  })
+}
+
+test "the server refuses a usual day of zero, or one for no open challenge" with scenarios {
+  play(() => {
+    (_, ann) = (planned(), joined("ann"))
+    expect ann.post("/_calls/usuals/declare", `{"number":1,"steps":0}`).status() == 400
+    expect refusal(ann, Server.usuals.declare(2, 4_000)) == "There's no such challenge."
+    go_to_march(19)
+    expect refusal(ann, Server.usuals.declare(1, 4_000))
+      == "That challenge is over, and its results are final."
+  })
+}
