@@ -1,5 +1,6 @@
 // A walker's usual day, and what a coordinator has made of it.
 import json { Json }
+import ./schedule { Phase }
 import ./scoring { UsualSteps }
 
 pub type Note = Text
@@ -12,3 +13,7 @@ pub data Usual { steps: UsualSteps, review: Review }
 // Whoever may see any of it may see all of it.
 pub Usual is Json
 pub Review is Json
+
+pub fn Usual.is_locked(self, phase: Phase) -> Bool {
+  @review is :approved and phase is not :upcoming
+}

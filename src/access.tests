@@ -53,8 +53,8 @@ fn set_up_users(name: Str) -> Customer {
     people: [user],
     staff: [copy admin],  // They may see every user's data.
     staff_only: [
-      "/_calls/people/*", "/_calls/challenges/plan", "/_calls/challenges/change",
-      "/_calls/challenges/time_zones",
+      "/_calls/people/*", "/_calls/roster/*", "/_calls/challenges/plan",
+      "/_calls/challenges/change", "/_calls/challenges/time_zones",
     ],
     refused: [(signed_out, "/_calls/account/me")],
     leavers: [(leaver, admin.new_call(Server.people.set_disabled(leaver_id, true)))],

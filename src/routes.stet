@@ -7,6 +7,7 @@ import ./challenges
 import ./diaries
 import ./people
 import ./reset
+import ./roster
 import ./state { database }
 import ./usuals
 
@@ -24,6 +25,7 @@ pub fn add(edit router: backend.Router) {
   diaries.add_routes(edit router)
   people.add_routes(edit router)
   reset.add_routes(edit router)
+  roster.add_routes(edit router)
   usuals.add_routes(edit router)
   backend.add_sign_out(edit router, database)
   router.background(() => account_mail.send_codes(database))

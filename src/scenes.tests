@@ -1,15 +1,37 @@
 // Helpers that set a scene up, by the calls that the page would make.
-import calls { ExportCall }
+import calls { ExportCall, Seen }
 import server/scenarios { TestClient, move_clock, wait }
 import ../share/schedule { march, spring }
-import ./account { signed_in }
+import ../share/scoring { UsualSteps }
+import ./account { joined, signed_in }
 import ./challenges
+import ./roster { Declaration }
+import ./usuals
 
 // Plans challenge 1, which runs from March 2 to March 15, and returns its coordinator.
 pub fn planned() -> TestClient {
   coordinator = signed_in("admin")
   coordinator.send(Server.challenges.plan(spring()))
   coordinator
+}
+
+pub fn declared(name: Str, usual_steps: UsualSteps) -> TestClient {
+  walker = joined(name)
+  walker.send(Server.usuals.declare(1, usual_steps))
+  walker
+}
+
+pub fn id_of(client: TestClient) -> Text { client.send(Server.account.me()).id }
+
+// The walker's declaration, as the coordinator's screen would show it now.
+pub fn seen_by(coordinator: TestClient, walker: TestClient) -> Seen<Declaration> {
+  (id, walkers) = (id_of(walker), coordinator.send(Server.roster.current())?.walkers else [])
+  listed = walkers.first_where(it => it.declaration.walker_id == id) else panic("not listed")
+  Seen.of(listed.declaration)
+}
+
+pub fn approve_usual(coordinator: TestClient, walker: TestClient) {
+  coordinator.send(Server.roster.approve(seen_by(coordinator, walker)))
 }
 
 // Skips to that day's noon, and lets any open pages catch up.

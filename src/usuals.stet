@@ -27,7 +27,7 @@ export mutation withdraw(user: User, edit db: State, now: Now, number: Int) {
 }
 
 pub fn check_unlocked(saved: Usual, season: Season) {
-  if saved.review is :approved and season.phase is not :upcoming {
+  if saved.is_locked(season.phase) {
     fail calls.invalid("The challenge has started, so an approved usual day can't change.")
   }
 }

@@ -11,7 +11,7 @@ import ./words
 pub view Enrollment(diary: Diary) {
   var is_changing = false
   live is_approved = diary.usual?.review == :approved
-  live is_locked = @is_approved and diary.season.phase is not :upcoming
+  live is_locked = diary.usual?.is_locked(diary.season.phase) == true
 
   <ol class="stages">
     <Stage

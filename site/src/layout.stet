@@ -34,6 +34,7 @@ pub view Shell(children: view()) in Layout {
       <nav>
         <NavLink path="" icon={icons.sun} label="Today"/>
         if @me.is_coordinator {
+          <NavLink path="walkers" icon={icons.clipboard_check} label="Walkers"/>
           <NavLink path="challenge" icon={icons.calendar_days} label="Challenge"/>
         }
       </nav>

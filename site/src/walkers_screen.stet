@@ -1,0 +1,101 @@
+// Where a coordinator approves usual days, and sees how everyone is getting on.
+import fields
+import extra/data_table { DataTable }
+import ../../src/people { Person }
+import ../../src/roster { Walker }
+import ./layout { Shell }
+import ./review { ReviewRow, SendBackButton }
+import ./today_screen { NoChallenge }
+import ./words
+
+view WalkersScreen() at "/walkers" in Shell {
+  live current = await Server.roster.current()
+  live everyone = await Server.people.list()
+
+  <title>"Walkers"</title>
+  if @current is some(current) {
+    <hgroup>
+      <h1>"Walkers"</h1>
+      <p>"{current.season.challenge.name} · {words.progress(current.season)}"</p>
+    </hgroup>
+    <Waiting walkers={current.walkers} everyone={@everyone}/>
+    <WalkerTable walkers={current.walkers} everyone={@everyone}/>
+  } else {
+    <NoChallenge/>
+  }
+}
+
+view Waiting(walkers: [Walker], everyone: [Person]) {
+  live waiting = walkers.filter(walker => walker.declaration.usual.review is :waiting)
+
+  if not @waiting.is_empty() {
+    <div class="card stack">
+      <h2>"Waiting for approval ({@waiting.size})"</h2>
+      <ul class="list">
+        for walker in @waiting key walker.declaration.walker_id {
+          person = everyone.first_where(it => it.id == walker.declaration.walker_id) else continue
+          <ReviewRow person={person} walker={walker}/>
+        }
+      </ul>
+    </div>
+  }
+}
+
+data Row { id: Text, name: Text, status: Text, usual_steps: Int? }
+
+Row is fields.Fields
+
+fn Row.new(person: Person, walker: Walker?) -> Row {
+  Row {
+    id: person.id,
+    name: person.name,
+    status: status(walker),
+    usual_steps: walker?.declaration.usual.steps,
+  }
+}
+
+fn status(walker: Walker?) -> Text {
+  match walker?.declaration.usual.review {
+    none => "Not declared"
+    some(:waiting) => "Waiting"
+    some(:sent_back(_)) => "Sent back"
+    some(:approved) => "Approved"
+  }
+}
+
+view WalkerTable(walkers: [Walker], everyone: [Person]) {
+  live by_id = Map.of(walkers, walker => (walker.declaration.walker_id, walker))
+  live rows = everyone
+    .filter(person => @by_id.has(person.id) or not person.is_disabled)
+    .map(person => Row(person, @by_id.get(person.id)))
+  live columns = [
+    data_table.column("name", "Name"),
+    data_table.column("status", "Status", filter: true, cell_class: "card-top"),
+    data_table.column("usual_steps", "Usual day"),
+    data_table.actions_column("Actions", width: 120),
+  ]
+  live table = data_table.table(@rows, row => row.id, @columns, default_sort: "name")
+
+  <DataTable table={@table} label="Walkers">
+    view cell(row, field) {
+      match field {
+        "status" => <span
+          class="badge"
+          class.success={@by_id.get(row.id)?.declaration.usual.review == :approved}
+        >
+          {row.status}
+        </span>
+        "actions" => if @by_id.get(row.id) is some(walker) {
+          <UndoApproval name={row.name} walker={walker}/>
+        }
+        else => "{@table.cell_text(row, field)}"
+      }
+    }
+  </DataTable>
+}
+
+view UndoApproval(name: Str, walker: Walker) {
+  if walker.may_review and walker.declaration.usual.review is :approved {
+    <SendBackButton name={name} declaration={walker.declaration} class="small ghost"/>
+  }
+}

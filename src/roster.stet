@@ -1,0 +1,64 @@
+// The coordinators' list of walkers, and their decisions about each usual day.
+import calls { Seen }
+import server/backend { Now, Staff, User }
+import server/private_rows { Private }
+import ../share/usual { Note, Review, Usual }
+import ./access
+import ./challenges { Season }
+import ./state { State }
+import ./usuals
+
+// All that a coordinator's decision depends on. The page passes it back as they saw it.
+pub data Declaration { number: Int, key walker_id: Text, usual: Usual }
+
+pub data Walker { declaration: Declaration, may_review: Bool }
+pub data Roster { season: Season, walkers: List<Walker> }
+
+export query current(staff: Staff, db: State, now: Now) -> Roster? {
+  season = try challenges.latest(db, now)
+  keys = db.usuals.all().under(season.number).keys()
+  Roster { season, walkers: keys.map(key => describe(db, User.of_staff(staff), season, key.1)) }
+}
+
+fn describe(db: State, user: User, season: Season, walker_id: Text) -> Walker {
+  declaration = declaration_of(db, user, season.number, walker_id)
+  Walker {
+    declaration,
+    may_review: walker_id != user.id and not declaration.usual.is_locked(season.phase),
+  }
+}
+
+fn declaration_of(db: State, user: User, number: Int, walker_id: Text) -> Declaration {
+  saved = access.usual_of(db, user, number, walker_id)
+    else fail calls.not_found("They've left the challenge.")
+  Declaration { number, walker_id, usual: saved }
+}
+
+// allow(mass-assignment): What was seen is only compared with what's saved.
+export mutation approve(staff: Staff, edit db: State, now: Now, seen: Seen<Declaration>) {
+  decide(edit db, User.of_staff(staff), now, seen, :approved)
+}
+
+// allow(mass-assignment): What was seen is only compared with what's saved.
+export mutation send_back(
+  staff: Staff,
+  edit db: State,
+  now: Now,
+  seen: Seen<Declaration>,
+  note: Note,
+) {
+  decide(edit db, User.of_staff(staff), now, seen, :sent_back(note))
+}
+
+fn decide(edit db: State, user: User, now: Moment, seen: Seen<Declaration>, review: Review) {
+  Declaration { number, walker_id, .. } = seen.value
+  if walker_id == user.id {
+    fail calls.forbidden("Another coordinator has to review your own usual day.")
+  }
+
+  season = challenges.still_open(db, number, now)
+  saved = declaration_of(db, user, number, walker_id)
+  seen.check_unchanged(saved)
+  usuals.check_unlocked(saved.usual, season)
+  db.usuals.put((number, walker_id), Private(walker_id, Usual { steps: saved.usual.steps, review }))
+}
