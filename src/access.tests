@@ -53,7 +53,7 @@ fn set_up_users(name: Str) -> Customer {
     people: [user],
     staff: [copy admin],  // They may see every user's data.
     staff_only: [
-      "/_calls/people/*", "/_calls/roster/*", "/_calls/challenges/plan",
+      "/_calls/people/*", "/_calls/teams/*", "/_calls/roster/*", "/_calls/challenges/plan",
       "/_calls/challenges/change", "/_calls/challenges/time_zones",
     ],
     refused: [(signed_out, "/_calls/account/me")],

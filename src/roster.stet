@@ -1,7 +1,6 @@
 // The coordinators' list of walkers, and their decisions about each usual day.
 import calls { Seen }
-import server/backend { Now, Staff, User }
-import server/private_rows { Private }
+import server/backend { Now, Staff, Tx, User }
 import ../share/usual { Note, Review, Usual }
 import ./access
 import ./challenges { Season }
@@ -35,30 +34,31 @@ fn declaration_of(db: State, user: User, number: Int, walker_id: Text) -> Declar
 }
 
 // allow(mass-assignment): What was seen is only compared with what's saved.
-export mutation approve(staff: Staff, edit db: State, now: Now, seen: Seen<Declaration>) {
-  decide(edit db, User.of_staff(staff), now, seen, :approved)
+export mutation approve(staff: Staff, edit db: State, edit tx: Tx, seen: Seen<Declaration>) {
+  decide(edit db, tx, User.of_staff(staff), seen, :approved)
 }
 
 // allow(mass-assignment): What was seen is only compared with what's saved.
 export mutation send_back(
   staff: Staff,
   edit db: State,
-  now: Now,
+  edit tx: Tx,
   seen: Seen<Declaration>,
   note: Note,
 ) {
-  decide(edit db, User.of_staff(staff), now, seen, :sent_back(note))
+  decide(edit db, tx, User.of_staff(staff), seen, :sent_back(note))
 }
 
-fn decide(edit db: State, user: User, now: Moment, seen: Seen<Declaration>, review: Review) {
+fn decide(edit db: State, tx: Tx, user: User, seen: Seen<Declaration>, review: Review) {
   Declaration { number, walker_id, .. } = seen.value
-  if walker_id == user.id {
+  if walker_id == tx.user_id {
     fail calls.forbidden("Another coordinator has to review your own usual day.")
   }
 
-  season = challenges.still_open(db, number, now)
+  season = challenges.still_open(db, number, tx.now)
   saved = declaration_of(db, user, number, walker_id)
   seen.check_unchanged(saved)
   usuals.check_unlocked(saved.usual, season)
-  db.usuals.put((number, walker_id), Private(walker_id, Usual { steps: saved.usual.steps, review }))
+  db.usuals.put((number, walker_id), state.seal(walker_id, Usual { ..saved.usual, review }))
+  if review is not :approved { db.places.remove((number, walker_id)) }
 }

@@ -9,6 +9,7 @@ import ./people
 import ./reset
 import ./roster
 import ./state { database }
+import ./teams
 import ./usuals
 
 // To keep one user from filling the server, add `calls_per_tenant` (`stet doc OVERLOAD`).
@@ -26,6 +27,7 @@ pub fn add(edit router: backend.Router) {
   people.add_routes(edit router)
   reset.add_routes(edit router)
   roster.add_routes(edit router)
+  teams.add_routes(edit router)
   usuals.add_routes(edit router)
   backend.add_sign_out(edit router, database)
   router.background(() => account_mail.send_codes(database))

@@ -9,7 +9,7 @@ pub State is saved_state.Stored {
 
   fn rules(before: State, after: State, edit tx: saved_state.Tx) {
     // A new table won't compile until it's listed here, as a reminder to give it rules.
-    State { names, challenges, usuals } = after
+    State { names, challenges, usuals, teams, places } = after
     is_coordinator = tx.role >= Role.coordinator.rank()
 
     only_own_name = names.all_changes(before.names, (id, _, _) => id == tx.user_id)
@@ -17,7 +17,12 @@ pub State is saved_state.Stored {
 
     kept_organizing = tx.keeps_rule(
       "only a coordinator organizes the challenge",
-      challenges.all_changes(before.challenges, (_, _, _) => is_coordinator),
+      challenges.all_changes(before.challenges, (_, _, _) => is_coordinator)
+        and teams.all_changes(before.teams, (_, _, _) => is_coordinator)
+        and places.all_changes(
+          before.places,
+          (key, _, place) => is_coordinator or (place is none and key.1 == tx.user_id),
+        ),
     )
     proved require kept_organizing
 
@@ -54,6 +59,18 @@ pub State is saved_state.Stored {
     )
     proved require kept_lock
   }
+
+  // These say how rows agree with one another. A new release also tests them on the rows it finds.
+  fn invariants(before: State, after: State, edit checks: saved_state.Checks) {
+    kept_approvals = checks.keeps_rule(
+      "nobody is on a team without an approved usual day",
+      members_are_approved(before, after),
+    )
+    proved require kept_approvals
+
+    kept_teams = checks.keeps_rule("a walker's team exists", teams_exist(before, after))
+    proved require kept_teams
+  }
 }
 
 fn keeps_start(before: State, after: State, now: Moment) -> Bool {
@@ -68,29 +85,58 @@ fn keeps_start(before: State, after: State, now: Moment) -> Bool {
 fn keeps_results(before: State, after: State, now: Moment) -> Bool {
   after.challenges.all_old_rows(before.challenges, row => zones.phase(row, now) is not :final)
     and after.usuals.all_changes(before.usuals, (key, _, _) => before.is_open(key.0, now))
+    and after.teams.all_changes(before.teams, (key, _, _) => before.is_open(key.0, now))
+    and after.places.all_changes(before.places, (key, _, _) => before.is_open(key.0, now))
 }
 
 fn declares_own_usual(before: State, after: State, user_id: Str) -> Bool {
-  after.usuals.all_changes(before.usuals, (key, _, _) => {
-    key.1 == user_id or after.usual_at(key)?.steps == before.usual_at(key)?.steps
+  after.usuals.all_changes(before.usuals, (key, old_row, new_row) => {
+    key.1 == user_id
+      or (old_row is some(earlier)
+        and new_row is some(later)
+        and inside(earlier).steps == inside(later).steps)
   })
 }
 
 // Since only the walker can change the figure, it follows that a new one waits for approval.
 fn reviews_for_another(before: State, after: State, user_id: Str, is_coordinator: Bool) -> Bool {
-  after.usuals.all_changes(before.usuals, (key, _, _) => {
-    changed = after.usual_at(key) else return true
-    changed.review is :waiting or (is_coordinator and key.1 != user_id)
+  after.usuals.all_changes(before.usuals, (key, _, new_row) => {
+    row = new_row else return true
+    inside(row).review is :waiting or (is_coordinator and key.1 != user_id)
   })
 }
 
 fn keeps_approved_usuals(before: State, after: State, now: Moment) -> Bool {
-  after.usuals.all_changes(before.usuals, (key, _, _) => {
-    before.usual_at(key)?.review != :approved or before.phase_of(key.0, now) == :upcoming
+  after.usuals.all_changes(before.usuals, (key, old_row, _) => {
+    row = old_row else return true
+    inside(row).review is not :approved or before.phase_of(key.0, now) == :upcoming
   })
 }
 
+fn members_are_approved(before: State, after: State) -> Bool {
+  after.places.all_changes(before.places, (key, _, _) => after.is_approved_if_placed(key))
+    and after.usuals.all_changes(before.usuals, (key, _, _) => after.is_approved_if_placed(key))
+}
+
+fn teams_exist(before: State, after: State) -> Bool {
+  after.places.all_changes(before.places, (key, _, place) => {
+    team_id = place else return true
+    after.teams.has((key.0, team_id))
+  })
+    and after.teams.all_changes(before.teams, (key, _, row) => {
+      row is not none or after.places.count_by(it => it.team, key.1) == 0
+    })
+}
+
 // ## What the rules look up
+
+fn State.is_approved_if_placed(self, key: WalkerKey) -> Bool {
+  not @places.has(key) or @is_approved(key)
+}
+
+pub fn State.is_approved(self, key: WalkerKey) -> Bool {
+  @usuals.get(key) is some(row) and inside(row).review is :approved
+}
 
 fn State.phase_of(self, number: Int, now: Moment) -> Phase? {
   zones.phase(try @challenges.get(number), now)
@@ -100,7 +146,14 @@ fn State.is_open(self, number: Int, now: Moment) -> Bool {
   @phase_of(number, now) is some(phase) and phase is not :final
 }
 
-fn State.usual_at(self, key: WalkerKey) -> Usual? {
-  stored = try @usuals.get(key)
-  stored.read(private_rows.read_as(stored.owner))
+// This is public for claims. A query that called it would break the claim in main.stet.
+pub fn inside<T: Copy + Owned>(stored: Private<T>) -> T {
+  stored.read(private_rows.read_as(stored.owner)) else panic("a row's owner can read it")
+}
+
+// Makes a private row. The claim tells the rules' proofs what it holds.
+pub fn seal<T: Copy + Owned>(owner: Str, value: T) -> Private<T> {
+  claim result.owner == owner and identical(inside(result), value)
+
+  Private(owner, value)
 }

@@ -3,9 +3,11 @@ import calls { ExportCall, Seen }
 import server/scenarios { TestClient, move_clock, wait }
 import ../share/schedule { march, spring }
 import ../share/scoring { UsualSteps }
+import ../share/team { Mascot, Team }
 import ./account { joined, signed_in }
 import ./challenges
 import ./roster { Declaration }
+import ./teams
 import ./usuals
 
 // Plans challenge 1, which runs from March 2 to March 15, and returns its coordinator.
@@ -32,6 +34,27 @@ pub fn seen_by(coordinator: TestClient, walker: TestClient) -> Seen<Declaration>
 
 pub fn approve_usual(coordinator: TestClient, walker: TestClient) {
   coordinator.send(Server.roster.approve(seen_by(coordinator, walker)))
+}
+
+pub fn add_team(coordinator: TestClient, name: Str, mascot: Mascot = :rabbit) -> Text {
+  coordinator.send(Server.teams.add(1, Team { name, mascot }))
+}
+
+pub fn moving(walker: TestClient, from: Text?, to: Text?) -> ExportCall<()> {
+  Server.teams.place(1, id_of(walker), from, to)
+}
+
+// Returns a new walker, who is approved and on this team.
+pub fn placed(
+  coordinator: TestClient,
+  name: Str,
+  usual_steps: UsualSteps,
+  team_id: Text,
+) -> TestClient {
+  walker = declared(name, usual_steps)
+  approve_usual(coordinator, walker)
+  coordinator.send(moving(walker, none, team_id))
+  walker
 }
 
 // Skips to that day's noon, and lets any open pages catch up.

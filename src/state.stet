@@ -7,6 +7,7 @@ import server/private_rows { Private }
 import server/saved_state
 import server/store
 import ../share/schedule { Challenge, Phase }
+import ../share/team { Team }
 import ../share/usual { Usual }
 import ./roles { Role }
 import ./zones
@@ -18,12 +19,22 @@ pub type UserName = Text
 // A challenge's number, and a walker's user id.
 pub type WalkerKey = (Int, Text)
 
+pub data PlaceIndexes { team: store.Index<Text> }
+
+pub PlaceIndexes is store.Indexes<WalkerKey, Text> {
+  fn add_keys(edit self, _key: WalkerKey, team_id: Text) { @team.add(team_id) }
+}
+
 pub type State {
   // By user id. Show these to others, and not email addresses.
   pub names: store.Table<Text, UserName> = store.Table(),
   // By number, counting from 1. The last is the current one.
   pub challenges: store.Table<Int, Challenge> = store.Table(),
   pub usuals: store.Table<WalkerKey, Private<Usual>> = store.Table(),
+  // By the challenge's number and the team's id.
+  pub teams: store.Table<(Int, Text), Team> = store.Table(),
+  // The id of each walker's team. The key keeps anyone from being on two.
+  pub places: store.Table<WalkerKey, Text, store.InMemory, PlaceIndexes> = store.Table(),
 }
 
 pub State is store.Tables

@@ -4,12 +4,17 @@ import ../share/schedule { march, spring }
 import ../share/scoring { UsualSteps }
 import ../share/usual { Review }
 
-// Ann's usual day is approved, and Bo's is waiting.
+const cats = Team { name: "Cats", mascot: :cat }
+
+// Ann's usual day is approved, Bo's is waiting, and Di is on a team.
 fn sample() -> State {
   var db = State {}
   db.challenges.insert(1, spring())
   set_usual(edit db, "ann", 4_000, :approved)
   set_usual(edit db, "bo", 9_000, :waiting)
+  set_usual(edit db, "di", 2_000, :approved)
+  db.teams.insert((1, "hares"), Team { name: "Hares", mascot: :rabbit })
+  db.places.insert((1, "di"), "hares")
   db
 }
 
@@ -37,6 +42,8 @@ test "only a coordinator can set someone else's name" {
 test "only a coordinator organizes the challenge" {
   (user_id, rule) = each(("cora", ""), ("ann", "only a coordinator organizes the challenge"))
   expect broken_by(user_id, 1, db => db.challenges.put(2, spring())) == rule
+  expect broken_by(user_id, 1, db => db.teams.put((1, "cats"), cats)) == rule
+  expect broken_by(user_id, 1, db => db.places.put((1, "ann"), "hares")) == rule
 }
 
 test "a start can't be undone" {
@@ -49,6 +56,8 @@ test "final results never change" {
   (day, rule) = each((18, ""), (19, "final results never change"))
   longer = Challenge { ..spring(), last_day: march(31) }
   expect broken_by("cora", day, db => db.challenges.put(1, longer)) == rule
+  expect broken_by("cora", day, db => db.teams.put((1, "cats"), cats)) == rule
+  expect broken_by("cora", day, db => db.places.remove((1, "di"))) == rule
   expect broken_by("bo", day, db => set_usual(edit db, "bo", 8_000, :waiting)) == rule
 }
 
@@ -77,4 +86,15 @@ test "an approved usual day can't change once the challenge starts" {
   expect broken_by("ann", day, db => set_usual(edit db, "ann", 3_000, :waiting)) == rule
   expect broken_by("ann", day, db => db.usuals.remove((1, "ann"))) == rule
   expect broken_by("cora", day, db => set_usual(edit db, "ann", 4_000, :sent_back("Why?"))) == rule
+}
+
+test "nobody is on a team without an approved usual day" {
+  rule = "nobody is on a team without an approved usual day"
+  expect broken_by("cora", 1, db => db.places.put((1, each("bo", "cy")), "hares")) == rule
+  expect broken_by("di", 1, db => set_usual(edit db, "di", 1_000, :waiting)) == rule
+}
+
+test "a walker's team exists" {
+  expect broken_by("cora", 1, db => db.places.put((1, "ann"), "cats")) == "a walker's team exists"
+  expect broken_by("cora", 1, db => db.teams.remove((1, "hares"))) == "a walker's team exists"
 }

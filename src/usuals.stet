@@ -1,7 +1,6 @@
 // What a walker does with their own usual day.
 import calls
 import server/backend { Now, User }
-import server/private_rows { Private }
 import ../share/scoring { UsualSteps }
 import ../share/usual { Usual }
 import ./access
@@ -16,7 +15,8 @@ export mutation declare(user: User, edit db: State, now: Now, number: Int, steps
     check_unlocked(saved, season)
   }
 
-  db.usuals.put((number, user.id), Private(user.id, Usual { steps, review: :waiting }))
+  db.usuals.put((number, user.id), state.seal(user.id, Usual { steps, review: :waiting }))
+  db.places.remove((number, user.id))
 }
 
 export mutation withdraw(user: User, edit db: State, now: Now, number: Int) {
@@ -24,6 +24,7 @@ export mutation withdraw(user: User, edit db: State, now: Now, number: Int) {
   saved = access.usual_of(db, user, number, user.id) else return
   check_unlocked(saved, season)
   db.usuals.remove((number, user.id))
+  db.places.remove((number, user.id))
 }
 
 pub fn check_unlocked(saved: Usual, season: Season) {

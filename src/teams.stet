@@ -1,0 +1,139 @@
+// A coordinator's work on the teams: making them, and placing approved walkers on them.
+import calls { Edit }
+import unicode
+import extra/text_order
+import server/backend { Now, Staff, Tx, User }
+import ../share/team { Team }
+import ./access
+import ./account
+import ./challenges { Season }
+import ./state { State, WalkerKey }
+
+pub data Member { key id: Text, name: Text, team_id: Text? }
+pub data ListedTeam { key id: Text, team: Team }
+
+// `walkers` has everyone whose usual day is approved, whether or not they're on a team yet.
+pub data Board { season: Season, teams: List<ListedTeam>, walkers: List<Member> }
+
+export query board(staff: Staff, db: State, now: Now) -> Board? {
+  season = try challenges.latest(db, now)
+  var walkers = approved_ids(db, User.of_staff(staff), season.number).map(id => Member {
+    id,
+    name: account.name_of(db, id),
+    team_id: db.places.get((season.number, id)),
+  })
+
+  text_order.sort_by(edit walkers, walker => walker.name)
+  Board { season, teams: all_in(db, season.number), walkers }
+}
+
+// A challenge's teams, in the order that they were made.
+pub fn all_in(db: State, number: Int) -> List<ListedTeam> {
+  db.teams.all().under(number).map(row => ListedTeam { id: row.key().1, team: row.value() })
+}
+
+fn approved_ids(db: State, user: User, number: Int) -> List<Text> {
+  db.usuals.all()
+    .under(number)
+    .map(row => row.key().1)
+    .filter(id => is_approved(db, user, number, id))
+}
+
+fn is_approved(db: State, user: User, number: Int, walker_id: Text) -> Bool {
+  access.usual_of(db, user, number, walker_id)?.review == :approved
+}
+
+fn size_of(db: State, team_id: Text) -> Int { db.places.count_by(it => it.team, team_id) }
+
+// ## Making teams
+
+// allow(mass-assignment): A coordinator chooses every field of a team.
+export mutation add(_staff: Staff, edit db: State, edit tx: Tx, number: Int, team: Team) -> Text {
+  _ = challenges.still_open(db, number, tx.now)
+  id = tx.new_id()
+  check_name_is_free(db, number, id, team.name)
+  db.teams.insert((number, id), team)
+  id
+}
+
+// allow(mass-assignment): A coordinator chooses every field of a team.
+export mutation change(
+  _staff: Staff,
+  edit db: State,
+  now: Now,
+  number: Int,
+  id: Text,
+  edited: Edit<Team>,
+) -> Team {
+  _ = challenges.still_open(db, number, now)
+  changed = edited.over(existing(db, number, id))
+  check_name_is_free(db, number, id, changed.name)
+  db.teams.put((number, id), changed)
+  changed
+}
+
+export mutation delete(_staff: Staff, edit db: State, now: Now, number: Int, id: Text) {
+  _ = challenges.still_open(db, number, now)
+  if size_of(db, id) > 0 {
+    fail calls.invalid("Move its walkers to another team first.")
+  }
+
+  db.teams.remove((number, id))
+}
+
+fn existing(db: State, number: Int, id: Text) -> Team {
+  db.teams.get((number, id)) else fail calls.not_found("That team has been deleted.")
+}
+
+fn check_name_is_free(db: State, number: Int, id: Str, name: Str) {
+  wanted = unicode.name_key(name)
+  if all_in(db, number)
+      .any(other => other.id != id and unicode.name_key(other.team.name) == wanted) {
+    fail calls.invalid("Another team has that name.", field: "name")
+  }
+}
+
+// ## Placing walkers
+
+// `from` is the id of the team that the coordinator saw them on, and `to` that of their new one.
+// Either may be none, for no team.
+export mutation place(
+  staff: Staff,
+  edit db: State,
+  now: Now,
+  number: Int,
+  walker_id: Text,
+  from: Text?,
+  to: Text?,
+) {
+  _ = challenges.still_open(db, number, now)
+  key = (number, walker_id)
+  if db.places.get(key) != from { fail calls.invalid("Someone else has just moved them.") }
+  team_id = to else return db.places.remove(key)
+  put_on_team(edit db, User.of_staff(staff), number, walker_id, team_id)
+}
+
+// Puts each approved walker who has no team on whichever is smallest by then.
+export mutation place_the_rest(staff: Staff, edit db: State, now: Now, number: Int) {
+  _ = challenges.still_open(db, number, now)
+  (user, choices) = (User.of_staff(staff), all_in(db, number))
+  for walker_id in approved_ids(db, user, number) {
+    // Each place that has changed so far is an approved walker's, in this challenge.
+    invariant every key: WalkerKey {
+      db.places.row(key) == (old db).places.row(key) or (key.0 == number and db.is_approved(key))
+    }
+
+    if db.places.has((number, walker_id)) { continue }
+    smallest = choices.min_by(it => size_of(db, it.id)) else fail calls.invalid("Add a team first.")
+    put_on_team(edit db, user, number, walker_id, smallest.id)
+  }
+}
+
+fn put_on_team(edit db: State, user: User, number: Int, walker_id: Text, team_id: Text) {
+  if not is_approved(db, user, number, walker_id) {
+    fail calls.invalid("Their usual day has to be approved before they join a team.")
+  }
+
+  _ = existing(db, number, team_id)
+  db.places.put((number, walker_id), team_id)
+}

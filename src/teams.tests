@@ -1,0 +1,114 @@
+import tasks
+import server/scenarios { TestClient }
+import ./main { play }
+import ./scenes {
+  add_team, approve_usual, declared, go_to_march, id_of, moving, placed, planned, refusal, seen_by,
+}
+import ./usuals
+import ./roster
+
+with scenarios
+
+// Each team's name and walkers, as in "Hares: ann bo".
+fn lineups(coordinator: TestClient) -> List<Text> {
+  shown = coordinator.send(Server.teams.board()) else panic("a challenge is planned")
+  shown.teams.map(listed => {
+    names = shown.walkers.filter(it => it.team_id == listed.id).map(it => it.name)
+    "{listed.team.name}: {names.join(" ")}"
+  })
+}
+
+test "only a coordinator places a walker, and only once they're approved" {
+  play(() => {
+    (coordinator, ann) = (planned(), declared("ann", 4_000))
+    placing = moving(ann, none, add_team(coordinator, "Hares"))
+    expect refusal(coordinator, placing)
+      == "Their usual day has to be approved before they join a team."
+    approve_usual(coordinator, ann)
+    expect ann.send(placing) fails e and e.kind is :forbidden
+    coordinator.send(placing)
+    expect lineups(coordinator) == ["Hares: ann"]
+  })
+}
+
+test "whoever loses their approval leaves their team" {
+  play(() => {
+    coordinator = planned()
+    ann = placed(coordinator, "ann", 4_000, add_team(coordinator, "Hares"))
+    match each("changes it", "withdraws", "is sent back") {
+      "changes it" => ann.send(Server.usuals.declare(1, 3_000))
+      "withdraws" => ann.send(Server.usuals.withdraw(1))
+      else => coordinator.send(Server.roster.send_back(seen_by(coordinator, ann), "Sure?"))
+    }
+
+    ann.send(Server.usuals.declare(1, 4_000))
+    approve_usual(coordinator, ann)
+    expect lineups(coordinator) == ["Hares: "]
+  })
+}
+
+test "placing the rest evens out the teams, and leaves out whoever isn't approved" {
+  play(() => {
+    coordinator = planned()
+    for name in ["cy", "di", "ed"] { approve_usual(coordinator, declared(name, 4_000)) }
+    expect refusal(coordinator, Server.teams.place_the_rest(1)) == "Add a team first."
+
+    (hares, _, _) =
+      (add_team(coordinator, "Hares"), add_team(coordinator, "Snails"), declared("flo", 4_000))
+    for name in ["ann", "bo"] { _ = placed(coordinator, name, 4_000, hares) }
+    coordinator.send(Server.teams.place_the_rest(1))
+    expect lineups(coordinator) == ["Hares: ann bo ed", "Snails: cy di"]
+  })
+}
+
+test "of two moves of one walker at once, the second is told" {
+  play(() => {
+    simulate(only: [], () => {
+      (coordinator, ann) = (planned(), declared("ann", 4_000))
+      approve_usual(coordinator, ann)
+      moves = ["Hares", "Snails"].map(name => moving(ann, none, add_team(coordinator, name)))
+      answers = tasks.map_index(2, i => refusal(coordinator, moves[i]))
+      expect answers.count(answer => answer == "Someone else has just moved them.") == 1
+      expect lineups(coordinator).count(lineup => lineup.ends_with("ann")) == 1
+    })
+  })
+}
+
+test "only an empty team can be deleted, and then nobody can be placed on it" {
+  play(() => {
+    coordinator = planned()
+    hares = add_team(coordinator, "Hares")
+    ann = placed(coordinator, "ann", 4_000, hares)
+    expect refusal(coordinator, Server.teams.delete(1, hares))
+      == "Move its walkers to another team first."
+    coordinator.send(moving(ann, hares, none))
+    coordinator.send(Server.teams.delete(1, hares))
+    expect refusal(coordinator, moving(ann, none, hares)) == "That team has been deleted."
+  })
+}
+
+test "no two teams have the same name" {
+  play(() => {
+    coordinator = planned()
+    (_, snails) = (add_team(coordinator, "Hares"), add_team(coordinator, "Snails"))
+    (was, clash) = (Team { name: "Snails", mascot: :rabbit }, Team { name: " HARES", mascot: :cat })
+    expect refusal(coordinator, Server.teams.add(1, clash)) == "Another team has that name."
+    expect refusal(coordinator, Server.teams.change(1, snails, Edit.of(was, clash)))
+      == "Another team has that name."
+    _ = coordinator.send(Server.teams.change(1, snails, Edit.of(was, Team {
+      ..was,
+      mascot: :snail,
+    })))
+  })
+}
+
+test "the teams stay as they are once the results are final" {
+  play(() => {
+    coordinator = planned()
+    hares = add_team(coordinator, "Hares")
+    ann = placed(coordinator, "ann", 4_000, hares)
+    go_to_march(19)
+    expect refusal(coordinator, moving(ann, hares, none))
+      == "That challenge is over, and its results are final."
+  })
+}
