@@ -35,3 +35,30 @@ fieldset[name=code] { display: contents }
   text-align: center;
   white-space: nowrap;
 }
+
+.mascot-rabbit { --team: light-dark(#d6336c, #f783ac) }
+.mascot-turtle { --team: light-dark(#087f5b, #38d9a9) }
+.mascot-squirrel { --team: light-dark(#d9480f, #ff9f5a) }
+.mascot-bird { --team: light-dark(#1971c2, #74c0fc) }
+.mascot-cat { --team: light-dark(#7048e8, #b197fc) }
+.mascot-dog { --team: light-dark(#9a6700, #f2c94c) }
+.mascot-fish { --team: light-dark(#0b7285, #3bc9db) }
+.mascot-snail { --team: light-dark(#5c6578, #b6bfd0) }
+
+.emblem {
+  display: inline-grid;
+  flex: none;
+  place-items: center;
+  width: var(--emblem-size, 2.25rem);
+  height: var(--emblem-size, 2.25rem);
+  border-radius: 50%;
+  background: var(--team);
+  color: light-dark(#fff, #111);
+}
+
+.emblem svg { width: 60%; height: 60% }
+
+.team-cards { display: grid; grid-template-columns: repeat(auto-fill, minmax(min(19rem, 100%), 1fr)); gap: 1rem }
+.team-heading { display: flex; align-items: center; gap: 0.75rem }
+.team-heading > div { flex: 1; min-width: 0; overflow-wrap: anywhere }
+.team-heading small { color: var(--muted-foreground) }

@@ -1,5 +1,6 @@
 import tasks
-import server/scenarios { TestClient }
+import test_tabs { css, role }
+import server/scenarios { TestClient, wait }
 import ./main { play }
 import ./scenes {
   add_team, approve_usual, declared, go_to_march, id_of, moving, placed, planned, refusal, seen_by,
@@ -110,5 +111,59 @@ test "the teams stay as they are once the results are final" {
     go_to_march(19)
     expect refusal(coordinator, moving(ann, hares, none))
       == "That challenge is over, and its results are final."
+  })
+}
+
+// ## Through the page
+
+test "a coordinator adds teams, each with a new mascot, renames one and deletes it" with test_tabs {
+  play(() => {
+    tab = planned().open_tab("/teams")
+    for name in ["Hares", "Tortoises"] {
+      tab.click("New team")
+      tab.type("Team name", name)
+      tab.click("Add team")
+    }
+
+    expect tab.count(css(".mascot-rabbit")) == 1 and tab.count(css(".mascot-turtle")) == 1
+    tab.click("Edit Hares")
+    tab.type("Team name", "Cats")
+    tab.click("cat")
+    tab.click("Save")
+    expect tab.texts(css("h2")) == ["No team yet", "Cats", "Tortoises"]
+      and tab.count(css(".mascot-cat")) == 1
+    tab.click("Edit Cats")
+    tab.click("Delete team")
+    expect tab.texts(css("h2")) == ["No team yet", "Tortoises"]
+  })
+}
+
+test "walkers are placed by dragging, from a menu, or all at once" with test_tabs {
+  play(() => {
+    coordinator = planned()
+    for name in ["Hares", "Snails"] { _ = add_team(coordinator, name) }
+    for name in ["cy", "bo", "ann"] { approve_usual(coordinator, declared(name, 4_000)) }
+    tab = coordinator.open_tab("/teams")
+    tab.drag(css(".walker span", text: "ann"), role(:list, "Snails"))
+    tab.click("Choose a team for bo")
+    tab.click(role(:menuitemradio, "Snails"))
+    expect tab.texts(css(".team-heading small")) == ["1 walker", "0 walkers", "2 walkers"]
+    tab.click("Place evenly")
+    expect tab.texts(css(".walker span")) == ["cy", "ann", "bo"]
+    expect lineups(coordinator) == ["Hares: cy", "Snails: ann bo"]
+  })
+}
+
+test "once the race has begun, a move is only made if it's confirmed" with test_tabs {
+  play(() => {
+    coordinator = planned()
+    _ = placed(coordinator, "ann", 4_000, add_team(coordinator, "Hares"))
+    go_to_march(3)
+    tab = coordinator.open_tab("/teams")
+    (answer, lineup) = each(("Cancel", "Hares: ann"), ("Move", "Hares: "))
+    tab.click("Choose a team for ann")
+    tab.click("No team")
+    tab.click(answer)
+    expect lineups(coordinator) == [lineup]
   })
 }

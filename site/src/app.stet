@@ -8,6 +8,7 @@ import ./challenge_screen
 import ./people_screen
 import ./reset_screens
 import ./sign_in { SignInForm }
+import ./teams_screen
 import ./today_screen
 import ./walkers_screen
 

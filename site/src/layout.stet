@@ -35,6 +35,7 @@ pub view Shell(children: view()) in Layout {
         <NavLink path="" icon={icons.sun} label="Today"/>
         if @me.is_coordinator {
           <NavLink path="walkers" icon={icons.clipboard_check} label="Walkers"/>
+          <NavLink path="teams" icon={icons.users} label="Teams"/>
           <NavLink path="challenge" icon={icons.calendar_days} label="Challenge"/>
         }
       </nav>

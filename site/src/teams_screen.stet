@@ -1,0 +1,127 @@
+// Where a coordinator makes teams, and moves walkers between them by dragging or from a menu.
+import icons { Icon }
+import extra/sortable
+import widgets/dialog
+import widgets/menus
+import ../../src/teams { Board, Member }
+import ./layout { Shell }
+import ./mascots { Emblem }
+import ./team_forms { AddTeamButton, EditTeamButton }
+import ./today_screen { NoChallenge }
+
+view TeamsScreen() at "/teams" in Shell {
+  live board = await Server.teams.board()
+
+  <title>"Teams"</title>
+  match @board {
+    none => <NoChallenge/>
+    some(shown) if shown.season.phase is :final => <div class="empty">
+      <h1>"{shown.season.challenge.name} is over"</h1>
+      <a class="button primary" href="/challenge">"Plan the next challenge"</a>
+    </div>
+    some(shown) => <TeamBoard board={shown}/>
+  }
+}
+
+view TeamBoard(board: Board) {
+  // The first column has those who aren't on a team.
+  live team_ids: List<Text?> = [none] + board.teams.map(listed => some(listed.id))
+  live lists = @team_ids.map(id => @walkers.filter(walker => walker.team_id == id))
+
+  // A move shows at once, and goes back if it's refused.
+  live walkers = board.walkers.map(walker => {
+    pending = Server.teams.place.pending.last_where(call => call.args.walker_id == walker.id)
+    if pending is some(call) { Member { ..walker, team_id: call.args.to } } else { walker }
+  })
+
+  live columns = sortable.board(
+    @lists,
+    walker => walker.id,
+    walker => walker.name,
+    on.move: move(value.id, @team_ids[value.to.list]),
+  )
+
+  action move(walker_id: Text, to: Text?) {
+    overlap if running
+
+    walker = copy (@walkers.first_where(it => it.id == walker_id) else return)
+    if walker.team_id == to { return }
+    if walker.team_id is not none and board.season.phase is not :upcoming {
+      detail = "The race has begun. Their points go with them, so this can change the standings."
+      if not await dialog.confirm("Move {walker.name}?", detail: detail, accept: "Move") { return }
+    }
+
+    Server.teams.place(board.season.number, walker.id, walker.team_id, to)
+  }
+
+  <header>
+    <hgroup>
+      <h1>"Teams"</h1>
+      <p>
+        "Drag walkers to a team. Sizes needn't match, since teams are ranked by points per member."
+      </p>
+    </hgroup>
+    <AddTeamButton board={board}/>
+  </header>
+  <div class="team-cards">
+    for index, team_id in @team_ids key (team_id else "") {
+      listed = board.teams.first_where(it => it.id == team_id)
+      <div class="card stack column" class.unplaced={listed is none}>
+        <ColumnHeading board={board} listed={listed} size={@lists[index].size}/>
+        <sortable.Column
+          board={@columns}
+          index={index}
+          label={listed?.team.name else "No team yet"}
+          class="walkers"
+        >
+          view row(walker) {
+            <WalkerRow board={board} walker={walker} on.move={move(walker.id, value)}/>
+          }
+        </sortable.Column>
+      </div>
+    }
+  </div>
+  if board.walkers.is_empty() {
+    <p class="muted">
+      "Walkers appear here once you've " <a href="/walkers">"approved their usual day"</a> "."
+    </p>
+  }
+}
+
+view ColumnHeading(board: Board, listed: teams.ListedTeam?, size: Int) {
+  <div class="team-heading">
+    if listed is some(shown) { <Emblem mascot={shown.team.mascot}/> }
+    <div>
+      <h2>{listed?.team.name else "No team yet"}</h2>
+      <small>{size.with_noun("walker", "walkers")}</small>
+    </div>
+    if listed is some(shown) {
+      <EditTeamButton number={board.season.number} listed={shown} is_empty={size == 0}/>
+    } else if size > 0 and not board.teams.is_empty() {
+      <button class="small" on.click={await Server.teams.place_the_rest(board.season.number)}>
+        "Place evenly"
+      </button>
+    }
+  </div>
+}
+
+view WalkerRow(board: Board, walker: Member, on.move: Text?) {
+  <div class="walker">
+    <span>{walker.name}</span>
+    <menus.Menu
+      class="ghost icon small"
+      aria-label="Choose a team for {walker.name}"
+      disabled={board.teams.is_empty()}
+    >
+      view label() { <Icon name={icons.arrow_right_left}/> }
+      for listed in board.teams {
+        <menus.RadioItem checked={walker.team_id == listed.id} on.click={on.move(listed.id)}>
+          {listed.team.name}
+        </menus.RadioItem>
+      }
+      <menus.RadioItem checked={walker.team_id is none} on.click={on.move(none)}>
+        "No team"
+      </menus.RadioItem>
+    </menus.Menu>
+  </div>
+}
