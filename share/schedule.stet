@@ -27,6 +27,8 @@ pub fn Challenge.phase_on(self, today: Date) -> Phase {
 
 pub fn Challenge.length(self) -> Int { time.days_between(@first_day, @last_day) + 1 }
 
+pub fn Challenge.includes(self, date: Date) -> Bool { @first_day <= date <= @last_day }
+
 pub fn Challenge.last_entry_day(self) -> Date { @last_day.plus_days(catch_up_days) else @last_day }
 
 // The days of the challenge that have begun, in order.

@@ -3,9 +3,10 @@
 import calls
 import server/backend { User }
 import server/private_rows { Private }
+import ../share/scoring { Steps }
 import ../share/usual { Usual }
 import ./roles { Role }
-import ./state { State }
+import ./state { DayKey, State }
 
 fn may_see_steps(user: User, walker_id: Str) -> Bool {
   user.id == walker_id or roles.with_rank(user.role) is :coordinator
@@ -32,5 +33,11 @@ fn check_may_see_steps(user: User, walker_id: Str) {
 pub fn usual_of(db: State, user: User, number: Int, walker_id: Text) -> Usual? {
   check_may_see_steps(user, walker_id)
   stored = try db.usuals.get((number, walker_id))
+  open(user, stored) else panic("a row is owned by the walker in its key")
+}
+
+pub fn count_on(db: State, user: User, day: DayKey) -> Steps? {
+  check_may_see_steps(user, day.1)
+  stored = try db.counts.get(day)
   open(user, stored) else panic("a row is owned by the walker in its key")
 }

@@ -58,7 +58,7 @@ fn decide(edit db: State, tx: Tx, user: User, seen: Seen<Declaration>, review: R
   season = challenges.still_open(db, number, tx.now)
   saved = declaration_of(db, user, number, walker_id)
   seen.check_unchanged(saved)
-  usuals.check_unlocked(saved.usual, season)
+  usuals.check_unlocked(db, season, walker_id, saved.usual)
   db.usuals.put((number, walker_id), state.seal(walker_id, Usual { ..saved.usual, review }))
   if review is not :approved { db.places.remove((number, walker_id)) }
 }

@@ -9,7 +9,7 @@ pub State is saved_state.Stored {
 
   fn rules(before: State, after: State, edit tx: saved_state.Tx) {
     // A new table won't compile until it's listed here, as a reminder to give it rules.
-    State { names, challenges, usuals, teams, places } = after
+    State { names, challenges, teams, places, usuals: _, counts: _, points: _ } = after
     is_coordinator = tx.role >= Role.coordinator.rank()
 
     only_own_name = names.all_changes(before.names, (id, _, _) => id == tx.user_id)
@@ -34,10 +34,7 @@ pub State is saved_state.Stored {
 
     kept_owners = tx.keeps_rule(
       "a private row is owned by the walker whom it's about",
-      usuals.all_changes(
-        before.usuals,
-        ((_, walker_id), _, row) => row is none or row?.owner == walker_id,
-      ),
+      owners_match(before, after),
     )
     proved require kept_owners
 
@@ -58,6 +55,18 @@ pub State is saved_state.Stored {
       keeps_approved_usuals(before, after, tx.now),
     )
     proved require kept_lock
+
+    kept_entering = tx.keeps_rule(
+      "only the walker enters their steps",
+      after.counts.all_changes(before.counts, (key, _, _) => key.1 == tx.user_id),
+    )
+    proved require kept_entering
+
+    kept_days = tx.keeps_rule(
+      "steps are entered on a team, for a day of the challenge that has begun",
+      enters_real_days(before, after, tx.now),
+    )
+    proved require kept_days
   }
 
   // These say how rows agree with one another. A new release also tests them on the rows it finds.
@@ -70,6 +79,12 @@ pub State is saved_state.Stored {
 
     kept_teams = checks.keeps_rule("a walker's team exists", teams_exist(before, after))
     proved require kept_teams
+
+    kept_points = checks.keeps_rule(
+      "points follow from the count and the usual day",
+      points_follow(before, after),
+    )
+    proved require kept_points
   }
 }
 
@@ -87,6 +102,13 @@ fn keeps_results(before: State, after: State, now: Moment) -> Bool {
     and after.usuals.all_changes(before.usuals, (key, _, _) => before.is_open(key.0, now))
     and after.teams.all_changes(before.teams, (key, _, _) => before.is_open(key.0, now))
     and after.places.all_changes(before.places, (key, _, _) => before.is_open(key.0, now))
+    and after.counts.all_changes(before.counts, (key, _, _) => before.is_open(key.0, now))
+    and after.points.all_changes(before.points, (key, _, _) => before.is_open(key.0, now))
+}
+
+fn owners_match(before: State, after: State) -> Bool {
+  after.usuals.all_changes(before.usuals, (key, _, row) => row is none or row?.owner == key.1)
+    and after.counts.all_changes(before.counts, (key, _, row) => row is none or row?.owner == key.1)
 }
 
 fn declares_own_usual(before: State, after: State, user_id: Str) -> Bool {
@@ -113,6 +135,16 @@ fn keeps_approved_usuals(before: State, after: State, now: Moment) -> Bool {
   })
 }
 
+fn enters_real_days(before: State, after: State, now: Moment) -> Bool {
+  after.counts.all_changes(before.counts, ((number, walker_id, date), _, row) => {
+    if row is none { return true }
+    challenge = after.challenges.get(number) else return false
+    after.places.has((number, walker_id))
+      and challenge.first_day <= date <= challenge.last_day
+      and date <= zones.today(challenge, now)
+  })
+}
+
 fn members_are_approved(before: State, after: State) -> Bool {
   after.places.all_changes(before.places, (key, _, _) => after.is_approved_if_placed(key))
     and after.usuals.all_changes(before.usuals, (key, _, _) => after.is_approved_if_placed(key))
@@ -128,7 +160,21 @@ fn teams_exist(before: State, after: State) -> Bool {
     })
 }
 
+fn points_follow(before: State, after: State) -> Bool {
+  after.counts.all_changes(before.counts, (key, _, _) => after.is_scored_right(key))
+    and after.points.all_changes(before.points, (key, _, _) => after.is_scored_right(key))
+    and after.usuals.all_changes(before.usuals, (key, old_row, _) => {
+      old_row is none or after.counts.count_under(key) == 0
+    })
+}
+
 // ## What the rules look up
+
+fn State.is_scored_right(self, key: DayKey) -> Bool {
+  count = @counts.get(key) else return not @points.has(key)
+  declared = @usuals.get((key.0, key.1)) else return false
+  @points.get(key) == scoring.points_for(inside(declared).steps, inside(count))
+}
 
 fn State.is_approved_if_placed(self, key: WalkerKey) -> Bool {
   not @places.has(key) or @is_approved(key)

@@ -2,10 +2,11 @@
 import calls { ExportCall, Seen }
 import server/scenarios { TestClient, move_clock, wait }
 import ../share/schedule { march, spring }
-import ../share/scoring { UsualSteps }
+import ../share/scoring { Steps, UsualSteps }
 import ../share/team { Mascot, Team }
 import ./account { joined, signed_in }
 import ./challenges
+import ./diaries
 import ./roster { Declaration }
 import ./teams
 import ./usuals
@@ -55,6 +56,13 @@ pub fn placed(
   approve_usual(coordinator, walker)
   coordinator.send(moving(walker, none, team_id))
   walker
+}
+
+// Enters these counts, one for each day from March 2 on.
+pub fn walked(walker: TestClient, counts: [Steps]) {
+  for i, steps in counts {
+    _ = walker.send(Server.diaries.enter(1, march(2 + i), steps))
+  }
 }
 
 // Skips to that day's noon, and lets any open pages catch up.

@@ -2,11 +2,13 @@
 // the reply is sent. rules.stet has the rules that every change follows.
 part rules
 
+import time { Date }
 import server/members
 import server/private_rows { Private }
 import server/saved_state
 import server/store
 import ../share/schedule { Challenge, Phase }
+import ../share/scoring { Points, Steps }
 import ../share/team { Team }
 import ../share/usual { Usual }
 import ./roles { Role }
@@ -18,6 +20,9 @@ pub type UserName = Text
 
 // A challenge's number, and a walker's user id.
 pub type WalkerKey = (Int, Text)
+
+// The same, and a day.
+pub type DayKey = (Int, Text, Date)
 
 pub data PlaceIndexes { team: store.Index<Text> }
 
@@ -35,6 +40,9 @@ pub type State {
   pub teams: store.Table<(Int, Text), Team> = store.Table(),
   // The id of each walker's team. The key keeps anyone from being on two.
   pub places: store.Table<WalkerKey, Text, store.InMemory, PlaceIndexes> = store.Table(),
+  pub counts: store.Table<DayKey, Private<Steps>> = store.Table(),
+  // What each count earns. This is apart from the counts, so that the race never has to read one.
+  pub points: store.Table<DayKey, Points> = store.Table(),
 }
 
 pub State is store.Tables

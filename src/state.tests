@@ -22,6 +22,11 @@ fn set_usual(edit db: State, walker_id: Text, steps: UsualSteps, review: Review)
   db.usuals.put((1, walker_id), Private(walker_id, Usual { steps, review }))
 }
 
+fn set_day(edit db: State, walker_id: Text, march_day: Int, steps: Steps, points: Points) {
+  db.counts.put((1, walker_id, march(march_day)), Private(walker_id, steps))
+  db.points.put((1, walker_id, march(march_day)), points)
+}
+
 // Returns the name of the rule that this edit breaks, or "" if it's allowed. Cora is a coordinator.
 fn broken_by(user_id: Str, march_day: Int, make_edit: fn(edit State)) -> Text {
   role = if user_id == "cora" { Role.coordinator } else { Role.walker }
@@ -56,6 +61,7 @@ test "final results never change" {
   (day, rule) = each((18, ""), (19, "final results never change"))
   longer = Challenge { ..spring(), last_day: march(31) }
   expect broken_by("cora", day, db => db.challenges.put(1, longer)) == rule
+  expect broken_by("di", day, db => set_day(edit db, "di", 2, 3_000, 3)) == rule
   expect broken_by("cora", day, db => db.teams.put((1, "cats"), cats)) == rule
   expect broken_by("cora", day, db => db.places.remove((1, "di"))) == rule
   expect broken_by("bo", day, db => set_usual(edit db, "bo", 8_000, :waiting)) == rule
@@ -65,6 +71,10 @@ test "a private row is owned by the walker whom it's about" {
   misfiled = Private("ann", Usual { steps: 9_000, review: :waiting })
   rule = "a private row is owned by the walker whom it's about"
   expect broken_by("bo", 2, db => db.usuals.put((1, "bo"), misfiled)) == rule
+  expect broken_by("di", 2, db => {
+    set_day(edit db, "di", 2, 3_000, 3)
+    db.counts.put((1, "di", march(2)), Private("ann", 3_000))
+  }) == rule
 }
 
 test "only the walker declares their usual day" {
@@ -97,4 +107,22 @@ test "nobody is on a team without an approved usual day" {
 test "a walker's team exists" {
   expect broken_by("cora", 1, db => db.places.put((1, "ann"), "cats")) == "a walker's team exists"
   expect broken_by("cora", 1, db => db.teams.remove((1, "hares"))) == "a walker's team exists"
+}
+
+test "only the walker enters their steps" {
+  expect broken_by(each("ann", "cora"), 2, db => set_day(edit db, "di", 2, 3_000, 3))
+    == "only the walker enters their steps"
+}
+
+test "steps are entered on a team, for a day of the challenge that has begun" {
+  (walker_id, today, day) = each(("ann", 2, 2), ("di", 2, 1), ("di", 2, 3), ("di", 16, 16))
+  expect broken_by(walker_id, today, db => set_day(edit db, walker_id, day, 0, 0))
+    == "steps are entered on a team, for a day of the challenge that has begun"
+}
+
+test "points follow from the count and the usual day" {
+  rule = "points follow from the count and the usual day"
+  expect broken_by("di", 2, db => set_day(edit db, "di", 2, 2_999, 3)) == rule
+  expect broken_by("di", 2, db => db.points.put((1, "di", march(2)), 1)) == rule
+  expect broken_by("di", 2, db => db.counts.put((1, "di", march(2)), Private("di", 3_000))) == rule
 }

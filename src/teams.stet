@@ -32,6 +32,11 @@ pub fn all_in(db: State, number: Int) -> List<ListedTeam> {
   db.teams.all().under(number).map(row => ListedTeam { id: row.key().1, team: row.value() })
 }
 
+pub fn of_walker(db: State, number: Int, walker_id: Text) -> ListedTeam? {
+  id = try db.places.get((number, walker_id))
+  ListedTeam { id, team: try db.teams.get((number, id)) }
+}
+
 fn approved_ids(db: State, user: User, number: Int) -> List<Text> {
   db.usuals.all()
     .under(number)
