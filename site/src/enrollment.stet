@@ -2,10 +2,12 @@
 import icons { Icon }
 import widgets/dialog
 import ../../share/scoring { Point, UsualSteps }
+import ../../share/team { Team }
 import ../../share/usual { Usual }
 import ../../src/diaries { Diary }
 import ../../src/usuals
 import ./layout { Field }
+import ./mascots { Emblem }
 import ./words
 
 pub view Enrollment(diary: Diary) {
@@ -19,13 +21,14 @@ pub view Enrollment(diary: Diary) {
       label="Declare your usual day"
     />
     <Stage is_done={@is_approved} label="Get it approved"/>
+    <Stage is_done={diary.team is not none} label="Get a team"/>
   </ol>
   if diary.usual is some(declared)
       and declared.review is not :sent_back(_)
       and (@is_locked or not @is_changing) {
     <div class="columns">
       <div class="card stack">
-        <Declared declared={declared}/>
+        <Declared declared={declared} team={diary.team?.team}/>
         if @is_locked {
           <p class="muted">"It's locked, since the challenge has started."</p>
         } else {
@@ -50,11 +53,13 @@ view Stage(is_done: Bool, label: Str) {
   </li>
 }
 
-view Declared(declared: Usual) {
+view Declared(declared: Usual, team: Team?) {
   <h2>"Your usual day"</h2>
   <p class="figure">{words.steps(declared.steps)}</p>
-  if declared.review is :approved {
-    <p class="status success">"Approved"</p>
+  if team is some(own) {
+    <p class="row"><Emblem mascot={own.mascot}/>"Approved. You're walking with {own.name}."</p>
+  } else if declared.review is :approved {
+    <p class="status success">"Approved. A coordinator will place you on a team."</p>
   } else {
     <p class="status warning">"Waiting for a coordinator to approve it"</p>
   }

@@ -1,9 +1,10 @@
 // The first screen, which shows a walker whatever they need to do next.
 import icons { Icon }
 import ../../src/account
-import ../../src/diaries
+import ../../src/diaries { Diary }
 import ./enrollment { Enrollment }
 import ./layout { Shell }
+import ./today_card { TodayCard }
 import ./words
 
 view TodayScreen() at "/" in Shell {
@@ -14,9 +15,22 @@ view TodayScreen() at "/" in Shell {
       <h1>{diary.season.challenge.name}</h1>
       <p>{words.progress(diary.season)}</p>
     </hgroup>
-    <Enrollment key={diary.season.number} diary={diary}/>
+    if diary.season.phase is :final
+        or (diary.team is not none and diary.season.phase is not :upcoming) {
+      <Walking diary={diary}/>
+    } else {
+      <Enrollment key={diary.season.number} diary={diary}/>
+    }
   } else {
     <NoChallenge/>
+  }
+}
+
+view Walking(diary: Diary) {
+  if diary.season.phase is :running
+      and diary.usual is some(approved)
+      and diary.days.last() is some(today) {
+    <TodayCard number={diary.season.number} day={today} usual_steps={approved.steps}/>
   }
 }
 
