@@ -1,16 +1,26 @@
 // The coordinators' list of walkers, and their decisions about each usual day.
 import calls { Seen }
+import time { Date }
 import server/backend { Now, Staff, Tx, User }
 import ../share/usual { Note, Review, Usual }
 import ./access
 import ./challenges { Season }
 import ./state { State }
+import ./teams
 import ./usuals
 
 // All that a coordinator's decision depends on. The page passes it back as they saw it.
 pub data Declaration { number: Int, key walker_id: Text, usual: Usual }
 
-pub data Walker { declaration: Declaration, may_review: Bool }
+pub data Walker {
+  declaration: Declaration,
+  may_review: Bool,
+  team_name: Text?,
+  days_entered: Int,
+  last_entered: Date?,
+  points: Int,
+}
+
 pub data Roster { season: Season, walkers: List<Walker> }
 
 export query current(staff: Staff, db: State, now: Now) -> Roster? {
@@ -21,9 +31,14 @@ export query current(staff: Staff, db: State, now: Now) -> Roster? {
 
 fn describe(db: State, user: User, season: Season, walker_id: Text) -> Walker {
   declaration = declaration_of(db, user, season.number, walker_id)
+  earned = db.points.all().under((season.number, walker_id)).to_list()
   Walker {
     declaration,
     may_review: walker_id != user.id and not declaration.usual.is_locked(season.phase),
+    team_name: teams.of_walker(db, season.number, walker_id)?.team.name,
+    days_entered: earned.size,
+    last_entered: earned.last().map((((_, _, date), _)) => date),
+    points: earned.sum(((_, points)) => points),
   }
 }
 

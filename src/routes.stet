@@ -6,6 +6,7 @@ import ./account_mail
 import ./challenges
 import ./diaries
 import ./people
+import ./race
 import ./reset
 import ./roster
 import ./state { database }
@@ -25,6 +26,7 @@ pub fn add(edit router: backend.Router) {
   challenges.add_routes(edit router)
   diaries.add_routes(edit router)
   people.add_routes(edit router)
+  race.add_routes(edit router)
   reset.add_routes(edit router)
   roster.add_routes(edit router)
   teams.add_routes(edit router)

@@ -1,9 +1,10 @@
 // A walker's first screen.
 import test_tabs { BrowserTab, css, role }
 import server/scenarios { wait }
+import ./account { joined }
 import ./diaries { coordinator_and_ann }
 import ./main { play }
-import ./scenes { add_team, go_to_march, placed, planned, walked }
+import ./scenes { add_team, go_to_march, id_of, placed, planned, walked }
 
 with scenarios, test_tabs
 
@@ -69,5 +70,59 @@ test "a count is saved even if its request or its reply is lost" {
     enter_today(tab, "5000")
     wait(45s)
     expect message(tab)[0] == "Thu, Mar 4 · 5,000 steps · 2 points"
+  })
+}
+
+test "the calendar and the totals show each day, and a blank one breaks a streak" {
+  play(() => {
+    (_, ann) = coordinator_and_ann()
+    go_to_march(9)
+    walked(ann, [4_400, 6_000, 3_000, 5_000, 5_000, 4_500, 9_000])
+    tab = ann.open_tab("/")
+    expect tab.texts(css(".stats dd")) == ["12", "6 of 8", "4 days", "4,000"]
+    expect tab.texts(css(".dots")) == ["●○○", "●●●", "○○○", "●●○", "●●○", "●○○", "●●●"]
+    expect tab.count(css(".day")) == 14 and tab.count(css(".alert")) == 0
+
+    tab.click("Sat, Mar 6: 5,000 steps, 2 points")
+    tab.click("Clear day")
+    expect tab.texts(css(".stats dd")) == ["10", "5 of 8", "2 days", "4,000"]
+    expect tab.texts(css(".day strong"))
+      == ["4,400", "6,000", "3,000", "5,000", "Add", "4,500", "9,000", "Add"]
+    expect tab.has_text(css(".alert"), "You have 1 day to fill in.")
+  })
+}
+
+test "a missed day is filled in from the calendar, until the results are final" {
+  play(() => {
+    (_, ann) = coordinator_and_ann()
+    go_to_march(18)
+    tab = ann.open_tab("/")
+    tab.click("Mon, Mar 15: not entered")
+    tab.type("Total steps", "5000")
+    expect tab.is_visible("That earns 2 points.")
+    tab.click("Save day")
+    tab.click("Mon, Mar 15: 5,000 steps, 2 points")
+    tab.type("Total steps", "6000")
+
+    go_to_march(19)
+    tab.click("Save day")
+    expect tab.is_visible("That challenge is over, and its results are final.")
+    tab.click("Cancel")
+    expect tab.is_disabled("Mon, Mar 15: 5,000 steps, 2 points")
+  })
+}
+
+test "a coordinator sees each walker's totals and days, and a colleague is turned away" {
+  play(() => {
+    (coordinator, ann) = coordinator_and_ann()
+    walked(ann, [5_000, 6_100])
+    office = coordinator.open_tab("/walkers")
+    expect office.texts(css("td"))[..7]
+      == ["ann", "Approved", "4,000", "Hares", "Wed, Mar 3", "2", "5"]
+    office.click("ann")
+    expect office.texts(css(".day strong")) == ["5,000", "6,100"]
+
+    prying = joined("bo").open_tab("/walkers/1/{id_of(ann)}")
+    expect prying.is_visible("Only the walker and the coordinators can see step counts.")
   })
 }

@@ -5,6 +5,7 @@ import site
 import ./layout { Layout }
 import ./account_screen
 import ./challenge_screen
+import ./diary_screen
 import ./people_screen
 import ./reset_screens
 import ./sign_in { SignInForm }

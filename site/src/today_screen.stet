@@ -2,6 +2,8 @@
 import icons { Icon }
 import ../../src/account
 import ../../src/diaries { Diary }
+import ./calendar { Calendar }
+import ./diary_screen { DiaryStats }
 import ./enrollment { Enrollment }
 import ./layout { Shell }
 import ./today_card { TodayCard }
@@ -32,6 +34,30 @@ view Walking(diary: Diary) {
       and diary.days.last() is some(today) {
     <TodayCard number={diary.season.number} day={today} usual_steps={approved.steps}/>
   }
+  if diary.team is not none {
+    <DiaryStats diary={diary}/>
+    <YourDays diary={diary}/>
+  }
+}
+
+view YourDays(diary: Diary) {
+  live is_open = diary.season.phase is not :final
+  live missed = diary.days.count(day => day.steps is none and day.date < diary.season.today)
+
+  <section class="wide">
+    <h2>"Your days"</h2>
+    if @is_open and @missed > 0 {
+      <p class="alert warning">
+        "You have {@missed.with_noun("day", "days")} to fill in. A blank day earns your team nothing."
+      </p>
+    }
+    <Calendar diary={diary} may_enter={@is_open}/>
+    <p class="muted">
+      <small>
+        "Only you and the coordinators see your steps. Colleagues see just your points."
+      </small>
+    </p>
+  </section>
 }
 
 pub view NoChallenge() {

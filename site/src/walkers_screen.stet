@@ -1,5 +1,6 @@
 // Where a coordinator approves usual days, and sees how everyone is getting on.
 import fields
+import time { Date }
 import extra/data_table { DataTable }
 import ../../src/people { Person }
 import ../../src/roster { Walker }
@@ -19,7 +20,7 @@ view WalkersScreen() at "/walkers" in Shell {
       <p>"{current.season.challenge.name} · {words.progress(current.season)}"</p>
     </hgroup>
     <Waiting walkers={current.walkers} everyone={@everyone}/>
-    <WalkerTable walkers={current.walkers} everyone={@everyone}/>
+    <WalkerTable number={current.season.number} walkers={current.walkers} everyone={@everyone}/>
   } else {
     <NoChallenge/>
   }
@@ -41,7 +42,16 @@ view Waiting(walkers: [Walker], everyone: [Person]) {
   }
 }
 
-data Row { id: Text, name: Text, status: Text, usual_steps: Int? }
+data Row {
+  id: Text,
+  name: Text,
+  status: Text,
+  usual_steps: Int?,
+  team: Text?,
+  days_entered: Int?,
+  last_entered: Date?,
+  points: Int?,
+}
 
 Row is fields.Fields
 
@@ -51,6 +61,10 @@ fn Row.new(person: Person, walker: Walker?) -> Row {
     name: person.name,
     status: status(walker),
     usual_steps: walker?.declaration.usual.steps,
+    team: walker?.team_name,
+    days_entered: walker?.days_entered,
+    last_entered: walker?.last_entered,
+    points: walker?.points,
   }
 }
 
@@ -63,7 +77,7 @@ fn status(walker: Walker?) -> Text {
   }
 }
 
-view WalkerTable(walkers: [Walker], everyone: [Person]) {
+view WalkerTable(number: Int, walkers: [Walker], everyone: [Person]) {
   live by_id = Map.of(walkers, walker => (walker.declaration.walker_id, walker))
   live rows = everyone
     .filter(person => @by_id.has(person.id) or not person.is_disabled)
@@ -72,6 +86,10 @@ view WalkerTable(walkers: [Walker], everyone: [Person]) {
     data_table.column("name", "Name"),
     data_table.column("status", "Status", filter: true, cell_class: "card-top"),
     data_table.column("usual_steps", "Usual day"),
+    data_table.column("team", "Team", filter: true),
+    data_table.column("last_entered", "Latest day"),
+    data_table.column("days_entered", "Days entered"),
+    data_table.column("points", "Points"),
     data_table.actions_column("Actions", width: 120),
   ]
   live table = data_table.table(@rows, row => row.id, @columns, default_sort: "name")
@@ -79,6 +97,9 @@ view WalkerTable(walkers: [Walker], everyone: [Person]) {
   <DataTable table={@table} label="Walkers">
     view cell(row, field) {
       match field {
+        "name" if @by_id.has(row.id) => <a href="/walkers/{number}/{row.id}">{row.name}</a>
+        "usual_steps" => "{row.usual_steps?.with_commas() else ""}"
+        "last_entered" => "{row.last_entered.map(words.day) else ""}"
         "status" => <span
           class="badge"
           class.success={@by_id.get(row.id)?.declaration.usual.review == :approved}
