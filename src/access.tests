@@ -16,6 +16,7 @@ test "each route keeps users apart" with scenarios {
     :shared("/_calls/account/join"),
     :shared("/_calls/reset/*"),
     :shared("/_calls/challenges/current"),
+    :shared("/_calls/challenges/all"),
     :shared("/_calls/race/standings"),
   ])
 }

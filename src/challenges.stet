@@ -42,6 +42,11 @@ pub fn still_open(db: State, number: Int, now: Moment) -> Season {
 
 export query current(_user: User, db: State, now: Now) -> Season? { latest(db, now) }
 
+// The newest comes first.
+export query all(_user: User, db: State, now: Now) -> List<Season> {
+  db.challenges.all().reversed().map(row => Season(row.key(), row.value(), now))
+}
+
 export query time_zones(_staff: Staff) -> List<Text> { tzdata.names() }
 
 // allow(mass-assignment): A coordinator chooses every field of a challenge.

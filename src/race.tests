@@ -1,4 +1,5 @@
-import server/scenarios { TestClient, anonymous }
+import test_tabs { css }
+import server/scenarios { TestClient, anonymous, wait }
 import ../share/schedule { Challenge, march, spring }
 import ./account { joined }
 import ./diaries
@@ -58,5 +59,58 @@ test "the next challenge starts from nothing, and the last one keeps its results
     plan_a_second(coordinator)
     expect table_for(ann).is_empty() and ann.send(Server.diaries.mine())?.usual is none
     expect table_for(ann, 1) == ["1 Snails 4/1", "2 Hares 8/3"]
+  })
+}
+
+// ## Through the page
+
+test "the race shows each team's place, score, lane and walkers" with test_tabs {
+  play(() => {
+    tab = third_day().ann.open_tab("/race")
+    expect tab.texts(css(".rank")) == ["1", "2"] and tab.texts(css(".score")) == ["4.00", "2.67"]
+    expect tab.texts(css(".who > *")) == ["Snails", "1 member", "Hares", "3 members · Your team"]
+    expect tab.attribute(css(".mascot-rabbit .run"), "style")?.contains("66.7%") == true
+    expect tab.texts(css(".team-heading small")) == ["4 points ÷ 1 member", "8 points ÷ 3 members"]
+    expect tab.texts(css(".racers .name")) == ["di", "bo", "ann", "cy"]
+    expect tab.texts(css(".racers strong")) == ["4", "5", "3", "0"]
+    expect tab.texts(css(".latest span")).join("") == "013320102000"
+    expect tab.texts(css(".racers a")) == ["ann"] and tab.count(css(".winners")) == 0
+  })
+}
+
+test "a walker's squares are for the last seven days, and their total is for all" with test_tabs {
+  play(() => {
+    ann = third_day().ann
+    go_to_march(9)
+    tab = ann.open_tab("/race")
+    expect tab.texts(css(".latest span")).join("") == "1300000" + "2000000" + "0200000" + "0000000"
+    expect tab.texts(css(".racers strong")) == ["4", "5", "3", "0"]
+    expect tab.attribute(css(".earned-3"), "data-tip") == "Thu, Mar 4: 3 points"
+  })
+}
+
+test "an open screen follows the race as a team draws level" with test_tabs {
+  play(() => {
+    ann = third_day().ann
+    tab = ann.open_tab(each("/", "/race"))
+    walked(ann, [6_000, 5_000])
+    wait(5s)
+    expect tab.texts(css(".rank")) == ["1", "1"] and tab.texts(css(".score")) == ["4.00", "4.00"]
+  })
+}
+
+test "the winners are named once the results are final, and can be looked up later" with test_tabs {
+  play(() => {
+    Field { coordinator, ann, .. } = third_day()
+    go_to_march(18)
+    tab = ann.open_tab("/race")
+    expect tab.count(css(".winners")) == 0
+    plan_a_second(coordinator)
+    expect tab.is_visible("The teams will line up here once they have walkers.")
+    tab.click("All challenges")
+    tab.click("Spring Stride")
+    expect tab.is_visible("First place: Snails")
+    tab.click("ann")
+    expect tab.texts(css(".day strong")) == ["4,400", "0", "5,000"]
   })
 }

@@ -7,6 +7,7 @@ import ./account_screen
 import ./challenge_screen
 import ./diary_screen
 import ./people_screen
+import ./race_screen
 import ./reset_screens
 import ./sign_in { SignInForm }
 import ./teams_screen

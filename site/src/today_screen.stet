@@ -2,15 +2,19 @@
 import icons { Icon }
 import ../../src/account
 import ../../src/diaries { Diary }
+import ../../src/race { Race }
 import ./calendar { Calendar }
 import ./diary_screen { DiaryStats }
 import ./enrollment { Enrollment }
 import ./layout { Shell }
+import ./race_screen { Winners }
 import ./today_card { TodayCard }
+import ./track { Track }
 import ./words
 
 view TodayScreen() at "/" in Shell {
   live diary = await Server.diaries.mine()
+  live current_race = await Server.race.standings(none)
 
   if @diary is some(diary) {
     <hgroup>
@@ -19,7 +23,7 @@ view TodayScreen() at "/" in Shell {
     </hgroup>
     if diary.season.phase is :final
         or (diary.team is not none and diary.season.phase is not :upcoming) {
-      <Walking diary={diary}/>
+      if @current_race is some(shown) { <Walking diary={diary} shown={shown}/> }
     } else {
       <Enrollment key={diary.season.number} diary={diary}/>
     }
@@ -28,16 +32,23 @@ view TodayScreen() at "/" in Shell {
   }
 }
 
-view Walking(diary: Diary) {
+view Walking(diary: Diary, shown: Race) {
+  <Winners shown={shown}/>
   if diary.season.phase is :running
       and diary.usual is some(approved)
       and diary.days.last() is some(today) {
     <TodayCard number={diary.season.number} day={today} usual_steps={approved.steps}/>
   }
-  if diary.team is not none {
-    <DiaryStats diary={diary}/>
-    <YourDays diary={diary}/>
-  }
+  if diary.team is not none { <DiaryStats diary={diary}/> }
+  <div class="columns">
+    if diary.team is not none { <YourDays diary={diary}/> }
+    <section>
+      <div class="row">
+        <h2><a href="/race">"Team race"</a></h2><span class="muted end">"Points per member"</span>
+      </div>
+      <Track standings={shown.standings} is_compact={true}/>
+    </section>
+  </div>
 }
 
 view YourDays(diary: Diary) {

@@ -1,0 +1,121 @@
+// The team race, now or in an earlier challenge.
+import icons { Icon }
+import locale
+import time { Date }
+import widgets/menus
+import widgets/tooltips
+import ../../src/account
+import ../../src/challenges { Season }
+import ../../src/race { Race, Racer, Standing }
+import ./layout { Shell }
+import ./mascots { Emblem }
+import ./today_screen { NoChallenge }
+import ./track { Track }
+import ./words
+
+view RaceScreen(challenge: Int? = none) at "/race" in Shell {
+  live shown = await Server.race.standings(challenge)
+  live seasons = await Server.challenges.all()
+  live me = await Server.account.me()
+
+  <title>"Team race"</title>
+  if @shown is some(shown) {
+    <header>
+      <hgroup>
+        <h1>"Team race"</h1>
+        <p>"{shown.season.challenge.name} · {words.progress(shown.season)}"</p>
+      </hgroup>
+      if @seasons.size > 1 { <ChallengeMenu seasons={@seasons}/> }
+    </header>
+    <Results shown={shown} me={@me}/>
+  } else {
+    <NoChallenge/>
+  }
+}
+
+view ChallengeMenu(seasons: [Season]) {
+  <menus.Menu>
+    view label() { "All challenges" <Icon name={icons.chevron_down}/> }
+    for season in seasons {
+      <menus.MenuLink href="/race?challenge={season.number}">
+        {season.challenge.name}
+      </menus.MenuLink>
+    }
+  </menus.Menu>
+}
+
+view Results(shown: Race, me: account.Me) {
+  live days = shown.season.challenge.days_so_far(shown.season.today)
+
+  if shown.standings.is_empty() {
+    <p class="empty">"The teams will line up here once they have walkers."</p>
+    return
+  }
+  <Winners shown={shown}/>
+  <div class="card stack">
+    <div class="row"><h2>"Standings"</h2><span class="muted end">"Points per member"</span></div>
+    <Track standings={shown.standings}/>
+  </div>
+  <hgroup>
+    <h2>"Who's walking"</h2>
+    <p>"Each walker's points on the last seven days, and in all. Step counts stay private."</p>
+  </hgroup>
+  <div class="team-cards">
+    for standing in shown.standings {
+      <TeamCard number={shown.season.number} standing={standing} days={@days} me={me}/>
+    }
+  </div>
+  <tooltips.Tooltips/>
+}
+
+pub view Winners(shown: Race) {
+  live winners = shown.standings.filter(it => it.rank == 1 and it.tally.points > 0)
+
+  if shown.season.phase is :final and @winners.first() is some(first) {
+    <div class="winners">
+      <Icon name={icons.trophy} class="trophy"/>
+      <div>
+        <h2>"First place: {locale.list(@winners.map(it => it.team.name))}"</h2>
+        <p>"{words.per_member(first.tally)} points per member. Thank you all for walking!"</p>
+      </div>
+    </div>
+  }
+}
+
+view TeamCard(number: Int, standing: Standing, days: [Date], me: account.Me) {
+  <div class="card stack">
+    <div class="team-heading">
+      <Emblem mascot={standing.team.mascot}/>
+      <div>
+        <h2>{standing.team.name}</h2>
+        <small>
+          "{words.points(standing.tally.points)} ÷ {standing.tally.members.with_noun("member", "members")}"
+        </small>
+      </div>
+    </div>
+    <ul class="racers">
+      for racer in standing.racers {
+        <li>
+          if racer.id == me.id or me.is_coordinator {
+            <a class="name" href="/walkers/{number}/{racer.id}">{racer.name}</a>
+          } else {
+            <span class="name">{racer.name}</span>
+          }
+          <LatestDays racer={racer} days={days}/>
+          <strong>"{racer.points}"</strong>
+        </li>
+      }
+    </ul>
+  </div>
+}
+
+view LatestDays(racer: Racer, days: [Date]) {
+  <span class="latest">
+    for i, points in racer.latest key i {
+      date = days[days.size - racer.latest.size + i]
+      <span class="earned-{points}" data-tip="{words.day(date)}: {words.points(points)}">
+        "{points}"
+      </span>
+    }
+  </span>
+}
