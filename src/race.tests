@@ -114,3 +114,16 @@ test "the winners are named once the results are final, and can be looked up lat
     expect tab.texts(css(".day strong")) == ["4,400", "0", "5,000"]
   })
 }
+
+test "the chart plots each team's points per member so far, on each day" with test_tabs {
+  play(() => {
+    tab = third_day().ann.open_tab("/race")
+    expect tab.texts(css(".y-axis span")) == ["4", "3", "2", "1", "0"]
+
+    // The Snails have 0, 1 and 4, and the Hares have 4/3, 6/3 and 8/3.
+    expect tab.attribute(css("polyline.mascot-snail"), "points")
+      == "0,100 33.3,100.0 66.7,75.0 100.0,0.0"
+    expect tab.attribute(css("polyline.mascot-rabbit"), "points")
+      == "0,100 33.3,66.7 66.7,50.0 100.0,33.3"
+  })
+}

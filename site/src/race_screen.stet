@@ -9,6 +9,7 @@ import ../../src/challenges { Season }
 import ../../src/race { Race, Racer, Standing }
 import ./layout { Shell }
 import ./mascots { Emblem }
+import ./race_chart { RaceChart }
 import ./today_screen { NoChallenge }
 import ./track { Track }
 import ./words
@@ -56,6 +57,11 @@ view Results(shown: Race, me: account.Me) {
     <div class="row"><h2>"Standings"</h2><span class="muted end">"Points per member"</span></div>
     <Track standings={shown.standings}/>
   </div>
+  if @days.size > 1 {
+    <div class="card stack">
+      <h2>"Day by day"</h2><RaceChart standings={shown.standings} days={@days}/>
+    </div>
+  }
   <hgroup>
     <h2>"Who's walking"</h2>
     <p>"Each walker's points on the last seven days, and in all. Step counts stay private."</p>
