@@ -4,6 +4,7 @@
 @palette { color: #15803d }
 
 .sign-in { width: 100%; max-width: 24rem; margin-inline: auto }
+.sign-in button { width: 100% }
 .signed-out { visibility: hidden }
 .sign-in-again { width: 26rem; border: 0; background: none; box-shadow: none }
 .sign-in-again[open] { display: grid; gap: 1rem }
@@ -11,7 +12,14 @@
 .sign-in-again::backdrop { background: var(--background) }
 fieldset[name=code] { display: contents }
 
-:root { --radius: 0.75rem }
+:root {
+  --radius: 0.75rem;
+
+  /* The green panel on the first screens, and two colors for text on it. */
+  --hillside: radial-gradient(110% 120% at 100% 0, #1b7f43, transparent), #0d4429;
+  --glow: #d4f66c;
+  --mist: #d5f0dd;
+}
 
 /* A row of fields and then a button, which stays level with them when one shows a message. */
 .inline-form { display: flex; flex-flow: row wrap; align-items: start; gap: 0.75rem }

@@ -1,5 +1,5 @@
 // Scenes get their users from `joined`, `signed_in` and `join_by_form`, and from people.tests.
-import test_tabs { BrowserTab, open_tab }
+import test_tabs { BrowserTab, css, open_tab }
 import server/scenarios {
   Checkpoint, Reply, TestClient, anonymous, as_user, becomes_true, checkpoint, last_as_reply,
 }
@@ -91,5 +91,18 @@ test "someone changes their name, and signs out" with scenarios, test_tabs {
     tab.click("Account menu")
     tab.click("Sign out")
     expect tab.is_visible("Sign in")
+  })
+}
+
+test "a visitor is told how points are earned" with scenarios, test_tabs {
+  play(() => {
+    expect open_tab("/").texts(css(".stairs li > *")) == [
+      "1 point",
+      "10% over your usual",
+      "2 points",
+      "25% over your usual",
+      "3 points",
+      "50% over your usual",
+    ]
   })
 }
