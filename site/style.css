@@ -14,6 +14,7 @@ fieldset[name=code] { display: contents }
 
 :root {
   --radius: 0.75rem;
+  --font-size: 0.9375rem;
 
   /* The green panel on the first screens, and two colors for text on it. */
   --hillside: radial-gradient(110% 120% at 100% 0, #1b7f43, transparent), #0d4429;
@@ -21,8 +22,12 @@ fieldset[name=code] { display: contents }
   --mist: #d5f0dd;
 }
 
+.card { align-content: start }
+.alert { max-width: none }
+.stats { margin-block: 1rem }
+
 /* A row of fields and then a button, which stays level with them when one shows a message. */
-.inline-form { display: flex; flex-flow: row wrap; align-items: start; gap: 0.75rem }
+.inline-form { display: flex; flex-flow: row wrap; align-items: start; gap: 0.75rem; max-width: none }
 .inline-form > :is(div, label) { flex: 1 1 9rem }
 .inline-form > button { margin-top: calc(1lh + 0.375rem) }
 
@@ -44,9 +49,9 @@ fieldset[name=code] { display: contents }
   white-space: nowrap;
 }
 
-.mascot-rabbit { --team: light-dark(#d6336c, #f783ac) }
+.mascot-rabbit { --team: light-dark(#c2258f, #f783c8) }
 .mascot-turtle { --team: light-dark(#087f5b, #38d9a9) }
-.mascot-squirrel { --team: light-dark(#d9480f, #ff9f5a) }
+.mascot-squirrel { --team: light-dark(#dd6a00, #ff9f5a) }
 .mascot-bird { --team: light-dark(#1971c2, #74c0fc) }
 .mascot-cat { --team: light-dark(#7048e8, #b197fc) }
 .mascot-dog { --team: light-dark(#9a6700, #f2c94c) }
@@ -69,4 +74,5 @@ fieldset[name=code] { display: contents }
 .team-cards { display: grid; grid-template-columns: repeat(auto-fill, minmax(min(19rem, 100%), 1fr)); gap: 1rem }
 .team-heading { display: flex; align-items: center; gap: 0.75rem }
 .team-heading > div { flex: 1; min-width: 0; overflow-wrap: anywhere }
+.team-heading h2 { margin: 0 }
 .team-heading small { color: var(--muted-foreground) }

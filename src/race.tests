@@ -66,7 +66,8 @@ test "the next challenge starts from nothing, and the last one keeps its results
 
 test "the race shows each team's place, score, lane and walkers" with test_tabs {
   play(() => {
-    tab = third_day().ann.open_tab("/race")
+    tab = third_day().ann.open_tab("/")
+    tab.click("Race")
     expect tab.texts(css(".rank")) == ["1", "2"] and tab.texts(css(".score")) == ["4.00", "2.67"]
     expect tab.texts(css(".who > *")) == ["Snails", "1 member", "Hares", "3 members · Your team"]
     expect tab.attribute(css(".mascot-rabbit .run"), "style")?.contains("66.7%") == true

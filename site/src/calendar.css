@@ -20,8 +20,8 @@
 
 .day small { color: inherit; font-size: min(0.75rem, 1em) }
 .day:enabled:hover { border-color: var(--foreground) }
-.day[aria-current] { box-shadow: 0 0 0 2px var(--background), 0 0 0 4px var(--foreground) }
-.dots { font-size: 0.7rem; letter-spacing: 0.1em }
+.day[aria-current] { border: 2px solid var(--foreground) }
+.dots { font-size: 1.05em; letter-spacing: 0.1em }
 .missing { border: 1px dashed var(--muted-foreground); background: none }
 .missing strong { color: var(--primary-text) }
 .ahead { border-color: var(--border); background: none; color: var(--muted-foreground) }

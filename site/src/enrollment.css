@@ -1,4 +1,4 @@
-.stages { display: flex; flex-wrap: wrap; gap: 0.5rem 2rem; padding: 0; list-style: none }
+.stages { display: flex; flex-wrap: wrap; gap: 0.5rem 2rem; padding: 0.5rem 0; list-style: none }
 .stages li { display: flex; align-items: center; gap: 0.5rem; margin: 0; color: var(--muted-foreground) }
 .stages li.done { color: var(--primary-text); font-weight: 600 }
 

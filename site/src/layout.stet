@@ -33,6 +33,7 @@ pub view Shell(children: view()) in Layout {
       <a class="brand" href="/"><Icon name={icons.footprints}/>"Beat Your Usual"</a>
       <nav>
         <NavLink path="" icon={icons.sun} label="Today"/>
+        <NavLink path="race" icon={icons.flag} label="Race"/>
         if @me.is_coordinator {
           <NavLink path="walkers" icon={icons.clipboard_check} label="Walkers"/>
           <NavLink path="teams" icon={icons.users} label="Teams"/>

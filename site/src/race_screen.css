@@ -2,7 +2,7 @@
 .winners h2 { font-size: 1.6rem; font-weight: 800; color: inherit }
 .trophy { flex: none; width: 3rem; height: 3rem }
 
-.team-cards > .card { align-content: start }
+.walkers-heading { margin-top: 2rem }
 .racers { display: grid; gap: 0.5rem; margin: 0; padding: 0; list-style: none }
 .racers li { display: grid; grid-template-columns: minmax(0, 1fr) auto 1.75rem; align-items: center; gap: 0.5rem; margin: 0 }
 .racers strong { font-variant-numeric: tabular-nums; text-align: end }

@@ -62,7 +62,7 @@ view Results(shown: Race, me: account.Me) {
       <h2>"Day by day"</h2><RaceChart standings={shown.standings} days={@days}/>
     </div>
   }
-  <hgroup>
+  <hgroup class="walkers-heading">
     <h2>"Who's walking"</h2>
     <p>"Each walker's points on the last seven days, and in all. Step counts stay private."</p>
   </hgroup>

@@ -42,7 +42,7 @@ view Walking(diary: Diary, shown: Race) {
   if diary.team is not none { <DiaryStats diary={diary}/> }
   <div class="columns">
     if diary.team is not none { <YourDays diary={diary}/> }
-    <section>
+    <section class="race">
       <div class="row">
         <h2><a href="/race">"Team race"</a></h2><span class="muted end">"Points per member"</span>
       </div>
@@ -55,7 +55,7 @@ view YourDays(diary: Diary) {
   live is_open = diary.season.phase is not :final
   live missed = diary.days.count(day => day.steps is none and day.date < diary.season.today)
 
-  <section class="wide">
+  <section class="days">
     <h2>"Your days"</h2>
     if @is_open and @missed > 0 {
       <p class="alert warning">
