@@ -4,7 +4,9 @@ import server/scenarios { wait }
 import ./account { joined }
 import ./diaries { coordinator_and_ann }
 import ./main { play }
-import ./scenes { add_team, go_to_march, id_of, placed, planned, walked }
+import ./scenes {
+  add_team, approve_usual, declared, go_to_march, id_of, moving, placed, planned, walked,
+}
 
 with scenarios, test_tabs
 
@@ -124,5 +126,31 @@ test "a coordinator sees each walker's totals and days, and a colleague is turne
 
     prying = joined("bo").open_tab("/walkers/1/{id_of(ann)}")
     expect prying.is_visible("Only the walker and the coordinators can see step counts.")
+  })
+}
+
+test "a coordinator's first screen counts what's waiting for them" {
+  play(() => {
+    (coordinator, ann) = coordinator_and_ann()
+    walked(ann, [0, 0, 4_000])
+    walked(placed(coordinator, "bo", 4_000, add_team(coordinator, "Snails")), [6_000, 6_000])
+    waiting = ["cy", "di", "ed", "flo"].map(name => declared(name, 4_000))
+    approve_usual(coordinator, waiting[0])
+    tab = coordinator.open_tab("/")
+    expect tab.texts(css(".tasks dt + dd")) == ["3", "1", "1 of 2"]
+    expect tab.texts(css(".score")) == ["6.00", "0.00"]
+    tab.click("Walk in this challenge yourself")
+    expect tab.is_visible("Usual daily steps")
+  })
+}
+
+test "a walker who is taken off their team still sees their days, but can't add any" {
+  play(() => {
+    (coordinator, ann) = coordinator_and_ann()
+    walked(ann, [5_000])
+    coordinator.send(moving(ann, ann.send(Server.diaries.mine())?.team?.id, none))
+    tab = ann.open_tab("/")
+    expect tab.is_disabled("Tue, Mar 2: 5,000 steps, 2 points")
+    expect not tab.is_visible("Today's total steps")
   })
 }

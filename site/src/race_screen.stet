@@ -9,8 +9,8 @@ import ../../src/challenges { Season }
 import ../../src/race { Race, Racer, Standing }
 import ./layout { Shell }
 import ./mascots { Emblem }
+import ./no_challenge { NoChallenge }
 import ./race_chart { RaceChart }
-import ./today_screen { NoChallenge }
 import ./track { Track }
 import ./words
 

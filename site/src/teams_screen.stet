@@ -6,8 +6,8 @@ import widgets/menus
 import ../../src/teams { Board, Member }
 import ./layout { Shell }
 import ./mascots { Emblem }
+import ./no_challenge { NoChallenge }
 import ./team_forms { AddTeamButton, EditTeamButton }
-import ./today_screen { NoChallenge }
 
 view TeamsScreen() at "/teams" in Shell {
   live board = await Server.teams.board()

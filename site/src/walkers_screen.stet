@@ -2,11 +2,12 @@
 import fields
 import time { Date }
 import extra/data_table { DataTable }
+import ../../share/schedule { Phase }
 import ../../src/people { Person }
 import ../../src/roster { Walker }
 import ./layout { Shell }
+import ./no_challenge { NoChallenge }
 import ./review { ReviewRow, SendBackButton }
-import ./today_screen { NoChallenge }
 import ./words
 
 view WalkersScreen() at "/walkers" in Shell {
@@ -19,19 +20,22 @@ view WalkersScreen() at "/walkers" in Shell {
       <h1>"Walkers"</h1>
       <p>"{current.season.challenge.name} · {words.progress(current.season)}"</p>
     </hgroup>
-    <Waiting walkers={current.walkers} everyone={@everyone}/>
+    <Waiting phase={current.season.phase} walkers={current.walkers} everyone={@everyone}/>
     <WalkerTable number={current.season.number} walkers={current.walkers} everyone={@everyone}/>
   } else {
     <NoChallenge/>
   }
 }
 
-view Waiting(walkers: [Walker], everyone: [Person]) {
+view Waiting(phase: Phase, walkers: [Walker], everyone: [Person]) {
   live waiting = walkers.filter(walker => walker.declaration.usual.review is :waiting)
 
-  if not @waiting.is_empty() {
+  if not @waiting.is_empty() and phase is not :final {
     <div class="card stack">
       <h2>"Waiting for approval ({@waiting.size})"</h2>
+      if phase is not :upcoming {
+        <p class="muted">"The challenge has started, so an approval can't be undone."</p>
+      }
       <ul class="list">
         for walker in @waiting key walker.declaration.walker_id {
           person = everyone.first_where(it => it.id == walker.declaration.walker_id) else continue

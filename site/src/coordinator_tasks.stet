@@ -1,0 +1,44 @@
+// What's waiting for a coordinator, on their first screen.
+import ../../src/roster { Roster }
+
+pub view CoordinatorTasks() {
+  live current = Server.roster.current()
+
+  if @current is some(some(shown)) {
+    if shown.season.phase is :final {
+      <p><a class="button" href="/challenge">"Plan the next challenge"</a></p>
+    } else {
+      <Counts shown={shown}/>
+    }
+  }
+}
+
+view Counts(shown: Roster) {
+  live reviews = shown.walkers.map(walker => walker.declaration.usual.review)
+  live placed = shown.walkers.filter(walker => walker.team_name is not none)
+
+  <dl class="stats tasks">
+    <div>
+      <dt>"Waiting for approval"</dt>
+      <dd>"{@reviews.count(review => review is :waiting)}"</dd>
+      <dd><a href="/walkers">"Review usual days"</a></dd>
+    </div>
+    <div>
+      <dt>"Waiting for a team"</dt>
+      <dd>"{@reviews.count(review => review is :approved) - @placed.size}"</dd>
+      <dd><a href="/teams">"Arrange the teams"</a></dd>
+    </div>
+    <div>
+      if shown.season.phase is :running {
+        <dt>"Entered today"</dt>
+        <dd>
+          "{@placed.count(walker => walker.last_entered == shown.season.today)} of {@placed.size}"
+        </dd>
+      } else {
+        <dt>"On a team"</dt>
+        <dd>"{@placed.size}"</dd>
+      }
+      <dd><a href="/people">"Invite colleagues"</a></dd>
+    </div>
+  </dl>
+}
