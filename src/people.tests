@@ -57,3 +57,14 @@ test "a coordinator can disable another, even the first, but not themselves" wit
     expect ann.send(Server.people.set_disabled(ann_id, true)) fails e and e.kind is :forbidden
   })
 }
+
+test "making a coordinator is confirmed first, since they'll see everyone's steps"
+    with scenarios, test_tabs {
+  play(() => {
+    ((ann, _), answer) = (invited("ann"), each("Cancel", "Give the role"))
+    office = signed_in("admin").open_tab("/people")
+    office.click("Make ann@example.com coordinator")
+    office.click(answer)
+    expect ann.send(Server.account.me()).is_coordinator == (answer != "Cancel")
+  })
+}

@@ -1,5 +1,6 @@
 // The coordinators' list of accounts. Anyone else is refused, and gets the error page.
 import extra/data_table { DataTable }
+import widgets/dialog
 import widgets/toasts
 import ../../src/people { Person }
 import ../../src/roles { Role }
@@ -50,7 +51,12 @@ view PersonButtons(person: Person) {
     <button
       class="small"
       aria-label="Make {person.email} {@other_role.name}"
-      on.click={await Server.people.set_role(person.id, @other_role)}
+      on.click={
+        role = @other_role
+        if role is :walker or await confirm_promotion(person.name) {
+          await Server.people.set_role(person.id, role)
+        }
+      }
     >
       "Make {@other_role.name}"
     </button>
@@ -72,6 +78,11 @@ view PersonButtons(person: Person) {
       </button>
     }
   </span>
+}
+
+fn confirm_promotion(name: Str) -> Bool {
+  detail = "They'll see everyone's step counts."
+  await dialog.confirm("Make {name} a coordinator?", detail: detail, accept: "Give the role")
 }
 
 view InvitationForm() {
