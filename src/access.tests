@@ -1,18 +1,28 @@
+import calls { Edit }
 import server/access_test { Customer }
 import server/scenarios { anonymous }
 import server/two_worlds
+import ../share/schedule { march, spring }
+import ../share/team { Team }
 import ./account { joined, signed_in }
+import ./diaries
 import ./main { play }
 import ./people { invited }
-import ./scenes { planned }
+import ./scenes {
+  add_team, approve_usual, declared, go_to_march, id_of, moving, placed, planned, seen_by, walked,
+}
 import ./usuals
+import ./challenges
+import ./roster
+import ./teams
 
-// This fails if a user can see or change what's another's, or use what's only for staff. It finds
-// each export by itself, so keep it when you replace the example. If the app is meant to share
-// something, list that here.
-test "each route keeps users apart" with scenarios {
+with scenarios
+
+// This fails if a walker can see or change what's another's, or use what's only for coordinators.
+// It finds each export by itself. The list has what's meant for everyone.
+test "each route keeps users apart" {
   set_time_limit(5m)
-  access_test.run(play_with_challenge, set_up_users, [
+  access_test.run(play_on_first_day, set_up_users, [
     :shared("/_calls/account/join"),
     :shared("/_calls/reset/*"),
     :shared("/_calls/challenges/current"),
@@ -21,10 +31,64 @@ test "each route keeps users apart" with scenarios {
   ])
 }
 
-// The test above lets a `:shared` route send anything. This one plays a scene twice, changing only
-// a secret, and fails if any route then sends an outsider something different. Copy it for each
-// thing that your app hides, such as a private title or a bid.
-test "only a coordinator can tell what a walker's email address is" with scenarios {
+test "the server refuses a walker every call that their page leaves out" {
+  play(() => {
+    (coordinator, ann, bo) = (planned(), joined("ann"), declared("bo", 4_000))
+    (id, hares) = (add_team(coordinator, "Hares"), Team { name: "Hares", mascot: :rabbit })
+    replies = [
+      ann.post_call(Server.challenges.plan(spring())),
+      ann.post_call(Server.challenges.change(1, Edit.of(spring(), spring()))),
+      ann.post_call(Server.roster.current()),
+      ann.post_call(Server.roster.approve(seen_by(coordinator, bo))),
+      ann.post_call(Server.roster.send_back(seen_by(coordinator, bo), "Too low")),
+      ann.post_call(Server.teams.board()),
+      ann.post_call(Server.teams.add(1, hares)),
+      ann.post_call(Server.teams.change(1, id, Edit.of(hares, hares))),
+      ann.post_call(Server.teams.delete(1, id)),
+      ann.post_call(moving(bo, none, id)),
+      ann.post_call(Server.teams.place_the_rest(1)),
+    ]
+    for reply in replies { expect reply.status() == 403 }
+  })
+}
+
+// The first test lets a `:shared` route send anything. Each of these plays a scene twice, changing
+// only a secret, and fails if any route then sends an outsider something different.
+
+test "a teammate can't tell two counts apart if they earn the same points" {
+  set_time_limit(5m)
+  two_worlds.run(play_on_first_day, worlds => {
+    coordinator = signed_in("admin")
+    hares = add_team(coordinator, "Hares")
+    (ann, bo) = (placed(coordinator, "ann", 4_000, hares), placed(coordinator, "bo", 4_000, hares))
+    _ = worlds.secretly_either(
+      owner: ann,
+      outsiders: [bo, anonymous()],
+      () => ann.post_call(Server.diaries.enter(1, march(2), 5_001)),
+      () => ann.post_call(Server.diaries.enter(1, march(2), 5_987)),
+    )
+    expect bo.send(Server.diaries.of_walker(1, id_of(ann))) fails _
+    expect bo.send(Server.usuals.withdraw(1)) fails _
+  })
+}
+
+test "a colleague can't tell what usual day someone has declared" {
+  set_time_limit(5m)
+  two_worlds.run(play_on_first_day, worlds => {
+    (ann, bo) = (joined("ann"), declared("bo", 4_000))
+    _ = worlds.secretly_either(
+      owner: ann,
+      outsiders: [bo, anonymous()],
+      () => ann.post_call(Server.usuals.declare(1, 2_000)),
+      () => ann.post_call(Server.usuals.declare(1, 19_000)),
+    )
+    coordinator = signed_in("admin")
+    approve_usual(coordinator, ann)
+    coordinator.send(moving(ann, none, add_team(coordinator, "Hares")))
+  })
+}
+
+test "only a coordinator can tell what a walker's email address is" {
   set_time_limit(5m)
   two_worlds.run(play, worlds => {
     (admin, (bo, _)) = (signed_in("admin"), invited("bo"))
@@ -37,9 +101,10 @@ test "only a coordinator can tell what a walker's email address is" with scenari
   })
 }
 
-fn play_with_challenge(scene: fn()) {
+fn play_on_first_day(scene: fn()) {
   play(() => {
     _ = planned()
+    go_to_march(2)
     scene()
   })
 }
@@ -47,10 +112,17 @@ fn play_with_challenge(scene: fn()) {
 // This is called for each of two users, on one server. If the test can't make an export work, it
 // prints a line to add here, and a release waits for that.
 fn set_up_users(name: Str) -> Customer {
-  (user, signed_out, admin) = (joined(name), joined("old-{name}"), signed_in("admin"))
+  (signed_out, admin) = (joined("old-{name}"), signed_in("admin"))
   expect signed_out.post("/_calls/sign_out", "").status() == 204
   (leaver, leaver_id) = invited("left-{name}", :coordinator)
+  team_id = add_team(admin, "Team {name}")
+  user = declared(name, 3_000)
+  user.send(Server.usuals.withdraw(1))
   user.send(Server.usuals.declare(1, 4_000))
+  approve_usual(admin, user)
+  admin.send(moving(user, none, team_id))
+  admin.send(moving(user, team_id, team_id))
+  walked(user, [5_000])
   Customer {
     people: [user],
     staff: [copy admin],  // They may see every user's data.
