@@ -7,6 +7,7 @@ import ../share/usual { Usual }
 import ./access
 import ./account
 import ./challenges { Season }
+import ./sealing
 import ./state { State }
 import ./teams { ListedTeam }
 
@@ -51,7 +52,9 @@ export mutation enter(
 ) -> Points {
   spec day = (number, user.id, date)
   claim if succeeds {
-    db.counts.row(day) is some(row) and state.inside(row) == steps and db.points.row(day) == result
+    db.counts.row(day) is some(row)
+      and sealing.inside(row) == steps
+      and db.points.row(day) == result
   }
 
   claim db.counts.differs_only_at(old db.counts, day)
@@ -65,7 +68,7 @@ export mutation enter(
   approved = access.usual_of(db, user, number, user.id)
     else panic("everyone on a team has an approved usual day")
   points = scoring.points_for(approved.steps, steps)
-  db.counts.put((number, user.id, date), state.seal(user.id, steps))
+  db.counts.put((number, user.id, date), sealing.seal(user.id, steps))
   db.points.put((number, user.id, date), points)
   points
 }

@@ -5,6 +5,7 @@ import server/backend { Now, Staff, Tx, User }
 import ../share/usual { Note, Review, Usual }
 import ./access
 import ./challenges { Season }
+import ./sealing
 import ./state { State }
 import ./teams
 import ./usuals
@@ -74,6 +75,6 @@ fn decide(edit db: State, tx: Tx, user: User, seen: Seen<Declaration>, review: R
   saved = declaration_of(db, user, number, walker_id)
   seen.check_unchanged(saved)
   usuals.check_unlocked(db, season, walker_id, saved.usual)
-  db.usuals.put((number, walker_id), state.seal(walker_id, Usual { ..saved.usual, review }))
+  db.usuals.put((number, walker_id), sealing.seal(walker_id, Usual { ..saved.usual, review }))
   if review is not :approved { db.places.remove((number, walker_id)) }
 }

@@ -1,6 +1,7 @@
 // What the server saves. Rows are held in memory, and each change is synced to a log on disk before
 // the reply is sent. rules.stet has the rules that every change follows.
 part rules
+part rule_checks
 
 import time { Date }
 import server/members
@@ -12,6 +13,7 @@ import ../share/scoring { Points, Steps }
 import ../share/team { Team }
 import ../share/usual { Usual }
 import ./roles { Role }
+import ./sealing { inside }
 import ./zones
 
 // A form shows the message that follows each `where`.

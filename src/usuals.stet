@@ -5,6 +5,7 @@ import ../share/scoring { UsualSteps }
 import ../share/usual { Usual }
 import ./access
 import ./challenges { Season }
+import ./sealing
 import ./state { State }
 
 export mutation declare(user: User, edit db: State, now: Now, number: Int, steps: UsualSteps) {
@@ -15,7 +16,7 @@ export mutation declare(user: User, edit db: State, now: Now, number: Int, steps
     check_unlocked(db, season, user.id, saved)
   }
 
-  db.usuals.put((number, user.id), state.seal(user.id, Usual { steps, review: :waiting }))
+  db.usuals.put((number, user.id), sealing.seal(user.id, Usual { steps, review: :waiting }))
   db.places.remove((number, user.id))
 }
 

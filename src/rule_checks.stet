@@ -1,0 +1,120 @@
+// What each rule in rules.stet means. Each looks only at the rows that a change has touched.
+part of state
+
+// A walker can still leave their own team, as they do by changing their usual day.
+fn organizes_as_coordinator(
+  before: State,
+  after: State,
+  user_id: Str,
+  is_coordinator: Bool,
+) -> Bool {
+  after.challenges.all_changes(before.challenges, (_, _, _) => is_coordinator)
+    and after.teams.all_changes(before.teams, (_, _, _) => is_coordinator)
+    and after.places.all_changes(before.places, (key, _, place) => {
+      is_coordinator or (place is none and key.1 == user_id)
+    })
+}
+
+fn keeps_start(before: State, after: State, now: Moment) -> Bool {
+  after.challenges.all_changes(before.challenges, (_, old_challenge, new_challenge) => {
+    earlier = old_challenge else return true
+    later = new_challenge else return false
+    zones.phase(earlier, now) is :upcoming
+      or (later.first_day == earlier.first_day and later.zone == earlier.zone)
+  })
+}
+
+fn keeps_results(before: State, after: State, now: Moment) -> Bool {
+  after.challenges.all_old_rows(before.challenges, row => zones.phase(row, now) is not :final)
+    and after.usuals.all_changes(before.usuals, (key, _, _) => before.is_open(key.0, now))
+    and after.teams.all_changes(before.teams, (key, _, _) => before.is_open(key.0, now))
+    and after.places.all_changes(before.places, (key, _, _) => before.is_open(key.0, now))
+    and after.counts.all_changes(before.counts, (key, _, _) => before.is_open(key.0, now))
+    and after.points.all_changes(before.points, (key, _, _) => before.is_open(key.0, now))
+}
+
+fn owners_match(before: State, after: State) -> Bool {
+  after.usuals.all_changes(before.usuals, (key, _, row) => row is none or row?.owner == key.1)
+    and after.counts.all_changes(before.counts, (key, _, row) => row is none or row?.owner == key.1)
+}
+
+fn declares_own_usual(before: State, after: State, user_id: Str) -> Bool {
+  after.usuals.all_changes(before.usuals, (key, old_row, new_row) => {
+    key.1 == user_id
+      or (old_row is some(earlier)
+        and new_row is some(later)
+        and inside(earlier).steps == inside(later).steps)
+  })
+}
+
+// Since only the walker can change the figure, it follows that a new one waits for approval.
+fn reviews_for_another(before: State, after: State, user_id: Str, is_coordinator: Bool) -> Bool {
+  after.usuals.all_changes(before.usuals, (key, _, new_row) => {
+    row = new_row else return true
+    inside(row).review is :waiting or (is_coordinator and key.1 != user_id)
+  })
+}
+
+fn keeps_approved_usuals(before: State, after: State, now: Moment) -> Bool {
+  after.usuals.all_changes(before.usuals, (key, old_row, _) => {
+    row = old_row else return true
+    inside(row).review is not :approved or before.phase_of(key.0, now) == :upcoming
+  })
+}
+
+fn enters_real_days(before: State, after: State, now: Moment) -> Bool {
+  after.counts.all_changes(before.counts, ((number, walker_id, date), _, row) => {
+    if row is none { return true }
+    challenge = after.challenges.get(number) else return false
+    after.places.has((number, walker_id))
+      and challenge.first_day <= date <= challenge.last_day
+      and date <= zones.today(challenge, now)
+  })
+}
+
+fn members_are_approved(before: State, after: State) -> Bool {
+  after.places.all_changes(before.places, (key, _, _) => after.is_approved_if_placed(key))
+    and after.usuals.all_changes(before.usuals, (key, _, _) => after.is_approved_if_placed(key))
+}
+
+fn teams_exist(before: State, after: State) -> Bool {
+  after.places.all_changes(before.places, (key, _, place) => {
+    team_id = place else return true
+    after.teams.has((key.0, team_id))
+  })
+    and after.teams.all_changes(before.teams, (key, _, row) => {
+      row is not none or after.places.count_by(it => it.team, key.1) == 0
+    })
+}
+
+fn points_follow(before: State, after: State) -> Bool {
+  after.counts.all_changes(before.counts, (key, _, _) => after.is_scored_right(key))
+    and after.points.all_changes(before.points, (key, _, _) => after.is_scored_right(key))
+    and after.usuals.all_changes(before.usuals, (key, old_row, _) => {
+      old_row is none or after.counts.count_under(key) == 0
+    })
+}
+
+// ## What the rules look up
+
+fn State.is_scored_right(self, key: DayKey) -> Bool {
+  count = @counts.get(key) else return not @points.has(key)
+  declared = @usuals.get((key.0, key.1)) else return false
+  @points.get(key) == scoring.points_for(inside(declared).steps, inside(count))
+}
+
+fn State.is_approved_if_placed(self, key: WalkerKey) -> Bool {
+  not @places.has(key) or @is_approved(key)
+}
+
+pub fn State.is_approved(self, key: WalkerKey) -> Bool {
+  @usuals.get(key) is some(row) and inside(row).review is :approved
+}
+
+fn State.phase_of(self, number: Int, now: Moment) -> Phase? {
+  zones.phase(try @challenges.get(number), now)
+}
+
+fn State.is_open(self, number: Int, now: Moment) -> Bool {
+  @phase_of(number, now) is some(phase) and phase is not :final
+}
