@@ -1,7 +1,10 @@
 // A walker's first screen.
+import calls { Edit }
 import test_tabs { BrowserTab, css, role }
 import server/scenarios { wait }
+import ../share/schedule { Challenge, march, spring }
 import ./account { joined }
+import ./challenges
 import ./diaries { coordinator_and_ann }
 import ./main { play }
 import ./scenes {
@@ -152,5 +155,18 @@ test "a walker who is taken off their team still sees their days, but can't add 
     tab = ann.open_tab("/")
     expect tab.is_disabled("Tue, Mar 2: 5,000 steps, 2 points")
     expect not tab.is_visible("Today's total steps")
+  })
+}
+
+test "the calendar puts each day under its weekday, and stops two weeks ahead" {
+  play(() => {
+    (coordinator, ann) = coordinator_and_ann()
+    longer = Edit.of(spring(), Challenge { ..spring(), last_day: march(31) })
+    _ = coordinator.send(Server.challenges.change(1, longer))
+    tab = ann.open_tab("/")
+    dates = tab.texts(css(".day small"))
+    expect dates.first() == "Mar 2" and dates.last() == "Mar 21"
+    expect tab.texts(css(".weekday"))[1] == "Tue"
+    expect tab.attribute(css(".weekday + div"), "style")?.contains("2") == true
   })
 }

@@ -7,6 +7,7 @@
   place-items: center;
   gap: 0;
   width: 100%;
+  height: 100%;
   min-height: 4.5rem;
   padding: 0.35rem 0;
   border: 1px solid transparent;

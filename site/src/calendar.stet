@@ -1,4 +1,4 @@
-// Every day of a walker's challenge, with its count and its points.
+// The days of a walker's challenge, each with its count and its points.
 import locale
 import time { Date }
 import widgets/dialog
@@ -11,11 +11,15 @@ pub view Calendar(diary: Diary, may_enter: Bool) {
   var open_date: Date? = none
   live challenge = diary.season.challenge
 
+  // A long challenge would be mostly empty squares, so only two weeks after this one are drawn.
+  live last_shown =
+    min(@challenge.last_day, diary.season.today.monday().plus_days(20) else @challenge.last_day)
+
   <div class="calendar">
     for weekday in 1..=7 {
       <span class="weekday" aria-hidden="true">{locale.weekday_name(weekday, short: true)}</span>
     }
-    for date in @challenge.first_day.through(@challenge.last_day) key date {
+    for date in @challenge.first_day.through(@last_shown) key date {
       <div style.grid-column="{date.weekday()}">
         if diary.days.first_where(it => it.date == date) is some(day) {
           <DayButton
