@@ -34,11 +34,12 @@ view Counts(shown: Roster) {
         <dd>
           "{@placed.count(walker => walker.last_entered == shown.season.today)} of {@placed.size}"
         </dd>
+        <dd><a href="/walkers">"See who's behind"</a></dd>
       } else {
         <dt>"On a team"</dt>
         <dd>"{@placed.size}"</dd>
+        <dd><a href="/people">"Invite colleagues"</a></dd>
       }
-      <dd><a href="/people">"Invite colleagues"</a></dd>
     </div>
   </dl>
 }
