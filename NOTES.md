@@ -42,6 +42,7 @@ The brief leaves these open. Each says what the app does for now.
 - A day that isn't entered earns nothing, and its walker still counts as a member of their team.
 - Before the start, changing, withdrawing or sending back an approved usual day takes the walker off their team.
 - Latecomers can join after the start, and can fill in the days that they missed.
+- Someone who is taken off their team keeps their counts and can see them, but can't enter more until they're placed again.
 - A coordinator can move a walker, or take them off their team, until the results are final. Their points go with them.
 - Disabling someone's account leaves them on their team until a coordinator takes them off.
 - Teams in a challenge have different names, whatever their case. Only an empty team can be deleted, and an empty team isn't in the race.
