@@ -95,3 +95,21 @@ test "the next challenge waits for final results, which then stay as they are" w
     expect coordinator.send(Server.challenges.current())?.number == 2
   })
 }
+
+test "the first screen says where the challenge stands" with scenarios, test_tabs {
+  play(() => {
+    _ = planned().send(change_to(Challenge { ..spring(), first_day: march(6) }))
+    tab = joined("ann").open_tab("/")
+    stages = [
+      (1, "Starts in 5 days, on Sat, Mar 6"),
+      (6, "Day 1 of 10"),
+      (15, "Day 10 of 10"),
+      (16, "Ended. Missed days can be filled in through Thu, Mar 18"),
+      (19, "Final results"),
+    ]
+    for (day, words) in stages {
+      go_to_march(day)
+      expect tab.is_visible(words)
+    }
+  })
+}

@@ -2,7 +2,7 @@ import test_tabs { css }
 import server/scenarios
 import ./account { joined }
 import ./main { play }
-import ./scenes { go_to_march, planned, refusal }
+import ./scenes { add_team, approve_usual, declared, go_to_march, moving, planned, refusal }
 
 test "a walker sees their targets as they type, and declares, changes and withdraws"
     with scenarios, test_tabs {
@@ -46,5 +46,17 @@ test "the server refuses a usual day of zero, or one for no open challenge" with
     go_to_march(19)
     expect refusal(ann, Server.usuals.declare(1, 4_000))
       == "That challenge is over, and its results are final."
+  })
+}
+
+test "each stage of getting in is ticked off as it's done" with scenarios, test_tabs {
+  play(() => {
+    (coordinator, ann) = (planned(), declared("ann", 4_000))
+    done = css(".stages .done")
+    expect ann.open_tab("/").count(done) == 1
+    approve_usual(coordinator, ann)
+    expect ann.open_tab("/").count(done) == 2
+    coordinator.send(moving(ann, none, add_team(coordinator, "Hares")))
+    expect ann.open_tab("/").count(done) == 3
   })
 }
