@@ -30,6 +30,7 @@ The brief leaves these open. Each says what the app does for now.
 - A day's points always follow from that day's count and the walker's own usual day.
 - Entering a day again replaces the earlier count, even with a lower one.
 - Steps are only entered by someone on a team, for a day of the challenge that has begun.
+- A challenge's dates never move so as to leave out a day that has a count.
 - Teams are ranked by points per member, so size gives no advantage.
 - Once the results are final, nothing about that challenge changes.
 

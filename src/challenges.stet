@@ -60,6 +60,7 @@ export mutation plan(_staff: Staff, edit db: State, now: Now, challenge: Challen
   db.challenges.insert(db.challenges.size() + 1, challenge)
 }
 
+// The counts only matter here if the server's clock has been set back since they were entered.
 // allow(mass-assignment): A coordinator chooses every field of a challenge.
 export mutation change(
   _staff: Staff,
@@ -72,7 +73,7 @@ export mutation change(
   saved = season.challenge
   challenge = edited.over(saved)
   if challenge.first_day != saved.first_day or challenge.zone != saved.zone {
-    if season.phase is not :upcoming {
+    if season.phase is not :upcoming or db.counts.count_under(number) > 0 {
       fail calls.invalid("The challenge has started, so its first day and time zone can't change.")
     }
 
@@ -80,6 +81,10 @@ export mutation change(
   }
 
   if season.phase is :upcoming or challenge.last_day != saved.last_day { check_end(challenge, now) }
+  if not db.counts_fit(number, challenge) {
+    fail calls.invalid("Steps have already been entered for a later day.", field: "last_day")
+  }
+
   db.challenges.put(number, challenge)
   challenge
 }

@@ -2,8 +2,9 @@ import test_tabs { css }
 import server/scenarios { anonymous }
 import ../share/schedule { march, spring }
 import ./account { joined, signed_in }
+import ./diaries { coordinator_and_ann }
 import ./main { play }
-import ./scenes { go_to_march, planned, refusal }
+import ./scenes { go_to_march, planned, refusal, walked }
 
 test "a new server has no challenge, and tells a visitor nothing" with scenarios, test_tabs {
   play(() => {
@@ -69,6 +70,22 @@ test "once it has started, a challenge's end can move but its start can't"
     tab.type("Last day", "2027-03-05")
     tab.click("Save changes")
     expect coordinator.send(Server.challenges.current())?.challenge.last_day == march(5)
+  })
+}
+
+test "setting the server's clock back doesn't let new dates cut off a count" with scenarios {
+  play(() => {
+    (coordinator, ann) = coordinator_and_ann()
+    walked(ann, [6_000, 6_000, 0])
+    go_to_march(3)
+    expect refusal(coordinator, change_to(Challenge { ..spring(), last_day: march(3) }))
+      == "Steps have already been entered for a later day."
+
+    go_to_march(1)
+    locked = "The challenge has started, so its first day and time zone can't change."
+    expect refusal(coordinator, change_to(Challenge { ..spring(), first_day: march(3) })) == locked
+    expect refusal(coordinator, change_to(Challenge { ..spring(), zone: "Asia/Tokyo" })) == locked
+    expect coordinator.send(change_to(Challenge { ..spring(), last_day: march(4) })) succeeds
   })
 }
 

@@ -16,10 +16,10 @@ fn organizes_as_coordinator(
 }
 
 fn keeps_start(before: State, after: State, now: Moment) -> Bool {
-  after.challenges.all_changes(before.challenges, (_, old_challenge, new_challenge) => {
+  after.challenges.all_changes(before.challenges, (number, old_challenge, new_challenge) => {
     earlier = old_challenge else return true
     later = new_challenge else return false
-    zones.phase(earlier, now) is :upcoming
+    (zones.phase(earlier, now) is :upcoming and before.counts.count_under(number) == 0)
       or (later.first_day == earlier.first_day and later.zone == earlier.zone)
   })
 }
@@ -95,7 +95,28 @@ fn points_follow(before: State, after: State) -> Bool {
     })
 }
 
+// A new challenge has no counts, apart from any that are new too.
+fn counts_stay_within(before: State, after: State) -> Bool {
+  after.counts.all_changes(before.counts, (key, _, _) => after.is_within_if_entered(key))
+    and after.challenges.all_changes(before.challenges, (number, old_row, new_row) => {
+      old_row is none or (new_row is some(challenge) and after.counts_fit(number, challenge))
+    })
+}
+
 // ## What the rules look up
+
+// Whether these dates include every day that has a count in the challenge with this number.
+pub fn State.counts_fit(self, number: Int, challenge: Challenge) -> Bool {
+  claim result == every key: DayKey {
+    if key.0 == number and @counts.row(key) is not none { challenge.includes(key.2) }
+  }
+
+  @counts.all().under(number).keys().all(key => challenge.includes(key.2))
+}
+
+fn State.is_within_if_entered(self, key: DayKey) -> Bool {
+  not @counts.has(key) or @challenges.get(key.0)?.includes(key.2) == true
+}
 
 fn State.is_scored_right(self, key: DayKey) -> Bool {
   count = @counts.get(key) else return not @points.has(key)

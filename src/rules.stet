@@ -81,5 +81,11 @@ pub State is saved_state.Stored {
       points_follow(before, after),
     )
     proved require kept_points
+
+    kept_dates = checks.keeps_rule(
+      "every count is for a day of its challenge",
+      counts_stay_within(before, after),
+    )
+    proved require kept_dates
   }
 }

@@ -18,6 +18,13 @@ fn sample() -> State {
   db
 }
 
+// Di has entered March 9. On any earlier day, the server's clock has been set back.
+fn sample_with_a_count() -> State {
+  var db = sample()
+  set_day(edit db, "di", 9, 3_000, 3)
+  db
+}
+
 fn set_usual(edit db: State, walker_id: Text, steps: UsualSteps, review: Review) {
   db.usuals.put((1, walker_id), Private(walker_id, Usual { steps, review }))
 }
@@ -29,8 +36,11 @@ fn set_day(edit db: State, walker_id: Text, march_day: Int, steps: Steps, points
 
 // Returns the name of the rule that this edit breaks, or "" if it's allowed. Cora is a coordinator.
 fn broken_by(user_id: Str, march_day: Int, make_edit: fn(edit State)) -> Text {
+  broken_in(sample(), user_id, march_day, make_edit)
+}
+
+fn broken_in(before: State, user_id: Str, march_day: Int, make_edit: fn(edit State)) -> Text {
   role = if user_id == "cora" { Role.coordinator } else { Role.walker }
-  before = sample()
   var after = copy before
   var tx = saved_state.fake_tx(user_id, march(march_day).start_of_day(), role.rank())
   make_edit(edit after)
@@ -55,6 +65,8 @@ test "a start can't be undone" {
   (day, rule) = each((1, ""), (2, "a start can't be undone"))
   moved = each(Challenge { ..spring(), first_day: march(9) }, Challenge { ..spring(), zone: "EST" })
   expect broken_by("cora", day, db => db.challenges.put(1, moved)) == rule
+  expect broken_in(sample_with_a_count(), "cora", day, db => db.challenges.put(1, moved))
+    == "a start can't be undone"
 }
 
 test "final results never change" {
@@ -125,4 +137,10 @@ test "points follow from the count and the usual day" {
   expect broken_by("di", 2, db => set_day(edit db, "di", 2, 2_999, 3)) == rule
   expect broken_by("di", 2, db => db.points.put((1, "di", march(2)), 1)) == rule
   expect broken_by("di", 2, db => db.counts.put((1, "di", march(2)), Private("di", 3_000))) == rule
+}
+
+test "every count is for a day of its challenge" {
+  (last_day, rule) = each((9, ""), (8, "every count is for a day of its challenge"))
+  shorter = Challenge { ..spring(), last_day: march(last_day) }
+  expect broken_in(sample_with_a_count(), "cora", 5, db => db.challenges.put(1, shorter)) == rule
 }
