@@ -30,10 +30,10 @@ pub fn numbered(db: State, number: Int, now: Moment) -> Season {
 }
 
 // Each change names the challenge that its screen showed, so that one from an old screen can't land
-// in the next challenge.
+// in the next challenge. An earlier challenge stays closed even if the server's clock is set back.
 pub fn still_open(db: State, number: Int, now: Moment) -> Season {
   season = numbered(db, number, now)
-  if season.phase is :final {
+  if season.phase is :final or number != db.challenges.size() {
     fail calls.invalid("That challenge is over, and its results are final.")
   }
 

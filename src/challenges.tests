@@ -1,6 +1,7 @@
+import tasks
 import test_tabs { css }
 import server/scenarios { anonymous }
-import ../share/schedule { march, spring }
+import ../share/schedule { encore, march, spring }
 import ./account { joined, signed_in }
 import ./diaries { coordinator_and_ann }
 import ./main { play }
@@ -110,6 +111,33 @@ test "the next challenge waits for final results, which then stay as they are" w
       == "That challenge is over, and its results are final."
     coordinator.send(next)
     expect coordinator.send(Server.challenges.current())?.number == 2
+  })
+}
+
+test "setting the server's clock back doesn't reopen an earlier challenge" with scenarios {
+  play(() => {
+    (coordinator, ann) = coordinator_and_ann()
+    go_to_march(19)
+    coordinator.send(Server.challenges.plan(encore()))
+    go_to_march(15)
+    too_late = "That challenge is over, and its results are final."
+    expect refusal(ann, Server.diaries.enter(1, march(15), 6_000)) == too_late
+    expect refusal(coordinator, change_to(Challenge { ..spring(), last_day: march(31) }))
+      == too_late
+  })
+}
+
+test "of two challenges that are planned at once, the second is refused" with scenarios {
+  play(() => {
+    (coordinator, plans) = (signed_in("admin"), [spring(), encore()])
+    answers = simulate(only: [], () => {
+      tasks.map_index(2, i => refusal(coordinator, Server.challenges.plan(plans[i])))
+    })
+
+    saved = coordinator.send(Server.challenges.all())
+    expect saved.size == 1
+    too_soon = "{saved[0].challenge.name} has to finish before you can plan another."
+    expect answers.map(it => it == too_soon) == plans.map(it => it != saved[0].challenge)
   })
 }
 

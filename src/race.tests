@@ -1,6 +1,6 @@
 import test_tabs { css }
 import server/scenarios { TestClient, anonymous, wait }
-import ../share/schedule { Challenge, march, spring }
+import ../share/schedule { encore }
 import ./account { joined }
 import ./diaries
 import ./main { play }
@@ -49,8 +49,7 @@ test "a walker's points go with them to another team, or out of the race" {
 
 fn plan_a_second(coordinator: TestClient) {
   go_to_march(19)
-  second = Challenge { name: "Encore", first_day: march(22), last_day: march(28), zone: "UTC" }
-  coordinator.send(Server.challenges.plan(second))
+  coordinator.send(Server.challenges.plan(encore()))
 }
 
 test "the next challenge starts from nothing, and the last one keeps its results" {

@@ -25,12 +25,35 @@ fn keeps_start(before: State, after: State, now: Moment) -> Bool {
 }
 
 fn keeps_results(before: State, after: State, now: Moment) -> Bool {
-  after.challenges.all_old_rows(before.challenges, row => zones.phase(row, now) is not :final)
+  after.challenges.all_changes(before.challenges, (number, old_row, _) => {
+    old_row is none or before.is_open(number, now)
+  })
     and after.usuals.all_changes(before.usuals, (key, _, _) => before.is_open(key.0, now))
     and after.teams.all_changes(before.teams, (key, _, _) => before.is_open(key.0, now))
     and after.places.all_changes(before.places, (key, _, _) => before.is_open(key.0, now))
     and after.counts.all_changes(before.counts, (key, _, _) => before.is_open(key.0, now))
     and after.points.all_changes(before.points, (key, _, _) => before.is_open(key.0, now))
+}
+
+fn plans_in_turn(before: State, after: State, now: Moment) -> Bool {
+  latest = before.challenges.size()
+  after.challenges.all_changes(before.challenges, (number, old_row, _) => {
+    old_row is not none or (number == latest + 1 and not before.is_open(latest, now))
+  })
+}
+
+fn sets_no_past_dates(before: State, after: State, now: Moment) -> Bool {
+  after.challenges.all_changes(before.challenges, (_, earlier, new_row) => {
+    later = new_row else return true
+    today = zones.today(later, now)
+    keeps_first_day = earlier?.first_day == later.first_day and earlier?.zone == later.zone
+    (keeps_first_day or later.first_day >= today)
+      and (earlier?.last_day == later.last_day or later.last_day >= today)
+  })
+}
+
+fn lengths_are_allowed(before: State, after: State) -> Bool {
+  after.challenges.all_new_values(before.challenges, it => it.length(), days => 1 <= days <= 100)
 }
 
 fn owners_match(before: State, after: State) -> Bool {
@@ -136,6 +159,7 @@ fn State.phase_of(self, number: Int, now: Moment) -> Phase? {
   zones.phase(try @challenges.get(number), now)
 }
 
-fn State.is_open(self, number: Int, now: Moment) -> Bool {
-  @phase_of(number, now) is some(phase) and phase is not :final
+// Only the latest challenge can be open, whatever the clock says.
+pub fn State.is_open(self, number: Int, now: Moment) -> Bool {
+  number == @challenges.size() and @phase_of(number, now) is some(phase) and phase is not :final
 }

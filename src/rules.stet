@@ -28,6 +28,19 @@ pub State is saved_state.Stored {
     kept_results = tx.keeps_rule("final results never change", keeps_results(before, after, tx.now))
     proved require kept_results
 
+    kept_turns = tx.keeps_rule("one challenge runs at a time", plans_in_turn(before, after, tx.now))
+    proved require kept_turns
+
+    kept_past = tx.keeps_rule(
+      "a first or last day is never set to a day that has passed",
+      sets_no_past_dates(before, after, tx.now),
+    )
+    proved require kept_past
+
+    kept_length =
+      tx.keeps_rule("a challenge lasts 1 to 100 days", lengths_are_allowed(before, after))
+    proved require kept_length
+
     kept_owners = tx.keeps_rule(
       "a private row is owned by the walker whom it's about",
       owners_match(before, after),

@@ -1,6 +1,6 @@
 // These tests break each rule in rules.stet on purpose. The mutations never do, so nothing else
 // would notice if a rule were weakened or removed.
-import ../share/schedule { march, spring }
+import ../share/schedule { encore, march, spring }
 import ../share/scoring { UsualSteps }
 import ../share/usual { Review }
 
@@ -56,7 +56,7 @@ test "only a coordinator can set someone else's name" {
 
 test "only a coordinator organizes the challenge" {
   (user_id, rule) = each(("cora", ""), ("ann", "only a coordinator organizes the challenge"))
-  expect broken_by(user_id, 1, db => db.challenges.put(2, spring())) == rule
+  expect broken_by(user_id, 19, db => db.challenges.put(2, encore())) == rule
   expect broken_by(user_id, 1, db => db.teams.put((1, "cats"), cats)) == rule
   expect broken_by(user_id, 1, db => db.places.put((1, "ann"), "hares")) == rule
 }
@@ -77,6 +77,35 @@ test "final results never change" {
   expect broken_by("cora", day, db => db.teams.put((1, "cats"), cats)) == rule
   expect broken_by("cora", day, db => db.places.remove((1, "di"))) == rule
   expect broken_by("bo", day, db => set_usual(edit db, "bo", 8_000, :waiting)) == rule
+}
+
+test "an earlier challenge stays final if the clock is set back" {
+  var before = sample()
+  before.challenges.insert(2, encore())
+  rule = "final results never change"
+  longer = Challenge { ..spring(), last_day: march(31) }
+  expect broken_in(before, "cora", 9, db => db.challenges.put(1, longer)) == rule
+  expect broken_in(before, "di", 9, db => set_day(edit db, "di", 2, 3_000, 3)) == rule
+}
+
+test "one challenge runs at a time" {
+  rule = "one challenge runs at a time"
+  expect broken_by("cora", each(1, 2, 18), db => db.challenges.put(2, encore())) == rule
+  expect broken_by("cora", 19, db => db.challenges.put(3, encore())) == rule
+}
+
+test "a first or last day is never set to a day that has passed" {
+  (delay, rule) = each((0, ""), (1, "a first or last day is never set to a day that has passed"))
+  shorter = Challenge { ..spring(), last_day: march(9) }
+  expect broken_by("cora", 9 + delay, db => db.challenges.put(1, shorter)) == rule
+  expect broken_by("cora", 22 + delay, db => db.challenges.put(2, encore())) == rule
+}
+
+test "a challenge lasts 1 to 100 days" {
+  refused = "a challenge lasts 1 to 100 days"
+  (days, rule) = each((0, refused), (1, ""), (100, ""), (101, refused))
+  changed = Challenge { ..spring(), last_day: march(1).plus_days(days) else panic("it's in 2027") }
+  expect broken_by("cora", 1, db => db.challenges.put(1, changed)) == rule
 }
 
 test "a private row is owned by the walker whom it's about" {
