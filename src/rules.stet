@@ -41,12 +41,6 @@ pub State is saved_state.Stored {
       tx.keeps_rule("a challenge lasts 1 to 100 days", lengths_are_allowed(before, after))
     proved require kept_length
 
-    kept_owners = tx.keeps_rule(
-      "a private row is owned by the walker whom it's about",
-      owners_match(before, after),
-    )
-    proved require kept_owners
-
     kept_declaring = tx.keeps_rule(
       "only the walker declares their usual day",
       declares_own_usual(before, after, tx.user_id),
@@ -76,10 +70,21 @@ pub State is saved_state.Stored {
       enters_real_days(before, after, tx.now),
     )
     proved require kept_days
+
+    // Only the tests that break a rule on purpose skip this.
+    if not tx.skips_proof {
+      proved require if before.is_valid() { after.is_valid() }
+    }
   }
 
   // These say how rows agree with one another. A new release also tests them on the rows it finds.
   fn invariants(before: State, after: State, edit checks: saved_state.Checks) {
+    kept_owners = checks.keeps_rule(
+      "a private row is owned by the walker whom it's about",
+      owners_match(before, after),
+    )
+    proved require kept_owners
+
     kept_approvals = checks.keeps_rule(
       "nobody is on a team without an approved usual day",
       members_are_approved(before, after),

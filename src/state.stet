@@ -2,6 +2,7 @@
 // the reply is sent. rules.stet has the rules that every change follows.
 part rules
 part rule_checks
+part validity
 
 import time { Date }
 import server/members

@@ -1,0 +1,34 @@
+// What's true of all the saved rows at once. It's proved of a new server here, and in rules.stet
+// that every change keeps it. The invariants there test it of rows that another release saved.
+part of state
+
+pub spec fn State.is_valid(self) -> Bool {
+  (every key: WalkerKey { @has_valid_walker(key) }) and every key: DayKey { @has_valid_day(key) }
+}
+
+pub proof fn new_state_is_valid() { claim State {}.is_valid() }
+
+// A walker owns their usual day. If they're on a team, it exists, and their usual day is approved.
+spec fn State.has_valid_walker(self, key: WalkerKey) -> Bool {
+  (if @usuals.row(key) is some(row) { row.owner == key.1 })
+    and if @places.row(key) is some(team_id) {
+      @teams.row((key.0, team_id)) is not none and @usual_at(key)?.review == :approved
+    }
+}
+
+// A count is its walker's, is for a day of its challenge, and has just the points that it earns.
+spec fn State.has_valid_day(self, key: DayKey) -> Bool {
+  (number, walker_id, date) = key
+  count = @counts.row(key) else return @points.row(key) is none
+  challenge = @challenges.row(number) else return false
+  declared = @usual_at((number, walker_id)) else return false
+  count.owner == walker_id
+    and challenge.first_day <= date <= challenge.last_day
+    and @points.row(key) == scoring.points_for(declared.steps, inside(count))
+}
+
+// ## How claims read the private rows
+
+pub spec fn State.usual_at(self, key: WalkerKey) -> Usual? { inside(try @usuals.row(key)) }
+
+pub spec fn State.count_at(self, key: DayKey) -> Steps? { inside(try @counts.row(key)) }
