@@ -38,5 +38,11 @@ pub fn Challenge.last_entry_day(self) -> Date { @last_day.plus_days(catch_up_day
 
 // The days of the challenge that have begun, in order.
 pub fn Challenge.days_so_far(self, today: Date) -> List<Date> {
+  claim every date: Date {
+    result.has(date) == (@first_day <= date <= @last_day and date <= today)
+  }
+
+  claim every i, date in result { date.day_number() == @first_day.day_number() + i }
+
   @first_day.through(min(today, @last_day))
 }

@@ -8,7 +8,7 @@ import ../share/usual { Usual }
 import ./roles { Role }
 import ./state { DayKey, State }
 
-fn may_see_steps(user: User, walker_id: Str) -> Bool {
+pub fn may_see_steps(user: User, walker_id: Str) -> Bool {
   user.id == walker_id or roles.with_rank(user.role) is :coordinator
 }
 
@@ -37,6 +37,9 @@ pub fn usual_of(db: State, user: User, number: Int, walker_id: Text) -> Usual? {
 }
 
 pub fn count_on(db: State, user: User, day: DayKey) -> Steps? {
+  claim succeeds == may_see_steps(user, day.1)
+  claim if succeeds { result == db.count_at(day) }
+
   check_may_see_steps(user, day.1)
   stored = try db.counts.get(day)
   open(user, stored) else panic("a row is owned by the walker in its key")

@@ -19,6 +19,13 @@ fn Season.new(number: Int, challenge: Challenge, now: Moment) -> Season {
   }
 }
 
+pub spec fn Season.is_as_saved(self, db: State, number: Int, now: Moment) -> Bool {
+  @number == number
+    and db.challenges.row(number) == @challenge
+    and @today == zones.today(@challenge, now)
+    and @phase == @challenge.phase_on(@today)
+}
+
 pub fn latest(db: State, now: Moment) -> Season? {
   number = db.challenges.size()
   Season(number, try db.challenges.get(number), now)

@@ -7,9 +7,11 @@ import ../share/usual { Usual }
 import ./access
 import ./account
 import ./challenges { Season }
+import ./roles { Role }
 import ./sealing
-import ./state { State }
+import ./state { DayKey, State }
 import ./teams { ListedTeam }
+import ./zones
 
 // `steps` is none if the day hasn't been entered.
 pub data Day { key date: Date, steps: Steps?, points: Points }
@@ -19,14 +21,31 @@ pub data Diary { season: Season, name: Text, usual: Usual?, team: ListedTeam?, d
 
 // The user's own diary for the current challenge, if one has been planned.
 export query mine(user: User, db: State, now: Now) -> Diary? {
+  spec latest = db.challenges.size()
+  claim succeeds and (result is none) == (db.challenges.row(latest) is none)
+  claim if succeeds and db.is_valid() and result is some(diary) {
+    diary.season.is_as_saved(db, latest, now) and diary.is_as_saved(db, user.id)
+  }
+
   read_diary(db, user, try challenges.latest(db, now), user.id)
 }
 
 export query of_walker(user: User, db: State, now: Now, number: Int, walker_id: Text) -> Diary {
+  spec may_see = user.id == walker_id or user.role >= Role.coordinator.rank()
+  claim succeeds == (may_see and db.challenges.row(number) is not none)
+  claim if succeeds and db.is_valid() {
+    result.season.is_as_saved(db, number, now) and result.is_as_saved(db, walker_id)
+  }
+
   read_diary(db, user, challenges.numbered(db, number, now), walker_id)
 }
 
 fn read_diary(db: State, user: User, season: Season, walker_id: Text) -> Diary {
+  claim succeeds == access.may_see_steps(user, walker_id)
+  claim if succeeds and db.is_valid() {
+    result.season == season and result.is_as_saved(db, walker_id)
+  }
+
   number = season.number
   Diary {
     season,
@@ -51,14 +70,9 @@ export mutation enter(
   steps: Steps,
 ) -> Points {
   spec day = (number, user.id, date)
-  claim if succeeds {
-    db.counts.row(day) is some(row)
-      and sealing.inside(row) == steps
-      and db.points.row(day) == result
-  }
-
-  claim db.counts.differs_only_at(old db.counts, day)
-    and db.points.differs_only_at(old db.points, day)
+  claim succeeds == may_enter(old db, day, now)
+  claim if succeeds { db.count_at(day) == steps and db.points.row(day) == result }
+  claim changes_only_day(old db, db, day)
 
   check_has_begun(challenges.still_open(db, number, now), date)
   if not db.places.has((number, user.id)) {
@@ -73,7 +87,27 @@ export mutation enter(
   points
 }
 
+// The claims above say nothing about a call that panics. Nothing calls this, but it's proved.
+pub fn entering_never_panics(
+  user: User,
+  edit db: State,
+  now: Now,
+  number: Int,
+  date: Date,
+  steps: Steps,
+) {
+  proved require db.is_valid()
+  claim never panics
+
+  _ = enter(user, edit db, now, number, date, steps)
+}
+
 export mutation clear(user: User, edit db: State, now: Now, number: Int, date: Date) {
+  spec day = (number, user.id, date)
+  claim succeeds == (old db).is_open(number, now)
+  claim if succeeds { db.counts.row(day) is none and db.points.row(day) is none }
+  claim changes_only_day(old db, db, day)
+
   _ = challenges.still_open(db, number, now)
   db.counts.remove((number, user.id, date))
   db.points.remove((number, user.id, date))
@@ -85,4 +119,32 @@ fn check_has_begun(season: Season, date: Date) {
   }
 
   if date > season.today { fail calls.invalid("That day hasn't begun yet.") }
+}
+
+// ## What the claims mean
+
+spec fn may_enter(db: State, day: DayKey, now: Moment) -> Bool {
+  (number, walker_id, date) = day
+  challenge = db.challenges.row(number) else return false
+  db.is_open(number, now)
+    and db.places.row((number, walker_id)) is not none
+    and challenge.first_day <= date <= challenge.last_day
+    and date <= zones.today(challenge, now)
+}
+
+spec fn changes_only_day(before: State, after: State, day: DayKey) -> Bool {
+  after.counts.differs_only_at(before.counts, day)
+    and after.points.differs_only_at(before.points, day)
+    and identical(after, State { ..before, counts: after.counts, points: after.points })
+}
+
+// The diary has this walker's saved usual day, and their count and points on each day so far.
+spec fn Diary.is_as_saved(self, db: State, walker_id: Text) -> Bool {
+  number = @season.number
+  @usual == db.usual_at((number, walker_id))
+    and @days.map(day => day.date) == @season.challenge.days_so_far(@season.today)
+    and every day in @days {
+      day.steps == db.count_at((number, walker_id, day.date))
+        and day.points == (db.points.row((number, walker_id, day.date)) else 0)
+    }
 }
