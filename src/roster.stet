@@ -5,6 +5,7 @@ import server/backend { Now, Staff, Tx, User }
 import ../share/usual { Note, Review, Usual }
 import ./access
 import ./challenges { Season }
+import ./roles { Role }
 import ./sealing
 import ./state { State }
 import ./teams
@@ -51,6 +52,15 @@ fn declaration_of(db: State, user: User, number: Int, walker_id: Text) -> Declar
 
 // allow(mass-assignment): What was seen is only compared with what's saved.
 export mutation approve(staff: Staff, edit db: State, edit tx: Tx, seen: Seen<Declaration>) {
+  spec key = (seen.value.number, seen.value.walker_id)
+  claim if may_decide(old db, staff, old tx, seen.value) { succeeds }
+  claim if succeeds { (old db).usual_at(key) == seen.value.usual }
+  claim if succeeds {
+    db.usual_at(key) == Usual { ..seen.value.usual, review: :approved }
+  }
+
+  claim usuals.changes_only_walker(old db, db, key) and identical(db.places, old db.places)
+
   decide(edit db, tx, User.of_staff(staff), seen, :approved)
 }
 
@@ -62,6 +72,15 @@ export mutation send_back(
   seen: Seen<Declaration>,
   note: Note,
 ) {
+  spec key = (seen.value.number, seen.value.walker_id)
+  claim if may_decide(old db, staff, old tx, seen.value) { succeeds }
+  claim if succeeds { (old db).usual_at(key) == seen.value.usual }
+  claim if succeeds {
+    db.usual_at(key) == Usual { ..seen.value.usual, review: :sent_back(note) }
+  }
+
+  claim usuals.changes_only_walker(old db, db, key)
+
   decide(edit db, tx, User.of_staff(staff), seen, :sent_back(note))
 }
 
@@ -77,4 +96,14 @@ fn decide(edit db: State, tx: Tx, user: User, seen: Seen<Declaration>, review: R
   usuals.check_unlocked(db, season, walker_id, saved.usual)
   db.usuals.put((number, walker_id), sealing.seal(walker_id, Usual { ..saved.usual, review }))
   if review is not :approved { db.places.remove((number, walker_id)) }
+}
+
+// A decision has to be accepted if it's about someone else's usual day, as that's saved now.
+spec fn may_decide(db: State, staff: Staff, tx: Tx, seen: Declaration) -> Bool {
+  key = (seen.number, seen.walker_id)
+  staff.role >= Role.coordinator.rank()
+    and seen.walker_id != tx.user_id
+    and db.usual_at(key) == seen.usual
+    and db.is_open(seen.number, tx.now)
+    and usuals.is_unlocked(db, key, tx.now)
 }
