@@ -58,6 +58,15 @@ export query time_zones(_staff: Staff) -> List<Text> { tzdata.names() }
 
 // allow(mass-assignment): A coordinator chooses every field of a challenge.
 export mutation plan(_staff: Staff, edit db: State, now: Now, challenge: Challenge) {
+  spec number = (old db).challenges.size() + 1
+  claim succeeds
+    == (not (old db).is_open(number - 1, now)
+      and zones.exists(challenge.zone)
+      and challenge.first_day >= zones.today(challenge, now)
+      and 0 <= time.days_between(challenge.first_day, challenge.last_day) < 100)
+  claim if succeeds { db.challenges.row(number) == challenge }
+  claim identical(db, State { ..old db, challenges: db.challenges })
+
   if latest(db, now) is some(season) and season.phase is not :final {
     fail calls.invalid("{season.challenge.name} has to finish before you can plan another.")
   }

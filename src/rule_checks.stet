@@ -53,7 +53,11 @@ fn sets_no_past_dates(before: State, after: State, now: Moment) -> Bool {
 }
 
 fn lengths_are_allowed(before: State, after: State) -> Bool {
-  after.challenges.all_new_values(before.challenges, it => it.length(), days => 1 <= days <= 100)
+  after.challenges.all_new_values(
+    before.challenges,
+    it => time.days_between(it.first_day, it.last_day) + 1,
+    days => 1 <= days <= 100,
+  )
 }
 
 fn owners_match(before: State, after: State) -> Bool {

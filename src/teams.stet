@@ -7,6 +7,7 @@ import ../share/team { Team }
 import ./access
 import ./account
 import ./challenges { Season }
+import ./roles { Role }
 import ./state { State, WalkerKey }
 
 pub data Member { key id: Text, name: Text, team_id: Text? }
@@ -111,6 +112,15 @@ export mutation place(
   from: Text?,
   to: Text?,
 ) {
+  spec walker = (number, walker_id)
+  claim if staff.role >= Role.coordinator.rank() {
+    succeeds == may_move(old db, walker, from, to, now)
+  }
+
+  claim if succeeds { db.places.row(walker) == to }
+  claim db.places.differs_only_at(old db.places, walker)
+  claim identical(db, State { ..old db, places: db.places })
+
   _ = challenges.still_open(db, number, now)
   key = (number, walker_id)
   if db.places.get(key) != from { fail calls.invalid("Someone else has just moved them.") }
@@ -118,8 +128,21 @@ export mutation place(
   put_on_team(edit db, User.of_staff(staff), number, walker_id, team_id)
 }
 
+spec fn may_move(db: State, walker: WalkerKey, from: Text?, to: Text?, now: Moment) -> Bool {
+  db.is_open(walker.0, now)
+    and db.places.row(walker) == from
+    and if to is some(team_id) {
+      db.usual_at(walker)?.review == :approved and db.teams.row((walker.0, team_id)) is not none
+    }
+}
+
 // Puts each approved walker who has no team on whichever is smallest by then.
 export mutation place_the_rest(staff: Staff, edit db: State, now: Now, number: Int) {
+  // Nobody who already has a team is moved.
+  claim every key: WalkerKey {
+    if (old db).places.row(key) is some(team_id) { db.places.row(key) == team_id }
+  }
+
   _ = challenges.still_open(db, number, now)
   (user, choices) = (User.of_staff(staff), all_in(db, number))
   for walker_id in approved_ids(db, user, number) {
