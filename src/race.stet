@@ -1,4 +1,6 @@
 // The team race, which everyone who is signed in may see.
+part race_meaning
+
 import time { Date }
 import extra/text_order
 import server/backend { Now, User }
@@ -32,26 +34,88 @@ export query standings(user: User, db: State, now: Now, number: Int?) -> Race? {
   // The race reads no step count and no usual day.
   claim never uses access.open
 
+  spec wanted = number else db.challenges.size()
+  claim (succeeds and result is not none) == (db.challenges.row(wanted) is not none)
+  claim if succeeds and result is some(race) {
+    race.season.is_as_saved(db, wanted, now)
+      and has_each_team_once(db, wanted, race.standings)
+      and (every it in race.standings { it.is_as_saved(db, race.season) })
+      and is_ranked(race.standings)
+  }
+
   season = if number is some(chosen) {
     challenges.numbered(db, chosen, now)
   } else {
     try challenges.latest(db, now)
   }
 
-  var listed = teams.all_in(db, season.number).filter_map(it => standing(db, user, season, it))
+  Race { season, standings: ranked(unranked(db, user, season)) }
+}
+
+fn unranked(db: State, user: User, season: Season) -> List<Standing> {
+  claim has_each_team_once(db, season.number, result)
+  claim every it in result { it.is_as_saved(db, season) }
+
+  var found = List<Standing>()
+  all_teams = teams.all_in(db, season.number)
+  for done, listed in all_teams {
+    invariant every it in found { it.is_as_saved(db, season) }
+    invariant every it in found {
+      every i in done..all_teams.size { it.id != all_teams[i].id }
+    }
+
+    invariant found.all_distinct(it => it.id)
+    invariant every i in 0..done {
+      found.any(it => it.id == all_teams[i].id) or is_empty_team(db, season.number, all_teams[i].id)
+    }
+
+    if standing(db, user, season, listed) is some(it) { found.push(it) }
+  }
+
+  found
+}
+
+fn ranked(take listed: List<Standing>) -> List<Standing> {
+  claim is_ranked(result)
+  claim is_permutation(result.map(without_rank), (old listed).map(without_rank))
+
   field = listed.map(it => it.tally)
   for edit it in listed { it.rank = it.tally.rank_among(field) }
+  prove listed.map(it => it.tally) == field
+  prove every it in listed { it.rank == it.tally.rank_among(field) }
+  prove has_right_ranks(listed)
   listed.sort_by(it => it.rank)
-  Race { season, standings: listed }
+  prove has_right_ranks(listed)
+  prove every i in 0..listed.size {
+    every j in 0..listed.size {
+      if is_ahead(listed[i].tally, listed[j].tally) { listed[i].rank < listed[j].rank }
+    }
+  } by {
+    ahead_ranks_higher(listed, i, j)
+  }
+
+  listed
 }
 
 // Returns none for an empty team.
 fn standing(db: State, user: User, season: Season, listed: ListedTeam) -> Standing? {
-  member_ids = db.places.all_with_key(it => it.team, listed.id).map(row => row.key().1)
+  proved require db.teams.row((season.number, listed.id)) == listed.team
+  claim if result is some(it) { it.id == listed.id and it.is_as_saved(db, season) }
+  claim if result is none { is_empty_team(db, season.number, listed.id) }
+
+  member_ids = members_of(db, season.number, listed.id)
   members = try TeamSize.of(member_ids.size)
   days = season.challenge.days_so_far(season.today)
   var racers = List<Racer>(), totals = List.filled(days.size, Size(0))
-  for id in member_ids {
+  for done, id in member_ids {
+    invariant racers.size == done and totals.size == days.size
+    invariant every i in 0..done { racers[i].id == member_ids[i] }
+    invariant every racer in racers {
+      racer.points == saved_total(db, season.number, racer.id, days)
+    }
+
+    invariant (totals.last() else 0) == racers.sum(racer => racer.points)
+
     earned = points_by_day(db, season.number, id, days)
     add_running_total(edit totals, earned)
     latest = earned[max(0, earned.size - 7)..]
@@ -69,11 +133,24 @@ fn standing(db: State, user: User, season: Season, listed: ListedTeam) -> Standi
   }
 }
 
+fn members_of(db: State, number: Int, team_id: Text) -> List<Text> {
+  claim every id: Text { result.has(id) == (db.places.row((number, id)) == team_id) }
+  claim result.all_distinct(id => id)
+
+  db.places.all_with_key(it => it.team, (number, team_id)).keys().map(key => key.1)
+}
+
 fn points_by_day(db: State, number: Int, walker_id: Text, days: [Date]) -> List<Points> {
+  claim result.size == days.size and result.sum() == saved_total(db, number, walker_id, days)
+
   days.map(date => db.points.get((number, walker_id, date)) else 0)
 }
 
 fn add_running_total(edit totals: List<Size>, earned: [Points]) {
+  proved require totals.size == earned.size
+  claim totals.size == earned.size
+  claim every day in 0..totals.size { totals[day] == (old totals)[day] + earned[..day + 1].sum() }
+
   var so_far = 0
   for day, points in earned {
     so_far += points

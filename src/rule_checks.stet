@@ -110,7 +110,7 @@ fn teams_exist(before: State, after: State) -> Bool {
     after.teams.has((key.0, team_id))
   })
     and after.teams.all_changes(before.teams, (key, _, row) => {
-      row is not none or after.places.count_by(it => it.team, key.1) == 0
+      row is not none or after.places.count_by(it => it.team, key) == 0
     })
 }
 

@@ -27,10 +27,11 @@ pub type WalkerKey = (Int, Text)
 // The same, and a day.
 pub type DayKey = (Int, Text, Date)
 
-pub data PlaceIndexes { team: store.Index<Text> }
+// By the challenge's number and the team's id.
+pub data PlaceIndexes { team: store.Index<(Int, Text)> }
 
 pub PlaceIndexes is store.Indexes<WalkerKey, Text> {
-  fn add_keys(edit self, _key: WalkerKey, team_id: Text) { @team.add(team_id) }
+  fn add_keys(edit self, key: WalkerKey, team_id: Text) { @team.add((key.0, team_id)) }
 }
 
 pub type State {

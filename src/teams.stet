@@ -30,7 +30,14 @@ export query board(staff: Staff, db: State, now: Now) -> Board? {
 
 // A challenge's teams, in the order that they were made.
 pub fn all_in(db: State, number: Int) -> List<ListedTeam> {
-  db.teams.all().under(number).map(row => ListedTeam { id: row.key().1, team: row.value() })
+  claim every listed in result { db.teams.row((number, listed.id)) == listed.team }
+  claim every id: Text {
+    if db.teams.row((number, id)) is not none { result.any(it => it.id == id) }
+  }
+
+  claim result.all_distinct(it => it.id)
+
+  db.teams.all().under(number).to_list().map(((key, team)) => ListedTeam { id: key.1, team })
 }
 
 pub fn of_walker(db: State, number: Int, walker_id: Text) -> ListedTeam? {
@@ -49,7 +56,9 @@ fn is_approved(db: State, user: User, number: Int, walker_id: Text) -> Bool {
   access.usual_of(db, user, number, walker_id)?.review == :approved
 }
 
-fn size_of(db: State, team_id: Text) -> Int { db.places.count_by(it => it.team, team_id) }
+fn size_of(db: State, number: Int, team_id: Text) -> Int {
+  db.places.count_by(it => it.team, (number, team_id))
+}
 
 // ## Making teams
 
@@ -80,7 +89,7 @@ export mutation change(
 
 export mutation delete(_staff: Staff, edit db: State, now: Now, number: Int, id: Text) {
   _ = challenges.still_open(db, number, now)
-  if size_of(db, id) > 0 {
+  if size_of(db, number, id) > 0 {
     fail calls.invalid("Move its walkers to another team first.")
   }
 
@@ -152,7 +161,8 @@ export mutation place_the_rest(staff: Staff, edit db: State, now: Now, number: I
     }
 
     if db.places.has((number, walker_id)) { continue }
-    smallest = choices.min_by(it => size_of(db, it.id)) else fail calls.invalid("Add a team first.")
+    smallest =
+      choices.min_by(it => size_of(db, number, it.id)) else fail calls.invalid("Add a team first.")
     put_on_team(edit db, user, number, walker_id, smallest.id)
   }
 }
