@@ -139,9 +139,11 @@ spec fn changes_only_day(before: State, after: State, day: DayKey) -> Bool {
 }
 
 // The diary has this walker's saved usual day, and their count and points on each day so far.
-spec fn Diary.is_as_saved(self, db: State, walker_id: Text) -> Bool {
+pub spec fn Diary.is_as_saved(self, db: State, walker_id: Text) -> Bool {
   number = @season.number
-  @usual == db.usual_at((number, walker_id))
+  @name == account.name_of(db, walker_id)
+    and @team == teams.of_walker(db, number, walker_id)
+    and @usual == db.usual_at((number, walker_id))
     and @days.map(day => day.date) == @season.challenge.days_so_far(@season.today)
     and every day in @days {
       day.steps == db.count_at((number, walker_id, day.date))

@@ -1,0 +1,134 @@
+// Proves that what a walker is sent doesn't depend on anyone else's counts, usual days or notes, in
+// any challenge. Nothing calls this code. Add to it each new export that reads the challenge's
+// tables and doesn't take `Staff`.
+import time { Date }
+import server/backend { Now, User }
+import ../share/scoring { Points, Steps, UsualSteps }
+import ./challenges
+import ./diaries { Diary }
+import ./race
+import ./roles { Role }
+import ./state { DayKey, State, WalkerKey }
+import ./usuals
+
+// Whether the user is no coordinator, and these differ only in other people's private rows. This
+// doesn't ask access.stet who may see what, or it would share a mistake there.
+spec fn look_alike(user: User, db: State, other: State) -> Bool {
+  user.role < Role.coordinator.rank()
+    and db.is_valid()
+    and other.is_valid()
+    and identical(other, State { ..db, usuals: other.usuals, counts: other.counts })
+    and (every key: WalkerKey {
+      if key.1 == user.id { identical(db.usuals.row(key), other.usuals.row(key)) }
+    })
+    and every key: DayKey {
+      if key.1 == user.id { identical(db.counts.row(key), other.counts.row(key)) }
+    }
+}
+
+// A refusal can give a secret away too, so those are compared as well.
+type Outcome<T, E> = replied(T) | refused(E)
+
+fn outcome<T, E>(call: fn() -> T fails E) -> Outcome<T, E> {
+  :replied(call() catch refusal { return :refused(refusal) })
+}
+
+pub fn race_tells_nothing(
+  user: User,
+  db: State,
+  other: State,
+  now: Now,
+  number: Int?,
+) -> ProofOnly<Bool> fails nothing {
+  proved require look_alike(user, db, other)
+  claim result
+
+  first = outcome(() => race.standings(user, db, now, number))
+  second = outcome(() => race.standings(user, other, now, number))
+  proof_only(identical(first, second))
+}
+
+pub fn challenges_tell_nothing(user: User, db: State, other: State, now: Now) -> ProofOnly<Bool>
+    fails nothing {
+  proved require look_alike(user, db, other)
+  claim result
+
+  first = outcome(() => (challenges.current(user, db, now), challenges.all(user, db, now)))
+  second = outcome(() => (challenges.current(user, other, now), challenges.all(user, other, now)))
+  proof_only(identical(first, second))
+}
+
+pub fn own_diary_tells_nothing(user: User, db: State, other: State, now: Now) -> ProofOnly<Bool>
+    fails nothing {
+  proved require look_alike(user, db, other)
+  claim result
+
+  first = outcome(() => diaries.mine(user, db, now))
+  second = outcome(() => diaries.mine(user, other, now))
+  if first is :replied(some(one)) and second is :replied(some(two)) {
+    proof diaries_agree(user, db, other, one, two)
+  }
+
+  proof_only(identical(first, second))
+}
+
+pub fn any_diary_tells_nothing(
+  user: User,
+  db: State,
+  other: State,
+  now: Now,
+  number: Int,
+  walker_id: Text,
+) -> ProofOnly<Bool> fails nothing {
+  proved require look_alike(user, db, other)
+  claim result
+
+  first = outcome(() => diaries.of_walker(user, db, now, number, walker_id))
+  second = outcome(() => diaries.of_walker(user, other, now, number, walker_id))
+  if first is :replied(one) and second is :replied(two) {
+    proof diaries_agree(user, db, other, one, two)
+  }
+
+  proof_only(identical(first, second))
+}
+
+pub type Write = enter(Date, Steps) | clear(Date) | declare(UsualSteps) | withdraw
+
+fn send(user: User, edit db: State, now: Now, number: Int, write: Write) -> Points? {
+  match write {
+    :enter(date, steps) => return diaries.enter(user, edit db, now, number, date, steps)
+    :clear(date) => diaries.clear(user, edit db, now, number, date)
+    :declare(steps) => usuals.declare(user, edit db, now, number, steps)
+    :withdraw => usuals.withdraw(user, edit db, now, number)
+  }
+
+  none
+}
+
+pub fn writes_tell_nothing(
+  user: User,
+  edit db: State,
+  edit other: State,
+  now: Now,
+  number: Int,
+  write: Write,
+) -> ProofOnly<Bool> fails nothing {
+  proved require look_alike(user, db, other)
+  claim result
+
+  prove (db.counts.count_under((number, user.id)) == 0)
+    == (other.counts.count_under((number, user.id)) == 0)
+  first = outcome(() => send(user, edit db, now, number, write))
+  second = outcome(() => send(user, edit other, now, number, write))
+  proof_only(identical(first, second))
+}
+
+proof fn diaries_agree(user: User, db: State, other: State, one: Diary, two: Diary) {
+  require look_alike(user, db, other) and one.season == two.season
+  require one.is_as_saved(db, user.id) and two.is_as_saved(other, user.id)
+  claim identical(one, two)
+
+  prove one.days.size == two.days.size
+  prove every i in 0..one.days.size { one.days[i].date == two.days[i].date }
+  prove every i in 0..one.days.size { identical(one.days[i], two.days[i]) }
+}
