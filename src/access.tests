@@ -1,9 +1,10 @@
-import calls { Edit }
+import calls { Edit, Seen }
 import server/access_test { Customer }
-import server/scenarios { anonymous }
+import server/scenarios { TestClient, anonymous }
 import server/two_worlds
-import ../share/schedule { march, spring }
+import ../share/schedule { encore, march, spring }
 import ../share/team { Team }
+import ../share/usual { Note }
 import ./account { joined, signed_in }
 import ./diaries
 import ./main { play }
@@ -13,8 +14,9 @@ import ./scenes {
 }
 import ./usuals
 import ./challenges
-import ./roster
+import ./roster { Declaration }
 import ./teams
+import ./race
 
 with scenarios
 
@@ -52,6 +54,28 @@ test "the server refuses a walker every call that their page leaves out" {
   })
 }
 
+test "a visitor is refused even what all colleagues share" {
+  play_on_first_day(() => {
+    replies = [
+      anonymous().post_call(Server.challenges.current()),
+      anonymous().post_call(Server.challenges.all()),
+      anonymous().post_call(Server.race.standings(1)),
+    ]
+    for reply in replies { expect reply.status() == 401 }
+  })
+}
+
+test "a coordinator who is demoted stops seeing other people's steps at once" {
+  play_on_first_day(() => {
+    (ann, (bo, bo_id)) = (declared("ann", 4_000), invited("bo", :coordinator))
+    reading = Server.diaries.of_walker(1, id_of(ann))
+    expect bo.send(reading).usual?.steps == 4_000
+    signed_in("admin").send(Server.people.set_role(bo_id, :walker))
+    expect bo.post_call(reading).status() == 403
+    expect bo.post_call(Server.roster.current()).status() == 403
+  })
+}
+
 // The first test lets a `:shared` route send anything. Each of these plays a scene twice, changing
 // only a secret, and fails if any route then sends an outsider something different.
 
@@ -67,7 +91,7 @@ test "a teammate can't tell two counts apart if they earn the same points" {
       () => ann.post_call(Server.diaries.enter(1, march(2), 5_001)),
       () => ann.post_call(Server.diaries.enter(1, march(2), 5_987)),
     )
-    expect bo.send(Server.diaries.of_walker(1, id_of(ann))) fails _
+    pry(bo, ann)
     expect bo.send(Server.usuals.withdraw(1)) fails _
   })
 }
@@ -85,6 +109,55 @@ test "a colleague can't tell what usual day someone has declared" {
     coordinator = signed_in("admin")
     approve_usual(coordinator, ann)
     coordinator.send(moving(ann, none, add_team(coordinator, "Hares")))
+    pry(bo, ann)
+  })
+}
+
+test "a colleague can't tell what a note says, or that a usual day was sent back" {
+  set_time_limit(5m)
+  other_note: Note? = each("You ran a marathon.", none)
+  two_worlds.run(play_on_first_day, worlds => {
+    (coordinator, ann, bo) = (signed_in("admin"), declared("ann", 400), declared("bo", 400))
+    seen = seen_by(coordinator, ann)
+    _ = worlds.secretly_either(
+      owner: ann,
+      outsiders: [bo, anonymous()],
+      () => coordinator.post_call(Server.roster.send_back(seen, "Is a zero missing?")),
+      () => coordinator.post_call(match other_note {
+        some(note) => Server.roster.send_back(seen, note)
+        none => Server.roster.approve(seen)
+      }),
+    )
+    pry(bo, ann)
+
+    // A decision is compared with what's saved, so a right guess mustn't get a different refusal.
+    guess = Usual { steps: 400, review: :sent_back("Is a zero missing?") }
+    guessing = Server.roster.approve(Seen.of(Declaration { ..seen.value, usual: guess }))
+    expect bo.post_call(guessing).status() == 403
+  })
+}
+
+test "counts stay private once their challenge is over" {
+  set_time_limit(5m)
+  has_another = each(false, true)
+  two_worlds.run(play_on_first_day, worlds => {
+    coordinator = signed_in("admin")
+    hares = add_team(coordinator, "Hares")
+    (ann, bo) = (placed(coordinator, "ann", 4_000, hares), placed(coordinator, "bo", 4_000, hares))
+    walked(bo, [5_500])  // so that a list in order of steps would differ
+    _ = worlds.secretly_either(
+      owner: ann,
+      outsiders: [bo, anonymous()],
+      () => ann.post_call(Server.diaries.enter(1, march(2), 5_001)),
+      () => ann.post_call(Server.diaries.enter(1, march(2), 5_987)),
+    )
+    go_to_march(19)
+    if has_another {
+      coordinator.send(Server.challenges.plan(encore()))
+      for walker in [ann, bo] { walker.send(Server.usuals.declare(2, 4_000)) }
+    }
+
+    pry(bo, ann)
   })
 }
 
@@ -99,6 +172,13 @@ test "only a coordinator can tell what a walker's email address is" {
       () => admin.post_call(Server.people.invite("Ann", "amy@example.com", :walker)),
     )
   })
+}
+
+// Asks for the owner's diary. `two_worlds` compares these refusals too.
+fn pry(colleague: TestClient, owner: TestClient) {
+  reading = Server.diaries.of_walker(1, id_of(owner))
+  expect colleague.post_call(reading).status() == 403
+  expect anonymous().post_call(reading).status() == 401
 }
 
 fn play_on_first_day(scene: fn()) {
