@@ -1,104 +1,181 @@
-// Plays generated challenges against the real server, and compares it with a plain model.
-import server/scenarios { TestClient }
-import ../share/schedule { march }
+// Plays generated challenges against the real server, and compares it with plain_model.tests.
+import calls { Edit, Seen }
+import time { Date }
+import server/scenarios { TestClient, kill, move_clock, start }
+import ../share/schedule { Challenge, march }
+import ../share/team { Team }
+import ../share/usual { Review, Usual }
+import ./account { joined, signed_in }
+import ./challenges
 import ./diaries
 import ./main { play }
+import ./plain_model { Dates, Entrant, Event, Model, Round, Zone, figures }
 import ./race
-import ./scenes { add_team, go_to_march, moving, placed, planned }
+import ./roster { Declaration }
+import ./scenes { id_of }
+import ./teams
+import ./usuals
 
-type Who = Int where 0 <= it <= 3
-type Side = Int where 0 <= it <= 2
-type DaysAgo = Int where -1 <= it <= 4
-type Percent = Int where 100 <= it <= 160
+with scenarios
 
-type Event =
-  | enter(Who, DaysAgo, Percent)  // The count is this percentage of their usual day.
-  | clear(Who, DaysAgo)
-  | move(Who, Side?)
-  | three_days_pass
+// Generated events seldom get far by themselves, so each run is first taken to one of these stages.
+type Stage = eve | fifth_day | catching_up | second_challenge
 
-const usual_days: List<Int> = [100, 3_000, 8_000, 100_000]
-
-data Model {
-  today: Int = 6,  // in March
-  sides: List<Int?> = [0, 0, 0, 1],
-  percents: Map<(Int, Int), Int> = Map(),  // by walker and day
-}
-
-// Returns whether the server should allow it.
-fn Model.apply(edit self, event: Event) -> Bool {
-  match event {
-    :three_days_pass => @today = min(@today + 3, 21)
-    _ if @today > 18 => return false
-    :enter(who, ago, _) if ago < 0 or @today - ago > 15 or @sides[who] is none => return false
-    :enter(who, ago, percent) => @percents[(who, @today - ago)] = percent
-    :clear(who, ago) => _ = @percents.swap_remove((who, @today - ago))
-    :move(who, side) => @sides[who] = side
-  }
-
-  true
-}
-
-fn Model.points_of(self, side: Int) -> Int {
-  var total = 0
-  for (who, _), percent in @percents {
-    if @sides[who] == side { total += [110, 125, 150].count(needed => percent >= needed) }
-  }
-
-  total
-}
-
-// Each team's rank, name, points and size.
-fn Model.table(self) -> List<Text> {
-  sizes = [0, 1, 2].map(side => @sides.count(it => it == side))
-  racing = [0, 1, 2].filter(side => sizes[side] > 0)
-
-  // Twelve divides by every size, so these are exact.
-  twelfths = Map.of(racing, side => (side, @points_of(side) * 12 / sizes[side]))
-  racing.map(side => {
-    rank = 1 + twelfths.count((_, other) => other > (twelfths.get(side) else 0))
-    "{rank} team{side} {@points_of(side)}/{sizes[side]}"
-  })
-}
-
-fn send(
-  event: Event,
-  model: Model,
-  coordinator: TestClient,
-  walkers: [TestClient],
-  team_ids: [Text],
-) {
-  match event {
-    :three_days_pass => go_to_march(min(model.today + 3, 21))
-    :enter(who, ago, percent) => {
-      steps = usual_days[who] * percent / 100
-      _ = walkers[who].send(Server.diaries.enter(1, march(model.today - ago), steps))
-    }
-    :clear(who, ago) => walkers[who].send(Server.diaries.clear(1, march(model.today - ago)))
-    :move(who, side) => {
-      from = model.sides[who].map(it => team_ids[it])
-      coordinator.send(moving(walkers[who], from, side.map(it => team_ids[it])))
-    }
-  }
-}
-
-test "the server allows and scores just what the model does" (events: List<Event>) with scenarios {
-  set_time_limit(5m)
+test "the server allows and scores just what the model does" (zone: Zone, events: [Event; 30]) {
+  set_time_limit(10m)
+  stage = each(Stage.eve, :fifth_day, :catching_up, :second_challenge)
   play(() => {
-    var model = Model {}
-    coordinator = planned()
-    team_ids = [0, 1, 2].map(side => add_team(coordinator, "team{side}"))
-    walkers = [0, 1, 2, 3].map(
-      who => placed(coordinator, "walker{who}", usual_days[who], team_ids[who / 3])
-    )
-    go_to_march(model.today)
+    var office = Office()
+    for event in events_up_to(stage, zone) { expect office.step(event) }
     for event in events {
-      is_refused = send(event, model, coordinator, walkers, team_ids) fails e
-        and e.kind is :invalid | :forbidden
-      expect model.apply(event) != is_refused
-      shown = walkers[0].send(Server.race.standings(none))?.standings else []
-      expect shown.map(it => "{it.rank} {it.team.name} {it.tally.points}/{it.tally.members}")
-        == model.table().sorted()
+      _ = office.step(event)
+      office.compare()
     }
   })
+}
+
+// The first challenge runs from March 9 to March 15, across New York's change of the clocks.
+fn events_up_to(stage: Stage, zone: Zone) -> List<Event> {
+  var events: List<Event> = [:late_on(3), :late_on(3), :early_on(1), :plan(1, 7, zone)]
+  for who in 0..4 {
+    events.extend([:declare(who, who), :approve(who), :move(who, who / 3)])
+  }
+
+  if stage is :eve { return events }
+
+  events.extend([
+    :early_on(3), :late_on(2), :enter(0, 0, 150), :enter(1, 1, 125), :enter(3, 0, 110),
+  ])
+  if stage is :fifth_day { return events }
+
+  events.extend([:early_on(2), :enter(2, 0, 150), :late_on(2)])
+  if stage is :catching_up { return events }
+
+  events.extend([:early_on(3), :plan(1, 3, :new_york)])
+  for who in 0..3 {
+    events.extend([:declare(who, 3 - who), :approve(who), :move(who, who % 2)])
+  }
+
+  events.extend([:late_on(2), :enter(0, 0, 125)])
+  events
+}
+
+// The server's users, and the model of what they've done.
+type Office {
+  model: Model = Model {},
+  coordinator: TestClient,
+  walkers: List<TestClient>,
+  walker_ids: List<Text>,
+  team_ids: List<Text> = [],  // in the latest challenge
+}
+
+fn Office.new() -> Office {
+  walkers = [0, 1, 2, 3].map(who => joined("walker{who}"))
+  Office { coordinator: signed_in("admin"), walker_ids: walkers.map(id_of), walkers }
+}
+
+fn Office.latest(self) -> Round {
+  @model.rounds.last() else panic("a challenge is planned first")
+}
+
+// Plays the event on both, and returns whether they allowed it.
+fn Office.step(edit self, event: Event) -> Bool {
+  is_refused = @send(event) fails e and e.kind is :invalid | :forbidden | :not_found
+  expect (event, @model.apply(event)) == (event, not is_refused)
+  if event is :early_on(_) | :late_on(_) {
+    move_clock(date_of(0).start_of_day() + 1h * @model.hour + 30m - Clock.now())
+  }
+
+  not is_refused
+}
+
+fn Office.send(edit self, event: Event) {
+  (number, today) = (@model.rounds.size, @model.today())
+  match event {
+    :enter(who, ago, percent) => {
+      steps = @latest().entrants[who].usual * percent / 100
+      _ = @walkers[who].send(Server.diaries.enter(number, date_of(today - ago), steps))
+    }
+    :enter_in_the_one_before(who) =>
+      _ = @walkers[who].send(Server.diaries.enter(number - 1, march(9), 200_000))
+    :clear(who, ago) => @walkers[who].send(Server.diaries.clear(number, date_of(today - ago)))
+    :move(who, side) => {
+      from = @latest().entrants[who].side.map(it => @team_ids[it])
+      to = side.map(it => @team_ids[it])
+      @coordinator.send(Server.teams.place(number, @walker_ids[who], from, to))
+    }
+    :declare(who, figure) => @walkers[who].send(Server.usuals.declare(number, figures[figure]))
+    :withdraw(who) => @walkers[who].send(Server.usuals.withdraw(number))
+    :approve(who) => @coordinator.send(Server.roster.approve(@seen(who, @latest().entrants[who])))
+    :approve_as_seen(who, figure) => {
+      shown = Entrant { status: :waiting, usual: figures[figure] }
+      @coordinator.send(Server.roster.approve(@seen(who, shown)))
+    }
+    :send_back(who) =>
+      @coordinator.send(Server.roster.send_back(@seen(who, @latest().entrants[who]), "Sure?"))
+    :plan(_, _, _) => {
+      @coordinator.send(Server.challenges.plan(challenge_on(@model.dates_in(event))))
+      @team_ids = [0, 1, 2].map(side => {
+        @coordinator.send(Server.teams.add(number + 1, Team { name: "team{side}", mascot: :cat }))
+      })
+    }
+    :move_start(_, _) | :move_end(_) => {
+      edited = Edit.of(challenge_on(@latest().dates), challenge_on(@model.dates_in(event)))
+      _ = @coordinator.send(Server.challenges.change(number, edited))
+    }
+    :restart => {
+      kill()
+      start([])
+    }
+    :early_on(_) | :late_on(_) => {}
+  }
+}
+
+fn Office.seen(self, who: Int, entrant: Entrant) -> Seen<Declaration> {
+  shown = usual_of(entrant) else Usual { steps: 100, review: :waiting }
+  Seen.of(Declaration { number: @model.rounds.size, walker_id: @walker_ids[who], usual: shown })
+}
+
+// Reads back every challenge's race, and each walker's diary.
+fn Office.compare(self) {
+  for i, round in @model.rounds {
+    today = round.dates.zone.day_at(@model.hour)
+    shown = @walkers[0].send(Server.race.standings(i + 1)) else panic("it has been planned")
+    expect shown.season.challenge == challenge_on(round.dates)
+    expect (shown.season.today, shown.season.phase.name)
+      == (date_of(today), round.dates.phase(today))
+    expect shown.standings.map(
+      it => "{it.rank} {it.team.name} {it.tally.points}/{it.tally.members}"
+    ) == round.table(today)
+  }
+
+  for who, entrant in @latest().entrants {
+    diary = @walkers[who].send(Server.diaries.mine()) else panic("a challenge is planned")
+    expect diary.usual == usual_of(entrant)
+    expect diary.team?.id == entrant.side.map(it => @team_ids[it])
+    expect diary.days.sum(day => day.points) == entrant.points_through(@model.today())
+    for day in diary.days {
+      expect day.steps == entrant.percents.get(day.date.day).map(it => entrant.usual * it / 100)
+    }
+  }
+}
+
+// ## The model's values, in the server's types
+
+fn date_of(day: Int) -> Date { march(1).plus_days(day - 1) else panic("it's in 2027") }
+
+fn challenge_on(asked: Dates?) -> Challenge {
+  Dates { first, last, zone } = asked else panic("this event is about dates")
+  Challenge { name: "Stride", first_day: date_of(first), last_day: date_of(last), zone: zone.id }
+}
+
+fn usual_of(entrant: Entrant) -> Usual? {
+  review: Review = match entrant.status {
+    :absent => return none
+    :waiting => :waiting
+    :sent_back => :sent_back("Sure?")
+    :approved => :approved
+  }
+
+  Usual { steps: entrant.usual, review }
 }

@@ -1,0 +1,187 @@
+// The rules in NOTES.md, written out plainly and with none of the server's code. model.tests
+// compares the server with this. A day is a day of March 2027.
+
+pub type Who = Int where 0 <= it <= 3
+pub type Side = Int where 0 <= it <= 2
+pub type Figure = Int where 0 <= it <= 3  // a position in `figures`
+pub type DaysAgo = Int where -1 <= it <= 4
+pub type DaysAhead = Int where -2 <= it <= 3
+pub type Length = Int where 0 <= it <= 14
+pub type Percent = Int where 100 <= it <= 160
+
+pub const figures: List<Int> = [100, 3_000, 8_000, 100_000]
+
+pub table Zone | id: Str {
+  new_york | "America/New_York"
+  utc | "UTC"
+  kiritimati | "Pacific/Kiritimati"
+}
+
+pub type Event =
+  | enter(Who, DaysAgo, Percent)  // The count is this percentage of their usual day.
+  | clear(Who, DaysAgo)
+  | move(Who, Side?)
+  | declare(Who, Figure)
+  | withdraw(Who)
+  | approve(Who)
+  | approve_as_seen(Who, Figure)  // from a screen that shows this figure waiting
+  | send_back(Who)
+  | plan(DaysAhead, Length, Zone)
+  | move_start(DaysAhead, Zone)
+  | move_end(DaysAhead)
+  | enter_in_the_one_before(Who)
+  | early_on(DaysAhead)  // The clock goes to 00:30 on that day, which may set it back.
+  | late_on(DaysAhead)  // The same, at 23:30.
+  | restart
+
+pub type Status = absent | waiting | sent_back | approved
+
+pub data Entrant {
+  status: Status = :absent,
+  usual: Int = 0,
+  side: Int? = none,
+  percents: Map<Int, Int> = Map(),  // by day
+}
+
+pub data Dates { first: Int, last: Int, zone: Zone }
+pub data Round { dates: Dates, entrants: List<Entrant> = List.filled(4, Entrant {}) }
+
+// The time is half past `hour` in UTC, where March 1 begins at hour 24.
+pub data Model { hour: Int = 36, rounds: List<Round> = [] }
+
+// New York's clocks go forward on March 14, at 07:00 in UTC.
+fn Zone.hours_ahead(self, hour: Int) -> Int {
+  match self {
+    :new_york => if hour < 14 * 24 + 7 { -5 } else { -4 }
+    :utc => 0
+    :kiritimati => 14
+  }
+}
+
+pub fn Zone.day_at(self, hour: Int) -> Int { (hour + @hours_ahead(hour)) / 24 }
+
+fn Model.zone(self) -> Zone { @rounds.last()?.dates.zone else :utc }
+
+pub fn Model.today(self) -> Int { @zone().day_at(@hour) }
+
+// The dates that this event asks for, if it's about dates.
+pub fn Model.dates_in(self, event: Event) -> Dates? {
+  match event {
+    :plan(ahead, length, zone) => {
+      first = @today() + ahead
+      Dates { first, last: first + length - 1, zone }
+    }
+    :move_start(ahead, zone) => Dates { ..(try @rounds.last()).dates, first: @today() + ahead, zone }
+    :move_end(ahead) => Dates { ..(try @rounds.last()).dates, last: @today() + ahead }
+    else => none
+  }
+}
+
+// Returns whether the server should allow it.
+pub fn Model.apply(edit self, event: Event) -> Bool {
+  is_open = @rounds.last() is some(round) and @today() <= round.dates.last + 3
+  asked = @dates_in(event)
+  match event {
+    :early_on(ahead) => @set_clock(ahead, 0)
+    :late_on(ahead) => @set_clock(ahead, 23)
+    :restart => {}
+    :plan(_, _, _) => {
+      dates = asked else panic("a plan has dates")
+      if is_open or not (dates.zone.day_at(@hour) <= dates.first <= dates.last) { return false }
+      @rounds.push(Round { dates })
+    }
+    else => {
+      if not is_open { return false }
+      (hour, today) = (@hour, @today())
+      edit latest = @rounds[@rounds.size - 1]
+      return if asked is some(dates) { latest.redate(dates, hour) } else { latest.apply(event, today) }
+    }
+  }
+
+  true
+}
+
+// This stays within the month, so that nobody's session runs out.
+fn Model.set_clock(edit self, days_ahead: Int, local_hour: Int) {
+  local = (@today() + days_ahead).clamp(2, 29) * 24 + local_hour
+  @hour = local - @zone().hours_ahead(local)
+}
+
+fn Round.redate(edit self, dates: Dates, hour: Int) -> Bool {
+  today = dates.zone.day_at(hour)
+  entered = @entrants.flat_map(it => it.percents.keys())
+  has_started = @dates.zone.day_at(hour) >= @dates.first or not entered.is_empty()
+  moves_start = dates.first != @dates.first or dates.zone != @dates.zone
+  if moves_start and (has_started or dates.first < today) { return false }
+  if dates.last != @dates.last and dates.last < today { return false }
+  if dates.last < dates.first or entered.any(day => day > dates.last) { return false }
+  @dates = dates
+  true
+}
+
+fn Round.is_locked(self, who: Who, today: Int) -> Bool {
+  entrant = @entrants[who]
+  entrant.status is :approved and (today >= @dates.first or entrant.percents.size > 0)
+}
+
+fn Round.has(self, who: Who, status: Status, figure: Figure) -> Bool {
+  @entrants[who].status == status and @entrants[who].usual == figures[figure]
+}
+
+fn Round.apply(edit self, event: Event, today: Int) -> Bool {
+  match event {
+    :declare(who, figure) if @has(who, :approved, figure) => {}
+    :declare(who, _) | :withdraw(who) | :approve(who) | :send_back(who) if @is_locked(who, today) => return false
+    :declare(who, figure) => @entrants[who] = Entrant { status: :waiting, usual: figures[figure] }
+    :withdraw(who) => @entrants[who] = Entrant {}
+
+    :approve(who) | :send_back(who) if @entrants[who].status is :absent => return false
+    :approve_as_seen(who, figure) if not @has(who, :waiting, figure) => return false
+    :approve(who) | :approve_as_seen(who, _) => @entrants[who].status = :approved
+    :send_back(who) => @entrants[who] = Entrant { status: :sent_back, usual: @entrants[who].usual }
+
+    :move(who, some(_)) if @entrants[who].status is not :approved => return false
+    :move(who, side) => @entrants[who].side = side
+
+    :enter(who, ago, _) if ago < 0 or @entrants[who].side is none => return false
+    :enter(_, ago, _) if not (@dates.first <= today - ago <= @dates.last) => return false
+    :enter(who, ago, percent) => @entrants[who].percents[today - ago] = percent
+    :clear(who, ago) => _ = @entrants[who].percents.swap_remove(today - ago)
+    :enter_in_the_one_before(_) => return false
+    else => panic("Model.apply deals with dates and the clock")
+  }
+
+  true
+}
+
+// ## What people should see
+
+pub fn Entrant.points_through(self, last_day: Int) -> Int {
+  var total = 0
+  for day, percent in @percents {
+    if day <= last_day { total += [110, 125, 150].count(needed => percent >= needed) }
+  }
+
+  total
+}
+
+pub fn Dates.phase(self, today: Int) -> Text {
+  if today < @first { return "upcoming" }
+  if today <= @last { "running" } else if today <= @last + 3 { "catching_up" } else { "final" }
+}
+
+// Each team's rank, name, points and size.
+pub fn Round.table(self, today: Int) -> List<Text> {
+  members = [0, 1, 2].map(side => @entrants.filter(it => it.side == side))
+  points = members.map(team => team.sum(it => it.points_through(today)))
+  racing = [0, 1, 2].filter(side => members[side].size > 0)
+
+  // Twelve divides by every size, so these are exact.
+  twelfths = Map.of(racing, side => (side, points[side] * 12 / members[side].size))
+  rows = racing.map(side => {
+    rank = 1 + twelfths.count((_, other) => other > (twelfths.get(side) else 0))
+    "{rank} team{side} {points[side]}/{members[side].size}"
+  })
+
+  rows.sorted()
+}
