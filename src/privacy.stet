@@ -127,8 +127,4 @@ proof fn diaries_agree(user: User, db: State, other: State, one: Diary, two: Dia
   require look_alike(user, db, other) and one.season == two.season
   require one.is_as_saved(db, user.id) and two.is_as_saved(other, user.id)
   claim identical(one, two)
-
-  prove one.days.size == two.days.size
-  prove every i in 0..one.days.size { one.days[i].date == two.days[i].date }
-  prove every i in 0..one.days.size { identical(one.days[i], two.days[i]) }
 }

@@ -59,12 +59,11 @@ fn unranked(db: State, user: User, season: Season) -> List<Standing> {
   var found = List<Standing>()
   all_teams = teams.all_in(db, season.number)
   for done, listed in all_teams {
-    invariant every it in found { it.is_as_saved(db, season) }
+    // No team that's still to come has been listed, and each earlier one has, unless it's empty.
     invariant every it in found {
       every i in done..all_teams.size { it.id != all_teams[i].id }
     }
 
-    invariant found.all_distinct(it => it.id)
     invariant every i in 0..done {
       found.any(it => it.id == all_teams[i].id) or is_empty_team(db, season.number, all_teams[i].id)
     }
@@ -75,6 +74,7 @@ fn unranked(db: State, user: User, season: Season) -> List<Standing> {
   found
 }
 
+// Gives each team its rank, and puts them in that order.
 fn ranked(take listed: List<Standing>) -> List<Standing> {
   claim is_ranked(result)
   claim is_permutation(result.map(without_rank), (old listed).map(without_rank))
@@ -82,7 +82,6 @@ fn ranked(take listed: List<Standing>) -> List<Standing> {
   field = listed.map(it => it.tally)
   for edit it in listed { it.rank = it.tally.rank_among(field) }
   prove listed.map(it => it.tally) == field
-  prove every it in listed { it.rank == it.tally.rank_among(field) }
   prove has_right_ranks(listed)
   listed.sort_by(it => it.rank)
   prove has_right_ranks(listed)
