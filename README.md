@@ -22,14 +22,26 @@ src/ is the server. Start at state.stet for the data, rules.stet for its rules, 
 |-|-|
 | A day earns 0 to 3 points, by the margins above. Walking further never costs a point, and beating your usual day by the same share earns the same, however fit you are | |
 | The steps to the next point earn exactly one more point, and any fewer don't | That the page shows that figure for today's count |
-| When a day's entry is accepted, it replaces that day's count and changes no other day. No change leaves a day's saved points at odds with its count | That a valid entry is accepted |
-| No mutation changes an approved usual day, the first day or the time zone once the challenge has started, or anything in a challenge whose results are final | Working out today's date in the challenge's time zone |
-| Only the walker sets their usual figure and their steps. Steps are only saved for someone on a team, and for a day of the challenge that has begun | |
-| Only a coordinator plans a challenge, makes teams, places walkers or approves a usual day, and never their own. Nobody is on a team without an approved one | That an approval is for the figure that the coordinator saw |
-| The ranking function puts more points per member higher, and gives equal points per member the same place, whatever the teams' sizes | Adding up each team's points and members, which is compared with a plain model on generated challenges |
-| A saved count or usual day can be opened only for its walker or a coordinator, and the race opens none | That no reply gives one away by another path. Scenes are played twice with different secrets, and a colleague's replies are compared |
+| An entry is accepted just when its walker is on a team, its day is one of the challenge's that has begun, and the results aren't final. It replaces that day's count. Neither entering nor clearing a day changes anything else | |
+| Every change leaves each saved count within its challenge's dates, and with just the points that it earns against its walker's usual day | |
+| A diary has the walker's saved usual day, and their saved count and points for each day so far | The totals in the coordinators' list of walkers |
+| No mutation changes an approved usual day, the first day or the time zone once the challenge has started, or anything in a challenge whose results are final | Working out today's date in the challenge's time zone, including when the clocks change |
+| A challenge is only planned once the one before is final, and only the latest can change. Each lasts 1 to 100 days, and neither end is ever set to a day that has passed. A valid plan is accepted | That a valid change of dates is accepted and saved |
+| Only the walker sets their usual figure and their steps. A new figure is accepted unless the old one is locked or the results are final, and it waits for approval | |
+| Only a coordinator plans a challenge, makes teams, places walkers or approves a usual day, and never their own. Nobody is on a team without an approved one. A valid move is accepted, and moves nobody else | That a valid team is accepted, that teams' names differ, and that "Place evenly" places everyone, and evenly |
+| An approval is for the figure that the coordinator's page sends, and is refused if that's no longer what's saved. A valid one is accepted. The same goes for sending a figure back | That the page sends the figure that it showed |
+| The race lists each team that has walkers once, with just those walkers, and the sum of their saved points for the days so far. A team's rank is one more than the number of teams with more points per member, and they're all listed above it | The chart's daily totals, each walker's last seven days, and the order of a team's walkers |
+| A saved count, usual day or note can be opened only for its walker or a coordinator. Apart from the points that they earn, other people's make no difference to a walker's reply or refusal from the race, the list of challenges or any diary, or when they enter, clear, declare or withdraw | The other routes, and any that's left out of src/privacy.stet. Scenes are played twice with different counts, usual days and notes, and the replies to a colleague and a visitor are compared. Nothing checks how long a reply takes |
 
-The proofs trust Stet's store and its accounts, and nothing about the page is proved. Tests read back its figures, lists and drawings, and cover stale screens, people acting at once, lost replies, crashes and restarts. test/office.py runs the built server with 200 walkers.
+**Where the proofs stop.**
+- They trust Stet's store, and its accounts for who is calling. That a visitor is refused, and that a walker can't read the coordinators' lists, is only tested.
+- "Started" and "final" go by the server's clock. NOTES.md says what holds if that's set back.
+- Apart from entering a day, a call isn't proved never to panic. One that does saves nothing.
+- The proofs about diaries and private replies, and that an entry doesn't panic, need the saved rows to agree as src/validity.stet says. That's proved of a new server and of every change. Rows that another release saved are checked at run time instead, and the server won't start if they fail.
+- That only a coordinator sets someone else's name is checked at run time, on every change.
+- Nothing about the page is proved.
+
+Tests read back the page's figures, lists and drawings, and cover stale screens, people acting at once, lost replies, crashes and restarts. src/model.tests compares the server with a plain model on generated challenges, in three time zones, with changes to usual days, approvals, teams, dates and the clock. test/office.py runs the built server with 200 walkers.
 
 ## Stet's parts
 
