@@ -12,9 +12,9 @@ pub type Percent = Int where 100 <= it <= 160
 pub const figures: List<Int> = [100, 3_000, 8_000, 100_000]
 
 pub table Zone | id: Str {
-  new_york | "America/New_York"
-  utc | "UTC"
-  kiritimati | "Pacific/Kiritimati"
+  new_york     | "America/New_York"
+  utc          | "UTC"
+  kiritimati   | "Pacific/Kiritimati"
 }
 
 pub type Event =
@@ -31,7 +31,7 @@ pub type Event =
   | move_end(DaysAhead)
   | enter_in_the_one_before(Who)
   | early_on(DaysAhead)  // The clock goes to 00:30 on that day, which may set it back.
-  | late_on(DaysAhead)  // The same, at 23:30.
+  | late_on(DaysAhead)   // The same, at 23:30.
   | restart
 
 pub type Status = absent | waiting | sent_back | approved
@@ -71,7 +71,11 @@ pub fn Model.dates_in(self, event: Event) -> Dates? {
       first = @today() + ahead
       Dates { first, last: first + length - 1, zone }
     }
-    :move_start(ahead, zone) => Dates { ..(try @rounds.last()).dates, first: @today() + ahead, zone }
+    :move_start(ahead, zone) => Dates {
+      ..(try @rounds.last()).dates,
+      first: @today() + ahead,
+      zone,
+    }
     :move_end(ahead) => Dates { ..(try @rounds.last()).dates, last: @today() + ahead }
     else => none
   }
@@ -94,7 +98,11 @@ pub fn Model.apply(edit self, event: Event) -> Bool {
       if not is_open { return false }
       (hour, today) = (@hour, @today())
       edit latest = @rounds[@rounds.size - 1]
-      return if asked is some(dates) { latest.redate(dates, hour) } else { latest.apply(event, today) }
+      return if asked is some(dates) {
+        latest.redate(dates, hour)
+      } else {
+        latest.apply(event, today)
+      }
     }
   }
 
@@ -131,7 +139,8 @@ fn Round.has(self, who: Who, status: Status, figure: Figure) -> Bool {
 fn Round.apply(edit self, event: Event, today: Int) -> Bool {
   match event {
     :declare(who, figure) if @has(who, :approved, figure) => {}
-    :declare(who, _) | :withdraw(who) | :approve(who) | :send_back(who) if @is_locked(who, today) => return false
+    :declare(who, _) | :withdraw(who) | :approve(who) | :send_back(who) if @is_locked(who, today) =>
+      return false
     :declare(who, figure) => @entrants[who] = Entrant { status: :waiting, usual: figures[figure] }
     :withdraw(who) => @entrants[who] = Entrant {}
 
