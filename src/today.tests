@@ -68,6 +68,20 @@ test "a page that's left open moves on to the start, and to each new day" {
   })
 }
 
+test "today's steps never replace yesterday's, though the page is a day behind" {
+  play(() => {
+    (_, ann) = coordinator_and_ann()
+    tab = ann.open_tab("/")
+    enter_today(tab, "9000")
+    tab.set_network(:offline)
+    go_to_march(5)
+    enter_today(tab, "1200")
+    tab.set_network(:ok)
+    wait(20s)
+    expect ann.send(Server.diaries.mine())?.days[2].steps == 9_000
+  })
+}
+
 test "a count is saved even if its request or its reply is lost" {
   play(() => {
     tab = coordinator_and_ann().1.open_tab("/")
