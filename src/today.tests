@@ -1,7 +1,7 @@
 // A walker's first screen.
 import calls { Edit }
 import test_tabs { BrowserTab, css, role }
-import server/scenarios { wait }
+import server/scenarios { move_clock, wait }
 import ../share/schedule { Challenge, march, spring }
 import ./account { joined }
 import ./challenges
@@ -79,6 +79,29 @@ test "today's steps never replace yesterday's, though the page is a day behind" 
     tab.set_network(:ok)
     wait(20s)
     expect ann.send(Server.diaries.mine())?.days[2].steps == 9_000
+  })
+}
+
+test "today's steps are saved for the day on which they arrive, or else stay on the screen" {
+  set_time_limit(5m)
+  play(() => {
+    (_, ann) = coordinator_and_ann()
+    tab = ann.open_tab("/")
+    enter_today(tab, "9000")
+    today = each(4, 5, 9, 16)
+    tab.set_network(each(:ok, :offline, :late_request(10s)))
+    move_clock(24h * (today - 4))  // The page gets no time to catch up.
+    enter_today(tab, "1200")
+    tab.set_network(:ok)
+    wait(20s)
+
+    days = ann.send(Server.diaries.mine())?.days else panic("a challenge is planned")
+    for day in days.filter(it => it.date != march(today)) {
+      expect day.steps == if day.date == march(4) { 9_000 } else { none }
+    }
+
+    is_saved = days.any(day => day.date == march(today) and day.steps == 1_200)
+    expect is_saved or (today != 4 and tab.screen().contains("1200"))
   })
 }
 
