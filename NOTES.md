@@ -38,6 +38,7 @@ The brief leaves these open. Each says what the app does for now.
 - One challenge runs at a time, for 1 to 100 days. It can start today, but not earlier. Each begins with no walkers or teams.
 - Days begin and end in the challenge's time zone, wherever the walker is.
 - The server's clock says what day it is. If it's set back, a challenge with any counts keeps its start, a walker with counts keeps their usual day, and only the latest challenge can reopen.
+- A count for "today" is refused if it arrives after that day has ended, as from a page that has fallen behind. The calendar still takes it.
 - The last day can be moved until the results are final, but not to a day that has passed.
 - Missed days can be filled in until three days after the last day. Then the results are final.
 - A usual day is 100 to 100,000 steps, and a day's count is 0 to 200,000. Targets are rounded up to a whole step.

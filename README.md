@@ -22,7 +22,7 @@ src/ is the server. Start at state.stet for the data, rules.stet for its rules, 
 |-|-|
 | A day earns 0 to 3 points, by the margins above. Walking further never costs a point, and beating your usual day by the same share earns the same, however fit you are | |
 | The steps to the next point earn exactly one more point, and any fewer don't | That the page shows that figure for today's count |
-| An entry is accepted just when its walker is on a team, its day is one of the challenge's that has begun, and the results aren't final. It replaces that day's count. Neither entering nor clearing a day changes anything else | |
+| An entry is accepted just when its walker is on a team, its day is one of the challenge's that has begun, and the results aren't final. It replaces that day's count. One that's sent as today's is only accepted on that day. Neither entering nor clearing a day changes anything else | |
 | Every change leaves each saved count within its challenge's dates, and with just the points that it earns against its walker's usual day | |
 | A diary has the walker's saved usual day, and their saved count and points for each day so far | The totals in the coordinators' list of walkers |
 | No mutation changes an approved usual day, the first day or the time zone once the challenge has started, or anything in a challenge whose results are final | Working out today's date in the challenge's time zone, including when the clocks change |

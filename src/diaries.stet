@@ -102,6 +102,29 @@ pub fn entering_never_panics(
   _ = enter(user, edit db, now, number, date, steps)
 }
 
+// `date` is the day that the user's page takes for today. If the page has fallen behind, saving the
+// count there would replace an earlier day's.
+export mutation enter_today(
+  user: User,
+  edit db: State,
+  now: Now,
+  number: Int,
+  date: Date,
+  steps: Steps,
+) -> Points {
+  spec day = (number, user.id, date)
+  spec today = (old db).challenges.row(number).map(challenge => zones.today(challenge, now))
+  claim succeeds == (date == today and may_enter(old db, day, now))
+  claim if succeeds { db.count_at(day) == steps and db.points.row(day) == result }
+  claim changes_only_day(old db, db, day)
+
+  if date < challenges.still_open(db, number, now).today {
+    fail calls.invalid("A new day has begun, so that wasn't saved. Check the date, and try again.")
+  }
+
+  enter(user, edit db, now, number, date, steps)
+}
+
 export mutation clear(user: User, edit db: State, now: Now, number: Int, date: Date) {
   spec day = (number, user.id, date)
   claim succeeds == (old db).is_open(number, now)

@@ -92,11 +92,17 @@ pub fn any_diary_tells_nothing(
   proof_only(identical(first, second))
 }
 
-pub type Write = enter(Date, Steps) | clear(Date) | declare(UsualSteps) | withdraw
+pub type Write =
+  | enter(Date, Steps)
+  | enter_today(Date, Steps)
+  | clear(Date)
+  | declare(UsualSteps)
+  | withdraw
 
 fn send(user: User, edit db: State, now: Now, number: Int, write: Write) -> Points? {
   match write {
     :enter(date, steps) => return diaries.enter(user, edit db, now, number, date, steps)
+    :enter_today(date, steps) => return diaries.enter_today(user, edit db, now, number, date, steps)
     :clear(date) => diaries.clear(user, edit db, now, number, date)
     :declare(steps) => usuals.declare(user, edit db, now, number, steps)
     :withdraw => usuals.withdraw(user, edit db, now, number)

@@ -34,7 +34,7 @@ view TodayForm(number: Int, day: Day) {
   <form
     class="card"
     on.submit={
-      earned = await Server.diaries.enter(number, day.date, form)
+      earned = await Server.diaries.enter_today(number, day.date, form)
       form.reset()
       toasts.show("Saved. That's {words.points(earned)} today.", kind: :success)
     }
