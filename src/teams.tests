@@ -154,6 +154,21 @@ test "walkers are placed by dragging, from a menu, or all at once" with test_tab
   })
 }
 
+test "placing evenly leaves alone someone who has just been taken off their team" with test_tabs {
+  play(() => {
+    coordinator = planned()
+    (_, snails) = (add_team(coordinator, "Hares"), add_team(coordinator, "Snails"))
+    ann = placed(coordinator, "ann", 4_000, snails)
+    approve_usual(coordinator, declared("bo", 4_000))
+    tab = coordinator.open_tab("/teams")
+    tab.set_network(:late_request(5s))
+    tab.click("Place evenly")
+    coordinator.send(moving(ann, snails, none))
+    wait(20s)
+    expect lineups(coordinator) == ["Hares: bo", "Snails: "]
+  })
+}
+
 test "once the race has begun, a move is only made if it's confirmed" with test_tabs {
   play(() => {
     coordinator = planned()
