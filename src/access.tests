@@ -48,7 +48,7 @@ test "the server refuses a walker every call that their page leaves out" {
       ann.post_call(Server.teams.change(1, id, Edit.of(hares, hares))),
       ann.post_call(Server.teams.delete(1, id)),
       ann.post_call(moving(bo, none, id)),
-      ann.post_call(Server.teams.place_the_rest(1)),
+      ann.post_call(Server.teams.place_the_rest(1, [id_of(bo)])),
     ]
     for reply in replies { expect reply.status() == 403 }
   })

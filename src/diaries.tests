@@ -62,7 +62,7 @@ test "a latecomer waits for a team, and then fills in the days that they missed"
     entering = Server.diaries.enter(1, march(2), 11_000)
     expect refusal(bo, entering)
       == "You can enter steps once a coordinator has placed you on a team."
-    coordinator.send(Server.teams.place_the_rest(1))
+    coordinator.send(Server.teams.place_the_rest(1, [id_of(bo)]))
     expect bo.send(entering) == 1
   })
 }

@@ -145,8 +145,27 @@ spec fn may_move(db: State, walker: WalkerKey, from: Text?, to: Text?, now: Mome
     }
 }
 
-// Puts each approved walker who has no team on whichever is smallest by then.
-export mutation place_the_rest(staff: Staff, edit db: State, now: Now, number: Int) {
+// `shown_ids` are the walkers whom the coordinator saw with no team. This puts each of them who is
+// still approved, and still has none, on whichever is smallest by then.
+export mutation place_the_rest(
+  staff: Staff,
+  edit db: State,
+  now: Now,
+  number: Int,
+  shown_ids: List<Text>,
+) {
+  claim every key: WalkerKey {
+    db.places.row(key) == (old db).places.row(key) or (key.0 == number and shown_ids.has(key.1))
+  }
+
+  claim if succeeds and staff.role >= Role.coordinator.rank() {
+    every id in shown_ids {
+      if db.usual_at((number, id))?.review == :approved { db.places.row((number, id)) is not none }
+    }
+  }
+
+  claim identical(db, State { ..old db, places: db.places })
+
   // Nobody who already has a team is moved.
   claim every key: WalkerKey {
     if (old db).places.row(key) is some(team_id) { db.places.row(key) == team_id }

@@ -51,13 +51,15 @@ test "whoever loses their approval leaves their team" {
 test "placing the rest evens out the teams, and leaves out whoever isn't approved" {
   play(() => {
     coordinator = planned()
-    for name in ["cy", "di", "ed"] { approve_usual(coordinator, declared(name, 4_000)) }
-    expect refusal(coordinator, Server.teams.place_the_rest(1)) == "Add a team first."
+    var walkers = ["cy", "di", "ed"].map(name => declared(name, 4_000))
+    for walker in walkers { approve_usual(coordinator, walker) }
+    expect refusal(coordinator, Server.teams.place_the_rest(1, walkers.map(id_of)))
+      == "Add a team first."
 
-    (hares, _, _) =
-      (add_team(coordinator, "Hares"), add_team(coordinator, "Snails"), declared("flo", 4_000))
-    for name in ["ann", "bo"] { _ = placed(coordinator, name, 4_000, hares) }
-    coordinator.send(Server.teams.place_the_rest(1))
+    (hares, _) = (add_team(coordinator, "Hares"), add_team(coordinator, "Snails"))
+    walkers.push(declared("flo", 4_000))
+    for name in ["ann", "bo"] { walkers.push(placed(coordinator, name, 4_000, hares)) }
+    coordinator.send(Server.teams.place_the_rest(1, walkers.map(id_of)))
     expect lineups(coordinator) == ["Hares: ann bo ed", "Snails: cy di"]
   })
 }

@@ -74,9 +74,10 @@ try:
     today = organize(coordinator)
     with ThreadPoolExecutor(20) as pool:
         walkers = list(pool.map(declared, range(WALKERS)))
-        for listed in coordinator("roster/current")["walkers"]:
-            coordinator("roster/approve", seen=listed["declaration"])
-        coordinator("teams/place_the_rest", number=1)
+        declarations = [listed["declaration"] for listed in coordinator("roster/current")["walkers"]]
+        for declaration in declarations:
+            coordinator("roster/approve", seen=declaration)
+        coordinator("teams/place_the_rest", number=1, shown_ids=[it["walker_id"] for it in declarations])
         list(pool.map(enter, range(WALKERS)))
 
     server.kill()

@@ -67,7 +67,7 @@ view TeamBoard(board: Board) {
     for index, team_id in @team_ids key (team_id else "") {
       listed = board.teams.first_where(it => it.id == team_id)
       <div class="card stack column" class.unplaced={listed is none}>
-        <ColumnHeading board={board} listed={listed} size={@lists[index].size}/>
+        <ColumnHeading board={board} listed={listed} walkers={@lists[index]}/>
         <sortable.Column
           board={@columns}
           index={index}
@@ -88,17 +88,20 @@ view TeamBoard(board: Board) {
   }
 }
 
-view ColumnHeading(board: Board, listed: teams.ListedTeam?, size: Int) {
+view ColumnHeading(board: Board, listed: teams.ListedTeam?, walkers: [Member]) {
   <div class="team-heading">
     if listed is some(shown) { <Emblem mascot={shown.team.mascot}/> }
     <div>
       <h2>{listed?.team.name else "No team yet"}</h2>
-      <small>{size.with_noun("walker", "walkers")}</small>
+      <small>{walkers.size.with_noun("walker", "walkers")}</small>
     </div>
     if listed is some(shown) {
-      <EditTeamButton number={board.season.number} listed={shown} is_empty={size == 0}/>
-    } else if size > 0 and not board.teams.is_empty() {
-      <button class="small" on.click={await Server.teams.place_the_rest(board.season.number)}>
+      <EditTeamButton number={board.season.number} listed={shown} is_empty={walkers.is_empty()}/>
+    } else if not walkers.is_empty() and not board.teams.is_empty() {
+      <button
+        class="small"
+        on.click={await Server.teams.place_the_rest(board.season.number, walkers.map(it => it.id))}
+      >
         "Place evenly"
       </button>
     }
