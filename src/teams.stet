@@ -173,13 +173,16 @@ export mutation place_the_rest(
 
   _ = challenges.still_open(db, number, now)
   (user, choices) = (User.of_staff(staff), all_in(db, number))
-  for walker_id in approved_ids(db, user, number) {
+  for walker_id in shown_ids {
     // Each place that has changed so far is an approved walker's, in this challenge.
     invariant every key: WalkerKey {
       db.places.row(key) == (old db).places.row(key) or (key.0 == number and db.is_approved(key))
     }
 
-    if db.places.has((number, walker_id)) { continue }
+    if db.places.has((number, walker_id)) or not is_approved(db, user, number, walker_id) {
+      continue
+    }
+
     smallest =
       choices.min_by(it => size_of(db, number, it.id)) else fail calls.invalid("Add a team first.")
     put_on_team(edit db, user, number, walker_id, smallest.id)
