@@ -1,6 +1,6 @@
 import tasks
 import test_tabs { css }
-import server/scenarios { becomes_true, wait }
+import server/scenarios { becomes_true, kill, start, wait }
 import ./main { play }
 import ./people { invited }
 import ./scenes { approve_usual, declared, go_to_march, planned, refusal, seen_by }
@@ -80,6 +80,22 @@ test "once the challenge starts, nobody can change an approved usual day" with t
     expect refusal(ann, Server.usuals.withdraw(1)) == locked
     expect refusal(coordinator, Server.roster.send_back(seen_by(coordinator, ann), "Why?"))
       == locked
+  })
+}
+
+test "an approved usual day stays locked if the server restarts with its clock set back"
+    with test_tabs {
+  play(() => {
+    (coordinator, ann) = (planned(), declared("ann", 4_000))
+    approve_usual(coordinator, ann)
+    go_to_march(4)
+    kill()
+    go_to_march(1)
+    start([])
+    expect refusal(ann, Server.usuals.declare(1, 100)) == locked
+    expect not ann.open_tab("/").is_visible("Change it")
+    expect not coordinator.open_tab("/walkers").is_visible("Send back to ann")
+    expect coordinator.open_tab("/challenge").is_disabled("First day")
   })
 }
 
