@@ -1,7 +1,7 @@
 // Plays generated challenges against the real server, and compares it with plain_model.tests.
 import calls { Edit, Seen }
 import time { Date }
-import server/scenarios { TestClient, kill, move_clock, start }
+import server/scenarios { TestClient, kill, move_clock, start, wait }
 import ../share/schedule { Challenge, march }
 import ../share/team { Team }
 import ../share/usual { Review, Usual }
@@ -19,11 +19,11 @@ import ./usuals
 with scenarios
 
 // Generated events seldom get far by themselves, so each run is first taken to one of these stages.
-type Stage = eve | fifth_day | catching_up | second_challenge
+type Stage = eve | back_to_the_eve | fifth_day | catching_up | second_challenge
 
 test "the server allows and scores just what the model does" (zone: Zone, events: [Event; 30]) {
   set_time_limit(10m)
-  stage = each(Stage.eve, :fifth_day, :catching_up, :second_challenge)
+  stage = each(Stage.eve, :back_to_the_eve, :fifth_day, :catching_up, :second_challenge)
   play(() => {
     var office = Office()
     for event in events_up_to(stage, zone) { expect office.step(event) }
@@ -42,6 +42,7 @@ fn events_up_to(stage: Stage, zone: Zone) -> List<Event> {
   }
 
   if stage is :eve { return events }
+  if stage is :back_to_the_eve { return events + [:early_on(1), :late_on(-1)] }
 
   events.extend([
     :early_on(3), :late_on(2), :enter(0, 0, 150), :enter(1, 1, 125), :enter(3, 0, 110),
@@ -83,6 +84,7 @@ fn Office.step(edit self, event: Event) -> Bool {
   is_refused = @send(event) fails e and e.kind is :invalid | :forbidden | :not_found
   expect (event, @model.apply(event)) == (event, not is_refused)
   if event is :early_on(_) | :late_on(_) {
+    wait(5s)  // so that the server has been running at each time that its clock is set to
     move_clock(date_of(0).start_of_day() + 1h * @model.hour + 30m - Clock.now())
   }
 

@@ -44,7 +44,7 @@ pub data Entrant {
 }
 
 pub data Dates { first: Int, last: Int, zone: Zone }
-pub data Round { dates: Dates, entrants: List<Entrant> = List.filled(4, Entrant {}) }
+pub data Round { dates: Dates, has_started: Bool = false, entrants: List<Entrant> = List.filled(4, Entrant {}) }
 
 // The time is half past `hour` in UTC, where March 1 begins at hour 24.
 pub data Model { hour: Int = 36, rounds: List<Round> = [] }
@@ -83,6 +83,11 @@ pub fn Model.dates_in(self, event: Event) -> Dates? {
 
 // Returns whether the server should allow it.
 pub fn Model.apply(edit self, event: Event) -> Bool {
+  // Once a challenge's first day has come, it has started for good.
+  for edit round in @rounds {
+    if round.dates.zone.day_at(@hour) >= round.dates.first { round.has_started = true }
+  }
+
   is_open = @rounds.last() is some(round) and @today() <= round.dates.last + 3
   asked = @dates_in(event)
   match event {
@@ -118,18 +123,16 @@ fn Model.set_clock(edit self, days_ahead: Int, local_hour: Int) {
 fn Round.redate(edit self, dates: Dates, hour: Int) -> Bool {
   today = dates.zone.day_at(hour)
   entered = @entrants.flat_map(it => it.percents.keys())
-  has_started = @dates.zone.day_at(hour) >= @dates.first or not entered.is_empty()
   moves_start = dates.first != @dates.first or dates.zone != @dates.zone
-  if moves_start and (has_started or dates.first < today) { return false }
+  if moves_start and (@has_started or dates.first < today) { return false }
   if dates.last != @dates.last and dates.last < today { return false }
   if dates.last < dates.first or entered.any(day => day > dates.last) { return false }
   @dates = dates
   true
 }
 
-fn Round.is_locked(self, who: Who, today: Int) -> Bool {
-  entrant = @entrants[who]
-  entrant.status is :approved and (today >= @dates.first or entrant.percents.size > 0)
+fn Round.is_locked(self, who: Who) -> Bool {
+  @entrants[who].status is :approved and @has_started
 }
 
 fn Round.has(self, who: Who, status: Status, figure: Figure) -> Bool {
@@ -139,7 +142,7 @@ fn Round.has(self, who: Who, status: Status, figure: Figure) -> Bool {
 fn Round.apply(edit self, event: Event, today: Int) -> Bool {
   match event {
     :declare(who, figure) if @has(who, :approved, figure) => {}
-    :declare(who, _) | :withdraw(who) | :approve(who) | :send_back(who) if @is_locked(who, today) =>
+    :declare(who, _) | :withdraw(who) | :approve(who) | :send_back(who) if @is_locked(who) =>
       return false
     :declare(who, figure) => @entrants[who] = Entrant { status: :waiting, usual: figures[figure] }
     :withdraw(who) => @entrants[who] = Entrant {}
