@@ -37,7 +37,7 @@ The brief leaves these open. Each says what the app does for now.
 ## Other rules that people will notice
 - One challenge runs at a time, for 1 to 100 days. It can start today, but not earlier. Each begins with no walkers or teams.
 - Days begin and end in the challenge's time zone, wherever the walker is.
-- The server's clock says what day it is. If it's set back, a challenge with any counts keeps its start, a walker with counts keeps their usual day, and only the latest challenge can reopen.
+- The server's clock says what day it is. Once the server has seen a challenge start, setting that clock back doesn't undo the start or unlock a usual day, even if the clock was wrong.
 - A count for "today" is refused if it arrives after that day has ended, as from a page that has fallen behind. The calendar still takes it.
 - The last day can be moved until the results are final, but not to a day that has passed.
 - Missed days can be filled in until three days after the last day. Then the results are final.

@@ -1,6 +1,5 @@
 // A walker's usual day, and what a coordinator has made of it.
 import json { Json }
-import ./schedule { Phase }
 import ./scoring { UsualSteps }
 
 pub type Note = Text
@@ -14,6 +13,4 @@ pub data Usual { steps: UsualSteps, review: Review }
 pub Usual is Json
 pub Review is Json
 
-pub fn Usual.is_locked(self, phase: Phase) -> Bool {
-  @review is :approved and phase is not :upcoming
-}
+pub fn Usual.is_locked(self, has_started: Bool) -> Bool { @review is :approved and has_started }

@@ -7,15 +7,23 @@ import ../share/schedule { Challenge, Phase }
 import ./state { State }
 import ./zones
 
-// A challenge as it stands today.
-pub data Season { key number: Int, challenge: Challenge, today: Date, phase: Phase }
+// A challenge as it stands today. If the server's clock is set back, `phase` follows it, but
+// `has_started` stays true.
+pub data Season {
+  key number: Int,
+  challenge: Challenge,
+  today: Date,
+  phase: Phase,
+  has_started: Bool,
+}
 
-fn Season.new(number: Int, challenge: Challenge, now: Moment) -> Season {
+fn Season.new(db: State, number: Int, challenge: Challenge, now: Moment) -> Season {
   Season {
     number,
     challenge,
     today: zones.today(challenge, now),
     phase: zones.phase(challenge, now),
+    has_started: db.has_started(number, now),
   }
 }
 
@@ -24,16 +32,17 @@ pub spec fn Season.is_as_saved(self, db: State, number: Int, now: Moment) -> Boo
     and db.challenges.row(number) == @challenge
     and @today == zones.today(@challenge, now)
     and @phase == @challenge.phase_on(@today)
+    and @has_started == db.has_started(number, now)
 }
 
 pub fn latest(db: State, now: Moment) -> Season? {
   number = db.challenges.size()
-  Season(number, try db.challenges.get(number), now)
+  Season(db, number, try db.challenges.get(number), now)
 }
 
 pub fn numbered(db: State, number: Int, now: Moment) -> Season {
   challenge = db.challenges.get(number) else fail calls.not_found("There's no such challenge.")
-  Season(number, challenge, now)
+  Season(db, number, challenge, now)
 }
 
 // Each change names the challenge that its screen showed, so that one from an old screen can't land
@@ -51,7 +60,7 @@ export query current(_user: User, db: State, now: Now) -> Season? { latest(db, n
 
 // The newest comes first.
 export query all(_user: User, db: State, now: Now) -> List<Season> {
-  db.challenges.all().reversed().map(row => Season(row.key(), row.value(), now))
+  db.challenges.all().reversed().map(row => Season(db, row.key(), row.value(), now))
 }
 
 export query time_zones(_staff: Staff) -> List<Text> { tzdata.names() }
@@ -89,7 +98,7 @@ export mutation change(
   saved = season.challenge
   challenge = edited.over(saved)
   if challenge.first_day != saved.first_day or challenge.zone != saved.zone {
-    if season.phase is not :upcoming or db.counts.count_under(number) > 0 {
+    if season.has_started or db.counts.count_under(number) > 0 {
       fail calls.invalid("The challenge has started, so its first day and time zone can't change.")
     }
 

@@ -44,7 +44,12 @@ pub data Entrant {
 }
 
 pub data Dates { first: Int, last: Int, zone: Zone }
-pub data Round { dates: Dates, has_started: Bool = false, entrants: List<Entrant> = List.filled(4, Entrant {}) }
+
+pub data Round {
+  dates: Dates,
+  has_started: Bool = false,
+  entrants: List<Entrant> = List.filled(4, Entrant {}),
+}
 
 // The time is half past `hour` in UTC, where March 1 begins at hour 24.
 pub data Model { hour: Int = 36, rounds: List<Round> = [] }
@@ -131,9 +136,7 @@ fn Round.redate(edit self, dates: Dates, hour: Int) -> Bool {
   true
 }
 
-fn Round.is_locked(self, who: Who) -> Bool {
-  @entrants[who].status is :approved and @has_started
-}
+fn Round.is_locked(self, who: Who) -> Bool { @entrants[who].status is :approved and @has_started }
 
 fn Round.has(self, who: Who, status: Status, figure: Figure) -> Bool {
   @entrants[who].status == status and @entrants[who].usual == figures[figure]

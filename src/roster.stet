@@ -36,7 +36,7 @@ fn describe(db: State, user: User, season: Season, walker_id: Text) -> Walker {
   earned = db.points.all().under((season.number, walker_id)).to_list()
   Walker {
     declaration,
-    may_review: walker_id != user.id and not declaration.usual.is_locked(season.phase),
+    may_review: walker_id != user.id and not declaration.usual.is_locked(season.has_started),
     team_name: teams.of_walker(db, season.number, walker_id)?.team.name,
     days_entered: earned.size,
     last_entered: earned.last().map((((_, _, date), _)) => date),

@@ -9,6 +9,7 @@ import ./people
 import ./race
 import ./reset
 import ./roster
+import ./starts
 import ./state { database }
 import ./teams
 import ./usuals
@@ -34,6 +35,7 @@ pub fn add(edit router: backend.Router) {
   backend.add_sign_out(edit router, database)
   router.background(() => account_mail.send_codes(database))
   router.background(() => account_mail.send_links(database))
+  router.background(() => starts.record_each())
 }
 
 // Says who sent each request.

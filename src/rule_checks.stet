@@ -19,9 +19,13 @@ fn keeps_start(before: State, after: State, now: Moment) -> Bool {
   after.challenges.all_changes(before.challenges, (number, old_challenge, new_challenge) => {
     earlier = old_challenge else return true
     later = new_challenge else return false
-    (zones.phase(earlier, now) is :upcoming and before.counts.count_under(number) == 0)
+    (not before.has_started(number, now) and before.counts.count_under(number) == 0)
       or (later.first_day == earlier.first_day and later.zone == earlier.zone)
   })
+}
+
+fn records_real_starts(before: State, after: State, now: Moment) -> Bool {
+  after.last_started >= before.last_started and before.has_started(after.last_started, now)
 }
 
 fn keeps_results(before: State, after: State, now: Moment) -> Bool {
@@ -85,7 +89,7 @@ fn reviews_for_another(before: State, after: State, user_id: Str, is_coordinator
 fn keeps_approved_usuals(before: State, after: State, now: Moment) -> Bool {
   after.usuals.all_changes(before.usuals, (key, old_row, _) => {
     row = old_row else return true
-    inside(row).review is not :approved or before.phase_of(key.0, now) == :upcoming
+    inside(row).review is not :approved or not before.has_started(key.0, now)
   })
 }
 
@@ -161,6 +165,15 @@ pub fn State.is_approved(self, key: WalkerKey) -> Bool {
 
 fn State.phase_of(self, number: Int, now: Moment) -> Phase? {
   zones.phase(try @challenges.get(number), now)
+}
+
+pub fn State.has_started(self, number: Int, now: Moment) -> Bool {
+  // The rules and the mutations both go by this, so only this claim would notice a slip in it.
+  claim if @challenges.row(number) is some(challenge) {
+    result == (number <= @last_started or zones.today(challenge, now) >= challenge.first_day)
+  }
+
+  number <= @last_started or (@phase_of(number, now) is some(phase) and phase is not :upcoming)
 }
 
 // Only the latest challenge can be open, whatever the clock says.

@@ -10,7 +10,17 @@ pub State is saved_state.Stored {
 
   fn rules(before: State, after: State, edit tx: saved_state.Tx) {
     // A new table won't compile until it's listed here, as a reminder to give it rules.
-    State { names, counts, challenges: _, usuals: _, teams: _, places: _, points: _ } = after
+    State {
+      names,
+      counts,
+      challenges: _,
+      last_started: _,
+      usuals: _,
+      teams: _,
+      places: _,
+      points: _,
+    } = after
+
     is_coordinator = tx.role >= Role.coordinator.rank()
 
     only_own_name = names.all_changes(before.names, (id, _, _) => id == tx.user_id)
@@ -24,6 +34,12 @@ pub State is saved_state.Stored {
 
     kept_start = tx.keeps_rule("a start can't be undone", keeps_start(before, after, tx.now))
     proved require kept_start
+
+    kept_record = tx.keeps_rule(
+      "a start is never recorded early, or forgotten",
+      records_real_starts(before, after, tx.now),
+    )
+    proved require kept_record
 
     kept_results = tx.keeps_rule("final results never change", keeps_results(before, after, tx.now))
     proved require kept_results

@@ -39,6 +39,8 @@ pub type State {
   pub names: store.Table<Text, UserName> = store.Table(),
   // By number, counting from 1. The last is the current one.
   pub challenges: store.Table<Int, Challenge> = store.Table(),
+  // The number of the last challenge that the server has seen start, or 0.
+  pub last_started: Int = 0,
   pub usuals: store.Table<WalkerKey, Private<Usual>> = store.Table(),
   // By the challenge's number and the team's id.
   pub teams: store.Table<(Int, Text), Team> = store.Table(),

@@ -69,6 +69,24 @@ test "a start can't be undone" {
     == "a start can't be undone"
 }
 
+test "a start is never recorded early, or forgotten" {
+  rule = "a start is never recorded early, or forgotten"
+  expect broken_by("", 2, db => { db.last_started = 1 }) == ""
+  expect broken_by("", 1, db => { db.last_started = 1 }) == rule
+  expect broken_by("", 2, db => { db.last_started = 2 }) == rule
+  expect broken_in(State { ..sample(), last_started: 1 }, "", 1, db => { db.last_started = 0 })
+    == rule
+}
+
+test "a recorded start stands if the clock is set back" {
+  (started, moved) =
+    (State { ..sample(), last_started: 1 }, Challenge { ..spring(), first_day: march(9) })
+  expect broken_in(started, "cora", 1, db => db.challenges.put(1, moved))
+    == "a start can't be undone"
+  expect broken_in(started, "ann", 1, db => set_usual(edit db, "ann", 3_000, :waiting))
+    == "an approved usual day can't change once the challenge starts"
+}
+
 test "final results never change" {
   (day, rule) = each((18, ""), (19, "final results never change"))
   longer = Challenge { ..spring(), last_day: march(31) }

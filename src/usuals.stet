@@ -7,7 +7,6 @@ import ./access
 import ./challenges { Season }
 import ./sealing
 import ./state { State, WalkerKey }
-import ./zones
 
 export mutation declare(user: User, edit db: State, now: Now, number: Int, steps: UsualSteps) {
   spec key = (number, user.id)
@@ -41,9 +40,9 @@ export mutation withdraw(user: User, edit db: State, now: Now, number: Int) {
   db.places.remove((number, user.id))
 }
 
-// The counts only matter if the server's clock has been set back to before the start.
+// The counts only matter if the server's clock was set back before the start had been recorded.
 pub fn check_unlocked(db: State, season: Season, walker_id: Text, saved: Usual) {
-  if saved.is_locked(season.phase) or db.counts.count_under((season.number, walker_id)) > 0 {
+  if saved.is_locked(season.has_started) or db.counts.count_under((season.number, walker_id)) > 0 {
     fail calls.invalid("The challenge has started, so an approved usual day can't change.")
   }
 }
@@ -52,8 +51,7 @@ pub fn check_unlocked(db: State, season: Season, walker_id: Text, saved: Usual) 
 
 pub spec fn is_unlocked(db: State, key: WalkerKey, now: Moment) -> Bool {
   saved = db.usual_at(key) else return true
-  challenge = db.challenges.row(key.0) else return false
-  (saved.review is not :approved or zones.today(challenge, now) < challenge.first_day)
+  (saved.review is not :approved or not db.has_started(key.0, now))
     and db.counts.count_under(key) == 0
 }
 

@@ -48,11 +48,10 @@ view PlanForm(zones: [Text]) {
 
 view ChangeForm(season: Season, zones: [Text]) {
   var draft = Draft.of(season.challenge)
-  live has_started = season.phase is not :upcoming
 
   // What was typed in a field that's now disabled could be neither saved nor corrected.
   task restore_locked_fields {
-    run while @has_started
+    run while season.has_started
 
     @draft.first_day.set(season.challenge.first_day)
     @draft.zone.set(season.challenge.zone)
@@ -67,7 +66,7 @@ view ChangeForm(season: Season, zones: [Text]) {
       toasts.show("Your changes are saved.", kind: :success)
     }
   >
-    <ChallengeFields challenge={edit @draft} zones={zones} has_started={@has_started}/>
+    <ChallengeFields challenge={edit @draft} zones={zones} has_started={season.has_started}/>
     <footer><button class="primary">"Save changes"</button></footer>
   </form>
 }

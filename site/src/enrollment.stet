@@ -13,7 +13,7 @@ import ./words
 pub view Enrollment(diary: Diary) {
   var is_changing = false
   live is_approved = diary.usual?.review == :approved
-  live is_locked = diary.usual?.is_locked(diary.season.phase) == true
+  live is_locked = diary.usual?.is_locked(diary.season.has_started) == true
 
   <ol class="stages">
     <Stage

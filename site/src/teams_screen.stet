@@ -46,7 +46,7 @@ view TeamBoard(board: Board) {
 
     walker = copy (@walkers.first_where(it => it.id == walker_id) else return)
     if walker.team_id == to { return }
-    if walker.team_id is not none and board.season.phase is not :upcoming {
+    if walker.team_id is not none and board.season.has_started {
       detail = "The race has begun. Their points go with them, so this can change the standings."
       if not await dialog.confirm("Move {walker.name}?", detail: detail, accept: "Move") { return }
     }

@@ -2,7 +2,7 @@
 import fields
 import time { Date }
 import extra/data_table { DataTable }
-import ../../share/schedule { Phase }
+import ../../src/challenges { Season }
 import ../../src/people { Person }
 import ../../src/roster { Walker }
 import ./layout { Shell }
@@ -20,20 +20,20 @@ view WalkersScreen() at "/walkers" in Shell {
       <h1>"Walkers"</h1>
       <p>"{current.season.challenge.name} · {words.progress(current.season)}"</p>
     </hgroup>
-    <Waiting phase={current.season.phase} walkers={current.walkers} everyone={@everyone}/>
+    <Waiting season={current.season} walkers={current.walkers} everyone={@everyone}/>
     <WalkerTable number={current.season.number} walkers={current.walkers} everyone={@everyone}/>
   } else {
     <NoChallenge/>
   }
 }
 
-view Waiting(phase: Phase, walkers: [Walker], everyone: [Person]) {
+view Waiting(season: Season, walkers: [Walker], everyone: [Person]) {
   live waiting = walkers.filter(walker => walker.declaration.usual.review is :waiting)
 
-  if not @waiting.is_empty() and phase is not :final {
+  if not @waiting.is_empty() and season.phase is not :final {
     <div class="card stack">
       <h2>"Waiting for approval ({@waiting.size})"</h2>
-      if phase is not :upcoming {
+      if season.has_started {
         <p class="muted">"The challenge has started, so an approval can't be undone."</p>
       }
       <ul class="list">
