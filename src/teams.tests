@@ -105,6 +105,15 @@ test "no two teams have the same name" {
   })
 }
 
+test "an extra space, which the page doesn't show, doesn't make a team's name different" {
+  play(() => {
+    coordinator = planned()
+    _ = add_team(coordinator, "March Hares")
+    expect refusal(coordinator, Server.teams.add(1, Team { name: "March  Hares", mascot: :cat }))
+      == "Another team has that name."
+  })
+}
+
 test "the teams stay as they are once the results are final" {
   play(() => {
     coordinator = planned()
