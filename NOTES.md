@@ -49,5 +49,5 @@ The brief leaves these open. Each says what the app does for now.
 - A coordinator can move a walker, or take them off their team, until the results are final. Their points go with them.
 - "Place evenly" only places the walkers whom the coordinator's screen showed with no team.
 - Disabling someone's account leaves them on their team until a coordinator takes them off.
-- Teams in a challenge have different names, whatever their case. Only an empty team can be deleted, and an empty team isn't in the race.
+- Teams in a challenge have different names, whatever their case or the size of their spaces. Only an empty team can be deleted, and an empty team isn't in the race.
 - Teams with exactly the same points per member share a place. Ranking uses the exact figure, and the page shows two decimals.

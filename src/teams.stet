@@ -101,12 +101,14 @@ fn existing(db: State, number: Int, id: Text) -> Team {
 }
 
 fn check_name_is_free(db: State, number: Int, id: Str, name: Str) {
-  wanted = unicode.name_key(name)
-  if all_in(db, number)
-      .any(other => other.id != id and unicode.name_key(other.team.name) == wanted) {
+  wanted = name_key(name)
+  if all_in(db, number).any(other => other.id != id and name_key(other.team.name) == wanted) {
     fail calls.invalid("Another team has that name.", field: "name")
   }
 }
+
+// The page draws any run of spaces as one.
+fn name_key(name: Str) -> Text { unicode.name_key(unicode.words(name).join(" ")) }
 
 // ## Placing walkers
 
