@@ -89,6 +89,13 @@ test "a walker's squares are for the last seven days, and their total is for all
   })
 }
 
+test "the days that a walker's squares stand for can be read without a mouse" with test_tabs {
+  play(() => {
+    tab = third_day().ann.open_tab("/race")
+    expect tab.has_text(css(".walkers-heading"), "from Tue, Mar 2 to Thu, Mar 4")
+  })
+}
+
 test "an open screen follows the race as a team draws level" with test_tabs {
   play(() => {
     ann = third_day().ann
