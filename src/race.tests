@@ -93,6 +93,17 @@ test "the days that a walker's squares stand for can be read without a mouse" wi
   play(() => {
     tab = third_day().ann.open_tab("/race")
     expect tab.has_text(css(".walkers-heading"), "from Tue, Mar 2 to Thu, Mar 4")
+    for day in 2..=20 {
+      go_to_march(day)
+      ends = ["first", "last"].map(end => {
+        square = css(".team-cards > :first-child .latest > :{end}-child")
+        tip = tab.attribute(square, "data-tip") else panic("each square has a tooltip")
+        Text(tip.cut(':').0)
+      })
+
+      span: Text = if ends[0] == ends[1] { "on {ends[0]}," } else { "from {ends[0]} to {ends[1]}," }
+      expect tab.has_text(css(".walkers-heading"), span)
+    }
   })
 }
 
