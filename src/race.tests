@@ -96,7 +96,7 @@ test "the days that a walker's squares stand for can be read without a mouse" wi
     for day in 2..=20 {
       go_to_march(day)
       ends = ["first", "last"].map(end => {
-        square = css(".team-cards > :first-child .latest > :{end}-child")
+        square = css(".team-cards > :first-child li:first-child .latest > :{end}-child")
         tip = tab.attribute(square, "data-tip") else panic("each square has a tooltip")
         Text(tip.cut(':').0)
       })

@@ -64,7 +64,7 @@ view Results(shown: Race, me: account.Me) {
   }
   <hgroup class="walkers-heading">
     <h2>"Who's walking"</h2>
-    <p>"Each walker's points on the last seven days, and in all. Step counts stay private."</p>
+    <p>"{points_caption(@days)} Step counts stay private."</p>
   </hgroup>
   <div class="team-cards">
     for standing in shown.standings {
@@ -72,6 +72,14 @@ view Results(shown: Race, me: account.Me) {
     }
   </div>
   <tooltips.Tooltips/>
+}
+
+fn points_caption(days: [Date]) -> Text {
+  match days[max(0, days.size - 7)..] {
+    [] => "Each walker's points will appear here."
+    [only] => "Each walker's points on {words.day(only)}, and in all."
+    [first, .., last] => "Each walker's points from {words.day(first)} to {words.day(last)}, and in all."
+  }
 }
 
 pub view Winners(shown: Race) {
