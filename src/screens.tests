@@ -3,9 +3,12 @@ import calls { Edit }
 import test_tabs { css }
 import server/scenarios
 import ../share/schedule { Challenge, spring }
+import ./account
 import ./challenges
 import ./diaries { coordinator_and_ann }
 import ./main { play }
+import ./roster
+import ./scenes { add_team, declared, go_to_march, id_of, placed, planned, seen_by, walked }
 
 with scenarios, test_tabs
 
@@ -17,5 +20,41 @@ test "a challenge whose name is one long word fits on a phone" {
     tab = ann.open_tab("/")
     tab.resize(360, 800)
     expect not tab.overflows_horizontally(css("html"))
+  })
+}
+
+test "every screen fits on a phone, with the longest names and notes" {
+  set_time_limit(5m)
+  play(() => {
+    coordinator = planned()
+    renamed = Challenge { ..spring(), name: "W".repeat(60) }
+    _ = coordinator.send(Server.challenges.change(1, Edit.of(spring(), renamed)))
+    ann = placed(coordinator, "ann", 100_000, add_team(coordinator, "W".repeat(40)))
+    _ = ann.send(Server.account.rename(Edit.of("ann", "W".repeat(100))))
+    bo = declared("bo", 100)
+    coordinator.send(Server.roster.send_back(seen_by(coordinator, bo), "W".repeat(300)))
+
+    today = each(1, 4, 19)
+    if today > 1 {
+      go_to_march(4)
+      walked(ann, [200_000, 200_000])
+      go_to_march(today)
+    }
+
+    paths: List<Text> = [
+      "/",
+      "/race",
+      "/walkers",
+      "/walkers/1/{id_of(ann)}",
+      "/teams",
+      "/challenge",
+      "/people",
+    ]
+    for (person, path) in paths.map(it => (coordinator, it)) + [(ann, "/"), (bo, "/")] {
+      tab = person.open_tab(path)
+      tab.resize(360, 800)
+      expect (path, tab.overflows_horizontally(css("html"))) == (path, false)
+      tab.close()
+    }
   })
 }
