@@ -22,6 +22,9 @@ fieldset[name=code] { display: contents }
   --mist: #d5f0dd;
 }
 
+/* These show names and notes, in which one word may be wider than the screen. */
+h1, h2, p, figcaption { overflow-wrap: anywhere }
+
 .card { align-content: start }
 .alert { max-width: none }
 .stats { margin-block: 1rem }
