@@ -21,6 +21,7 @@ pub type Phase = upcoming | running | catching_up | final
 pub fn Challenge.phase_on(self, today: Date) -> Phase {
   // The rules and the mutations both go by this, so only these claims would notice a slip in it.
   claim (result is :upcoming) == (today.day_number() < @first_day.day_number())
+  claim (result is :running) == (@first_day <= today <= @last_day)
   claim (result is :final)
     == (result is not :upcoming and today.day_number() > @last_day.day_number() + 3)
 

@@ -94,6 +94,10 @@ export mutation change(
   number: Int,
   edited: Edit<Challenge>,
 ) -> Challenge {
+  claim if succeeds { db.challenges.row(number) == result }
+  claim db.challenges.differs_only_at(old db.challenges, number)
+  claim identical(db, State { ..old db, challenges: db.challenges })
+
   season = still_open(db, number, now)
   saved = season.challenge
   challenge = edited.over(saved)

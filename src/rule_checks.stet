@@ -1,7 +1,7 @@
 // What each rule in rules.stet means. Each looks only at the rows that a change has touched.
 part of state
 
-// A walker can still leave their own team, as they do by changing their usual day.
+// A walker only leaves their team by giving up their approval, which they can't once it's locked.
 fn organizes_as_coordinator(
   before: State,
   after: State,
@@ -11,7 +11,7 @@ fn organizes_as_coordinator(
   after.challenges.all_changes(before.challenges, (_, _, _) => is_coordinator)
     and after.teams.all_changes(before.teams, (_, _, _) => is_coordinator)
     and after.places.all_changes(before.places, (key, _, place) => {
-      is_coordinator or (place is none and key.1 == user_id)
+      is_coordinator or (place is none and key.1 == user_id and not after.is_approved(key))
     })
 }
 

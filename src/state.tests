@@ -61,6 +61,15 @@ test "only a coordinator organizes the challenge" {
   expect broken_by(user_id, 1, db => db.places.put((1, "ann"), "hares")) == rule
 }
 
+test "a walker can only leave their team by giving up their approval" {
+  expect broken_by("di", each(1, 9), db => db.places.remove((1, "di")))
+    == "only a coordinator organizes the challenge"
+  expect broken_by("di", 1, db => {
+    db.places.remove((1, "di"))
+    db.usuals.remove((1, "di"))
+  }) == ""
+}
+
 test "a start can't be undone" {
   (day, rule) = each((1, ""), (2, "a start can't be undone"))
   moved = each(Challenge { ..spring(), first_day: march(9) }, Challenge { ..spring(), zone: "EST" })

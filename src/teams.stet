@@ -64,6 +64,10 @@ fn size_of(db: State, number: Int, team_id: Text) -> Int {
 
 // allow(mass-assignment): A coordinator chooses every field of a team.
 export mutation add(_staff: Staff, edit db: State, edit tx: Tx, number: Int, team: Team) -> Text {
+  claim if succeeds {
+    db.teams.row((number, result)) == team and changes_only_team(old db, db, (number, result))
+  }
+
   _ = challenges.still_open(db, number, tx.now)
   id = tx.new_id()
   check_name_is_free(db, number, id, team.name)
@@ -80,6 +84,9 @@ export mutation change(
   id: Text,
   edited: Edit<Team>,
 ) -> Team {
+  claim if succeeds { db.teams.row((number, id)) == result }
+  claim changes_only_team(old db, db, (number, id))
+
   _ = challenges.still_open(db, number, now)
   changed = edited.over(existing(db, number, id))
   check_name_is_free(db, number, id, changed.name)
@@ -88,12 +95,20 @@ export mutation change(
 }
 
 export mutation delete(_staff: Staff, edit db: State, now: Now, number: Int, id: Text) {
+  claim if succeeds { db.teams.row((number, id)) is none }
+  claim changes_only_team(old db, db, (number, id))
+
   _ = challenges.still_open(db, number, now)
   if size_of(db, number, id) > 0 {
     fail calls.invalid("Move its walkers to another team first.")
   }
 
   db.teams.remove((number, id))
+}
+
+spec fn changes_only_team(before: State, after: State, key: (Int, Text)) -> Bool {
+  after.teams.differs_only_at(before.teams, key)
+    and identical(after, State { ..before, teams: after.teams })
 }
 
 fn existing(db: State, number: Int, id: Text) -> Team {
