@@ -85,14 +85,16 @@ test "a teammate can't tell two counts apart if they earn the same points" {
     coordinator = signed_in("admin")
     hares = add_team(coordinator, "Hares")
     (ann, bo) = (placed(coordinator, "ann", 4_000, hares), placed(coordinator, "bo", 4_000, hares))
+    cy = declared("cy", 4_000)
     _ = worlds.secretly_either(
       owner: ann,
-      outsiders: [bo, anonymous()],
+      outsiders: [bo, cy, anonymous()],
       () => ann.post_call(Server.diaries.enter(1, march(2), 5_001)),
       () => ann.post_call(Server.diaries.enter(1, march(2), 5_987)),
     )
     pry(bo, ann)
     expect bo.send(Server.usuals.withdraw(1)) fails _
+    cy.send(Server.usuals.withdraw(1))
   })
 }
 
@@ -151,6 +153,8 @@ test "counts stay private once their challenge is over" {
       () => ann.post_call(Server.diaries.enter(1, march(2), 5_001)),
       () => ann.post_call(Server.diaries.enter(1, march(2), 5_987)),
     )
+    bo.send(Server.diaries.clear(1, march(2)))
+    _ = bo.send(Server.diaries.enter_today(1, march(2), 5_500))
     go_to_march(19)
     if has_another {
       coordinator.send(Server.challenges.plan(encore()))
