@@ -200,3 +200,29 @@ test "every count is for a day of its challenge" {
   shorter = Challenge { ..spring(), last_day: march(last_day) }
   expect broken_in(sample_with_a_count(), "cora", 5, db => db.challenges.put(1, shorter)) == rule
 }
+
+// The proofs rest on `is_valid`, and nothing proves it of the rows that a start finds. A start runs
+// the invariants from an empty State, so this does that for each way that a walker's rows may be.
+test "a start accepts just the rows that the proofs call valid" {
+  walker: WalkerKey = (1, "ann")
+  day: DayKey = (1, "ann", march(each(1, 2, 15, 16)))
+  var db = State {}
+  if each(true, false) { db.challenges.insert(1, spring()) }
+  db.teams.insert((each(1, 2), "cats"), cats)
+  if each(true, false) { db.places.insert(walker, "cats") }
+  if each(true, false) {
+    declared = Usual { steps: 2_000, review: each(Review.approved, :waiting) }
+    db.usuals.insert(walker, Private(each("ann", "bo"), declared))
+  }
+
+  if each(true, false) { db.counts.insert(day, Private(each("ann", "bo"), 3_000)) }
+  if each(true, false) { db.points.insert(day, each(2, 3)) }
+
+  empty = State {}
+  is_accepted = owners_match(empty, db)
+    and members_are_approved(empty, db)
+    and teams_exist(empty, db)
+    and points_follow(empty, db)
+    and counts_stay_within(empty, db)
+  claim is_accepted == (db.has_valid_walker(walker) and db.has_valid_day(day))
+}
