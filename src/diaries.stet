@@ -40,6 +40,15 @@ export query of_walker(user: User, db: State, now: Now, number: Int, walker_id: 
   read_diary(db, user, challenges.numbered(db, number, now), walker_id)
 }
 
+// A panic could give a secret away too. Nothing calls this, but it's proved.
+pub fn reading_never_panics(user: User, db: State, now: Now, number: Int, walker_id: Text) {
+  proved require db.is_valid()
+  claim never panics
+
+  _ = mine(user, db, now)
+  _ = of_walker(user, db, now, number, walker_id)
+}
+
 fn read_diary(db: State, user: User, season: Season, walker_id: Text) -> Diary {
   claim succeeds == access.may_see_steps(user, walker_id)
   claim if succeeds and db.is_valid() {

@@ -78,7 +78,8 @@ fn points_caption(days: [Date]) -> Text {
   match days[max(0, days.size - 7)..] {
     [] => "Each walker's points will appear here."
     [only] => "Each walker's points on {words.day(only)}, and in all."
-    [first, .., last] => "Each walker's points from {words.day(first)} to {words.day(last)}, and in all."
+    [first, .., last] =>
+      "Each walker's points from {words.day(first)} to {words.day(last)}, and in all."
   }
 }
 
