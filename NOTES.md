@@ -3,9 +3,14 @@
 ## Open questions
 The brief leaves these open. Each says what the app does for now.
 
+- **Should a coordinator be able to decide who wins? Settle this before a release.** Until the results are final, one can take a low scorer off a team, move a high scorer or move the last day, even after that day, and even for their own team. The race doesn't show that they did. Teams and dates could instead be fixed at the start, or at the end.
+- **Should final results be saved as final? Settle this before a release.** They go by the server's clock, so setting that back reopens the latest challenge. Saving them would stop that, but a clock that's wrongly set forward would then end a challenge for good.
+- **What happens to someone who leaves?** A disabled account stays on its team. If it's taken off, it's listed as waiting for one, and "Place evenly" puts it back, where its blank days lower the team's score. It could be left out instead.
+- **Should an invitation end when its sender is removed?** It still works, even if it's to be a coordinator. The other coordinators can see it and delete it.
+- **May a latecomer fill in the days before they joined?** Yes, so they can choose their usual day knowing those counts.
 - **How wide are the margins?** A day earns 1 point at 10% over the usual day, 2 at 25% and 3 at 50%.
 - **What stops someone declaring too low a usual day?** Only the coordinator's approval. Steps are taken on trust too.
-- **May a coordinator walk?** Yes, but another coordinator has to approve their usual day. Every coordinator sees everyone's steps.
+- **May a coordinator walk?** Yes, but another coordinator has to approve their usual day. Nothing stops them appointing a second account of their own for that. Every coordinator sees everyone's steps.
 - **Are a walker's points private?** No. Everyone who is signed in sees them. Someone who has been told a walker's usual day could work out a range for their steps.
 - **Who counts as a colleague?** Anyone who can reach the site and confirm an email address can join and watch the race. share/joining.stet can make it invitation only.
 
@@ -32,7 +37,8 @@ The brief leaves these open. Each says what the app does for now.
 - Steps are only entered by someone on a team, for a day of the challenge that has begun.
 - A challenge's dates never move so as to leave out a day that has a count.
 - Teams are ranked by points per member, so size gives no advantage.
-- Once the results are final, nothing about that challenge changes. Only then can the next be planned.
+- Once the results are final, nothing about that challenge changes, unless it's the latest and the server's clock is set back.
+- A challenge can only be planned once the one before is final.
 
 ## Other rules that people will notice
 - One challenge runs at a time, for 1 to 100 days. It can start today, but not earlier. Each begins with no walkers or teams.

@@ -42,7 +42,7 @@ src/ is the server. Start at state.stet for the data, rules.stet for its rules, 
 - That only a coordinator sets someone else's name is checked at run time, on every change.
 - Nothing about the page is proved.
 
-Tests read back the page's figures, lists and drawings, and cover stale screens, people acting at once, lost replies, crashes and restarts. src/model.tests compares the server with a plain model on generated challenges, in three time zones, with changes to usual days, approvals, teams, dates and the clock. test/office.py runs the built server with 200 walkers.
+Tests read back the page's figures, lists and drawings, and cover stale screens, long names on a phone, people acting at once, lost replies, crashes and restarts. src/model.tests compares the server with a plain model on generated challenges, in three time zones, with changes to usual days, approvals, teams, dates and the clock. test/office.py runs the built server with 200 walkers.
 
 ## Stet's parts
 
