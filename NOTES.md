@@ -4,15 +4,8 @@
 The brief leaves these open. Each says what the app does for now.
 
 - **Should a coordinator be able to decide who wins? Settle this before a release.** Until the results are final, one can take a low scorer off a team, move a high scorer or move the last day, even after that day, and even for their own team. The race doesn't show that they did. Teams and dates could instead be fixed at the start, or at the end.
-- **Should final results be saved as final? Settle this before a release.** They go by the server's clock, so setting that back reopens the latest challenge. Saving them would stop that, but a clock that's wrongly set forward would then end a challenge for good.
 - **What happens to someone who leaves?** A disabled account stays on its team. If it's taken off, it's listed as waiting for one, and "Place evenly" puts it back, where its blank days lower the team's score. It could be left out instead.
 - **Should an invitation end when its sender is removed?** It still works, even if it's to be a coordinator. The other coordinators can see it and delete it.
-- **May a latecomer fill in the days before they joined?** Yes, so they can choose their usual day knowing those counts.
-- **How wide are the margins?** A day earns 1 point at 10% over the usual day, 2 at 25% and 3 at 50%.
-- **What stops someone declaring too low a usual day?** Only the coordinator's approval. Steps are taken on trust too.
-- **May a coordinator walk?** Yes, but another coordinator has to approve their usual day. Nothing stops them appointing a second account of their own for that. Every coordinator sees everyone's steps.
-- **Are a walker's points private?** No. Everyone who is signed in sees them. Someone who has been told a walker's usual day could work out a range for their steps.
-- **Who counts as a colleague?** Anyone who can reach the site and confirm an email address can join and watch the race. share/joining.stet can make it invitation only.
 
 ## Rules that always hold
 
@@ -31,7 +24,7 @@ The brief leaves these open. Each says what the app does for now.
 - Once a challenge has started, its first day and its time zone can't change, so it can't be made to start again.
 
 ### Points
-- A day never earns more than three points.
+- A day earns 1 point at 10% over the usual day, 2 at 25% and 3 at 50%, and never more than three.
 - A day's points always follow from that day's count and the walker's own usual day.
 - Entering a day again replaces the earlier count, even with a lower one.
 - Steps are only entered by someone on a team, for a day of the challenge that has begun.
@@ -41,9 +34,13 @@ The brief leaves these open. Each says what the app does for now.
 - A challenge can only be planned once the one before is final.
 
 ## Other rules that people will notice
+- Anyone who can reach the site and confirm an email address may join, and so see everyone's points.
+- A coordinator may walk, once another has approved their usual day. The app doesn't detect second accounts.
+- Approval is the only check on a usual day, also for a latecomer, who may know their earlier counts.
 - One challenge runs at a time, for 1 to 100 days. It can start today, but not earlier. Each begins with no walkers or teams.
 - Days begin and end in the challenge's time zone, wherever the walker is.
 - The server's clock says what day it is. Once the server has seen a challenge start, setting that clock back doesn't undo the start or unlock a usual day, even if the clock was wrong.
+- "Final" goes by the server's clock and isn't saved, since a wrong clock mustn't end a challenge for good.
 - A count for "today" is refused if it arrives after that day has ended, as from a page that has fallen behind. The calendar still takes it.
 - The last day can be moved until the results are final, but not to a day that has passed.
 - Missed days can be filled in until three days after the last day. Then the results are final.

@@ -36,7 +36,7 @@ src/ is the server. Start at state.stet for the data, rules.stet for its rules, 
 **Where the proofs stop.**
 - They trust Stet's store, and its accounts for who is calling. That a visitor is refused, and that a walker can't read the coordinators' lists, is only tested.
 - A challenge has started once the server's clock says so, or its start has been recorded. It's proved that no start is recorded early or forgotten. That the server records one within seconds is only tested.
-- "Final" goes by the clock alone, so setting that back can reopen the latest challenge. NOTES.md asks about that.
+- "Final" goes by the clock alone, so that a wrong clock can't end a challenge for good. Setting it back can therefore reopen the latest challenge.
 - Apart from reading a diary and entering a day from the calendar, a call isn't proved never to panic. One that does saves nothing.
 - The proofs about diaries and private replies, and about panics, need the saved rows to agree as src/validity.stet says. That's proved of a new server and of every change. Rows that another release saved are checked at run time instead, and the server won't start if they fail. That those checks are enough is only tested.
 - That only a coordinator sets someone else's name is checked at run time, on every change.
