@@ -1,20 +1,21 @@
 // Helpers that set a scene up, by the calls that the page would make.
-import calls { ExportCall, Seen }
+import calls { Edit, ExportCall, Seen }
 import server/scenarios { TestClient, move_clock, wait }
-import ../share/schedule { march, spring }
+import ../share/schedule { Challenge, march, spring }
 import ../share/scoring { Steps, UsualSteps }
 import ../share/team { Mascot, Team }
 import ./account { joined, signed_in }
 import ./challenges
 import ./diaries
+import ./race
 import ./roster { Declaration }
 import ./teams
 import ./usuals
 
 // Plans challenge 1, which runs from March 2 to March 15, and returns its coordinator.
-pub fn planned() -> TestClient {
+pub fn planned(zone: Str = "UTC") -> TestClient {
   coordinator = signed_in("admin")
-  coordinator.send(Server.challenges.plan(spring()))
+  coordinator.send(Server.challenges.plan(Challenge { ..spring(), zone }))
   coordinator
 }
 
@@ -63,6 +64,42 @@ pub fn walked(walker: TestClient, counts: [Steps]) {
   for i, steps in counts {
     _ = walker.send(Server.diaries.enter(1, march(2 + i), steps))
   }
+}
+
+pub data Contest {
+  coordinator: TestClient,
+  hares: Text,
+  owls: Text,
+  ann: TestClient,
+  bo: TestClient,
+  cy: TestClient,
+  ed: TestClient,
+}
+
+// It's March 8, and the Owls (Cy and Di) lead the Hares (Ann and Bo) by 4.00 to 3.00. Bo has entered
+// nothing. Ed is approved, and has no team.
+pub fn hares_and_owls(zone: Str = "UTC") -> Contest {
+  coordinator = planned(zone)
+  (hares, owls) = (add_team(coordinator, "Hares"), add_team(coordinator, "Owls", :bird))
+  (ann, bo) = (placed(coordinator, "ann", 4_000, hares), placed(coordinator, "bo", 4_000, hares))
+  (cy, di) = (placed(coordinator, "cy", 4_000, owls), placed(coordinator, "di", 4_000, owls))
+  ed = declared("ed", 4_000)
+  approve_usual(coordinator, ed)
+  go_to_march(8)
+  walked(ann, [6_000, 6_000])
+  for owl in [cy, di] { walked(owl, [5_000, 5_000]) }
+  Contest { coordinator, hares, owls, ann, bo, cy, ed }
+}
+
+// Each team's points per member, from the leader down, as in "Owls 4.00".
+pub fn scores(client: TestClient) -> List<Text> {
+  listed = client.send(Server.race.standings(1))?.standings else []
+  listed.map(it => "{it.team.name} {it.tally.per_member().to_fixed(2)}")
+}
+
+// Moves the last day from March 15 to this day of March.
+pub fn ending_on(day: Int) -> ExportCall<Challenge> {
+  Server.challenges.change(1, Edit.of(spring(), Challenge { ..spring(), last_day: march(day) }))
 }
 
 // Skips to that day's noon, and lets any open pages catch up.
