@@ -130,7 +130,7 @@ fn Round.redate(edit self, dates: Dates, hour: Int) -> Bool {
   entered = @entrants.flat_map(it => it.percents.keys())
   moves_start = dates.first != @dates.first or dates.zone != @dates.zone
   if moves_start and (@has_started or dates.first < today) { return false }
-  if dates.last != @dates.last and dates.last < today { return false }
+  if dates.last != @dates.last and (dates.last < today or @dates.last < today) { return false }
   if dates.last < dates.first or entered.any(day => day > dates.last) { return false }
   @dates = dates
   true
@@ -155,6 +155,7 @@ fn Round.apply(edit self, event: Event, today: Int) -> Bool {
     :approve(who) | :approve_as_seen(who, _) => @entrants[who].status = :approved
     :send_back(who) => @entrants[who] = Entrant { status: :sent_back, usual: @entrants[who].usual }
 
+    :move(_, _) if today > @dates.last => return false
     :move(who, some(_)) if @entrants[who].status is not :approved => return false
     :move(who, side) => @entrants[who].side = side
 

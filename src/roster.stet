@@ -79,6 +79,7 @@ export mutation send_back(
     db.usual_at(key) == Usual { ..seen.value.usual, review: :sent_back(note) }
   }
 
+  claim if succeeds { usuals.is_unlocked(old db, key, tx.now) }
   claim usuals.changes_only_walker(old db, db, key)
 
   decide(edit db, tx, User.of_staff(staff), seen, :sent_back(note))

@@ -39,6 +39,15 @@ fn keeps_results(before: State, after: State, now: Moment) -> Bool {
     and after.points.all_changes(before.points, (key, _, _) => before.is_open(key.0, now))
 }
 
+fn keeps_teams_and_dates(before: State, after: State, now: Moment) -> Bool {
+  after.places.all_changes(before.places, (key, _, _) => not before.has_ended(key.0, now))
+    and after.challenges.all_changes(before.challenges, (number, old_row, new_row) => {
+      earlier = old_row else return true
+      later = new_row else return false
+      not before.has_ended(number, now) or later == (Challenge { ..earlier, name: later.name })
+    })
+}
+
 fn plans_in_turn(before: State, after: State, now: Moment) -> Bool {
   latest = before.challenges.size()
   after.challenges.all_changes(before.challenges, (number, old_row, _) => {
@@ -174,6 +183,15 @@ pub fn State.has_started(self, number: Int, now: Moment) -> Bool {
   }
 
   number <= @last_started or (@phase_of(number, now) is some(phase) and phase is not :upcoming)
+}
+
+pub fn State.has_ended(self, number: Int, now: Moment) -> Bool {
+  claim if @challenges.row(number) is some(challenge)
+      and challenge.first_day <= challenge.last_day {
+    result == (zones.today(challenge, now) > challenge.last_day)
+  }
+
+  @phase_of(number, now) is some(:catching_up | :final)
 }
 
 // Only the latest challenge can be open, whatever the clock says.

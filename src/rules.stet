@@ -87,9 +87,13 @@ pub State is saved_state.Stored {
     )
     proved require kept_days
 
+    kept_end = keeps_teams_and_dates(before, after, tx.now)
+    tx.guard_rule("teams and dates are fixed once the last day has ended", kept_end)
+
     // Only the tests that break a rule on purpose skip this.
     if not tx.skips_proof {
       proved require if before.is_valid() { after.is_valid() }
+      proved require if before.is_valid() { kept_end }
     }
   }
 

@@ -98,12 +98,20 @@ test "a recorded start stands if the clock is set back" {
 
 test "final results never change" {
   (day, rule) = each((18, ""), (19, "final results never change"))
-  longer = Challenge { ..spring(), last_day: march(31) }
-  expect broken_by("cora", day, db => db.challenges.put(1, longer)) == rule
+  renamed = Challenge { ..spring(), name: "March Miles" }
+  expect broken_by("cora", day, db => db.challenges.put(1, renamed)) == rule
   expect broken_by("di", day, db => set_day(edit db, "di", 2, 3_000, 3)) == rule
   expect broken_by("cora", day, db => db.teams.put((1, "cats"), cats)) == rule
-  expect broken_by("cora", day, db => db.places.remove((1, "di"))) == rule
   expect broken_by("bo", day, db => set_usual(edit db, "bo", 8_000, :waiting)) == rule
+}
+
+test "teams and dates are fixed once the last day has ended" {
+  fixed = "teams and dates are fixed once the last day has ended"
+  (day, rule) = each((15, ""), (16, fixed), (18, fixed), (19, "final results never change"))
+  longer = Challenge { ..spring(), last_day: march(31) }
+  expect broken_by("cora", day, db => db.challenges.put(1, longer)) == rule
+  expect broken_by("cora", day, db => db.places.remove((1, "di"))) == rule
+  expect broken_by("cora", day, db => db.places.put((1, "ann"), "hares")) == rule
 }
 
 test "an earlier challenge stays final if the clock is set back" {
