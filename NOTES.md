@@ -3,7 +3,6 @@
 ## Open questions
 The brief leaves these open. Each says what the app does for now.
 
-- **Should a coordinator be able to decide who wins? Settle this before a release.** Until the results are final, one can take a low scorer off a team, move a high scorer or move the last day, even after that day, and even for their own team. The race doesn't show that they did. Teams and dates could instead be fixed at the start, or at the end.
 - **What happens to someone who leaves?** A disabled account stays on its team. If it's taken off, it's listed as waiting for one, and "Place evenly" puts it back, where its blank days lower the team's score. It could be left out instead.
 - **Should an invitation end when its sender is removed?** It still works, even if it's to be a coordinator. The other coordinators can see it and delete it.
 
@@ -30,6 +29,7 @@ The brief leaves these open. Each says what the app does for now.
 - Steps are only entered by someone on a team, for a day of the challenge that has begun.
 - A challenge's dates never move so as to leave out a day that has a count.
 - Teams are ranked by points per member, so size gives no advantage.
+- Once the last day has ended, who is on each team and the challenge's dates can't change.
 - Once the results are final, nothing about that challenge changes, unless it's the latest and the server's clock is set back.
 - A challenge can only be planned once the one before is final.
 
@@ -40,16 +40,17 @@ The brief leaves these open. Each says what the app does for now.
 - One challenge runs at a time, for 1 to 100 days. It can start today, but not earlier. Each begins with no walkers or teams.
 - Days begin and end in the challenge's time zone, wherever the walker is.
 - The server's clock says what day it is. Once the server has seen a challenge start, setting that clock back doesn't undo the start or unlock a usual day, even if the clock was wrong.
-- "Final" goes by the server's clock and isn't saved, since a wrong clock mustn't end a challenge for good.
+- "Final" and the end of the last day go by the server's clock and aren't saved, since a wrong clock mustn't end a challenge for good.
 - A count for "today" is refused if it arrives after that day has ended, as from a page that has fallen behind. The calendar still takes it.
-- The last day can be moved until the results are final, but not to a day that has passed.
+- The last day can be moved until it has ended, but not to a day that has passed.
 - Missed days can be filled in until three days after the last day. Then the results are final.
+- In those three days, a coordinator can still rename the challenge or a team, add or delete an empty team, and review a usual day. None of that changes a score.
 - A usual day is 100 to 100,000 steps, and a day's count is 0 to 200,000. Targets are rounded up to a whole step.
 - A day that isn't entered earns nothing, and its walker still counts as a member of their team.
 - Before the start, changing, withdrawing or sending back an approved usual day takes the walker off their team.
-- Latecomers can join after the start, and can fill in the days that they missed.
+- Latecomers can join through the last day, and can fill in the days that they missed. After that, anyone with no team is told that it's too late, in place of the steps for joining.
 - Someone who is taken off their team keeps their counts and can see them, but can't enter more until they're placed again.
-- A coordinator can move a walker, or take them off their team, until the results are final. Their points go with them.
+- A coordinator can move a walker, or take them off their team, through the last day. Their points go with them.
 - "Place evenly" only places the walkers whom the coordinator's screen showed with no team.
 - Disabling someone's account leaves them on their team until a coordinator takes them off.
 - Teams in a challenge have different names, whatever their case or the size of their spaces. Only an empty team can be deleted, and an empty team isn't in the race.

@@ -26,6 +26,7 @@ src/ is the server. Start at state.stet for the data, rules.stet for its rules, 
 | Every change leaves each saved count within its challenge's dates, and with just the points that it earns against its walker's usual day | |
 | A diary has the walker's saved usual day, and their saved count and points for each day so far | The totals in the coordinators' list of walkers |
 | No mutation changes an approved usual day, the first day or the time zone once the challenge has started, or anything in a challenge whose results are final | Working out today's date in the challenge's time zone, including when the clocks change |
+| Once the last day has ended, no mutation changes who is on a team, or anything about the challenge but its name | That renaming is still accepted, and that the screens say what's fixed and stop offering it |
 | A challenge is only planned once the one before is final, and only the latest can change. Each lasts 1 to 100 days, and neither end is ever set to a day that has passed. A valid plan is accepted. A change saves the challenge that it replies with, and nothing else | That a valid change of dates is accepted, and that its reply has what was typed |
 | Only the walker sets their usual figure and their steps. A new figure is accepted unless the old one is locked or the results are final, and it waits for approval | |
 | Only a coordinator plans a challenge, makes teams, places walkers or approves a usual day, and never their own. Nobody is on a team without an approved one, and a walker can only leave theirs by giving up that approval. Adding, editing or deleting a team changes nothing else. A valid move is accepted, and moves nobody else. "Place evenly" places just those walkers whom the page sends, if they're approved and have no team | That a valid team is accepted, that teams' names differ, and that "Place evenly" sends those whom it showed, is accepted, and evens out the teams |
@@ -36,7 +37,7 @@ src/ is the server. Start at state.stet for the data, rules.stet for its rules, 
 **Where the proofs stop.**
 - They trust Stet's store, and its accounts for who is calling. That a visitor is refused, and that a walker can't read the coordinators' lists, is only tested.
 - A challenge has started once the server's clock says so, or its start has been recorded. It's proved that no start is recorded early or forgotten. That the server records one within seconds is only tested.
-- "Final" goes by the clock alone, so that a wrong clock can't end a challenge for good. Setting it back can therefore reopen the latest challenge.
+- "Final" and the end of the last day go by the server's clock and aren't saved, so that a wrong clock can't end a challenge for good. Setting it back can therefore reopen the latest challenge, with its teams and its last day.
 - Apart from reading a diary and entering a day from the calendar, a call isn't proved never to panic. One that does saves nothing.
 - The proofs about diaries and private replies, and about panics, need the saved rows to agree as src/validity.stet says. That's proved of a new server and of every change. Rows that another release saved are checked at run time instead, and the server won't start if they fail. That those checks are enough is only tested.
 - That only a coordinator sets someone else's name is checked at run time, on every change.

@@ -18,6 +18,8 @@ pub Challenge is Json
 
 pub type Phase = upcoming | running | catching_up | final
 
+pub fn Phase.has_ended(self) -> Bool { self is :catching_up | :final }
+
 pub fn Challenge.phase_on(self, today: Date) -> Phase {
   // The rules and the mutations both go by this, so only these claims would notice a slip in it.
   claim (result is :upcoming) == (today.day_number() < @first_day.day_number())

@@ -56,6 +56,12 @@ pub fn still_open(db: State, number: Int, now: Moment) -> Season {
   season
 }
 
+pub fn Season.check_not_ended(self) {
+  if @phase.has_ended() {
+    fail calls.invalid("The last day has ended, so the teams and dates are fixed.")
+  }
+}
+
 export query current(_user: User, db: State, now: Now) -> Season? { latest(db, now) }
 
 // The newest comes first.
@@ -109,6 +115,7 @@ export mutation change(
     check_start(challenge, now)
   }
 
+  if challenge.last_day != saved.last_day { season.check_not_ended() }
   if season.phase is :upcoming or challenge.last_day != saved.last_day { check_end(challenge, now) }
   if not db.counts_fit(number, challenge) {
     fail calls.invalid("Steps have already been entered for a later day.", field: "last_day")

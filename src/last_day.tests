@@ -1,11 +1,15 @@
 // What's fixed once a challenge's last day has ended, and what isn't.
 import calls { Edit }
+import test_tabs { css }
 import server/scenarios { move_clock }
 import ../share/schedule { Challenge, march, spring }
+import ./account { joined }
 import ./challenges
 import ./diaries
 import ./main { play }
-import ./scenes { Contest, ending_on, go_to_march, hares_and_owls, id_of, moving, refusal, scores }
+import ./scenes {
+  Contest, declared, ending_on, go_to_march, hares_and_owls, id_of, moving, refusal, scores,
+}
 import ./teams
 
 with scenarios
@@ -37,5 +41,59 @@ test "the last day ends at midnight in the challenge's time zone" {
     coordinator.send(moving(bo, hares, none))
     move_clock(march(16).start_of_day() + 4h - Clock.now())
     expect refusal(coordinator, moving(bo, none, hares)) == fixed
+  })
+}
+
+// ## Through the page
+
+test "the board stops offering moves, but a team can still be renamed" with test_tabs {
+  play(() => {
+    tab = hares_and_owls().coordinator.open_tab("/teams")
+    go_to_march(15)
+    expect tab.is_visible("Place evenly") and tab.is_visible("Choose a team for bo")
+    expect not tab.is_visible(fixed)
+
+    go_to_march(16)
+    expect tab.is_visible(fixed) and not tab.is_visible("Place evenly")
+    expect tab.texts(css(".walker")) == ["ed", "ann", "bo", "cy", "di"]
+    expect tab.count(css(".walkers button")) == 0
+    tab.click("Edit Hares")
+    tab.type("Team name", "Cats")
+    tab.click("Save")
+    expect tab.texts(css("h2")) == ["No team", "Cats", "Owls"]
+    tab.visit("/")
+    expect tab.is_visible("The teams are fixed") and not tab.is_visible("Arrange the teams")
+  })
+}
+
+test "a new last day that's still unsaved at the end doesn't stop a renaming" with test_tabs {
+  play(() => {
+    coordinator = hares_and_owls().coordinator
+    tab = coordinator.open_tab("/challenge")
+    go_to_march(15)
+    tab.type("Last day", "2027-03-20")
+    go_to_march(16)
+    expect tab.is_visible(fixed) and tab.is_disabled("Last day")
+    tab.type("Name", "March Miles")
+    tab.click("Save changes")
+    expect coordinator.send(Server.challenges.current())?.challenge
+      == Challenge { ..spring(), name: "March Miles" }
+  })
+}
+
+test "whoever has no team is told that it's too late, however far they got" with test_tabs {
+  play(() => {
+    Contest { coordinator, bo, ed, .. } = hares_and_owls()
+    too_late = "It's too late to join a team. {fixed}"
+    tabs = [ed, declared("flo", 4_000), joined("gus"), coordinator].map(it => it.open_tab("/"))
+    for day in [15, 16, 19] {
+      go_to_march(day)
+      for tab in tabs {
+        expect tab.is_visible(too_late) == (day > 15)
+        if day > 15 { expect tab.count(css("main button, .stages")) == 0 }
+      }
+    }
+
+    expect not bo.open_tab("/").is_visible(too_late)
   })
 }

@@ -191,7 +191,7 @@ pub fn State.has_ended(self, number: Int, now: Moment) -> Bool {
     result == (zones.today(challenge, now) > challenge.last_day)
   }
 
-  @phase_of(number, now) is some(:catching_up | :final)
+  @phase_of(number, now) is some(phase) and phase.has_ended()
 }
 
 // Only the latest challenge can be open, whatever the clock says.

@@ -76,8 +76,8 @@ pub data Contest {
   ed: TestClient,
 }
 
-// It's March 8, and the Owls (Cy and Di) lead the Hares (Ann and Bo) by 4.00 to 3.00. Bo has entered
-// nothing. Ed is approved, and has no team.
+// It's March 8, and the Owls (Cy and Di) lead the Hares (Ann and Bo) by 4.00 to 3.00. Bo has
+// entered nothing. Ed is approved, and has no team.
 pub fn hares_and_owls(zone: Str = "UTC") -> Contest {
   coordinator = planned(zone)
   (hares, owls) = (add_team(coordinator, "Hares"), add_team(coordinator, "Owls", :bird))

@@ -147,7 +147,7 @@ export mutation place(
   claim db.places.differs_only_at(old db.places, walker)
   claim identical(db, State { ..old db, places: db.places })
 
-  _ = challenges.still_open(db, number, now)
+  challenges.still_open(db, number, now).check_not_ended()
   key = (number, walker_id)
   if db.places.get(key) != from { fail calls.invalid("Someone else has just moved them.") }
   team_id = to else return db.places.remove(key)
@@ -156,6 +156,7 @@ export mutation place(
 
 spec fn may_move(db: State, walker: WalkerKey, from: Text?, to: Text?, now: Moment) -> Bool {
   db.is_open(walker.0, now)
+    and not db.has_ended(walker.0, now)
     and db.places.row(walker) == from
     and if to is some(team_id) {
       db.usual_at(walker)?.review == :approved and db.teams.row((walker.0, team_id)) is not none
@@ -188,7 +189,7 @@ export mutation place_the_rest(
     if (old db).places.row(key) is some(team_id) { db.places.row(key) == team_id }
   }
 
-  _ = challenges.still_open(db, number, now)
+  challenges.still_open(db, number, now).check_not_ended()
   (user, choices) = (User.of_staff(staff), all_in(db, number))
   for walker_id in shown_ids {
     // Each place that has changed so far is an approved walker's, in this challenge.

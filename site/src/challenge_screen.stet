@@ -7,6 +7,7 @@ import widgets/toasts
 import ../../share/schedule { Challenge }
 import ../../src/challenges { Season }
 import ./layout { Field, Shell }
+import ./words
 
 view ChallengeScreen() at "/challenge" in Shell {
   live season = await Server.challenges.current()
@@ -41,7 +42,7 @@ view PlanForm(zones: [Text]) {
       toasts.show("It's planned. Colleagues can now declare their usual day.", kind: :success)
     }
   >
-    <ChallengeFields challenge={edit @draft} zones={zones} has_started={false}/>
+    <ChallengeFields challenge={edit @draft} zones={zones} has_started={false} has_ended={false}/>
     <footer><button class="primary">"Plan the challenge"</button></footer>
   </form>
 }
@@ -57,6 +58,12 @@ view ChangeForm(season: Season, zones: [Text]) {
     @draft.zone.set(season.challenge.zone)
   }
 
+  task restore_last_day {
+    run while season.phase.has_ended()
+
+    @draft.last_day.set(season.challenge.last_day)
+  }
+
   <form
     class="card"
     edits={edit @draft}
@@ -66,12 +73,22 @@ view ChangeForm(season: Season, zones: [Text]) {
       toasts.show("Your changes are saved.", kind: :success)
     }
   >
-    <ChallengeFields challenge={edit @draft} zones={zones} has_started={season.has_started}/>
+    <ChallengeFields
+      challenge={edit @draft}
+      zones={zones}
+      has_started={season.has_started}
+      has_ended={season.phase.has_ended()}
+    />
     <footer><button class="primary">"Save changes"</button></footer>
   </form>
 }
 
-view ChallengeFields(edit challenge: Draft<Challenge>, zones: [Text], has_started: Bool) {
+view ChallengeFields(
+  edit challenge: Draft<Challenge>,
+  zones: [Text],
+  has_started: Bool,
+  has_ended: Bool,
+) {
   <Field label="Name" value={edit @challenge.name} placeholder="Spring Stride" required/>
   <div class="inline-form">
     <Field
@@ -81,12 +98,24 @@ view ChallengeFields(edit challenge: Draft<Challenge>, zones: [Text], has_starte
       disabled={has_started}
       required
     />
-    <Field label="Last day" type="date" value={edit @challenge.last_day} required/>
+    <Field
+      label="Last day"
+      type="date"
+      value={edit @challenge.last_day}
+      disabled={has_ended}
+      required
+    />
   </div>
   <fieldset class="bare" disabled={has_started}>
     <ZoneField zone={edit @challenge.zone} zones={zones}/>
   </fieldset>
-  <p class="muted">"The first day and the time zone can't change once the challenge starts."</p>
+  <p class="muted">
+    if has_ended {
+      {words.fixed}
+    } else {
+      "The first day and the time zone can't change once the challenge starts."
+    }
+  </p>
 }
 
 view ZoneField(edit zone: Draft<Text>, zones: [Text]) {
@@ -125,7 +154,7 @@ view Timeline(challenge: Challenge) {
     </li>
     <li>
       <strong>{locale.date(challenge.last_day, :full)}</strong>
-      <p>"This is the last day that counts."</p>
+      <p>"This is the last day that counts. Once it ends, the teams and dates are fixed."</p>
     </li>
     <li>
       <strong>"Final results"</strong>

@@ -24,9 +24,15 @@ view Counts(shown: Roster) {
       <dd><a href="/walkers">"Review usual days"</a></dd>
     </div>
     <div>
-      <dt>"Waiting for a team"</dt>
+      <dt>
+        if shown.season.phase.has_ended() { "Without a team" } else { "Waiting for a team" }
+      </dt>
       <dd>"{@reviews.count(review => review is :approved) - @placed.size}"</dd>
-      <dd><a href="/teams">"Arrange the teams"</a></dd>
+      if shown.season.phase.has_ended() {
+        <dd>"The teams are fixed"</dd>
+      } else {
+        <dd><a href="/teams">"Arrange the teams"</a></dd>
+      }
     </div>
     <div>
       if shown.season.phase is :running {

@@ -8,6 +8,7 @@ import ./layout { Shell }
 import ./mascots { Emblem }
 import ./no_challenge { NoChallenge }
 import ./team_forms { AddTeamButton, EditTeamButton }
+import ./words
 
 view TeamsScreen() at "/teams" in Shell {
   live board = await Server.teams.board()
@@ -17,6 +18,7 @@ view TeamsScreen() at "/teams" in Shell {
     none => <NoChallenge/>
     some(shown) if shown.season.phase is :final => <div class="empty">
       <h1>"{shown.season.challenge.name} is over"</h1>
+      <p>{words.fixed}</p>
       <a class="button primary" href="/challenge">"Plan the next challenge"</a>
     </div>
     some(shown) => <TeamBoard board={shown}/>
@@ -58,7 +60,11 @@ view TeamBoard(board: Board) {
     <hgroup>
       <h1>"Teams"</h1>
       <p>
-        "Drag walkers to a team. Sizes needn't match, since teams are ranked by points per member."
+        if board.season.phase.has_ended() {
+          {words.fixed}
+        } else {
+          "Drag walkers to a team. Sizes needn't match, since teams are ranked by points per member."
+        }
       </p>
     </hgroup>
     <AddTeamButton board={board}/>
@@ -68,16 +74,24 @@ view TeamBoard(board: Board) {
       listed = board.teams.first_where(it => it.id == team_id)
       <div class="card stack column" class.unplaced={listed is none}>
         <ColumnHeading board={board} listed={listed} walkers={@lists[index]}/>
-        <sortable.Column
-          board={@columns}
-          index={index}
-          label={listed?.team.name else "No team yet"}
-          class="walkers"
-        >
-          view row(walker) {
-            <WalkerRow board={board} walker={walker} on.move={move(walker.id, value)}/>
-          }
-        </sortable.Column>
+        if board.season.phase.has_ended() {
+          <ul class="list walkers" aria-label={column_name(board, listed)}>
+            for walker in @lists[index] {
+              <li><div class="walker"><span>{walker.name}</span></div></li>
+            }
+          </ul>
+        } else {
+          <sortable.Column
+            board={@columns}
+            index={index}
+            label={column_name(board, listed)}
+            class="walkers"
+          >
+            view row(walker) {
+              <WalkerRow board={board} walker={walker} on.move={move(walker.id, value)}/>
+            }
+          </sortable.Column>
+        }
       </div>
     }
   </div>
@@ -88,16 +102,22 @@ view TeamBoard(board: Board) {
   }
 }
 
+fn column_name(board: Board, listed: teams.ListedTeam?) -> Text {
+  listed?.team.name else if board.season.phase.has_ended() { "No team" } else { "No team yet" }
+}
+
 view ColumnHeading(board: Board, listed: teams.ListedTeam?, walkers: [Member]) {
   <div class="team-heading">
     if listed is some(shown) { <Emblem mascot={shown.team.mascot}/> }
     <div>
-      <h2>{listed?.team.name else "No team yet"}</h2>
+      <h2>{column_name(board, listed)}</h2>
       <small>{walkers.size.with_noun("walker", "walkers")}</small>
     </div>
     if listed is some(shown) {
       <EditTeamButton number={board.season.number} listed={shown} is_empty={walkers.is_empty()}/>
-    } else if not walkers.is_empty() and not board.teams.is_empty() {
+    } else if not walkers.is_empty()
+        and not board.teams.is_empty()
+        and not board.season.phase.has_ended() {
       <button
         class="small"
         on.click={await Server.teams.place_the_rest(board.season.number, walkers.map(it => it.id))}

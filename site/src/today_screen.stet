@@ -36,8 +36,11 @@ view NextStep(diary: Diary, is_coordinator: Bool) {
   var wants_to_walk = not is_coordinator
   live phase = diary.season.phase
 
-  if @phase is :final { return }
-  if diary.usual is none and not @wants_to_walk {
+  if @phase.has_ended() {
+    if diary.team is none {
+      <p class="alert">"It's too late to join a team. {words.fixed}"</p>
+    }
+  } else if diary.usual is none and not @wants_to_walk {
     <p><button on.click={@wants_to_walk = true}>"Walk in this challenge yourself"</button></p>
   } else if diary.team is none or @phase is :upcoming {
     <Enrollment diary={diary}/>

@@ -4,6 +4,8 @@ import time { Date }
 import ../../share/ranking { Tally }
 import ../../src/challenges { Season }
 
+pub const fixed = "The last day has ended, so the teams and dates are fixed."
+
 pub fn points(count: Int) -> Text { count.with_noun("point", "points") }
 
 pub fn steps(count: Int) -> Text {
