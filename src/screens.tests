@@ -12,6 +12,14 @@ import ./scenes { add_team, declared, go_to_march, id_of, placed, planned, seen_
 
 with scenarios, test_tabs
 
+test "a walker can get back from the race to today" {
+  play(() => {
+    tab = coordinator_and_ann().1.open_tab("/race")
+    tab.click("Today")
+    expect tab.address() == "/"
+  })
+}
+
 test "a challenge whose name is one long word fits on a phone" {
   play(() => {
     (coordinator, ann) = coordinator_and_ann()
