@@ -20,6 +20,18 @@ test "a walker can get back from the race to today" {
   })
 }
 
+test "each link in the navigation opens its screen, and is then marked as current" {
+  play(() => {
+    tab = planned().open_tab("/account")
+    labels = tab.texts(css("nav a"))
+    expect labels.size == 5
+    for label in labels {
+      tab.click(css(".shell > header nav a", text: label))
+      expect tab.texts(css("nav a[aria-current=page]")) == [label]
+    }
+  })
+}
+
 test "a challenge whose name is one long word fits on a phone" {
   play(() => {
     (coordinator, ann) = coordinator_and_ann()
