@@ -47,7 +47,10 @@ pub view Shell(children: view()) in Layout {
 }
 
 view NavLink(path: Str, icon: icons.Drawing, label: Str) {
-  <a href="/{path}" aria-current={if (router.segments().first() else "") == path { "page" }}>
+  // A hole in an address can't be empty.
+  address: Href = if path.is_empty() { "/" } else { "/{path}" }
+
+  <a href={address} aria-current={if (router.segments().first() else "") == path { "page" }}>
     <Icon name={icon}/>
     {label}
   </a>
