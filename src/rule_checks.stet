@@ -48,6 +48,45 @@ fn keeps_teams_and_dates(before: State, after: State, now: Moment) -> Bool {
     })
 }
 
+fn lists_each_change(before: State, after: State, now: Moment) -> Bool {
+  after.places.all_changes(before.places, (key, _, _) => {
+    not before.has_started(key.0, now) or adds_one_line(before, after, key)
+  })
+    and after.challenges.all_changes(before.challenges, (number, old_row, new_row) => {
+      earlier = old_row else return true
+      new_row?.last_day == earlier.last_day
+        or not before.has_started(number, now)
+        or adds_one_line(before, after, (number, ""))
+    })
+}
+
+fn adds_one_line(before: State, after: State, about: (Int, Text)) -> Bool {
+  after.lines.count_under(about) == before.lines.count_under(about) + 1
+}
+
+fn lines_are_true(before: State, after: State, user_id: Str, now: Moment) -> Bool {
+  after.lines.all_changes(before.lines, ((number, walker_id, _), _, row) => {
+    line = row else return true
+    challenge = before.challenges.get(number) else return false
+    before.has_started(number, now)
+      and line.date == zones.today(challenge, now)
+      and line.coordinator_id == user_id
+      and makes_change(before, after, (number, walker_id), line.change)
+  })
+}
+
+fn makes_change(before: State, after: State, about: (Int, Text), change: Change) -> Bool {
+  match change {
+    :team(from, to) => before.places.get(about) != after.places.get(about)
+      and before.team_name_of(about) == from
+      and after.team_name_of(about) == to
+    :last_day(from, to) => about.1 == ""
+      and from != to
+      and before.challenges.get(about.0)?.last_day == from
+      and after.challenges.get(about.0)?.last_day == to
+  }
+}
+
 fn plans_in_turn(before: State, after: State, now: Moment) -> Bool {
   latest = before.challenges.size()
   after.challenges.all_changes(before.challenges, (number, old_row, _) => {
@@ -170,6 +209,10 @@ fn State.is_approved_if_placed(self, key: WalkerKey) -> Bool {
 
 pub fn State.is_approved(self, key: WalkerKey) -> Bool {
   @usuals.get(key) is some(row) and inside(row).review is :approved
+}
+
+pub fn State.team_name_of(self, key: WalkerKey) -> TeamName? {
+  @teams.get((key.0, try @places.get(key)))?.name
 }
 
 fn State.phase_of(self, number: Int, now: Moment) -> Phase? {

@@ -13,6 +13,7 @@ pub State is saved_state.Stored {
     State {
       names,
       counts,
+      lines,
       challenges: _,
       last_started: _,
       usuals: _,
@@ -87,12 +88,28 @@ pub State is saved_state.Stored {
     )
     proved require kept_days
 
+    kept_lines = tx.keeps_rule(
+      "no line is ever edited or removed",
+      lines.all_old_rows(before.lines, _ => false),
+    )
+    proved require kept_lines
+
+    kept_truth = tx.keeps_rule(
+      "a line says who changed what after the start, and when",
+      lines_are_true(before, after, tx.user_id, tx.now),
+    )
+    proved require kept_truth
+
+    kept_listing = lists_each_change(before, after, tx.now)
+    tx.guard_rule("after the start, each move or new last day has exactly one line", kept_listing)
+
     kept_end = keeps_teams_and_dates(before, after, tx.now)
     tx.guard_rule("teams and dates are fixed once the last day has ended", kept_end)
 
     // Only the tests that break a rule on purpose skip this.
     if not tx.skips_proof {
       proved require if before.is_valid() { after.is_valid() }
+      proved require if before.is_valid() { kept_listing }
       proved require if before.is_valid() { kept_end }
     }
   }

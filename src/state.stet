@@ -9,9 +9,10 @@ import server/members
 import server/private_rows { Private }
 import server/saved_state
 import server/store
+import ../share/change { Change }
 import ../share/schedule { Challenge, Phase }
 import ../share/scoring { Points, Steps }
-import ../share/team { Team }
+import ../share/team { Team, TeamName }
 import ../share/usual { Usual }
 import ./roles { Role }
 import ./sealing { inside }
@@ -26,6 +27,13 @@ pub type WalkerKey = (Int, Text)
 
 // The same, and a day.
 pub type DayKey = (Int, Text, Date)
+
+// A challenge's number, the id of the walker who was moved or "" for the last day, and how many
+// lines had been saved before this one.
+pub type LineKey = (Int, Text, Int)
+
+// A line in the race's list of changes. Its date is in the challenge's time zone.
+pub data Line { date: Date, coordinator_id: Text, change: Change }
 
 // By the challenge's number and the team's id.
 pub data PlaceIndexes { team: store.Index<(Int, Text)> }
@@ -49,6 +57,7 @@ pub type State {
   pub counts: store.Table<DayKey, Private<Steps>> = store.Table(),
   // What each count earns. This is apart from the counts, so that the race never has to read one.
   pub points: store.Table<DayKey, Points> = store.Table(),
+  pub lines: store.Table<LineKey, Line> = store.Table(),
 }
 
 pub State is store.Tables

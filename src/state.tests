@@ -34,6 +34,24 @@ fn set_day(edit db: State, walker_id: Text, march_day: Int, steps: Steps, points
   db.points.put((1, walker_id, march(march_day)), points)
 }
 
+fn coras_line(march_day: Int, change: Change) -> Line {
+  Line { date: march(march_day), coordinator_id: "cora", change }
+}
+
+fn add_line(edit db: State, walker_id: Text, line: Line) {
+  db.lines.insert((1, walker_id, db.lines.size()), line)
+}
+
+fn take_di_off(edit db: State, today: Int) {
+  db.places.remove((1, "di"))
+  add_line(edit db, "di", coras_line(today, :team("Hares", none)))
+}
+
+fn move_last_day(edit db: State, today: Int, last_day: Int) {
+  db.challenges.put(1, Challenge { ..spring(), last_day: march(last_day) })
+  add_line(edit db, "", coras_line(today, :last_day(march(15), march(last_day))))
+}
+
 // Returns the name of the rule that this edit breaks, or "" if it's allowed. Cora is a coordinator.
 fn broken_by(user_id: Str, march_day: Int, make_edit: fn(edit State)) -> Text {
   broken_in(sample(), user_id, march_day, make_edit)
@@ -108,10 +126,55 @@ test "final results never change" {
 test "teams and dates are fixed once the last day has ended" {
   fixed = "teams and dates are fixed once the last day has ended"
   (day, rule) = each((15, ""), (16, fixed), (18, fixed), (19, "final results never change"))
+  expect broken_by("cora", day, db => move_last_day(edit db, day, 31)) == rule
+  expect broken_by("cora", day, db => take_di_off(edit db, day)) == rule
+  expect broken_by("cora", day, db => {
+    db.places.put((1, "ann"), "hares")
+    add_line(edit db, "ann", coras_line(day, :team(none, "Hares")))
+  }) == rule
+}
+
+test "after the start, each move or new last day has exactly one line" {
+  one_line = "after the start, each move or new last day has exactly one line"
+  (day, rule) = each((1, ""), (2, one_line))
   longer = Challenge { ..spring(), last_day: march(31) }
   expect broken_by("cora", day, db => db.challenges.put(1, longer)) == rule
   expect broken_by("cora", day, db => db.places.remove((1, "di"))) == rule
   expect broken_by("cora", day, db => db.places.put((1, "ann"), "hares")) == rule
+  expect broken_by("cora", 9, db => {
+    take_di_off(edit db, 9)
+    take_di_off(edit db, 9)
+  }) == one_line
+}
+
+test "a line says who changed what after the start, and when" {
+  rule = "a line says who changed what after the start, and when"
+  (right, longer) =
+    (coras_line(9, :team("Hares", none)), coras_line(9, :last_day(march(15), march(20))))
+  expect broken_by("cora", 1, db => take_di_off(edit db, 1)) == rule
+  expect broken_by("cora", 9, db => add_line(edit db, "di", right)) == rule
+  expect broken_by("cora", 9, db => add_line(edit db, "di", coras_line(9, :team("Hares", "Hares"))))
+    == rule
+  expect broken_by("cora", 9, db => add_line(edit db, "", longer)) == rule
+
+  wrong = each(
+    Line { ..right, date: march(8) },
+    Line { ..right, coordinator_id: "ann" },
+    Line { ..right, change: :team("Cats", none) },
+    Line { ..right, change: :team("Hares", "Cats") },
+  )
+  expect broken_by("cora", 9, db => {
+    db.places.remove((1, "di"))
+    add_line(edit db, "di", wrong)
+  }) == rule
+}
+
+test "no line is ever edited or removed" {
+  var before = sample()
+  take_di_off(edit before, 8)
+  (rule, edited) = ("no line is ever edited or removed", coras_line(9, :team("Hares", none)))
+  expect broken_in(before, "cora", 9, db => db.lines.remove((1, "di", 0))) == rule
+  expect broken_in(before, "cora", 9, db => db.lines.put((1, "di", 0), edited)) == rule
 }
 
 test "an earlier challenge stays final if the clock is set back" {
@@ -131,8 +194,7 @@ test "one challenge runs at a time" {
 
 test "a first or last day is never set to a day that has passed" {
   (delay, rule) = each((0, ""), (1, "a first or last day is never set to a day that has passed"))
-  shorter = Challenge { ..spring(), last_day: march(9) }
-  expect broken_by("cora", 9 + delay, db => db.challenges.put(1, shorter)) == rule
+  expect broken_by("cora", 9 + delay, db => move_last_day(edit db, 9 + delay, 9)) == rule
   expect broken_by("cora", 22 + delay, db => db.challenges.put(2, encore())) == rule
 }
 
@@ -205,8 +267,8 @@ test "points follow from the count and the usual day" {
 
 test "every count is for a day of its challenge" {
   (last_day, rule) = each((9, ""), (8, "every count is for a day of its challenge"))
-  shorter = Challenge { ..spring(), last_day: march(last_day) }
-  expect broken_in(sample_with_a_count(), "cora", 5, db => db.challenges.put(1, shorter)) == rule
+  expect broken_in(sample_with_a_count(), "cora", 5, db => move_last_day(edit db, 5, last_day))
+    == rule
 }
 
 // The proofs rest on `is_valid`, and nothing proves it of the rows that a start finds. A start runs
