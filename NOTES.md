@@ -10,7 +10,7 @@ The brief leaves these open. Each says what the app does for now.
 
 ### Who sees and does what
 - A visitor who isn't signed in sees nothing of the challenge.
-- Everyone who is signed in sees the team race: the teams, who is on them, and their points.
+- Everyone who is signed in sees the team race: the teams, who is on them, their points, and the list of changes.
 - Only the walker and the coordinators see a walker's step counts, their usual day, and any note about it.
 - Only the walker declares their usual day, and only they enter or clear their steps.
 - Only a coordinator plans a challenge, approves or sends back a usual day, makes teams and places walkers on them.
@@ -33,6 +33,10 @@ The brief leaves these open. Each says what the app does for now.
 - Once the results are final, nothing about that challenge changes, unless it's the latest and the server's clock is set back.
 - A challenge can only be planned once the one before is final.
 
+### Changes in mid-race
+- After the start, every change to a walker's team or the last day has exactly one line in the race's list, and no line is ever edited or removed.
+- A change that's refused, alters nothing or comes before the start makes no line.
+
 ## Other rules that people will notice
 - Anyone who can reach the site and confirm an email address may join, and so see everyone's points.
 - A coordinator may walk, once another has approved their usual day. The app doesn't detect second accounts.
@@ -51,6 +55,8 @@ The brief leaves these open. Each says what the app does for now.
 - Latecomers can join through the last day, and can fill in the days that they missed. After that, anyone with no team is told that it's too late, in place of the steps for joining.
 - Someone who is taken off their team keeps their counts and can see them, but can't enter more until they're placed again.
 - A coordinator can move a walker, or take them off their team, through the last day. Their points go with them.
+- A line in the race's list gives the date in the challenge's time zone, the coordinator, and either the walker with their old and new team, or the old and new last day. People go by their current names, and teams by the names that they had then.
+- The race shows the latest five lines, newest first, with the rest a click away, and nothing if there are none. Past challenges keep their lists. Changes that were made before the app kept lists aren't in them.
 - "Place evenly" only places the walkers whom the coordinator's screen showed with no team.
 - Disabling someone's account leaves them on their team until a coordinator takes them off.
 - Teams in a challenge have different names, whatever their case or the size of their spaces. Only an empty team can be deleted, and an empty team isn't in the race.

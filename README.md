@@ -27,12 +27,13 @@ src/ is the server. Start at state.stet for the data, rules.stet for its rules, 
 | A diary has the walker's saved usual day, and their saved count and points for each day so far | The totals in the coordinators' list of walkers |
 | No mutation changes an approved usual day, the first day or the time zone once the challenge has started, or anything in a challenge whose results are final | Working out today's date in the challenge's time zone, including when the clocks change |
 | Once the last day has ended, no mutation changes who is on a team, or anything about the challenge but its name | That renaming is still accepted, and that the screens say what's fixed and stop offering it |
-| A challenge is only planned once the one before is final, and only the latest can change. Each lasts 1 to 100 days, and neither end is ever set to a day that has passed. A valid plan is accepted. A change saves the challenge that it replies with, and nothing else | That a valid change of dates is accepted, and that its reply has what was typed |
+| A challenge is only planned once the one before is final, and only the latest can change. Each lasts 1 to 100 days, and neither end is ever set to a day that has passed. A valid plan is accepted. A change saves the challenge that it replies with, and nothing else but its line in the race's list | That a valid change of dates is accepted, and that its reply has what was typed |
 | Only the walker sets their usual figure and their steps. A new figure is accepted unless the old one is locked or the results are final, and it waits for approval | |
 | Only a coordinator plans a challenge, makes teams, places walkers or approves a usual day, and never their own. Nobody is on a team without an approved one, and a walker can only leave theirs by giving up that approval. Adding, editing or deleting a team changes nothing else. A valid move is accepted, and moves nobody else. "Place evenly" places just those walkers whom the page sends, if they're approved and have no team | That a valid team is accepted, that teams' names differ, and that "Place evenly" sends those whom it showed, is accepted, and evens out the teams |
+| After the start, each change to a walker's team or the last day saves exactly one line, with today's date, who made it, and the old and new team or day. No other line is saved, and none is edited or removed | That the race shows the saved lines, newest first and with people's current names |
 | An approval is for the figure that the coordinator's page sends, and is refused if that's no longer what's saved. A valid one is accepted. The same goes for sending a figure back | That the page sends the figure that it showed |
 | The race lists each team that has walkers once, with just those walkers, and the sum of their saved points for the days so far. A team's rank is one more than the number of teams with more points per member, and they're all listed above it | The chart's daily totals, each walker's last seven days, the order of a team's walkers, and which team is marked as yours |
-| A saved count, usual day or note can be opened only for its walker or a coordinator. Apart from the points that they earn, other people's make no difference to a walker's reply or refusal from the race, the list of challenges or any diary, or when they enter, clear, declare or withdraw | The other routes, and any that's left out of src/privacy.stet. Scenes are played twice with different counts, usual days and notes, and the replies to a colleague and a visitor are compared. Nothing checks how long a reply takes |
+| A saved count, usual day or note can be opened only for its walker or a coordinator. Apart from the points that they earn, other people's make no difference to a walker's reply or refusal from the race, its list of changes, the list of challenges or any diary, or when they enter, clear, declare or withdraw | The other routes, and any that's left out of src/privacy.stet. Scenes are played twice with different counts, usual days and notes, and the replies to a colleague and a visitor are compared. Nothing checks how long a reply takes |
 
 **Where the proofs stop.**
 - They trust Stet's store, and its accounts for who is calling. That a visitor is refused, and that a walker can't read the coordinators' lists, is only tested.

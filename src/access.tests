@@ -14,6 +14,7 @@ import ./scenes {
 }
 import ./usuals
 import ./challenges
+import ./changes
 import ./roster { Declaration }
 import ./teams
 import ./race
@@ -29,6 +30,7 @@ test "each route keeps users apart" {
     :shared("/_calls/reset/*"),
     :shared("/_calls/challenges/current"),
     :shared("/_calls/challenges/all"),
+    :shared("/_calls/changes/list"),
     :shared("/_calls/race/standings"),
   ])
 }
@@ -59,6 +61,7 @@ test "a visitor is refused even what all colleagues share" {
     replies = [
       anonymous().post_call(Server.challenges.current()),
       anonymous().post_call(Server.challenges.all()),
+      anonymous().post_call(Server.changes.list(1)),
       anonymous().post_call(Server.race.standings(1)),
     ]
     for reply in replies { expect reply.status() == 401 }

@@ -2,8 +2,9 @@
 import calls { Edit }
 import time { Date }
 import tzdata
-import server/backend { Now, Staff, User }
+import server/backend { Now, Staff, Tx, User }
 import ../share/schedule { Challenge, Phase }
+import ./changes
 import ./state { State }
 import ./zones
 
@@ -96,14 +97,15 @@ export mutation plan(_staff: Staff, edit db: State, now: Now, challenge: Challen
 export mutation change(
   _staff: Staff,
   edit db: State,
-  now: Now,
+  edit tx: Tx,
   number: Int,
   edited: Edit<Challenge>,
 ) -> Challenge {
   claim if succeeds { db.challenges.row(number) == result }
   claim db.challenges.differs_only_at(old db.challenges, number)
-  claim identical(db, State { ..old db, challenges: db.challenges })
+  claim identical(db, State { ..old db, challenges: db.challenges, lines: db.lines })
 
+  now = tx.now
   season = still_open(db, number, now)
   saved = season.challenge
   challenge = edited.over(saved)
@@ -122,6 +124,10 @@ export mutation change(
   }
 
   db.challenges.put(number, challenge)
+  if challenge.last_day != saved.last_day {
+    changes.record(edit db, season, tx.user_id, "", :last_day(saved.last_day, challenge.last_day))
+  }
+
   challenge
 }
 

@@ -1,9 +1,18 @@
+import calls { Edit }
+import tasks
 import test_tabs { BrowserTab, css }
-import server/scenarios
+import server/scenarios { wait }
 import ../share/schedule { Challenge, encore, march }
+import ../share/team { Team }
 import ./challenges
+import ./diaries
 import ./main { play }
-import ./scenes { Contest, ending_on, go_to_march, hares_and_owls, moving, scores }
+import ./people { invited }
+import ./scenes {
+  Contest, add_team, approve_usual, declared, ending_on, go_to_march, hares_and_owls, id_of, moving,
+  placed, planned, scores,
+}
+import ./teams
 
 with scenarios, test_tabs
 
@@ -37,5 +46,81 @@ test "the race lists a move and a new last day, and keeps them when the next is 
     expect tab.count(css(".changes")) == 0
     tab.visit("/race?challenge=1")
     expect lines_in(tab) == both
+  })
+}
+
+test "a line keeps a team's old name, and follows a person's new one" {
+  play(() => {
+    Contest { coordinator, hares, ann, cy, ed, .. } = hares_and_owls()
+    cats = add_team(coordinator, "Cats")
+    coordinator.send(Server.teams.place_the_rest(1, [id_of(ed)]))
+    coordinator.send(moving(ed, cats, none))
+    renaming = Edit.of(Team { name: "Cats", mascot: :rabbit }, Team { name: "Dogs", mascot: :dog })
+    _ = coordinator.send(Server.teams.change(1, cats, renaming))
+    coordinator.send(Server.teams.delete(1, cats))
+    coordinator.send(moving(ann, hares, hares))
+    tab = cy.open_tab("/race")
+    expect lines_in(tab) == [
+      "Mon, Mar 8: Coordinator moved ed from Cats to no team",
+      "Mon, Mar 8: Coordinator moved ed from no team to Cats",
+    ]
+
+    _ = coordinator.send(Server.account.rename(Edit.of("Coordinator", "Kim")))
+    _ = ed.send(Server.account.rename(Edit.of("ed", "Edna")))
+    wait(5s)
+    expect lines_in(tab)[0] == "Mon, Mar 8: Kim moved Edna from Cats to no team"
+  })
+}
+
+test "placing evenly makes a line for each walker, and only the latest five show at first" {
+  play(() => {
+    coordinator = planned()
+    hares = add_team(coordinator, "Hares")
+    walkers = ["ann", "bo", "cy", "di", "ed"].map(name => declared(name, 4_000))
+    for walker in walkers { approve_usual(coordinator, walker) }
+    go_to_march(2)
+    coordinator.send(Server.teams.place_the_rest(1, walkers.map(id_of)))
+    tab = walkers[0].open_tab("/race")
+    five = ["ed", "di", "cy", "bo", "ann"].map(
+      name => "Tue, Mar 2: Coordinator moved {name} from no team to Hares"
+    )
+    expect lines_in(tab) == five and tab.count(css(".changes button")) == 0
+
+    invited("kim", :coordinator).0.send(moving(walkers[2], hares, none))
+    wait(5s)
+    six: List<Text> = ["Tue, Mar 2: kim moved cy from Hares to no team"] + five
+    expect lines_in(tab) == six[..5]
+    tab.click("Show all 6 changes")
+    expect lines_in(tab) == six
+    tab.click("Show only the latest")
+    expect lines_in(tab) == six[..5]
+  })
+}
+
+test "the list has nothing from before the start, and shows even if no team is left in the race" {
+  play(() => {
+    coordinator = planned()
+    hares = add_team(coordinator, "Hares")
+    ann = placed(coordinator, "ann", 4_000, hares)
+    _ = coordinator.send(ending_on(20))
+    go_to_march(2)
+    coordinator.send(moving(ann, hares, none))
+    expect lines_in(ann.open_tab("/race"))
+      == ["Tue, Mar 2: Coordinator moved ann from Hares to no team"]
+  })
+}
+
+test "coordinators who place one walker at once make just one line" {
+  play(() => {
+    Contest { coordinator, owls, ed, .. } = hares_and_owls()
+    racing = [
+      (coordinator, Server.teams.place_the_rest(1, [id_of(ed)])),
+      (invited("kim", :coordinator).0, moving(ed, none, owls)),
+    ]
+    _ = simulate(only: [], () => tasks.map_index(2, i => racing[i].0.post_call(racing[i].1)))
+    team_name = ed.send(Server.diaries.mine())?.team?.team.name
+    lines = ed.send(Server.changes.list(1))
+    expect lines.size == 1 and lines[0].change == :team(none, team_name)
+    expect lines[0].coordinator == if team_name == "Owls" { "kim" } else { "Coordinator" }
   })
 }

@@ -5,6 +5,7 @@ import server/scenarios { move_clock }
 import ../share/schedule { Challenge, march, spring }
 import ./account { joined }
 import ./challenges
+import ./changes
 import ./diaries
 import ./main { play }
 import ./scenes {
@@ -31,6 +32,7 @@ test "after the last day, a missed count can change the winner, but a coordinato
     expect coordinator.send(Server.challenges.change(1, Edit.of(spring(), renamed))) == renamed
     _ = bo.send(Server.diaries.enter(1, march(15), 6_000))
     expect scores(ed) == ["Hares 4.50", "Owls 4.00"]
+    expect ed.send(Server.changes.list(1)).is_empty()
   })
 }
 
@@ -41,6 +43,7 @@ test "the last day ends at midnight in the challenge's time zone" {
     coordinator.send(moving(bo, hares, none))
     move_clock(march(16).start_of_day() + 4h - Clock.now())
     expect refusal(coordinator, moving(bo, none, hares)) == fixed
+    expect bo.send(Server.changes.list(1)).map(line => line.date) == [march(15)]
   })
 }
 

@@ -2,14 +2,16 @@
 import calls { Edit, Seen }
 import time { Date }
 import server/scenarios { TestClient, kill, move_clock, start, wait }
+import ../share/change { Change }
 import ../share/schedule { Challenge, march }
-import ../share/team { Team }
+import ../share/team { Team, TeamName }
 import ../share/usual { Review, Usual }
 import ./account { joined, signed_in }
 import ./challenges
+import ./changes
 import ./diaries
 import ./main { play }
-import ./plain_model { Dates, Entrant, Event, Model, Round, Zone, figures }
+import ./plain_model { Dates, Entrant, Event, Model, Notice, Round, Zone, figures }
 import ./race
 import ./roster { Declaration }
 import ./scenes { id_of }
@@ -149,6 +151,8 @@ fn Office.compare(self) {
     expect shown.standings.map(
       it => "{it.rank} {it.team.name} {it.tally.points}/{it.tally.members}"
     ) == round.table(today)
+    lines = @walkers[0].send(Server.changes.list(i + 1))
+    expect lines.map(it => (it.date, it.walker, it.change)) == round.notices.reversed().map(line_of)
   }
 
   for who, entrant in @latest().entrants {
@@ -170,6 +174,15 @@ fn challenge_on(asked: Dates?) -> Challenge {
   Dates { first, last, zone } = asked else panic("this event is about dates")
   Challenge { name: "Stride", first_day: date_of(first), last_day: date_of(last), zone: zone.id }
 }
+
+fn line_of(notice: Notice) -> (Date, Text?, Change) {
+  match notice {
+    :moved(day, who, from, to) => (date_of(day), "walker{who}", :team(name_of(from), name_of(to)))
+    :new_end(day, from, to) => (date_of(day), none, :last_day(date_of(from), date_of(to)))
+  }
+}
+
+fn name_of(side: Int?) -> TeamName? { TeamName.of("team{try side}") }
 
 fn usual_of(entrant: Entrant) -> Usual? {
   review: Review = match entrant.status {

@@ -45,10 +45,15 @@ pub data Entrant {
 
 pub data Dates { first: Int, last: Int, zone: Zone }
 
+pub type Notice =
+  | moved(day: Int, who: Who, from: Int?, to: Int?)
+  | new_end(day: Int, from: Int, to: Int)
+
 pub data Round {
   dates: Dates,
   has_started: Bool = false,
   entrants: List<Entrant> = List.filled(4, Entrant {}),
+  notices: List<Notice> = [],  // oldest first
 }
 
 // The time is half past `hour` in UTC, where March 1 begins at hour 24.
@@ -132,6 +137,10 @@ fn Round.redate(edit self, dates: Dates, hour: Int) -> Bool {
   if moves_start and (@has_started or dates.first < today) { return false }
   if dates.last != @dates.last and (dates.last < today or @dates.last < today) { return false }
   if dates.last < dates.first or entered.any(day => day > dates.last) { return false }
+  if @has_started and dates.last != @dates.last {
+    @notices.push(:new_end(today, @dates.last, dates.last))
+  }
+
   @dates = dates
   true
 }
@@ -157,7 +166,11 @@ fn Round.apply(edit self, event: Event, today: Int) -> Bool {
 
     :move(_, _) if today > @dates.last => return false
     :move(who, some(_)) if @entrants[who].status is not :approved => return false
-    :move(who, side) => @entrants[who].side = side
+    :move(who, side) => {
+      from = @entrants[who].side
+      if @has_started and from != side { @notices.push(:moved(today, who, from, side)) }
+      @entrants[who].side = side
+    }
 
     :enter(who, ago, _) if ago < 0 or @entrants[who].side is none => return false
     :enter(_, ago, _) if not (@dates.first <= today - ago <= @dates.last) => return false

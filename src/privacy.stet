@@ -5,6 +5,7 @@ import time { Date }
 import server/backend { Now, User }
 import ../share/scoring { Points, Steps, UsualSteps }
 import ./challenges
+import ./changes
 import ./diaries { Diary }
 import ./race
 import ./roles { Role }
@@ -45,6 +46,16 @@ pub fn race_tells_nothing(
 
   first = outcome(() => race.standings(user, db, now, number))
   second = outcome(() => race.standings(user, other, now, number))
+  proof_only(identical(first, second))
+}
+
+pub fn changes_tell_nothing(user: User, db: State, other: State, number: Int?) -> ProofOnly<Bool>
+    fails nothing {
+  proved require look_alike(user, db, other)
+  claim result
+
+  first = outcome(() => changes.list(user, db, number))
+  second = outcome(() => changes.list(user, other, number))
   proof_only(identical(first, second))
 }
 

@@ -4,6 +4,7 @@ import server/http
 import ./account
 import ./account_mail
 import ./challenges
+import ./changes
 import ./diaries
 import ./people
 import ./race
@@ -25,6 +26,7 @@ pub fn config() -> http.Config {
 pub fn add(edit router: backend.Router) {
   account.add_routes(edit router)
   challenges.add_routes(edit router)
+  changes.add_routes(edit router)
   diaries.add_routes(edit router)
   people.add_routes(edit router)
   race.add_routes(edit router)

@@ -8,7 +8,7 @@ import ./challenges
 import ./diaries { coordinator_and_ann }
 import ./main { play }
 import ./roster
-import ./scenes { add_team, declared, go_to_march, id_of, placed, planned, seen_by, walked }
+import ./scenes { add_team, declared, go_to_march, id_of, moving, placed, planned, seen_by, walked }
 
 with scenarios, test_tabs
 
@@ -49,15 +49,17 @@ test "every screen fits on a phone, with the longest names and notes" {
     coordinator = planned()
     renamed = Challenge { ..spring(), name: "W".repeat(60) }
     _ = coordinator.send(Server.challenges.change(1, Edit.of(spring(), renamed)))
-    ann = placed(coordinator, "ann", 100_000, add_team(coordinator, "W".repeat(40)))
+    team_id = add_team(coordinator, "W".repeat(40))
+    ann = placed(coordinator, "ann", 100_000, team_id)
     _ = ann.send(Server.account.rename(Edit.of("ann", "W".repeat(100))))
     bo = declared("bo", 100)
     coordinator.send(Server.roster.send_back(seen_by(coordinator, bo), "W".repeat(300)))
 
-    today = each(1, 4, 19)
+    today = each(1, 4, 16, 19)
     if today > 1 {
       go_to_march(4)
       walked(ann, [200_000, 200_000])
+      coordinator.send(moving(ann, team_id, add_team(coordinator, "M".repeat(40))))
       go_to_march(today)
     }
 

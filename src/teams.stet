@@ -7,6 +7,7 @@ import ../share/team { Team }
 import ./access
 import ./account
 import ./challenges { Season }
+import ./changes
 import ./roles { Role }
 import ./state { State, WalkerKey }
 
@@ -132,7 +133,7 @@ fn name_key(name: Str) -> Text { unicode.name_key(unicode.words(name).join(" "))
 export mutation place(
   staff: Staff,
   edit db: State,
-  now: Now,
+  edit tx: Tx,
   number: Int,
   walker_id: Text,
   from: Text?,
@@ -140,18 +141,26 @@ export mutation place(
 ) {
   spec walker = (number, walker_id)
   claim if staff.role >= Role.coordinator.rank() {
-    succeeds == may_move(old db, walker, from, to, now)
+    succeeds == may_move(old db, walker, from, to, tx.now)
   }
 
   claim if succeeds { db.places.row(walker) == to }
   claim db.places.differs_only_at(old db.places, walker)
-  claim identical(db, State { ..old db, places: db.places })
+  claim identical(db, State { ..old db, places: db.places, lines: db.lines })
 
-  challenges.still_open(db, number, now).check_not_ended()
+  season = challenges.still_open(db, number, tx.now)
+  season.check_not_ended()
   key = (number, walker_id)
   if db.places.get(key) != from { fail calls.invalid("Someone else has just moved them.") }
-  team_id = to else return db.places.remove(key)
-  put_on_team(edit db, User.of_staff(staff), number, walker_id, team_id)
+  if to is some(team_id) {
+    if not is_approved(db, User.of_staff(staff), number, walker_id) {
+      fail calls.invalid("Their usual day has to be approved before they join a team.")
+    }
+
+    _ = existing(db, number, team_id)
+  }
+
+  move(edit db, season, tx.user_id, walker_id, to)
 }
 
 spec fn may_move(db: State, walker: WalkerKey, from: Text?, to: Text?, now: Moment) -> Bool {
@@ -168,7 +177,7 @@ spec fn may_move(db: State, walker: WalkerKey, from: Text?, to: Text?, now: Mome
 export mutation place_the_rest(
   staff: Staff,
   edit db: State,
-  now: Now,
+  edit tx: Tx,
   number: Int,
   shown_ids: List<Text>,
 ) {
@@ -182,14 +191,15 @@ export mutation place_the_rest(
     }
   }
 
-  claim identical(db, State { ..old db, places: db.places })
+  claim identical(db, State { ..old db, places: db.places, lines: db.lines })
 
   // Nobody who already has a team is moved.
   claim every key: WalkerKey {
     if (old db).places.row(key) is some(team_id) { db.places.row(key) == team_id }
   }
 
-  challenges.still_open(db, number, now).check_not_ended()
+  season = challenges.still_open(db, number, tx.now)
+  season.check_not_ended()
   (user, choices) = (User.of_staff(staff), all_in(db, number))
   for walker_id in shown_ids {
     // Each place that has changed so far is an approved walker's, in this challenge.
@@ -203,15 +213,16 @@ export mutation place_the_rest(
 
     smallest =
       choices.min_by(it => size_of(db, number, it.id)) else fail calls.invalid("Add a team first.")
-    put_on_team(edit db, user, number, walker_id, smallest.id)
+    move(edit db, season, tx.user_id, walker_id, smallest.id)
   }
 }
 
-fn put_on_team(edit db: State, user: User, number: Int, walker_id: Text, team_id: Text) {
-  if not is_approved(db, user, number, walker_id) {
-    fail calls.invalid("Their usual day has to be approved before they join a team.")
-  }
-
-  _ = existing(db, number, team_id)
-  db.places.put((number, walker_id), team_id)
+// Puts a walker on a team, or on none, and has the race list that.
+fn move(edit db: State, season: Season, coordinator_id: Text, walker_id: Text, to: Text?) {
+  key = (season.number, walker_id)
+  if db.places.get(key) == to { return }
+  old_name = db.team_name_of(key)
+  if to is some(team_id) { db.places.put(key, team_id) } else { db.places.remove(key) }
+  new_name = db.team_name_of(key)
+  changes.record(edit db, season, coordinator_id, walker_id, :team(old_name, new_name))
 }

@@ -1,6 +1,7 @@
 #!/usr/bin/env python3
 # Runs the built server with an office of 200 walkers on 20 teams. They enter their steps at the
-# same time, the server is killed, and after a restart the race has to show every point.
+# same time, the server is killed, and after a restart the race has to show every point, and
+# a line for each walker who was placed.
 import json, os, re, subprocess, time, urllib.request
 from concurrent.futures import ThreadPoolExecutor
 from datetime import datetime, timedelta, timezone
@@ -88,6 +89,7 @@ try:
     assert [team["tally"]["members"] for team in standings] == [WALKERS // TEAMS] * TEAMS
     earned = {racer["name"]: racer["points"] for team in standings for racer in team["racers"]}
     assert earned == {f"Walker {index}": index % 4 for index in range(WALKERS)}
+    assert sorted(line["walker"] for line in walkers[0]("changes/list")) == sorted(earned)
 finally:
     server.kill()
     server.wait()

@@ -6,7 +6,9 @@ import widgets/menus
 import widgets/tooltips
 import ../../src/account
 import ../../src/challenges { Season }
+import ../../src/changes { ListedLine }
 import ../../src/race { Race, Racer, Standing }
+import ./change_list { ChangeList }
 import ./layout { Shell }
 import ./mascots { Emblem }
 import ./no_challenge { NoChallenge }
@@ -16,6 +18,7 @@ import ./words
 
 view RaceScreen(challenge: Int? = none) at "/race" in Shell {
   live shown = await Server.race.standings(challenge)
+  live lines = await Server.changes.list(challenge)
   live seasons = await Server.challenges.all()
   live me = await Server.account.me()
 
@@ -28,7 +31,7 @@ view RaceScreen(challenge: Int? = none) at "/race" in Shell {
       </hgroup>
       if @seasons.size > 1 { <ChallengeMenu seasons={@seasons}/> }
     </header>
-    <Results shown={shown} me={@me}/>
+    <Results key={shown.season.number} shown={shown} lines={@lines} me={@me}/>
   } else {
     <NoChallenge/>
   }
@@ -45,11 +48,12 @@ view ChallengeMenu(seasons: [Season]) {
   </menus.Menu>
 }
 
-view Results(shown: Race, me: account.Me) {
+view Results(shown: Race, lines: [ListedLine], me: account.Me) {
   live days = shown.season.challenge.days_so_far(shown.season.today)
 
   if shown.standings.is_empty() {
     <p class="empty">"The teams will line up here once they have walkers."</p>
+    <ChangeList lines={lines}/>
     return
   }
   <Winners shown={shown}/>
@@ -62,6 +66,7 @@ view Results(shown: Race, me: account.Me) {
       <h2>"Day by day"</h2><RaceChart standings={shown.standings} days={@days}/>
     </div>
   }
+  <ChangeList lines={lines}/>
   <hgroup class="walkers-heading">
     <h2>"Who's walking"</h2>
     <p>"{points_caption(@days)} Step counts stay private."</p>

@@ -1,0 +1,48 @@
+// What coordinators have changed since the start, on the race's screen.
+import ../../share/team { TeamName }
+import ../../src/changes { ListedLine }
+import ./words
+
+const shown_at_first = 5
+
+pub view ChangeList(lines: [ListedLine]) {
+  var shows_all = false
+  live shown = if @shows_all { lines.size } else { min(lines.size, shown_at_first) }
+
+  if lines.is_empty() { return }
+  <div class="card stack changes">
+    <h2>"Changes since the start"</h2>
+    <ul class="list">
+      for line in lines[..@shown] {
+        <li><Sentence line={line}/><small class="muted">{words.day(line.date)}</small></li>
+      }
+    </ul>
+    if lines.size > shown_at_first {
+      <div>
+        <button class="small" aria-expanded={@shows_all} on.click={@shows_all = not @shows_all}>
+          if @shows_all {
+            "Show only the latest"
+          } else {
+            "Show all {lines.size.with_commas()} changes"
+          }
+        </button>
+      </div>
+    }
+  </div>
+}
+
+view Sentence(line: ListedLine) {
+  <p>
+    "{line.coordinator} moved {line.walker else "the last day"} from "
+    match line.change {
+      :team(from, to) => { <TeamOrNone name={from}/> " to " <TeamOrNone name={to}/> }
+      :last_day(from, to) => {
+        <strong>{words.day(from)}</strong> " to " <strong>{words.day(to)}</strong>
+      }
+    }
+  </p>
+}
+
+view TeamOrNone(name: TeamName?) {
+  if name is some(team_name) { <strong>{team_name}</strong> } else { "no team" }
+}

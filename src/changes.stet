@@ -1,0 +1,45 @@
+// The race's list of what coordinators have changed since the start, which everyone who is signed
+// in may see.
+import time { Date }
+import server/backend { User }
+import ../share/change { Change }
+import ./account
+import ./challenges { Season }
+import ./state { Line, State }
+
+// `walker` is none if the line is about the last day.
+pub data ListedLine {
+  key position: Int,
+  date: Date,
+  coordinator: Text,
+  walker: Text?,
+  change: Change,
+}
+
+// Gives the lines of the challenge with this number, or else the current one's. The newest is
+// first.
+export query list(_user: User, db: State, number: Int?) -> List<ListedLine> {
+  saved = db.lines.all().under(number else db.challenges.size()).to_list()
+  listed = saved.map((((_, walker_id, position), line)) => ListedLine {
+    position,
+    date: line.date,
+    coordinator: account.name_of(db, line.coordinator_id),
+    walker: if line.change is :team(_, _) { account.name_of(db, walker_id) } else { none },
+    change: line.change,
+  })
+
+  listed.sorted_by(it => -it.position)
+}
+
+// `walker_id` is "" for a change to the last day.
+pub fn record(
+  edit db: State,
+  season: Season,
+  coordinator_id: Text,
+  walker_id: Text,
+  change: Change,
+) {
+  if not season.has_started { return }
+  line = Line { date: season.today, coordinator_id, change }
+  db.lines.insert((season.number, walker_id, db.lines.size()), line)
+}
