@@ -11,7 +11,7 @@ import ./roster
 with scenarios
 
 // Each team's name and walkers, as in "Hares: ann bo".
-fn lineups(coordinator: TestClient) -> List<Text> {
+pub fn lineups(coordinator: TestClient) -> List<Text> {
   shown = coordinator.send(Server.teams.board()) else panic("a challenge is planned")
   shown.teams.map(listed => {
     names = shown.walkers.filter(it => it.team_id == listed.id).map(it => it.name)
