@@ -11,6 +11,7 @@ import ./challenges
 import ./changes
 import ./diaries
 import ./main { play }
+import ./people
 import ./plain_model { Dates, Entrant, Event, Model, Notice, Round, Zone, figures }
 import ./race
 import ./roster { Declaration }
@@ -21,11 +22,12 @@ import ./usuals
 with scenarios
 
 // Generated events seldom get far by themselves, so each run is first taken to one of these stages.
-type Stage = eve | back_to_the_eve | fifth_day | catching_up | second_challenge
+type Stage = eve | back_to_the_eve | fifth_day | two_have_left | catching_up | second_challenge
 
 test "the server allows and scores just what the model does" (zone: Zone, events: [Event; 30]) {
   set_time_limit(10m)
-  stage = each(Stage.eve, :back_to_the_eve, :fifth_day, :catching_up, :second_challenge)
+  stage =
+    each(Stage.eve, :back_to_the_eve, :fifth_day, :two_have_left, :catching_up, :second_challenge)
   play(() => {
     var office = Office()
     for event in events_up_to(stage, zone) { expect office.step(event) }
@@ -50,6 +52,9 @@ fn events_up_to(stage: Stage, zone: Zone) -> List<Event> {
     :early_on(3), :late_on(2), :enter(0, 0, 150), :enter(1, 1, 125), :enter(3, 0, 110),
   ])
   if stage is :fifth_day { return events }
+  if stage is :two_have_left {
+    return events + [:set_disabled(3, true), :set_disabled(1, true), :move(1, none), :move(2, none)]
+  }
 
   events.extend([:early_on(2), :enter(2, 0, 150), :late_on(2)])
   if stage is :catching_up { return events }
@@ -67,6 +72,7 @@ fn events_up_to(stage: Stage, zone: Zone) -> List<Event> {
 type Office {
   model: Model = Model {},
   coordinator: TestClient,
+  onlooker: TestClient,
   walkers: List<TestClient>,
   walker_ids: List<Text>,
   team_ids: List<Text> = [],  // in the latest challenge
@@ -74,7 +80,12 @@ type Office {
 
 fn Office.new() -> Office {
   walkers = [0, 1, 2, 3].map(who => joined("walker{who}"))
-  Office { coordinator: signed_in("admin"), walker_ids: walkers.map(id_of), walkers }
+  Office {
+    coordinator: signed_in("admin"),
+    onlooker: joined("onlooker"),
+    walker_ids: walkers.map(id_of),
+    walkers,
+  }
 }
 
 fn Office.latest(self) -> Round {
@@ -83,7 +94,14 @@ fn Office.latest(self) -> Round {
 
 // Plays the event on both, and returns whether they allowed it.
 fn Office.step(edit self, event: Event) -> Bool {
-  is_refused = @send(event) fails e and e.kind is :invalid | :forbidden | :not_found
+  is_signed_out = @model.is_from_leaver(event)
+  is_refused = @send(event) fails e
+    and if is_signed_out {
+      e.kind is :signed_out
+    } else {
+      e.kind is :invalid | :forbidden | :not_found
+    }
+
   expect (event, @model.apply(event)) == (event, not is_refused)
   if event is :early_on(_) | :late_on(_) {
     wait(5s)  // so that the server has been running at each time that its clock is set to
@@ -107,6 +125,11 @@ fn Office.send(edit self, event: Event) {
       from = @latest().entrants[who].side.map(it => @team_ids[it])
       to = side.map(it => @team_ids[it])
       @coordinator.send(Server.teams.place(number, @walker_ids[who], from, to))
+    }
+    :place_evenly => @coordinator.send(Server.teams.place_the_rest(number, @walker_ids))
+    :set_disabled(who, is_disabled) => {
+      @coordinator.send(Server.people.set_disabled(@walker_ids[who], is_disabled))
+      if @model.disabled[who] and not is_disabled { @walkers[who] = signed_in("walker{who}") }
     }
     :declare(who, figure) => @walkers[who].send(Server.usuals.declare(number, figures[figure]))
     :withdraw(who) => @walkers[who].send(Server.usuals.withdraw(number))
@@ -144,19 +167,24 @@ fn Office.seen(self, who: Int, entrant: Entrant) -> Seen<Declaration> {
 fn Office.compare(self) {
   for i, round in @model.rounds {
     today = round.dates.zone.day_at(@model.hour)
-    shown = @walkers[0].send(Server.race.standings(i + 1)) else panic("it has been planned")
+    shown = @onlooker.send(Server.race.standings(i + 1)) else panic("it has been planned")
     expect shown.season.challenge == challenge_on(round.dates)
     expect (shown.season.today, shown.season.phase.name)
       == (date_of(today), round.dates.phase(today))
     expect shown.standings.map(
       it => "{it.rank} {it.team.name} {it.tally.points}/{it.tally.members}"
     ) == round.table(today)
-    lines = @walkers[0].send(Server.changes.list(i + 1))
+    lines = @onlooker.send(Server.changes.list(i + 1))
     expect lines.map(it => (it.date, it.walker, it.change)) == round.notices.reversed().map(line_of)
   }
 
   for who, entrant in @latest().entrants {
-    diary = @walkers[who].send(Server.diaries.mine()) else panic("a challenge is planned")
+    diary = if @model.disabled[who] {
+      @coordinator.send(Server.diaries.of_walker(@model.rounds.size, @walker_ids[who]))
+    } else {
+      @walkers[who].send(Server.diaries.mine()) else panic("a challenge is planned")
+    }
+
     expect diary.usual == usual_of(entrant)
     expect diary.team?.id == entrant.side.map(it => @team_ids[it])
     expect diary.days.sum(day => day.points) == entrant.points_through(@model.today())

@@ -21,6 +21,8 @@ pub type Event =
   | enter(Who, DaysAgo, Percent)  // The count is this percentage of their usual day.
   | clear(Who, DaysAgo)
   | move(Who, Side?)
+  | place_evenly  // from a screen that shows everyone waiting
+  | set_disabled(Who, Bool)
   | declare(Who, Figure)
   | withdraw(Who)
   | approve(Who)
@@ -57,7 +59,11 @@ pub data Round {
 }
 
 // The time is half past `hour` in UTC, where March 1 begins at hour 24.
-pub data Model { hour: Int = 36, rounds: List<Round> = [] }
+pub data Model {
+  hour: Int = 36,
+  rounds: List<Round> = [],
+  disabled: List<Bool> = List.filled(4, false),
+}
 
 // New York's clocks go forward on March 14, at 07:00 in UTC.
 fn Zone.hours_ahead(self, hour: Int) -> Int {
@@ -91,6 +97,17 @@ pub fn Model.dates_in(self, event: Event) -> Dates? {
   }
 }
 
+pub fn Model.is_from_leaver(self, event: Event) -> Bool {
+  match event {
+    :enter(who, _, _)
+      | :clear(who, _)
+      | :declare(who, _)
+      | :withdraw(who)
+      | :enter_in_the_one_before(who) => @disabled[who]
+    else => false
+  }
+}
+
 // Returns whether the server should allow it.
 pub fn Model.apply(edit self, event: Event) -> Bool {
   // Once a challenge's first day has come, it has started for good.
@@ -98,12 +115,14 @@ pub fn Model.apply(edit self, event: Event) -> Bool {
     if round.dates.zone.day_at(@hour) >= round.dates.first { round.has_started = true }
   }
 
+  if @is_from_leaver(event) { return false }
   is_open = @rounds.last() is some(round) and @today() <= round.dates.last + 3
   asked = @dates_in(event)
   match event {
     :early_on(ahead) => @set_clock(ahead, 0)
     :late_on(ahead) => @set_clock(ahead, 23)
     :restart => {}
+    :set_disabled(who, is_disabled) => @disabled[who] = is_disabled
     :plan(_, _, _) => {
       dates = asked else panic("a plan has dates")
       if is_open or not (dates.zone.day_at(@hour) <= dates.first <= dates.last) { return false }
@@ -116,7 +135,7 @@ pub fn Model.apply(edit self, event: Event) -> Bool {
       return if asked is some(dates) {
         latest.redate(dates, hour)
       } else {
-        latest.apply(event, today)
+        latest.apply(event, today, @disabled)
       }
     }
   }
@@ -151,7 +170,13 @@ fn Round.has(self, who: Who, status: Status, figure: Figure) -> Bool {
   @entrants[who].status == status and @entrants[who].usual == figures[figure]
 }
 
-fn Round.apply(edit self, event: Event, today: Int) -> Bool {
+fn Round.move(edit self, who: Who, side: Side?, today: Int) {
+  from = @entrants[who].side
+  if @has_started and from != side { @notices.push(:moved(today, who, from, side)) }
+  @entrants[who].side = side
+}
+
+fn Round.apply(edit self, event: Event, today: Int, disabled: [Bool]) -> Bool {
   match event {
     :declare(who, figure) if @has(who, :approved, figure) => {}
     :declare(who, _) | :withdraw(who) | :approve(who) | :send_back(who) if @is_locked(who) =>
@@ -164,12 +189,14 @@ fn Round.apply(edit self, event: Event, today: Int) -> Bool {
     :approve(who) | :approve_as_seen(who, _) => @entrants[who].status = :approved
     :send_back(who) => @entrants[who] = Entrant { status: :sent_back, usual: @entrants[who].usual }
 
-    :move(_, _) if today > @dates.last => return false
-    :move(who, some(_)) if @entrants[who].status is not :approved => return false
-    :move(who, side) => {
-      from = @entrants[who].side
-      if @has_started and from != side { @notices.push(:moved(today, who, from, side)) }
-      @entrants[who].side = side
+    :move(_, _) | :place_evenly if today > @dates.last => return false
+    :move(who, some(_)) if @entrants[who].status is not :approved or disabled[who] => return false
+    :move(who, side) => @move(who, side, today)
+    :place_evenly => for who in 0..4 {
+      if @entrants[who].status is :approved and @entrants[who].side is none and not disabled[who] {
+        sides: List<Side> = [0, 1, 2]
+        @move(who, sides.min_by(side => @entrants.count(it => it.side == side)), today)
+      }
     }
 
     :enter(who, ago, _) if ago < 0 or @entrants[who].side is none => return false

@@ -14,11 +14,11 @@ pub State is saved_state.Stored {
       names,
       counts,
       lines,
+      places,
       challenges: _,
       last_started: _,
       usuals: _,
       teams: _,
-      places: _,
       points: _,
     } = after
 
@@ -87,6 +87,14 @@ pub State is saved_state.Stored {
       enters_real_days(before, after, tx.now),
     )
     proved require kept_days
+
+    kept_leavers = tx.keeps_rule(
+      "a disabled account is never put on a team",
+      places.all_changes(before.places, (key, _, place) => {
+        place is none or tx.members.get(key.1)?.disabled != true
+      }),
+    )
+    proved require kept_leavers
 
     kept_lines = tx.keeps_rule(
       "no line is ever edited or removed",

@@ -242,6 +242,22 @@ test "nobody is on a team without an approved usual day" {
   expect broken_by("di", 1, db => set_usual(edit db, "di", 1_000, :waiting)) == rule
 }
 
+test "a disabled account is never put on a team" {
+  (is_disabled, rule) = each((false, ""), (true, "a disabled account is never put on a team"))
+  var tx = saved_state.fake_tx("cora", march(1).start_of_day(), Role.coordinator.rank())
+  flo = members.add_account(edit tx, "flo", members.no_password(), database).id
+  if is_disabled {
+    members.disable(edit tx, flo, members.allowed_by_app(), database)
+  }
+
+  var before = sample()
+  set_usual(edit before, flo, 4_000, :approved)
+  var after = copy before
+  after.places.put((1, flo), "hares")
+  saved_state.run_rules(before, after, edit tx)
+  expect (tx.broken_rule.map(error => "{error.text()}") else "") == rule
+}
+
 test "a walker's team exists" {
   expect broken_by("cora", 1, db => db.places.put((1, "ann"), "cats")) == "a walker's team exists"
   expect broken_by("cora", 1, db => db.teams.remove((1, "hares"))) == "a walker's team exists"
