@@ -3,7 +3,6 @@
 ## Open questions
 The brief leaves these open. Each says what the app does for now.
 
-- **What happens to someone who leaves?** A disabled account stays on its team. If it's taken off, it's listed as waiting for one, and "Place evenly" puts it back, where its blank days lower the team's score. It could be left out instead.
 - **Should an invitation end when its sender is removed?** It still works, even if it's to be a coordinator. The other coordinators can see it and delete it.
 
 ## Rules that always hold
@@ -18,6 +17,7 @@ The brief leaves these open. Each says what the app does for now.
 
 ### The usual day
 - Nobody is on a team without an approved usual day, or on two teams at once.
+- A disabled account is never put on a team.
 - An approval is for the figure that the coordinator saw. A new figure needs a new approval.
 - An approved usual day can't change once the challenge starts, and can't be sent back or withdrawn either.
 - Once a challenge has started, its first day and its time zone can't change, so it can't be made to start again.
@@ -58,6 +58,7 @@ The brief leaves these open. Each says what the app does for now.
 - A line in the race's list gives the date in the challenge's time zone, the coordinator, and either the walker with their old and new team, or the old and new last day. People go by their current names, and teams by the names that they had then.
 - The race shows the latest five lines, newest first, with the rest a click away, and nothing if there are none. Past challenges keep their lists. Changes that were made before the app kept lists aren't in them.
 - "Place evenly" only places the walkers whom the coordinator's screen showed with no team.
-- Disabling someone's account leaves them on their team until a coordinator takes them off.
+- Disabling someone's account leaves them on their team, where the teams board marks them as disabled. They can be taken off through the last day, but not moved to another team.
+- A disabled account isn't listed or counted as waiting, for approval or for a team, and "Place evenly" passes over it. The table of walkers says "Disabled" in place of "Waiting". Enabling the account lifts all this.
 - Teams in a challenge have different names, whatever their case or the size of their spaces. Only an empty team can be deleted, and an empty team isn't in the race.
 - Teams with exactly the same points per member share a place. Ranking uses the exact figure, and the page shows two decimals.

@@ -29,7 +29,8 @@ src/ is the server. Start at state.stet for the data, rules.stet for its rules, 
 | Once the last day has ended, no mutation changes who is on a team, or anything about the challenge but its name | That renaming is still accepted, and that the screens say what's fixed and stop offering it |
 | A challenge is only planned once the one before is final, and only the latest can change. Each lasts 1 to 100 days, and neither end is ever set to a day that has passed. A valid plan is accepted. A change saves the challenge that it replies with, and nothing else but its line in the race's list | That a valid change of dates is accepted, and that its reply has what was typed |
 | Only the walker sets their usual figure and their steps. A new figure is accepted unless the old one is locked or the results are final, and it waits for approval | |
-| Only a coordinator plans a challenge, makes teams, places walkers or approves a usual day, and never their own. Nobody is on a team without an approved one, and a walker can only leave theirs by giving up that approval. Adding, editing or deleting a team changes nothing else. A valid move is accepted, and moves nobody else. "Place evenly" places just those walkers whom the page sends, if they're approved and have no team | That a valid team is accepted, that teams' names differ, and that "Place evenly" sends those whom it showed, is accepted, and evens out the teams |
+| Only a coordinator plans a challenge, makes teams, places walkers or approves a usual day, and never their own. Nobody is on a team without an approved one, and a walker can only leave theirs by giving up that approval. Adding, editing or deleting a team changes nothing else. A valid move is accepted, and moves nobody else. "Place evenly" places just those walkers whom the page sends, if they're approved, aren't disabled and have no team | That a valid team is accepted, that teams' names differ, and that "Place evenly" sends those whom it showed, is accepted, and evens out the teams |
+| No mutation puts a disabled account on a team, or moves it to another | That it isn't listed or counted as waiting, and is marked on the board |
 | After the start, each change to a walker's team or the last day saves exactly one line, with today's date, who made it, and the old and new team or day. No other line is saved, and none is edited or removed | That the race shows the saved lines, newest first and with people's current names |
 | An approval is for the figure that the coordinator's page sends, and is refused if that's no longer what's saved. A valid one is accepted. The same goes for sending a figure back | That the page sends the figure that it showed |
 | The race lists each team that has walkers once, with just those walkers, and the sum of their saved points for the days so far. A team's rank is one more than the number of teams with more points per member, and they're all listed above it | The chart's daily totals, each walker's last seven days, the order of a team's walkers, and which team is marked as yours |
@@ -44,7 +45,7 @@ src/ is the server. Start at state.stet for the data, rules.stet for its rules, 
 - That only a coordinator sets someone else's name is checked at run time, on every change.
 - Nothing about the page is proved.
 
-Tests read back the page's figures, lists and drawings, and cover stale screens, long names on a phone, people acting at once, lost replies, crashes and restarts. src/model.tests compares the server with a plain model on generated challenges, in three time zones, with changes to usual days, approvals, teams, dates and the clock. test/office.py runs the built server with 200 walkers.
+Tests read back the page's figures, lists and drawings, and cover stale screens, long names on a phone, people acting at once, lost replies, crashes and restarts. src/model.tests compares the server with a plain model on generated challenges, in three time zones, with changes to usual days, approvals, teams, dates, accounts and the clock. test/office.py runs the built server with 200 walkers.
 
 ## Stet's parts
 

@@ -1,9 +1,10 @@
 // What becomes of someone whose account is disabled.
-import test_tabs { css }
+import tasks
+import test_tabs { css, role }
 import server/scenarios { wait }
 import ./main { play }
 import ./people { invited }
-import ./scenes { Contest, hares_and_owls, id_of, moving, refusal, scores }
+import ./scenes { Contest, declared, go_to_march, hares_and_owls, id_of, moving, refusal, scores }
 import ./teams { lineups }
 
 with scenarios, test_tabs
@@ -33,5 +34,70 @@ test "a leaver isn't put back on a team, even from an old screen, until they're 
     expect tab.texts(css(".unplaced .walker > span")) == ["bo"]
     coordinator.send(putting_back)
     expect scores(coordinator) == ["Owls 4.00", "Hares 2.00"]
+  })
+}
+
+test "a leaver isn't listed or counted as waiting, for approval or for a team" {
+  play(() => {
+    Contest { coordinator, bo, ed, .. } = hares_and_owls()
+    leaver_ids = [bo, ed, declared("flo", 4_000)].map(id_of)
+    _ = declared("gus", 4_000)
+    (today, office) = (coordinator.open_tab("/"), coordinator.open_tab("/walkers"))
+
+    for id in leaver_ids { coordinator.send(Server.people.set_disabled(id, true)) }
+    wait(5s)
+    expect today.texts(css(".tasks dt + dd")) == ["1", "0", "0 of 4"]
+    expect office.is_visible("Waiting for approval (1)") and not office.is_visible("Approve flo")
+    expect office.texts(css("td .badge"))[6..] == ["Disabled", "Waiting"]
+
+    for id in leaver_ids { coordinator.send(Server.people.set_disabled(id, false)) }
+    wait(5s)
+    expect today.texts(css(".tasks dt + dd")) == ["2", "1", "0 of 4"]
+    expect office.is_visible("Waiting for approval (2)") and office.is_visible("Approve flo")
+    expect office.texts(css("td .badge"))[6..] == ["Waiting", "Waiting"]
+  })
+}
+
+test "a leaver can be taken off their team on the last day, but not moved to another" {
+  play(() => {
+    Contest { coordinator, hares, owls, bo, .. } = hares_and_owls()
+    to_the_owls = moving(bo, hares, owls)
+    coordinator.send(Server.people.set_disabled(id_of(bo), true))
+    go_to_march(15)
+    expect refusal(coordinator, to_the_owls) == disabled
+
+    tab = coordinator.open_tab("/teams")
+    expect tab.texts(css(".walker > span")) == ["ed", "ann", "bo disabled", "cy", "di"]
+    tab.click("Choose a team for bo")
+    expect not tab.is_visible(role(:menuitemradio, "Owls"))
+    tab.click("No team")
+    tab.click("Move")
+    expect tab.texts(css(".walker > span")) == ["ed", "ann", "cy", "di"]
+    expect scores(coordinator) == ["Hares 6.00", "Owls 4.00"]
+  })
+}
+
+test "someone who leaves after the last day stays on their team" {
+  play(() => {
+    Contest { coordinator, hares, bo, .. } = hares_and_owls()
+    taking_off = moving(bo, hares, none)
+    go_to_march(17)
+    coordinator.send(Server.people.set_disabled(id_of(bo), true))
+    expect coordinator.open_tab("/teams").texts(css(".walker"))
+      == ["ed", "ann", "bo disabled", "cy", "di"]
+    expect refusal(coordinator, taking_off)
+      == "The last day has ended, so the teams and dates are fixed."
+    expect scores(coordinator) == ["Owls 4.00", "Hares 3.00"]
+  })
+}
+
+test "someone who is placed just as they're disabled is on the team only if that was accepted" {
+  play(() => {
+    Contest { coordinator, owls, ed, .. } = hares_and_owls()
+    racing = [moving(ed, none, owls), Server.people.set_disabled(id_of(ed), true)]
+    answers = simulate(only: [], () => tasks.map_index(2, i => refusal(coordinator, racing[i])))
+    expect answers[1] == "(it wasn't refused)"
+    expect (answers[0], lineups(coordinator)[1]) == (disabled, "Owls: cy di")
+      or (answers[0], lineups(coordinator)[1]) == (answers[1], "Owls: cy di ed")
   })
 }

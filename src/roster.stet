@@ -2,12 +2,15 @@
 import calls { Seen }
 import time { Date }
 import server/backend { Now, Staff, Tx, User }
+import server/http
+import server/members { Members }
 import ../share/usual { Note, Review, Usual }
 import ./access
+import ./account
 import ./challenges { Season }
 import ./roles { Role }
 import ./sealing
-import ./state { State }
+import ./state { State, database }
 import ./teams
 import ./usuals
 
@@ -17,6 +20,7 @@ pub data Declaration { number: Int, key walker_id: Text, usual: Usual }
 pub data Walker {
   declaration: Declaration,
   may_review: Bool,
+  is_disabled: Bool,
   team_name: Text?,
   days_entered: Int,
   last_entered: Date?,
@@ -25,18 +29,25 @@ pub data Walker {
 
 pub data Roster { season: Season, walkers: List<Walker> }
 
-export query current(staff: Staff, db: State, now: Now) -> Roster? {
-  season = try challenges.latest(db, now)
-  keys = db.usuals.all().under(season.number).keys()
-  Roster { season, walkers: keys.map(key => describe(db, User.of_staff(staff), season, key.1)) }
+// A query that takes `db` can't read the accounts.
+export query current(staff: Staff, request: http.Request, now: Now) -> Roster? {
+  accounts = database.members()
+  database.read(request, db => read_roster(db, accounts, User.of_staff(staff), now))
 }
 
-fn describe(db: State, user: User, season: Season, walker_id: Text) -> Walker {
+fn read_roster(db: State, accounts: Members, user: User, now: Moment) -> Roster? {
+  season = try challenges.latest(db, now)
+  keys = db.usuals.all().under(season.number).keys()
+  Roster { season, walkers: keys.map(key => describe(db, accounts, user, season, key.1)) }
+}
+
+fn describe(db: State, accounts: Members, user: User, season: Season, walker_id: Text) -> Walker {
   declaration = declaration_of(db, user, season.number, walker_id)
   earned = db.points.all().under((season.number, walker_id)).to_list()
   Walker {
     declaration,
     may_review: walker_id != user.id and not declaration.usual.is_locked(season.has_started),
+    is_disabled: account.is_disabled(accounts, walker_id),
     team_name: teams.of_walker(db, season.number, walker_id)?.team.name,
     days_entered: earned.size,
     last_entered: earned.last().map((((_, _, date), _)) => date),

@@ -3,28 +3,38 @@ import calls { Edit }
 import unicode
 import extra/text_order
 import server/backend { Now, Staff, Tx, User }
+import server/http
+import server/members { Members }
 import ../share/team { Team }
 import ./access
 import ./account
 import ./challenges { Season }
 import ./changes
 import ./roles { Role }
-import ./state { State, WalkerKey }
+import ./state { State, WalkerKey, database }
 
-pub data Member { key id: Text, name: Text, team_id: Text? }
+pub data Member { key id: Text, name: Text, team_id: Text?, is_disabled: Bool }
 pub data ListedTeam { key id: Text, team: Team }
 
-// `walkers` has everyone whose usual day is approved, whether or not they're on a team yet.
+// `walkers` has everyone whose usual day is approved, unless they're disabled and have no team.
 pub data Board { season: Season, teams: List<ListedTeam>, walkers: List<Member> }
 
-export query board(staff: Staff, db: State, now: Now) -> Board? {
+// A query that takes `db` can't read the accounts.
+export query board(staff: Staff, request: http.Request, now: Now) -> Board? {
+  accounts = database.members()
+  database.read(request, db => read_board(db, accounts, User.of_staff(staff), now))
+}
+
+fn read_board(db: State, accounts: Members, user: User, now: Moment) -> Board? {
   season = try challenges.latest(db, now)
-  var walkers = approved_ids(db, User.of_staff(staff), season.number).map(id => Member {
+  var walkers = approved_ids(db, user, season.number).map(id => Member {
     id,
     name: account.name_of(db, id),
     team_id: db.places.get((season.number, id)),
+    is_disabled: account.is_disabled(accounts, id),
   })
 
+  walkers.retain(walker => walker.team_id is not none or not walker.is_disabled)
   text_order.sort_by(edit walkers, walker => walker.name)
   Board { season, teams: all_in(db, season.number), walkers }
 }
@@ -141,7 +151,7 @@ export mutation place(
 ) {
   spec walker = (number, walker_id)
   claim if staff.role >= Role.coordinator.rank() {
-    succeeds == may_move(old db, walker, from, to, tx.now)
+    succeeds == may_move(old db, old tx, walker, from, to)
   }
 
   claim if succeeds { db.places.row(walker) == to }
@@ -157,23 +167,29 @@ export mutation place(
       fail calls.invalid("Their usual day has to be approved before they join a team.")
     }
 
+    if account.is_disabled(tx.members, walker_id) {
+      fail calls.invalid("Their account is disabled, so they can't be put on a team.")
+    }
+
     _ = existing(db, number, team_id)
   }
 
   move(edit db, season, tx.user_id, walker_id, to)
 }
 
-spec fn may_move(db: State, walker: WalkerKey, from: Text?, to: Text?, now: Moment) -> Bool {
-  db.is_open(walker.0, now)
-    and not db.has_ended(walker.0, now)
+spec fn may_move(db: State, tx: Tx, walker: WalkerKey, from: Text?, to: Text?) -> Bool {
+  db.is_open(walker.0, tx.now)
+    and not db.has_ended(walker.0, tx.now)
     and db.places.row(walker) == from
     and if to is some(team_id) {
-      db.usual_at(walker)?.review == :approved and db.teams.row((walker.0, team_id)) is not none
+      db.usual_at(walker)?.review == :approved
+        and db.teams.row((walker.0, team_id)) is not none
+        and not account.is_disabled(tx.members, walker.1)
     }
 }
 
 // `shown_ids` are the walkers whom the coordinator saw with no team. This puts each of them who is
-// still approved, and still has none, on whichever is smallest by then.
+// still approved and enabled, and still has none, on whichever is smallest by then.
 export mutation place_the_rest(
   staff: Staff,
   edit db: State,
@@ -187,7 +203,10 @@ export mutation place_the_rest(
 
   claim if succeeds and staff.role >= Role.coordinator.rank() {
     every id in shown_ids {
-      if db.usual_at((number, id))?.review == :approved { db.places.row((number, id)) is not none }
+      if db.usual_at((number, id))?.review == :approved
+          and not account.is_disabled(tx.members, id) {
+        db.places.row((number, id)) is not none
+      }
     }
   }
 
@@ -207,7 +226,9 @@ export mutation place_the_rest(
       db.places.row(key) == (old db).places.row(key) or (key.0 == number and db.is_approved(key))
     }
 
-    if db.places.has((number, walker_id)) or not is_approved(db, user, number, walker_id) {
+    if db.places.has((number, walker_id))
+        or not is_approved(db, user, number, walker_id)
+        or account.is_disabled(tx.members, walker_id) {
       continue
     }
 

@@ -14,7 +14,8 @@ pub view CoordinatorTasks() {
 }
 
 view Counts(shown: Roster) {
-  live reviews = shown.walkers.map(walker => walker.declaration.usual.review)
+  live waiting = shown.walkers.filter(walker => walker.team_name is none and not walker.is_disabled)
+  live reviews = @waiting.map(walker => walker.declaration.usual.review)
   live placed = shown.walkers.filter(walker => walker.team_name is not none)
 
   <dl class="stats tasks">
@@ -27,7 +28,7 @@ view Counts(shown: Roster) {
       <dt>
         if shown.season.phase.has_ended() { "Without a team" } else { "Waiting for a team" }
       </dt>
-      <dd>"{@reviews.count(review => review is :approved) - @placed.size}"</dd>
+      <dd>"{@reviews.count(review => review is :approved)}"</dd>
       if shown.season.phase.has_ended() {
         <dd>"The teams are fixed"</dd>
       } else {

@@ -26,9 +26,11 @@ view TeamsScreen() at "/teams" in Shell {
 }
 
 view TeamBoard(board: Board) {
-  // The first column has those who aren't on a team.
+  // The first column has those who are waiting for a team.
   live team_ids: List<Text?> = [none] + board.teams.map(listed => some(listed.id))
-  live lists = @team_ids.map(id => @walkers.filter(walker => walker.team_id == id))
+  live lists = @team_ids.map(id => {
+    @walkers.filter(walker => walker.team_id == id and (id is not none or not walker.is_disabled))
+  })
 
   // A move shows at once, and goes back if it's refused.
   live walkers = board.walkers.map(walker => {
@@ -77,7 +79,7 @@ view TeamBoard(board: Board) {
         if board.season.phase.has_ended() {
           <ul class="list walkers" aria-label={column_name(board, listed)}>
             for walker in @lists[index] {
-              <li><div class="walker"><span>{walker.name}</span></div></li>
+              <li><div class="walker"><WalkerName walker={walker}/></div></li>
             }
           </ul>
         } else {
@@ -128,16 +130,23 @@ view ColumnHeading(board: Board, listed: teams.ListedTeam?, walkers: [Member]) {
   </div>
 }
 
+view WalkerName(walker: Member) {
+  <span>
+    {walker.name}
+    if walker.is_disabled { " " <span class="badge danger">"disabled"</span> }
+  </span>
+}
+
 view WalkerRow(board: Board, walker: Member, on.move: Text?) {
   <div class="walker">
-    <span>{walker.name}</span>
+    <WalkerName walker={walker}/>
     <menus.Menu
       class="ghost icon small"
       aria-label="Choose a team for {walker.name}"
       disabled={board.teams.is_empty()}
     >
       view label() { <Icon name={icons.arrow_right_left}/> }
-      for listed in board.teams {
+      for listed in board.teams if not walker.is_disabled {
         <menus.RadioItem checked={walker.team_id == listed.id} on.click={on.move(listed.id)}>
           {listed.team.name}
         </menus.RadioItem>

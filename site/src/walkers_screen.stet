@@ -28,7 +28,8 @@ view WalkersScreen() at "/walkers" in Shell {
 }
 
 view Waiting(season: Season, walkers: [Walker], everyone: [Person]) {
-  live waiting = walkers.filter(walker => walker.declaration.usual.review is :waiting)
+  live waiting =
+    walkers.filter(walker => walker.declaration.usual.review is :waiting and not walker.is_disabled)
 
   if not @waiting.is_empty() and season.phase is not :final {
     <div class="card stack">
@@ -75,6 +76,7 @@ fn Row.new(person: Person, walker: Walker?) -> Row {
 fn status(walker: Walker?) -> Text {
   match walker?.declaration.usual.review {
     none => "Not declared"
+    some(:waiting) if walker?.is_disabled == true => "Disabled"
     some(:waiting) => "Waiting"
     some(:sent_back(_)) => "Sent back"
     some(:approved) => "Approved"
