@@ -60,3 +60,67 @@ test "an invitation belongs to whoever sent it last" {
     expect accept(new_link) == removes_kim
   })
 }
+
+// ## Against a plain model
+
+type Sender = kim | jo
+type Guest = lee | max | ned
+
+type Step =
+  | send(Sender, Guest, Role)
+  | give_role(Guest, Role)
+  | open_link(Guest)
+  | delete(Guest)
+  | disable(Sender)
+  | demote(Sender)
+
+data Invitee { sender: Sender, role: Role, has_accepted: Bool = false }
+
+test "invitations last just as long as the model says" (steps: [Step; 16]) {
+  set_time_limit(5m)
+  play(() => {
+    admin = signed_in("admin")
+    var senders = Sender.all.map(it => invited(it.name, :coordinator).0)
+    var model = Map<Guest, Invitee>(), links = Map<Guest, Text>()
+    first: List<Step> = [:send(:kim, :lee, :coordinator), :send(:kim, :ned, :walker)]
+    last: List<Step> = [:disable(:kim), :open_link(:lee), :open_link(:max), :open_link(:ned)]
+    for step in first + steps + last {
+      match step {
+        :send(sender, guest, role) => if model.get(guest)?.has_accepted != true {
+          links[guest] = invite(senders[Int(sender)], guest.name, role)
+          model[guest] = Invitee { sender, role }
+        }
+        :give_role(guest, role) => if edit model.get(guest) is some(invitee) {
+          admin.send(Server.people.set_role(id_of(admin, guest.name), role))
+          invitee.role = role
+        }
+        :open_link(guest) => if links.swap_remove(guest) is some(code) {
+          expect accept(code) == model.has(guest)
+          if edit model.get(guest) is some(invitee) { invitee.has_accepted = true }
+        }
+        :delete(guest) => if model.get(guest)?.has_accepted == false {
+          admin.send(Server.people.withdraw(id_of(admin, guest.name)))
+          _ = model.swap_remove(guest)
+        }
+        :disable(sender) | :demote(sender) => {
+          // They're let back at once, which mustn't bring an invitation back.
+          id = id_of(admin, sender.name)
+          if step is :disable(_) {
+            for is_disabled in [true, false] {
+              admin.send(Server.people.set_disabled(id, is_disabled))
+            }
+
+            senders[Int(sender)] = signed_in(sender.name)
+          } else {
+            for role in [Role.walker, :coordinator] { admin.send(Server.people.set_role(id, role)) }
+          }
+
+          model.retain((_, it) => it.sender != sender or it.role is :walker or it.has_accepted)
+        }
+      }
+
+      expect accounts(admin)[3..].sorted()
+        == model.map((guest, it) => "{guest.name} {it.role.name}").sorted()
+    }
+  })
+}
