@@ -1,9 +1,7 @@
 # Notes
 
 ## Open questions
-The brief leaves these open. Each says what the app does for now.
-
-- **Should an invitation end when its sender is removed?** It still works, even if it's to be a coordinator. The other coordinators can see it and delete it.
+There are none.
 
 ## Rules that always hold
 
@@ -60,5 +58,7 @@ The brief leaves these open. Each says what the app does for now.
 - "Place evenly" only places the walkers whom the coordinator's screen showed with no team.
 - Disabling someone's account leaves them on their team, where the teams board marks them as disabled. They can be taken off through the last day, but not moved to another team.
 - A disabled account isn't listed or counted as waiting, for approval or for a team, and "Place evenly" passes over it. The table of walkers says "Disabled" in place of "Waiting". Enabling the account lifts all this.
+- When a coordinator is disabled or demoted, each unaccepted invitation of theirs that would make a coordinator is deleted, even if that role was given after it was sent. Invitations to walk stay, as do accepted ones and those saved with no sender.
+- An invitation belongs to whoever sent it last. Changing its role doesn't make it someone else's.
 - Teams in a challenge have different names, whatever their case or the size of their spaces. Only an empty team can be deleted, and an empty team isn't in the race.
 - Teams with exactly the same points per member share a place. Ranking uses the exact figure, and the page shows two decimals.

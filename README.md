@@ -2,13 +2,13 @@
 
 A team walking challenge that's scored against each person's own usual day, so a beginner can contribute as much as a marathoner. It's a web app with its own server, written in Stet.
 
-A coordinator plans a challenge, approves each colleague's usual daily steps, and places them on teams. Walkers enter each day's count, and earn 1, 2 or 3 points for beating their usual day by 10%, 25% or 50%. Teams are ranked by points per member. NOTES.md has all the rules, and the questions that are still open.
+A coordinator plans a challenge, approves each colleague's usual daily steps, and places them on teams. Walkers enter each day's count, and earn 1, 2 or 3 points for beating their usual day by 10%, 25% or 50%. Teams are ranked by points per member. NOTES.md has all the rules.
 
 ## Starting it
 
     ADMIN_EMAIL=you@example.com ADMIN_PASSWORD=… stet run --watch
 
-Open http://127.0.0.1:8081, sign in with those to be the first coordinator, and plan a challenge. Colleagues create their own accounts, with a code that's mailed to them. `stet run` prints that mail, and so does a built server if SMTP=log. The server also starts with no settings, but then has no coordinator. A coordinator can appoint others, and any of them can demote or disable the rest.
+Open http://127.0.0.1:8081, sign in with those to be the first coordinator, and plan a challenge. Colleagues create their own accounts, with a code that's mailed to them. `stet run` prints that mail, and so does a built server if SMTP=log. The server also starts with no settings, but then has no coordinator. A coordinator can appoint others, and any of them can demote or disable the rest, which also deletes that person's unaccepted invitations to be a coordinator.
 
     stet prove --thorough             # proves the claims
     stet test --thorough --scripts    # needs Node 22.15 or later, Chromium and Python 3
@@ -43,6 +43,7 @@ src/ is the server. Start at state.stet for the data, rules.stet for its rules, 
 - Apart from reading a diary and entering a day from the calendar, a call isn't proved never to panic. One that does saves nothing.
 - The proofs about diaries and private replies, and about panics, need the saved rows to agree as src/validity.stet says. That's proved of a new server and of every change. Rows that another release saved are checked at run time instead, and the server won't start if they fail. That those checks are enough is only tested.
 - That only a coordinator sets someone else's name is checked at run time, on every change.
+- Which invitations are deleted when a coordinator is disabled or demoted is only tested, by examples and against a plain model.
 - Nothing about the page is proved.
 
 Tests read back the page's figures, lists and drawings, and cover stale screens, long names on a phone, people acting at once, lost replies, crashes and restarts. src/model.tests compares the server with a plain model on generated challenges, in three time zones, with changes to usual days, approvals, teams, dates, accounts and the clock. test/office.py runs the built server with 200 walkers.

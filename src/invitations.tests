@@ -1,7 +1,8 @@
 // What becomes of an invitation when its sender is disabled or demoted.
-import server/scenarios { TestClient, anonymous, checkpoint }
+import tasks
+import server/scenarios { TestClient, anonymous, checkpoint, start }
 import ./account { mailed_code, signed_in }
-import ./main { play }
+import ./main { play, play_forgetting_senders }
 import ./people { id_of, invited }
 import ./reset
 import ./roles { Role }
@@ -58,6 +59,47 @@ test "an invitation belongs to whoever sent it last" {
     signed_in("admin")
       .send(Server.people.set_disabled(if removes_kim { kim_id } else { jo_id }, true))
     expect accept(new_link) == removes_kim
+  })
+}
+
+test "an invitation that was saved with no sender stays" {
+  play_forgetting_senders(() => {
+    (kim, kim_id) = invited("kim", :coordinator)
+    link = invite(kim, "lee", :coordinator)
+    start([])
+    signed_in("admin").send(Server.people.set_disabled(kim_id, true))
+    expect accept(link)
+  })
+}
+
+test "a call that removes no coordinator deletes no invitation" {
+  play(() => {
+    (admin, (kim, kim_id)) = (signed_in("admin"), invited("kim", :coordinator))
+    (lee, ned) = (invite(kim, "lee", :coordinator), invite(kim, "ned", :walker))
+    expect kim.send(Server.people.set_disabled(kim_id, true)) fails e and e.kind is :forbidden
+    admin.send(Server.people.set_role(kim_id, :coordinator))
+    admin.send(Server.people.set_disabled(kim_id, false))
+    expect accept(lee)
+
+    admin.send(Server.people.set_role(kim_id, :walker))
+    admin.send(Server.people.set_role(id_of(admin, "ned"), :coordinator))
+    admin.send(Server.people.set_disabled(kim_id, true))
+    expect accept(ned)
+  })
+}
+
+test "an invitation that's sent just as its sender is removed doesn't last" {
+  play(() => {
+    (admin, (kim, kim_id)) = (signed_in("admin"), invited("kim", :coordinator))
+    racing = [
+      (kim, Server.people.invite("lee", "lee@example.com", :coordinator)),
+      (
+        admin,
+        each(Server.people.set_disabled(kim_id, true), Server.people.set_role(kim_id, :walker)),
+      ),
+    ]
+    replies = simulate(only: [], () => tasks.map_index(2, i => racing[i].0.post_call(racing[i].1)))
+    expect replies[1].status() == 200 and accounts(admin).size == 2
   })
 }
 

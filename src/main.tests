@@ -1,16 +1,34 @@
 // Scenes run the real main on a simulated network, disk and clock.
+import server/rules
 import server/scenarios
 import ./account { joined }  // so that stet eval has it
 
-// Starts the server and runs a scene. Put any settings that the server needs here, as in "LIMIT=5".
-pub fn play(scene: fn()) {
-  settings: [Str] = [
+// Starts the server and runs a scene.
+pub fn play(scene: fn()) { scenarios.run(main, settings: scene_settings(), scene) }
+
+// Put any settings that the server needs here, as in "LIMIT=5".
+fn scene_settings() -> List<Text> {
+  [
     "ADMIN_EMAIL=admin@example.com",
     "ADMIN_PASSWORD=a-password",
     "SMTP={scenarios.mail_relay_address("smtp")}",
     "MAIL_FROM=app@example.com",
     "SITE_URL=https://app.example",
   ]
+}
 
-  scenarios.run(main, settings: settings, scene)
+// After each start, the invitations have no senders, like those that an earlier release saved.
+pub fn play_forgetting_senders(scene: fn()) {
+  scenarios.run(forget_senders_and_serve, settings: scene_settings(), scene)
+}
+
+fn forget_senders_and_serve() -> u8 {
+  forget_senders() catch _ { panic("the store opens") }
+  main()
+}
+
+fn forget_senders() {
+  with saved_state.Store = database.open(state.store_options) {
+    database.change(rules.no_caller(), (db, _) => db.senders.clear())
+  }
 }

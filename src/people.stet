@@ -65,6 +65,7 @@ Invitation is backend.Change {
     member = password_reset.invite(edit tx, @email, members.as_staff(staff), database)
     members.set_role(edit tx, member.id, @role.rank(), members.as_staff(staff), database)
     db.names.put(member.id, @name)
+    db.senders.put(member.id, tx.user_id)
   }
 }
 
@@ -72,23 +73,40 @@ Invitation is backend.Change {
 export mutation withdraw(staff: Staff, edit db: State, edit tx: Tx, id: Text) {
   members.withdraw_invitation(edit tx, id, members.as_staff(staff), database)
   db.names.remove(id)
+  db.senders.remove(id)
 }
 
-export mutation set_role(staff: Staff, edit _db: State, edit tx: Tx, id: Text, role: Role) {
+export mutation set_role(staff: Staff, edit db: State, edit tx: Tx, id: Text, role: Role) {
+  if role is not :coordinator { end_invitations_to_coordinate(staff, edit db, edit tx, id) }
   members.set_role(edit tx, id, role.rank(), members.as_staff(staff), database)
 }
 
 // For someone who has left. They're signed out and can't sign in, and their rows stay.
 export mutation set_disabled(
   staff: Staff,
-  edit _db: State,
+  edit db: State,
   edit tx: Tx,
   id: Text,
   is_disabled: Bool,
 ) {
   if is_disabled {
+    end_invitations_to_coordinate(staff, edit db, edit tx, id)
     members.disable(edit tx, id, members.as_staff(staff), database)
   } else {
     members.enable(edit tx, id, members.as_staff(staff), database)
   }
+}
+
+// Call this just before someone is disabled or demoted, so that their role doesn't outlast them.
+fn end_invitations_to_coordinate(staff: Staff, edit db: State, edit tx: Tx, sender_id: Text) {
+  if not is_coordinator(tx, sender_id) { return }
+  for (id, sent_by) in db.senders.all().to_list() {
+    if sent_by == sender_id and is_coordinator(tx, id) and tx.members.get(id)?.invited == true {
+      withdraw(staff, edit db, edit tx, id)
+    }
+  }
+}
+
+fn is_coordinator(tx: Tx, id: Str) -> Bool {
+  tx.members.get(id) is some(member) and roles.with_rank(member.role) is :coordinator
 }

@@ -12,6 +12,7 @@ pub State is saved_state.Stored {
     // A new table won't compile until it's listed here, as a reminder to give it rules.
     State {
       names,
+      senders,
       counts,
       lines,
       places,
@@ -26,6 +27,12 @@ pub State is saved_state.Stored {
 
     only_own_name = names.all_changes(before.names, (id, _, _) => id == tx.user_id)
     tx.guard_rule("only a coordinator can set someone else's name", only_own_name or is_coordinator)
+
+    kept_senders = tx.keeps_rule(
+      "an invitation belongs to whoever sent it last",
+      senders.all_new_values(before.senders, id => id, id => id == tx.user_id),
+    )
+    proved require kept_senders
 
     kept_organizing = tx.keeps_rule(
       "only a coordinator organizes the challenge",

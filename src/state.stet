@@ -45,6 +45,9 @@ pub PlaceIndexes is store.Indexes<WalkerKey, Text> {
 pub type State {
   // By user id. Show these to others, and not email addresses.
   pub names: store.Table<Text, UserName> = store.Table(),
+  // By the invitee's id, who last sent their invitation. An earlier release's invitations have
+  // none.
+  pub senders: store.Table<Text, Text> = store.Table(),
   // By number, counting from 1. The last is the current one.
   pub challenges: store.Table<Int, Challenge> = store.Table(),
   // The number of the last challenge that the server has seen start, or 0.

@@ -72,6 +72,11 @@ test "only a coordinator can set someone else's name" {
     == "only a coordinator can set someone else's name"
 }
 
+test "an invitation belongs to whoever sent it last" {
+  (sender_id, rule) = each(("cora", ""), ("kim", "an invitation belongs to whoever sent it last"))
+  expect broken_by("cora", 1, db => db.senders.put("lee", sender_id)) == rule
+}
+
 test "only a coordinator organizes the challenge" {
   (user_id, rule) = each(("cora", ""), ("ann", "only a coordinator organizes the challenge"))
   expect broken_by(user_id, 19, db => db.challenges.put(2, encore())) == rule
