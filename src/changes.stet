@@ -39,6 +39,21 @@ pub fn record(
   walker_id: Text,
   change: Change,
 ) {
+  spec key = (season.number, walker_id, (old db).lines.size())
+  claim identical(db, State { ..old db, lines: db.lines })
+  claim if season.has_started {
+    (old db).lines.row(key) is none
+      and db.lines.row(key) == (Line { date: season.today, coordinator_id, change })
+      and db.lines.differs_only_at(old db.lines, key)
+  } else {
+    identical(db, old db)
+  }
+
+  claim every about: (Int, Text) {
+    added = if season.has_started and about == (season.number, walker_id) { 1 } else { 0 }
+    db.lines.count_in(:under(about)) == (old db).lines.count_in(:under(about)) + added
+  }
+
   if not season.has_started { return }
   line = Line { date: season.today, coordinator_id, change }
   db.lines.insert((season.number, walker_id, db.lines.size()), line)

@@ -5,13 +5,14 @@ import extra/text_order
 import server/backend { Now, Staff, Tx, User }
 import server/http
 import server/members { Members }
+import ../share/change { Change }
 import ../share/team { Team }
 import ./access
 import ./account
 import ./challenges { Season }
 import ./changes
 import ./roles { Role }
-import ./state { State, WalkerKey, database }
+import ./state { Line, LineKey, State, WalkerKey, database }
 
 pub data Member { key id: Text, name: Text, team_id: Text?, is_disabled: Bool }
 pub data ListedTeam { key id: Text, team: Team }
@@ -220,10 +221,42 @@ export mutation place_the_rest(
   season = challenges.still_open(db, number, tx.now)
   season.check_not_ended()
   (user, choices) = (User.of_staff(staff), all_in(db, number))
-  for walker_id in shown_ids {
-    // Each place that has changed so far is an approved walker's, in this challenge.
+  for done, walker_id in shown_ids {
+    invariant every i in 0..done {
+      id = shown_ids[i]
+      if staff.role >= Role.coordinator.rank()
+          and db.usual_at((number, id))?.review == :approved
+          and not account.is_disabled(tx.members, id) {
+        db.places.row((number, id)) is not none
+      }
+    }
+
+    // Each place that has changed so far is that of a walker who was shown, and was waiting.
     invariant every key: WalkerKey {
-      db.places.row(key) == (old db).places.row(key) or (key.0 == number and db.is_approved(key))
+      db.places.row(key) == (old db).places.row(key)
+        or (key.0 == number
+          and shown_ids.has(key.1)
+          and (old db).places.row(key) is none
+          and db.is_approved(key)
+          and not account.is_disabled(tx.members, key.1))
+    }
+
+    // After the start, each of those walkers has one new line, and there are no others.
+    invariant every key: WalkerKey {
+      is_listed = season.has_started and db.places.row(key) != (old db).places.row(key)
+      db.lines.count_in(:under(key))
+        == (old db).lines.count_in(:under(key)) + if is_listed { 1 } else { 0 }
+    }
+
+    invariant every key: LineKey {
+      walker = (key.0, key.1)
+      change = Change.team(none, db.team_name_of(walker))
+      if db.lines.row(key) != (old db).lines.row(key) {
+        season.has_started
+          and (old db).places.row(walker) is none
+          and db.places.row(walker) is not none
+          and db.lines.row(key) == Line { date: season.today, coordinator_id: tx.user_id, change }
+      }
     }
 
     if db.places.has((number, walker_id))
