@@ -1,7 +1,7 @@
 # Notes
 
 ## Open questions
-There are none.
+- **Should giving an invitation the coordinator's role count as sending it?** For now it doesn't. So if Kim makes someone else's invitee a coordinator, and is then disabled, that link still works. The other coordinators can see it and delete it.
 
 ## Rules that always hold
 

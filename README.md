@@ -2,7 +2,7 @@
 
 A team walking challenge that's scored against each person's own usual day, so a beginner can contribute as much as a marathoner. It's a web app with its own server, written in Stet.
 
-A coordinator plans a challenge, approves each colleague's usual daily steps, and places them on teams. Walkers enter each day's count, and earn 1, 2 or 3 points for beating their usual day by 10%, 25% or 50%. Teams are ranked by points per member. NOTES.md has all the rules.
+A coordinator plans a challenge, approves each colleague's usual daily steps, and places them on teams. Walkers enter each day's count, and earn 1, 2 or 3 points for beating their usual day by 10%, 25% or 50%. Teams are ranked by points per member. NOTES.md has all the rules, and any question that's still open.
 
 ## Starting it
 
@@ -37,11 +37,11 @@ src/ is the server. Start at state.stet for the data, rules.stet for its rules, 
 | A saved count, usual day or note can be opened only for its walker or a coordinator. Apart from the points that they earn, other people's make no difference to a walker's reply or refusal from the race, its list of changes, the list of challenges or any diary, or when they enter, clear, declare or withdraw | The other routes, and any that's left out of src/privacy.stet. Scenes are played twice with different counts, usual days and notes, and the replies to a colleague and a visitor are compared. Nothing checks how long a reply takes |
 
 **Where the proofs stop.**
-- They trust Stet's store, and its accounts for who is calling. That a visitor is refused, and that a walker can't read the coordinators' lists, is only tested.
+- They trust Stet's store, and its accounts for who is calling and who is disabled. That a visitor is refused, and that a walker can't read the coordinators' lists, is only tested.
 - A challenge has started once the server's clock says so, or its start has been recorded. It's proved that no start is recorded early or forgotten. That the server records one within seconds is only tested.
 - "Final" and the end of the last day go by the server's clock and aren't saved, so that a wrong clock can't end a challenge for good. Setting it back can therefore reopen the latest challenge, with its teams and its last day.
 - Apart from reading a diary and entering a day from the calendar, a call isn't proved never to panic. One that does saves nothing.
-- The proofs about diaries and private replies, and about panics, need the saved rows to agree as src/validity.stet says. That's proved of a new server and of every change. Rows that another release saved are checked at run time instead, and the server won't start if they fail. That those checks are enough is only tested.
+- The proofs about diaries, private replies and panics, and that teams are fixed after the last day and each change has a line, need the saved rows to agree as src/validity.stet says. That's proved of a new server and of every change. Rows that another release saved are checked at run time instead, and the server won't start if they fail. That those checks are enough is only tested.
 - That only a coordinator sets someone else's name is checked at run time, on every change.
 - Which invitations are deleted when a coordinator is disabled or demoted is only tested, by examples and against a plain model.
 - Nothing about the page is proved.
@@ -50,7 +50,7 @@ Tests read back the page's figures, lists and drawings, and cover stale screens,
 
 ## Stet's parts
 
-The page uses the starter's look, data tables, the sortable board, dialogs, menus, toasts, tooltips, the combobox, avatars and icons. It leaves out tabs, since each screen has an address of its own. The track and the calendar aren't data tables, since they're drawings with nothing to sort or filter, and this copy of Stet has no part for a chart.
+The page uses the starter's look, data tables, the sortable board, dialogs, menus, toasts, tooltips, the combobox, avatars and icons. It leaves out tabs, since each screen has an address of its own. The track and the calendar aren't data tables, since they're drawings with nothing to sort or filter, and this copy of Stet has no part for a chart. Nor is the race's list of changes, which is sentences in a fixed order.
 
 ## Putting it online
 Stet's pages are experimental, and `stet doc KNOWN.pages` lists their known bugs.
