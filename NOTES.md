@@ -1,14 +1,15 @@
 # Notes
 
 ## Open questions
-- **Should giving an invitation the coordinator's role count as sending it?** For now it doesn't. So if Kim makes someone else's invitee a coordinator, and is then disabled, that link still works. The other coordinators can see it and delete it.
+- **Should "Entered today", on a coordinator's first screen, leave out walkers who are excused today?** The ticket doesn't name it, so it still counts everyone on a team, though they can't enter anything.
 
 ## Rules that always hold
 
 ### Who sees and does what
 - A visitor who isn't signed in sees nothing of the challenge.
-- Everyone who is signed in sees the team race: the teams, who is on them, their points, and the list of changes.
+- Everyone who is signed in sees the team race: the teams, who is on them, their points, their excused days, and the list of changes.
 - Only the walker and the coordinators see a walker's step counts, their usual day, and any note about it.
+- Only the walker and the coordinators see a request's reason, a note about it, or any request that wasn't approved.
 - Only the walker declares their usual day, and only they enter or clear their steps.
 - Only a coordinator plans a challenge, approves or sends back a usual day, makes teams and places walkers on them.
 - Nobody approves their own usual day.
@@ -26,13 +27,24 @@
 - Entering a day again replaces the earlier count, even with a lower one.
 - Steps are only entered by someone on a team, for a day of the challenge that has begun.
 - A challenge's dates never move so as to leave out a day that has a count.
-- Teams are ranked by points per member, so size gives no advantage.
+- A team's score is its points, divided by its members less (its excused days so far ÷ the days so far), but never by less than half its members. "So far" includes today.
+- Teams are ranked by that exact figure, so size gives no advantage. It never exceeds three points for each day so far.
 - Once the last day has ended, who is on each team and the challenge's dates can't change.
 - Once the results are final, nothing about that challenge changes, unless it's the latest and the server's clock is set back.
 - A challenge can only be planned once the one before is final.
 
+### Excused days
+- A day is excused only at its walker's request, with another person's approval as coordinator. Nobody declines their own request either.
+- A decision is for the request that the coordinator saw.
+- An excused day never has a count, and a day that's waiting takes none.
+- A request is for days of the challenge, from someone on a team, with a reason of 1 to 200 characters that isn't blank. None of its days may have a count, or be waiting or excused already.
+- Only the walker withdraws a request, and only while it's waiting.
+- Only the walker or a coordinator ends an excuse early, by choosing which of its days is the first to count again. Choosing its first day cancels it.
+- Asking, deciding and ending early are only possible from the start through the last day. After that, a request that's still waiting has lapsed, and its days can be filled in.
+
 ### Changes in mid-race
 - After the start, every change to a walker's team or the last day has exactly one line in the race's list, and no line is ever edited or removed.
+- Each approval of a request, and each early ending, has exactly one line too. Nothing else about a request makes one.
 - A change that's refused, alters nothing or comes before the start makes no line.
 
 ## Other rules that people will notice
@@ -46,19 +58,29 @@
 - A count for "today" is refused if it arrives after that day has ended, as from a page that has fallen behind. The calendar still takes it.
 - The last day can be moved until it has ended, but not to a day that has passed.
 - Missed days can be filled in until three days after the last day. Then the results are final.
-- In those three days, a coordinator can still rename the challenge or a team, add or delete an empty team, and review a usual day. None of that changes a score.
+- In those three days, a coordinator can still rename the challenge or a team, delete an empty team, and review a usual day. The teams board no longer offers a new team, though the server still takes one from an old screen. None of that changes a score.
 - A usual day is 100 to 100,000 steps, and a day's count is 0 to 200,000. Targets are rounded up to a whole step.
-- A day that isn't entered earns nothing, and its walker still counts as a member of their team.
+- A day that's neither entered nor excused earns nothing, and its walker still counts as a member of their team.
 - Before the start, changing, withdrawing or sending back an approved usual day takes the walker off their team.
 - Latecomers can join through the last day, and can fill in the days that they missed. After that, anyone with no team is told that it's too late, in place of the steps for joining.
 - Someone who is taken off their team keeps their counts and can see them, but can't enter more until they're placed again.
-- A coordinator can move a walker, or take them off their team, through the last day. Their points go with them.
-- A line in the race's list gives the date in the challenge's time zone, the coordinator, and either the walker with their old and new team, or the old and new last day. People go by their current names, and teams by the names that they had then.
+- A coordinator can move a walker, or take them off their team, through the last day. Their points and their excused days go with them.
+- A line in the race's list gives the date in the challenge's time zone, who made the change, and what it was: a walker's old and new team, the old and new last day, or a walker's days that were excused or count again. People go by their current names, and teams by the names that they had then.
 - The race shows the latest five lines, newest first, with the rest a click away, and nothing if there are none. Past challenges keep their lists. Changes that were made before the app kept lists aren't in them.
 - "Place evenly" only places the walkers whom the coordinator's screen showed with no team.
 - Disabling someone's account leaves them on their team, where the teams board marks them as disabled. They can be taken off through the last day, but not moved to another team.
-- A disabled account isn't listed or counted as waiting, for approval or for a team, and "Place evenly" passes over it. The table of walkers says "Disabled" in place of "Waiting". Enabling the account lifts all this.
+- A disabled account isn't listed or counted as waiting, for approval, for a team or to be excused, and "Place evenly" passes over it. The table of walkers says "Disabled" in place of "Waiting". Enabling the account lifts all this.
 - When a coordinator is disabled or demoted, each unaccepted invitation of theirs that would make a coordinator is deleted, even if that role was given after it was sent. Invitations to walk stay, as do accepted ones and those saved with no sender.
-- An invitation belongs to whoever sent it last. Changing its role doesn't make it someone else's.
+- An invitation belongs to whoever sent it last. Changing its role, even to the coordinator's, doesn't count as sending it.
 - Teams in a challenge have different names, whatever their case or the size of their spaces. Only an empty team can be deleted, and an empty team isn't in the race.
 - Teams with exactly the same points per member share a place. Ranking uses the exact figure, and the page shows two decimals.
+- The teams board shows each walker's email address, so that namesakes can be told apart.
+- A score may dip when a new day begins. Each day on the chart is scored by the same rule, with the days up to it and the team's present walkers.
+- The race explains each sum, as in "30 points ÷ 1.5 members (5 days excused)", with the members rounded to two decimals. It marks excused days apart from zeros.
+- A request that's refused for a day that has a count, or is waiting or excused, names the first such day.
+- Withdrawing, declining or ending early frees the days, to be entered or asked for again. A note on declining is optional, and is up to 300 characters.
+- Excused days beyond the last day are ignored while they lie there, and count again if it's moved later. A request is still approved whole, and its line gives all its days.
+- A request stays waiting if its walker is taken off their team or disabled, and can still be approved. Someone with no team can withdraw a request or end an excuse, but can't ask.
+- Lapsing goes by the server's clock too. If that's set back, a lapsed request waits again, but can't be approved while one of its days has a count.
+- The calendar and today's card mark waiting and excused days, and neither is a day to fill in. Excused days are left out of "Days with points", and neither break nor lengthen a streak. A day that's only waiting is a blank one to both.
+- A walker's requests and their outcomes, including withdrawn ones, are on their first screen, and on their own page, which coordinators reach from the table of walkers or the race. Past challenges keep theirs.
