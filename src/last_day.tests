@@ -49,15 +49,17 @@ test "the last day ends at midnight in the challenge's time zone" {
 
 // ## Through the page
 
-test "the board stops offering moves, but a team can still be renamed" with test_tabs {
+test "the board stops offering moves and new teams, but a team can still be renamed"
+    with test_tabs {
   play(() => {
     tab = hares_and_owls().coordinator.open_tab("/teams")
     go_to_march(15)
     expect tab.is_visible("Place evenly") and tab.is_visible("Choose a team for bo")
-    expect not tab.is_visible(fixed)
+    expect tab.is_visible("New team") and not tab.is_visible(fixed)
 
     go_to_march(16)
     expect tab.is_visible(fixed) and not tab.is_visible("Place evenly")
+    expect not tab.is_visible("New team")
     expect tab.texts(css(".walker")) == ["ed", "ann", "bo", "cy", "di"]
     expect tab.count(css(".walkers button")) == 0
     tab.click("Edit Hares")

@@ -69,7 +69,7 @@ view TeamBoard(board: Board) {
         }
       </p>
     </hgroup>
-    <AddTeamButton board={board}/>
+    if not board.season.phase.has_ended() { <AddTeamButton board={board}/> }
   </header>
   <div class="team-cards">
     for index, team_id in @team_ids key (team_id else "") {
