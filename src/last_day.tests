@@ -60,7 +60,7 @@ test "the board stops offering moves and new teams, but a team can still be rena
     go_to_march(16)
     expect tab.is_visible(fixed) and not tab.is_visible("Place evenly")
     expect not tab.is_visible("New team")
-    expect tab.texts(css(".walker")) == ["ed", "ann", "bo", "cy", "di"]
+    expect tab.texts(css(".walker .name")) == ["ed", "ann", "bo", "cy", "di"]
     expect tab.count(css(".walkers button")) == 0
     tab.click("Edit Hares")
     tab.type("Team name", "Cats")

@@ -18,7 +18,7 @@ test "a leaver isn't put back on a team, even from an old screen, until they're 
     putting_back = moving(bo, none, hares)
     coordinator.send(moving(bo, hares, none))
     tab = coordinator.open_tab("/teams")
-    expect tab.texts(css(".unplaced .walker > span")) == ["bo", "ed"]
+    expect tab.texts(css(".unplaced .walker .name")) == ["bo", "ed"]
 
     tab.set_network(:late_request(5s))
     tab.click("Place evenly")
@@ -31,7 +31,7 @@ test "a leaver isn't put back on a team, even from an old screen, until they're 
 
     kim.send(Server.people.set_disabled(bo_id, false))
     wait(5s)
-    expect tab.texts(css(".unplaced .walker > span")) == ["bo"]
+    expect tab.texts(css(".unplaced .walker .name")) == ["bo"]
     coordinator.send(putting_back)
     expect scores(coordinator) == ["Owls 4.00", "Hares 2.00"]
   })
@@ -67,12 +67,12 @@ test "a leaver can be taken off their team on the last day, but not moved to ano
     expect refusal(coordinator, to_the_owls) == disabled
 
     tab = coordinator.open_tab("/teams")
-    expect tab.texts(css(".walker > span")) == ["ed", "ann", "bo disabled", "cy", "di"]
+    expect tab.texts(css(".walker .name")) == ["ed", "ann", "bo disabled", "cy", "di"]
     tab.click("Choose a team for bo")
     expect not tab.is_visible(role(:menuitemradio, "Owls"))
     tab.click("No team")
     tab.click("Move")
-    expect tab.texts(css(".walker > span")) == ["ed", "ann", "cy", "di"]
+    expect tab.texts(css(".walker .name")) == ["ed", "ann", "cy", "di"]
     expect scores(coordinator) == ["Hares 6.00", "Owls 4.00"]
   })
 }
@@ -83,7 +83,7 @@ test "someone who leaves after the last day stays on their team" {
     taking_off = moving(bo, hares, none)
     go_to_march(17)
     coordinator.send(Server.people.set_disabled(id_of(bo), true))
-    expect coordinator.open_tab("/teams").texts(css(".walker"))
+    expect coordinator.open_tab("/teams").texts(css(".walker .name"))
       == ["ed", "ann", "bo disabled", "cy", "di"]
     expect refusal(coordinator, taking_off)
       == "The last day has ended, so the teams and dates are fixed."

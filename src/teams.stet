@@ -14,7 +14,7 @@ import ./changes
 import ./roles { Role }
 import ./state { Line, LineKey, State, WalkerKey, database }
 
-pub data Member { key id: Text, name: Text, team_id: Text?, is_disabled: Bool }
+pub data Member { key id: Text, name: Text, email: Text, team_id: Text?, is_disabled: Bool }
 pub data ListedTeam { key id: Text, team: Team }
 
 // `walkers` has everyone whose usual day is approved, unless they're disabled and have no team.
@@ -31,6 +31,7 @@ fn read_board(db: State, accounts: Members, user: User, now: Moment) -> Board? {
   var walkers = approved_ids(db, user, season.number).map(id => Member {
     id,
     name: account.name_of(db, id),
+    email: accounts.get(id)?.name else panic("an account that has been used is never deleted"),
     team_id: db.places.get((season.number, id)),
     is_disabled: account.is_disabled(accounts, id),
   })

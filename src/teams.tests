@@ -155,12 +155,12 @@ test "walkers are placed by dragging, from a menu, or all at once" with test_tab
     for name in ["Hares", "Snails"] { _ = add_team(coordinator, name) }
     for name in ["cy", "bo", "ann"] { approve_usual(coordinator, declared(name, 4_000)) }
     tab = coordinator.open_tab("/teams")
-    tab.drag(css(".walker span", text: "ann"), role(:list, "Snails"))
+    tab.drag(css(".walker .name", text: "ann"), role(:list, "Snails"))
     tab.click("Choose a team for bo")
     tab.click(role(:menuitemradio, "Snails"))
     expect tab.texts(css(".team-heading small")) == ["1 walker", "0 walkers", "2 walkers"]
     tab.click("Place evenly")
-    expect tab.texts(css(".walker span")) == ["cy", "ann", "bo"]
+    expect tab.texts(css(".walker .name")) == ["cy", "ann", "bo"]
     expect lineups(coordinator) == ["Hares: cy", "Snails: ann bo"]
   })
 }
@@ -191,5 +191,27 @@ test "once the race has begun, a move is only made if it's confirmed" with test_
     tab.click("No team")
     tab.click(answer)
     expect lineups(coordinator) == [lineup]
+  })
+}
+
+test "namesakes are told apart by their email addresses" with test_tabs {
+  play(() => {
+    coordinator = planned()
+    hares = add_team(coordinator, "Hares")
+    for name in ["ann", "bo"] {
+      _ = placed(coordinator, name, 4_000, hares).send(Server.account.rename(Edit.of(name, "Sam")))
+    }
+
+    go_to_march(3)
+    tab = coordinator.open_tab("/teams")
+    tab.click("Choose a team for Sam (bo@example.com)")
+    tab.click("No team")
+    expect tab.is_visible("Move Sam (bo@example.com)?")
+    tab.click("Move")
+    for day in [3, 16] {
+      go_to_march(day)
+      expect tab.texts(css(".walker .who > *"))
+        == ["Sam", "bo@example.com", "Sam", "ann@example.com"]
+    }
   })
 }

@@ -41,7 +41,7 @@ view TeamBoard(board: Board) {
   live columns = sortable.board(
     @lists,
     walker => walker.id,
-    walker => walker.name,
+    walker => label_of(board, walker),
     on.move: move(value.id, @team_ids[value.to.list]),
   )
 
@@ -52,7 +52,8 @@ view TeamBoard(board: Board) {
     if walker.team_id == to { return }
     if walker.team_id is not none and board.season.has_started {
       detail = "The race has begun. Their points go with them, so this can change the standings."
-      if not await dialog.confirm("Move {walker.name}?", detail: detail, accept: "Move") { return }
+      question = "Move {label_of(board, walker)}?"
+      if not await dialog.confirm(question, detail: detail, accept: "Move") { return }
     }
 
     Server.teams.place(board.season.number, walker.id, walker.team_id, to)
@@ -131,10 +132,19 @@ view ColumnHeading(board: Board, listed: teams.ListedTeam?, walkers: [Member]) {
 }
 
 view WalkerName(walker: Member) {
-  <span>
-    {walker.name}
-    if walker.is_disabled { " " <span class="badge danger">"disabled"</span> }
-  </span>
+  <div class="who">
+    <span class="name">
+      {walker.name}
+      if walker.is_disabled { " " <span class="badge danger">"disabled"</span> }
+    </span>
+    <small class="muted">{walker.email}</small>
+  </div>
+}
+
+// What a question or a screen reader calls this walker.
+fn label_of(board: Board, walker: Member) -> Text {
+  has_namesake = board.walkers.any(other => other.id != walker.id and other.name == walker.name)
+  if has_namesake { "{walker.name} ({walker.email})" } else { walker.name }
 }
 
 view WalkerRow(board: Board, walker: Member, on.move: Text?) {
@@ -142,7 +152,7 @@ view WalkerRow(board: Board, walker: Member, on.move: Text?) {
     <WalkerName walker={walker}/>
     <menus.Menu
       class="ghost icon small"
-      aria-label="Choose a team for {walker.name}"
+      aria-label="Choose a team for {label_of(board, walker)}"
       disabled={board.teams.is_empty()}
     >
       view label() { <Icon name={icons.arrow_right_left}/> }
