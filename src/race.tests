@@ -1,7 +1,9 @@
+import calls { Edit }
 import test_tabs { css }
-import server/scenarios { TestClient, anonymous, wait }
-import ../share/schedule { encore }
-import ./account { joined }
+import server/scenarios { TestClient, anonymous, move_clock, wait }
+import ../share/schedule { Challenge, encore, march, spring }
+import ./account { joined, signed_in }
+import ./challenges
 import ./diaries
 import ./main { play }
 import ./scenes { add_team, go_to_march, moving, placed, planned, walked }
@@ -143,5 +145,33 @@ test "the chart plots each team's points per member so far, on each day" with te
       == "0,100 33.3,100.0 66.7,75.0 100.0,0.0"
     expect tab.attribute(css("polyline.mascot-rabbit"), "points")
       == "0,100 33.3,66.7 66.7,50.0 100.0,33.3"
+  })
+}
+
+test "the chart's axis has dates between the start and today, each under its day" with test_tabs {
+  play(() => {
+    tab = third_day().ann.open_tab("/race")
+    expect tab.texts(css(".x-axis span")) == ["Start", "Mar 2", "Mar 3", "Mar 4"]
+    go_to_march(11)
+    expect tab.texts(css(".x-axis span")) == ["Start", "Mar 5", "Mar 8", "Mar 11"]
+    expect tab.attribute(css(".x-axis span", text: "Mar 5"), "style")?.contains("40%") == true
+  })
+}
+
+test "the axis's dates don't overlap on a phone, however long the challenge" with test_tabs {
+  set_time_limit(5m)
+  play(() => {
+    coordinator = third_day().coordinator
+    longest = Challenge { ..spring(), last_day: march(2).plus_days(99) else panic("it's in 2027") }
+    _ = coordinator.send(Server.challenges.change(1, Edit.of(spring(), longest)))
+    for day in [2, 4, 5, 12, 15, 20, 21, 40, 60, 80, 100] {
+      move_clock(march(1).start_of_day() + 24h * day + 12h - Clock.now())
+      tab = signed_in("ann").open_tab("/race")  // One session wouldn't last this long.
+      tab.resize(320, 800)
+      boxes = tab.bounding_boxes(css(".x-axis span"))
+      expect boxes.size >= 3 and not tab.overflows_horizontally(css("html"))
+      for i in 1..boxes.size { expect boxes[i].x > boxes[i - 1].x + boxes[i - 1].width }
+      tab.close()
+    }
   })
 }

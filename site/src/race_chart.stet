@@ -29,8 +29,12 @@ pub view RaceChart(standings: [Standing], days: [Date]) {
       }
     </svg>
     <div class="x-axis" aria-hidden="true">
-      <span>"Start"</span>
-      if days.last() is some(last) { <span>{locale.date(last, :month_and_day)}</span> }
+      <span style.left="0%">"Start"</span>
+      for day in labeled_days(days.size) {
+        <span style.left="{across(day, days.size).round_to(1)}%">
+          {locale.date(days[day - 1], :month_and_day)}
+        </span>
+      }
     </div>
     <figcaption class="row">
       for standing in standings {
@@ -46,10 +50,20 @@ fn axis_top(standings: [Standing]) -> Int {
   max(1, highest.ceil_div(4)) * 4
 }
 
+// The days that get a date, counting from 1. So that a phone has room for them, they're at least a
+// quarter of the width apart, and a fifth of it from "Start".
+fn labeled_days(count: Int) -> List<Int> {
+  step = count.ceil_div(4)
+  List.filled_by(count, i => i + 1).filter(day => (count - day) % step == 0 and day * 5 >= count)
+}
+
+// How far along the chart a day ends, as a percentage.
+fn across(day: Int, count: Int) -> F64 { F64(day) / F64(count) * 100.0 }
+
 fn corners(standing: Standing, top: Int) -> Text {
   var line: Text = "0,100"
   for day, points in standing.totals {
-    x = F64(day + 1) / F64(standing.totals.size) * 100.0
+    x = across(day + 1, standing.totals.size)
     y = 100.0 - Tally { ..standing.tally, points }.per_member() / F64(top) * 100.0
     line.add(" {x.to_fixed(1)},{y.to_fixed(1)}")
   }
