@@ -8,13 +8,7 @@ import ./challenges { Season }
 import ./state { Line, State }
 
 // `walker` is none if the line is about the last day.
-pub data ListedLine {
-  key position: Int,
-  date: Date,
-  coordinator: Text,
-  walker: Text?,
-  change: Change,
-}
+pub data ListedLine { key position: Int, date: Date, author: Text, walker: Text?, change: Change }
 
 // Gives the lines of the challenge with this number, or else the current one's. The newest is
 // first.
@@ -23,7 +17,7 @@ export query list(_user: User, db: State, number: Int?) -> List<ListedLine> {
   listed = saved.map((((_, walker_id, position), line)) => ListedLine {
     position,
     date: line.date,
-    coordinator: account.name_of(db, line.coordinator_id),
+    author: account.name_of(db, line.author_id),
     walker: if line.change is :team(_, _) { account.name_of(db, walker_id) } else { none },
     change: line.change,
   })
@@ -32,18 +26,12 @@ export query list(_user: User, db: State, number: Int?) -> List<ListedLine> {
 }
 
 // `walker_id` is "" for a change to the last day.
-pub fn record(
-  edit db: State,
-  season: Season,
-  coordinator_id: Text,
-  walker_id: Text,
-  change: Change,
-) {
+pub fn record(edit db: State, season: Season, author_id: Text, walker_id: Text, change: Change) {
   spec key = (season.number, walker_id, (old db).lines.size())
   claim identical(db, State { ..old db, lines: db.lines })
   claim if season.has_started {
     (old db).lines.row(key) is none
-      and db.lines.row(key) == (Line { date: season.today, coordinator_id, change })
+      and db.lines.row(key) == (Line { date: season.today, author_id, change })
       and db.lines.differs_only_at(old db.lines, key)
   } else {
     identical(db, old db)
@@ -55,6 +43,6 @@ pub fn record(
   }
 
   if not season.has_started { return }
-  line = Line { date: season.today, coordinator_id, change }
+  line = Line { date: season.today, author_id, change }
   db.lines.insert((season.number, walker_id, db.lines.size()), line)
 }

@@ -121,6 +121,6 @@ test "coordinators who place one walker at once make just one line" {
     team_name = ed.send(Server.diaries.mine())?.team?.team.name
     lines = ed.send(Server.changes.list(1))
     expect lines.size == 1 and lines[0].change == :team(none, team_name)
-    expect lines[0].coordinator == if team_name == "Owls" { "kim" } else { "Coordinator" }
+    expect lines[0].author == if team_name == "Owls" { "kim" } else { "Coordinator" }
   })
 }

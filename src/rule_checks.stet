@@ -70,7 +70,7 @@ fn lines_are_true(before: State, after: State, user_id: Str, now: Moment) -> Boo
     challenge = before.challenges.get(number) else return false
     before.has_started(number, now)
       and line.date == zones.today(challenge, now)
-      and line.coordinator_id == user_id
+      and line.author_id == user_id
       and makes_change(before, after, (number, walker_id), line.change)
   })
 }

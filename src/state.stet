@@ -33,7 +33,9 @@ pub type DayKey = (Int, Text, Date)
 pub type LineKey = (Int, Text, Int)
 
 // A line in the race's list of changes. Its date is in the challenge's time zone.
-pub data Line { date: Date, coordinator_id: Text, change: Change }
+pub data Line { date: Date, author_id: Text, change: Change }
+
+pub Line is store.Row { author_id as "coordinator_id" }
 
 // By the challenge's number and the team's id.
 pub data PlaceIndexes { team: store.Index<(Int, Text)> }

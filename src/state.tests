@@ -35,7 +35,7 @@ fn set_day(edit db: State, walker_id: Text, march_day: Int, steps: Steps, points
 }
 
 fn coras_line(march_day: Int, change: Change) -> Line {
-  Line { date: march(march_day), coordinator_id: "cora", change }
+  Line { date: march(march_day), author_id: "cora", change }
 }
 
 fn add_line(edit db: State, walker_id: Text, line: Line) {
@@ -164,7 +164,7 @@ test "a line says who changed what after the start, and when" {
 
   wrong = each(
     Line { ..right, date: march(8) },
-    Line { ..right, coordinator_id: "ann" },
+    Line { ..right, author_id: "ann" },
     Line { ..right, change: :team("Cats", none) },
     Line { ..right, change: :team("Hares", "Cats") },
   )

@@ -256,7 +256,7 @@ export mutation place_the_rest(
         season.has_started
           and (old db).places.row(walker) is none
           and db.places.row(walker) is not none
-          and db.lines.row(key) == Line { date: season.today, coordinator_id: tx.user_id, change }
+          and db.lines.row(key) == Line { date: season.today, author_id: tx.user_id, change }
       }
     }
 

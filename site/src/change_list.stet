@@ -33,7 +33,7 @@ pub view ChangeList(lines: [ListedLine]) {
 
 view Sentence(line: ListedLine) {
   <p>
-    "{line.coordinator} moved {line.walker else "the last day"} from "
+    "{line.author} moved {line.walker else "the last day"} from "
     match line.change {
       :team(from, to) => { <TeamOrNone name={from}/> " to " <TeamOrNone name={to}/> }
       :last_day(from, to) => {
