@@ -1,12 +1,13 @@
-// Who may see a walker's steps. Those are saved in private rows, and main.stet claims that queries
-// and mutations can look inside one only through `open`.
+// Who may see a walker's steps and requests. Those are saved in private rows, and main.stet claims
+// that queries and mutations can look inside one only through `open`.
 import calls
 import server/backend { User }
 import server/private_rows { Private }
+import ../share/excuse { Request }
 import ../share/scoring { Steps }
 import ../share/usual { Usual }
 import ./roles { Role }
-import ./state { DayKey, State }
+import ./state { DayKey, RequestKey, State }
 
 pub fn may_see_steps(user: User, walker_id: Str) -> Bool {
   user.id == walker_id or roles.with_rank(user.role) is :coordinator
@@ -42,5 +43,14 @@ pub fn count_on(db: State, user: User, day: DayKey) -> Steps? {
 
   check_may_see_steps(user, day.1)
   stored = try db.counts.get(day)
+  open(user, stored) else panic("a row is owned by the walker in its key")
+}
+
+pub fn request_at(db: State, user: User, key: RequestKey) -> Request? {
+  claim succeeds == may_see_steps(user, key.1)
+  claim if succeeds { result == db.request_at(key) }
+
+  check_may_see_steps(user, key.1)
+  stored = try db.requests.get(key)
   open(user, stored) else panic("a row is owned by the walker in its key")
 }

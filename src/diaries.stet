@@ -2,11 +2,13 @@
 import calls
 import time { Date }
 import server/backend { Now, User }
+import ../share/excuse { Holds }
 import ../share/scoring { Points, Steps }
 import ../share/usual { Usual }
 import ./access
 import ./account
 import ./challenges { Season }
+import ./excuses { ListedRequest }
 import ./roles { Role }
 import ./sealing
 import ./state { DayKey, State }
@@ -17,7 +19,15 @@ import ./zones
 pub data Day { key date: Date, steps: Steps?, points: Points }
 
 // `days` has each day of the challenge that has begun, in order.
-pub data Diary { season: Season, name: Text, usual: Usual?, team: ListedTeam?, days: List<Day> }
+pub data Diary {
+  season: Season,
+  name: Text,
+  usual: Usual?,
+  team: ListedTeam?,
+  days: List<Day>,
+  requests: List<ListedRequest>,
+  holds: Holds,
+}
 
 // The user's own diary for the current challenge, if one has been planned.
 export query mine(user: User, db: State, now: Now) -> Diary? {
@@ -66,6 +76,8 @@ fn read_diary(db: State, user: User, season: Season, walker_id: Text) -> Diary {
       steps: access.count_on(db, user, (number, walker_id, date)),
       points: db.points.get((number, walker_id, date)) else 0,
     }),
+    requests: excuses.requests_of(db, user, number, walker_id),
+    holds: excuses.holds_of(db, user, season, walker_id),
   }
 }
 
@@ -83,9 +95,14 @@ export mutation enter(
   claim if succeeds { db.count_at(day) == steps and db.points.row(day) == result }
   claim changes_only_day(old db, db, day)
 
-  check_has_begun(challenges.still_open(db, number, now), date)
+  season = challenges.still_open(db, number, now)
+  check_has_begun(season, date)
   if not db.places.has((number, user.id)) {
     fail calls.forbidden("You can enter steps once a coordinator has placed you on a team.")
+  }
+
+  if excuses.holds_of(db, user, season, user.id).on(date) is some(hold) {
+    fail calls.invalid(hold.explanation)
   }
 
   approved = access.usual_of(db, user, number, user.id)

@@ -6,6 +6,7 @@ import ./account_mail
 import ./challenges
 import ./changes
 import ./diaries
+import ./excuses
 import ./people
 import ./race
 import ./reset
@@ -28,6 +29,7 @@ pub fn add(edit router: backend.Router) {
   challenges.add_routes(edit router)
   changes.add_routes(edit router)
   diaries.add_routes(edit router)
+  excuses.add_routes(edit router)
   people.add_routes(edit router)
   race.add_routes(edit router)
   reset.add_routes(edit router)

@@ -115,6 +115,9 @@ fn lengths_are_allowed(before: State, after: State) -> Bool {
 fn owners_match(before: State, after: State) -> Bool {
   after.usuals.all_changes(before.usuals, (key, _, row) => row is none or row?.owner == key.1)
     and after.counts.all_changes(before.counts, (key, _, row) => row is none or row?.owner == key.1)
+    and after.requests.all_changes(before.requests, (key, _, row) => {
+      row is none or row?.owner == key.1
+    })
 }
 
 fn declares_own_usual(before: State, after: State, user_id: Str) -> Bool {
@@ -149,6 +152,35 @@ fn enters_real_days(before: State, after: State, now: Moment) -> Bool {
       and challenge.first_day <= date <= challenge.last_day
       and date <= zones.today(challenge, now)
   })
+}
+
+fn asks_for_own_days(before: State, after: State, user_id: Str) -> Bool {
+  after.requests.all_changes(before.requests, ((number, walker_id, _), old_row, new_row) => {
+    if old_row is not none { return true }
+    request = inside(new_row else return true)
+    challenge = after.challenges.get(number) else return false
+    walker_id == user_id
+      and after.places.has((number, walker_id))
+      and request.outcome is :waiting
+      and challenge.first_day <= request.days.first
+      and request.days.last <= challenge.last_day
+  })
+}
+
+// Nothing but its outcome ever changes, and that only once.
+fn settles_requests(before: State, after: State, user_id: Str) -> Bool {
+  after.requests.all_changes(before.requests, (key, old_row, new_row) => {
+    earlier = inside(old_row else return true)
+    later = inside(new_row else return false)
+    earlier == (Request { ..later, outcome: :waiting }) and match later.outcome {
+      :waiting => true
+      :withdrawn => key.1 == user_id
+    }
+  })
+}
+
+fn excuses_in_time(before: State, after: State, now: Moment) -> Bool {
+  after.requests.all_changes(before.requests, (key, _, _) => before.is_under_way(key.0, now))
 }
 
 fn members_are_approved(before: State, after: State) -> Bool {
@@ -240,4 +272,9 @@ pub fn State.has_ended(self, number: Int, now: Moment) -> Bool {
 // Only the latest challenge can be open, whatever the clock says.
 pub fn State.is_open(self, number: Int, now: Moment) -> Bool {
   number == @challenges.size() and @phase_of(number, now) is some(phase) and phase is not :final
+}
+
+// From the start through the last day.
+pub fn State.is_under_way(self, number: Int, now: Moment) -> Bool {
+  @is_open(number, now) and @has_started(number, now) and not @has_ended(number, now)
 }

@@ -21,6 +21,7 @@ pub State is saved_state.Stored {
       usuals: _,
       teams: _,
       points: _,
+      requests: _,
     } = after
 
     is_coordinator = tx.role >= Role.coordinator.rank()
@@ -94,6 +95,24 @@ pub State is saved_state.Stored {
       enters_real_days(before, after, tx.now),
     )
     proved require kept_days
+
+    kept_asking = tx.keeps_rule(
+      "only a walker on a team asks to be excused, for their own days of the challenge",
+      asks_for_own_days(before, after, tx.user_id),
+    )
+    proved require kept_asking
+
+    kept_outcomes = tx.keeps_rule(
+      "a waiting request is only withdrawn by its walker, or decided by another as coordinator",
+      settles_requests(before, after, tx.user_id),
+    )
+    proved require kept_outcomes
+
+    kept_deadline = tx.keeps_rule(
+      "requests and excuses only change from the start through the last day",
+      excuses_in_time(before, after, tx.now),
+    )
+    proved require kept_deadline
 
     kept_leavers = tx.keeps_rule(
       "a disabled account is never put on a team",

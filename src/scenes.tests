@@ -1,12 +1,14 @@
 // Helpers that set a scene up, by the calls that the page would make.
 import calls { Edit, ExportCall, Seen }
 import server/scenarios { TestClient, move_clock, wait }
+import ../share/excuse { Reason }
 import ../share/schedule { Challenge, march, spring }
-import ../share/scoring { Steps, UsualSteps }
+import ../share/scoring { Points, Steps, UsualSteps }
 import ../share/team { Mascot, Team }
 import ./account { joined, signed_in }
 import ./challenges
 import ./diaries
+import ./excuses
 import ./race
 import ./roster { Declaration }
 import ./teams
@@ -73,23 +75,50 @@ pub data Contest {
   ann: TestClient,
   bo: TestClient,
   cy: TestClient,
+  di: TestClient,
   ed: TestClient,
 }
 
-// It's March 8, and the Owls (Cy and Di) lead the Hares (Ann and Bo) by 4.00 to 3.00. Bo has
-// entered nothing. Ed is approved, and has no team.
-pub fn hares_and_owls(zone: Str = "UTC") -> Contest {
+// It's March 1. The Hares are Ann and Bo, and the Owls are Cy and Di. Ed is approved, and has no
+// team.
+pub fn lined_up(zone: Str = "UTC") -> Contest {
   coordinator = planned(zone)
   (hares, owls) = (add_team(coordinator, "Hares"), add_team(coordinator, "Owls", :bird))
   (ann, bo) = (placed(coordinator, "ann", 4_000, hares), placed(coordinator, "bo", 4_000, hares))
   (cy, di) = (placed(coordinator, "cy", 4_000, owls), placed(coordinator, "di", 4_000, owls))
   ed = declared("ed", 4_000)
   approve_usual(coordinator, ed)
-  go_to_march(8)
-  walked(ann, [6_000, 6_000])
-  for owl in [cy, di] { walked(owl, [5_000, 5_000]) }
-  Contest { coordinator, hares, owls, ann, bo, cy, ed }
+  Contest { coordinator, hares, owls, ann, bo, cy, di, ed }
 }
+
+// It's March 8, and the Owls lead the Hares by 4.00 to 3.00. Bo has entered nothing.
+pub fn hares_and_owls(zone: Str = "UTC") -> Contest {
+  contest = lined_up(zone)
+  go_to_march(8)
+  walked(contest.ann, [6_000, 6_000])
+  for owl in [contest.cy, contest.di] { walked(owl, [5_000, 5_000]) }
+  contest
+}
+
+// It's March 11, and the Owls lead the Hares by 18.00 to 15.00. Each count earns 2 points. Bo's
+// stop at March 6, and Di's at March 9. The coordinator is called Kim.
+pub fn tenth_day() -> Contest {
+  contest = lined_up()
+  _ = contest.coordinator.send(Server.account.rename(Edit.of("Coordinator", "Kim")))
+  go_to_march(11)
+  for (walker, days) in [(contest.ann, 10), (contest.bo, 5), (contest.cy, 10), (contest.di, 8)] {
+    walked(walker, List.filled(days, Steps(5_000)))
+  }
+
+  contest
+}
+
+// Asks to be excused for these days of March.
+pub fn asking(first: Int, last: Int, reason: Reason = "Flu") -> ExportCall<()> {
+  Server.excuses.ask(1, march(first), march(last), reason)
+}
+
+pub fn entering(day: Int) -> ExportCall<Points> { Server.diaries.enter(1, march(day), 6_000) }
 
 // Each team's points per member, from the leader down, as in "Owls 4.00".
 pub fn scores(client: TestClient) -> List<Text> {

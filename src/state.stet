@@ -10,6 +10,7 @@ import server/private_rows { Private }
 import server/saved_state
 import server/store
 import ../share/change { Change }
+import ../share/excuse { Request }
 import ../share/schedule { Challenge, Phase }
 import ../share/scoring { Points, Steps }
 import ../share/team { Team, TeamName }
@@ -27,6 +28,9 @@ pub type WalkerKey = (Int, Text)
 
 // The same, and a day.
 pub type DayKey = (Int, Text, Date)
+
+// A challenge's number, a walker's user id, and how many requests they had made in it before.
+pub type RequestKey = (Int, Text, Int)
 
 // A challenge's number, the id of the walker who was moved or "" for the last day, and how many
 // lines had been saved before this one.
@@ -63,6 +67,7 @@ pub type State {
   // What each count earns. This is apart from the counts, so that the race never has to read one.
   pub points: store.Table<DayKey, Points> = store.Table(),
   pub lines: store.Table<LineKey, Line> = store.Table(),
+  pub requests: store.Table<RequestKey, Private<Request>> = store.Table(),
 }
 
 pub State is store.Tables

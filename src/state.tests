@@ -1,5 +1,6 @@
 // These tests break each rule in rules.stet on purpose. The mutations never do, so nothing else
 // would notice if a rule were weakened or removed.
+import ../share/excuse { Outcome, Run }
 import ../share/schedule { encore, march, spring }
 import ../share/scoring { UsualSteps }
 import ../share/usual { Review }
@@ -32,6 +33,19 @@ fn set_usual(edit db: State, walker_id: Text, steps: UsualSteps, review: Review)
 fn set_day(edit db: State, walker_id: Text, march_day: Int, steps: Steps, points: Points) {
   db.counts.put((1, walker_id, march(march_day)), Private(walker_id, steps))
   db.points.put((1, walker_id, march(march_day)), points)
+}
+
+fn march_days(first: Int, last: Int) -> Run { Run { first: march(first), last: march(last) } }
+
+fn set_request(edit db: State, walker_id: Text, days: Run, outcome: Outcome) {
+  db.requests.put((1, walker_id, 0), Private(walker_id, Request { days, reason: "Flu", outcome }))
+}
+
+// This walker is waiting to be excused for March 7 to 9.
+fn sample_with_a_request(walker_id: Text = "di") -> State {
+  var db = sample()
+  set_request(edit db, walker_id, march_days(7, 9), :waiting)
+  db
 }
 
 fn coras_line(march_day: Int, change: Change) -> Line {
@@ -218,6 +232,9 @@ test "a private row is owned by the walker whom it's about" {
     set_day(edit db, "di", 2, 3_000, 3)
     db.counts.put((1, "di", march(2)), Private("ann", 3_000))
   }) == rule
+
+  request = Request { days: march_days(7, 9), reason: "Flu", outcome: :waiting }
+  expect broken_by("di", 2, db => db.requests.put((1, "di", 0), Private("ann", request))) == rule
 }
 
 test "only the walker declares their usual day" {
@@ -290,6 +307,45 @@ test "every count is for a day of its challenge" {
   (last_day, rule) = each((9, ""), (8, "every count is for a day of its challenge"))
   expect broken_in(sample_with_a_count(), "cora", 5, db => move_last_day(edit db, 5, last_day))
     == rule
+}
+
+test "only a walker on a team asks to be excused, for their own days of the challenge" {
+  expect broken_by("di", 5, db => set_request(edit db, "di", march_days(2, 15), :waiting)) == ""
+  (user_id, walker_id, days, outcome) = each(
+    ("cora", "di", march_days(7, 9), Outcome.waiting),
+    ("ann", "ann", march_days(7, 9), Outcome.waiting),
+    ("di", "di", march_days(1, 9), Outcome.waiting),
+    ("di", "di", march_days(7, 16), Outcome.waiting),
+    ("di", "di", march_days(7, 9), Outcome.withdrawn),
+  )
+  expect broken_by(user_id, 5, db => set_request(edit db, walker_id, days, outcome))
+    == "only a walker on a team asks to be excused, for their own days of the challenge"
+}
+
+const settling =
+  "a waiting request is only withdrawn by its walker, or decided by another as coordinator"
+
+test "only its walker withdraws a request, and nobody rewords, reopens or removes one" {
+  var before = sample_with_a_request()
+  (user_id, rule) = each(("di", ""), ("ann", settling), ("cora", settling))
+  expect broken_in(
+    before,
+    user_id,
+    5,
+    db => set_request(edit db, "di", march_days(7, 9), :withdrawn),
+  ) == rule
+  expect broken_in(before, user_id, 5, db => set_request(edit db, "di", march_days(7, 8), :waiting))
+    == settling
+  expect broken_in(before, user_id, 5, db => db.requests.remove((1, "di", 0))) == settling
+  set_request(edit before, "di", march_days(7, 9), :withdrawn)
+  expect broken_in(before, user_id, 5, db => set_request(edit db, "di", march_days(7, 9), :waiting))
+    == settling
+}
+
+test "requests and excuses only change from the start through the last day" {
+  refused = "requests and excuses only change from the start through the last day"
+  (day, rule) = each((1, refused), (2, ""), (15, ""), (16, refused), (19, refused))
+  expect broken_by("di", day, db => set_request(edit db, "di", march_days(7, 9), :waiting)) == rule
 }
 
 // The proofs rest on `is_valid`, and nothing proves it of the rows that a start finds. A start runs

@@ -3,7 +3,9 @@
 part of state
 
 pub spec fn State.is_valid(self) -> Bool {
-  (every key: WalkerKey { @has_valid_walker(key) }) and every key: DayKey { @has_valid_day(key) }
+  (every key: WalkerKey { @has_valid_walker(key) })
+    and (every key: DayKey { @has_valid_day(key) })
+    and every key: RequestKey { @has_valid_request(key) }
 }
 
 pub proof fn new_state_is_valid() { claim State {}.is_valid() }
@@ -27,8 +29,14 @@ spec fn State.has_valid_day(self, key: DayKey) -> Bool {
     and @points.row(key) == scoring.points_for(declared.steps, inside(count))
 }
 
+spec fn State.has_valid_request(self, key: RequestKey) -> Bool {
+  if @requests.row(key) is some(row) { row.owner == key.1 }
+}
+
 // ## How claims read the private rows
 
 pub spec fn State.usual_at(self, key: WalkerKey) -> Usual? { inside(try @usuals.row(key)) }
 
 pub spec fn State.count_at(self, key: DayKey) -> Steps? { inside(try @counts.row(key)) }
+
+pub spec fn State.request_at(self, key: RequestKey) -> Request? { inside(try @requests.row(key)) }

@@ -1,0 +1,107 @@
+// Asking to be excused for some days, and what can then be done about it.
+import calls
+import time { Date }
+import zone
+import server/backend { Now, User }
+import ../share/excuse { Hold, Holds, Outcome, Reason, Request, Run }
+import ./access
+import ./challenges { Season }
+import ./sealing
+import ./state { DayKey, RequestKey, State }
+
+// A request, as its walker and the coordinators see it.
+pub data ListedRequest { number: Int, walker_id: Text, key position: Int, request: Request }
+
+fn ListedRequest.row_key(self) -> RequestKey { (@number, @walker_id, @position) }
+
+// A walker's requests, oldest first.
+pub fn requests_of(db: State, user: User, number: Int, walker_id: Text) -> List<ListedRequest> {
+  db.requests.all().under((number, walker_id)).keys().map(key => describe(db, user, key))
+}
+
+fn describe(db: State, user: User, key: RequestKey) -> ListedRequest {
+  (number, walker_id, position) = key
+  request = access.request_at(db, user, key) else fail calls.not_found("There's no such request.")
+  ListedRequest { number, walker_id, position, request }
+}
+
+// Those that are still waiting. After the last day, they've all lapsed.
+pub fn waiting_among(listed: [ListedRequest], season: Season) -> List<ListedRequest> {
+  listed.filter(it => it.request.outcome is :waiting and not season.phase.has_ended())
+}
+
+pub fn holds_of(db: State, user: User, season: Season, walker_id: Text) -> Holds {
+  listed = requests_of(db, user, season.number, walker_id)
+  Holds { waiting: waiting_among(listed, season).map(it => it.request.days) }
+}
+
+export mutation ask(
+  user: User,
+  edit db: State,
+  now: Now,
+  number: Int,
+  first: Date,
+  last: Date,
+  reason: Reason,
+) {
+  season = under_way(db, number, now)
+  if not db.places.has((number, user.id)) {
+    fail calls.forbidden("You can ask once a coordinator has placed you on a team.")
+  }
+
+  if not season.challenge.includes(first) {
+    fail calls.invalid("That day isn't part of the challenge.", field: "first")
+  }
+
+  if not season.challenge.includes(last) {
+    fail calls.invalid("That day isn't part of the challenge.", field: "last")
+  }
+
+  if last < first {
+    fail calls.invalid("The last day can't be before the first.", field: "last")
+  }
+
+  days = Run { first, last }
+  check_are_free(db, number, user.id, days, holds_of(db, user, season, user.id))
+  key = (number, user.id, db.requests.count_under((number, user.id)))
+  db.requests.insert(key, sealing.seal(user.id, Request { days, reason, outcome: :waiting }))
+}
+
+export mutation withdraw(user: User, edit db: State, now: Now, number: Int, position: Int) {
+  _ = under_way(db, number, now)
+  settle(edit db, describe(db, user, (number, user.id, position)), :withdrawn)
+}
+
+fn settle(edit db: State, saved: ListedRequest, outcome: Outcome) {
+  if saved.request.outcome is not :waiting {
+    fail calls.invalid("That request is no longer waiting.")
+  }
+
+  settled = Request { ..saved.request, outcome }
+  db.requests.put(saved.row_key(), sealing.seal(saved.walker_id, settled))
+}
+
+fn under_way(db: State, number: Int, now: Moment) -> Season {
+  season = challenges.still_open(db, number, now)
+  if not season.has_started { fail calls.invalid("The challenge hasn't started yet.") }
+  if season.phase.has_ended() {
+    fail calls.invalid("The last day has ended, so excuses are fixed, and requests have lapsed.")
+  }
+
+  season
+}
+
+// Refuses the first of these days that has a count or is held.
+fn check_are_free(db: State, number: Int, walker_id: Text, days: Run, holds: Holds) {
+  for date in days.dates() {
+    if db.counts.has((number, walker_id, date)) { refuse_day(date, "already has a count") }
+    match holds.on(date) {
+      some(:waiting) => refuse_day(date, "is already in a request that's waiting")
+      none => {}
+    }
+  }
+}
+
+fn refuse_day(date: Date, why: Str) {
+  fail calls.invalid("{zone.format("%B %-d", date.start_of_day())} {why}.")
+}
