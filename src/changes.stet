@@ -1,4 +1,4 @@
-// The race's list of what coordinators have changed since the start, which everyone who is signed
+// The race's list of what people have changed since the start, which everyone who is signed
 // in may see.
 import time { Date }
 import server/backend { User }
@@ -18,7 +18,7 @@ export query list(_user: User, db: State, number: Int?) -> List<ListedLine> {
     position,
     date: line.date,
     author: account.name_of(db, line.author_id),
-    walker: if line.change is :team(_, _) { account.name_of(db, walker_id) } else { none },
+    walker: if line.change is :last_day(_, _) { none } else { account.name_of(db, walker_id) },
     change: line.change,
   })
 

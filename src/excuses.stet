@@ -1,16 +1,24 @@
 // Asking to be excused for some days, and what can then be done about it.
-import calls
+import calls { Seen }
 import time { Date }
 import zone
-import server/backend { Now, User }
+import server/backend { Now, Staff, Tx, User }
 import ../share/excuse { Hold, Holds, Outcome, Reason, Request, Run }
+import ../share/usual { Note }
 import ./access
 import ./challenges { Season }
+import ./changes
 import ./sealing
 import ./state { DayKey, RequestKey, State }
 
-// A request, as its walker and the coordinators see it.
-pub data ListedRequest { number: Int, walker_id: Text, key position: Int, request: Request }
+// A request, as its walker and the coordinators see it. `excused` has the days that it excuses now.
+pub data ListedRequest {
+  number: Int,
+  walker_id: Text,
+  key position: Int,
+  request: Request,
+  excused: Run?,
+}
 
 fn ListedRequest.row_key(self) -> RequestKey { (@number, @walker_id, @position) }
 
@@ -22,7 +30,7 @@ pub fn requests_of(db: State, user: User, number: Int, walker_id: Text) -> List<
 fn describe(db: State, user: User, key: RequestKey) -> ListedRequest {
   (number, walker_id, position) = key
   request = access.request_at(db, user, key) else fail calls.not_found("There's no such request.")
-  ListedRequest { number, walker_id, position, request }
+  ListedRequest { number, walker_id, position, request, excused: db.excuses.get(key) }
 }
 
 // Those that are still waiting. After the last day, they've all lapsed.
@@ -32,7 +40,10 @@ pub fn waiting_among(listed: [ListedRequest], season: Season) -> List<ListedRequ
 
 pub fn holds_of(db: State, user: User, season: Season, walker_id: Text) -> Holds {
   listed = requests_of(db, user, season.number, walker_id)
-  Holds { waiting: waiting_among(listed, season).map(it => it.request.days) }
+  Holds {
+    waiting: waiting_among(listed, season).map(it => it.request.days),
+    excused: db.excuses_of((season.number, walker_id)),
+  }
 }
 
 export mutation ask(
@@ -72,6 +83,47 @@ export mutation withdraw(user: User, edit db: State, now: Now, number: Int, posi
   settle(edit db, describe(db, user, (number, user.id, position)), :withdrawn)
 }
 
+// allow(mass-assignment): What was seen is only compared with what's saved.
+export mutation approve(staff: Staff, edit db: State, edit tx: Tx, seen: Seen<ListedRequest>) {
+  (season, saved) = decide(edit db, tx, User.of_staff(staff), seen, :approved)
+  (walker_id, days) = (saved.walker_id, saved.request.days)
+
+  // A day can get a count once its request has lapsed, and the clock may since have been set back.
+  excused = db.excuses_of((season.number, walker_id))
+  check_are_free(db, season.number, walker_id, days, Holds { waiting: [], excused })
+  db.excuses.insert(saved.row_key(), days)
+  changes.record(edit db, season, tx.user_id, walker_id, :excused(days))
+}
+
+// allow(mass-assignment): What was seen is only compared with what's saved.
+export mutation decline(
+  staff: Staff,
+  edit db: State,
+  edit tx: Tx,
+  seen: Seen<ListedRequest>,
+  note: Note?,
+) {
+  _ = decide(edit db, tx, User.of_staff(staff), seen, :declined(note))
+}
+
+fn decide(
+  edit db: State,
+  tx: Tx,
+  user: User,
+  seen: Seen<ListedRequest>,
+  outcome: Outcome,
+) -> (Season, ListedRequest) {
+  if seen.value.walker_id == tx.user_id {
+    fail calls.forbidden("Another coordinator has to decide your own request.")
+  }
+
+  season = under_way(db, seen.value.number, tx.now)
+  saved = describe(db, user, seen.value.row_key())
+  seen.check_unchanged(saved)
+  settle(edit db, saved, outcome)
+  (season, saved)
+}
+
 fn settle(edit db: State, saved: ListedRequest, outcome: Outcome) {
   if saved.request.outcome is not :waiting {
     fail calls.invalid("That request is no longer waiting.")
@@ -97,6 +149,7 @@ fn check_are_free(db: State, number: Int, walker_id: Text, days: Run, holds: Hol
     if db.counts.has((number, walker_id, date)) { refuse_day(date, "already has a count") }
     match holds.on(date) {
       some(:waiting) => refuse_day(date, "is already in a request that's waiting")
+      some(:excused) => refuse_day(date, "is already excused")
       none => {}
     }
   }

@@ -1,8 +1,17 @@
+import tasks
 import server/scenarios { TestClient }
+import ../share/change { Change }
 import ../share/schedule { march }
+import ./account { signed_in }
 import ./diaries
 import ./main { play }
-import ./scenes { Contest, asking, entering, go_to_march, lined_up, refusal, tenth_day }
+import ./people { invited }
+import ./race
+import ./scenes {
+  Contest, approve_usual, asking, entering, go_to_march, id_of, latest_request, lined_up, moving,
+  refusal, scores, tenth_day, waiting_for,
+}
+import ./usuals
 
 with scenarios
 
@@ -11,6 +20,17 @@ const is_waiting = "That day takes no count while your request to be excused is 
 
 fn outcomes(walker: TestClient) -> List<Outcome> {
   (walker.send(Server.diaries.mine())?.requests else []).map(it => it.request.outcome)
+}
+
+fn march_days(first: Int, last: Int) -> Run { Run { first: march(first), last: march(last) } }
+
+// Who made each line, whom it's about and what it says, oldest first.
+fn lines_for(client: TestClient) -> List<(Text, Text?, Change)> {
+  client.send(Server.changes.list(1)).reversed().map(it => (it.author, it.walker, it.change))
+}
+
+fn race_and_lines(client: TestClient) -> (race.Race?, List<changes.ListedLine>) {
+  (client.send(Server.race.standings(1)), client.send(Server.changes.list(1)))
 }
 
 test "a request has to be for blank days of the challenge, from someone on a team" {
@@ -74,5 +94,121 @@ test "a waiting day takes no count and no other request, until it's withdrawn" {
     expect bo.send(entering(8)) == 3
     bo.send(asking(9, 13))
     expect outcomes(bo) == [:withdrawn, :waiting, :waiting]
+  })
+}
+
+test "an approval makes one line, and its days then take no count and no other request" {
+  play(() => {
+    Contest { coordinator, bo, cy, .. } = tenth_day()
+    shown = race_and_lines(cy)
+    bo.send(asking(7, 13))
+    expect waiting_for(coordinator) == [latest_request(bo).value] and race_and_lines(cy) == shown
+
+    approving = Server.excuses.approve(latest_request(bo))
+    for walker in [cy, bo] {
+      expect walker.send(approving) fails e and e.kind is :forbidden
+    }
+
+    coordinator.send(approving)
+    expect coordinator.send(approving) fails e and e.code == "changed_elsewhere"
+    expect refusal(coordinator, Server.excuses.approve(latest_request(bo)))
+      == "That request is no longer waiting."
+    expect refusal(bo, Server.excuses.withdraw(1, 0)) == "That request is no longer waiting."
+
+    expect outcomes(bo) == [:approved] and waiting_for(coordinator).is_empty()
+    expect lines_for(cy) == [("Kim", "bo", :excused(march_days(7, 13)))]
+    expect refusal(bo, entering(each(7, 11))) == "That day is excused, so it takes no count."
+    expect refusal(bo, asking(13, 14)) == "March 13 is already excused."
+  })
+}
+
+test "nobody decides their own request" {
+  play(() => {
+    Contest { coordinator, owls, .. } = tenth_day()
+    lee = invited("lee", :coordinator).0
+    lee.send(Server.usuals.declare(1, 4_000))
+    approve_usual(coordinator, lee)
+    coordinator.send(moving(lee, none, owls))
+    lee.send(asking(7, 13))
+    seen = latest_request(lee)
+    for deciding in [Server.excuses.approve(seen), Server.excuses.decline(seen, none)] {
+      expect refusal(lee, deciding) == "Another coordinator has to decide your own request."
+    }
+
+    coordinator.send(Server.excuses.approve(seen))
+  })
+}
+
+test "a decision is for the request that was seen, and a declined one leaves no trace" {
+  play(() => {
+    Contest { coordinator, bo, cy, .. } = tenth_day()
+    (shown, bo_id) = (race_and_lines(cy), id_of(bo))
+    bo.send(asking(7, 13))
+    stale = latest_request(bo)
+    bo.send(Server.excuses.withdraw(1, 0))
+    bo.send(asking(7, 15))
+    expect coordinator.send(Server.excuses.approve(stale)) fails e and e.code == "changed_elsewhere"
+    expect race_and_lines(cy) == shown
+
+    coordinator.send(Server.people.set_disabled(bo_id, true))
+    expect waiting_for(coordinator).is_empty() and race_and_lines(cy) == shown
+    coordinator.send(Server.people.set_disabled(bo_id, false))
+    [waiting] = waiting_for(coordinator) else panic("one request is waiting")
+    note: Note = "Only the days you were off, please"
+    coordinator.send(Server.excuses.decline(Seen.of(waiting), note))
+
+    bo_again = signed_in("bo")
+    expect outcomes(bo_again) == [:withdrawn, :declined(note)] and race_and_lines(cy) == shown
+    expect bo_again.send(entering(8)) == 3
+  })
+}
+
+test "a request that's still waiting after the last day lapses, and its days can be filled in" {
+  play(() => {
+    Contest { coordinator, bo, cy, di, .. } = tenth_day()
+    go_to_march(15)
+    bo.send(asking(7, 13))
+    seen = latest_request(bo)
+    go_to_march(16)
+    expect waiting_for(coordinator).is_empty()
+    expect refusal(coordinator, Server.excuses.approve(seen)) == too_late
+    expect refusal(coordinator, Server.excuses.decline(seen, none)) == too_late
+    expect refusal(bo, Server.excuses.withdraw(1, 0)) == too_late
+    expect refusal(di, asking(10, 11)) == too_late
+    _ = bo.send(entering(8))
+    expect scores(cy) == ["Owls 18.00", "Hares 16.50"] and lines_for(cy).is_empty()
+
+    go_to_march(15)  // The clock is set back.
+    expect refusal(coordinator, Server.excuses.approve(seen)) == "March 8 already has a count."
+    expect outcomes(bo) == [:waiting] and lines_for(cy).is_empty()
+  })
+}
+
+test "of an approval, a refusal and a withdrawal at once, just one is saved" {
+  play(() => {
+    Contest { coordinator, bo, cy, .. } = lined_up()
+    go_to_march(11)
+    bo.send(asking(7, 13))
+    racing = [
+      (coordinator, Server.excuses.approve(latest_request(bo)), Outcome.approved),
+      (coordinator, Server.excuses.decline(latest_request(bo), none), Outcome.declined(none)),
+      (bo, Server.excuses.withdraw(1, 0), Outcome.withdrawn),
+    ]
+    saved =
+      simulate(only: [], () => tasks.map_index(3, i => racing[i].0.send(racing[i].1) succeeds))
+    expect outcomes(bo) == [0, 1, 2].filter(i => saved[i]).map(i => racing[i].2)
+    expect lines_for(cy).size == if saved[0] { 1 } else { 0 }
+  })
+}
+
+test "of a count and a request for its day at once, just one is saved" {
+  play(() => {
+    bo = lined_up().bo
+    go_to_march(11)
+    saved = simulate(only: [], () => tasks.map_index(2, i => {
+      if i == 0 { bo.send(asking(7, 13)) succeeds } else { bo.send(entering(8)) succeeds }
+    }))
+
+    expect saved[0] != saved[1]
   })
 }

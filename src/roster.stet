@@ -8,6 +8,7 @@ import ../share/usual { Note, Review, Usual }
 import ./access
 import ./account
 import ./challenges { Season }
+import ./excuses { ListedRequest }
 import ./roles { Role }
 import ./sealing
 import ./state { State, database }
@@ -25,6 +26,9 @@ pub data Walker {
   days_entered: Int,
   last_entered: Date?,
   points: Int,
+  // Their requests that are waiting, unless their account is disabled.
+  waiting: List<ListedRequest>,
+  may_decide: Bool,
 }
 
 pub data Roster { season: Season, walkers: List<Walker> }
@@ -44,14 +48,18 @@ fn read_roster(db: State, accounts: Members, user: User, now: Moment) -> Roster?
 fn describe(db: State, accounts: Members, user: User, season: Season, walker_id: Text) -> Walker {
   declaration = declaration_of(db, user, season.number, walker_id)
   earned = db.points.all().under((season.number, walker_id)).to_list()
+  is_disabled = account.is_disabled(accounts, walker_id)
+  requests = excuses.requests_of(db, user, season.number, walker_id)
   Walker {
     declaration,
     may_review: walker_id != user.id and not declaration.usual.is_locked(season.has_started),
-    is_disabled: account.is_disabled(accounts, walker_id),
+    is_disabled,
     team_name: teams.of_walker(db, season.number, walker_id)?.team.name,
     days_entered: earned.size,
     last_entered: earned.last().map((((_, _, date), _)) => date),
     points: earned.sum(((_, points)) => points),
+    waiting: if is_disabled { [] } else { excuses.waiting_among(requests, season) },
+    may_decide: walker_id != user.id,
   }
 }
 

@@ -60,6 +60,23 @@ fn lists_each_change(before: State, after: State, now: Moment) -> Bool {
     })
 }
 
+fn lists_each_excuse(before: State, after: State) -> Bool {
+  after.excuses.all_changes(before.excuses, ((number, walker_id, _), old_run, new_run) => {
+    line = after.lines.get((number, walker_id, before.lines.size())) else return false
+    adds_one_line(before, after, (number, walker_id))
+      and not before.lines.has((number, walker_id, before.lines.size()))
+      and describes(line.change, old_run, new_run)
+  })
+}
+
+// Whether this gives just the days by which an excuse has changed.
+fn describes(change: Change, old_run: Run?, new_run: Run?) -> Bool {
+  match change {
+    :excused(days) => old_run is none and new_run == days
+    :team(_, _) | :last_day(_, _) => false
+  }
+}
+
 fn adds_one_line(before: State, after: State, about: (Int, Text)) -> Bool {
   after.lines.count_under(about) == before.lines.count_under(about) + 1
 }
@@ -84,7 +101,18 @@ fn makes_change(before: State, after: State, about: (Int, Text), change: Change)
       and from != to
       and before.challenges.get(about.0)?.last_day == from
       and after.challenges.get(about.0)?.last_day == to
+
+    // So that one line can't stand for a move or a new last day as well.
+    :excused(_) => before.places.get(about) == after.places.get(about)
+      and before.challenges.get(about.0) == after.challenges.get(about.0)
+      and changes_an_excuse(before, after, about, change)
   }
+}
+
+fn changes_an_excuse(before: State, after: State, walker: WalkerKey, change: Change) -> Bool {
+  not after.excuses.all_changes(before.excuses, (key, old_run, new_run) => {
+    (key.0, key.1) != walker or not describes(change, old_run, new_run)
+  })
 }
 
 fn plans_in_turn(before: State, after: State, now: Moment) -> Bool {
@@ -168,19 +196,43 @@ fn asks_for_own_days(before: State, after: State, user_id: Str) -> Bool {
 }
 
 // Nothing but its outcome ever changes, and that only once.
-fn settles_requests(before: State, after: State, user_id: Str) -> Bool {
+fn settles_requests(before: State, after: State, user_id: Str, is_coordinator: Bool) -> Bool {
   after.requests.all_changes(before.requests, (key, old_row, new_row) => {
     earlier = inside(old_row else return true)
     later = inside(new_row else return false)
     earlier == (Request { ..later, outcome: :waiting }) and match later.outcome {
       :waiting => true
       :withdrawn => key.1 == user_id
+      :declined(_) | :approved => is_coordinator and key.1 != user_id
     }
   })
 }
 
+fn excuses_what_was_approved(before: State, after: State) -> Bool {
+  after.excuses.all_changes(before.excuses, (key, old_run, new_run) => {
+    if old_run is not none { return true }
+    run = new_run else return true
+    asked = inside(before.requests.get(key) else return false)
+    settled = inside(after.requests.get(key) else return false)
+    asked.outcome is :waiting
+      and settled.outcome is :approved
+      and run == asked.days
+      and run.dates().all(date => not before.is_excused((key.0, key.1, date)))
+  })
+}
+
+fn excused_days_are_blank(before: State, after: State) -> Bool {
+  after.counts.all_changes(before.counts, (key, _, row) => row is none or not after.is_excused(key))
+    and after.excuses.all_changes(before.excuses, (key, old_run, new_run) => {
+      run = new_run else return true
+      run.dates()
+        .all(date => old_run?.includes(date) == true or not after.counts.has((key.0, key.1, date)))
+    })
+}
+
 fn excuses_in_time(before: State, after: State, now: Moment) -> Bool {
   after.requests.all_changes(before.requests, (key, _, _) => before.is_under_way(key.0, now))
+    and after.excuses.all_changes(before.excuses, (key, _, _) => before.is_under_way(key.0, now))
 }
 
 fn members_are_approved(before: State, after: State) -> Bool {
@@ -241,6 +293,19 @@ fn State.is_approved_if_placed(self, key: WalkerKey) -> Bool {
 
 pub fn State.is_approved(self, key: WalkerKey) -> Bool {
   @usuals.get(key) is some(row) and inside(row).review is :approved
+}
+
+// The runs of days for which this walker is excused.
+pub fn State.excuses_of(self, walker: WalkerKey) -> List<Run> {
+  claim every date: Date {
+    excuse.is_in_any(result, date) == @is_excused_on((walker.0, walker.1, date))
+  }
+
+  @excuses.all().under(walker).values()
+}
+
+fn State.is_excused(self, day: DayKey) -> Bool {
+  excuse.is_in_any(@excuses_of((day.0, day.1)), day.2)
 }
 
 pub fn State.team_name_of(self, key: WalkerKey) -> TeamName? {

@@ -22,6 +22,7 @@ pub State is saved_state.Stored {
       teams: _,
       points: _,
       requests: _,
+      excuses: _,
     } = after
 
     is_coordinator = tx.role >= Role.coordinator.rank()
@@ -104,9 +105,15 @@ pub State is saved_state.Stored {
 
     kept_outcomes = tx.keeps_rule(
       "a waiting request is only withdrawn by its walker, or decided by another as coordinator",
-      settles_requests(before, after, tx.user_id),
+      settles_requests(before, after, tx.user_id, is_coordinator),
     )
     proved require kept_outcomes
+
+    kept_excusing = tx.keeps_rule(
+      "a day is only excused once, by approving its walker's request",
+      excuses_what_was_approved(before, after),
+    )
+    proved require kept_excusing
 
     kept_deadline = tx.keeps_rule(
       "requests and excuses only change from the start through the last day",
@@ -133,6 +140,12 @@ pub State is saved_state.Stored {
       lines_are_true(before, after, tx.user_id, tx.now),
     )
     proved require kept_truth
+
+    kept_openness = tx.keeps_rule(
+      "each change to who is excused has exactly one line",
+      lists_each_excuse(before, after),
+    )
+    proved require kept_openness
 
     kept_listing = lists_each_change(before, after, tx.now)
     tx.guard_rule("after the start, each move or new last day has exactly one line", kept_listing)
@@ -176,5 +189,9 @@ pub State is saved_state.Stored {
       counts_stay_within(before, after),
     )
     proved require kept_dates
+
+    kept_blanks =
+      checks.keeps_rule("an excused day never has a count", excused_days_are_blank(before, after))
+    proved require kept_blanks
   }
 }

@@ -8,7 +8,7 @@ import ../share/team { Mascot, Team }
 import ./account { joined, signed_in }
 import ./challenges
 import ./diaries
-import ./excuses
+import ./excuses { ListedRequest }
 import ./race
 import ./roster { Declaration }
 import ./teams
@@ -116,6 +116,22 @@ pub fn tenth_day() -> Contest {
 // Asks to be excused for these days of March.
 pub fn asking(first: Int, last: Int, reason: Reason = "Flu") -> ExportCall<()> {
   Server.excuses.ask(1, march(first), march(last), reason)
+}
+
+// The requests that the coordinator's screen would show as waiting.
+pub fn waiting_for(coordinator: TestClient) -> List<ListedRequest> {
+  (coordinator.send(Server.roster.current())?.walkers else []).flat_map(it => it.waiting)
+}
+
+// The walker's latest request, as a screen would show it now.
+pub fn latest_request(walker: TestClient) -> Seen<ListedRequest> {
+  requests = walker.send(Server.diaries.mine())?.requests else []
+  Seen.of(requests.last() else panic("they haven't asked"))
+}
+
+pub fn excuse_for(coordinator: TestClient, walker: TestClient, first: Int, last: Int) {
+  walker.send(asking(first, last))
+  coordinator.send(Server.excuses.approve(latest_request(walker)))
 }
 
 pub fn entering(day: Int) -> ExportCall<Points> { Server.diaries.enter(1, march(day), 6_000) }

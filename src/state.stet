@@ -10,7 +10,7 @@ import server/private_rows { Private }
 import server/saved_state
 import server/store
 import ../share/change { Change }
-import ../share/excuse { Request }
+import ../share/excuse { Request, Run }
 import ../share/schedule { Challenge, Phase }
 import ../share/scoring { Points, Steps }
 import ../share/team { Team, TeamName }
@@ -32,7 +32,7 @@ pub type DayKey = (Int, Text, Date)
 // A challenge's number, a walker's user id, and how many requests they had made in it before.
 pub type RequestKey = (Int, Text, Int)
 
-// A challenge's number, the id of the walker who was moved or "" for the last day, and how many
+// A challenge's number, the id of the walker whom it's about or "" for the last day, and how many
 // lines had been saved before this one.
 pub type LineKey = (Int, Text, Int)
 
@@ -68,6 +68,9 @@ pub type State {
   pub points: store.Table<DayKey, Points> = store.Table(),
   pub lines: store.Table<LineKey, Line> = store.Table(),
   pub requests: store.Table<RequestKey, Private<Request>> = store.Table(),
+  // The days for which each approved request excuses its walker. This is apart from the requests,
+  // so that the race never has to read one.
+  pub excuses: store.Table<RequestKey, Run> = store.Table(),
 }
 
 pub State is store.Tables

@@ -1,6 +1,6 @@
 // These tests break each rule in rules.stet on purpose. The mutations never do, so nothing else
 // would notice if a rule were weakened or removed.
-import ../share/excuse { Outcome, Run }
+import ../share/excuse { Outcome }
 import ../share/schedule { encore, march, spring }
 import ../share/scoring { UsualSteps }
 import ../share/usual { Review }
@@ -45,6 +45,23 @@ fn set_request(edit db: State, walker_id: Text, days: Run, outcome: Outcome) {
 fn sample_with_a_request(walker_id: Text = "di") -> State {
   var db = sample()
   set_request(edit db, walker_id, march_days(7, 9), :waiting)
+  db
+}
+
+fn excuse_in(edit db: State, walker_id: Text, days: Run, today: Int) {
+  db.excuses.put((1, walker_id, 0), days)
+  add_line(edit db, walker_id, coras_line(today, :excused(days)))
+}
+
+fn approve_request(edit db: State, walker_id: Text, today: Int) {
+  set_request(edit db, walker_id, march_days(7, 9), :approved)
+  excuse_in(edit db, walker_id, march_days(7, 9), today)
+}
+
+// Di is excused for March 7 to 9.
+fn sample_with_an_excuse() -> State {
+  var db = sample_with_a_request()
+  approve_request(edit db, "di", 5)
   db
 }
 
@@ -346,6 +363,75 @@ test "requests and excuses only change from the start through the last day" {
   refused = "requests and excuses only change from the start through the last day"
   (day, rule) = each((1, refused), (2, ""), (15, ""), (16, refused), (19, refused))
   expect broken_by("di", day, db => set_request(edit db, "di", march_days(7, 9), :waiting)) == rule
+  expect broken_in(sample_with_a_request(), "cora", day, db => approve_request(edit db, "di", day))
+    == rule
+}
+
+test "only a coordinator decides a request, and never their own" {
+  (user_id, walker_id, rule) = each(
+    ("cora", "di", ""),
+    ("ann", "di", settling),
+    ("di", "di", settling),
+    ("cora", "cora", settling),
+  )
+  before = sample_with_a_request(walker_id)
+  expect broken_in(before, user_id, 5, db => approve_request(edit db, walker_id, 5)) == rule
+  expect broken_in(before, user_id, 5, db => {
+    set_request(edit db, walker_id, march_days(7, 9), :declined(none))
+  }) == rule
+}
+
+test "a day is only excused once, by approving its walker's request" {
+  rule = "a day is only excused once, by approving its walker's request"
+  var before = sample_with_a_request()
+  expect broken_in(
+    before,
+    "cora",
+    5,
+    db => excuse_in(edit db, each("ann", "di"), march_days(7, 9), 5),
+  ) == rule
+  expect broken_in(before, "cora", 5, db => {
+    set_request(edit db, "di", march_days(7, 9), :approved)
+    excuse_in(edit db, "di", march_days(7, 10), 5)
+  }) == rule
+
+  before.excuses.put((1, "di", 1), march_days(9, 12))
+  expect broken_in(before, "cora", 5, db => approve_request(edit db, "di", 5)) == rule
+}
+
+test "each change to who is excused has exactly one line, which gives its days" {
+  one_line = "each change to who is excused has exactly one line"
+  untrue = "a line says who changed what after the start, and when"
+  right = coras_line(5, :excused(march_days(7, 9)))
+  wrong = coras_line(5, :excused(march_days(7, 8)))
+  (lines, rule) = each<(List<Line>, Str)>(
+    ([right], ""),
+    ([], one_line),
+    ([right, right], one_line),
+    ([wrong], untrue),
+  )
+  expect broken_in(sample_with_a_request(), "cora", 5, db => {
+    set_request(edit db, "di", march_days(7, 9), :approved)
+    db.excuses.put((1, "di", 0), march_days(7, 9))
+    for line in lines { add_line(edit db, "di", line) }
+  }) == rule
+
+  expect broken_by("cora", 5, db => add_line(edit db, "di", right)) == untrue
+  expect broken_in(sample_with_a_request(), "cora", 5, db => {
+    approve_request(edit db, "di", 5)
+    db.places.remove((1, "di"))
+  }) == untrue
+}
+
+test "an excused day never has a count" {
+  refused = "an excused day never has a count"
+  (day, rule) = each((6, ""), (7, refused), (9, refused), (10, ""))
+  expect broken_in(sample_with_an_excuse(), "di", 12, db => set_day(edit db, "di", day, 3_000, 3))
+    == rule
+
+  var before = sample_with_a_request()
+  set_day(edit before, "di", day, 3_000, 3)
+  expect broken_in(before, "cora", 12, db => approve_request(edit db, "di", 12)) == rule
 }
 
 // The proofs rest on `is_valid`, and nothing proves it of the rows that a start finds. A start runs
@@ -372,4 +458,17 @@ test "a start accepts just the rows that the proofs call valid" {
     and points_follow(empty, db)
     and counts_stay_within(empty, db)
   claim is_accepted == (db.has_valid_walker(walker) and db.has_valid_day(day))
+}
+
+test "a start accepts just the requests and excuses that the proofs call valid" {
+  var db = sample_with_a_count()
+  key: RequestKey = (1, each("di", "ann"), 0)
+  days = march_days(each(7, 9), 9)
+  request = Request { days, reason: "Flu", outcome: :approved }
+  if each(true, false) { db.requests.insert(key, Private(each("di", "ann"), request)) }
+  if each(true, false) { db.excuses.insert(key, each(days, march_days(7, 8))) }
+
+  is_blank = key.1 != "di" or db.excuses.get(key)?.last != march(9)
+  is_owned = (db.requests.get(key)?.owner else key.1) == key.1
+  expect excused_days_are_blank(State {}, db) == is_blank and owners_match(State {}, db) == is_owned
 }

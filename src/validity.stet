@@ -29,8 +29,14 @@ spec fn State.has_valid_day(self, key: DayKey) -> Bool {
     and @points.row(key) == scoring.points_for(declared.steps, inside(count))
 }
 
+// A walker owns their request, and has no count on a day that it excuses.
 spec fn State.has_valid_request(self, key: RequestKey) -> Bool {
-  if @requests.row(key) is some(row) { row.owner == key.1 }
+  (if @requests.row(key) is some(row) { row.owner == key.1 })
+    and if @excuses.row(key) is some(run) {
+      every date: Date {
+        if run.includes(date) { @counts.row((key.0, key.1, date)) is none }
+      }
+    }
 }
 
 // ## How claims read the private rows
@@ -40,3 +46,11 @@ pub spec fn State.usual_at(self, key: WalkerKey) -> Usual? { inside(try @usuals.
 pub spec fn State.count_at(self, key: DayKey) -> Steps? { inside(try @counts.row(key)) }
 
 pub spec fn State.request_at(self, key: RequestKey) -> Request? { inside(try @requests.row(key)) }
+
+// ## How claims read the excuses
+
+pub spec fn State.is_excused_on(self, day: DayKey) -> Bool {
+  any position: Int {
+    @excuses.row((day.0, day.1, position)) is some(run) and run.first <= day.2 <= run.last
+  }
+}

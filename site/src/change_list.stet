@@ -1,4 +1,4 @@
-// What coordinators have changed since the start, on the race's screen.
+// What people have changed since the start, on the race's screen.
 import ../../share/team { TeamName }
 import ../../src/changes { ListedLine }
 import ./words
@@ -32,12 +32,22 @@ pub view ChangeList(lines: [ListedLine]) {
 }
 
 view Sentence(line: ListedLine) {
+  subject = line.walker else "the last day"
+
   <p>
-    "{line.author} moved {line.walker else "the last day"} from "
+    "{line.author} "
     match line.change {
-      :team(from, to) => { <TeamOrNone name={from}/> " to " <TeamOrNone name={to}/> }
+      :team(from, to) => {
+        "moved {subject} from " <TeamOrNone name={from}/> " to " <TeamOrNone name={to}/>
+      }
       :last_day(from, to) => {
-        <strong>{words.day(from)}</strong> " to " <strong>{words.day(to)}</strong>
+        "moved {subject} from "
+        <strong>{words.day(from)}</strong>
+        " to "
+        <strong>{words.day(to)}</strong>
+      }
+      :excused(days) => {
+        "excused {subject} for " <strong>{words.days(days)}</strong>
       }
     }
   </p>

@@ -1,6 +1,7 @@
 // Phrases that several screens use.
 import locale
 import time { Date }
+import ../../share/excuse { Run }
 import ../../share/ranking { Tally }
 import ../../src/challenges { Season }
 
@@ -16,6 +17,10 @@ pub fn per_member(tally: Tally) -> Text { tally.per_member().to_fixed(2) }
 
 pub fn day(date: Date) -> Text {
   "{locale.date(date, :short_weekday)}, {locale.date(date, :month_and_day)}"
+}
+
+pub fn days(run: Run) -> Text {
+  if run.first == run.last { day(run.first) } else { "{day(run.first)} to {day(run.last)}" }
 }
 
 pub fn progress(season: Season) -> Text {
