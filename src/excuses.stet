@@ -133,6 +133,38 @@ fn settle(edit db: State, saved: ListedRequest, outcome: Outcome) {
   db.requests.put(saved.row_key(), sealing.seal(saved.walker_id, settled))
 }
 
+// `back_on` is the first of the excuse's days to count again.
+// allow(mass-assignment): What was seen is only compared with what's saved.
+export mutation end_early(
+  user: User,
+  edit db: State,
+  now: Now,
+  seen: Seen<ListedRequest>,
+  back_on: Date,
+) {
+  if not access.may_see_steps(user, seen.value.walker_id) {
+    fail calls.forbidden("Only the walker or a coordinator can end an excuse.")
+  }
+
+  season = under_way(db, seen.value.number, now)
+  saved = describe(db, user, seen.value.row_key())
+  seen.check_unchanged(saved)
+  days = saved.excused else fail calls.invalid("That request doesn't excuse any days.")
+  if not days.includes(back_on) {
+    fail calls.invalid("Choose one of the excused days.", field: "back_on")
+  }
+
+  if back_on == days.first {
+    db.excuses.remove(saved.row_key())
+  } else {
+    last = back_on.plus_days(-1) else panic("the excuse has an earlier day")
+    db.excuses.put(saved.row_key(), Run { ..days, last })
+  }
+
+  freed = Run { ..days, first: back_on }
+  changes.record(edit db, season, user.id, saved.walker_id, :counted_again(freed))
+}
+
 fn under_way(db: State, number: Int, now: Moment) -> Season {
   season = challenges.still_open(db, number, now)
   if not season.has_started { fail calls.invalid("The challenge hasn't started yet.") }

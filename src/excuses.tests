@@ -8,8 +8,8 @@ import ./main { play }
 import ./people { invited }
 import ./race
 import ./scenes {
-  Contest, approve_usual, asking, entering, go_to_march, id_of, latest_request, lined_up, moving,
-  refusal, scores, tenth_day, waiting_for,
+  Contest, approve_usual, asking, back_on, entering, excuse_for, go_to_march, id_of, latest_request,
+  lined_up, moving, refusal, scores, tenth_day, waiting_for,
 }
 import ./usuals
 
@@ -181,6 +181,60 @@ test "a request that's still waiting after the last day lapses, and its days can
     go_to_march(15)  // The clock is set back.
     expect refusal(coordinator, Server.excuses.approve(seen)) == "March 8 already has a count."
     expect outcomes(bo) == [:waiting] and lines_for(cy).is_empty()
+  })
+}
+
+test "the walker ends an excuse early, and a coordinator cancels what's left" {
+  play(() => {
+    Contest { coordinator, bo, cy, .. } = tenth_day()
+    excuse_for(coordinator, bo, 7, 13)
+    stale = back_on(bo, 8)
+    bo.send(back_on(bo, 10))
+    expect refusal(bo, entering(9)) == "That day is excused, so it takes no count."
+    expect bo.send(entering(10)) == 3
+
+    expect refusal(cy, back_on(bo, 7)) == "Only the walker or a coordinator can end an excuse."
+    expect coordinator.send(stale) fails e and e.code == "changed_elsewhere"
+    for day in [6, 10] {
+      expect refusal(bo, back_on(bo, day)) == "Choose one of the excused days."
+    }
+
+    coordinator.send(back_on(bo, 7))
+    expect refusal(bo, back_on(bo, 7)) == "That request doesn't excuse any days."
+    expect lines_for(cy) == [
+      ("Kim", "bo", :excused(march_days(7, 13))),
+      ("bo", "bo", :counted_again(march_days(10, 13))),
+      ("Kim", "bo", :counted_again(march_days(7, 9))),
+    ]
+
+    bo.send(asking(7, 9))
+    expect refusal(bo, back_on(bo, 7)) == "That request doesn't excuse any days."
+  })
+}
+
+test "after the last day, nobody can end an excuse, and its days still take no count" {
+  play(() => {
+    Contest { coordinator, bo, .. } = tenth_day()
+    go_to_march(15)
+    excuse_for(coordinator, bo, 7, 13)
+    go_to_march(16)
+    for person in [bo, coordinator] { expect refusal(person, back_on(bo, 10)) == too_late }
+    expect refusal(bo, entering(8)) == "That day is excused, so it takes no count."
+    expect bo.send(entering(14)) == 3
+  })
+}
+
+test "of two early endings at once, just one is saved, with its line" {
+  play(() => {
+    Contest { coordinator, bo, .. } = lined_up()
+    go_to_march(11)
+    excuse_for(coordinator, bo, 7, 13)
+    racing = [(coordinator, back_on(bo, 9)), (bo, back_on(bo, 10))]
+    saved =
+      simulate(only: [], () => tasks.map_index(2, i => racing[i].0.send(racing[i].1) succeeds))
+    first = if saved[0] { 9 } else { 10 }
+    expect saved[0] != saved[1] and latest_request(bo).value.excused == march_days(7, first - 1)
+    expect lines_for(bo)[1..].map(it => it.2) == [:counted_again(march_days(first, 13))]
   })
 }
 

@@ -73,6 +73,11 @@ fn lists_each_excuse(before: State, after: State) -> Bool {
 fn describes(change: Change, old_run: Run?, new_run: Run?) -> Bool {
   match change {
     :excused(days) => old_run is none and new_run == days
+    :counted_again(days) => {
+      earlier = old_run else return false
+      later = new_run else return days == earlier
+      time.days_between(later.last, days.first) == 1 and days.last == earlier.last
+    }
     :team(_, _) | :last_day(_, _) => false
   }
 }
@@ -103,7 +108,7 @@ fn makes_change(before: State, after: State, about: (Int, Text), change: Change)
       and after.challenges.get(about.0)?.last_day == to
 
     // So that one line can't stand for a move or a new last day as well.
-    :excused(_) => before.places.get(about) == after.places.get(about)
+    :excused(_) | :counted_again(_) => before.places.get(about) == after.places.get(about)
       and before.challenges.get(about.0) == after.challenges.get(about.0)
       and changes_an_excuse(before, after, about, change)
   }
@@ -218,6 +223,15 @@ fn excuses_what_was_approved(before: State, after: State) -> Bool {
       and settled.outcome is :approved
       and run == asked.days
       and run.dates().all(date => not before.is_excused((key.0, key.1, date)))
+  })
+}
+
+fn only_ends_early(before: State, after: State, user_id: Str, is_coordinator: Bool) -> Bool {
+  after.excuses.all_changes(before.excuses, (key, old_run, new_run) => {
+    earlier = old_run else return true
+    if key.1 != user_id and not is_coordinator { return false }
+    later = new_run else return true
+    later.first == earlier.first and later.last < earlier.last
   })
 }
 

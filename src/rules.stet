@@ -115,6 +115,12 @@ pub State is saved_state.Stored {
     )
     proved require kept_excusing
 
+    kept_ending = tx.keeps_rule(
+      "an excuse only changes by ending early, which is for its walker or a coordinator",
+      only_ends_early(before, after, tx.user_id, is_coordinator),
+    )
+    proved require kept_ending
+
     kept_deadline = tx.keeps_rule(
       "requests and excuses only change from the start through the last day",
       excuses_in_time(before, after, tx.now),

@@ -134,6 +134,11 @@ pub fn excuse_for(coordinator: TestClient, walker: TestClient, first: Int, last:
   coordinator.send(Server.excuses.approve(latest_request(walker)))
 }
 
+// Ends the walker's latest excuse, so that this day of March counts again.
+pub fn back_on(walker: TestClient, day: Int) -> ExportCall<()> {
+  Server.excuses.end_early(latest_request(walker), march(day))
+}
+
 pub fn entering(day: Int) -> ExportCall<Points> { Server.diaries.enter(1, march(day), 6_000) }
 
 // Each team's points per member, from the leader down, as in "Owls 4.00".

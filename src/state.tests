@@ -423,6 +423,51 @@ test "each change to who is excused has exactly one line, which gives its days" 
   }) == untrue
 }
 
+// Changes Di's excuse, with a line which says that these days count again.
+fn change_excuse(edit db: State, user_id: Text, today: Int, left: Run?, freed: Run) {
+  if left is some(days) {
+    db.excuses.put((1, "di", 0), days)
+  } else {
+    db.excuses.remove((1, "di", 0))
+  }
+
+  add_line(edit db, "di", Line {
+    date: march(today),
+    author_id: user_id,
+    change: :counted_again(freed),
+  })
+}
+
+test "an excuse only changes by ending early, which is for its walker or a coordinator" {
+  refused = "an excuse only changes by ending early, which is for its walker or a coordinator"
+  (user_id, rule) = each(("di", ""), ("cora", ""), ("ann", refused))
+  before = sample_with_an_excuse()
+  expect broken_in(
+    before,
+    user_id,
+    5,
+    db => change_excuse(edit db, user_id, 5, none, march_days(7, 9)),
+  ) == rule
+  expect broken_in(before, user_id, 5, db => {
+    change_excuse(edit db, user_id, 5, march_days(7, 7), march_days(8, 9))
+  }) == rule
+
+  moved = each(march_days(7, 10), march_days(6, 8), march_days(8, 9))
+  expect broken_in(before, user_id, 5, db => db.excuses.put((1, "di", 0), moved)) == refused
+}
+
+test "an early ending has a line for just the days that it frees, and isn't after the last day" {
+  before = sample_with_an_excuse()
+  expect broken_in(before, "di", 5, db => db.excuses.remove((1, "di", 0)))
+    == "each change to who is excused has exactly one line"
+  expect broken_in(before, "di", 16, db => change_excuse(edit db, "di", 16, none, march_days(7, 9)))
+    == "requests and excuses only change from the start through the last day"
+
+  (left, freed) = (each<Run?>(none, march_days(7, 7)), each(march_days(9, 9), march_days(8, 8)))
+  expect broken_in(before, "di", 5, db => change_excuse(edit db, "di", 5, left, freed))
+    == "a line says who changed what after the start, and when"
+}
+
 test "an excused day never has a count" {
   refused = "an excused day never has a count"
   (day, rule) = each((6, ""), (7, refused), (9, refused), (10, ""))
