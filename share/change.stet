@@ -9,7 +9,8 @@ import ./team { TeamName }
 pub type Change =
   | team(from: TeamName?, to: TeamName?)
   | last_day(from: Date, to: Date)
-  | excused(Run) | counted_again(Run)
+  | excused(Run)
+  | counted_again(Run)
 
 // It's saved and sent whole, so add nothing private to it.
 pub Change is Json

@@ -1,15 +1,36 @@
-// How teams are ranked.
+// How teams are scored and ranked.
 
 pub type TeamSize = Size where it >= 1
 
-// All the points that a team's members have earned, and how many members it has.
-pub data Tally { points: Size, members: TeamSize }
+// The points that a team's members have earned in the days so far, how many members it has, and
+// their excused days among those.
+pub data Tally { points: Size, members: TeamSize, days: Size, excused_days: Size }
+
+// `under` is never 0.
+data Fraction { over: i128, under: i128 }
 
 // This is only for showing. Ranking never divides, so rounding can't make or break a tie.
-pub fn Tally.per_member(self) -> F64 { F64(@points) / F64(@members) }
+fn Fraction.rounded(self) -> F64 { F64(@over) / F64(@under) }
+
+// The members, less the excused days divided by the days so far, but at least half the members.
+fn Tally.divisor(self) -> Fraction {
+  days = i128(max(1, @days))  // Before the start, nobody has an excused day.
+  member_days = @members * days
+  Fraction { over: max(2 * (member_days - @excused_days), member_days), under: 2 * days }
+}
+
+fn Tally.score(self) -> Fraction {
+  divisor = @divisor()
+  Fraction { over: @points * divisor.under, under: divisor.over }
+}
+
+pub fn Tally.counted_members(self) -> F64 { @divisor().rounded() }
+
+pub fn Tally.per_member(self) -> F64 { @score().rounded() }
 
 fn Tally.is_ahead_of(self, other: Tally) -> Bool {
-  i128(@points) * other.members > i128(other.points) * @members
+  (own, theirs) = (@score(), other.score())
+  own.over * theirs.under > theirs.over * own.under
 }
 
 // First place is 1. Teams that are level share a place, and the next place is then skipped.
@@ -17,8 +38,13 @@ pub fn Tally.rank_among(self, field: [Tally]) -> Int {
   1 + field.count(other => other.is_ahead_of(self))
 }
 
+// Whether these are for the same days, and have as many excused days for each member.
+spec fn are_excused_alike(team: Tally, other: Tally) -> Bool {
+  team.days == other.days and team.excused_days * other.members == other.excused_days * team.members
+}
+
 pub proof fn more_points_per_member_ranks_higher(field: [Tally], at: Size, other: Tally) {
-  require at < field.size
+  require at < field.size and are_excused_alike(field[at], other)
   claim if field[at].points * other.members > other.points * field[at].members {
     field[at].rank_among(field) < other.rank_among(field)
   }
@@ -26,6 +52,7 @@ pub proof fn more_points_per_member_ranks_higher(field: [Tally], at: Size, other
 
 // Teams with the same points per member have the same rank, however many members each has.
 pub proof fn size_gives_no_advantage(field: [Tally], small: Tally, large: Tally) {
+  require are_excused_alike(small, large)
   claim if small.points * large.members == large.points * small.members {
     small.rank_among(field) == large.rank_among(field)
   }

@@ -1,5 +1,5 @@
 fn ranks(teams: [(Size, TeamSize)]) -> List<Int> {
-  field = teams.map(((points, members)) => Tally { points, members })
+  field = teams.map(((points, members)) => Tally { points, members, days: 10, excused_days: 0 })
   field.map(tally => tally.rank_among(field))
 }
 
@@ -13,4 +13,27 @@ test "level teams share a place, and the next is skipped" {
 
 test "figures that only look level once they're rounded aren't a tie" {
   expect ranks([(33, 100), (1, 3)]) == [2, 1]
+}
+
+fn score_of(points: Size, members: TeamSize, days: Size, excused_days: Size) -> Text {
+  tally = Tally { points, members, days, excused_days }
+  "{tally.per_member().to_fixed(2)} for {tally.counted_members().to_fixed(2)}"
+}
+
+test score_of {
+  0, 2, 0, 0    => "0.00 for 2.00"
+  30, 2, 10, 5  => "20.00 for 1.50"
+  30, 2, 13, 7  => "20.53 for 1.46"
+  30, 2, 10, 10 => "30.00 for 1.00"
+  27, 2, 10, 11 => "27.00 for 1.00"
+  3, 1, 10, 9   => "6.00 for 0.50"
+  0, 3, 10, 30  => "0.00 for 1.50"
+}
+
+test "teams are level if their exact scores are, whatever their excused days" {
+  field = [(30, 5), (36, 2), (36, 1)].map(((points, excused_days)) => {
+    Tally { points, members: 2, days: 10, excused_days }
+  })
+
+  expect field.map(tally => tally.rank_among(field)) == [1, 1, 3]
 }

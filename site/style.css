@@ -41,6 +41,7 @@ h1, h2, p, figcaption { overflow-wrap: anywhere }
 .earned-1 { --earned: light-dark(#c9f0b8, #24512c); --on-earned: light-dark(#14532d, #dcfce7) }
 .earned-2 { --earned: light-dark(#72d07f, #2b7f43); --on-earned: light-dark(#082f17, #fff) }
 .earned-3 { --earned: light-dark(#15803d, #62e08a); --on-earned: light-dark(#fff, #052e16) }
+.excused { --earned: light-dark(#dbeafe, #1e3a5f); --on-earned: light-dark(#1e40af, #bfdbfe) }
 
 .points {
   padding: 0.2rem 0.7rem;

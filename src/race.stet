@@ -4,6 +4,7 @@ part race_meaning
 import time { Date }
 import extra/text_order
 import server/backend { Now, User }
+import ../share/excuse
 import ../share/ranking { Tally, TeamSize }
 import ../share/scoring { Points }
 import ../share/team { Team }
@@ -13,8 +14,9 @@ import ./challenges { Season }
 import ./state { State }
 import ./teams { ListedTeam }
 
-// `latest` has their points on each of the last seven days, or on as many as there have been.
-pub data Racer { key id: Text, name: Text, points: Int, latest: List<Points> }
+// `latest` has their points on each of the last seven days, or on as many as there have been. It
+// has none for a day that's excused.
+pub data Racer { key id: Text, name: Text, points: Int, excused_days: Int, latest: List<Points?> }
 
 pub data Standing {
   key id: Text,
@@ -23,7 +25,8 @@ pub data Standing {
   tally: Tally,
   is_mine: Bool,
   racers: List<Racer>,
-  totals: List<Size>,  // the team's points so far, at the end of each day that has begun
+  totals: List<Size>,          // the team's points so far, at the end of each day that has begun
+  excused_totals: List<Size>,  // the same for its excused days
 }
 
 // The standings are in order of rank.
@@ -31,7 +34,7 @@ pub data Race { season: Season, standings: List<Standing> }
 
 // Gives the challenge with this number, or else the current one, if one has been planned.
 export query standings(user: User, db: State, now: Now, number: Int?) -> Race? {
-  // The race reads no step count and no usual day.
+  // The race reads no step count, no usual day and no request.
   claim never uses access.open
 
   spec wanted = number else db.challenges.size()
@@ -106,29 +109,45 @@ fn standing(db: State, user: User, season: Season, listed: ListedTeam) -> Standi
   members = try TeamSize.of(member_ids.size)
   days = season.challenge.days_so_far(season.today)
   var racers = List<Racer>(), totals = List.filled(days.size, Size(0))
+  var excused_totals = List.filled(days.size, Size(0))
   for done, id in member_ids {
-    invariant racers.size == done and totals.size == days.size
+    invariant racers.size == done and totals.size == days.size and excused_totals.size == days.size
     invariant every i in 0..done { racers[i].id == member_ids[i] }
     invariant every racer in racers {
       racer.points == saved_total(db, season.number, racer.id, days)
+        and racer.excused_days == excused_total(db, season.number, racer.id, days)
     }
 
     invariant (totals.last() else 0) == racers.sum(racer => racer.points)
+    invariant (excused_totals.last() else 0) == racers.sum(racer => racer.excused_days)
 
     earned = points_by_day(db, season.number, id, days)
+    excused = excused_by_day(db, season.number, id, days)
     add_running_total(edit totals, earned)
-    latest = earned[max(0, earned.size - 7)..]
-    racers.push(Racer { id, name: account.name_of(db, id), points: earned.sum(), latest })
+    add_running_total(edit excused_totals, excused)
+    racers.push(Racer {
+      id,
+      name: account.name_of(db, id),
+      points: earned.sum(),
+      excused_days: excused.sum(),
+      latest: last_seven(earned, excused),
+    })
   }
 
   racers.sort_by(racer => (-racer.points, text_order.sort_key(racer.name)))
   Standing {
     id: listed.id,
     team: listed.team,
-    tally: Tally { points: totals.last() else 0, members },
+    tally: Tally {
+      points: totals.last() else 0,
+      members,
+      days: days.size,
+      excused_days: excused_totals.last() else 0,
+    },
     is_mine: member_ids.has(user.id),
     racers,
     totals,
+    excused_totals,
   }
 }
 
@@ -139,20 +158,37 @@ fn members_of(db: State, number: Int, team_id: Text) -> List<Text> {
   db.places.all_with_key(it => it.team, (number, team_id)).keys().map(key => key.1)
 }
 
-fn points_by_day(db: State, number: Int, walker_id: Text, days: [Date]) -> List<Points> {
+fn points_by_day(db: State, number: Int, walker_id: Text, days: [Date]) -> List<Size> {
   claim result.size == days.size and result.sum() == saved_total(db, number, walker_id, days)
 
   days.map(date => db.points.get((number, walker_id, date)) else 0)
 }
 
-fn add_running_total(edit totals: List<Size>, earned: [Points]) {
-  proved require totals.size == earned.size
-  claim totals.size == earned.size
-  claim every day in 0..totals.size { totals[day] == (old totals)[day] + earned[..day + 1].sum() }
+// Has 1 for each of these days that's excused, and 0 for the others.
+fn excused_by_day(db: State, number: Int, walker_id: Text, days: [Date]) -> List<Size> {
+  claim result.size == days.size and result.sum() == excused_total(db, number, walker_id, days)
+
+  runs = db.excuses_of((number, walker_id))
+  days.map(date => if excuse.is_in_any(runs, date) { 1 } else { 0 })
+}
+
+fn last_seven(earned: [Size], excused: [Size]) -> List<Points?> {
+  first = max(0, earned.size - 7)
+  List.filled_by(earned.size - first, i => if excused[first + i] == 1 {
+    none
+  } else {
+    some(Points(earned[first + i]))
+  })
+}
+
+fn add_running_total(edit totals: List<Size>, daily: [Size]) {
+  proved require totals.size == daily.size
+  claim totals.size == daily.size
+  claim every day in 0..totals.size { totals[day] == (old totals)[day] + daily[..day + 1].sum() }
 
   var so_far = 0
-  for day, points in earned {
-    so_far += points
+  for day, amount in daily {
+    so_far += amount
     totals[day] += so_far
   }
 }

@@ -14,16 +14,20 @@ spec fn is_empty_team(db: State, number: Int, team_id: Text) -> Bool {
   every walker_id: Text { db.places.row((number, walker_id)) != team_id }
 }
 
-// Its racers are the walkers who are placed on this team, and its tally adds up their saved points.
+// Its racers are the walkers who are placed on this team, and its tally adds up their saved points
+// and their excused days.
 spec fn Standing.is_as_saved(self, db: State, season: Season) -> Bool {
   days = season.challenge.days_so_far(season.today)
   db.teams.row((season.number, @id)) == @team
     and are_the_members(db, season.number, @id, @racers)
     and (every racer in @racers {
       racer.points == saved_total(db, season.number, racer.id, days)
+        and racer.excused_days == excused_total(db, season.number, racer.id, days)
     })
     and @tally.members == @racers.size
     and @tally.points == @racers.sum(racer => racer.points)
+    and @tally.days == days.size
+    and @tally.excused_days == @racers.sum(racer => racer.excused_days)
 }
 
 spec fn are_the_members(db: State, number: Int, team_id: Text, racers: [Racer]) -> Bool {
@@ -34,6 +38,10 @@ spec fn are_the_members(db: State, number: Int, team_id: Text, racers: [Racer]) 
 
 spec fn saved_total(db: State, number: Int, walker_id: Text, days: [Date]) -> Int {
   days.sum(date => db.points.row((number, walker_id, date)) else 0)
+}
+
+spec fn excused_total(db: State, number: Int, walker_id: Text, days: [Date]) -> Int {
+  days.count(date => db.is_excused_on((number, walker_id, date)))
 }
 
 // No team is listed below one that it's ahead of.
@@ -50,9 +58,19 @@ spec fn has_right_ranks(listed: [Standing]) -> Bool {
   }
 }
 
-// Whether `team` has more points per member than `other`.
+// Whether `team` has a higher score than `other`.
 spec fn is_ahead(team: Tally, other: Tally) -> Bool {
-  team.points * other.members > other.points * team.members
+  scaled_points(team) * scaled_divisor(other) > scaled_points(other) * scaled_divisor(team)
+}
+
+// A score is the first of these divided by the second. Both are multiplied by twice the days so
+// far, so that they're whole numbers.
+spec fn scaled_points(team: Tally) -> Int { team.points * 2 * max(1, team.days) }
+
+spec fn scaled_divisor(team: Tally) -> Int {
+  all_members = team.members * 2 * max(1, team.days)
+  half_the_members = team.members * max(1, team.days)
+  max(all_members - 2 * team.excused_days, half_the_members)
 }
 
 spec fn without_rank(it: Standing) -> Standing { Standing { ..it, rank: 1 } }

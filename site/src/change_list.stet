@@ -46,7 +46,9 @@ view Sentence(line: ListedLine) {
         " to "
         <strong>{words.day(to)}</strong>
       }
-      :counted_again(days) => { "ended {subject}'s excuse for " <strong>{words.days(days)}</strong> }
+      :counted_again(days) => {
+        "ended {subject}'s excuse for " <strong>{words.days(days)}</strong>
+      }
       :excused(days) => {
         "excused {subject} for " <strong>{words.days(days)}</strong>
       }

@@ -44,9 +44,20 @@ pub view RaceChart(standings: [Standing], days: [Date]) {
   </figure>
 }
 
+// The team's score at the end of each day, by the days up to it.
+fn scores(standing: Standing) -> List<F64> {
+  List.filled_by(standing.totals.size, day => {
+    (points, excused_days) = (standing.totals[day], standing.excused_totals[day])
+    Tally { ..standing.tally, points, days: day + 1, excused_days }.per_member()
+  })
+}
+
 // This is a multiple of four, so that each grid line is at a whole number.
 fn axis_top(standings: [Standing]) -> Int {
-  highest = standings.map(it => it.tally.points.ceil_div(it.tally.members)).max() else 0
+  // A score can dip, so the latest may not be the highest.
+  rounded_up =
+    standings.flat_map(scores).map(score => score.ceil().to_int() else panic("it's finite"))
+  highest = rounded_up.max() else 0
   max(1, highest.ceil_div(4)) * 4
 }
 
@@ -62,9 +73,9 @@ fn across(day: Int, count: Int) -> F64 { F64(day) / F64(count) * 100.0 }
 
 fn corners(standing: Standing, top: Int) -> Text {
   var line: Text = "0,100"
-  for day, points in standing.totals {
+  for day, score in scores(standing) {
     x = across(day + 1, standing.totals.size)
-    y = 100.0 - Tally { ..standing.tally, points }.per_member() / F64(top) * 100.0
+    y = 100.0 - score / F64(top) * 100.0
     line.add(" {x.to_fixed(1)},{y.to_fixed(1)}")
   }
 

@@ -4,6 +4,7 @@ import locale
 import time { Date }
 import widgets/menus
 import widgets/tooltips
+import ../../share/ranking { Tally }
 import ../../src/account
 import ../../src/challenges { Season }
 import ../../src/changes { ListedLine }
@@ -70,6 +71,11 @@ view Results(shown: Race, lines: [ListedLine], me: account.Me) {
   <hgroup class="walkers-heading">
     <h2>"Who's walking"</h2>
     <p>"{points_caption(@days)} Step counts stay private."</p>
+    if shown.standings.any(it => it.tally.excused_days > 0) {
+      <p>
+        "E marks an excused day. Someone who is excused for half the days so far counts as half a member, but a team always counts as at least half its size."
+      </p>
+    }
   </hgroup>
   <div class="team-cards">
     for standing in shown.standings {
@@ -108,9 +114,7 @@ view TeamCard(number: Int, standing: Standing, days: [Date], me: account.Me) {
       <Emblem mascot={standing.team.mascot}/>
       <div>
         <h2>{standing.team.name}</h2>
-        <small>
-          "{words.points(standing.tally.points)} ÷ {standing.tally.members.with_noun("member", "members")}"
-        </small>
+        <small>{sum_of(standing.tally)}</small>
       </div>
     </div>
     <ul class="racers">
@@ -129,13 +133,26 @@ view TeamCard(number: Int, standing: Standing, days: [Date], me: account.Me) {
   </div>
 }
 
+fn sum_of(tally: Tally) -> Text {
+  members = locale.number(tally.counted_members(), max_decimals: 2)
+  sum = "{words.points(tally.points)} ÷ {members} {if tally.counted_members() == 1.0 { "member" } else { "members" }}"
+  if tally.excused_days == 0 { return sum }
+  "{sum} ({tally.excused_days.with_noun("day", "days")} excused)"
+}
+
 view LatestDays(racer: Racer, days: [Date]) {
   <span class="latest">
-    for i, points in racer.latest key i {
+    for i, earned in racer.latest key i {
       date = days[days.size - racer.latest.size + i]
-      <span class="earned-{points}" data-tip="{words.day(date)}: {words.points(points)}">
-        "{points}"
-      </span>
+      if earned is some(points) {
+        <span class="earned-{points}" data-tip="{words.day(date)}: {words.points(points)}">
+          "{points}"
+        </span>
+      } else {
+        <span class="excused" role="img" aria-label="Excused" data-tip="{words.day(date)}: excused">
+          "E"
+        </span>
+      }
     }
   </span>
 }
