@@ -33,9 +33,9 @@ pub Request is Json
 pub Outcome is Json
 
 // Why a day takes no count.
-pub table Hold | explanation: Str {
-  waiting      | "That day takes no count while your request to be excused is waiting."
-  excused      | "That day is excused, so it takes no count."
+pub table Hold | label: Str | explanation: Str {
+  waiting      | "Waiting"  | "That day takes no count while a request to be excused is waiting."
+  excused      | "Excused"  | "That day is excused, so it takes no count."
 }
 
 // The days on which one walker can't enter a count.

@@ -16,7 +16,7 @@ import ./usuals
 with scenarios
 
 const too_late = "The last day has ended, so excuses are fixed, and requests have lapsed."
-const is_waiting = "That day takes no count while your request to be excused is waiting."
+const is_waiting = "That day takes no count while a request to be excused is waiting."
 
 fn outcomes(walker: TestClient) -> List<Outcome> {
   (walker.send(Server.diaries.mine())?.requests else []).map(it => it.request.outcome)

@@ -26,3 +26,5 @@
 .missing { border: 1px dashed var(--muted-foreground); background: none }
 .missing strong { color: var(--primary-text) }
 .ahead { border-color: var(--border); background: none; color: var(--muted-foreground) }
+.held strong { font-size: 0.85em }
+.waiting { border: 1px dashed light-dark(#1e40af, #bfdbfe); background: none; color: light-dark(#1e40af, #bfdbfe) }

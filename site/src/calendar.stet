@@ -2,6 +2,7 @@
 import locale
 import time { Date }
 import widgets/dialog
+import ../../share/excuse { Hold }
 import ../../share/scoring { Steps }
 import ../../src/diaries { Day, Diary }
 import ./layout { Field }
@@ -21,7 +22,11 @@ pub view Calendar(diary: Diary, may_enter: Bool) {
     }
     for date in @challenge.first_day.through(@last_shown) key date {
       <div style.grid-column="{date.weekday()}">
-        if diary.days.first_where(it => it.date == date) is some(day) {
+        begun = diary.days.first_where(it => it.date == date)
+        // A day only has both if the server's clock was set back after its request had lapsed.
+        if diary.holds.on(date) is some(hold) and begun?.steps is none {
+          <HeldDay date={date} hold={hold} is_today={date == diary.season.today}/>
+        } else if begun is some(day) {
           <DayButton
             day={day}
             is_today={date == diary.season.today}
@@ -37,6 +42,13 @@ pub view Calendar(diary: Diary, may_enter: Bool) {
   if diary.days.first_where(it => it.date == @open_date) is some(day) {
     <DayDialog key={day.date} diary={diary} day={day} on.close={@open_date = none}/>
   }
+}
+
+view HeldDay(date: Date, hold: Hold, is_today: Bool) {
+  <span class="day held {hold.name}" title={hold.explanation} aria-current={if is_today { "date" }}>
+    <small>{locale.date(date, :month_and_day)}</small>
+    <strong>{hold.label}</strong>
+  </span>
 }
 
 view DayButton(day: Day, is_today: Bool, may_enter: Bool, on.open) {

@@ -1,10 +1,13 @@
 // One walker's days in one challenge, for a coordinator to check or the walker to look back on.
+import ../../src/account
 import ../../src/diaries { Day, Diary }
 import ./calendar { Calendar }
 import ./layout { Shell }
+import ./requests { Requests }
 
 view DiaryScreen(number: Int, walker_id: Text) at "/walkers/{number}/{walker_id}" in Shell {
   live diary = await Server.diaries.of_walker(number, walker_id)
+  live me = await Server.account.me()
 
   <title>{@diary.name}</title>
   <hgroup>
@@ -13,17 +16,20 @@ view DiaryScreen(number: Int, walker_id: Text) at "/walkers/{number}/{walker_id}
   </hgroup>
   <DiaryStats diary={@diary}/>
   <Calendar diary={@diary} may_enter={false}/>
+  <Requests diary={@diary} is_own={walker_id == @me.id}/>
 }
 
 pub view DiaryStats(diary: Diary) {
+  live counted = diary.days.filter(day => diary.holds.on(day.date) != :excused)
+
   <dl class="stats">
     <div><dt>"Points earned"</dt><dd>"{diary.days.sum(day => day.points)}"</dd></div>
     <div>
       <dt>"Days with points"</dt>
-      <dd>"{diary.days.count(day => day.points > 0)} of {diary.days.size}"</dd>
+      <dd>"{@counted.count(day => day.points > 0)} of {@counted.size}"</dd>
     </div>
     <div>
-      <dt>"Longest streak"</dt><dd>{longest_streak(diary.days).with_noun("day", "days")}</dd>
+      <dt>"Longest streak"</dt><dd>{longest_streak(@counted).with_noun("day", "days")}</dd>
     </div>
     if diary.usual is some(declared) {
       <div><dt>"Usual day"</dt><dd>{declared.steps.with_commas()}</dd></div>

@@ -1,5 +1,7 @@
 // Today's count, how far it is to the next point, and the form that enters it.
+import time { Date }
 import widgets/toasts
+import ../../share/excuse { Hold }
 import ../../share/scoring { Point, Steps, UsualSteps }
 import ../../src/diaries { Day }
 import ./layout { Field }
@@ -27,6 +29,27 @@ pub view TodayCard(number: Int, day: Day, usual_steps: UsualSteps) {
     </div>
     <TodayForm key={day.date} number={number} day={day}/>
     <Trail usual_steps={usual_steps} steps={@steps}/>
+  </div>
+}
+
+// This takes the card's place on a day that's waiting or excused.
+pub view HeldCard(date: Date, hold: Hold) {
+  <div class="today">
+    <div class="message" role="status">
+      <p class="so-far">{words.day(date)}</p>
+      match hold {
+        :waiting => {
+          <h2>"Waiting to be excused"</h2>
+          <p>
+            "Today takes no count while a coordinator decides. To enter one, withdraw your request below."
+          </p>
+        }
+        :excused => {
+          <h2>"You're excused today"</h2>
+          <p>"There's nothing to enter. If you're back, end your excuse early below."</p>
+        }
+      }
+    </div>
   </div>
 }
 

@@ -9,7 +9,8 @@ import ./enrollment { Enrollment }
 import ./layout { Shell }
 import ./no_challenge { NoChallenge }
 import ./race_screen { Winners }
-import ./today_card { TodayCard }
+import ./requests { Requests }
+import ./today_card { HeldCard, TodayCard }
 import ./track { Track }
 import ./words
 
@@ -27,6 +28,7 @@ view TodayScreen() at "/" in Shell {
     if @me.is_coordinator { <CoordinatorTasks/> }
     <NextStep key={diary.season.number} diary={diary} is_coordinator={@me.is_coordinator}/>
     <Progress diary={diary} shown={shown}/>
+    <Requests key={diary.season.number} diary={diary} is_own={true}/>
   } else {
     <NoChallenge/>
   }
@@ -47,13 +49,19 @@ view NextStep(diary: Diary, is_coordinator: Bool) {
   } else if @phase is :running
       and diary.usual is some(approved)
       and diary.days.last() is some(today) {
-    <TodayCard number={diary.season.number} day={today} usual_steps={approved.steps}/>
+    if diary.holds.on(today.date) is some(hold) {
+      <HeldCard date={today.date} hold={hold}/>
+    } else {
+      <TodayCard number={diary.season.number} day={today} usual_steps={approved.steps}/>
+    }
   }
 }
 
 view Progress(diary: Diary, shown: Race) {
   // Someone who has been taken off their team can still see what they entered.
-  live has_days = diary.days.any(day => diary.team is not none or day.steps is not none)
+  live has_days = diary.days.any(day => {
+    diary.team is not none or day.steps is not none or diary.holds.on(day.date) is not none
+  })
 
   if @has_days { <DiaryStats diary={diary}/> }
   <div class="columns">
@@ -71,7 +79,9 @@ view Progress(diary: Diary, shown: Race) {
 
 view YourDays(diary: Diary) {
   live may_enter = diary.team is not none and diary.season.phase is not :final
-  live missed = diary.days.count(day => day.steps is none and day.date < diary.season.today)
+  live missed = diary.days.count(day => {
+    day.steps is none and day.date < diary.season.today and diary.holds.on(day.date) is none
+  })
 
   <section class="days">
     <h2>"Your days"</h2>

@@ -3,6 +3,7 @@ import locale
 import time { Date }
 import ../../share/excuse { Run }
 import ../../share/ranking { Tally }
+import ../../share/schedule { Challenge }
 import ../../src/challenges { Season }
 
 pub const fixed = "The last day has ended, so the teams and dates are fixed."
@@ -21,6 +22,10 @@ pub fn day(date: Date) -> Text {
 
 pub fn days(run: Run) -> Text {
   if run.first == run.last { day(run.first) } else { "{day(run.first)} to {day(run.last)}" }
+}
+
+pub fn lapsing(challenge: Challenge) -> Text {
+  "After {day(challenge.last_day)}, nobody can ask to be excused, decide a request or end an excuse early. A request that's still waiting then lapses."
 }
 
 pub fn progress(season: Season) -> Text {

@@ -1,0 +1,130 @@
+// Asking, deciding and coming back, through the page.
+import test_tabs { BrowserTab, css }
+import server/scenarios { wait }
+import ../share/schedule { encore }
+import ./challenges
+import ./main { play }
+import ./scenes {
+  Contest, asking, ending_on, entering, excuse_for, go_to_march, id_of, latest_request, moving,
+  tenth_day,
+}
+
+with scenarios, test_tabs
+
+const lapsing = "After Mon, Mar 15, nobody can ask to be excused, decide a request or end an excuse early. A request that's still waiting then lapses."
+
+fn ask_in(tab: BrowserTab, first: Int, last: Int, reason: Str) {
+  tab.type("First day", "2027-03-{first.zero_pad(2)}")
+  tab.type("Last day", "2027-03-{last.zero_pad(2)}")
+  tab.type("Reason", reason)
+  tab.click("Send request")
+}
+
+// What the calendar has for each day from March 7 on.
+fn marks(tab: BrowserTab) -> List<Text> { tab.texts(css(".day strong"))[5..] }
+
+fn requests_in(tab: BrowserTab) -> List<Text> {
+  tab.texts(css(".requests li > div > *, .requests .badge"))
+}
+
+test "a walker asks, and their days are marked as waiting until they withdraw" {
+  play(() => {
+    tab = tenth_day().bo.open_tab("/")
+    expect tab.has_text(css(".days .alert"), "You have 4 days to fill in.")
+      and tab.is_visible(lapsing)
+    tab.click("Ask to be excused")
+    expect tab.has_text(
+      css("dialog[open] form"),
+      "Only you and the coordinators see your request and its reason.",
+    )
+    ask_in(tab, 6, 8, "Flu")
+    expect tab.is_visible("March 6 already has a count.")
+    ask_in(tab, 7, 13, each(" ", "x".repeat(201)))
+    expect tab.is_visible("Give a reason, in up to 200 characters.")
+
+    ask_in(tab, 7, 13, "Flu")
+    expect requests_in(tab) == ["Sun, Mar 7 to Sat, Mar 13", "“Flu”", "Waiting"]
+    expect marks(tab) == List.filled(7, Text("Waiting")) and tab.count(css(".days .alert")) == 0
+    expect tab.is_visible("Waiting to be excused") and not tab.is_visible("Today's total steps")
+    expect tab.texts(css(".stats dd")) == ["10", "5 of 10", "5 days", "4,000"]
+
+    tab.click("Withdraw Sun, Mar 7 to Sat, Mar 13")
+    expect requests_in(tab)[2] == "Withdrawn" and marks(tab) == List.filled(5, Text("Add"))
+    expect tab.is_visible("4,400 steps to go")
+  })
+}
+
+test "excused days aren't to be filled in, and neither break nor lengthen a streak" {
+  play(() => {
+    Contest { coordinator, bo, .. } = tenth_day()
+    excuse_for(coordinator, bo, 7, 13)
+    tab = bo.open_tab("/")
+    expect marks(tab) == List.filled(7, Text("Excused")) and tab.count(css(".days .alert")) == 0
+    expect tab.is_visible("You're excused today") and tab.count(css(".trail")) == 0
+    expect tab.texts(css(".stats dd")) == ["10", "5 of 5", "5 days", "4,000"]
+
+    tab.click("End early Sun, Mar 7 to Sat, Mar 13")
+    expect tab.value("First day to count again") == "2027-03-11"
+    tab.type("First day to count again", "Wed, Mar 10")
+    tab.click("End the excuse")
+    expect marks(tab) == ["Excused", "Excused", "Excused", "Add", "Add"]
+    expect tab.has_text(css(".days .alert"), "You have 1 day to fill in.")
+    expect requests_in(tab)[2..] == ["Still excused: Sun, Mar 7 to Tue, Mar 9", "Ended early"]
+
+    _ = bo.send(entering(10))
+    wait(5s)
+    expect tab.texts(css(".stats dd")) == ["13", "6 of 7", "6 days", "4,000"]
+  })
+}
+
+test "a coordinator finds a walker's requests, and cancels an excuse" {
+  play(() => {
+    Contest { coordinator, bo, .. } = tenth_day()
+    excuse_for(coordinator, bo, 7, 13)
+    bo.send(asking(14, 14, "Dentist"))
+    tab = coordinator.open_tab("/walkers")
+    tab.click(css("td a", text: "bo"))
+    expect tab.texts(css(".requests button")) == ["End early"]
+    tab.click("End early Sun, Mar 7 to Sat, Mar 13")
+    tab.type("First day to count again", "Sun, Mar 7 (cancels the excuse)")
+    tab.click("End the excuse")
+    expect requests_in(tab)
+      == ["Sun, Mar 14", "“Dentist”", "Waiting", "Sun, Mar 7 to Sat, Mar 13", "“Flu”", "Canceled"]
+    expect marks(tab) == ["Waiting"]
+  })
+}
+
+test "after the last day a waiting request has lapsed, and a past challenge keeps its requests" {
+  play(() => {
+    Contest { coordinator, bo, .. } = tenth_day()
+    excuse_for(coordinator, bo, 14, 15)
+    bo.send(asking(7, 13))
+    tab = bo.open_tab("/")
+    go_to_march(16)
+    expect tab.texts(css(".requests .badge")) == ["Lapsed", "Approved"]
+    expect tab.count(css(".requests button")) == 0 and not tab.is_visible(lapsing)
+    expect tab.has_text(css(".days .alert"), "You have 7 days to fill in.")
+    expect tab.is_enabled("Mon, Mar 8: not entered")
+
+    go_to_march(19)
+    coordinator.send(Server.challenges.plan(encore()))
+    wait(5s)
+    expect tab.count(css(".requests")) == 0
+    tab.visit("/walkers/1/{id_of(bo)}")
+    expect tab.texts(css(".requests .badge")) == ["Lapsed", "Approved"]
+    expect marks(tab) == ["Excused", "Excused"]
+  })
+}
+
+test "someone with no team can't ask, but still sees a request, and which days are ignored" {
+  play(() => {
+    Contest { coordinator, hares, bo, ed, .. } = tenth_day()
+    expect ed.open_tab("/").count(css(".requests")) == 0
+    excuse_for(coordinator, bo, 7, 13)
+    coordinator.send(moving(bo, hares, none))
+    _ = coordinator.send(ending_on(12))
+    tab = bo.open_tab("/")
+    expect tab.texts(css(".requests button")) == ["End early"] and marks(tab).size == 6
+    expect tab.is_visible("The last day is now Fri, Mar 12, so any after it are ignored.")
+  })
+}
