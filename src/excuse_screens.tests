@@ -4,10 +4,13 @@ import server/scenarios { wait }
 import ../share/schedule { encore }
 import ./challenges
 import ./main { play }
+import ./people { invited }
 import ./scenes {
-  Contest, asking, ending_on, entering, excuse_for, go_to_march, id_of, latest_request, moving,
-  tenth_day,
+  Contest, approve_usual, asking, declared, ending_on, entering, excuse_for, go_to_march, id_of,
+  latest_request, moving, tenth_day,
 }
+import ./excuses
+import ./usuals
 
 with scenarios, test_tabs
 
@@ -126,5 +129,75 @@ test "someone with no team can't ask, but still sees a request, and which days a
     tab = bo.open_tab("/")
     expect tab.texts(css(".requests button")) == ["End early"] and marks(tab).size == 6
     expect tab.is_visible("The last day is now Fri, Mar 12, so any after it are ignored.")
+  })
+}
+
+test "requests wait beside the usual days, unless their walker is disabled, and are approved" {
+  play(() => {
+    Contest { coordinator, bo, .. } = tenth_day()
+    (bo_id, _) = (id_of(bo), declared("flo", 4_000))
+    bo.send(asking(7, 13))
+    (today, office) = (coordinator.open_tab("/"), coordinator.open_tab("/walkers"))
+    for (is_disabled, count) in [(true, 1), (false, 2)] {
+      coordinator.send(Server.people.set_disabled(bo_id, is_disabled))
+      wait(5s)
+      expect today.texts(css(".tasks dt + dd"))[0] == "{count}"
+      expect office.is_visible("Waiting for approval ({count})")
+      for tab in [today, office] { expect tab.is_visible(lapsing) == not is_disabled }
+    }
+
+    expect office.texts(css(".asked > *"))
+      == ["Asks to be excused", "Sun, Mar 7 to Sat, Mar 13", "“Flu”"]
+    office.click("Approve bo for Sun, Mar 7 to Sat, Mar 13")
+    expect office.is_visible("Waiting for approval (1)")
+    expect office.texts(css("tbody tr:nth-child(2) td"))[..8]
+      == ["bo", "Approved", "4,000", "Hares", "Sat, Mar 6", "5", "10", "5"]
+  })
+}
+
+test "a walker sees that their request was declined, with any note" {
+  play(() => {
+    Contest { coordinator, bo, .. } = tenth_day()
+    bo.send(asking(7, 15))
+    office = coordinator.open_tab("/walkers")
+    note = each("", " ", "Only the days you were off, please")
+    office.click("Decline bo for Sun, Mar 7 to Mon, Mar 15")
+    office.type("Your note (optional)", note)
+    office.click("Decline request")
+    shown: List<Text> = if note.is_blank() { [] } else { ["A coordinator's note: “{note}”"] }
+    expect requests_in(bo.open_tab("/"))[2..] == shown + ["Declined"]
+  })
+}
+
+test "an approval from an old screen isn't taken for the request that replaced it" {
+  play(() => {
+    Contest { coordinator, bo, .. } = tenth_day()
+    bo.send(asking(7, 13))
+    office = coordinator.open_tab("/walkers")
+    office.set_network(:late_request(5s))
+    office.click("Approve bo for Sun, Mar 7 to Sat, Mar 13")
+    bo.send(Server.excuses.withdraw(1, 0))
+    bo.send(asking(7, 15))
+    office.set_network(:ok)
+    wait(20s)
+    expect office.is_visible("Approve bo for Sun, Mar 7 to Mon, Mar 15")
+    expect bo.open_tab("/").texts(css(".requests .badge")) == ["Waiting", "Withdrawn"]
+  })
+}
+
+test "a coordinator isn't offered their own request, or any once it has lapsed" {
+  play(() => {
+    Contest { coordinator, owls, .. } = tenth_day()
+    lee = invited("lee", :coordinator).0
+    lee.send(Server.usuals.declare(1, 4_000))
+    approve_usual(coordinator, lee)
+    coordinator.send(moving(lee, none, owls))
+    lee.send(asking(7, 7))
+    (own, office) = (lee.open_tab("/walkers"), coordinator.open_tab("/walkers"))
+    expect own.is_visible("Another coordinator has to decide yours")
+      and own.count(css(".list button")) == 0
+    expect office.is_visible("Approve lee for Sun, Mar 7")
+    go_to_march(16)
+    expect not office.screen().contains("Waiting for approval")
   })
 }

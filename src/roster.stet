@@ -4,6 +4,7 @@ import time { Date }
 import server/backend { Now, Staff, Tx, User }
 import server/http
 import server/members { Members }
+import ../share/excuse
 import ../share/usual { Note, Review, Usual }
 import ./access
 import ./account
@@ -26,6 +27,7 @@ pub data Walker {
   days_entered: Int,
   last_entered: Date?,
   points: Int,
+  excused_days: Int,  // among the days so far
   // Their requests that are waiting, unless their account is disabled.
   waiting: List<ListedRequest>,
   may_decide: Bool,
@@ -50,6 +52,8 @@ fn describe(db: State, accounts: Members, user: User, season: Season, walker_id:
   earned = db.points.all().under((season.number, walker_id)).to_list()
   is_disabled = account.is_disabled(accounts, walker_id)
   requests = excuses.requests_of(db, user, season.number, walker_id)
+  excused = db.excuses_of((season.number, walker_id))
+  days = season.challenge.days_so_far(season.today)
   Walker {
     declaration,
     may_review: walker_id != user.id and not declaration.usual.is_locked(season.has_started),
@@ -58,6 +62,7 @@ fn describe(db: State, accounts: Members, user: User, season: Season, walker_id:
     days_entered: earned.size,
     last_entered: earned.last().map((((_, _, date), _)) => date),
     points: earned.sum(((_, points)) => points),
+    excused_days: days.count(date => excuse.is_in_any(excused, date)),
     waiting: if is_disabled { [] } else { excuses.waiting_among(requests, season) },
     may_decide: walker_id != user.id,
   }

@@ -154,7 +154,9 @@ view Timeline(challenge: Challenge) {
     </li>
     <li>
       <strong>{locale.date(challenge.last_day, :full)}</strong>
-      <p>"This is the last day that counts. Once it ends, the teams and dates are fixed."</p>
+      <p>
+        "This is the last day that counts. Once it ends, the teams, dates and excuses are fixed, and any request to be excused that's still waiting lapses."
+      </p>
     </li>
     <li>
       <strong>"Final results"</strong>

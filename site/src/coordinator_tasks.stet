@@ -1,5 +1,6 @@
 // What's waiting for a coordinator, on their first screen.
 import ../../src/roster { Roster }
+import ./words
 
 pub view CoordinatorTasks() {
   live current = Server.roster.current()
@@ -17,12 +18,17 @@ view Counts(shown: Roster) {
   live waiting = shown.walkers.filter(walker => walker.team_name is none and not walker.is_disabled)
   live reviews = @waiting.map(walker => walker.declaration.usual.review)
   live placed = shown.walkers.filter(walker => walker.team_name is not none)
+  live requests = shown.walkers.sum(walker => walker.waiting.size)
 
   <dl class="stats tasks">
     <div>
       <dt>"Waiting for approval"</dt>
-      <dd>"{@reviews.count(review => review is :waiting)}"</dd>
-      <dd><a href="/walkers">"Review usual days"</a></dd>
+      <dd>"{@reviews.count(review => review is :waiting) + @requests}"</dd>
+      <dd>
+        <a href="/walkers">
+          if @requests > 0 { "Review usual days and requests" } else { "Review usual days" }
+        </a>
+      </dd>
     </div>
     <div>
       <dt>
@@ -49,4 +55,7 @@ view Counts(shown: Roster) {
       }
     </div>
   </dl>
+  if @requests > 0 {
+    <p class="alert warning">{words.lapsing(shown.season.challenge)}</p>
+  }
 }

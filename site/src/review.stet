@@ -1,10 +1,13 @@
-// Approving a usual day, or sending it back. Each passes the figure that the coordinator saw, so
-// neither works on one that has changed since.
+// Approving a usual day or sending it back, and deciding a request to be excused. Each passes what
+// the coordinator saw, so none works on something that has changed since.
 import avatar { Avatar }
 import calls
 import widgets/dialog
+import ../../src/challenges { Season }
+import ../../src/excuses { ListedRequest }
 import ../../src/people { Person }
 import ../../src/roster { Declaration, Walker }
+import ./requests { RequestDetails }
 import ./words
 
 pub view ReviewRow(person: Person, walker: Walker) {
@@ -54,6 +57,59 @@ pub view SendBackButton(name: Str, declaration: Declaration, ...button) {
         <div><label>"Your note" <textarea name="note" required autofocus></textarea></label></div>
         <footer>
           <button class="primary">"Send it back"</button>
+          <button type="button" on.click={@is_open = false}>"Cancel"</button>
+        </footer>
+      </form>
+    </dialog.Dialog>
+  }
+}
+
+pub view DecisionRow(person: Person, season: Season, listed: ListedRequest, may_decide: Bool) {
+  live decision = calls.deciding_on(listed)
+  live label = "{person.name} for {words.days(listed.request.days)}"
+
+  <li>
+    <Avatar name={person.name}/>
+    <div>{person.name} <small>{person.email}</small></div>
+    <div class="asked">
+      <small>"Asks to be excused"</small><RequestDetails season={season} listed={listed}/>
+    </div>
+    if may_decide {
+      <span class="row">
+        <DeclineButton label={@label} listed={listed}/>
+        <button
+          class="primary"
+          aria-label="Approve {@label}"
+          on.click={await Server.excuses.approve(@decision.seen)}
+        >
+          "Approve"
+        </button>
+      </span>
+    } else {
+      <a href="/people">"Another coordinator has to decide yours"</a>
+    }
+  </li>
+}
+
+view DeclineButton(label: Str, listed: ListedRequest) {
+  var is_open = false
+  live decision = calls.deciding_on(listed)
+
+  <button aria-label="Decline {label}" on.click={@is_open = true}>"Decline"</button>
+  if @is_open {
+    <dialog.Dialog aria-label="Decline a request" on.close={@is_open = false}>
+      <form
+        data-never-store=""
+        on.submit={
+          await Server.excuses.decline(@decision.seen, form)
+          @is_open = false
+        }
+      >
+        <h2>"Decline to excuse {label}"</h2>
+        <p class="muted">"Only they and the coordinators see this, or your note."</p>
+        <div><label>"Your note (optional)" <textarea name="note" autofocus></textarea></label></div>
+        <footer>
+          <button class="primary">"Decline request"</button>
           <button type="button" on.click={@is_open = false}>"Cancel"</button>
         </footer>
       </form>

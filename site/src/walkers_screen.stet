@@ -1,4 +1,4 @@
-// Where a coordinator approves usual days, and sees how everyone is getting on.
+// Where a coordinator approves usual days and requests, and sees how everyone is getting on.
 import fields
 import time { Date }
 import extra/data_table { DataTable }
@@ -7,7 +7,7 @@ import ../../src/people { Person }
 import ../../src/roster { Walker }
 import ./layout { Shell }
 import ./no_challenge { NoChallenge }
-import ./review { ReviewRow, SendBackButton }
+import ./review { DecisionRow, ReviewRow, SendBackButton }
 import ./words
 
 view WalkersScreen() at "/walkers" in Shell {
@@ -30,17 +30,32 @@ view WalkersScreen() at "/walkers" in Shell {
 view Waiting(season: Season, walkers: [Walker], everyone: [Person]) {
   live waiting =
     walkers.filter(walker => walker.declaration.usual.review is :waiting and not walker.is_disabled)
+  live requests = walkers.sum(walker => walker.waiting.size)
 
-  if not @waiting.is_empty() and season.phase is not :final {
+  if @waiting.size + @requests > 0 and season.phase is not :final {
     <div class="card stack">
-      <h2>"Waiting for approval ({@waiting.size})"</h2>
-      if season.has_started {
-        <p class="muted">"The challenge has started, so an approval can't be undone."</p>
+      <h2>"Waiting for approval ({@waiting.size + @requests})"</h2>
+      if season.has_started and not @waiting.is_empty() {
+        <p class="muted">"The challenge has started, so approving a usual day can't be undone."</p>
+      }
+      if @requests > 0 {
+        <p class="alert warning">{words.lapsing(season.challenge)}</p>
       }
       <ul class="list">
         for walker in @waiting key walker.declaration.walker_id {
           person = everyone.first_where(it => it.id == walker.declaration.walker_id) else continue
           <ReviewRow person={person} walker={walker}/>
+        }
+        for walker in walkers if not walker.waiting.is_empty() key walker.declaration.walker_id {
+          person = everyone.first_where(it => it.id == walker.declaration.walker_id) else continue
+          for listed in walker.waiting {
+            <DecisionRow
+              person={person}
+              season={season}
+              listed={listed}
+              may_decide={walker.may_decide}
+            />
+          }
         }
       </ul>
     </div>
@@ -56,6 +71,7 @@ data Row {
   days_entered: Int?,
   last_entered: Date?,
   points: Int?,
+  excused_days: Int?,
 }
 
 Row is fields.Fields
@@ -70,6 +86,7 @@ fn Row.new(person: Person, walker: Walker?) -> Row {
     days_entered: walker?.days_entered,
     last_entered: walker?.last_entered,
     points: walker?.points,
+    excused_days: walker?.excused_days,
   }
 }
 
@@ -96,6 +113,7 @@ view WalkerTable(number: Int, walkers: [Walker], everyone: [Person]) {
     data_table.column("last_entered", "Latest day"),
     data_table.column("days_entered", "Days entered"),
     data_table.column("points", "Points"),
+    data_table.column("excused_days", "Days excused"),
     data_table.actions_column("Actions", width: 120),
   ]
   live table = data_table.table(@rows, row => row.id, @columns, default_sort: "name")
