@@ -3,6 +3,8 @@ import calls { Edit, Seen }
 import time { Date }
 import server/scenarios { TestClient, kill, move_clock, start, wait }
 import ../share/change { Change }
+import ../share/excuse { Outcome, Request, Run }
+import ../share/ranking { Tally }
 import ../share/schedule { Challenge, march }
 import ../share/team { Team, TeamName }
 import ../share/usual { Review, Usual }
@@ -10,10 +12,11 @@ import ./account { joined, signed_in }
 import ./challenges
 import ./changes
 import ./diaries
+import ./excuses { ListedRequest }
 import ./main { play }
 import ./people
-import ./plain_model { Dates, Entrant, Event, Model, Notice, Round, Zone, figures }
-import ./race
+import ./plain_model { Dates, Entrant, Event, Model, Notice, Nth, Plea, Round, Who, Zone, figures }
+import ./race { Standing }
 import ./roster { Declaration }
 import ./scenes { id_of }
 import ./teams
@@ -22,12 +25,21 @@ import ./usuals
 with scenarios
 
 // Generated events seldom get far by themselves, so each run is first taken to one of these stages.
-type Stage = eve | back_to_the_eve | fifth_day | two_have_left | catching_up | second_challenge
+type Stage =
+  | eve
+  | back_to_the_eve
+  | fifth_day
+  | two_have_left
+  | some_are_off
+  | catching_up
+  | second_challenge
 
-test "the server allows and scores just what the model does" (zone: Zone, events: [Event; 30]) {
+test "the server allows and scores just what the model does" (zone: Zone, events: [Event; 37]) {
   set_time_limit(10m)
-  stage =
-    each(Stage.eve, :back_to_the_eve, :fifth_day, :two_have_left, :catching_up, :second_challenge)
+  stage = each(
+    Stage.eve, :back_to_the_eve, :fifth_day, :two_have_left, :some_are_off, :catching_up,
+    :second_challenge,
+  )
   play(() => {
     var office = Office()
     for event in events_up_to(stage, zone) { expect office.step(event) }
@@ -55,6 +67,12 @@ fn events_up_to(stage: Stage, zone: Zone) -> List<Event> {
   if stage is :two_have_left {
     return events + [:set_disabled(3, true), :set_disabled(1, true), :move(1, none), :move(2, none)]
   }
+
+  events.extend([
+    :ask(0, 3, 1), :decide(0, 0, true), :ask(3, 3, 2), :decide(3, 0, true), :ask(3, -1, 1),
+    :ask(1, 0, 2),
+  ])
+  if stage is :some_are_off { return events + [:ask(2, 2, 4), :decide(2, 0, true)] }
 
   events.extend([:early_on(2), :enter(2, 0, 150), :late_on(2)])
   if stage is :catching_up { return events }
@@ -140,6 +158,19 @@ fn Office.send(edit self, event: Event) {
     }
     :send_back(who) =>
       @coordinator.send(Server.roster.send_back(@seen(who, @latest().entrants[who]), "Sure?"))
+    :ask(who, ago, more) => {
+      (first, last) = (date_of(today - ago), date_of(today - ago + more))
+      @walkers[who].send(Server.excuses.ask(number, first, last, "Flu"))
+    }
+    :withdraw_request(who, nth) =>
+      @walkers[who].send(Server.excuses.withdraw(number, @latest().entrants[who].position(nth)))
+    :decide(who, nth, true) => @coordinator.send(Server.excuses.approve(@seen_request(who, nth)))
+    :decide(who, nth, false) =>
+      @coordinator.send(Server.excuses.decline(@seen_request(who, nth), none))
+    :end_early(who, nth, ahead, is_own) => {
+      ending = Server.excuses.end_early(@seen_request(who, nth), date_of(today + ahead))
+      if is_own { @walkers[who].send(ending) } else { @coordinator.send(ending) }
+    }
     :plan(_, _, _) => {
       @coordinator.send(Server.challenges.plan(challenge_on(@model.dates_in(event))))
       @team_ids = [0, 1, 2].map(side => {
@@ -163,6 +194,32 @@ fn Office.seen(self, who: Int, entrant: Entrant) -> Seen<Declaration> {
   Seen.of(Declaration { number: @model.rounds.size, walker_id: @walker_ids[who], usual: shown })
 }
 
+// If they have no such request, this makes one up.
+fn Office.seen_request(self, who: Who, nth: Nth) -> Seen<ListedRequest> {
+  entrant = @latest().entrants[who]
+  position = entrant.position(nth)
+  plea = entrant.pleas.get(position) else Plea { first: 9, last: 9, answer: :pending }
+  Seen.of(@listed(who, position, plea))
+}
+
+fn Office.listed(self, who: Int, position: Int, plea: Plea) -> ListedRequest {
+  outcome: Outcome = match plea.answer {
+    :pending => :waiting
+    :taken_back => :withdrawn
+    :refused => :declined(none)
+    :granted => :approved
+  }
+
+  left = @latest().entrants[who].excused.count((_, by) => by == position)
+  ListedRequest {
+    number: @model.rounds.size,
+    walker_id: @walker_ids[who],
+    position,
+    request: Request { days: run_of(plea.first, plea.last), reason: "Flu", outcome },
+    excused: if left > 0 { run_of(plea.first, plea.first + left - 1) } else { none },
+  }
+}
+
 // Reads back every challenge's race, and each walker's diary.
 fn Office.compare(self) {
   for i, round in @model.rounds {
@@ -171,11 +228,17 @@ fn Office.compare(self) {
     expect shown.season.challenge == challenge_on(round.dates)
     expect (shown.season.today, shown.season.phase.name)
       == (date_of(today), round.dates.phase(today))
-    expect shown.standings.map(
-      it => "{it.rank} {it.team.name} {it.tally.points}/{it.tally.members}"
-    ) == round.table(today)
+    expect shown.standings.map(row_of) == round.table(today)
+    for it in shown.standings {
+      side = [0, 1, 2].first_where(n => name_of(n) == it.team.name) else panic("it's a side")
+      totals =
+        List.filled_by(it.totals.size, day => (Int(it.totals[day]), Int(it.excused_totals[day])))
+      expect totals == round.history(side, today)
+    }
+
     lines = @onlooker.send(Server.changes.list(i + 1))
-    expect lines.map(it => (it.date, it.walker, it.change)) == round.notices.reversed().map(line_of)
+    expect lines.map(it => (it.date, it.author, it.walker, it.change))
+      == round.notices.reversed().map(line_of)
   }
 
   for who, entrant in @latest().entrants {
@@ -188,6 +251,12 @@ fn Office.compare(self) {
     expect diary.usual == usual_of(entrant)
     expect diary.team?.id == entrant.side.map(it => @team_ids[it])
     expect diary.days.sum(day => day.points) == entrant.points_through(@model.today())
+    expect diary.requests
+      == List.filled_by(entrant.pleas.size, i => @listed(who, i, entrant.pleas[i]))
+    for day in 1..=40 {
+      expect diary.holds.on(date_of(day))?.name == @latest().mark(who, day, @model.today())
+    }
+
     for day in diary.days {
       expect day.steps == entrant.percents.get(day.date.day).map(it => entrant.usual * it / 100)
     }
@@ -203,10 +272,26 @@ fn challenge_on(asked: Dates?) -> Challenge {
   Challenge { name: "Stride", first_day: date_of(first), last_day: date_of(last), zone: zone.id }
 }
 
-fn line_of(notice: Notice) -> (Date, Text?, Change) {
+fn run_of(first: Int, last: Int) -> Run { Run { first: date_of(first), last: date_of(last) } }
+
+fn row_of(it: Standing) -> Text {
+  Tally { points, members, excused_days, .. } = it.tally
+  score = (it.tally.per_member() * 1e6).round()
+  "{it.rank} {it.team.name} {points}/{members} less {excused_days}: {score}"
+}
+
+fn line_of(notice: Notice) -> (Date, Text, Text?, Change) {
   match notice {
-    :moved(day, who, from, to) => (date_of(day), "walker{who}", :team(name_of(from), name_of(to)))
-    :new_end(day, from, to) => (date_of(day), none, :last_day(date_of(from), date_of(to)))
+    :moved(day, who, from, to) =>
+      (date_of(day), "Coordinator", "walker{who}", :team(name_of(from), name_of(to)))
+    :new_end(day, from, to) =>
+      (date_of(day), "Coordinator", none, :last_day(date_of(from), date_of(to)))
+    :off(day, who, first, last) =>
+      (date_of(day), "Coordinator", "walker{who}", :excused(run_of(first, last)))
+    :back(day, who, first, last, is_own) => {
+      author: Text = if is_own { "walker{who}" } else { "Coordinator" }
+      (date_of(day), author, "walker{who}", :counted_again(run_of(first, last)))
+    }
   }
 }
 

@@ -6,6 +6,8 @@ pub type Side = Int where 0 <= it <= 2
 pub type Figure = Int where 0 <= it <= 3  // a position in `figures`
 pub type DaysAgo = Int where -1 <= it <= 4
 pub type DaysAhead = Int where -2 <= it <= 3
+pub type MoreDays = Int where -1 <= it <= 5
+pub type Nth = Int where 0 <= it <= 1  // a walker's latest request, or the one before it
 pub type Length = Int where 0 <= it <= 14
 pub type Percent = Int where 100 <= it <= 160
 
@@ -28,6 +30,11 @@ pub type Event =
   | approve(Who)
   | approve_as_seen(Who, Figure)  // from a screen that shows this figure waiting
   | send_back(Who)
+  | ask(Who, DaysAgo, MoreDays)  // for that day, and this many after it
+  | withdraw_request(Who, Nth)
+  | decide(Who, Nth, is_approved: Bool)
+  // If it isn't their own doing, it's a coordinator's.
+  | end_early(Who, Nth, DaysAhead, is_own: Bool)
   | plan(DaysAhead, Length, Zone)
   | move_start(DaysAhead, Zone)
   | move_end(DaysAhead)
@@ -38,11 +45,17 @@ pub type Event =
 
 pub type Status = absent | waiting | sent_back | approved
 
+pub type Answer = pending | taken_back | refused | granted
+
+pub data Plea { first: Int, last: Int, answer: Answer }
+
 pub data Entrant {
   status: Status = :absent,
   usual: Int = 0,
   side: Int? = none,
   percents: Map<Int, Int> = Map(),  // by day
+  pleas: List<Plea> = [],
+  excused: Map<Int, Int> = Map(),  // by day, the position of the plea that excuses it
 }
 
 pub data Dates { first: Int, last: Int, zone: Zone }
@@ -50,6 +63,8 @@ pub data Dates { first: Int, last: Int, zone: Zone }
 pub type Notice =
   | moved(day: Int, who: Who, from: Int?, to: Int?)
   | new_end(day: Int, from: Int, to: Int)
+  | off(day: Int, who: Who, first: Int, last: Int)
+  | back(day: Int, who: Who, first: Int, last: Int, is_own: Bool)
 
 pub data Round {
   dates: Dates,
@@ -103,6 +118,9 @@ pub fn Model.is_from_leaver(self, event: Event) -> Bool {
       | :clear(who, _)
       | :declare(who, _)
       | :withdraw(who)
+      | :ask(who, _, _)
+      | :withdraw_request(who, _)
+      | :end_early(who, _, _, true)
       | :enter_in_the_one_before(who) => @disabled[who]
     else => false
   }
@@ -201,16 +219,80 @@ fn Round.apply(edit self, event: Event, today: Int, disabled: [Bool]) -> Bool {
 
     :enter(who, ago, _) if ago < 0 or @entrants[who].side is none => return false
     :enter(_, ago, _) if not (@dates.first <= today - ago <= @dates.last) => return false
+    :enter(who, ago, _) if @is_held(who, today - ago, today) => return false
     :enter(who, ago, percent) => @entrants[who].percents[today - ago] = percent
     :clear(who, ago) => _ = @entrants[who].percents.swap_remove(today - ago)
     :enter_in_the_one_before(_) => return false
+    :ask(_, _, _) | :withdraw_request(_, _) | :decide(_, _, _) | :end_early(_, _, _, _) =>
+      return @has_started and today <= @dates.last and @apply_to_excuses(event, today)
     else => panic("Model.apply deals with dates and the clock")
   }
 
   true
 }
 
+fn Round.apply_to_excuses(edit self, event: Event, today: Int) -> Bool {
+  match event {
+    :ask(who, ago, more) => {
+      (first, last) = (today - ago, today - ago + more)
+      if @entrants[who].side is none or not (@dates.first <= first <= last <= @dates.last) {
+        return false
+      }
+
+      for day in first..=last {
+        if @entrants[who].percents.has(day) or @is_held(who, day, today) { return false }
+      }
+
+      @entrants[who].pleas.push(Plea { first, last, answer: :pending })
+    }
+    :withdraw_request(who, nth) | :decide(who, nth, _)
+      if @entrants[who].plea(nth)?.answer != :pending => return false
+    :withdraw_request(who, nth) => @entrants[who].answer(nth, :taken_back)
+    :decide(who, nth, false) => @entrants[who].answer(nth, :refused)
+    :decide(who, nth, true) => {
+      edit entrant = @entrants[who]
+      Plea { first, last, .. } = entrant.plea(nth) else panic("it's pending")
+      if entrant.percents.any((day, _) => first <= day <= last) { return false }
+      entrant.answer(nth, :granted)
+      for day in first..=last { entrant.excused[day] = entrant.position(nth) }
+      @notices.push(:off(today, who, first, last))
+    }
+    :end_early(who, nth, ahead, is_own) => {
+      edit entrant = @entrants[who]
+      (position, first) = (entrant.position(nth), today + ahead)
+      if entrant.excused.get(first) != position { return false }
+      freed =
+        entrant.excused.keys().filter(day => day >= first and entrant.excused.get(day) == position)
+      entrant.excused.retain((day, _) => not freed.has(day))
+      @notices.push(:back(today, who, first, first + freed.size - 1, is_own))
+    }
+    else => panic("Round.apply deals with the rest")
+  }
+
+  true
+}
+
+pub fn Entrant.position(self, nth: Nth) -> Int { @pleas.size - 1 - nth }
+
+fn Entrant.plea(self, nth: Nth) -> Plea? { @pleas.get(@position(nth)) }
+
+fn Entrant.answer(edit self, nth: Nth, answer: Answer) { @pleas[@position(nth)].answer = answer }
+
+fn Round.is_held(self, who: Who, day: Int, today: Int) -> Bool {
+  @mark(who, day, today) is not none
+}
+
 // ## What people should see
+
+pub fn Round.mark(self, who: Who, day: Int, today: Int) -> Text? {
+  if @entrants[who].excused.has(day) { return "excused" }
+  is_asked = @entrants[who].pleas.any(it => it.answer is :pending and it.first <= day <= it.last)
+  if is_asked and today <= @dates.last { "waiting" } else { none }
+}
+
+pub fn Round.excused_through(self, entrant: Entrant, today: Int) -> Int {
+  entrant.excused.count((day, _) => @dates.first <= day <= min(today, @dates.last))
+}
 
 pub fn Entrant.points_through(self, last_day: Int) -> Int {
   var total = 0
@@ -226,18 +308,35 @@ pub fn Dates.phase(self, today: Int) -> Text {
   if today <= @last { "running" } else if today <= @last + 3 { "catching_up" } else { "final" }
 }
 
-// Each team's rank, name, points and size.
+// Each team's rank, name, points, size, excused days and score.
 pub fn Round.table(self, today: Int) -> List<Text> {
   members = [0, 1, 2].map(side => @entrants.filter(it => it.side == side))
   points = members.map(team => team.sum(it => it.points_through(today)))
+  excused = members.map(team => team.sum(it => @excused_through(it, today)))
   racing = [0, 1, 2].filter(side => members[side].size > 0)
+  days = min(today, @dates.last) - @dates.first + 1
 
-  // Twelve divides by every size, so these are exact.
-  twelfths = Map.of(racing, side => (side, points[side] * 12 / members[side].size))
+  // In millionths. The numbers are so small that scores which differ do so by more than that.
+  scores = Map.of(racing, side => {
+    size = F64(members[side].size)
+    away = if days > 0 { F64(excused[side]) / F64(days) } else { 0.0 }
+    (side, (F64(points[side]) / max(size - away, size / 2.0) * 1e6).round())
+  })
+
   rows = racing.map(side => {
-    rank = 1 + twelfths.count((_, other) => other > (twelfths.get(side) else 0))
-    "{rank} team{side} {points[side]}/{members[side].size}"
+    score = scores.get(side) else panic("it's racing")
+    rank = 1 + scores.count((_, other) => other > score)
+    "{rank} team{side} {points[side]}/{members[side].size} less {excused[side]}: {score}"
   })
 
   rows.sorted()
+}
+
+// The team's points and excused days so far, at the end of each day that has begun.
+pub fn Round.history(self, side: Int, today: Int) -> List<(Int, Int)> {
+  team = @entrants.filter(it => it.side == side)
+  List.filled_by(max(0, min(today, @dates.last) - @dates.first + 1), i => {
+    day = @dates.first + i
+    (team.sum(it => it.points_through(day)), team.sum(it => @excused_through(it, day)))
+  })
 }
