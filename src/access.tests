@@ -2,6 +2,7 @@ import calls { Edit, Seen }
 import server/access_test { Customer }
 import server/scenarios { TestClient, anonymous }
 import server/two_worlds
+import ../share/excuse { Request }
 import ../share/schedule { encore, march, spring }
 import ../share/team { Team }
 import ../share/usual { Note }
@@ -10,11 +11,13 @@ import ./diaries
 import ./main { play }
 import ./people { invited }
 import ./scenes {
-  add_team, approve_usual, declared, go_to_march, id_of, moving, placed, planned, seen_by, walked,
+  add_team, approve_usual, asking, back_on, declared, excuse_for, go_to_march, id_of,
+  latest_request, moving, placed, planned, seen_by, walked,
 }
 import ./usuals
 import ./challenges
 import ./changes
+import ./excuses { ListedRequest }
 import ./roster { Declaration }
 import ./teams
 import ./race
@@ -158,6 +161,7 @@ test "counts stay private once their challenge is over" {
     )
     bo.send(Server.diaries.clear(1, march(2)))
     _ = bo.send(Server.diaries.enter_today(1, march(2), 5_500))
+    try_excuses(coordinator, bo)
     go_to_march(19)
     if has_another {
       coordinator.send(Server.challenges.plan(encore()))
@@ -165,6 +169,59 @@ test "counts stay private once their challenge is over" {
     }
 
     pry(bo, ann)
+  })
+}
+
+test "a teammate can't tell that someone has asked to be excused, unless it's approved" {
+  set_time_limit(5m)
+  outcome = each("waiting", "withdrawn", "declined", "lapsed")
+  two_worlds.run(play_on_first_day, worlds => {
+    coordinator = signed_in("admin")
+    hares = add_team(coordinator, "Hares")
+    (ann, bo) = (placed(coordinator, "ann", 4_000, hares), placed(coordinator, "bo", 4_000, hares))
+    cy = declared("cy", 4_000)
+    _ = worlds.secretly(owner: ann, outsiders: [bo, cy, anonymous()], () => {
+      reply = ann.post_call(asking(2, 5))
+      if outcome == "withdrawn" { ann.send(Server.excuses.withdraw(1, 0)) }
+      if outcome == "declined" {
+        coordinator.send(Server.excuses.decline(latest_request(ann), "Not this week"))
+      }
+
+      reply
+    })
+
+    excuse_for(coordinator, ann, 8, 9)
+    try_everything(coordinator, bo)
+    cy.send(Server.usuals.withdraw(1))
+    if outcome == "lapsed" { go_to_march(16) }
+    pry(bo, ann)
+  })
+}
+
+test "a teammate can't tell why someone is excused, even by guessing" {
+  set_time_limit(5m)
+  two_worlds.run(play_on_first_day, worlds => {
+    coordinator = signed_in("admin")
+    hares = add_team(coordinator, "Hares")
+    (ann, bo) = (placed(coordinator, "ann", 4_000, hares), placed(coordinator, "bo", 4_000, hares))
+    cy = declared("cy", 4_000)
+    _ = worlds.secretly_either(
+      owner: ann,
+      outsiders: [bo, cy, anonymous()],
+      () => ann.post_call(asking(2, 5, "Flu")),
+      () => ann.post_call(asking(2, 5, "A broken ankle")),
+    )
+    coordinator.send(Server.excuses.approve(latest_request(ann)))
+    try_everything(coordinator, bo)
+    cy.send(Server.usuals.withdraw(1))
+    pry(bo, ann)
+
+    listed = latest_request(ann).value
+    guess =
+      Seen.of(ListedRequest { ..listed, request: Request { ..listed.request, reason: "Flu" } })
+    expect bo.post_call(Server.excuses.end_early(guess, march(3))).status() == 403
+    expect bo.post_call(Server.excuses.approve(guess)).status() == 403
+    expect bo.post_call(Server.excuses.decline(guess, none)).status() == 403
   })
 }
 
@@ -179,6 +236,20 @@ test "only a coordinator can tell what a walker's email address is" {
       () => admin.post_call(Server.people.invite("Ann", "amy@example.com", :walker)),
     )
   })
+}
+
+// Has an outsider make each call about their own days, so that `two_worlds` compares the replies.
+fn try_everything(coordinator: TestClient, colleague: TestClient) {
+  walked(colleague, [5_500])
+  _ = colleague.send(Server.diaries.enter_today(1, march(2), 5_500))
+  try_excuses(coordinator, colleague)
+}
+
+fn try_excuses(coordinator: TestClient, colleague: TestClient) {
+  colleague.send(asking(3, 5))
+  colleague.send(Server.excuses.withdraw(1, 0))
+  excuse_for(coordinator, colleague, 3, 5)
+  colleague.send(back_on(colleague, 4))
 }
 
 // Asks for the owner's diary. `two_worlds` compares these refusals too.
@@ -204,18 +275,28 @@ fn set_up_users(name: Str) -> Customer {
   (leaver, leaver_id) = invited("left-{name}", :coordinator)
   team_id = add_team(admin, "Team {name}")
   user = declared(name, 3_000)
+  admin.send(Server.roster.send_back(seen_by(admin, user), "Sure?"))
   user.send(Server.usuals.withdraw(1))
   user.send(Server.usuals.declare(1, 4_000))
   approve_usual(admin, user)
   admin.send(moving(user, none, team_id))
   admin.send(moving(user, team_id, team_id))
   walked(user, [5_000])
+  excuse_for(admin, user, 3, 6)
+  user.send(back_on(user, 6))
+  user.send(asking(7, 7))
+  admin.send(Server.excuses.decline(latest_request(user), "No"))
+  user.send(asking(8, 8))
+  user.send(Server.excuses.withdraw(1, 2))
+  user.send(asking(9, 9))
+  excuse_for(admin, user, 10, 12)
   Customer {
     people: [user],
     staff: [copy admin],  // They may see every user's data.
     staff_only: [
       "/_calls/people/*", "/_calls/teams/*", "/_calls/roster/*", "/_calls/challenges/plan",
-      "/_calls/challenges/change", "/_calls/challenges/time_zones",
+      "/_calls/challenges/change", "/_calls/challenges/time_zones", "/_calls/excuses/approve",
+      "/_calls/excuses/decline",
     ],
     refused: [(signed_out, "/_calls/account/me")],
     leavers: [(leaver, admin.new_call(Server.people.set_disabled(leaver_id, true)))],

@@ -8,7 +8,11 @@ import ./challenges
 import ./diaries { coordinator_and_ann }
 import ./main { play }
 import ./roster
-import ./scenes { add_team, declared, go_to_march, id_of, moving, placed, planned, seen_by, walked }
+import ./scenes {
+  add_team, asking, declared, go_to_march, id_of, latest_request, moving, placed, planned, seen_by,
+  walked,
+}
+import ./excuses
 
 with scenarios, test_tabs
 
@@ -60,6 +64,17 @@ test "every screen fits on a phone, with the longest names and notes" {
       go_to_march(4)
       walked(ann, [200_000, 200_000])
       coordinator.send(moving(ann, team_id, add_team(coordinator, "M".repeat(40))))
+      for (first, last) in [(4, 6), (7, 7), (8, 15)] {
+        ann.send(asking(first, last, "W".repeat(200)))
+        if first == 4 {
+          coordinator.send(Server.excuses.approve(latest_request(ann)))
+        }
+
+        if first == 7 {
+          coordinator.send(Server.excuses.decline(latest_request(ann), "W".repeat(300)))
+        }
+      }
+
       go_to_march(today)
     }
 
