@@ -82,5 +82,5 @@
 - Excused days beyond the last day are ignored while they lie there, and count again if it's moved later. A request is still approved whole, and its line gives all its days.
 - A request stays waiting if its walker is taken off their team or disabled, and can still be approved. Someone with no team can withdraw a request or end an excuse, but can't ask.
 - Lapsing goes by the server's clock too. If that's set back, a lapsed request waits again, but can't be approved while one of its days has a count.
-- The calendar and today's card mark waiting and excused days, and neither is a day to fill in. Excused days are left out of "Days with points", and neither break nor lengthen a streak. A day that's only waiting is a blank one to both.
+- The calendar and today's card mark waiting and excused days, and neither is a day to fill in. Excused days are left out of "Days with points", and neither break nor lengthen a streak. A day that's only waiting is a blank one to both. The calendar stops two weeks after this one, or at the last marked day if that's later.
 - A walker's requests and their outcomes, including withdrawn ones, are on their first screen, and on their own page, which coordinators reach from the table of walkers or the race. Past challenges keep theirs.

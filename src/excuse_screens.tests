@@ -201,3 +201,15 @@ test "a coordinator isn't offered their own request, or any once it has lapsed" 
     expect not office.screen().contains("Waiting for approval")
   })
 }
+
+test "the calendar goes on far enough to mark leave that's weeks away" {
+  play(() => {
+    Contest { coordinator, bo, .. } = tenth_day()
+    _ = coordinator.send(ending_on(31))
+    tab = bo.open_tab("/")
+    expect tab.texts(css(".day small")).last() == "Mar 28"
+    bo.send(asking(30, 30))
+    wait(5s)
+    expect tab.texts(css(".day small")).last() == "Mar 30" and marks(tab).last() == "Waiting"
+  })
+}

@@ -12,9 +12,11 @@ pub view Calendar(diary: Diary, may_enter: Bool) {
   var open_date: Date? = none
   live challenge = diary.season.challenge
 
-  // A long challenge would be mostly empty squares, so only two weeks after this one are drawn.
-  live last_shown =
-    min(@challenge.last_day, diary.season.today.monday().plus_days(20) else @challenge.last_day)
+  // A long challenge would be mostly empty squares, so only two weeks after this one are drawn,
+  // unless a later day is waiting or excused.
+  live horizon = diary.season.today.monday().plus_days(20) else @challenge.last_day
+  live last_held = (diary.holds.waiting + diary.holds.excused).map(run => run.last).max()
+  live last_shown = min(@challenge.last_day, max(@horizon, @last_held else @horizon))
 
   <div class="calendar">
     for weekday in 1..=7 {

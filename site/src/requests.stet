@@ -44,26 +44,28 @@ view RequestRow(season: Season, listed: ListedRequest, is_own: Bool) {
         <p>"Still excused: {words.days(left)}"</p>
       }
     </div>
-    <span
-      class="badge"
-      class.success={listed.excused is not none}
-      class.warning={@request.outcome is :waiting and is_under_way(season)}
-    >
-      {status(season, listed)}
-    </span>
-    if is_under_way(season) {
-      if @request.outcome is :waiting and is_own {
-        <button
-          class="small"
-          aria-label="Withdraw {words.days(@request.days)}"
-          on.click={await Server.excuses.withdraw(listed.number, listed.position)}
-        >
-          "Withdraw"
-        </button>
-      } else if listed.excused is some(days) {
-        <EndEarlyButton listed={listed} days={days} today={season.today}/>
+    <span class="row">
+      <span
+        class="badge"
+        class.success={listed.excused is not none}
+        class.warning={@request.outcome is :waiting and is_under_way(season)}
+      >
+        {status(season, listed)}
+      </span>
+      if is_under_way(season) {
+        if @request.outcome is :waiting and is_own {
+          <button
+            class="small"
+            aria-label="Withdraw {words.days(@request.days)}"
+            on.click={await Server.excuses.withdraw(listed.number, listed.position)}
+          >
+            "Withdraw"
+          </button>
+        } else if listed.excused is some(days) {
+          <EndEarlyButton listed={listed} days={days} today={season.today}/>
+        }
       }
-    }
+    </span>
   </li>
 }
 
@@ -108,8 +110,23 @@ view AskButton(season: Season) {
           "They can be past or future days that have no count. An excused day doesn't count as a zero against your team."
         </p>
         <div class="inline-form">
-          <Field label="First day" name="first" type="date" required autofocus/>
-          <Field label="Last day" name="last" type="date" required/>
+          <Field
+            label="First day"
+            name="first"
+            type="date"
+            min="{season.challenge.first_day}"
+            max="{season.challenge.last_day}"
+            required
+            autofocus
+          />
+          <Field
+            label="Last day"
+            name="last"
+            type="date"
+            min="{season.challenge.first_day}"
+            max="{season.challenge.last_day}"
+            required
+          />
         </div>
         <Field label="Reason" name="reason" autocomplete="off" required/>
         <p class="muted">

@@ -93,7 +93,7 @@ view YourDays(diary: Diary) {
     <Calendar diary={diary} may_enter={@may_enter}/>
     <p class="muted">
       <small>
-        "Only you and the coordinators see your steps. Colleagues see just your points."
+        "Only you and the coordinators see your steps. Colleagues see just your points, and which days are excused."
       </small>
     </p>
   </section>

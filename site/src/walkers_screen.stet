@@ -21,6 +21,9 @@ view WalkersScreen() at "/walkers" in Shell {
       <p>"{current.season.challenge.name} · {words.progress(current.season)}"</p>
     </hgroup>
     <Waiting season={current.season} walkers={current.walkers} everyone={@everyone}/>
+    <p class="muted">
+      "Choose a name to see that walker's days, and their requests to be excused."
+    </p>
     <WalkerTable number={current.season.number} walkers={current.walkers} everyone={@everyone}/>
   } else {
     <NoChallenge/>
