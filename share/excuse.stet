@@ -13,6 +13,7 @@ pub fn Run.includes(self, date: Date) -> Bool { @first <= date <= @last }
 
 pub fn Run.dates(self) -> List<Date> {
   claim every date: Date { result.has(date) == (@first <= date <= @last) }
+  claim every i, date in result { date.day_number() == @first.day_number() + i }
 
   @first.through(@last)
 }

@@ -28,7 +28,7 @@ pub fn Tally.counted_members(self) -> F64 { @divisor().rounded() }
 
 pub fn Tally.per_member(self) -> F64 { @score().rounded() }
 
-fn Tally.is_ahead_of(self, other: Tally) -> Bool {
+pub fn Tally.is_ahead_of(self, other: Tally) -> Bool {
   (own, theirs) = (@score(), other.score())
   own.over * theirs.under > theirs.over * own.under
 }
@@ -48,6 +48,15 @@ pub proof fn more_points_per_member_ranks_higher(field: [Tally], at: Size, other
   claim if field[at].points * other.members > other.points * field[at].members {
     field[at].rank_among(field) < other.rank_among(field)
   }
+
+  if field[at].points * other.members > other.points * field[at].members {
+    compare_by_points_per_member(field[at], other)
+    prove every it in field {
+      if it.is_ahead_of(field[at]) { it.is_ahead_of(other) }
+    } by {
+      keeps_order(it.score(), field[at].score(), other.score())
+    }
+  }
 }
 
 // Teams with the same points per member have the same rank, however many members each has.
@@ -56,4 +65,44 @@ pub proof fn size_gives_no_advantage(field: [Tally], small: Tally, large: Tally)
   claim if small.points * large.members == large.points * small.members {
     small.rank_among(field) == large.rank_among(field)
   }
+
+  if small.points * large.members == large.points * small.members {
+    compare_by_points_per_member(small, large)
+    compare_by_points_per_member(large, small)
+    prove every it in field { it.is_ahead_of(small) == it.is_ahead_of(large) } by {
+      keeps_order(it.score(), small.score(), large.score())
+      keeps_order(it.score(), large.score(), small.score())
+    }
+  }
+}
+
+proof fn compare_by_points_per_member(team: Tally, other: Tally) {
+  require are_excused_alike(team, other)
+  claim team.is_ahead_of(other) == (team.points * other.members > other.points * team.members)
+
+  (own, theirs) = (team.divisor(), other.divisor())
+  prove own.over * other.members == theirs.over * team.members
+  cancel_factor(own.under, team.points * theirs.over, other.points * own.over)
+  cancel_factor(team.members, team.points * theirs.over, other.points * own.over)
+  cancel_factor(own.over, team.points * other.members, other.points * team.members)
+}
+
+proof fn cancel_factor(factor: Int, left: Int, right: Int) {
+  require factor > 0
+  claim (factor * left > factor * right) == (left > right)
+}
+
+proof fn keeps_order(high: Fraction, middle: Fraction, low: Fraction) {
+  require high.under > 0 and middle.under > 0 and low.under > 0
+  claim if high.over * middle.under > middle.over * high.under
+      and middle.over * low.under >= low.over * middle.under {
+    high.over * low.under > low.over * high.under
+  }
+}
+
+// Being excused never harms a team, and can't do more than double its score.
+pub proof fn excuses_help_within_bounds(team: Tally, fewer: Size) {
+  require fewer <= team.excused_days
+  claim not (Tally { ..team, excused_days: fewer }).is_ahead_of(team)
+  claim team.score().over * team.members <= 2 * team.points * team.score().under
 }

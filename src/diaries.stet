@@ -66,18 +66,21 @@ fn read_diary(db: State, user: User, season: Season, walker_id: Text) -> Diary {
   }
 
   number = season.number
+  declared = access.usual_of(db, user, number, walker_id)
+  requests = excuses.requests_of(db, user, number, walker_id)
+  proof excuses.holds_follow_the_rows(db, season, walker_id, requests)
   Diary {
     season,
     name: account.name_of(db, walker_id),
-    usual: access.usual_of(db, user, number, walker_id),
+    usual: declared,
     team: teams.of_walker(db, number, walker_id),
     days: season.challenge.days_so_far(season.today).map(date => Day {
       date,
       steps: access.count_on(db, user, (number, walker_id, date)),
       points: db.points.get((number, walker_id, date)) else 0,
     }),
-    requests: excuses.requests_of(db, user, number, walker_id),
-    holds: excuses.holds_of(db, user, season, walker_id),
+    holds: excuses.holds_among(requests, season),
+    requests,
   }
 }
 
@@ -179,6 +182,7 @@ spec fn may_enter(db: State, day: DayKey, now: Moment) -> Bool {
     and db.places.row((number, walker_id)) is not none
     and challenge.first_day <= date <= challenge.last_day
     and date <= zones.today(challenge, now)
+    and excuses.hold_on(db, day, db.has_ended(number, now)) is none
 }
 
 spec fn changes_only_day(before: State, after: State, day: DayKey) -> Bool {
@@ -187,12 +191,18 @@ spec fn changes_only_day(before: State, after: State, day: DayKey) -> Bool {
     and identical(after, State { ..before, counts: after.counts, points: after.points })
 }
 
-// The diary has this walker's saved usual day, and their count and points on each day so far.
+// The diary has this walker's saved usual day, their requests, the days that those hold, and their
+// count and points on each day so far.
 pub spec fn Diary.is_as_saved(self, db: State, walker_id: Text) -> Bool {
   number = @season.number
   @name == account.name_of(db, walker_id)
     and @team == teams.of_walker(db, number, walker_id)
     and @usual == db.usual_at((number, walker_id))
+    and excuses.are_the_requests(db, number, walker_id, @requests)
+    and @holds == excuses.holds_among(@requests, @season)
+    and (every date: Date {
+      @holds.on(date) == excuses.hold_on(db, (number, walker_id, date), @season.phase.has_ended())
+    })
     and @days.map(day => day.date) == @season.challenge.days_so_far(@season.today)
     and every day in @days {
       day.steps == db.count_at((number, walker_id, day.date))

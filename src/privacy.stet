@@ -1,15 +1,18 @@
-// Proves that what a walker is sent doesn't depend on anyone else's counts, usual days or notes, in
-// any challenge. Nothing calls this code. Add to it each new export that reads the challenge's
-// tables and doesn't take `Staff`.
+// Proves that what a walker is sent doesn't depend on anyone else's counts, usual days, notes or
+// requests, in any challenge. Nothing calls this code. Add to it each new export that reads the
+// challenge's tables and doesn't take `Staff`.
+import calls { Seen }
 import time { Date }
 import server/backend { Now, User }
+import ../share/excuse { Reason }
 import ../share/scoring { Points, Steps, UsualSteps }
 import ./challenges
 import ./changes
 import ./diaries { Diary }
+import ./excuses { ListedRequest }
 import ./race
 import ./roles { Role }
-import ./state { DayKey, State, WalkerKey }
+import ./state { DayKey, RequestKey, State, WalkerKey }
 import ./usuals
 
 // Whether the user is no coordinator, and these differ only in other people's private rows. This
@@ -18,9 +21,17 @@ spec fn look_alike(user: User, db: State, other: State) -> Bool {
   user.role < Role.coordinator.rank()
     and db.is_valid()
     and other.is_valid()
-    and identical(other, State { ..db, usuals: other.usuals, counts: other.counts })
+    and identical(other, State {
+      ..db,
+      usuals: other.usuals,
+      counts: other.counts,
+      requests: other.requests,
+    })
     and (every key: WalkerKey {
       if key.1 == user.id { identical(db.usuals.row(key), other.usuals.row(key)) }
+    })
+    and (every key: RequestKey {
+      if key.1 == user.id { identical(db.requests.row(key), other.requests.row(key)) }
     })
     and every key: DayKey {
       if key.1 == user.id { identical(db.counts.row(key), other.counts.row(key)) }
@@ -135,8 +146,68 @@ pub fn writes_tell_nothing(
 
   prove (db.counts.count_under((number, user.id)) == 0)
     == (other.counts.count_under((number, user.id)) == 0)
+  proof holds_agree(user, db, other, number, true)
+  proof holds_agree(user, db, other, number, false)
+  prove db.has_ended(number, now) == other.has_ended(number, now)
+  prove db.is_open(number, now) == other.is_open(number, now)
   first = outcome(() => send(user, edit db, now, number, write))
   second = outcome(() => send(user, edit other, now, number, write))
+  prove (first is :replied(_)) == (second is :replied(_))
+  proof_only(identical(first, second))
+}
+
+pub fn asking_tells_nothing(
+  user: User,
+  edit db: State,
+  edit other: State,
+  now: Now,
+  number: Int,
+  first_day: Date,
+  last_day: Date,
+  reason: Reason,
+) -> ProofOnly<Bool> fails nothing {
+  proved require look_alike(user, db, other)
+  claim result
+
+  proof holds_agree(user, db, other, number, false)
+  prove db.is_under_way(number, now) == other.is_under_way(number, now)
+  first = outcome(() => excuses.ask(user, edit db, now, number, first_day, last_day, reason))
+  second = outcome(() => excuses.ask(user, edit other, now, number, first_day, last_day, reason))
+  prove (first is :replied(_)) == (second is :replied(_))
+  proof_only(identical(first, second))
+}
+
+pub fn withdrawing_tells_nothing(
+  user: User,
+  edit db: State,
+  edit other: State,
+  now: Now,
+  number: Int,
+  position: Int,
+) -> ProofOnly<Bool> fails nothing {
+  proved require look_alike(user, db, other)
+  claim result
+
+  first = outcome(() => excuses.withdraw(user, edit db, now, number, position))
+  second = outcome(() => excuses.withdraw(user, edit other, now, number, position))
+  prove (first is :replied(_)) == (second is :replied(_))
+  proof_only(identical(first, second))
+}
+
+pub fn ending_tells_nothing(
+  user: User,
+  edit db: State,
+  edit other: State,
+  now: Now,
+  seen: Seen<ListedRequest>,
+  back_on: Date,
+) -> ProofOnly<Bool> fails nothing {
+  proved require look_alike(user, db, other)
+  claim result
+
+  first = outcome(() => excuses.end_early(user, edit db, now, seen, back_on))
+  second = outcome(() => excuses.end_early(user, edit other, now, seen, back_on))
+  prove (first is :replied(_)) == (second is :replied(_))
   proof_only(identical(first, second))
 }
 
@@ -144,4 +215,56 @@ proof fn diaries_agree(user: User, db: State, other: State, one: Diary, two: Dia
   require look_alike(user, db, other) and one.season == two.season
   require one.is_as_saved(db, user.id) and two.is_as_saved(other, user.id)
   claim identical(one, two)
+
+  requests_agree(user, db, other, one.season.number, one.requests, two.requests)
+}
+
+proof fn requests_agree(
+  user: User,
+  db: State,
+  other: State,
+  number: Int,
+  one: [ListedRequest],
+  two: [ListedRequest],
+) {
+  require look_alike(user, db, other)
+  require excuses.are_the_requests(db, number, user.id, one)
+  require excuses.are_the_requests(other, number, user.id, two)
+  claim identical(one, two)
+
+  each_request_is_in(user, db, other, number, one, two)
+  each_request_is_in(user, other, db, number, two, one)
+
+  same_members_sorted(one, two, (a, b) => a.position < b.position)
+}
+
+proof fn each_request_is_in(
+  user: User,
+  db: State,
+  other: State,
+  number: Int,
+  one: [ListedRequest],
+  two: [ListedRequest],
+) {
+  require look_alike(user, db, other)
+  require excuses.are_the_requests(db, number, user.id, one)
+  require excuses.are_the_requests(other, number, user.id, two)
+  claim every it in one { two.has(it) }
+
+  prove every it in one { two.has(it) } by {
+    prove other.requests.row((number, user.id, it.position)) is not none
+    prove it.position < other.requests.count_in(:under((number, user.id)))
+    prove two.any(found => found.position == it.position)
+    prove every found in two {
+      if found.position == it.position { identical(found, it) }
+    }
+  }
+}
+
+proof fn holds_agree(user: User, db: State, other: State, number: Int, has_ended: Bool) {
+  require look_alike(user, db, other)
+  claim every date: Date {
+    excuses.hold_on(db, (number, user.id, date), has_ended)
+      == excuses.hold_on(other, (number, user.id, date), has_ended)
+  }
 }

@@ -46,6 +46,10 @@ export query standings(user: User, db: State, now: Now, number: Int?) -> Race? {
       and is_ranked(race.standings)
   }
 
+  claim if succeeds and db.is_valid() and result is some(race) {
+    every it in race.standings { is_at_most_three_a_day(it.tally) }
+  }
+
   season = if number is some(chosen) {
     challenges.numbered(db, chosen, now)
   } else {
@@ -58,6 +62,9 @@ export query standings(user: User, db: State, now: Now, number: Int?) -> Race? {
 fn unranked(db: State, user: User, season: Season) -> List<Standing> {
   claim has_each_team_once(db, season.number, result)
   claim every it in result { it.is_as_saved(db, season) }
+  claim if db.is_valid() {
+    every it in result { is_at_most_three_a_day(it.tally) }
+  }
 
   var found = List<Standing>()
   all_teams = teams.all_in(db, season.number)
@@ -85,6 +92,13 @@ fn ranked(take listed: List<Standing>) -> List<Standing> {
   field = listed.map(it => it.tally)
   for edit it in listed { it.rank = it.tally.rank_among(field) }
   prove listed.map(it => it.tally) == field
+  prove every it in listed { it.rank == it.tally.rank_among(field) }
+  prove every it in listed {
+    it.rank == 1 + listed.count(other => is_ahead(other.tally, it.tally))
+  } by {
+    ranks_as_specified(listed, it.tally)
+  }
+
   prove has_right_ranks(listed)
   listed.sort_by(it => it.rank)
   prove has_right_ranks(listed)
@@ -103,6 +117,7 @@ fn ranked(take listed: List<Standing>) -> List<Standing> {
 fn standing(db: State, user: User, season: Season, listed: ListedTeam) -> Standing? {
   proved require db.teams.row((season.number, listed.id)) == listed.team
   claim if result is some(it) { it.id == listed.id and it.is_as_saved(db, season) }
+  claim if db.is_valid() and result is some(it) { is_at_most_three_a_day(it.tally) }
   claim if result is none { is_empty_team(db, season.number, listed.id) }
 
   member_ids = members_of(db, season.number, listed.id)
@@ -120,9 +135,13 @@ fn standing(db: State, user: User, season: Season, listed: ListedTeam) -> Standi
 
     invariant (totals.last() else 0) == racers.sum(racer => racer.points)
     invariant (excused_totals.last() else 0) == racers.sum(racer => racer.excused_days)
+    invariant if db.is_valid() {
+      (totals.last() else 0) + 3 * (excused_totals.last() else 0) <= 3 * days.size * done
+    }
 
     earned = points_by_day(db, season.number, id, days)
     excused = excused_by_day(db, season.number, id, days)
+    proof if db.is_valid() { only_other_days_earn(db, season.number, id, days) }
     add_running_total(edit totals, earned)
     add_running_total(edit excused_totals, excused)
     racers.push(Racer {
@@ -135,15 +154,18 @@ fn standing(db: State, user: User, season: Season, listed: ListedTeam) -> Standi
   }
 
   racers.sort_by(racer => (-racer.points, text_order.sort_key(racer.name)))
+  tally = Tally {
+    points: totals.last() else 0,
+    members,
+    days: days.size,
+    excused_days: excused_totals.last() else 0,
+  }
+
+  proof if db.is_valid() { at_most_three_a_day(tally) }
   Standing {
     id: listed.id,
     team: listed.team,
-    tally: Tally {
-      points: totals.last() else 0,
-      members,
-      days: days.size,
-      excused_days: excused_totals.last() else 0,
-    },
+    tally,
     is_mine: member_ids.has(user.id),
     racers,
     totals,

@@ -73,9 +73,43 @@ spec fn scaled_divisor(team: Tally) -> Int {
   max(all_members - 2 * team.excused_days, half_the_members)
 }
 
+spec fn is_at_most_three_a_day(team: Tally) -> Bool {
+  scaled_points(team) <= 3 * team.days * scaled_divisor(team)
+}
+
 spec fn without_rank(it: Standing) -> Standing { Standing { ..it, rank: 1 } }
 
 proof fn ahead_ranks_higher(listed: [Standing], i: Int, j: Int) {
   require has_right_ranks(listed) and 0 <= i < listed.size and 0 <= j < listed.size
   claim if is_ahead(listed[i].tally, listed[j].tally) { listed[i].rank < listed[j].rank }
+}
+
+proof fn ahead_as_specified(team: Tally, other: Tally) {
+  claim team.is_ahead_of(other) == is_ahead(team, other)
+}
+
+proof fn ranks_as_specified(listed: [Standing], team: Tally) {
+  claim team.rank_among(listed.map(it => it.tally))
+    == 1 + listed.count(other => is_ahead(other.tally, team))
+
+  prove every other in listed { other.tally.is_ahead_of(team) == is_ahead(other.tally, team) } by {
+    ahead_as_specified(other.tally, team)
+  }
+}
+
+// An excused day has no count, so it earns nothing.
+proof fn only_other_days_earn(db: State, number: Int, walker_id: Text, days: [Date]) {
+  require db.is_valid()
+  claim saved_total(db, number, walker_id, days) + 3 * excused_total(db, number, walker_id, days)
+    <= 3 * days.size
+
+  prove every date in days {
+    day = (number, walker_id, date)
+    if db.is_excused_on(day) { db.points.row(day) is none }
+  }
+}
+
+proof fn at_most_three_a_day(team: Tally) {
+  require team.points + 3 * team.excused_days <= 3 * team.days * team.members
+  claim is_at_most_three_a_day(team)
 }

@@ -235,6 +235,13 @@ fn only_ends_early(before: State, after: State, user_id: Str, is_coordinator: Bo
   })
 }
 
+fn requests_are_numbered(before: State, after: State) -> Bool {
+  after.requests.all_changes(before.requests, (key, old_row, new_row) => {
+    new_row is not none
+      and (old_row is not none or 0 <= key.2 < after.requests.count_under((key.0, key.1)))
+  }) and after.excuses.all_changes(before.excuses, (key, _, _) => after.requests.has(key))
+}
+
 fn excused_days_are_blank(before: State, after: State) -> Bool {
   after.counts.all_changes(before.counts, (key, _, row) => row is none or not after.is_excused(key))
     and after.excuses.all_changes(before.excuses, (key, old_run, new_run) => {
@@ -315,7 +322,15 @@ pub fn State.excuses_of(self, walker: WalkerKey) -> List<Run> {
     excuse.is_in_any(result, date) == @is_excused_on((walker.0, walker.1, date))
   }
 
-  @excuses.all().under(walker).values()
+  rows = @excuses.all().under(walker).to_list()
+  prove every (key, run) in rows { @excuses.row((walker.0, walker.1, key.2)) == run }
+  prove every position: Int {
+    if @excuses.row((walker.0, walker.1, position)) is some(run) {
+      rows.any(row => row.0 == (walker.0, walker.1, position) and row.1 == run)
+    }
+  }
+
+  rows.map(((_, run)) => run)
 }
 
 fn State.is_excused(self, day: DayKey) -> Bool {

@@ -196,8 +196,13 @@ pub State is saved_state.Stored {
     )
     proved require kept_dates
 
-    kept_blanks =
-      checks.keeps_rule("an excused day never has a count", excused_days_are_blank(before, after))
-    proved require kept_blanks
+    kept_numbers = checks.keeps_rule(
+      "requests are numbered from 0, and each excuse has its request",
+      requests_are_numbered(before, after),
+    )
+    proved require kept_numbers
+
+    // This is part of `is_valid`, which `rules` has proved of every change.
+    checks.guard_rule("an excused day never has a count", excused_days_are_blank(before, after))
   }
 }

@@ -468,6 +468,13 @@ test "an early ending has a line for just the days that it frees, and isn't afte
     == "a line says who changed what after the start, and when"
 }
 
+test "requests are numbered from 0" {
+  refused = "requests are numbered from 0, and each excuse has its request"
+  (position, rule) = each((-1, refused), (0, ""), (1, refused))
+  request = Private("di", Request { days: march_days(7, 9), reason: "Flu", outcome: :waiting })
+  expect broken_by("di", 5, db => db.requests.put((1, "di", position), request)) == rule
+}
+
 test "an excused day never has a count" {
   refused = "an excused day never has a count"
   (day, rule) = each((6, ""), (7, refused), (9, refused), (10, ""))
@@ -507,7 +514,7 @@ test "a start accepts just the rows that the proofs call valid" {
 
 test "a start accepts just the requests and excuses that the proofs call valid" {
   var db = sample_with_a_count()
-  key: RequestKey = (1, each("di", "ann"), 0)
+  key: RequestKey = (1, each("di", "ann"), each(-1, 0, 1))
   days = march_days(each(7, 9), 9)
   request = Request { days, reason: "Flu", outcome: :approved }
   if each(true, false) { db.requests.insert(key, Private(each("di", "ann"), request)) }
@@ -515,5 +522,7 @@ test "a start accepts just the requests and excuses that the proofs call valid" 
 
   is_blank = key.1 != "di" or db.excuses.get(key)?.last != march(9)
   is_owned = (db.requests.get(key)?.owner else key.1) == key.1
+  is_numbered = if db.requests.has(key) { key.2 == 0 } else { not db.excuses.has(key) }
   expect excused_days_are_blank(State {}, db) == is_blank and owners_match(State {}, db) == is_owned
+  expect requests_are_numbered(State {}, db) == is_numbered
 }

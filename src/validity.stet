@@ -29,14 +29,21 @@ spec fn State.has_valid_day(self, key: DayKey) -> Bool {
     and @points.row(key) == scoring.points_for(declared.steps, inside(count))
 }
 
-// A walker owns their request, and has no count on a day that it excuses.
+// A walker owns their requests, which are numbered from 0. Each excuse comes from one of those, and
+// its days have no count.
 spec fn State.has_valid_request(self, key: RequestKey) -> Bool {
-  (if @requests.row(key) is some(row) { row.owner == key.1 })
+  row = @requests.row(key) else return @excuses.row(key) is none
+  row.owner == key.1
+    and @has_numbered_request(key)
     and if @excuses.row(key) is some(run) {
       every date: Date {
         if run.includes(date) { @counts.row((key.0, key.1, date)) is none }
       }
     }
+}
+
+pub spec fn State.has_numbered_request(self, key: RequestKey) -> Bool {
+  @requests.row(key) is not none and 0 <= key.2 < @requests.count_in(:under((key.0, key.1)))
 }
 
 // ## How claims read the private rows
