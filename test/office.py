@@ -1,12 +1,13 @@
 #!/usr/bin/env python3
 # Runs the built server with an office of 200 walkers on 20 teams. They enter their steps at the
-# same time, the server is killed, and after a restart the race has to show every point, and
-# a line for each walker who was placed.
+# same time, and each is excused for the other 99 days. The server is killed, and after a restart the
+# race has to show every point, and a line for each walker who was placed and each who was excused.
 import json, os, re, subprocess, time, urllib.request
 from concurrent.futures import ThreadPoolExecutor
-from datetime import datetime, timedelta, timezone
+from datetime import date, datetime, timedelta, timezone
 
 WALKERS, TEAMS = 200, 20
+REASON = "🤒" * 200
 URL = os.environ["URL"]
 SETTINGS = {"ADMIN_EMAIL": "admin@example.com", "ADMIN_PASSWORD": "a-password", "SMTP": "log"}
 
@@ -67,6 +68,11 @@ def enter(index):
         walkers[index]("diaries/enter", number=1, date=today, steps=usual_day(index) * percent // 100)
 
 
+def later_days():
+    first_day = date.fromisoformat(today)
+    return {"first": str(first_day + timedelta(days=1)), "last": str(first_day + timedelta(days=99))}
+
+
 server = start()
 try:
     wait_for_log("ready ")
@@ -80,6 +86,9 @@ try:
             coordinator("roster/approve", seen=declaration)
         coordinator("teams/place_the_rest", number=1, shown_ids=[it["walker_id"] for it in declarations])
         list(pool.map(enter, range(WALKERS)))
+        list(pool.map(lambda walker: walker("excuses/ask", number=1, **later_days(), reason=REASON), walkers))
+        waiting = [request for listed in coordinator("roster/current")["walkers"] for request in listed["waiting"]]
+        list(pool.map(lambda request: coordinator("excuses/approve", seen=request), waiting))
 
     server.kill()
     server.wait()
@@ -89,7 +98,12 @@ try:
     assert [team["tally"]["members"] for team in standings] == [WALKERS // TEAMS] * TEAMS
     earned = {racer["name"]: racer["points"] for team in standings for racer in team["racers"]}
     assert earned == {f"Walker {index}": index % 4 for index in range(WALKERS)}
-    assert sorted(line["walker"] for line in walkers[0]("changes/list")) == sorted(earned)
+    lines = walkers[0]("changes/list")
+    for half in [lines[:WALKERS], lines[WALKERS:]]:
+        assert sorted(line["walker"] for line in half) == sorted(earned)
+    for walker in walkers:
+        [listed] = walker("diaries/mine")["requests"]
+        assert listed["excused"] == later_days() and listed["request"]["reason"] == REASON
 finally:
     server.kill()
     server.wait()
