@@ -1,14 +1,15 @@
 # Notes
 
 ## Open questions
-- **Should "Entered today", on a coordinator's first screen, leave out walkers who are excused today?** The ticket doesn't name it, so it still counts everyone on a team, though they can't enter anything.
+- **May a walker's results file have other people's step counts?** The ticket gives every row "Total steps" and "Best day", but SPEC.md shows counts only to the walker and the coordinator, and that rule wins. So a walker's file has every row, with those two cells filled only in their own.
+- **Should a coordinator be warned before passing their file on?** It has everyone's steps, and the ticket mentions a newsletter. The race's screen was to stay as it is, so nothing says so yet.
 
 ## Rules that always hold
 
 ### Who sees and does what
 - A visitor who isn't signed in sees nothing of the challenge.
 - Everyone who is signed in sees the team race: the teams, who is on them, their points, their excused days, and the list of changes.
-- Only the walker and the coordinators see a walker's step counts, their usual day, and any note about it.
+- Only the walker and the coordinators see a walker's step counts, their usual day, and any note about it. That goes for the sum of their counts and the highest of them too, in any challenge.
 - Only the walker and the coordinators see a request's reason, a note about it, or any request that wasn't approved.
 - Only the walker declares their usual day, and only they enter or clear their steps.
 - Only a coordinator plans a challenge, approves or sends back a usual day, makes teams and places walkers on them.
@@ -47,6 +48,12 @@
 - Each approval of a request, and each early ending, has exactly one line too. Nothing else about a request makes one.
 - A change that's refused, alters nothing or comes before the start makes no line.
 
+### The results file
+- It has each walker in the race exactly once, in the race's order, and its places, scores, points and excused days agree with the race.
+- "Total steps" is the sum of a walker's counts in that challenge, and "Best day" is the highest. Both are empty if they have no count, or if whoever downloads it may not see their counts. A count of 0 is a count.
+- A name stays in one cell, and never runs as a formula.
+- Downloading changes nothing that's saved.
+
 ## Other rules that people will notice
 - Anyone who can reach the site and confirm an email address may join, and so see everyone's points.
 - A coordinator may walk, once another has approved their usual day. The app doesn't detect second accounts.
@@ -84,3 +91,7 @@
 - Lapsing goes by the server's clock too. If that's set back, a lapsed request waits again, but can't be approved while one of its days has a count.
 - The calendar and today's card mark waiting and excused days, and neither is a day to fill in. Excused days are left out of "Days with points", and neither break nor lengthen a streak. A day that's only waiting is a blank one to both. The calendar stops two weeks after this one, or at the last marked day if that's later.
 - A walker's requests and their outcomes, including withdrawn ones, are on their first screen, and on their own page, which coordinators reach from the table of walkers or the race. Past challenges keep theirs.
+- "Entered today", on a coordinator's first screen, leaves out walkers who are excused today. Those whose request is only waiting still count.
+- Anyone who is signed in can download the results of the challenge that the race shows, whenever it has a team in it. The file is named for the first day, as in results-2027-03-02.csv, and has the figures as they stand when the button is pressed.
+- In that file, scores have two decimals, and no number has a thousands separator. A name that a spreadsheet would run or turn into a number, such as =1+1 or 007, gets a ' before it, which some spreadsheets show.
+- If the clock is set back, "Total steps" and "Best day" still take in the counts for later days, though "Points" is only for the days so far.
