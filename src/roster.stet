@@ -28,6 +28,7 @@ pub data Walker {
   last_entered: Date?,
   points: Int,
   excused_days: Int,  // among the days so far
+  is_excused_today: Bool,
   // Their requests that are waiting, unless their account is disabled.
   waiting: List<ListedRequest>,
   may_decide: Bool,
@@ -63,6 +64,7 @@ fn describe(db: State, accounts: Members, user: User, season: Season, walker_id:
     last_entered: earned.last().map((((_, _, date), _)) => date),
     points: earned.sum(((_, points)) => points),
     excused_days: days.count(date => excuse.is_in_any(excused, date)),
+    is_excused_today: excuse.is_in_any(excused, season.today),
     waiting: if is_disabled { [] } else { excuses.waiting_among(requests, season) },
     may_decide: walker_id != user.id,
   }

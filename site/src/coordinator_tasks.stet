@@ -18,6 +18,7 @@ view Counts(shown: Roster) {
   live waiting = shown.walkers.filter(walker => walker.team_name is none and not walker.is_disabled)
   live reviews = @waiting.map(walker => walker.declaration.usual.review)
   live placed = shown.walkers.filter(walker => walker.team_name is not none)
+  live expected = @placed.filter(walker => not walker.is_excused_today)
   live requests = shown.walkers.sum(walker => walker.waiting.size)
 
   <dl class="stats tasks">
@@ -45,7 +46,7 @@ view Counts(shown: Roster) {
       if shown.season.phase is :running {
         <dt>"Entered today"</dt>
         <dd>
-          "{@placed.count(walker => walker.last_entered == shown.season.today)} of {@placed.size}"
+          "{@expected.count(walker => walker.last_entered == shown.season.today)} of {@expected.size}"
         </dd>
         <dd><a href="/walkers">"See who's behind"</a></dd>
       } else {
