@@ -28,6 +28,8 @@ pub fn Tally.counted_members(self) -> F64 { @divisor().rounded() }
 
 pub fn Tally.per_member(self) -> F64 { @score().rounded() }
 
+pub fn Tally.shown_score(self) -> Text { @per_member().to_fixed(2) }
+
 pub fn Tally.is_ahead_of(self, other: Tally) -> Bool {
   (own, theirs) = (@score(), other.score())
   own.over * theirs.under > theirs.over * own.under

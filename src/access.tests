@@ -21,6 +21,7 @@ import ./excuses { ListedRequest }
 import ./roster { Declaration }
 import ./teams
 import ./race
+import ./results
 
 with scenarios
 
@@ -35,6 +36,7 @@ test "each route keeps users apart" {
     :shared("/_calls/challenges/all"),
     :shared("/_calls/changes/list"),
     :shared("/_calls/race/standings"),
+    :shared("/_calls/results/sheet"),
   ])
 }
 
@@ -66,6 +68,7 @@ test "a visitor is refused even what all colleagues share" {
       anonymous().post_call(Server.challenges.all()),
       anonymous().post_call(Server.changes.list(1)),
       anonymous().post_call(Server.race.standings(1)),
+      anonymous().post_call(Server.results.sheet(1)),
     ]
     for reply in replies { expect reply.status() == 401 }
   })
@@ -252,8 +255,9 @@ fn try_excuses(coordinator: TestClient, colleague: TestClient) {
   colleague.send(back_on(colleague, 4))
 }
 
-// Asks for the owner's diary. `two_worlds` compares these refusals too.
+// Downloads the results, and asks for the owner's diary. `two_worlds` compares the refusals too.
 fn pry(colleague: TestClient, owner: TestClient) {
+  _ = colleague.send(Server.results.sheet(1))
   reading = Server.diaries.of_walker(1, id_of(owner))
   expect colleague.post_call(reading).status() == 403
   expect anonymous().post_call(reading).status() == 401

@@ -10,6 +10,7 @@ import ./excuses
 import ./people
 import ./race
 import ./reset
+import ./results
 import ./roster
 import ./starts
 import ./state { database }
@@ -33,6 +34,7 @@ pub fn add(edit router: backend.Router) {
   people.add_routes(edit router)
   race.add_routes(edit router)
   reset.add_routes(edit router)
+  results.add_routes(edit router)
   roster.add_routes(edit router)
   teams.add_routes(edit router)
   usuals.add_routes(edit router)

@@ -102,7 +102,7 @@ pub view Winners(shown: Race) {
       <Icon name={icons.trophy} class="trophy"/>
       <div>
         <h2>"First place: {locale.list(@winners.map(it => it.team.name))}"</h2>
-        <p>"{words.per_member(first.tally)} points per member. Thank you all for walking!"</p>
+        <p>"{first.tally.shown_score()} points per member. Thank you all for walking!"</p>
       </div>
     </div>
   }

@@ -1,7 +1,6 @@
 // The standings as a running track, with a lane for each team.
 import ../../src/race { Standing }
 import ./mascots { Emblem }
-import ./words
 
 pub view Track(standings: [Standing], is_compact: Bool = false) {
   live lead = standings.first()?.tally.per_member() else 0.0
@@ -27,7 +26,7 @@ pub view Track(standings: [Standing], is_compact: Bool = false) {
             <Emblem mascot={standing.team.mascot} class="runner"/>
           </div>
         </div>
-        <span class="score">{words.per_member(standing.tally)}</span>
+        <span class="score">{standing.tally.shown_score()}</span>
       </li>
     }
   </ol>

@@ -2,7 +2,6 @@
 import locale
 import time { Date }
 import ../../share/excuse { Run }
-import ../../share/ranking { Tally }
 import ../../share/schedule { Challenge }
 import ../../src/challenges { Season }
 
@@ -13,8 +12,6 @@ pub fn points(count: Int) -> Text { count.with_noun("point", "points") }
 pub fn steps(count: Int) -> Text {
   if count == 1 { "1 step" } else { "{count.with_commas()} steps" }
 }
-
-pub fn per_member(tally: Tally) -> Text { tally.per_member().to_fixed(2) }
 
 pub fn day(date: Date) -> Text {
   "{locale.date(date, :short_weekday)}, {locale.date(date, :month_and_day)}"

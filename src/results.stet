@@ -1,0 +1,61 @@
+// The race as a spreadsheet. Everyone who is signed in may download it, but theirs only has the
+// step counts that they may see.
+import csv
+import server/backend { Now, User }
+import ../share/scoring { Steps }
+import ./access
+import ./challenges { Season }
+import ./race { Racer, Standing }
+import ./state { State }
+
+pub data Sheet { name: Text, text: Text }
+
+// `counts` has those of the walker's counts that the reader may see.
+data Row { place: Int, team: Text, score: Text, racer: Racer, counts: List<Steps> }
+
+export query sheet(user: User, db: State, now: Now, number: Int) -> Sheet {
+  shown = race.standings(user, db, now, number) else panic("a numbered race is found or refused")
+  rows = rows_of(db, user, shown.season, shown.standings)
+  Sheet { name: "results-{shown.season.challenge.first_day}.csv", text: as_csv(rows) }
+}
+
+fn rows_of(db: State, user: User, season: Season, standings: [Standing]) -> List<Row> {
+  standings.flat_map(standing => standing.racers.map(racer => Row {
+    place: standing.rank,
+    team: standing.team.name,
+    score: standing.tally.shown_score(),
+    racer,
+    counts: visible_counts(db, user, season, racer.id),
+  }))
+}
+
+// This goes through the last day, since later days can have counts if the clock was set back.
+fn visible_counts(db: State, user: User, season: Season, walker_id: Text) -> List<Steps> {
+  if not access.may_see_steps(user, walker_id) { return [] }
+  days = season.challenge.first_day.through(season.challenge.last_day)
+  days.filter_map(date => access.count_on(db, user, (season.number, walker_id, date)))
+}
+
+fn as_csv(rows: [Row]) -> Text {
+  var writer = csv.Writer.for_people(',', [:general, :words, :general, :words])
+  writer.write_row([
+    "Place", "Team", "Score", "Walker", "Points", "Days excused", "Total steps", "Best day",
+  ])
+  for row in rows { writer.write_row(row.cells()) }
+
+  // Without this byte-order mark, Excel garbles accents.
+  "\u{feff}{writer.take_text()}"
+}
+
+fn Row.cells(self) -> List<Text> {
+  [
+    "{@place}",
+    @team,
+    @score,
+    @racer.name,
+    "{@racer.points}",
+    "{@racer.excused_days}",
+    if @counts.is_empty() { "" } else { "{@counts.sum(steps => Int(steps))}" },
+    if @counts.max() is some(best) { "{best}" } else { "" },
+  ]
+}

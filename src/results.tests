@@ -1,0 +1,152 @@
+import calls { Edit }
+import server/scenarios { TestClient, stored_rows }
+import ../share/schedule { march }
+import ../share/team { Team }
+import ./account
+import ./diaries
+import ./main { play }
+import ./people
+import ./scenes { Contest, excuse_for, go_to_march, id_of, lined_up, moving, tenth_day }
+import ./teams
+
+with scenarios
+
+fn rename_walker(walker: TestClient, name: Str) {
+  _ = walker.send(Server.account.rename(Edit.of(walker.send(Server.account.me()).name, name)))
+}
+
+fn rename_owls(contest: Contest, name: Str) {
+  owls = Team { name: "Owls", mascot: :bird }
+  renaming = Server.teams.change(1, contest.owls, Edit.of(owls, Team { ..owls, name }))
+  _ = contest.coordinator.send(renaming)
+}
+
+// The tenth day, with the walkers' names capitalized.
+fn named_field() -> Contest {
+  contest = tenth_day()
+  Contest { ann, bo, cy, di, ed, .. } = contest
+  for (walker, name) in [(ann, "Ann"), (bo, "Bo"), (cy, "Cy"), (di, "Di"), (ed, "Ed")] {
+    rename_walker(walker, name)
+  }
+
+  contest
+}
+
+// Each row below the heading, as a program would read it.
+pub fn cells_for(reader: TestClient, number: Int = 1) -> List<List<Text>> {
+  rows = csv.rows(reader.send(Server.results.sheet(number)).text, ',')
+  expect rows.all(row => row.size == 8)
+  rows[1..]
+}
+
+fn rows_for(reader: TestClient) -> List<Text> { cells_for(reader).map(row => row.join(",")) }
+
+const tenth_day_file =
+  "\u{feff}Place,Team,Score,Walker,Points,Days excused,Total steps,Best day\r\n"
+    + "1,Owls,18.00,Cy,20,0,50000,5000\r\n"
+    + "1,Owls,18.00,Di,16,0,40000,5000\r\n"
+    + "2,Hares,15.00,Ann,20,0,50000,5000\r\n"
+    + "2,Hares,15.00,Bo,10,0,25000,5000\r\n"
+
+test "a coordinator's file has a row for each walker in the race, and saves nothing" {
+  play(() => {
+    kim = named_field().coordinator
+    before = stored_rows()
+    expect kim.send(Server.results.sheet(1))
+      == Sheet { name: "results-2027-03-02.csv", text: tenth_day_file }
+    expect stored_rows() == before and not before.is_empty()
+  })
+}
+
+test "the file follows an excuse, and a count that's replaced and then cleared" {
+  play(() => {
+    Contest { coordinator, ann, bo, .. } = named_field()
+    excuse_for(coordinator, bo, 7, 13)
+    for steps in [9_000, 7_250] { _ = ann.send(Server.diaries.enter(1, march(11), steps)) }
+    expect rows_for(coordinator) == [
+      "1,Hares,20.67,Ann,21,0,52250,7250",
+      "1,Hares,20.67,Bo,10,5,25000,5000",
+      "2,Owls,18.00,Cy,20,0,50000,5000",
+      "2,Owls,18.00,Di,16,0,40000,5000",
+    ]
+
+    ann.send(Server.diaries.clear(1, march(11)))
+    expect rows_for(coordinator)[0] == "1,Hares,18.67,Ann,18,0,45000,5000"
+  })
+}
+
+test "a walker with no team has no row, and no count isn't the same as a count of 0" {
+  play(() => {
+    Contest { coordinator, owls, di, ed, .. } = named_field()
+    coordinator.send(moving(di, owls, none))
+    coordinator.send(moving(ed, none, owls))
+    expect rows_for(coordinator) == [
+      "1,Hares,15.00,Ann,20,0,50000,5000",
+      "1,Hares,15.00,Bo,10,0,25000,5000",
+      "2,Owls,10.00,Cy,20,0,50000,5000",
+      "2,Owls,10.00,Ed,0,0,,",
+    ]
+
+    _ = ed.send(Server.diaries.enter(1, march(11), 0))
+    expect rows_for(coordinator).last() == "2,Owls,10.00,Ed,0,0,0,0"
+  })
+}
+
+test "a name stays in one cell, and a formula is marked as text" {
+  play(() => {
+    contest = named_field()
+    rename_walker(contest.cy, `Zoë "Cy" O'Neil, Jr.`)
+    rename_owls(contest, "=1+1")
+    expect cells_for(contest.coordinator)[0]
+      == ["1", "'=1+1", "18.00", `Zoë "Cy" O'Neil, Jr.`, "20", "0", "50000", "5000"]
+  })
+}
+
+test "no other name runs as a formula, turns into a number or breaks its row" {
+  (name, cell) = each(
+    ("+1+1", "'+1+1"),
+    ("-1+1", "'-1+1"),
+    ("@SUM(A1)", "'@SUM(A1)"),
+    ("007", "'007"),
+    ("Two\nlines", "Two\nlines"),
+  )
+  racer = Racer { id: "1", name, points: 0, excused_days: 0, latest: [] }
+  text = as_csv([Row { place: 1, team: name, score: "0.00", racer, counts: [] }])
+  expect csv.rows(text, ',')[1..] == [["1", cell, "0.00", cell, "0", "0", "", ""]]
+}
+
+test "a walker's file has everyone's points, but only their own steps" {
+  play(() => {
+    Contest { ann, bo, ed, .. } = named_field()
+    rename_walker(bo, "Ann")
+    expect rows_for(ann) == [
+      "1,Owls,18.00,Cy,20,0,,",
+      "1,Owls,18.00,Di,16,0,,",
+      "2,Hares,15.00,Ann,20,0,50000,5000",
+      "2,Hares,15.00,Ann,10,0,,",
+    ]
+    expect cells_for(ed).map(row => row[6] + row[7]) == ["", "", "", ""]
+    expect ann.post_call(Server.results.sheet(2)).status() == 404
+  })
+}
+
+test "before the start, the teams share first place, and a disabled walker keeps their row" {
+  play(() => {
+    Contest { coordinator, bo, .. } = lined_up()
+    coordinator.send(Server.people.set_disabled(id_of(bo), true))
+    expect rows_for(coordinator) == [
+      "1,Hares,0.00,ann,0,0,,",
+      "1,Hares,0.00,bo,0,0,,",
+      "1,Owls,0.00,cy,0,0,,",
+      "1,Owls,0.00,di,0,0,,",
+    ]
+  })
+}
+
+test "if the clock is set back, points are for the days so far, but every count is added up" {
+  play(() => {
+    kim = named_field().coordinator
+    go_to_march(3)
+    expect rows_for(kim)[0] == "1,Hares,4.00,Ann,4,0,50000,5000"
+  })
+}
