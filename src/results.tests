@@ -1,8 +1,10 @@
 import calls { Edit }
-import server/scenarios { TestClient, stored_rows }
-import ../share/schedule { march }
+import test_tabs { BrowserTab, css }
+import server/scenarios { TestClient, becomes_true, stored_rows, wait }
+import ../share/schedule { encore, march }
 import ../share/team { Team }
 import ./account
+import ./challenges
 import ./diaries
 import ./main { play }
 import ./people
@@ -148,5 +150,72 @@ test "if the clock is set back, points are for the days so far, but every count 
     kim = named_field().coordinator
     go_to_march(3)
     expect rows_for(kim)[0] == "1,Hares,4.00,Ann,4,0,50000,5000"
+  })
+}
+
+// ## Through the page
+
+// Presses the button, and returns the file that it saved.
+fn download_in(tab: BrowserTab) -> Sheet {
+  earlier = tab.downloads().size
+  tab.click("Download results")
+  expect becomes_true(10s, () => tab.downloads().size == earlier + 1)
+  saved = copy tab.downloads()[earlier]
+  Sheet { name: saved.name, text: saved.body.utf8() else panic("it's UTF-8") }
+}
+
+test "the button saves the figures as they stand when it's pressed" with test_tabs {
+  play(() => {
+    Contest { coordinator, bo, .. } = named_field()
+    tab = coordinator.open_tab("/race")
+    before = stored_rows()
+    expect download_in(tab) == Sheet { name: "results-2027-03-02.csv", text: tenth_day_file }
+    expect stored_rows() == before
+
+    rename_walker(bo, "Zoë")
+    excuse_for(coordinator, bo, 7, 13)
+    expect download_in(tab).text.contains("\r\n1,Hares,20.00,Zoë,10,5,25000,5000\r\n")
+    wait(5s)  // The screen follows other people's changes a little later.
+    expect tab.texts(css(".score")) == ["20.00", "18.00"]
+  })
+}
+
+test "a race with no teams has no button, and an earlier race keeps its file" with test_tabs {
+  play(() => {
+    kim = named_field().coordinator
+    go_to_march(19)
+    kim.send(Server.challenges.plan(encore()))
+    tab = kim.open_tab("/race")
+    expect tab.is_visible("The teams will line up here once they have walkers.")
+    expect not tab.is_visible("Download results")
+    tab.click("All challenges")
+    tab.click("Spring Stride")
+    expect download_in(tab) == Sheet { name: "results-2027-03-02.csv", text: tenth_day_file }
+
+    tab.resize(320, 800)
+    expect not tab.overflows_horizontally(css("html"))
+  })
+}
+
+test "the only walker in the race downloads her row on a phone" with test_tabs {
+  play(() => {
+    Contest { coordinator, hares, owls, ann, bo, cy, di, .. } = named_field()
+    for (walker, team_id) in [(bo, hares), (cy, owls), (di, owls)] {
+      coordinator.send(moving(walker, team_id, none))
+    }
+
+    tab = ann.open_tab("/race")
+    tab.resize(320, 800)
+    button = tab.bounding_box("Download results")
+    expect button.x >= 0.0 and button.x + button.width <= 320.0
+    expect download_in(tab).text.lines()[1..] == ["1,Hares,20.00,Ann,20,0,50000,5000"]
+  })
+}
+
+test "a lost reply still saves one file" with test_tabs {
+  play(() => {
+    tab = named_field().coordinator.open_tab("/race")
+    tab.set_network(:lost_reply(1), only: "results/sheet")
+    expect download_in(tab).text == tenth_day_file
   })
 }

@@ -1,4 +1,5 @@
 // The team race, now or in an earlier challenge.
+import browser
 import icons { Icon }
 import locale
 import time { Date }
@@ -9,6 +10,7 @@ import ../../src/account
 import ../../src/challenges { Season }
 import ../../src/changes { ListedLine }
 import ../../src/race { Race, Racer, Standing }
+import ../../src/results
 import ./change_list { ChangeList }
 import ./layout { Shell }
 import ./mascots { Emblem }
@@ -30,12 +32,25 @@ view RaceScreen(challenge: Int? = none) at "/race" in Shell {
         <h1>"Team race"</h1>
         <p>"{shown.season.challenge.name} · {words.progress(shown.season)}"</p>
       </hgroup>
+      if not shown.standings.is_empty() { <DownloadButton number={shown.season.number}/> }
       if @seasons.size > 1 { <ChallengeMenu seasons={@seasons}/> }
     </header>
     <Results key={shown.season.number} shown={shown} lines={@lines} me={@me}/>
   } else {
     <NoChallenge/>
   }
+}
+
+view DownloadButton(number: Int) {
+  <button
+    on.click={
+      sheet = await Server.results.sheet(number)
+      Files.download(File([sheet.text], sheet.name, type: "text/csv;charset=utf-8"))
+    }
+  >
+    <Icon name={icons.download}/>
+    "Download results"
+  </button>
 }
 
 view ChallengeMenu(seasons: [Season]) {
