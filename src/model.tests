@@ -17,6 +17,7 @@ import ./main { play }
 import ./people
 import ./plain_model { Dates, Entrant, Event, Model, Notice, Nth, Plea, Round, Who, Zone, figures }
 import ./race { Standing }
+import ./results { rows_for }
 import ./roster { Declaration }
 import ./scenes { id_of }
 import ./teams
@@ -220,7 +221,7 @@ fn Office.listed(self, who: Int, position: Int, plea: Plea) -> ListedRequest {
   }
 }
 
-// Reads back every challenge's race, and each walker's diary.
+// Reads back every challenge's race and results file, and each walker's diary.
 fn Office.compare(self) {
   for i, round in @model.rounds {
     today = round.dates.zone.day_at(@model.hour)
@@ -239,6 +240,11 @@ fn Office.compare(self) {
     lines = @onlooker.send(Server.changes.list(i + 1))
     expect lines.map(it => (it.date, it.author, it.walker, it.change))
       == round.notices.reversed().map(line_of)
+
+    expect rows_for(@coordinator, i + 1) == round.results(today, [0, 1, 2, 3])
+    if not @model.disabled[0] {
+      expect rows_for(@walkers[0], i + 1) == round.results(today, [0])
+    }
   }
 
   for who, entrant in @latest().entrants {

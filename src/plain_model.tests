@@ -308,28 +308,54 @@ pub fn Dates.phase(self, today: Int) -> Text {
   if today <= @last { "running" } else if today <= @last + 3 { "catching_up" } else { "final" }
 }
 
+// `score` is in millionths. The numbers are so small that scores which differ do so by more than
+// that.
+data Lane { rank: Int = 0, side: Int, points: Int, size: Int, excused: Int, score: F64 }
+
+// The teams that have walkers, from the leader down.
+fn Round.lanes(self, today: Int) -> List<Lane> {
+  days = min(today, @dates.last) - @dates.first + 1
+  racing = [0, 1, 2].filter(side => @entrants.any(it => it.side == side)).map(side => {
+    team = @entrants.filter(it => it.side == side)
+    points = team.sum(it => it.points_through(today))
+    excused = team.sum(it => @excused_through(it, today))
+    size = F64(team.size)
+    away = if days > 0 { F64(excused) / F64(days) } else { 0.0 }
+    score = (F64(points) / max(size - away, size / 2.0) * 1e6).round()
+    Lane { side, points, size: team.size, excused, score }
+  })
+
+  racing
+    .map(it => Lane { ..it, rank: 1 + racing.count(other => other.score > it.score) })
+    .sorted_by(it => (it.rank, it.side))
+}
+
 // Each team's rank, name, points, size, excused days and score.
 pub fn Round.table(self, today: Int) -> List<Text> {
-  members = [0, 1, 2].map(side => @entrants.filter(it => it.side == side))
-  points = members.map(team => team.sum(it => it.points_through(today)))
-  excused = members.map(team => team.sum(it => @excused_through(it, today)))
-  racing = [0, 1, 2].filter(side => members[side].size > 0)
-  days = min(today, @dates.last) - @dates.first + 1
+  @lanes(today)
+    .map(it => "{it.rank} team{it.side} {it.points}/{it.size} less {it.excused}: {it.score}")
+}
 
-  // In millionths. The numbers are so small that scores which differ do so by more than that.
-  scores = Map.of(racing, side => {
-    size = F64(members[side].size)
-    away = if days > 0 { F64(excused[side]) / F64(days) } else { 0.0 }
-    (side, (F64(points[side]) / max(size - away, size / 2.0) * 1e6).round())
-  })
+// The rows of the results file, for someone who may see the counts of just these walkers.
+pub fn Round.results(self, today: Int, visible: [Int]) -> List<Text> {
+  var rows = List<Text>()
+  for lane in @lanes(today) {
+    team = [0, 1, 2, 3].filter(who => @entrants[who].side == lane.side)
+    for who in team.sorted_by(who => -@entrants[who].points_through(today)) {
+      entrant = @entrants[who]
+      counts = entrant.percents.values().map(percent => entrant.usual * percent / 100)
+      steps: Text = match counts.max() {
+        some(best) if visible.has(who) => "{counts.sum()},{best}"
+        else => ","
+      }
 
-  rows = racing.map(side => {
-    score = scores.get(side) else panic("it's racing")
-    rank = 1 + scores.count((_, other) => other > score)
-    "{rank} team{side} {points[side]}/{members[side].size} less {excused[side]}: {score}"
-  })
+      place = "{lane.rank},team{lane.side},{(lane.score / 1e6).to_fixed(2)}"
+      (points, excused) = (entrant.points_through(today), @excused_through(entrant, today))
+      rows.push("{place},walker{who},{points},{excused},{steps}")
+    }
+  }
 
-  rows.sorted()
+  rows
 }
 
 // The team's points and excused days so far, at the end of each day that has begun.

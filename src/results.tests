@@ -35,13 +35,15 @@ fn named_field() -> Contest {
 }
 
 // Each row below the heading, as a program would read it.
-pub fn cells_for(reader: TestClient, number: Int = 1) -> List<List<Text>> {
+fn cells_for(reader: TestClient, number: Int = 1) -> List<List<Text>> {
   rows = csv.rows(reader.send(Server.results.sheet(number)).text, ',')
   expect rows.all(row => row.size == 8)
   rows[1..]
 }
 
-fn rows_for(reader: TestClient) -> List<Text> { cells_for(reader).map(row => row.join(",")) }
+pub fn rows_for(reader: TestClient, number: Int = 1) -> List<Text> {
+  cells_for(reader, number).map(row => row.join(","))
+}
 
 const tenth_day_file =
   "\u{feff}Place,Team,Score,Walker,Points,Days excused,Total steps,Best day\r\n"

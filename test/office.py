@@ -2,7 +2,8 @@
 # Runs the built server with an office of 200 walkers on 20 teams. They enter their steps at the
 # same time, and each is excused for the other 99 days. The server is killed, and after a restart the
 # race has to show every point, and a line for each walker who was placed and each who was excused.
-import json, os, re, subprocess, time, urllib.request
+# The results file has to have every walker, with just the steps that its reader may see.
+import csv, io, json, os, re, subprocess, time, urllib.request
 from concurrent.futures import ThreadPoolExecutor
 from datetime import date, datetime, timedelta, timezone
 
@@ -62,10 +63,19 @@ def organize(coordinator):
     return str(today)
 
 
+def final_count(index):
+    return usual_day(index) * [109, 110, 125, 150][index % 4] // 100
+
+
 def enter(index):
     # A count that earns three points is replaced by one that earns 0, 1, 2 or 3.
-    for percent in [200, [109, 110, 125, 150][index % 4]]:
-        walkers[index]("diaries/enter", number=1, date=today, steps=usual_day(index) * percent // 100)
+    for steps in [2 * usual_day(index), final_count(index)]:
+        walkers[index]("diaries/enter", number=1, date=today, steps=steps)
+
+
+def steps_in_file(reader):
+    rows = csv.DictReader(io.StringIO(reader("results/sheet", number=1)["text"]))
+    return [(row["Walker"], row["Total steps"], row["Best day"]) for row in rows]
 
 
 def later_days():
@@ -98,6 +108,10 @@ try:
     assert [team["tally"]["members"] for team in standings] == [WALKERS // TEAMS] * TEAMS
     earned = {racer["name"]: racer["points"] for team in standings for racer in team["racers"]}
     assert earned == {f"Walker {index}": index % 4 for index in range(WALKERS)}
+    counts = {f"Walker {index}": str(final_count(index)) for index in range(WALKERS)}
+    everyone = [(name, counts[name], counts[name]) for name in earned]
+    assert steps_in_file(coordinator) == everyone
+    assert steps_in_file(walkers[0]) == [row if row[0] == "Walker 0" else (row[0], "", "") for row in everyone]
     lines = walkers[0]("changes/list")
     for half in [lines[:WALKERS], lines[WALKERS:]]:
         assert sorted(line["walker"] for line in half) == sorted(earned)
