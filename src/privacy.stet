@@ -11,6 +11,7 @@ import ./changes
 import ./diaries { Diary }
 import ./excuses { ListedRequest }
 import ./race
+import ./results
 import ./roles { Role }
 import ./state { DayKey, RequestKey, State, WalkerKey }
 import ./usuals
@@ -57,6 +58,29 @@ pub fn race_tells_nothing(
 
   first = outcome(() => race.standings(user, db, now, number))
   second = outcome(() => race.standings(user, other, now, number))
+  proof_only(identical(first, second))
+}
+
+pub fn results_tell_nothing(
+  user: User,
+  db: State,
+  other: State,
+  now: Now,
+  number: Int,
+) -> ProofOnly<Bool> fails nothing {
+  proved require look_alike(user, db, other)
+  claim result
+
+  first = outcome(() => results.sheet(user, db, now, number))
+  second = outcome(() => results.sheet(user, other, now, number))
+  raced = outcome(() => race.standings(user, db, now, number))
+  raced_in_other = outcome(() => race.standings(user, other, now, number))
+  prove identical(raced, raced_in_other)
+  prove (first is :replied(_)) == (second is :replied(_))
+  if first is :replied(one) and second is :replied(two) and raced is :replied(some(shown)) {
+    proof results.sheets_agree(user, db, other, shown, one, two)
+  }
+
   proof_only(identical(first, second))
 }
 

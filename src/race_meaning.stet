@@ -2,7 +2,7 @@
 part of race
 
 // Each team that has anyone on it is listed once.
-spec fn has_each_team_once(db: State, number: Int, listed: [Standing]) -> Bool {
+pub spec fn has_each_team_once(db: State, number: Int, listed: [Standing]) -> Bool {
   listed.all_distinct(it => it.id) and every walker_id: Text {
     if db.places.row((number, walker_id)) is some(id) and db.teams.row((number, id)) is not none {
       listed.any(it => it.id == id)
@@ -16,7 +16,7 @@ spec fn is_empty_team(db: State, number: Int, team_id: Text) -> Bool {
 
 // Its racers are the walkers who are placed on this team, and its tally adds up their saved points
 // and their excused days.
-spec fn Standing.is_as_saved(self, db: State, season: Season) -> Bool {
+pub spec fn Standing.is_as_saved(self, db: State, season: Season) -> Bool {
   days = season.challenge.days_so_far(season.today)
   db.teams.row((season.number, @id)) == @team
     and are_the_members(db, season.number, @id, @racers)
