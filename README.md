@@ -2,7 +2,7 @@
 
 A team walking challenge that's scored against each person's own usual day, so a beginner can contribute as much as a marathoner. It's a web app with its own server, written in Stet.
 
-A coordinator plans a challenge, approves each colleague's usual daily steps, and places them on teams. Walkers enter each day's count, and earn 1, 2 or 3 points for beating their usual day by 10%, 25% or 50%. Teams are ranked by points per member. Someone who is ill, injured or on leave can ask to be excused, and then counts as just part of a member. NOTES.md has all the rules, and any question that's still open.
+A coordinator plans a challenge, approves each colleague's usual daily steps, and places them on teams. Walkers enter each day's count, and earn 1, 2 or 3 points for beating their usual day by 10%, 25% or 50%. Teams are ranked by points per member. Someone who is ill, injured or on leave can ask to be excused, and then counts as just part of a member. Anyone can download the race's results as a spreadsheet, in which a coordinator gets everyone's steps and a walker only their own. NOTES.md has all the rules, and any question that's still open.
 
 ## Starting it
 
@@ -24,7 +24,7 @@ src/ is the server. Start at state.stet for the data, rules.stet for its rules, 
 | The steps to the next point earn exactly one more point, and any fewer don't | That the page shows that figure for today's count |
 | An entry is accepted just when its walker is on a team, its day is one of the challenge's that has begun and is neither waiting nor excused, and the results aren't final. It replaces that day's count. One that's sent as today's is only accepted on that day. Neither entering nor clearing a day changes anything else | |
 | Every change leaves each saved count within its challenge's dates, and with just the points that it earns against its walker's usual day | |
-| A diary has the walker's saved usual day, their saved count and points for each day so far, their requests, and just the days that are waiting or excused | The totals in the coordinators' list of walkers, the calendar's marks, "Days with points" and streaks |
+| A diary has the walker's saved usual day, their saved count and points for each day so far, their requests, and just the days that are waiting or excused | The totals in the coordinators' list of walkers, "Entered today", the calendar's marks, "Days with points" and streaks |
 | No mutation changes an approved usual day, the first day or the time zone once the challenge has started, or anything in a challenge whose results are final | Working out today's date in the challenge's time zone, including when the clocks change |
 | Once the last day has ended, no mutation changes who is on a team, or anything about the challenge but its name | That renaming is still accepted, and that the screens say what's fixed and stop offering it |
 | A challenge is only planned once the one before is final, and only the latest can change. Each lasts 1 to 100 days, and neither end is ever set to a day that has passed. A valid plan is accepted. A change saves the challenge that it replies with, and nothing else but its line in the race's list | That a valid change of dates is accepted, and that its reply has what was typed |
@@ -38,7 +38,8 @@ src/ is the server. Start at state.stet for the data, rules.stet for its rules, 
 | After the start, each change to a walker's team, an excuse or the last day saves exactly one line, with today's date, who made it, and the old and new team or day, or the days that were excused or freed. No other line is saved, and none is edited or removed | That the race shows the saved lines, newest first and with people's current names |
 | An approval is for the figure that the coordinator's page sends, and is refused if that's no longer what's saved. A valid one is accepted. The same goes for sending a figure back | That the page sends the figure that it showed |
 | The race lists each team that has walkers once, with just those walkers, and the sums of their saved points and excused days for the days so far. A team's rank is one more than the number of teams with a higher exact score, by the rule in NOTES.md, and they're all listed above it. No score is over three points for each day so far. Excused days never lower a score, or more than double it | The rounded figures that the page shows, the chart's daily scores, each walker's last seven days, the order of a team's walkers, and which team is marked as yours |
-| A saved count, usual day, request or note can be opened only for its walker or a coordinator. Apart from the points that they earn and the days that are excused, other people's make no difference to a walker's reply or refusal from the race, its list of changes, the list of challenges or any diary, or when they enter, clear, declare, ask, withdraw or end an excuse | The other routes, and any that's left out of src/privacy.stet. Scenes are played twice with different counts, usual days, requests and notes, and the replies to a colleague and a visitor are compared. Nothing checks how long a reply takes |
+| The results file is named for the challenge's first day, and is written from one row for each walker in the race and nobody else, in the race's order. Each row has the race's place, score, points and excused days, and the walker's saved counts if the reader is that walker or a coordinator. No cell starts a formula | Turning those rows into text: the order of the columns, adding up the counts and picking the highest, rounding the score, and that a name reads back from one cell. That the button is there when it should be, and saves that file |
+| A saved count, usual day, request or note can be opened only for its walker or a coordinator. Apart from the points that they earn and the days that are excused, other people's make no difference to a walker's reply or refusal from the race, its list of changes, its results file, the list of challenges or any diary, or when they enter, clear, declare, ask, withdraw or end an excuse | The other routes, and any that's left out of src/privacy.stet. Scenes are played twice with different counts, usual days, requests and notes, and the replies to a colleague and a visitor are compared. Nothing checks how long a reply takes |
 
 **Where the proofs stop.**
 - They trust Stet's store, and its accounts for who is calling and who is disabled. That a visitor is refused, and that a walker can't read the coordinators' lists, is only tested.
@@ -46,11 +47,12 @@ src/ is the server. Start at state.stet for the data, rules.stet for its rules, 
 - "Final" and the end of the last day go by the server's clock and aren't saved, so that a wrong clock can't end a challenge for good. Setting it back can therefore reopen the latest challenge, with its teams, its last day, its excuses and its lapsed requests.
 - Apart from reading a diary and entering a day from the calendar, a call isn't proved never to panic. One that does saves nothing.
 - The proofs about diaries, private replies and panics, and that teams are fixed after the last day, each move has a line, an excused day has no count and no score is over three a day, need the saved rows to agree as src/validity.stet says. That's proved of a new server and of every change. Rows that another release saved are checked at run time instead, and the server won't start if they fail. That those checks are enough is only tested.
+- Downloading the results is a query, which the compiler doesn't let change the store. A test also compares the saved rows before and after.
 - That only a coordinator sets someone else's name is checked at run time, on every change.
 - Which invitations are deleted when a coordinator is disabled or demoted is only tested, by examples and against a plain model.
 - Nothing about the page is proved.
 
-Tests read back the page's figures, lists and drawings, and cover stale screens, long names on a phone, people acting at once, lost replies, crashes and restarts. src/model.tests compares the server with a plain model on generated challenges, in three time zones, with changes to usual days, approvals, teams, requests, excuses, dates, accounts and the clock. test/office.py runs the built server with 200 walkers.
+Tests read back the page's figures, lists and drawings, and cover stale screens, long names on a phone, people acting at once, lost replies, crashes and restarts. src/model.tests compares the server, including its results file, with a plain model on generated challenges, in three time zones, with changes to usual days, approvals, teams, requests, excuses, dates, accounts and the clock. test/office.py runs the built server with 200 walkers.
 
 ## Stet's parts
 
