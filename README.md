@@ -18,39 +18,46 @@ src/ is the server. Start at state.stet for the data, rules.stet for its rules, 
 
 ## What's proved, and what's only tested
 
+The proofs are about the server, and the scoring that it shares with the page. Four things are only tested, wherever a rule below needs them:
+- **The page:** what it shows, what it offers, and that it sends what was on the screen.
+- **Today's date** in the challenge's time zone, including when the clocks change.
+- **Names:** that the right person's name is beside each figure, in the race, its list of changes, a diary and the results file.
+- **The score as a number,** on the screen and in the file. Places come from the exact score, and are proved.
+
 | Proved | Only tested |
 |-|-|
-| A day earns 0 to 3 points, by the margins above. Walking further never costs a point, and beating your usual day by the same share earns the same, however fit you are | |
-| The steps to the next point earn exactly one more point, and any fewer don't | That the page shows that figure for today's count |
-| An entry is accepted just when its walker is on a team, its day is one of the challenge's that has begun and is neither waiting nor excused, and the results aren't final. It replaces that day's count. One that's sent as today's is only accepted on that day. Neither entering nor clearing a day changes anything else | |
-| Every change leaves each saved count within its challenge's dates, and with just the points that it earns against its walker's usual day | |
-| A diary has the walker's saved usual day, their saved count and points for each day so far, their requests, and just the days that are waiting or excused | The totals in the coordinators' list of walkers, "Entered today", the calendar's marks, "Days with points" and streaks |
-| No mutation changes an approved usual day, the first day or the time zone once the challenge has started, or anything in a challenge whose results are final | Working out today's date in the challenge's time zone, including when the clocks change |
-| Once the last day has ended, no mutation changes who is on a team, or anything about the challenge but its name | That renaming is still accepted, and that the screens say what's fixed and stop offering it |
-| A challenge is only planned once the one before is final, and only the latest can change. Each lasts 1 to 100 days, and neither end is ever set to a day that has passed. A valid plan is accepted. A change saves the challenge that it replies with, and nothing else but its line in the race's list | That a valid change of dates is accepted, and that its reply has what was typed |
-| Only the walker sets their usual figure and their steps. A new figure is accepted unless the old one is locked or the results are final, and it waits for approval | |
-| Only a coordinator plans a challenge, makes teams, places walkers or approves a usual day, and never their own. Nobody is on a team without an approved one, and a walker can only leave theirs by giving up that approval. Adding, editing or deleting a team changes nothing else. A valid move is accepted, and moves nobody else. "Place evenly" places just those walkers whom the page sends, if they're approved, aren't disabled and have no team | That a valid team is accepted, that teams' names differ, and that "Place evenly" sends those whom it showed, is accepted, and evens out the teams |
-| No mutation puts a disabled account on a team, or moves it to another | That it isn't listed or counted as waiting, and is marked on the board |
-| A request is accepted just when its walker is on a team, it's from the start through the last day, and its days are the challenge's, with none that has a count or is waiting or excused. It's saved as it was sent, and changes nothing else. Only its walker withdraws it, and can just while it's waiting | The limits on a reason, and that a refusal names the first day that's taken |
-| A day is only excused when a coordinator approves another person's waiting request, as the page sent it, and for just its days. No day is in two excuses. A valid decision is accepted, and declining changes nothing but the request | Which requests are listed and counted as waiting, and that the page sends the one that it showed |
-| An excuse only changes when its walker or a coordinator ends it early, which frees just the chosen day and those after it. A valid ending is accepted. No request or excuse changes before the start or after the last day | That a lapsed request is shown as such, and the warnings about it |
-| An excused day never has a count | |
-| After the start, each change to a walker's team, an excuse or the last day saves exactly one line, with today's date, who made it, and the old and new team or day, or the days that were excused or freed. No other line is saved, and none is edited or removed | That the race shows the saved lines, newest first and with people's current names |
-| An approval is for the figure that the coordinator's page sends, and is refused if that's no longer what's saved. A valid one is accepted. The same goes for sending a figure back | That the page sends the figure that it showed |
-| The race lists each team that has walkers once, with just those walkers, and the sums of their saved points and excused days for the days so far. A team's rank is one more than the number of teams with a higher exact score, by the rule in NOTES.md, and they're all listed above it. No score is over three points for each day so far. Excused days never lower a score, or more than double it | The rounded figures that the page shows, the chart's daily scores, each walker's last seven days, the order of a team's walkers, and which team is marked as yours |
-| The results file is named for the challenge's first day, and is written from one row for each walker in the race and nobody else, in the race's order. Each row has the race's place, score, points and excused days, and the walker's saved counts if the reader is that walker or a coordinator. No cell starts a formula | Turning those rows into text: the order of the columns, adding up the counts and picking the highest, rounding the score, and that a name reads back from one cell. That the button is there when it should be, and saves that file |
-| A saved count, usual day, request or note can be opened only for its walker or a coordinator. Apart from the points that they earn and the days that are excused, other people's make no difference to a walker's reply or refusal from the race, its list of changes, its results file, the list of challenges or any diary, or when they enter, clear, declare, ask, withdraw or end an excuse | The other routes, and any that's left out of src/privacy.stet. Scenes are played twice with different counts, usual days, requests and notes, and the replies to a colleague and a visitor are compared. Nothing checks how long a reply takes |
+| **Points.** A day earns 0 to 3 points, by the margins above. Walking further never costs a point. Beating your usual day by the same share earns the same, however fit you are | |
+| **The next point.** The steps to go earn exactly one more point, and any fewer don't | |
+| **Entering a day.** Only the walker enters or clears their steps. They can enter any day of the challenge that has begun and isn't waiting or excused, if they're on a team and the results aren't final. Any other entry is refused, and so is one for "today" that arrives on another day. An entry replaces that day's count. Entering or clearing a day changes nothing else | |
+| **Saved counts.** Each is within its challenge's dates, and has just the points that it earns against its walker's usual day. An excused day never has one | |
+| **A walker's diary** has their saved usual day, their count and points for each day so far, their requests, and just the days that are waiting or excused | The totals in the coordinators' list of walkers, "Entered today", "Days with points" and streaks |
+| **Planning.** Only a coordinator plans or changes a challenge. A valid plan is accepted, but only once the one before is final. A challenge lasts 1 to 100 days, and neither end is ever set to a day that has passed. Changing it touches nothing else but the race's list | That a valid change is accepted, and saves what was typed |
+| **After the start,** an approved usual day, the first day and the time zone can't change | |
+| **After the last day,** the dates, who is on each team, and the requests and excuses can't change. Counts still can for three days, so the winner can too | That the challenge and its teams can still be renamed |
+| **Once the results are final,** nothing in that challenge changes, except that people go by their current names | |
+| **Declaring a usual day.** Only the walker sets their figure. A new one is accepted unless the old one is locked or the results are final, and it then waits for approval | |
+| **Approving it.** Only a coordinator approves a figure or sends it back, and never their own. The decision is refused if the figure has changed since they saw it, and a valid one is accepted | |
+| **Teams.** Only a coordinator makes teams and places walkers. Adding, editing or deleting a team changes nothing else. Nobody is on a team without an approved usual day, and walkers can only take themselves off by giving up that approval. A valid move is accepted, and moves nobody else | That a valid team is accepted, and that teams' names differ |
+| **"Place evenly"** places just those of the walkers shown who are approved, aren't disabled and have no team | That it's accepted, and evens out the teams |
+| **A disabled account** is never put on a team, or moved to another | That it isn't listed or counted as waiting |
+| **Asking to be excused.** A walker on a team can ask from the start through the last day, for days of the challenge that have no count and aren't waiting or excused. Any other request is refused. It's saved as it was sent, and changes nothing else. Only its walker can withdraw it, and only while it's waiting | The limits on a reason, and that a refusal names the first day that's taken |
+| **Deciding a request.** Days are only excused when a coordinator approves someone else's waiting request, as they saw it, and then just the days that it asks for. No day is in two excuses. A valid decision is accepted, and declining changes nothing but the request | Which requests are listed and counted as waiting |
+| **Ending an excuse early** is the only way to change one, and only its walker or a coordinator can. A valid ending is accepted, and frees just the chosen day and those after it | |
+| **The list of changes.** After the start, each change to a walker's team, an excuse or the last day saves exactly one line. It has the date, who made the change, and any days that it's about. No other line is saved, and none is edited or removed | That a move's line names the right teams, and that the race lists the saved lines, newest first |
+| **The race** lists each team that has walkers once, with just those walkers, and the sums of their points and excused days so far. A team's place is one more than the number of teams with a higher score, by the rule in NOTES.md, and those are all listed above it. No score is over three points for each day so far. Excused days never lower a score, or more than double it | The chart, each walker's last seven days, the order of a team's walkers, and which team is marked as yours |
+| **The results file** is named for the challenge's first day. It's made from a list that has each walker in the race once, in the race's order, with the race's place, points and excused days. That list has a walker's counts just when the reader is that walker or a coordinator. No cell begins with a formula | Writing that list out: that each walker gets one row, with each figure in its column and a name in one cell, and that "Total steps" and "Best day" are right. No test opens the file in a spreadsheet |
+| **Privacy.** Counts, usual days, requests and notes can be read only for their walker or a coordinator. Other people's make no difference to what a walker gets from the race, its list of changes, the results file, the list of challenges or a diary, apart from their points and excused days. The same goes for the reply when a walker enters, clears, declares, asks, withdraws or ends an excuse | Calls that aren't in src/privacy.stet. Tests play a scene twice with different secrets, and compare what a colleague and a visitor get. Nothing checks how long a reply takes |
 
 **Where the proofs stop.**
 - They trust Stet's store, and its accounts for who is calling and who is disabled. That a visitor is refused, and that a walker can't read the coordinators' lists, is only tested.
+- "Never their own" and "someone else's" go by account, so they don't stop a coordinator who has two.
 - A challenge has started once the server's clock says so, or its start has been recorded. It's proved that no start is recorded early or forgotten. That the server records one within seconds is only tested.
-- "Final" and the end of the last day go by the server's clock and aren't saved, so that a wrong clock can't end a challenge for good. Setting it back can therefore reopen the latest challenge, with its teams, its last day, its excuses and its lapsed requests.
-- Apart from reading a diary and entering a day from the calendar, a call isn't proved never to panic. One that does saves nothing.
-- The proofs about diaries, private replies and panics, and that teams are fixed after the last day, each move has a line, an excused day has no count and no score is over three a day, need the saved rows to agree as src/validity.stet says. That's proved of a new server and of every change. Rows that another release saved are checked at run time instead, and the server won't start if they fail. That those checks are enough is only tested.
-- Downloading the results is a query, which the compiler doesn't let change the store. A test also compares the saved rows before and after.
-- That only a coordinator sets someone else's name is checked at run time, on every change.
-- Which invitations are deleted when a coordinator is disabled or demoted is only tested, by examples and against a plain model.
-- Nothing about the page is proved.
+- "Final" and the end of the last day go by the server's clock and aren't saved, so that a wrong clock can't end a challenge for good. Setting it back can therefore reopen the latest challenge, with its counts, teams, last day, excuses and lapsed requests. Earlier challenges stay closed.
+- "Is accepted" means that a call isn't refused. It could still fail with an internal error (a panic), and then saves nothing. That's only ruled out for reading a diary and entering a day from the calendar.
+- Many of the proofs need the saved rows to agree with one another, as src/validity.stet says. That's proved of a new server and of every change. Rows that another release saved are checked instead, and the server won't start if they fail. That those checks are enough is only tested.
+- Downloading the results changes nothing, because it's a query, and the compiler doesn't let a query change the store.
+- That only a coordinator sets someone else's name is checked on every change, and isn't proved.
+- Which invitations are deleted when a coordinator is disabled or demoted is only tested.
 
 Tests read back the page's figures, lists and drawings, and cover stale screens, long names on a phone, people acting at once, lost replies, crashes and restarts. src/model.tests compares the server, including its results file, with a plain model on generated challenges, in three time zones, with changes to usual days, approvals, teams, requests, excuses, dates, accounts and the clock. test/office.py runs the built server with 200 walkers.
 
