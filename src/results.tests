@@ -221,3 +221,26 @@ test "a lost reply still saves one file" with test_tabs {
     expect download_in(tab).text == tenth_day_file
   })
 }
+
+// ## The note about passing the file on
+
+const passing_on =
+  "Your file has everyone's step counts. Delete its last two columns before you pass it on."
+
+test "on a phone, a coordinator is told by the button that her file has everyone's steps"
+    with test_tabs {
+  play(() => {
+    Contest { coordinator, ann, .. } = named_field()
+    tab = coordinator.open_tab("/race")
+    tab.resize(320, 640)
+    expect tab.is_visible(passing_on)
+    (button, note) =
+      (tab.bounding_box("Download results"), tab.bounding_box(css("p", text: passing_on)))
+    expect 0.0 <= note.y - (button.y + button.height) <= 24.0 and note.y + note.height <= 640.0
+    expect not tab.overflows_horizontally(css("html"))
+    expect download_in(tab).text == tenth_day_file
+
+    own = ann.open_tab("/race")
+    expect own.is_visible("Download results") and not own.is_visible(passing_on)
+  })
+}
