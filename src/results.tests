@@ -8,6 +8,7 @@ import ./challenges
 import ./diaries
 import ./main { play }
 import ./people
+import ./roles { Role }
 import ./scenes { Contest, excuse_for, go_to_march, id_of, lined_up, moving, tenth_day }
 import ./teams
 
@@ -189,9 +190,10 @@ test "a race with no teams has no button, and an earlier race keeps its file" wi
     kim.send(Server.challenges.plan(encore()))
     tab = kim.open_tab("/race")
     expect tab.is_visible("The teams will line up here once they have walkers.")
-    expect not tab.is_visible("Download results")
+    expect not tab.is_visible("Download results") and not tab.is_visible(passing_on)
     tab.click("All challenges")
     tab.click("Spring Stride")
+    expect tab.is_visible(passing_on)
     expect download_in(tab) == Sheet { name: "results-2027-03-02.csv", text: tenth_day_file }
 
     tab.resize(320, 800)
@@ -242,5 +244,27 @@ test "on a phone, a coordinator is told by the button that her file has everyone
 
     own = ann.open_tab("/race")
     expect own.is_visible("Download results") and not own.is_visible(passing_on)
+  })
+}
+
+// This goes by what's in the file, and not by who the reader is.
+test "the note shows just when the file has other people's steps, and names the columns with them"
+    with test_tabs {
+  play(() => {
+    Contest { coordinator, ann, .. } = named_field()
+    (day, path) = each((11, "/race"), (16, "/race"), (19, "/race?challenge=1"))
+    go_to_march(day)
+    if day == 19 { coordinator.send(Server.challenges.plan(encore())) }
+
+    // Her page stays open while her role changes.
+    tab = ann.open_tab(path)
+    for role in [Role.walker, :coordinator, :walker] {
+      coordinator.send(Server.people.set_role(id_of(ann), role))
+      wait(5s)
+      rows = csv.rows(download_in(tab).text, ',')[1..]
+      tells_on_others = rows.any(row => row[3] != "Ann" and row.has("5000"))
+      expect (role, tab.is_visible(passing_on)) == (role, tells_on_others)
+      expect rows.all(row => not row[..row.size - 2].any(cell => cell.ends_with("000")))
+    }
   })
 }
