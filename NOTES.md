@@ -1,8 +1,7 @@
 # Notes
 
 ## Open questions
-- **May a walker's results file have other people's step counts?** The ticket gives every row "Total steps" and "Best day", but SPEC.md shows counts only to the walker and the coordinator, and that rule wins. So a walker's file has every row, with those two cells filled only in their own.
-- **Should a coordinator be warned before passing their file on?** It has everyone's steps, and the ticket mentions a newsletter. The race's screen was to stay as it is, so nothing says so yet.
+None.
 
 ## Rules that always hold
 
@@ -51,6 +50,7 @@
 ### The results file
 - It has each walker in the race exactly once, in the race's order, and its places, scores, points and excused days agree with the race.
 - "Total steps" is the sum of a walker's counts in that challenge, and "Best day" is the highest. Both are empty if they have no count, or if whoever downloads it may not see their counts. A count of 0 is a count.
+- Wherever a coordinator is offered it, a note by the button says that theirs has everyone's step counts, and that its last two columns must go before it's passed on. Walkers don't get the note, since theirs has only their own steps.
 - A name stays in one cell, and never runs as a formula.
 - Downloading changes nothing that's saved.
 

@@ -1,3 +1,5 @@
+.passing-on { flex-basis: 100%; margin: 0 }
+
 .winners { display: flex; align-items: center; gap: 1.25rem; padding: 1.5rem; border-radius: 1.25rem; background: linear-gradient(110deg, #fde68a, #fbbf24); color: #422006 }
 .winners h2 { font-size: 1.6rem; font-weight: 800; color: inherit }
 .trophy { flex: none; width: 3rem; height: 3rem }

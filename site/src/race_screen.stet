@@ -32,8 +32,8 @@ view RaceScreen(challenge: Int? = none) at "/race" in Shell {
         <h1>"Team race"</h1>
         <p>"{shown.season.challenge.name} · {words.progress(shown.season)}"</p>
       </hgroup>
-      if not shown.standings.is_empty() { <DownloadButton number={shown.season.number}/> }
       if @seasons.size > 1 { <ChallengeMenu seasons={@seasons}/> }
+      if not shown.standings.is_empty() { <Download number={shown.season.number} me={@me}/> }
     </header>
     <Results key={shown.season.number} shown={shown} lines={@lines} me={@me}/>
   } else {
@@ -41,7 +41,7 @@ view RaceScreen(challenge: Int? = none) at "/race" in Shell {
   }
 }
 
-view DownloadButton(number: Int) {
+view Download(number: Int, me: account.Me) {
   <button
     on.click={
       sheet = await Server.results.sheet(number)
@@ -51,6 +51,11 @@ view DownloadButton(number: Int) {
     <Icon name={icons.download}/>
     "Download results"
   </button>
+  if me.is_coordinator {
+    <p class="alert warning passing-on">
+      "Your file has everyone's step counts. Delete its last two columns before you pass it on."
+    </p>
+  }
 }
 
 view ChallengeMenu(seasons: [Season]) {
