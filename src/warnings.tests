@@ -1,0 +1,114 @@
+// The question that's asked before a challenge starts at once, or its last day becomes today.
+import test_tabs { BrowserTab, css }
+import server/scenarios { TestClient, wait }
+import ../share/schedule { Challenge, march, spring }
+import ./challenges { Season }
+import ./changes
+import ./main { play }
+import ./scenes { Contest, go_to_march, lined_up, refusal, tenth_day }
+import ./usuals
+
+with scenarios, test_tabs
+
+const locks = "Approved usual days, the first day and the time zone will be locked for good."
+const ends = "The last day can't be moved once today has ended."
+
+fn question_in(tab: BrowserTab) -> Text? { tab.texts(css("dialog[open]")).first() }
+
+fn answer(tab: BrowserTab, is_yes: Bool) {
+  tab.click(if is_yes { "Confirm" } else { "Cancel" })
+  expect question_in(tab) is none
+}
+
+fn saved_for(client: TestClient) -> Season {
+  client.send(Server.challenges.current()) else panic("a challenge is planned")
+}
+
+fn choose_zone(tab: BrowserTab, zone: Str) {
+  tab.type("Time zone", zone.replace("_", " "))
+  tab.click(zone.replace("_", " "))
+}
+
+test "moving the first day to today asks first, and cancelling keeps what was typed" {
+  play(() => {
+    Contest { coordinator, ann, .. } = lined_up()
+    go_to_march(1)
+    tab = coordinator.open_tab("/challenge")
+    tab.type("First day", "2027-03-01")
+    tab.click("Save changes")
+    expect question_in(tab) is some(asked) and asked.contains(locks) and not asked.contains(ends)
+    answer(tab, false)
+    wait(5s)
+    expect tab.value("First day") == "2027-03-01" and not tab.is_visible("Your changes are saved.")
+    expect saved_for(ann).challenge == spring()
+    expect ann.send(Server.usuals.declare(1, 4_500)) succeeds
+
+    tab.click("Save changes")
+    answer(tab, true)
+    expect saved_for(ann).has_started and saved_for(ann).challenge.first_day == march(1)
+    expect tab.is_visible("Your changes are saved.") and tab.is_disabled("First day")
+  })
+}
+
+test "a new time zone only asks if the first day has come there" {
+  play(() => {
+    coordinator = lined_up().coordinator
+    go_to_march(1)
+    tab = coordinator.open_tab("/challenge")
+    choose_zone(tab, "Europe/London")
+    tab.click("Save changes")
+    expect question_in(tab) is none and saved_for(coordinator).challenge.zone == "Europe/London"
+
+    choose_zone(tab, "Pacific/Auckland")
+    tab.click("Save changes")
+    expect question_in(tab) is some(asked) and asked.contains(locks)
+    answer(tab, false)
+    wait(5s)
+    expect not saved_for(coordinator).has_started
+    expect saved_for(coordinator).challenge.zone == "Europe/London"
+  })
+}
+
+test "moving the last day to today asks first, and a later renaming doesn't" {
+  play(() => {
+    kim = tenth_day().coordinator
+    tab = kim.open_tab("/challenge")
+    tab.type("Last day", "2027-03-12")
+    tab.click("Save changes")
+    expect question_in(tab) is none and kim.send(Server.changes.list(1)).size == 1
+
+    tab.type("Last day", "2027-03-11")
+    tab.click("Save changes")
+    expect question_in(tab) is some(asked) and asked.contains(ends) and not asked.contains(locks)
+    answer(tab, false)
+    expect kim.send(Server.changes.list(1)).size == 1 and tab.value("Last day") == "2027-03-11"
+    tab.click("Save changes")
+    answer(tab, true)
+    expect kim.send(Server.changes.list(1)).size == 2
+
+    tab.type("Name", "March Miles")
+    tab.click("Save changes")
+    expect question_in(tab) is none
+    expect saved_for(kim).challenge
+      == Challenge { ..spring(), name: "March Miles", last_day: march(11) }
+  })
+}
+
+test "a plan for today alone asks once, and a later one doesn't ask" {
+  play(() => {
+    kim = tenth_day().coordinator
+    go_to_march(19)
+    tab = kim.open_tab("/challenge")
+    tab.type("Name", "Encore")
+    for field in ["First day", "Last day"] { tab.type(field, "2027-03-19") }
+    tab.click("Plan the challenge")
+    expect question_in(tab) is some(asked) and asked.contains(locks) and asked.contains(ends)
+    answer(tab, false)
+    expect saved_for(kim).number == 1 and tab.value("Name") == "Encore"
+
+    tab.type("First day", "2027-03-22")
+    tab.type("Last day", "2027-03-28")
+    tab.click("Plan the challenge")
+    expect question_in(tab) is none and saved_for(kim).challenge == schedule.encore()
+  })
+}
