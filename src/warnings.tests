@@ -1,7 +1,8 @@
 // The question that's asked before a challenge starts at once, or its last day becomes today.
 import test_tabs { BrowserTab, css }
-import server/scenarios { TestClient, wait }
+import server/scenarios { TestClient, move_clock, wait }
 import ../share/schedule { Challenge, march, spring }
+import ./account { signed_in }
 import ./challenges { Season }
 import ./changes
 import ./main { play }
@@ -110,5 +111,69 @@ test "a plan for today alone asks once, and a later one doesn't ask" {
     tab.type("Last day", "2027-03-28")
     tab.click("Plan the challenge")
     expect question_in(tab) is none and saved_for(kim).challenge == schedule.encore()
+  })
+}
+
+// ## Any dates
+
+// This goes by what the save turned out to do, and not by the dates that were typed.
+test "a save asks just when it starts the challenge or makes today its last day" {
+  set_time_limit(5m)
+
+  // At 10:30 UTC on March 2, it's March 1, 2 and 3 in these zones.
+  zone = each("Pacific/Pago_Pago", "UTC", "Pacific/Kiritimati")
+  (first, last) = each((1, 1), (1, 2), (2, 2), (2, 3), (3, 3), (3, 4))
+  earlier: (Int, Int)? = each(none, (3, 3), (3, 4), (2, 2), (2, 4))
+  play(() => {
+    coordinator = signed_in("admin")
+    if earlier is some((from, to)) {
+      planned = Challenge { ..spring(), first_day: march(from), last_day: march(to) }
+      coordinator.send(Server.challenges.plan(planned))
+    }
+
+    move_clock(march(2).start_of_day() + 630m - Clock.now())
+    before = coordinator.send(Server.challenges.current())
+    tab = coordinator.open_tab("/challenge")
+    tab.type("Name", "Renamed")
+    tab.type("Last day", "{march(last)}")
+    if tab.is_enabled("First day") {
+      tab.type("First day", "{march(first)}")
+      choose_zone(tab, zone)
+    }
+
+    tab.click(css("form .primary"))
+    asked = question_in(tab)
+    if asked is not none {
+      answer(tab, false)
+      expect coordinator.send(Server.challenges.current()) == before
+      tab.click(css("form .primary"))
+      answer(tab, true)
+    }
+
+    after = coordinator.send(Server.challenges.current())
+    has_started = after?.has_started == true and before?.has_started != true
+    ends_today = is_last_day(after) and not is_last_day(before)
+    expect (asked is not none) == (has_started or ends_today)
+    if asked is some(words) {
+      expect (words.contains(locks), words.contains(ends)) == (has_started, ends_today)
+    }
+  })
+}
+
+fn is_last_day(season: Season?) -> Bool {
+  season is some(shown) and shown.today == shown.challenge.last_day
+}
+
+test "a save that's pressed before midnight, and arrives after it, asks too" {
+  play(() => {
+    coordinator = tenth_day().coordinator
+    move_clock(march(12).start_of_day() - 10s - Clock.now())
+    tab = coordinator.open_tab("/challenge")
+    tab.type("Last day", "2027-03-12")
+    tab.set_network(:late_request(15s), only: "challenges/change")
+    tab.click("Save changes")
+    wait(20s)
+    expect saved_for(coordinator).challenge == spring()
+    expect question_in(tab) is some(asked) and asked.contains(ends)
   })
 }
