@@ -21,6 +21,10 @@ None.
 - An approved usual day can't change once the challenge starts, and can't be sent back or withdrawn either.
 - Once a challenge has started, its first day and its time zone can't change, so it can't be made to start again.
 
+### Saves that can't be undone
+- The page never starts a challenge at once, or moves its last day to today, unless the coordinator has confirmed it. "Today" is in the time zone that's being saved, by the server's clock when the save arrives.
+- Such a save asks once, and says what can't be undone. Cancelling saves nothing, and keeps what was typed. No other save asks, including one that's refused.
+
 ### Points
 - A day earns 1 point at 10% over the usual day, 2 at 25% and 3 at 50%, and never more than three.
 - A day's points always follow from that day's count and the walker's own usual day.

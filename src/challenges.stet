@@ -4,6 +4,7 @@ import time { Date }
 import tzdata
 import server/backend { Now, Staff, Tx, User }
 import ../share/schedule { Challenge, Phase }
+import ../share/warning { Warning }
 import ./changes
 import ./state { State }
 import ./zones
@@ -73,14 +74,22 @@ export query all(_user: User, db: State, now: Now) -> List<Season> {
 export query time_zones(_staff: Staff) -> List<Text> { tzdata.names() }
 
 // allow(mass-assignment): A coordinator chooses every field of a challenge.
-export mutation plan(_staff: Staff, edit db: State, now: Now, challenge: Challenge) {
+export mutation plan(
+  _staff: Staff,
+  edit db: State,
+  now: Now,
+  challenge: Challenge,
+  is_confirmed: Bool = false,
+) {
   spec number = (old db).challenges.size() + 1
   claim succeeds
     == (not (old db).is_open(number - 1, now)
       and zones.exists(challenge.zone)
       and challenge.first_day >= zones.today(challenge, now)
+      and (is_confirmed or challenge.first_day != zones.today(challenge, now))
       and 0 <= time.days_between(challenge.first_day, challenge.last_day) < 100)
   claim if succeeds { db.challenges.row(number) == challenge }
+  claim if succeeds and not is_confirmed { zones.phase(challenge, now) is :upcoming }
   claim identical(db, State { ..old db, challenges: db.challenges })
 
   if latest(db, now) is some(season) and season.phase is not :final {
@@ -89,6 +98,7 @@ export mutation plan(_staff: Staff, edit db: State, now: Now, challenge: Challen
 
   check_start(challenge, now)
   check_end(challenge, now)
+  if not is_confirmed { check_needs_no_warning(none, challenge, now) }
   db.challenges.insert(db.challenges.size() + 1, challenge)
 }
 
@@ -100,8 +110,15 @@ export mutation change(
   edit tx: Tx,
   number: Int,
   edited: Edit<Challenge>,
+  is_confirmed: Bool = false,
 ) -> Challenge {
   claim if succeeds { db.challenges.row(number) == result }
+  claim if succeeds and not is_confirmed {
+    db.has_started(number, tx.now) == (old db).has_started(number, tx.now)
+      and (result.last_day != zones.today(result, tx.now)
+        or result.last_day == (old db).challenges.row(number)?.last_day)
+  }
+
   claim db.challenges.differs_only_at(old db.challenges, number)
   claim identical(db, State { ..old db, challenges: db.challenges, lines: db.lines })
 
@@ -123,6 +140,7 @@ export mutation change(
     fail calls.invalid("Steps have already been entered for a later day.", field: "last_day")
   }
 
+  if not is_confirmed { check_needs_no_warning(season, challenge, now) }
   db.challenges.put(number, challenge)
   if challenge.last_day != saved.last_day {
     changes.record(edit db, season, tx.user_id, "", :last_day(saved.last_day, challenge.last_day))
@@ -153,4 +171,20 @@ fn check_end(challenge: Challenge, now: Moment) {
   if challenge.last_day < zones.today(challenge, now) {
     fail calls.invalid("That day has already passed.", field: "last_day")
   }
+}
+
+// Call this after the other checks, so that nobody is asked about a save that would be refused.
+fn check_needs_no_warning(saved: Season?, challenge: Challenge, now: Moment) {
+  today = zones.today(challenge, now)
+  is_starting = saved?.has_started != true and challenge.first_day <= today
+  is_ending =
+    challenge.last_day == today and (is_starting or saved?.challenge.last_day != challenge.last_day)
+  needed: Warning = match (is_starting, is_ending) {
+    (true, true) => :starts_now_and_ends_today
+    (true, false) => :starts_now
+    (false, true) => :ends_today
+    (false, false) => return
+  }
+
+  fail calls.invalid("That has to be confirmed first. {needed.detail}").with_code(needed.name)
 }

@@ -70,6 +70,7 @@ test "once it has started, a challenge's end can move but its start can't"
     expect tab.is_disabled("First day") and tab.is_disabled("Time zone")
     tab.type("Last day", "2027-03-05")
     tab.click("Save changes")
+    tab.click("Confirm")
     expect coordinator.send(Server.challenges.current())?.challenge.last_day == march(5)
   })
 }

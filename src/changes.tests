@@ -41,7 +41,7 @@ test "the race lists a move and a new last day, and keeps them when the next is 
 
     go_to_march(24)
     next = Challenge { ..encore(), first_day: march(24) }
-    coordinator.send(Server.challenges.plan(next))
+    coordinator.send(Server.challenges.plan(next, is_confirmed: true))
     tab.reload()
     expect tab.count(css(".changes")) == 0
     tab.visit("/race?challenge=1")

@@ -186,7 +186,7 @@ test "an excuse only affects \"Entered today\" on its own days, and never \"On a
     }
 
     // Di's last excused day now lies beyond the end.
-    _ = coordinator.send(ending_on(14))
+    _ = coordinator.send(ending_on(14, is_confirmed: true))
     go_to_march(15)
     expect tab.texts(css(".tasks dt, .tasks dt + dd"))[4..] == ["On a team", "4"]
   })

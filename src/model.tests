@@ -173,14 +173,25 @@ fn Office.send(edit self, event: Event) {
       if is_own { @walkers[who].send(ending) } else { @coordinator.send(ending) }
     }
     :plan(_, _, _) => {
-      @coordinator.send(Server.challenges.plan(challenge_on(@model.dates_in(event))))
+      (challenge, is_confirmed) =
+        (challenge_on(@model.dates_in(event)), @model.needs_confirming(event))
+      if is_confirmed {
+        expect @coordinator.send(Server.challenges.plan(challenge)) fails
+      }
+
+      @coordinator.send(Server.challenges.plan(challenge, is_confirmed: is_confirmed))
       @team_ids = [0, 1, 2].map(side => {
         @coordinator.send(Server.teams.add(number + 1, Team { name: "team{side}", mascot: :cat }))
       })
     }
     :move_start(_, _) | :move_end(_) => {
       edited = Edit.of(challenge_on(@latest().dates), challenge_on(@model.dates_in(event)))
-      _ = @coordinator.send(Server.challenges.change(number, edited))
+      is_confirmed = @model.needs_confirming(event)
+      if is_confirmed {
+        expect @coordinator.send(Server.challenges.change(number, edited)) fails
+      }
+
+      _ = @coordinator.send(Server.challenges.change(number, edited, is_confirmed: is_confirmed))
     }
     :restart => {
       kill()

@@ -112,6 +112,16 @@ pub fn Model.dates_in(self, event: Event) -> Dates? {
   }
 }
 
+// Whether the event would start a challenge at once, or move its last day to today.
+pub fn Model.needs_confirming(self, event: Event) -> Bool {
+  dates = @dates_in(event) else return false
+  today = dates.zone.day_at(@hour)
+  if event is :plan(_, _, _) { return dates.first <= today }
+  saved = @rounds.last() else return false
+  is_ahead = not saved.has_started and @today() < saved.dates.first
+  (is_ahead and dates.first <= today) or (dates.last != saved.dates.last and dates.last == today)
+}
+
 pub fn Model.is_from_leaver(self, event: Event) -> Bool {
   match event {
     :enter(who, _, _)

@@ -148,8 +148,9 @@ pub fn scores(client: TestClient) -> List<Text> {
 }
 
 // Moves the last day from March 15 to this day of March.
-pub fn ending_on(day: Int) -> ExportCall<Challenge> {
-  Server.challenges.change(1, Edit.of(spring(), Challenge { ..spring(), last_day: march(day) }))
+pub fn ending_on(day: Int, is_confirmed: Bool = false) -> ExportCall<Challenge> {
+  edited = Edit.of(spring(), Challenge { ..spring(), last_day: march(day) })
+  Server.challenges.change(1, edited, is_confirmed: is_confirmed)
 }
 
 // Skips to that day's noon, and lets any open pages catch up.

@@ -6,7 +6,8 @@ import ./account { signed_in }
 import ./challenges { Season }
 import ./changes
 import ./main { play }
-import ./scenes { Contest, go_to_march, lined_up, refusal, tenth_day }
+import ./people { invited }
+import ./scenes { Contest, ending_on, go_to_march, lined_up, tenth_day }
 import ./usuals
 
 with scenarios, test_tabs
@@ -170,10 +171,54 @@ test "a save that's pressed before midnight, and arrives after it, asks too" {
     move_clock(march(12).start_of_day() - 10s - Clock.now())
     tab = coordinator.open_tab("/challenge")
     tab.type("Last day", "2027-03-12")
-    tab.set_network(:late_request(15s), only: "challenges/change")
+    tab.set_network(:offline)
     tab.click("Save changes")
-    wait(20s)
+    wait(15s)
+    tab.set_network(:ok)
+    wait(15s)
     expect saved_for(coordinator).challenge == spring()
     expect question_in(tab) is some(asked) and asked.contains(ends)
+  })
+}
+
+// ## While the question is open
+
+// It's March 11, and Kim is being asked about making that the last day.
+fn asked_about_ending() -> (TestClient, BrowserTab) {
+  kim = tenth_day().coordinator
+  tab = kim.open_tab("/challenge")
+  tab.type("Last day", "2027-03-11")
+  tab.click("Save changes")
+  (kim, tab)
+}
+
+test "a confirmation whose reply is lost is saved once, and isn't asked for again" {
+  play(() => {
+    (kim, tab) = asked_about_ending()
+    tab.set_network(:lost_reply(1), only: "challenges/change")
+    answer(tab, true)
+    wait(10s)
+    expect question_in(tab) is none and kim.send(Server.changes.list(1)).size == 1
+    expect saved_for(kim).challenge.last_day == march(11)
+  })
+}
+
+test "a confirmation that comes the next day is refused, at its field" {
+  play(() => {
+    (kim, tab) = asked_about_ending()
+    go_to_march(12)
+    answer(tab, true)
+    expect tab.texts(css(".field-error")) == ["That day has already passed."]
+    expect saved_for(kim).challenge == spring()
+  })
+}
+
+test "a confirmation doesn't undo what another coordinator has saved meanwhile" {
+  play(() => {
+    (kim, tab) = asked_about_ending()
+    theirs = invited("lee", :coordinator).0.send(ending_on(20))
+    wait(5s)
+    answer(tab, true)
+    expect saved_for(kim).challenge == theirs and not tab.is_visible("Your changes are saved.")
   })
 }

@@ -57,7 +57,7 @@ def organize(coordinator):
     now = datetime.now(timezone.utc)
     zone, today = f"Etc/GMT{now.hour - 12:+}", now.date()
     dates = {"first_day": str(today), "last_day": str(today + timedelta(days=99))}
-    coordinator("challenges/plan", challenge={"name": "The Long Walk", "zone": zone, **dates})
+    coordinator("challenges/plan", challenge={"name": "The Long Walk", "zone": zone, **dates}, is_confirmed=True)
     for team in range(TEAMS):
         coordinator("teams/add", number=1, team={"name": f"Team {team}", "mascot": "cat"})
     return str(today)

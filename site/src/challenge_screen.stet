@@ -1,10 +1,13 @@
 // Where a coordinator plans a challenge, or changes the current one.
+import calls { CallError, Edit }
 import editing { Draft }
 import locale
 import text_search
 import widgets/combobox
+import widgets/dialog
 import widgets/toasts
 import ../../share/schedule { Challenge }
+import ../../share/warning { Warning }
 import ../../src/challenges { Season }
 import ./layout { Field, Shell }
 import ./words
@@ -33,15 +36,18 @@ view PlanForm(zones: [Text]) {
   var draft =
     Draft<Challenge>.blank().preset((edit new) => new.zone.set(locale.zone_name() else "UTC"))
 
-  <form
-    class="card plan-form"
-    edits={edit @draft}
-    key={0}
-    on.submit={
-      await Server.challenges.plan(form)
-      toasts.show("It's planned. Colleagues can now declare their usual day.", kind: :success)
+  action plan(challenge: Challenge) {
+    skip if running
+
+    await Server.challenges.plan(challenge) catch error {
+      if not await confirm_warning(error) { return }
+      await Server.challenges.plan(challenge, is_confirmed: true)
     }
-  >
+
+    toasts.show("It's planned. Colleagues can now declare their usual day.", kind: :success)
+  }
+
+  <form class="card plan-form" edits={edit @draft} key={0} on.submit={plan(form)}>
     <ChallengeFields challenge={edit @draft} zones={zones} has_started={false} has_ended={false}/>
     <footer><button class="primary">"Plan the challenge"</button></footer>
   </form>
@@ -64,15 +70,18 @@ view ChangeForm(season: Season, zones: [Text]) {
     @draft.last_day.set(season.challenge.last_day)
   }
 
-  <form
-    class="card"
-    edits={edit @draft}
-    key={season.number}
-    on.submit={
-      await Server.challenges.change(season.number, form)
-      toasts.show("Your changes are saved.", kind: :success)
+  action save(edited: Edit<Challenge>) {
+    skip if running
+
+    await Server.challenges.change(season.number, edited) catch error {
+      if not await confirm_warning(error) { return }
+      await Server.challenges.change(season.number, edited, is_confirmed: true)
     }
-  >
+
+    toasts.show("Your changes are saved.", kind: :success)
+  }
+
+  <form class="card" edits={edit @draft} key={season.number} on.submit={save(form)}>
     <ChallengeFields
       challenge={edit @draft}
       zones={zones}
@@ -81,6 +90,17 @@ view ChangeForm(season: Season, zones: [Text]) {
     />
     <footer><button class="primary">"Save changes"</button></footer>
   </form>
+}
+
+// The server says when to ask, since its clock says what day it is. Any other error is passed on.
+fn confirm_warning(error: CallError) -> Bool {
+  asked = Warning.from_name(error.code else "") else fail error
+  await dialog.confirm(
+    asked.question,
+    detail: asked.detail,
+    accept: "Confirm",
+    is_destructive: true,
+  )
 }
 
 view ChallengeFields(
