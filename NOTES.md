@@ -51,6 +51,10 @@ None.
 - Each approval of a request, and each early ending, has exactly one line too. Nothing else about a request makes one.
 - A change that's refused, alters nothing or comes before the start makes no line.
 
+### Names
+- Whatever the name of a person, team or challenge holds, the rest of its sentence reads as written, on every screen.
+- Arabic, Hebrew and Persian names are accepted, and read from right to left in their place in the sentence.
+
 ### The results file
 - It has each walker in the race exactly once, in the race's order, and its places, scores, points and excused days agree with the race.
 - "Total steps" is the sum of a walker's counts in that challenge, and "Best day" is the highest. Both are empty if they have no count, or if whoever downloads it may not see their counts. A count of 0 is a count.
@@ -84,6 +88,7 @@ None.
 - When a coordinator is disabled or demoted, each unaccepted invitation of theirs that would make a coordinator is deleted, even if that role was given after it was sent. Invitations to walk stay, as do accepted ones and those saved with no sender.
 - An invitation belongs to whoever sent it last. Changing its role, even to the coordinator's, doesn't count as sending it.
 - Teams in a challenge have different names, whatever their case or the size of their spaces. Only an empty team can be deleted, and an empty team isn't in the race.
+- A name is shown without any invisible characters that override or isolate a direction, and takes its direction from its first letter. It's saved, edited and downloaded as it was typed.
 - Teams with exactly the same points per member share a place. Ranking uses the exact figure, and the page shows two decimals.
 - The teams board shows each walker's email address, so that namesakes can be told apart.
 - A score may dip when a new day begins. Each day on the chart is scored by the same rule, with the days up to it and the team's present walkers.

@@ -25,6 +25,10 @@ fieldset[name=code] { display: contents }
 /* These show names and notes, in which one word may be wider than the screen. */
 h1, h2, p, figcaption { overflow-wrap: anywhere }
 
+/* A form quotes someone else's new name as it was typed. catalogs/en.json puts it last in its
+   sentence, and this keeps it from turning the buttons that follow around. */
+.field-error:has(button) { display: flex; flex-wrap: wrap; align-items: baseline; gap: 0.25rem 0.5rem }
+
 .card { align-content: start }
 .alert { max-width: none }
 .stats { margin-block: 1rem }

@@ -3,6 +3,7 @@ import calls { Edit }
 import time { Date }
 import tzdata
 import server/backend { Now, Staff, Tx, User }
+import ../share/names { isolated }
 import ../share/schedule { Challenge, Phase }
 import ../share/warning { Warning }
 import ./changes
@@ -93,7 +94,9 @@ export mutation plan(
   claim identical(db, State { ..old db, challenges: db.challenges })
 
   if latest(db, now) is some(season) and season.phase is not :final {
-    fail calls.invalid("{season.challenge.name} has to finish before you can plan another.")
+    fail calls.invalid(
+      "{isolated(season.challenge.name)} has to finish before you can plan another."
+    )
   }
 
   check_start(challenge, now)

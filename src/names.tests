@@ -62,9 +62,31 @@ test "the race's lines are drawn from left to right, whatever the names in them"
 
 // ## Every screen
 
-// Ends every name with `ending`, and returns the text of each screen and dialog that has a name.
-fn tour(ending: Str) -> List<Text> {
-  var seen = List<Text>()
+// Fails if any of `ending` can act on the words around its name. It has to be left out, or shut in
+// with just that name between two isolating marks, which a browser pairs as it would brackets.
+fn check_is_shut_in(text: Str, ending: Str) {
+  var depth = 0, leaked = ""
+  for c in text.chars {
+    match c {
+      '\u{2066}'..='\u{2068}' => depth += 1
+      '\u{2069}' if depth > 0 => depth -= 1
+      ' ' if depth > 0 => leaked.push_char(c)
+      else => if depth == 0 and ending.contains("{c}") { leaked.push_char(c) }
+    }
+  }
+
+  expect (text, leaked, depth) == (text, "", 0)
+}
+
+fn look(tab: BrowserTab, ending: Str, path: Str, clicks: [Text] = []) {
+  tab.visit(path)
+  for target in clicks { tab.click(target) }
+  for text in [tab.title(), tab.texts(css("body"))[0]] { check_is_shut_in(text, ending) }
+}
+
+test "on every screen, no name can change how the words around it read" {
+  set_time_limit(5m)
+  ending = each(override, "\u{2069}{override}", "\u{2067}", "שרה", "\u{2069}سارة\u{200f}\u{202b}")
   play(() => {
     Contest { coordinator, hares, owls, ann, bo, cy, di, ed } = lined_up()
     flo = declared("flo", 4_000)
@@ -76,9 +98,9 @@ fn tour(ending: Str) -> List<Text> {
 
     renamed = Challenge { ..spring(), name: "Stride{ending}" }
     _ = coordinator.send(Server.challenges.change(1, Edit.of(spring(), renamed)))
-    seen.push(refusal(coordinator, Server.challenges.plan(encore())))
+    check_is_shut_in(refusal(coordinator, Server.challenges.plan(encore())), ending)
     tab = coordinator.open_tab("/")
-    look(edit seen, ann.open_tab("/"), "/")
+    look(ann.open_tab("/"), ending, "/")
 
     // The two teams end up level, so that both are named as winners.
     go_to_march(4)
@@ -92,52 +114,22 @@ fn tour(ending: Str) -> List<Text> {
     di.send(asking(5, 5))
     rename(declared("gus", 4_000), "Gus{ending}")
     for path in ["/", "/race", "/walkers/1/{id_of(ann)}", "/challenge", "/account"] {
-      look(edit seen, tab, path)
+      look(tab, ending, path)
     }
 
-    look(edit seen, tab, "/walkers", [css("li button", text: "Send back")])
-    look(edit seen, tab, "/walkers", [css("li button", text: "Decline")])
-    look(edit seen, tab, "/walkers", ["Filter by Team"])
-    look(edit seen, tab, "/people", ["Make ann@example.com coordinator"])
+    look(tab, ending, "/walkers", [css("li button", text: "Send back")])
+    look(tab, ending, "/walkers", [css("li button", text: "Decline")])
+    look(tab, ending, "/walkers", ["Filter by Team"])
+    look(tab, ending, "/people", ["Make ann@example.com coordinator"])
     choosing = css(`[aria-label^="Choose a team"][aria-label*="flo@"]`)
-    look(edit seen, tab, "/teams", [choosing])
-    look(edit seen, tab, "/teams", [choosing, role(:menuitemradio, "No team")])
+    look(tab, ending, "/teams", [choosing])
+    look(tab, ending, "/teams", [choosing, role(:menuitemradio, "No team")])
 
     go_to_march(19)
-    look(edit seen, tab, "/teams")
+    look(tab, ending, "/teams")
     coordinator.send(Server.challenges.plan(Challenge { ..encore(), name: "Encore{ending}" }))
-    look(edit seen, tab, "/race?challenge=1", ["All challenges"])
+    look(tab, ending, "/race?challenge=1", ["All challenges"])
   })
-
-  seen
-}
-
-fn look(edit seen: List<Text>, tab: BrowserTab, path: Str, clicks: [Text] = []) {
-  tab.visit(path)
-  for target in clicks { tab.click(target) }
-  seen.extend([tab.title()] + tab.texts(css("body")))
-}
-
-// Leaves out the endings that are shut in between a pair of isolating marks. A browser pairs those
-// as it would brackets, so an ending that isn't shut in stays, or takes later words with it.
-fn without_isolated_endings(text: Str) -> Text {
-  var rest = "", depth = 0
-  for c in text.chars {
-    match c {
-      '\u{2066}'..='\u{2068}' => depth += 1
-      '\u{2069}' if depth > 0 => depth -= 1
-      else => if depth == 0 or c is 'A'..='Z' | 'a'..='z' { rest.push_char(c) }
-    }
-  }
-
-  rest
-}
-
-test "on every screen, the words around a name read just as they do around a plain one" {
-  set_time_limit(5m)
-  ending = each(override, "\u{2069}{override}", "\u{2067}", "שרה", "\u{2069}سارة\u{200f}\u{202b}")
-  plain = tour("")
-  for i, text in tour(ending) { expect without_isolated_endings(text) == plain[i] }
 }
 
 test "a form's message about someone else's new name reads as written" {
@@ -154,5 +146,33 @@ test "a form's message about someone else's new name reads as written" {
     expect tab.texts(css(".field-error"))
       == ["While you were editing, this changed to: {theirs.name} Keep mine Use theirs"]
     expect tab.bounding_box("Keep mine").x < tab.bounding_box("Use theirs").x
+  })
+}
+
+test "a name that would break out of a <bdi> doesn't turn the race's lines around" {
+  play(() => {
+    Contest { coordinator, hares, owls, bo, cy, .. } = tenth_day()
+    coordinator.send(moving(bo, hares, owls))
+    tab = cy.open_tab("/race")
+    for escape in ["\u{2069}", "\u{2029}", "\u{85}", "\u{1c}", "\n", "\u{2068}", "\u{202c}"] {
+      rename(coordinator, "שרה{escape}{override}")
+      rename(bo, "سارة{escape}{override}1")
+      wait(5s)
+      (line, bold) = (tab.bounding_box(css(".changes li p")), bold_words(tab))
+      expect (escape, line.x + 100.0 < bold[0] < bold[1]) == (escape, true)
+    }
+  })
+}
+
+test "an isolated name is still sorted and found by its letters" {
+  play(() => {
+    Contest { coordinator, bo, .. } = lined_up()
+    rename(bo, "Bảo")
+    tab = coordinator.open_tab(each("/walkers", "/people"))
+    expect tab.texts(css("tbody tr > :first-child"))[..3]
+      == ["ann", "\u{2068}Bảo\u{2069}", "Coordinator"]
+    tab.type(css("input[type=search]"), "Bảo")
+    wait(1s)
+    expect tab.texts(css("tbody tr > :first-child")) == ["\u{2068}Bảo\u{2069}"]
   })
 }

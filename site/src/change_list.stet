@@ -1,4 +1,5 @@
 // What people have changed since the start, on the race's screen.
+import ../../share/names { isolated }
 import ../../share/team { TeamName }
 import ../../src/changes { ListedLine }
 import ./words
@@ -32,10 +33,10 @@ pub view ChangeList(lines: [ListedLine]) {
 }
 
 view Sentence(line: ListedLine) {
-  subject = line.walker else "the last day"
+  subject = line.walker.map(name => isolated(name)) else "the last day"
 
   <p>
-    "{line.author} "
+    "{isolated(line.author)} "
     match line.change {
       :team(from, to) => {
         "moved {subject} from " <TeamOrNone name={from}/> " to " <TeamOrNone name={to}/>
@@ -57,5 +58,5 @@ view Sentence(line: ListedLine) {
 }
 
 view TeamOrNone(name: TeamName?) {
-  if name is some(team_name) { <strong>{team_name}</strong> } else { "no team" }
+  if name is some(team_name) { <strong>{isolated(team_name)}</strong> } else { "no team" }
 }

@@ -1,4 +1,5 @@
 // One walker's days in one challenge, for a coordinator to check or the walker to look back on.
+import ../../share/names { isolated }
 import ../../src/account
 import ../../src/diaries { Day, Diary }
 import ./calendar { Calendar }
@@ -9,10 +10,10 @@ view DiaryScreen(number: Int, walker_id: Text) at "/walkers/{number}/{walker_id}
   live diary = await Server.diaries.of_walker(number, walker_id)
   live me = await Server.account.me()
 
-  <title>{@diary.name}</title>
+  <title>{isolated(@diary.name)}</title>
   <hgroup>
-    <h1>{@diary.name}</h1>
-    <p>"{@diary.season.challenge.name} · {@diary.team?.team.name else "No team"}"</p>
+    <h1>{isolated(@diary.name)}</h1>
+    <p>"{isolated(@diary.season.challenge.name)} · {isolated(@diary.team?.team.name else "No team")}"</p>
   </hgroup>
   <DiaryStats diary={@diary}/>
   <Calendar diary={@diary} may_enter={false}/>

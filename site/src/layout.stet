@@ -5,6 +5,7 @@ import router
 import widgets/dialog
 import widgets/menus
 import widgets/toasts
+import ../../share/names { isolated }
 import ../../src/account { Me }
 import ./sign_in { SignInAgain }
 
@@ -60,7 +61,7 @@ view AccountMenu(me: Me) {
   <div class="row">
     <menus.Menu class="ghost" aria-label="Account menu">
       view label() {
-        <Avatar name={me.name}/> <span class="wide-only">{me.name}</span>
+        <Avatar name={me.name}/> <span class="wide-only">{isolated(me.name)}</span>
       }
       <menus.MenuLink href="/account">"Your account"</menus.MenuLink>
       if me.is_coordinator {

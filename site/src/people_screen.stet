@@ -2,6 +2,7 @@
 import extra/data_table { DataTable }
 import widgets/dialog
 import widgets/toasts
+import ../../share/names { isolated }
 import ../../src/people { Person }
 import ../../src/roles { Role }
 import ./layout { Field, Shell }
@@ -14,7 +15,8 @@ view PeopleScreen() at "/people" in Shell {
     data_table.column("role", "Role", filter: true),
     data_table.actions_column("Actions", width: 330),
   ]
-  live table = data_table.table(@everyone, person => person.id, @columns, default_sort: "name")
+  live rows = @everyone.map(person => Person { ..person, name: isolated(person.name) })
+  live table = data_table.table(@rows, person => person.id, @columns, default_sort: "name")
 
   <title>"Accounts"</title>
   <hgroup>

@@ -1,6 +1,7 @@
 // How each team's points per member have grown, day by day.
 import locale
 import time { Date }
+import ../../share/names { isolated }
 import ../../share/ranking { Tally }
 import ../../src/race { Standing }
 
@@ -38,7 +39,7 @@ pub view RaceChart(standings: [Standing], days: [Date]) {
     </div>
     <figcaption class="row">
       for standing in standings {
-        <span class="mascot-{standing.team.mascot.name}">{standing.team.name}</span>
+        <span class="mascot-{standing.team.mascot.name}">{isolated(standing.team.name)}</span>
       }
     </figcaption>
   </figure>

@@ -5,6 +5,7 @@ import locale
 import time { Date }
 import widgets/menus
 import widgets/tooltips
+import ../../share/names { isolated }
 import ../../share/ranking { Tally }
 import ../../src/account
 import ../../src/challenges { Season }
@@ -30,7 +31,7 @@ view RaceScreen(challenge: Int? = none) at "/race" in Shell {
     <header>
       <hgroup>
         <h1>"Team race"</h1>
-        <p>"{shown.season.challenge.name} · {words.progress(shown.season)}"</p>
+        <p>"{isolated(shown.season.challenge.name)} · {words.progress(shown.season)}"</p>
       </hgroup>
       if @seasons.size > 1 { <ChallengeMenu seasons={@seasons}/> }
       if not shown.standings.is_empty() { <Download number={shown.season.number} me={@me}/> }
@@ -63,7 +64,7 @@ view ChallengeMenu(seasons: [Season]) {
     view label() { "All challenges" <Icon name={icons.chevron_down}/> }
     for season in seasons {
       <menus.MenuLink href="/race?challenge={season.number}">
-        {season.challenge.name}
+        {isolated(season.challenge.name)}
       </menus.MenuLink>
     }
   </menus.Menu>
@@ -121,7 +122,7 @@ pub view Winners(shown: Race) {
     <div class="winners">
       <Icon name={icons.trophy} class="trophy"/>
       <div>
-        <h2>"First place: {locale.list(@winners.map(it => it.team.name))}"</h2>
+        <h2>"First place: {locale.list(@winners.map(it => isolated(it.team.name)))}"</h2>
         <p>"{first.tally.shown_score()} points per member. Thank you all for walking!"</p>
       </div>
     </div>
@@ -133,7 +134,7 @@ view TeamCard(number: Int, standing: Standing, days: [Date], me: account.Me) {
     <div class="team-heading">
       <Emblem mascot={standing.team.mascot}/>
       <div>
-        <h2>{standing.team.name}</h2>
+        <h2>{isolated(standing.team.name)}</h2>
         <small>{sum_of(standing.tally)}</small>
       </div>
     </div>
@@ -141,9 +142,9 @@ view TeamCard(number: Int, standing: Standing, days: [Date], me: account.Me) {
       for racer in standing.racers {
         <li>
           if racer.id == me.id or me.is_coordinator {
-            <a class="name" href="/walkers/{number}/{racer.id}">{racer.name}</a>
+            <a class="name" href="/walkers/{number}/{racer.id}">{isolated(racer.name)}</a>
           } else {
-            <span class="name">{racer.name}</span>
+            <span class="name">{isolated(racer.name)}</span>
           }
           <LatestDays racer={racer} days={days}/>
           <strong>"{racer.points}"</strong>

@@ -3,6 +3,7 @@
 import avatar { Avatar }
 import calls
 import widgets/dialog
+import ../../share/names { isolated }
 import ../../src/challenges { Season }
 import ../../src/excuses { ListedRequest }
 import ../../src/people { Person }
@@ -15,14 +16,14 @@ pub view ReviewRow(person: Person, walker: Walker) {
 
   <li>
     <Avatar name={person.name}/>
-    <div>{person.name} <small>{person.email}</small></div>
+    <div>{isolated(person.name)} <small>{person.email}</small></div>
     <strong>{words.steps(walker.declaration.usual.steps)}</strong>
     if walker.may_review {
       <span class="row">
-        <SendBackButton name={person.name} declaration={walker.declaration}/>
+        <SendBackButton name={isolated(person.name)} declaration={walker.declaration}/>
         <button
           class="primary"
-          aria-label="Approve {person.name}"
+          aria-label="Approve {isolated(person.name)}"
           on.click={await Server.roster.approve(@decision.seen)}
         >
           "Approve"
@@ -66,11 +67,11 @@ pub view SendBackButton(name: Str, declaration: Declaration, ...button) {
 
 pub view DecisionRow(person: Person, season: Season, listed: ListedRequest, may_decide: Bool) {
   live decision = calls.deciding_on(listed)
-  live label = "{person.name} for {words.days(listed.request.days)}"
+  live label = "{isolated(person.name)} for {words.days(listed.request.days)}"
 
   <li>
     <Avatar name={person.name}/>
-    <div>{person.name} <small>{person.email}</small></div>
+    <div>{isolated(person.name)} <small>{person.email}</small></div>
     <div class="asked">
       <small>"Asks to be excused"</small><RequestDetails season={season} listed={listed}/>
     </div>

@@ -2,6 +2,7 @@
 import editing { Draft }
 import icons { Icon }
 import widgets/dialog
+import ../../share/names { isolated }
 import ../../share/team { Mascot, Team }
 import ../../src/teams { Board, ListedTeam }
 import ./layout { Field }
@@ -45,7 +46,7 @@ view NewTeamDialog(board: Board, on.close) {
 pub view EditTeamButton(number: Int, listed: ListedTeam, is_empty: Bool) {
   var is_open = false
 
-  <button class="ghost icon" aria-label="Edit {listed.team.name}" on.click={@is_open = true}>
+  <button class="ghost icon" aria-label="Edit {isolated(listed.team.name)}" on.click={@is_open = true}>
     <Icon name={icons.pencil}/>
   </button>
   if @is_open {

@@ -3,6 +3,7 @@ import icons { Icon }
 import extra/sortable
 import widgets/dialog
 import widgets/menus
+import ../../share/names { isolated }
 import ../../src/teams { Board, Member }
 import ./layout { Shell }
 import ./mascots { Emblem }
@@ -17,7 +18,7 @@ view TeamsScreen() at "/teams" in Shell {
   match @board {
     none => <NoChallenge/>
     some(shown) if shown.season.phase is :final => <div class="empty">
-      <h1>"{shown.season.challenge.name} is over"</h1>
+      <h1>"{isolated(shown.season.challenge.name)} is over"</h1>
       <p>{words.fixed}</p>
       <a class="button primary" href="/challenge">"Plan the next challenge"</a>
     </div>
@@ -106,7 +107,8 @@ view TeamBoard(board: Board) {
 }
 
 fn column_name(board: Board, listed: teams.ListedTeam?) -> Text {
-  listed?.team.name else if board.season.phase.has_ended() { "No team" } else { "No team yet" }
+  if listed is some(shown) { return isolated(shown.team.name) }
+  if board.season.phase.has_ended() { "No team" } else { "No team yet" }
 }
 
 view ColumnHeading(board: Board, listed: teams.ListedTeam?, walkers: [Member]) {
@@ -134,7 +136,7 @@ view ColumnHeading(board: Board, listed: teams.ListedTeam?, walkers: [Member]) {
 view WalkerName(walker: Member) {
   <div class="who">
     <span class="name">
-      {walker.name}
+      {isolated(walker.name)}
       if walker.is_disabled { " " <span class="badge danger">"disabled"</span> }
     </span>
     <small class="muted">{walker.email}</small>
@@ -144,7 +146,8 @@ view WalkerName(walker: Member) {
 // What a question or a screen reader calls this walker.
 fn label_of(board: Board, walker: Member) -> Text {
   has_namesake = board.walkers.any(other => other.id != walker.id and other.name == walker.name)
-  if has_namesake { "{walker.name} ({walker.email})" } else { walker.name }
+  name = isolated(walker.name)
+  if has_namesake { "{name} ({walker.email})" } else { name }
 }
 
 view WalkerRow(board: Board, walker: Member, on.move: Text?) {
@@ -158,7 +161,7 @@ view WalkerRow(board: Board, walker: Member, on.move: Text?) {
       view label() { <Icon name={icons.arrow_right_left}/> }
       for listed in board.teams if not walker.is_disabled {
         <menus.RadioItem checked={walker.team_id == listed.id} on.click={on.move(listed.id)}>
-          {listed.team.name}
+          {isolated(listed.team.name)}
         </menus.RadioItem>
       }
       <menus.RadioItem checked={walker.team_id is none} on.click={on.move(none)}>

@@ -1,4 +1,5 @@
 // The first screen, which shows a walker whatever they need to do next.
+import ../../share/names { isolated }
 import ../../src/account
 import ../../src/diaries { Diary }
 import ../../src/race { Race }
@@ -21,7 +22,7 @@ view TodayScreen() at "/" in Shell {
 
   if @diary is some(diary) and @current_race is some(shown) {
     <hgroup>
-      <h1>{diary.season.challenge.name}</h1>
+      <h1>{isolated(diary.season.challenge.name)}</h1>
       <p>{words.progress(diary.season)}</p>
     </hgroup>
     <Winners shown={shown}/>

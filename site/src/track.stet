@@ -1,4 +1,5 @@
 // The standings as a running track, with a lane for each team.
+import ../../share/names { isolated }
 import ../../src/race { Standing }
 import ./mascots { Emblem }
 
@@ -15,7 +16,7 @@ pub view Track(standings: [Standing], is_compact: Bool = false) {
           "{standing.rank}"
         </span>
         <div class="who">
-          <strong>{standing.team.name}</strong>
+          <strong>{isolated(standing.team.name)}</strong>
           <small>
             {standing.tally.members.with_noun("member", "members")}
             if standing.is_mine { <b>" · Your team"</b> }

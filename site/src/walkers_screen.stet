@@ -2,6 +2,7 @@
 import fields
 import time { Date }
 import extra/data_table { DataTable }
+import ../../share/names { isolated }
 import ../../src/challenges { Season }
 import ../../src/people { Person }
 import ../../src/roster { Walker }
@@ -18,7 +19,7 @@ view WalkersScreen() at "/walkers" in Shell {
   if @current is some(current) {
     <hgroup>
       <h1>"Walkers"</h1>
-      <p>"{current.season.challenge.name} · {words.progress(current.season)}"</p>
+      <p>"{isolated(current.season.challenge.name)} · {words.progress(current.season)}"</p>
     </hgroup>
     <Waiting season={current.season} walkers={current.walkers} everyone={@everyone}/>
     <p class="muted">
@@ -82,10 +83,10 @@ Row is fields.Fields
 fn Row.new(person: Person, walker: Walker?) -> Row {
   Row {
     id: person.id,
-    name: person.name,
+    name: isolated(person.name),
     status: status(walker),
     usual_steps: walker?.declaration.usual.steps,
-    team: walker?.team_name,
+    team: walker?.team_name.map(name => isolated(name)),
     days_entered: walker?.days_entered,
     last_entered: walker?.last_entered,
     points: walker?.points,
