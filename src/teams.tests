@@ -114,6 +114,32 @@ test "an extra space, which the page doesn't show, doesn't make a team's name di
   })
 }
 
+test "neither an invisible character nor a Turkish i makes a team's name different" {
+  play(() => {
+    coordinator = planned()
+    (hares, _) = (add_team(coordinator, "Hares"), add_team(coordinator, "Owls"))
+    light = add_team(coordinator, "IŞIK")
+    for name in ["Owls\u{200b}", "O\u{ad}wls", "Işık"] {
+      adding = Server.teams.add(1, Team { name, mascot: :cat })
+      for answer in [
+        refusal(coordinator, adding),
+        refusal(coordinator, renaming(hares, "Hares", name)),
+      ] {
+        expect (name, answer) == (name, "Another team has that name.")
+      }
+    }
+
+    _ = coordinator.send(renaming(light, "IŞIK", "Işık"))
+    _ = add_team(coordinator, "Öwls")
+    expect lineups(coordinator) == ["Hares: ", "Owls: ", "Işık: ", "Öwls: "]
+  })
+}
+
+fn renaming(id: Str, from: Str, to: Str) -> calls.ExportCall<Team> {
+  was = Team { name: from, mascot: :rabbit }
+  Server.teams.change(1, id, Edit.of(was, Team { ..was, name: to }))
+}
+
 test "the teams stay as they are once the results are final" {
   play(() => {
     coordinator = planned()
