@@ -87,7 +87,7 @@ None.
 - A disabled account isn't listed or counted as waiting, for approval, for a team or to be excused, and "Place evenly" passes over it. The table of walkers says "Disabled" in place of "Waiting". Enabling the account lifts all this.
 - When a coordinator is disabled or demoted, each unaccepted invitation of theirs that would make a coordinator is deleted, even if that role was given after it was sent. Invitations to walk stay, as do accepted ones and those saved with no sender.
 - An invitation belongs to whoever sent it last. Changing its role, even to the coordinator's, doesn't count as sending it.
-- Teams in a challenge have different names, whatever their case or the size of their spaces. Only an empty team can be deleted, and an empty team isn't in the race.
+- A team can't be given the name of another in its challenge, by the rule in README.md. Two that were already saved with the same name stay, and can be edited without being renamed. Only an empty team can be deleted, and an empty team isn't in the race.
 - A name is shown without any invisible characters that override or isolate a direction, and takes its direction from its first letter. It's saved, edited and downloaded as it was typed.
 - Teams with exactly the same points per member share a place. Ranking uses the exact figure, and the page shows two decimals.
 - The teams board shows each walker's email address, so that namesakes can be told apart.

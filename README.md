@@ -4,6 +4,8 @@ A team walking challenge that's scored against each person's own usual day, so a
 
 A coordinator plans a challenge, approves each colleague's usual daily steps, and places them on teams. Walkers enter each day's count, and earn 1, 2 or 3 points for beating their usual day by 10%, 25% or 50%. Teams are ranked by points per member. Someone who is ill, injured or on leave can ask to be excused, and then counts as just part of a member. Anyone can download the race's results as a spreadsheet, in which a coordinator gets everyone's steps and a walker only their own. NOTES.md has all the rules, and any question that's still open.
 
+Two teams in a challenge can't be given the same name. Case, the size of spaces and invisible characters make no difference, and i, I, İ and ı count as one letter. Other accents do make a difference, and so do look-alike letters from other alphabets, so "Owls" can race both "Öwls" and an "Owls" that begins with a Cyrillic О.
+
 ## Starting it
 
     ADMIN_EMAIL=you@example.com ADMIN_PASSWORD=… stet run --watch
