@@ -6,6 +6,9 @@ pub type TeamSize = Size where it >= 1
 // their excused days among those.
 pub data Tally { points: Size, members: TeamSize, days: Size, excused_days: Size }
 
+// A score or a number of members, as it's shown.
+pub type Rounded = Decimal(2)
+
 // `under` is never 0.
 data Fraction { over: i128, under: i128 }
 
@@ -28,7 +31,27 @@ pub fn Tally.counted_members(self) -> F64 { @divisor().rounded() }
 
 pub fn Tally.per_member(self) -> F64 { @score().rounded() }
 
-pub fn Tally.shown_score(self) -> Text { @per_member().to_fixed(2) }
+pub fn Tally.shown_score(self) -> Text {
+  claim Rounded.read(result) is some(shown)
+    and is_rounded_from(shown, @points * 2 * max(1, @days), @half_days_counted())
+
+  @per_member().to_fixed(2)
+}
+
+// The members that a team counts as, by NOTES.md, times twice the days so far.
+spec fn Tally.half_days_counted(self) -> Int {
+  days = max(1, @days)
+  if 2 * @excused_days > @members * days {
+    @members * days
+  } else {
+    2 * @members * days - 2 * @excused_days
+  }
+}
+
+// Whether `over` ÷ `under` is within half a hundredth of `shown`, and a half has gone up.
+spec fn is_rounded_from(shown: Rounded, over: Int, under: Int) -> Bool {
+  (2 * shown.units - 1) * under <= 200 * over < (2 * shown.units + 1) * under
+}
 
 pub fn Tally.is_ahead_of(self, other: Tally) -> Bool {
   (own, theirs) = (@score(), other.score())

@@ -359,7 +359,8 @@ pub fn Round.results(self, today: Int, visible: [Int]) -> List<Text> {
         else => ","
       }
 
-      place = "{lane.rank},team{lane.side},{(lane.score / 1e6).to_fixed(2)}"
+      hundredths = ((lane.score.to_int() else panic("it's whole")) + 5_000) / 10_000
+      place = "{lane.rank},team{lane.side},{hundredths / 100}.{(hundredths % 100).zero_pad(2)}"
       (points, excused) = (entrant.points_through(today), @excused_through(entrant, today))
       rows.push("{place},walker{who},{points},{excused},{steps}")
     }

@@ -144,7 +144,7 @@ pub fn entering(day: Int) -> ExportCall<Points> { Server.diaries.enter(1, march(
 // Each team's points per member, from the leader down, as in "Owls 4.00".
 pub fn scores(client: TestClient) -> List<Text> {
   listed = client.send(Server.race.standings(1))?.standings else []
-  listed.map(it => "{it.team.name} {it.tally.per_member().to_fixed(2)}")
+  listed.map(it => "{it.team.name} {it.tally.shown_score()}")
 }
 
 // Moves the last day from March 15 to this day of March.

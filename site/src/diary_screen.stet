@@ -13,7 +13,9 @@ view DiaryScreen(number: Int, walker_id: Text) at "/walkers/{number}/{walker_id}
   <title>{isolated(@diary.name)}</title>
   <hgroup>
     <h1>{isolated(@diary.name)}</h1>
-    <p>"{isolated(@diary.season.challenge.name)} · {isolated(@diary.team?.team.name else "No team")}"</p>
+    <p>
+      "{isolated(@diary.season.challenge.name)} · {isolated(@diary.team?.team.name else "No team")}"
+    </p>
   </hgroup>
   <DiaryStats diary={@diary}/>
   <Calendar diary={@diary} may_enter={false}/>

@@ -58,7 +58,9 @@ view Declared(declared: Usual, team: Team?) {
   <h2>"Your usual day"</h2>
   <p class="figure">{words.steps(declared.steps)}</p>
   if team is some(own) {
-    <p class="row"><Emblem mascot={own.mascot}/>"Approved. You're walking with {isolated(own.name)}."</p>
+    <p class="row">
+      <Emblem mascot={own.mascot}/>"Approved. You're walking with {isolated(own.name)}."
+    </p>
   } else if declared.review is :approved {
     <p class="status success">"Approved. A coordinator will place you on a team."</p>
   } else {

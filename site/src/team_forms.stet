@@ -46,7 +46,11 @@ view NewTeamDialog(board: Board, on.close) {
 pub view EditTeamButton(number: Int, listed: ListedTeam, is_empty: Bool) {
   var is_open = false
 
-  <button class="ghost icon" aria-label="Edit {isolated(listed.team.name)}" on.click={@is_open = true}>
+  <button
+    class="ghost icon"
+    aria-label="Edit {isolated(listed.team.name)}"
+    on.click={@is_open = true}
+  >
     <Icon name={icons.pencil}/>
   </button>
   if @is_open {
