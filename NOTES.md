@@ -33,6 +33,7 @@ None.
 - A challenge's dates never move so as to leave out a day that has a count.
 - A team's score is its points, divided by its members less (its excused days so far ÷ the days so far), but never by less than half its members. "So far" includes today.
 - Teams are ranked by that exact figure, so size gives no advantage. It never exceeds three points for each day so far.
+- Every score that's shown or downloaded is the exact one, rounded to two decimals with halves going up. So are the members in the race's sums.
 - Once the last day has ended, who is on each team and the challenge's dates can't change.
 - Once the results are final, nothing about that challenge changes, unless it's the latest and the server's clock is set back.
 - A challenge can only be planned once the one before is final.
@@ -89,10 +90,10 @@ None.
 - An invitation belongs to whoever sent it last. Changing its role, even to the coordinator's, doesn't count as sending it.
 - A team can't be given the name of another in its challenge, by the rule in README.md. Two that were already saved with the same name stay, and can be edited without being renamed. Only an empty team can be deleted, and an empty team isn't in the race.
 - A name is shown without any invisible characters that override or isolate a direction, and takes its direction from its first letter. It's saved, edited and downloaded as it was typed.
-- Teams with exactly the same points per member share a place. Ranking uses the exact figure, and the page shows two decimals.
+- Teams with exactly the same points per member share a place.
 - The teams board shows each walker's email address, so that namesakes can be told apart.
 - A score may dip when a new day begins. Each day on the chart is scored by the same rule, with the days up to it and the team's present walkers.
-- The race explains each sum, as in "30 points ÷ 1.5 members (5 days excused)", with the members rounded to two decimals. It marks excused days apart from zeros.
+- The race explains each sum, as in "30 points ÷ 1.5 members (5 days excused)". It marks excused days apart from zeros.
 - A request that's refused for a day that has a count, or is waiting or excused, names the first such day.
 - Withdrawing, declining or ending early frees the days, to be entered or asked for again. A note on declining is optional, and is up to 300 characters.
 - Excused days beyond the last day are ignored while they lie there, and count again if it's moved later. A request is still approved whole, and its line gives all its days.

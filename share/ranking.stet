@@ -13,7 +13,7 @@ pub type Rounded = Decimal(2)
 data Fraction { over: i128, under: i128 }
 
 // This is only for showing. Ranking never divides, so rounding can't make or break a tie.
-fn Fraction.rounded(self) -> F64 { F64(@over) / F64(@under) }
+fn Fraction.rounded(self) -> Rounded { Rounded.units(Int((200 * @over + @under) / (2 * @under))) }
 
 // The members, less the excused days divided by the days so far, but at least half the members.
 fn Tally.divisor(self) -> Fraction {
@@ -27,15 +27,23 @@ fn Tally.score(self) -> Fraction {
   Fraction { over: @points * divisor.under, under: divisor.over }
 }
 
-pub fn Tally.counted_members(self) -> F64 { @divisor().rounded() }
+pub fn Tally.counted_members(self) -> Rounded {
+  claim is_rounded_from(result, @half_days_counted(), 2 * max(1, @days))
 
-pub fn Tally.per_member(self) -> F64 { @score().rounded() }
+  @divisor().rounded()
+}
+
+// This is only for drawing. A float can fall just short of a half, so don't show it as a number.
+pub fn Tally.per_member(self) -> F64 {
+  score = @score()
+  F64(score.over) / F64(score.under)
+}
 
 pub fn Tally.shown_score(self) -> Text {
   claim Rounded.read(result) is some(shown)
     and is_rounded_from(shown, @points * 2 * max(1, @days), @half_days_counted())
 
-  @per_member().to_fixed(2)
+  @score().rounded().text()
 }
 
 // The members that a team counts as, by NOTES.md, times twice the days so far.

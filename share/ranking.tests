@@ -17,7 +17,7 @@ test "figures that only look level once they're rounded aren't a tie" {
 
 fn score_of(points: Size, members: TeamSize, days: Size, excused_days: Size) -> Text {
   tally = Tally { points, members, days, excused_days }
-  "{tally.per_member().to_fixed(2)} for {tally.counted_members().to_fixed(2)}"
+  "{tally.shown_score()} for {tally.counted_members()}"
 }
 
 test score_of {
@@ -28,6 +28,9 @@ test score_of {
   27, 2, 10, 11 => "27.00 for 1.00"
   3, 1, 10, 9   => "6.00 for 0.50"
   0, 3, 10, 30  => "0.00 for 1.50"
+  73, 4, 11, 4  => "20.08 for 3.64"
+  1, 8, 1, 0    => "0.13 for 8.00"
+  41, 2, 40, 39 => "40.00 for 1.03"
 }
 
 test "teams are level if their exact scores are, whatever their excused days" {
