@@ -1,0 +1,135 @@
+// Typing is quoted in a notice when its form goes away, but only if it wasn't saved.
+import test_tabs { BrowserTab }
+import server/scenarios { TestClient, wait }
+import ../share/schedule { encore, march }
+import ./account { signed_in }
+import ./challenges
+import ./main { play }
+import ./people { invited }
+import ./scenes { go_to_march, planned }
+
+with scenarios, test_tabs
+
+const is_planned = "It's planned. Colleagues can now declare their usual day."
+const is_saved = "Your changes are saved."
+
+// Each notice that typing may not have been saved, with what it quotes.
+fn notices_in(tab: BrowserTab) -> List<Text> {
+  tab.screen().lines().filter(line => line.contains("may not have been saved")).map(it => Text(it))
+}
+
+// Opens the Challenge screen at noon on this day of March.
+fn opened_on(coordinator: TestClient, day: Int) -> BrowserTab {
+  go_to_march(day)
+  coordinator.open_tab("/challenge")
+}
+
+fn send_plan(tab: BrowserTab, name: Str, first: Int, last: Int) {
+  tab.type("Name", name)
+  tab.type("First day", "{march(first)}")
+  tab.type("Last day", "{march(last)}")
+  tab.click("Plan the challenge")
+}
+
+fn names_saved(client: TestClient) -> List<Text> {
+  client.send(Server.challenges.all()).map(it => it.challenge.name)
+}
+
+test "a confirmed plan gets no notice then, later, on another screen or after a reload" {
+  play(() => {
+    kim = signed_in("admin")
+    tab = opened_on(kim, 1)
+    send_plan(tab, "Spring Stride", 1, 15)
+    tab.click("Confirm")
+    expect kim.send(Server.challenges.current())?.has_started == true
+    expect tab.is_visible(is_planned) and notices_in(tab) == []
+    wait(10m)
+    expect notices_in(tab) == []
+    tab.click("Teams")
+    expect notices_in(tab) == []
+    tab.reload()
+    expect notices_in(tab) == []
+  })
+}
+
+test "on a phone, nothing covers the news that a confirmed plan is saved" {
+  play(() => {
+    tab = opened_on(planned(), 19)
+    tab.resize(390, 800)
+    send_plan(tab, "Encore", 19, 28)
+    tab.click("Confirm")
+    expect tab.is_visible(is_planned) and notices_in(tab) == []
+  })
+}
+
+test "a plan that's cancelled, and then confirmed with a lost reply, gets no notice" {
+  play(() => {
+    kim = planned()
+    tab = opened_on(kim, 19)
+    send_plan(tab, "Encore", 19, 19)
+    tab.click("Cancel")
+    expect names_saved(kim) == ["Spring Stride"]
+    expect ["Name", "First day", "Last day"].map(field => tab.value(field))
+      == ["Encore", "2027-03-19", "2027-03-19"]
+
+    tab.click("Plan the challenge")
+    tab.set_network(:lost_reply(1), only: "challenges/plan")
+    tab.click("Confirm")
+    expect test_tabs.becomes_true(10s, () => tab.is_visible(is_planned))
+    expect names_saved(kim) == ["Encore", "Spring Stride"] and notices_in(tab) == []
+  })
+}
+
+// It's March 11, and Kim has confirmed that it's the last day.
+fn ended_early() -> BrowserTab {
+  tab = opened_on(planned(), 11)
+  tab.type("Last day", "2027-03-11")
+  tab.click("Save changes")
+  tab.click("Confirm")
+  expect tab.is_visible(is_saved)
+  tab
+}
+
+test "a confirmed last day gets no notice when the results become final" {
+  play(() => {
+    tab = ended_early()
+    go_to_march(15)
+    expect tab.is_visible("Plan a challenge") and notices_in(tab) == []
+  })
+}
+
+test "a confirmed start, and a name that was saved with it, get no notice at the end" {
+  play(() => {
+    tab = opened_on(planned(), 1)
+    tab.type("Name", "March Miles")
+    tab.type("First day", "2027-03-01")
+    tab.click("Save changes")
+    tab.click("Confirm")
+    expect tab.is_visible(is_saved)
+    go_to_march(19)
+    expect tab.is_visible("Plan a challenge") and notices_in(tab) == []
+  })
+}
+
+test "a plan is quoted if another coordinator's is saved while it's being asked about" {
+  play(() => {
+    kim = planned()
+    tab = opened_on(kim, 19)
+    send_plan(tab, "Mine", 19, 28)
+    expect tab.is_visible("Start the challenge now?")
+    invited("lee", :coordinator).0.send(Server.challenges.plan(encore()))
+    wait(2s)
+    expect not tab.is_visible("Confirm")
+    expect names_saved(kim) == ["Encore", "Spring Stride"] and not tab.is_visible(is_planned)
+    expect notices_in(tab) is [notice] and notice.contains("Mine")
+  })
+}
+
+test "what's typed after a confirmed change, and isn't saved, is quoted" {
+  play(() => {
+    tab = ended_early()
+    tab.type("Name", "Unsaved")
+    go_to_march(15)
+    expect notices_in(tab) is [notice] and notice.contains("Unsaved")
+  })
+}
