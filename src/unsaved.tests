@@ -1,5 +1,5 @@
 // Typing is quoted in a notice when its form goes away, but only if it wasn't saved.
-import test_tabs { BrowserTab }
+import test_tabs { BrowserTab, css }
 import server/scenarios { TestClient, wait }
 import ../share/schedule { encore, march }
 import ./account { signed_in }
@@ -131,5 +131,79 @@ test "what's typed after a confirmed change, and isn't saved, is quoted" {
     tab.type("Name", "Unsaved")
     go_to_march(15)
     expect notices_in(tab) is [notice] and notice.contains("Unsaved")
+  })
+}
+
+// ## Any way of saving, or of failing to
+
+// What becomes of a coordinator's typing. Its dates are this many days from now, so today's ask.
+table Attempt       | days_ahead: Int {
+  unsent            | 0
+  refused           | -1
+  not_asked         | 1
+  unanswered        | 0
+  canceled          | 0
+  confirmed         | 0
+  confirmed_lost    | 0
+  confirmed_late    | 0
+  confirmed_offline | 0
+}
+
+fn make(tab: BrowserTab, attempt: Attempt, name: Str, today: Int) {
+  tab.type("Name", name)
+  date = march(today).plus_days(attempt.days_ahead) else panic("that's a date")
+  for field in ["First day", "Last day"] {
+    if tab.is_enabled(field) { tab.type(field, "{date}") }
+  }
+
+  if attempt is :unsent { return }
+  tab.click(css("form .primary"))
+  if attempt is :unanswered or not tab.is_visible("Confirm") { return }
+  if attempt is :confirmed_lost { tab.set_network(:lost_reply(1)) }
+  if attempt is :confirmed_late { tab.set_network(:late_reply(1s)) }
+  if attempt is :confirmed_offline { tab.set_network(:offline) }
+  tab.click(if attempt is :canceled { "Cancel" } else { "Confirm" })
+  if attempt is :confirmed_offline {
+    wait(1m)
+    tab.set_network(:ok)
+  }
+}
+
+// This goes by what the server has, and not by which way the page took to it.
+test "typing is quoted just when it wasn't saved" {
+  set_time_limit(5m)
+
+  // On these days the challenge is upcoming, running and final.
+  today = each(1, 11, 19)
+  var attempts: List<Attempt> = each([], [:canceled], [:confirmed], [:confirmed_offline])
+  attempts.push(each(Attempt.all))
+  play(() => {
+    kim = planned()
+    tab = opened_on(kim, today)
+    var unsaved: Text? = none
+    for i, attempt in attempts {
+      name = "Attempt {i}"
+      make(tab, attempt, name, today)
+      wait(4s)
+      was_saved = names_saved(kim).has(name)
+      expect (tab.is_visible(is_planned) or tab.is_visible(is_saved)) == was_saved
+      expect notices_in(tab) == []
+      unsaved = if was_saved { none } else { name }
+      wait(10s)
+    }
+
+    // Someone else's plan, or else the clock, takes the form away.
+    if tab.is_visible("Plan a challenge") {
+      kim.send(Server.challenges.plan(encore()))
+      wait(5s)
+    } else {
+      go_to_march(25)
+    }
+
+    if unsaved is some(name) {
+      expect notices_in(tab) is [notice] and notice.contains(name)
+    } else {
+      expect notices_in(tab) == []
+    }
   })
 }
