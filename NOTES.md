@@ -25,6 +25,10 @@ None.
 - The page never starts a challenge at once, or moves its last day to today, unless the coordinator has confirmed it. "Today" is in the time zone that's being saved, by the server's clock when the save arrives.
 - Such a save asks once, and says what can't be undone. Cancelling saves nothing, and keeps what was typed. No other save asks, including one that's refused.
 
+### Unsaved typing
+- Once the page has said that a plan or change is saved, it never says that it may not have been, whether or not it asked first.
+- Typing that wasn't saved is never lost without a word when someone else's save or the clock takes its form away. A notice quotes it, and any question about it is closed.
+
 ### Points
 - A day earns 1 point at 10% over the usual day, 2 at 25% and 3 at 50%, and never more than three.
 - A day's points always follow from that day's count and the walker's own usual day.
@@ -73,6 +77,7 @@ None.
 - "Final" and the end of the last day go by the server's clock and aren't saved, since a wrong clock mustn't end a challenge for good.
 - A count for "today" is refused if it arrives after that day has ended, as from a page that has fallen behind. The calendar still takes it.
 - The last day can be moved until it has ended, but not to a day that has passed.
+- When a challenge's date or time zone is locked, its field goes back to what's saved. If a question is open then, that waits for the answer, and confirming a change to the locked field is refused.
 - Missed days can be filled in until three days after the last day. Then the results are final.
 - In those three days, a coordinator can still rename the challenge or a team, delete an empty team, and review a usual day. The teams board no longer offers a new team, though the server still takes one from an old screen. None of that changes a score.
 - A usual day is 100 to 100,000 steps, and a day's count is 0 to 200,000. Targets are rounded up to a whole step.

@@ -33,7 +33,7 @@ The proofs are about the server, and the scoring that it shares with the page. T
 | **Saved counts.** Each is within its challenge's dates, and has just the points that it earns against its walker's usual day. An excused day never has one | |
 | **A walker's diary** has their saved usual day, their count and points for each day so far, their requests, and just the days that are waiting or excused | The totals in the coordinators' list of walkers, "Entered today", "Days with points" and streaks |
 | **Planning.** Only a coordinator plans or changes a challenge. A valid plan is accepted, but only once the one before is final, and if it starts today, only once it's confirmed. A challenge lasts 1 to 100 days, and neither end is ever set to a day that has passed. Changing it touches nothing else but the race's list | That a valid change is accepted, and saves what was typed |
-| **Asking first.** No plan or change starts a challenge at once, or moves its last day to today, unless the call says that it's confirmed | That the page only says so after asking, what the question says, and that no other change asks |
+| **Asking first.** No plan or change starts a challenge at once, or moves its last day to today, unless the call says that it's confirmed | That the page only says so after asking, what the question says, and that no other change asks. That a saved plan or change gets no notice about unsaved typing, and that an unsaved one does when its form goes away |
 | **After the start,** an approved usual day, the first day and the time zone can't change | |
 | **After the last day,** the dates, who is on each team, and the requests and excuses can't change. Counts still can for three days, so the winner can too | That the challenge and its teams can still be renamed |
 | **Once the results are final,** nothing in that challenge changes, except that people go by their current names | |
@@ -68,7 +68,9 @@ Tests read back the page's figures, lists and drawings, and cover stale screens,
 
 The page uses the starter's look, data tables, the sortable board, dialogs, menus, toasts, tooltips, the combobox, avatars and icons. It leaves out tabs, since each screen has an address of its own. The track and the calendar aren't data tables, since they're drawings with nothing to sort or filter, and this copy of Stet has no part for a chart. Nor are the race's list of changes and a walker's requests, which are sentences in a fixed order.
 
-site/catalogs/en.json rewords Stet's message about someone else's edit, so that no words follow the name that it quotes. Its notices about your own unsaved typing still quote that as it was typed.
+The Challenge screen asks its questions in a `dialog.AlertDialog`, whose Confirm sends the form again. With `dialog.confirm`, Stet would quote a confirmed save as unsaved typing, since the server refused its first try.
+
+site/catalogs/en.json rewords Stet's message about someone else's edit, so that no words follow the name that it quotes. Its notices about your own unsaved typing still quote that as it was typed. But if an unsaved date was put back when its field was locked, they give the date that was put back.
 
 ## Putting it online
 Stet's pages are experimental, and `stet doc KNOWN.pages` lists their known bugs.

@@ -7,7 +7,7 @@ import ./challenges { Season }
 import ./changes
 import ./main { play }
 import ./people { invited }
-import ./scenes { Contest, ending_on, go_to_march, lined_up, tenth_day }
+import ./scenes { Contest, ending_on, go_to_march, lined_up, planned, tenth_day }
 import ./usuals
 
 with scenarios, test_tabs
@@ -128,8 +128,8 @@ test "a save asks just when it starts the challenge or makes today its last day"
   play(() => {
     coordinator = signed_in("admin")
     if earlier is some((from, to)) {
-      planned = Challenge { ..spring(), first_day: march(from), last_day: march(to) }
-      coordinator.send(Server.challenges.plan(planned))
+      plan = Challenge { ..spring(), first_day: march(from), last_day: march(to) }
+      coordinator.send(Server.challenges.plan(plan))
     }
 
     move_clock(march(2).start_of_day() + 630m - Clock.now())
@@ -220,5 +220,79 @@ test "a confirmation doesn't undo what another coordinator has saved meanwhile" 
     wait(5s)
     answer(tab, true)
     expect saved_for(kim).challenge == theirs and not tab.is_visible("Your changes are saved.")
+  })
+}
+
+test "a confirmation that comes once its field is locked is refused, and saves none of the rest" {
+  play(() => {
+    (field, today, locked_on, why) = each(
+      (
+        "First day",
+        1,
+        2,
+        "The challenge has started, so its first day and time zone can't change.",
+      ),
+      ("Last day", 11, 16, "The last day has ended, so the teams and dates are fixed."),
+    )
+    kim = planned()
+    go_to_march(today)
+    tab = kim.open_tab("/challenge")
+    tab.type("Name", "March Miles")
+    tab.type(field, "{march(today)}")
+    tab.click("Save changes")
+    go_to_march(locked_on)
+    answer(tab, true)
+    expect tab.is_visible(why) and saved_for(kim).challenge == spring()
+
+    tab.click("Save changes")
+    expect saved_for(kim).challenge == Challenge { ..spring(), name: "March Miles" }
+  })
+}
+
+test "a question that didn't lead to a save is asked again, however the form is sent" {
+  play(() => {
+    (kim, tab) = asked_about_ending()
+    match each("escape", "enter", "outage", "someone else's change") {
+      "escape" => tab.press("escape")
+      "enter" => tab.press("enter")
+      "outage" => {
+        tab.set_network(:offline)
+        answer(tab, true)
+        wait(1m)
+        tab.set_network(:ok)
+      }
+      else => {
+        _ = invited("lee", :coordinator).0.send(ending_on(20))
+        wait(5s)
+        answer(tab, true)
+        tab.click("Keep mine")
+      }
+    }
+
+    wait(10s)
+    expect question_in(tab) is none
+    if each(true, false) { tab.click("Save changes") } else { tab.press_in("Name", "enter") }
+    expect question_in(tab) is some(asked) and asked.contains(ends)
+    expect saved_for(kim).challenge.last_day != march(11)
+  })
+}
+
+// In Auckland it's March 2, so Lee's last day would be today once Kim's time zone was saved.
+test "a confirmed start doesn't take in someone else's last day, which would be today" {
+  play(() => {
+    (kim, lee) = (planned(), invited("lee", :coordinator).0)
+    go_to_march(1)
+    tab = kim.open_tab("/challenge")
+    choose_zone(tab, "Pacific/Auckland")
+    if each(false, true) { tab.set_network(:late_reply(1s)) }
+    tab.click("Save changes")
+    theirs = lee.send(ending_on(2))
+    wait(5s)
+    expect question_in(tab) is some(asked) and not asked.contains(ends)
+    answer(tab, true)
+    expect saved_for(kim).challenge == theirs
+
+    tab.click("Save changes")
+    expect question_in(tab) is some(again) and again.contains(ends)
   })
 }

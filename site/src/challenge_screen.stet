@@ -35,53 +35,73 @@ view ChallengeScreen() at "/challenge" in Shell {
 view PlanForm(zones: [Text]) {
   var draft =
     Draft<Challenge>.blank().preset((edit new) => new.zone.set(locale.zone_name() else "UTC"))
+  var warning: Warning? = none
 
-  action plan(challenge: Challenge) {
+  action plan(challenge: Challenge, is_confirmed: Bool = false) {
     skip if running
 
-    await Server.challenges.plan(challenge) catch error {
-      if not await confirm_warning(error) { return }
-      await Server.challenges.plan(challenge, is_confirmed: true)
+    await Server.challenges.plan(challenge, is_confirmed: is_confirmed) catch error {
+      @warning = warning_in(error)
+      return
     }
 
     toasts.show("It's planned. Colleagues can now declare their usual day.", kind: :success)
   }
 
-  <form class="card plan-form" edits={edit @draft} key={0} on.submit={plan(form)}>
+  <form
+    class="card plan-form"
+    edits={edit @draft}
+    key={0}
+    on.submit={
+      @warning = none
+      plan(form)
+    }
+  >
     <ChallengeFields challenge={edit @draft} zones={zones} has_started={false} has_ended={false}/>
     <footer><button class="primary">"Plan the challenge"</button></footer>
+    if @warning is some(warning) { <Question warning={warning} on.close={@warning = none}/> }
   </form>
 }
 
 view ChangeForm(season: Season, zones: [Text]) {
   var draft = Draft.of(season.challenge)
+  var warning: Warning? = none
 
-  // What was typed in a field that's now disabled could be neither saved nor corrected.
+  // What was typed in a field that's now disabled could be neither saved nor corrected. It stays
+  // while a question is open, so that Confirm sends what was asked about.
   task restore_locked_fields {
-    run while season.has_started
+    run while season.has_started and @warning is none
 
     @draft.first_day.set(season.challenge.first_day)
     @draft.zone.set(season.challenge.zone)
   }
 
   task restore_last_day {
-    run while season.phase.has_ended()
+    run while season.phase.has_ended() and @warning is none
 
     @draft.last_day.set(season.challenge.last_day)
   }
 
-  action save(edited: Edit<Challenge>) {
+  action save(edited: Edit<Challenge>, is_confirmed: Bool = false) {
     skip if running
 
-    await Server.challenges.change(season.number, edited) catch error {
-      if not await confirm_warning(error) { return }
-      await Server.challenges.change(season.number, edited, is_confirmed: true)
+    await Server.challenges.change(season.number, edited, is_confirmed: is_confirmed) catch error {
+      @warning = warning_in(error)
+      return
     }
 
     toasts.show("Your changes are saved.", kind: :success)
   }
 
-  <form class="card" edits={edit @draft} key={season.number} on.submit={save(form)}>
+  <form
+    class="card"
+    edits={edit @draft}
+    key={season.number}
+    on.submit={
+      @warning = none
+      save(form)
+    }
+  >
     <ChallengeFields
       challenge={edit @draft}
       zones={zones}
@@ -89,18 +109,29 @@ view ChangeForm(season: Season, zones: [Text]) {
       has_ended={season.phase.has_ended()}
     />
     <footer><button class="primary">"Save changes"</button></footer>
+    if @warning is some(warning) { <Question warning={warning} on.close={@warning = none}/> }
   </form>
 }
 
 // The server says when to ask, since its clock says what day it is. Any other error is passed on.
-fn confirm_warning(error: CallError) -> Bool {
-  asked = Warning.from_name(error.code else "") else fail error
-  await dialog.confirm(
-    asked.question,
-    detail: asked.detail,
-    accept: "Confirm",
-    is_destructive: true,
-  )
+fn warning_in(error: CallError) -> Warning { Warning.from_name(error.code else "") else fail error }
+
+// This goes inside a form, which Confirm sends again with `is_confirmed`. `dialog.confirm` won't
+// do, since Stet takes a refused press's typing for unsaved until another press has saved it. Close
+// this before reading `form`, where someone else's change can end the handler.
+view Question(warning: Warning, on.close) {
+  <dialog.AlertDialog
+    aria-labelledby="question"
+    aria-describedby="question-detail"
+    on.close={on.close()}
+  >
+    <h2 id="question">{warning.question}</h2>
+    <p id="question-detail">{warning.detail}</p>
+    <div class="confirm-buttons">
+      <button type="button" autofocus on.click={on.close()}>"Cancel"</button>
+      <button class="danger" name="is_confirmed" value="true">"Confirm"</button>
+    </div>
+  </dialog.AlertDialog>
 }
 
 view ChallengeFields(
