@@ -3,25 +3,25 @@ import server/access_test { Customer }
 import server/scenarios { TestClient, anonymous }
 import server/two_worlds
 import ../share/excuse { Request }
-import ../share/schedule { encore, march, spring }
+import ../share/samples { encore, march, spring }
 import ../share/team { Team }
 import ../share/usual { Note }
-import ./account { joined, signed_in }
-import ./diaries
-import ./main { play }
-import ./people { invited }
-import ./scenes {
-  add_team, approve_usual, asking, back_on, declared, excuse_for, go_to_march, id_of,
-  latest_request, moving, placed, planned, seen_by, walked,
-}
-import ./usuals
 import ./challenges
 import ./changes
+import ./diaries
 import ./excuses { ListedRequest }
-import ./roster { Declaration }
-import ./teams
+import ./main { play }
+import ./people
 import ./race
 import ./results
+import ./roster { Declaration }
+import ./scenes {
+  add_team, approve_usual, asking, back_on, declared, excuse_for, go_to_march, latest_request,
+  moving, placed, planned, seen_by, walked,
+}
+import ./teams
+import ./users { id_of, invited, joined, signed_in }
+import ./usuals
 
 with scenarios
 

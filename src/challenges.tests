@@ -1,11 +1,11 @@
 import tasks
 import test_tabs { css }
 import server/scenarios { anonymous }
-import ../share/schedule { encore, march, spring }
-import ./account { joined, signed_in }
-import ./diaries { coordinator_and_ann }
+import ../share/samples { encore, march, spring }
+import ./diaries
 import ./main { play }
-import ./scenes { go_to_march, planned, refusal, walked }
+import ./scenes { coordinator_and_ann, go_to_march, planned, refusal, walked }
+import ./users { joined, signed_in }
 
 test "a new server has no challenge, and tells a visitor nothing" with scenarios, test_tabs {
   play(() => {

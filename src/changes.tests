@@ -2,17 +2,18 @@ import calls { Edit }
 import tasks
 import test_tabs { BrowserTab, css }
 import server/scenarios { wait }
-import ../share/schedule { Challenge, encore, march }
+import ../share/samples { encore, march }
+import ../share/schedule { Challenge }
 import ../share/team { Team }
 import ./challenges
 import ./diaries
 import ./main { play }
-import ./people { invited }
 import ./scenes {
-  Contest, add_team, approve_usual, declared, ending_on, go_to_march, hares_and_owls, id_of, moving,
+  Contest, add_team, approve_usual, declared, ending_on, go_to_march, hares_and_owls, moving,
   placed, planned, scores,
 }
 import ./teams
+import ./users { id_of, invited }
 
 with scenarios, test_tabs
 

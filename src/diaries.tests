@@ -1,21 +1,14 @@
 import tasks
 import server/scenarios { TestClient, anonymous, kill, start }
-import ../share/schedule { march }
+import ../share/samples { march }
 import ./main { play }
 import ./scenes {
-  add_team, approve_usual, declared, go_to_march, id_of, placed, planned, refusal, walked,
+  approve_usual, coordinator_and_ann, declared, go_to_march, placed, refusal, walked,
 }
+import ./users { id_of }
 import ./usuals
 
 with scenarios
-
-// It's March 4, the challenge's third day. Ann's targets are 4,400, 5,000 and 6,000.
-pub fn coordinator_and_ann() -> (TestClient, TestClient) {
-  coordinator = planned()
-  ann = placed(coordinator, "ann", 4_000, add_team(coordinator, "Hares"))
-  go_to_march(4)
-  (coordinator, ann)
-}
 
 fn days_of(walker: TestClient) -> List<(Steps?, Points)> {
   (walker.send(Server.diaries.mine())?.days else []).map(day => (day.steps, day.points))

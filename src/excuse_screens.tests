@@ -1,15 +1,16 @@
 // Asking, deciding and coming back, through the page.
 import test_tabs { BrowserTab, css }
 import server/scenarios { wait }
-import ../share/schedule { encore }
+import ../share/samples { encore }
 import ./challenges
+import ./excuses
 import ./main { play }
-import ./people { invited }
+import ./people
 import ./scenes {
   Contest, approve_usual, asking, back_on, declared, ending_on, entering, excuse_for, go_to_march,
-  id_of, latest_request, moving, tenth_day,
+  latest_request, moving, tenth_day,
 }
-import ./excuses
+import ./users { id_of, invited }
 import ./usuals
 
 with scenarios, test_tabs

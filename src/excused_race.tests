@@ -2,14 +2,15 @@
 import calls { Edit }
 import test_tabs { BrowserTab, css }
 import server/scenarios { wait }
-import ../share/schedule { encore, spring }
+import ../share/samples { encore, spring }
 import ./challenges
 import ./diaries
 import ./main { play }
 import ./scenes {
-  Contest, add_team, back_on, ending_on, entering, excuse_for, go_to_march, id_of, moving, scores,
+  Contest, add_team, back_on, ending_on, entering, excuse_for, go_to_march, moving, scores,
   tenth_day,
 }
+import ./users { id_of }
 
 with scenarios, test_tabs
 

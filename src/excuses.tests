@@ -1,16 +1,16 @@
 import tasks
 import server/scenarios { TestClient }
 import ../share/change { Change }
-import ../share/schedule { march }
-import ./account { signed_in }
+import ../share/samples { march, march_days }
 import ./diaries
 import ./main { play }
-import ./people { invited }
+import ./people
 import ./race
 import ./scenes {
-  Contest, approve_usual, asking, back_on, entering, excuse_for, go_to_march, id_of, latest_request,
+  Contest, approve_usual, asking, back_on, entering, excuse_for, go_to_march, latest_request,
   lined_up, moving, refusal, scores, tenth_day, waiting_for,
 }
+import ./users { id_of, invited, signed_in }
 import ./usuals
 
 with scenarios
@@ -21,8 +21,6 @@ const is_waiting = "That day takes no count while a request to be excused is wai
 fn outcomes(walker: TestClient) -> List<Outcome> {
   (walker.send(Server.diaries.mine())?.requests else []).map(it => it.request.outcome)
 }
-
-fn march_days(first: Int, last: Int) -> Run { Run { first: march(first), last: march(last) } }
 
 // Who made each line, whom it's about and what it says, oldest first.
 fn lines_for(client: TestClient) -> List<(Text, Text?, Change)> {

@@ -1,11 +1,12 @@
 // What becomes of an invitation when its sender is disabled or demoted.
 import tasks
 import server/scenarios { TestClient, anonymous, checkpoint, start }
-import ./account { mailed_code, signed_in }
+import ./account
 import ./main { play, play_forgetting_senders }
-import ./people { id_of, invited }
+import ./people
 import ./reset
 import ./roles { Role }
+import ./users { invited, listed_id, mailed_code, signed_in }
 
 with scenarios
 
@@ -37,7 +38,7 @@ test "removing a coordinator deletes just their unaccepted invitations to coordi
     (admin, (kim, kim_id)) = (signed_in("admin"), invited("kim", :coordinator))
     (lee, max) = (invite(kim, "lee", :coordinator), invite(kim, "max", :coordinator))
     (ned, oz) = (invite(kim, "ned", :walker), invite(kim, "oz", :walker))
-    kim.send(Server.people.set_role(id_of(kim, "oz"), :coordinator))
+    kim.send(Server.people.set_role(listed_id(kim, "oz"), :coordinator))
     expect accept(max)
 
     admin.send(
@@ -82,7 +83,7 @@ test "a call that removes no coordinator deletes no invitation" {
     expect accept(lee)
 
     admin.send(Server.people.set_role(kim_id, :walker))
-    admin.send(Server.people.set_role(id_of(admin, "ned"), :coordinator))
+    admin.send(Server.people.set_role(listed_id(admin, "ned"), :coordinator))
     admin.send(Server.people.set_disabled(kim_id, true))
     expect accept(ned)
   })
@@ -133,7 +134,7 @@ test "invitations last just as long as the model says" (steps: [Step; 16]) {
           model[guest] = Invitee { sender, role }
         }
         :give_role(guest, role) => if edit model.get(guest) is some(invitee) {
-          admin.send(Server.people.set_role(id_of(admin, guest.name), role))
+          admin.send(Server.people.set_role(listed_id(admin, guest.name), role))
           invitee.role = role
         }
         :open_link(guest) => if links.swap_remove(guest) is some(code) {
@@ -141,12 +142,12 @@ test "invitations last just as long as the model says" (steps: [Step; 16]) {
           if edit model.get(guest) is some(invitee) { invitee.has_accepted = true }
         }
         :delete(guest) => if model.get(guest)?.has_accepted == false {
-          admin.send(Server.people.withdraw(id_of(admin, guest.name)))
+          admin.send(Server.people.withdraw(listed_id(admin, guest.name)))
           _ = model.swap_remove(guest)
         }
         :disable(sender) | :demote(sender) => {
           // They're let back at once, which mustn't bring an invitation back.
-          id = id_of(admin, sender.name)
+          id = listed_id(admin, sender.name)
           if step is :disable(_) {
             for is_disabled in [true, false] {
               admin.send(Server.people.set_disabled(id, is_disabled))

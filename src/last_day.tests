@@ -2,16 +2,17 @@
 import calls { Edit }
 import test_tabs { css }
 import server/scenarios { move_clock }
-import ../share/schedule { Challenge, march, spring }
-import ./account { joined }
+import ../share/samples { march, spring }
+import ../share/schedule { Challenge }
 import ./challenges
 import ./changes
 import ./diaries
 import ./main { play }
 import ./scenes {
-  Contest, declared, ending_on, go_to_march, hares_and_owls, id_of, moving, refusal, scores,
+  Contest, declared, ending_on, go_to_march, hares_and_owls, moving, refusal, scores,
 }
 import ./teams
+import ./users { id_of, joined }
 
 with scenarios
 

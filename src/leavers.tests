@@ -3,9 +3,9 @@ import tasks
 import test_tabs { css, role }
 import server/scenarios { wait }
 import ./main { play }
-import ./people { invited }
-import ./scenes { Contest, declared, go_to_march, hares_and_owls, id_of, moving, refusal, scores }
-import ./teams { lineups }
+import ./people
+import ./scenes { Contest, declared, go_to_march, hares_and_owls, lineups, moving, refusal, scores }
+import ./users { id_of, invited }
 
 with scenarios, test_tabs
 

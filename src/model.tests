@@ -5,10 +5,10 @@ import server/scenarios { TestClient, kill, move_clock, start, wait }
 import ../share/change { Change }
 import ../share/excuse { Outcome, Request, Run }
 import ../share/ranking { Tally }
-import ../share/schedule { Challenge, march }
+import ../share/samples { march }
+import ../share/schedule { Challenge }
 import ../share/team { Team, TeamName }
 import ../share/usual { Review, Usual }
-import ./account { joined, signed_in }
 import ./challenges
 import ./changes
 import ./diaries
@@ -17,10 +17,10 @@ import ./main { play }
 import ./people
 import ./plain_model { Dates, Entrant, Event, Model, Notice, Nth, Plea, Round, Who, Zone, figures }
 import ./race { Standing }
-import ./results { rows_for }
 import ./roster { Declaration }
-import ./scenes { id_of }
+import ./scenes { rows_for }
 import ./teams
+import ./users { id_of, joined, signed_in }
 import ./usuals
 
 with scenarios

@@ -2,16 +2,18 @@
 import calls { Edit }
 import test_tabs { BrowserTab, css, role }
 import server/scenarios { TestClient, wait }
-import ../share/schedule { Challenge, encore, spring }
+import ../share/samples { encore, spring }
+import ../share/schedule { Challenge }
 import ../share/team { Team }
 import ./account
 import ./challenges
 import ./main { play }
 import ./scenes {
-  Contest, approve_usual, asking, back_on, declared, excuse_for, go_to_march, id_of, lined_up,
-  moving, planned, refusal, tenth_day, walked,
+  Contest, approve_usual, asking, back_on, declared, excuse_for, go_to_march, lined_up, moving,
+  planned, refusal, tenth_day, walked,
 }
 import ./teams
+import ./users { id_of }
 
 with scenarios, test_tabs
 

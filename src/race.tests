@@ -1,12 +1,13 @@
 import calls { Edit }
 import test_tabs { css }
 import server/scenarios { TestClient, anonymous, move_clock, wait }
-import ../share/schedule { Challenge, encore, march, spring }
-import ./account { joined, signed_in }
+import ../share/samples { encore, march, spring }
+import ../share/schedule { Challenge }
 import ./challenges
 import ./diaries
 import ./main { play }
 import ./scenes { add_team, go_to_march, moving, placed, planned, walked }
+import ./users { joined, signed_in }
 
 with scenarios
 

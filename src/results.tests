@@ -1,7 +1,7 @@
 import calls { Edit }
 import test_tabs { BrowserTab, css }
 import server/scenarios { TestClient, becomes_true, stored_rows, wait }
-import ../share/schedule { encore, march }
+import ../share/samples { encore, march }
 import ../share/team { Team }
 import ./account
 import ./challenges
@@ -9,8 +9,11 @@ import ./diaries
 import ./main { play }
 import ./people
 import ./roles { Role }
-import ./scenes { Contest, excuse_for, go_to_march, id_of, lined_up, moving, tenth_day }
+import ./scenes {
+  Contest, cells_for, excuse_for, go_to_march, lined_up, moving, rows_for, tenth_day,
+}
 import ./teams
+import ./users { id_of }
 
 with scenarios
 
@@ -33,17 +36,6 @@ fn named_field() -> Contest {
   }
 
   contest
-}
-
-// Each row below the heading, as a program would read it.
-fn cells_for(reader: TestClient, number: Int = 1) -> List<List<Text>> {
-  rows = csv.rows(reader.send(Server.results.sheet(number)).text, ',')
-  expect rows.all(row => row.size == 8)
-  rows[1..]
-}
-
-pub fn rows_for(reader: TestClient, number: Int = 1) -> List<Text> {
-  cells_for(reader, number).map(row => row.join(","))
 }
 
 const tenth_day_file =

@@ -2,8 +2,8 @@ import tasks
 import test_tabs { css }
 import server/scenarios { becomes_true, kill, start, wait }
 import ./main { play }
-import ./people { invited }
 import ./scenes { approve_usual, declared, go_to_march, planned, refusal, seen_by }
+import ./users { invited }
 
 with scenarios
 

@@ -1,71 +1,31 @@
-// Helpers that set a scene up, by the calls that the page would make.
+// Helpers that set a scene up and read it back, by the calls that the page would make.
 import calls { Edit, ExportCall, Seen }
+import csv
 import server/scenarios { TestClient, move_clock, wait }
 import ../share/excuse { Reason }
-import ../share/schedule { Challenge, march, spring }
+import ../share/samples { march, spring }
+import ../share/schedule { Challenge }
 import ../share/scoring { Points, Steps, UsualSteps }
 import ../share/team { Mascot, Team }
-import ./account { joined, signed_in }
+import ./account
 import ./challenges
 import ./diaries
 import ./excuses { ListedRequest }
 import ./race
+import ./results
 import ./roster { Declaration }
 import ./teams
+import ./users { id_of, joined, signed_in }
 import ./usuals
 
-// Plans challenge 1, which runs from March 2 to March 15, and returns its coordinator.
-pub fn planned(zone: Str = "UTC") -> TestClient {
-  coordinator = signed_in("admin")
-  coordinator.send(Server.challenges.plan(Challenge { ..spring(), zone }))
-  coordinator
-}
+// ## Scenes to start from
 
-pub fn declared(name: Str, usual_steps: UsualSteps) -> TestClient {
-  walker = joined(name)
-  walker.send(Server.usuals.declare(1, usual_steps))
-  walker
-}
-
-pub fn id_of(client: TestClient) -> Text { client.send(Server.account.me()).id }
-
-// The walker's declaration, as the coordinator's screen would show it now.
-pub fn seen_by(coordinator: TestClient, walker: TestClient) -> Seen<Declaration> {
-  (id, walkers) = (id_of(walker), coordinator.send(Server.roster.current())?.walkers else [])
-  listed = walkers.first_where(it => it.declaration.walker_id == id) else panic("not listed")
-  Seen.of(listed.declaration)
-}
-
-pub fn approve_usual(coordinator: TestClient, walker: TestClient) {
-  coordinator.send(Server.roster.approve(seen_by(coordinator, walker)))
-}
-
-pub fn add_team(coordinator: TestClient, name: Str, mascot: Mascot = :rabbit) -> Text {
-  coordinator.send(Server.teams.add(1, Team { name, mascot }))
-}
-
-pub fn moving(walker: TestClient, from: Text?, to: Text?) -> ExportCall<()> {
-  Server.teams.place(1, id_of(walker), from, to)
-}
-
-// Returns a new walker, who is approved and on this team.
-pub fn placed(
-  coordinator: TestClient,
-  name: Str,
-  usual_steps: UsualSteps,
-  team_id: Text,
-) -> TestClient {
-  walker = declared(name, usual_steps)
-  approve_usual(coordinator, walker)
-  coordinator.send(moving(walker, none, team_id))
-  walker
-}
-
-// Enters these counts, one for each day from March 2 on.
-pub fn walked(walker: TestClient, counts: [Steps]) {
-  for i, steps in counts {
-    _ = walker.send(Server.diaries.enter(1, march(2 + i), steps))
-  }
+// It's March 4, the challenge's third day. Ann's targets are 4,400, 5,000 and 6,000.
+pub fn coordinator_and_ann() -> (TestClient, TestClient) {
+  coordinator = planned()
+  ann = placed(coordinator, "ann", 4_000, add_team(coordinator, "Hares"))
+  go_to_march(4)
+  (coordinator, ann)
 }
 
 pub data Contest {
@@ -113,9 +73,97 @@ pub fn tenth_day() -> Contest {
   contest
 }
 
+// ## Steps in setting a scene up
+
+// Plans challenge 1, which runs from March 2 to March 15, and returns its coordinator.
+pub fn planned(zone: Str = "UTC") -> TestClient {
+  coordinator = signed_in("admin")
+  coordinator.send(Server.challenges.plan(Challenge { ..spring(), zone }))
+  coordinator
+}
+
+pub fn declared(name: Str, usual_steps: UsualSteps) -> TestClient {
+  walker = joined(name)
+  walker.send(Server.usuals.declare(1, usual_steps))
+  walker
+}
+
+pub fn approve_usual(coordinator: TestClient, walker: TestClient) {
+  coordinator.send(Server.roster.approve(seen_by(coordinator, walker)))
+}
+
+pub fn add_team(coordinator: TestClient, name: Str, mascot: Mascot = :rabbit) -> Text {
+  coordinator.send(Server.teams.add(1, Team { name, mascot }))
+}
+
+// Returns a new walker, who is approved and on this team.
+pub fn placed(
+  coordinator: TestClient,
+  name: Str,
+  usual_steps: UsualSteps,
+  team_id: Text,
+) -> TestClient {
+  walker = declared(name, usual_steps)
+  approve_usual(coordinator, walker)
+  coordinator.send(moving(walker, none, team_id))
+  walker
+}
+
+// Enters these counts, one for each day from March 2 on.
+pub fn walked(walker: TestClient, counts: [Steps]) {
+  for i, steps in counts {
+    _ = walker.send(Server.diaries.enter(1, march(2 + i), steps))
+  }
+}
+
+pub fn excuse_for(coordinator: TestClient, walker: TestClient, first: Int, last: Int) {
+  walker.send(asking(first, last))
+  coordinator.send(Server.excuses.approve(latest_request(walker)))
+}
+
+// Skips to that day's noon, and lets any open pages catch up.
+pub fn go_to_march(day: Int) {
+  move_clock(march(day).start_of_day() + 12h - Clock.now())
+  wait(5s)
+}
+
+// ## Calls, for a test to send or to pass to `refusal`
+
+pub fn moving(walker: TestClient, from: Text?, to: Text?) -> ExportCall<()> {
+  Server.teams.place(1, id_of(walker), from, to)
+}
+
+pub fn entering(day: Int) -> ExportCall<Points> { Server.diaries.enter(1, march(day), 6_000) }
+
 // Asks to be excused for these days of March.
 pub fn asking(first: Int, last: Int, reason: Reason = "Flu") -> ExportCall<()> {
   Server.excuses.ask(1, march(first), march(last), reason)
+}
+
+// Ends the walker's latest excuse, so that this day of March counts again.
+pub fn back_on(walker: TestClient, day: Int) -> ExportCall<()> {
+  Server.excuses.end_early(latest_request(walker), march(day))
+}
+
+// Moves the last day from March 15 to this day of March.
+pub fn ending_on(day: Int, is_confirmed: Bool = false) -> ExportCall<Challenge> {
+  edited = Edit.of(spring(), Challenge { ..spring(), last_day: march(day) })
+  Server.challenges.change(1, edited, is_confirmed: is_confirmed)
+}
+
+// ## Reading back what the server has
+
+// Returns what the person is told when the server refuses their call.
+pub fn refusal<T: Owned>(client: TestClient, call: ExportCall<T>) -> Text {
+  _ = client.send(call) catch error { return error.message }
+  "(it wasn't refused)"
+}
+
+// The walker's declaration, as the coordinator's screen would show it now.
+pub fn seen_by(coordinator: TestClient, walker: TestClient) -> Seen<Declaration> {
+  (id, walkers) = (id_of(walker), coordinator.send(Server.roster.current())?.walkers else [])
+  listed = walkers.first_where(it => it.declaration.walker_id == id) else panic("not listed")
+  Seen.of(listed.declaration)
 }
 
 // The requests that the coordinator's screen would show as waiting.
@@ -129,17 +177,14 @@ pub fn latest_request(walker: TestClient) -> Seen<ListedRequest> {
   Seen.of(requests.last() else panic("they haven't asked"))
 }
 
-pub fn excuse_for(coordinator: TestClient, walker: TestClient, first: Int, last: Int) {
-  walker.send(asking(first, last))
-  coordinator.send(Server.excuses.approve(latest_request(walker)))
+// Each team's name and walkers, as in "Hares: ann bo".
+pub fn lineups(coordinator: TestClient) -> List<Text> {
+  shown = coordinator.send(Server.teams.board()) else panic("a challenge is planned")
+  shown.teams.map(listed => {
+    names = shown.walkers.filter(it => it.team_id == listed.id).map(it => it.name)
+    "{listed.team.name}: {names.join(" ")}"
+  })
 }
-
-// Ends the walker's latest excuse, so that this day of March counts again.
-pub fn back_on(walker: TestClient, day: Int) -> ExportCall<()> {
-  Server.excuses.end_early(latest_request(walker), march(day))
-}
-
-pub fn entering(day: Int) -> ExportCall<Points> { Server.diaries.enter(1, march(day), 6_000) }
 
 // Each team's points per member, from the leader down, as in "Owls 4.00".
 pub fn scores(client: TestClient) -> List<Text> {
@@ -147,20 +192,13 @@ pub fn scores(client: TestClient) -> List<Text> {
   listed.map(it => "{it.team.name} {it.tally.shown_score()}")
 }
 
-// Moves the last day from March 15 to this day of March.
-pub fn ending_on(day: Int, is_confirmed: Bool = false) -> ExportCall<Challenge> {
-  edited = Edit.of(spring(), Challenge { ..spring(), last_day: march(day) })
-  Server.challenges.change(1, edited, is_confirmed: is_confirmed)
+// Each row of the results file below its heading, as a program would read it.
+pub fn cells_for(reader: TestClient, number: Int = 1) -> List<List<Text>> {
+  rows = csv.rows(reader.send(Server.results.sheet(number)).text, ',')
+  expect rows.all(row => row.size == 8)
+  rows[1..]
 }
 
-// Skips to that day's noon, and lets any open pages catch up.
-pub fn go_to_march(day: Int) {
-  move_clock(march(day).start_of_day() + 12h - Clock.now())
-  wait(5s)
-}
-
-// Returns what the person is told when the server refuses their call.
-pub fn refusal<T: Owned>(client: TestClient, call: ExportCall<T>) -> Text {
-  _ = client.send(call) catch error { return error.message }
-  "(it wasn't refused)"
+pub fn rows_for(reader: TestClient, number: Int = 1) -> List<Text> {
+  cells_for(reader, number).map(row => row.join(","))
 }

@@ -2,17 +2,18 @@
 import calls { Edit }
 import test_tabs { css }
 import server/scenarios
-import ../share/schedule { Challenge, spring }
+import ../share/samples { spring }
+import ../share/schedule { Challenge }
 import ./account
 import ./challenges
-import ./diaries { coordinator_and_ann }
+import ./excuses
 import ./main { play }
 import ./roster
 import ./scenes {
-  add_team, asking, declared, go_to_march, id_of, latest_request, moving, placed, planned, seen_by,
-  walked,
+  add_team, asking, coordinator_and_ann, declared, go_to_march, latest_request, moving, placed,
+  planned, seen_by, walked,
 }
-import ./excuses
+import ./users { id_of }
 
 with scenarios, test_tabs
 

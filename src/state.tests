@@ -1,7 +1,7 @@
 // These tests break each rule in rules.stet on purpose. The mutations never do, so nothing else
 // would notice if a rule were weakened or removed.
 import ../share/excuse { Outcome }
-import ../share/schedule { encore, march, spring }
+import ../share/samples { encore, march, march_days, spring }
 import ../share/scoring { UsualSteps }
 import ../share/usual { Review }
 
@@ -34,8 +34,6 @@ fn set_day(edit db: State, walker_id: Text, march_day: Int, steps: Steps, points
   db.counts.put((1, walker_id, march(march_day)), Private(walker_id, steps))
   db.points.put((1, walker_id, march(march_day)), points)
 }
-
-fn march_days(first: Int, last: Int) -> Run { Run { first: march(first), last: march(last) } }
 
 fn set_request(edit db: State, walker_id: Text, days: Run, outcome: Outcome) {
   db.requests.put((1, walker_id, 0), Private(walker_id, Request { days, reason: "Flu", outcome }))

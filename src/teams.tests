@@ -1,23 +1,16 @@
 import tasks
 import test_tabs { css, role }
-import server/scenarios { TestClient, wait }
+import server/scenarios { wait }
 import ./main { play }
-import ./scenes {
-  add_team, approve_usual, declared, go_to_march, id_of, moving, placed, planned, refusal, seen_by,
-}
-import ./usuals
 import ./roster
+import ./scenes {
+  add_team, approve_usual, declared, go_to_march, lineups, moving, placed, planned, refusal,
+  seen_by,
+}
+import ./users { id_of }
+import ./usuals
 
 with scenarios
-
-// Each team's name and walkers, as in "Hares: ann bo".
-pub fn lineups(coordinator: TestClient) -> List<Text> {
-  shown = coordinator.send(Server.teams.board()) else panic("a challenge is planned")
-  shown.teams.map(listed => {
-    names = shown.walkers.filter(it => it.team_id == listed.id).map(it => it.name)
-    "{listed.team.name}: {names.join(" ")}"
-  })
-}
 
 test "only a coordinator places a walker, and only once they're approved" {
   play(() => {

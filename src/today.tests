@@ -2,14 +2,16 @@
 import calls { Edit }
 import test_tabs { BrowserTab, css, role }
 import server/scenarios { move_clock, wait }
-import ../share/schedule { Challenge, march, spring }
-import ./account { joined }
+import ../share/samples { march, spring }
+import ../share/schedule { Challenge }
 import ./challenges
-import ./diaries { coordinator_and_ann }
+import ./diaries
 import ./main { play }
 import ./scenes {
-  add_team, approve_usual, declared, go_to_march, id_of, moving, placed, planned, walked,
+  add_team, approve_usual, coordinator_and_ann, declared, go_to_march, moving, placed, planned,
+  walked,
 }
+import ./users { id_of, joined }
 
 with scenarios, test_tabs
 

@@ -1,12 +1,11 @@
 // Typing is quoted in a notice when its form goes away, but only if it wasn't saved.
 import test_tabs { BrowserTab, css }
 import server/scenarios { TestClient, wait }
-import ../share/schedule { encore, march }
-import ./account { signed_in }
+import ../share/samples { encore, march }
 import ./challenges
 import ./main { play }
-import ./people { invited }
 import ./scenes { go_to_march, planned }
+import ./users { invited, signed_in }
 
 with scenarios, test_tabs
 

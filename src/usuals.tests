@@ -1,8 +1,8 @@
 import test_tabs { css }
 import server/scenarios
-import ./account { joined }
 import ./main { play }
 import ./scenes { add_team, approve_usual, declared, go_to_march, moving, planned, refusal }
+import ./users { joined }
 
 test "a walker sees their targets as they type, and declares, changes and withdraws"
     with scenarios, test_tabs {

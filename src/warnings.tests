@@ -1,13 +1,13 @@
 // The question that's asked before a challenge starts at once, or its last day becomes today.
 import test_tabs { BrowserTab, css }
 import server/scenarios { TestClient, move_clock, wait }
-import ../share/schedule { Challenge, march, spring }
-import ./account { signed_in }
+import ../share/samples { encore, march, spring }
+import ../share/schedule { Challenge }
 import ./challenges { Season }
 import ./changes
 import ./main { play }
-import ./people { invited }
 import ./scenes { Contest, ending_on, go_to_march, lined_up, planned, tenth_day }
+import ./users { invited, signed_in }
 import ./usuals
 
 with scenarios, test_tabs
@@ -111,7 +111,7 @@ test "a plan for today alone asks once, and a later one doesn't ask" {
     tab.type("First day", "2027-03-22")
     tab.type("Last day", "2027-03-28")
     tab.click("Plan the challenge")
-    expect question_in(tab) is none and saved_for(kim).challenge == schedule.encore()
+    expect question_in(tab) is none and saved_for(kim).challenge == encore()
   })
 }
 

@@ -1,4 +1,4 @@
-import ../share/schedule { march, spring }
+import ../share/samples { march, spring }
 
 test "a challenge starts at midnight in its own time zone" {
   (zone, offset) = each(("UTC", 0h), ("Asia/Tokyo", 9h), ("America/New_York", -5h))
