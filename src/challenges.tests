@@ -4,7 +4,7 @@ import server/scenarios { anonymous }
 import ../share/samples { encore, march, spring }
 import ./diaries
 import ./main { play }
-import ./scenes { coordinator_and_ann, go_to_march, planned, refusal, walked }
+import ./scenes { ann_alone, changing_to, go_to_march, planned, refusal, walked }
 import ./users { joined, signed_in }
 
 test "a new server has no challenge, and tells a visitor nothing" with scenarios, test_tabs {
@@ -12,10 +12,6 @@ test "a new server has no challenge, and tells a visitor nothing" with scenarios
     expect joined("ann").open_tab("/").is_visible("No challenge is planned yet")
     expect anonymous().send(Server.challenges.current()) fails e and e.kind is :signed_out
   })
-}
-
-fn change_to(challenge: Challenge) -> calls.ExportCall<Challenge> {
-  Server.challenges.change(1, Edit.of(spring(), challenge))
 }
 
 test "a coordinator plans a challenge, after a slip with its dates" with scenarios, test_tabs {
@@ -61,9 +57,10 @@ test "once it has started, a challenge's end can move but its start can't"
     coordinator = planned()
     go_to_march(5)
     locked = "The challenge has started, so its first day and time zone can't change."
-    expect refusal(coordinator, change_to(Challenge { ..spring(), first_day: march(9) })) == locked
-    expect refusal(coordinator, change_to(Challenge { ..spring(), zone: "Asia/Tokyo" })) == locked
-    expect refusal(coordinator, change_to(Challenge { ..spring(), last_day: march(4) }))
+    expect refusal(coordinator, changing_to(Challenge { ..spring(), first_day: march(9) }))
+      == locked
+    expect refusal(coordinator, changing_to(Challenge { ..spring(), zone: "Asia/Tokyo" })) == locked
+    expect refusal(coordinator, changing_to(Challenge { ..spring(), last_day: march(4) }))
       == "That day has already passed."
 
     tab = coordinator.open_tab("/challenge")
@@ -77,17 +74,18 @@ test "once it has started, a challenge's end can move but its start can't"
 
 test "setting the server's clock back doesn't let new dates cut off a count" with scenarios {
   play(() => {
-    (coordinator, ann) = coordinator_and_ann()
+    (coordinator, ann) = ann_alone()
     walked(ann, [6_000, 6_000, 0])
     go_to_march(3)
-    expect refusal(coordinator, change_to(Challenge { ..spring(), last_day: march(3) }))
+    expect refusal(coordinator, changing_to(Challenge { ..spring(), last_day: march(3) }))
       == "Steps have already been entered for a later day."
 
     go_to_march(1)
     locked = "The challenge has started, so its first day and time zone can't change."
-    expect refusal(coordinator, change_to(Challenge { ..spring(), first_day: march(3) })) == locked
-    expect refusal(coordinator, change_to(Challenge { ..spring(), zone: "Asia/Tokyo" })) == locked
-    expect coordinator.send(change_to(Challenge { ..spring(), last_day: march(4) })) succeeds
+    expect refusal(coordinator, changing_to(Challenge { ..spring(), first_day: march(3) }))
+      == locked
+    expect refusal(coordinator, changing_to(Challenge { ..spring(), zone: "Asia/Tokyo" })) == locked
+    expect coordinator.send(changing_to(Challenge { ..spring(), last_day: march(4) })) succeeds
   })
 }
 
@@ -108,7 +106,7 @@ test "the next challenge waits for final results, which then stay as they are" w
     go_to_march(18)
     expect refusal(coordinator, next) == "Spring Stride has to finish before you can plan another."
     go_to_march(19)
-    expect refusal(coordinator, change_to(Challenge { ..spring(), last_day: march(31) }))
+    expect refusal(coordinator, changing_to(Challenge { ..spring(), last_day: march(31) }))
       == "That challenge is over, and its results are final."
     coordinator.send(next)
     expect coordinator.send(Server.challenges.current())?.number == 2
@@ -117,13 +115,13 @@ test "the next challenge waits for final results, which then stay as they are" w
 
 test "setting the server's clock back doesn't reopen an earlier challenge" with scenarios {
   play(() => {
-    (coordinator, ann) = coordinator_and_ann()
+    (coordinator, ann) = ann_alone()
     go_to_march(19)
     coordinator.send(Server.challenges.plan(encore()))
     go_to_march(15)
     too_late = "That challenge is over, and its results are final."
     expect refusal(ann, Server.diaries.enter(1, march(15), 6_000)) == too_late
-    expect refusal(coordinator, change_to(Challenge { ..spring(), last_day: march(31) }))
+    expect refusal(coordinator, changing_to(Challenge { ..spring(), last_day: march(31) }))
       == too_late
   })
 }
@@ -144,7 +142,7 @@ test "of two challenges that are planned at once, the second is refused" with sc
 
 test "the first screen says where the challenge stands" with scenarios, test_tabs {
   play(() => {
-    _ = planned().send(change_to(Challenge { ..spring(), first_day: march(6) }))
+    _ = planned().send(changing_to(Challenge { ..spring(), first_day: march(6) }))
     tab = joined("ann").open_tab("/")
     stages = [
       (1, "Starts in 5 days, on Sat, Mar 6"),

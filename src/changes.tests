@@ -9,11 +9,11 @@ import ./challenges
 import ./diaries
 import ./main { play }
 import ./scenes {
-  Contest, add_team, approve_usual, declared, ending_on, go_to_march, hares_and_owls, moving,
-  placed, planned, scores,
+  Contest, add_team, approve_usual, declared, ending_on, go_to_march, moving, placed, planned,
+  scores, two_days_entered,
 }
 import ./teams
-import ./users { id_of, invited }
+import ./users { id_of, invited, rename }
 
 with scenarios, test_tabs
 
@@ -25,7 +25,7 @@ fn lines_in(tab: BrowserTab) -> List<Text> {
 
 test "the race lists a move and a new last day, and keeps them when the next is planned" {
   play(() => {
-    Contest { coordinator, hares, owls, bo, cy, .. } = hares_and_owls()
+    Contest { coordinator, hares, owls, bo, cy, .. } = two_days_entered()
     tab = cy.open_tab("/race")
     expect tab.count(css(".changes")) == 0
 
@@ -52,7 +52,7 @@ test "the race lists a move and a new last day, and keeps them when the next is 
 
 test "a line keeps a team's old name, and follows a person's new one" {
   play(() => {
-    Contest { coordinator, hares, ann, cy, ed, .. } = hares_and_owls()
+    Contest { coordinator, hares, ann, cy, ed, .. } = two_days_entered()
     cats = add_team(coordinator, "Cats")
     coordinator.send(Server.teams.place_the_rest(1, [id_of(ed)]))
     coordinator.send(moving(ed, cats, none))
@@ -66,8 +66,8 @@ test "a line keeps a team's old name, and follows a person's new one" {
       "Mon, Mar 8: Coordinator moved ed from no team to Cats",
     ]
 
-    _ = coordinator.send(Server.account.rename(Edit.of("Coordinator", "Kim")))
-    _ = ed.send(Server.account.rename(Edit.of("ed", "Edna")))
+    rename(coordinator, "Kim")
+    rename(ed, "Edna")
     wait(5s)
     expect lines_in(tab)[0] == "Mon, Mar 8: Kim moved Edna from Cats to no team"
   })
@@ -113,7 +113,7 @@ test "the list has nothing from before the start, and shows even if no team is l
 
 test "coordinators who place one walker at once make just one line" {
   play(() => {
-    Contest { coordinator, owls, ed, .. } = hares_and_owls()
+    Contest { coordinator, owls, ed, .. } = two_days_entered()
     racing = [
       (coordinator, Server.teams.place_the_rest(1, [id_of(ed)])),
       (invited("kim", :coordinator).0, moving(ed, none, owls)),

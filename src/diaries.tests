@@ -2,9 +2,7 @@ import tasks
 import server/scenarios { TestClient, anonymous, kill, start }
 import ../share/samples { march }
 import ./main { play }
-import ./scenes {
-  approve_usual, coordinator_and_ann, declared, go_to_march, placed, refusal, walked,
-}
+import ./scenes { ann_alone, approve_usual, declared, go_to_march, placed, refusal, walked }
 import ./users { id_of }
 import ./usuals
 
@@ -16,7 +14,7 @@ fn days_of(walker: TestClient) -> List<(Steps?, Points)> {
 
 test "entering a day again replaces its count and its points, and clearing it removes both" {
   play(() => {
-    (_, ann) = coordinator_and_ann()
+    (_, ann) = ann_alone()
     walked(ann, [4_400, 200_000, 6_000])
     expect days_of(ann) == [(4_400, 1), (200_000, 3), (6_000, 3)]
     expect ann.send(Server.diaries.enter(1, march(3), 5_000)) == 2
@@ -27,7 +25,7 @@ test "entering a day again replaces its count and its points, and clearing it re
 
 test "steps are only entered for a day of the challenge that has begun" {
   play(() => {
-    (_, ann) = coordinator_and_ann()
+    (_, ann) = ann_alone()
     expect refusal(ann, Server.diaries.enter(1, march(5), 6_000)) == "That day hasn't begun yet."
     go_to_march(18)
     expect refusal(ann, Server.diaries.enter(1, march(each(1, 16)), 6_000))
@@ -37,7 +35,7 @@ test "steps are only entered for a day of the challenge that has begun" {
 
 test "missed days can be filled in for three days after the end, and no longer" {
   play(() => {
-    (_, ann) = coordinator_and_ann()
+    (_, ann) = ann_alone()
     go_to_march(18)
     expect ann.send(Server.diaries.enter(1, march(15), 6_000)) == 3
     go_to_march(19)
@@ -49,7 +47,7 @@ test "missed days can be filled in for three days after the end, and no longer" 
 
 test "a latecomer waits for a team, and then fills in the days that they missed" {
   play(() => {
-    (coordinator, _) = coordinator_and_ann()
+    (coordinator, _) = ann_alone()
     bo = declared("bo", 10_000)
     approve_usual(coordinator, bo)
     entering = Server.diaries.enter(1, march(2), 11_000)
@@ -62,7 +60,7 @@ test "a latecomer waits for a team, and then fills in the days that they missed"
 
 test "only the walker and a coordinator can read a diary, and not a teammate" {
   play(() => {
-    (coordinator, ann) = coordinator_and_ann()
+    (coordinator, ann) = ann_alone()
     bo = placed(coordinator, "bo", 9_000, ann.send(Server.diaries.mine())?.team?.id else "")
     walked(ann, [4_321])
     reading = Server.diaries.of_walker(1, id_of(ann))
@@ -74,7 +72,7 @@ test "only the walker and a coordinator can read a diary, and not a teammate" {
 
 test "when three devices enter one day at once, one count stands, with its own points" {
   play(() => {
-    (_, ann) = coordinator_and_ann()
+    (_, ann) = ann_alone()
     counts: List<Steps> = [4_400, 5_000, 6_000]
     simulate(only: [], () => {
       _ = tasks.map_index(3, i => ann.post_call(Server.diaries.enter(1, march(2), counts[i])))
@@ -86,7 +84,7 @@ test "when three devices enter one day at once, one count stands, with its own p
 
 test "an entry that's sent again after a restart doesn't undo a later one" {
   play(() => {
-    (_, ann) = coordinator_and_ann()
+    (_, ann) = ann_alone()
     same_call = ann.with_header("idempotency-key", "morning")
     walked(same_call, [4_400])
     walked(ann, [6_000])
@@ -99,7 +97,7 @@ test "an entry that's sent again after a restart doesn't undo a later one" {
 
 test "a count and its points are saved together, even if the server crashes or its disk fails" {
   play(() => {
-    (_, ann) = coordinator_and_ann()
+    (_, ann) = ann_alone()
     has_failed = simulate(() => ann.send(Server.diaries.enter(1, march(2), 5_000)) fails _)
     saved = days_of(ann)[0]
     expect saved == (5_000, 2) or (saved == (none, 0) and has_failed)
@@ -108,7 +106,7 @@ test "a count and its points are saved together, even if the server crashes or i
 
 test "setting the server's clock back doesn't unlock a usual day that has earned points" {
   play(() => {
-    (_, ann) = coordinator_and_ann()
+    (_, ann) = ann_alone()
     walked(ann, [4_400])
     go_to_march(1)
     expect refusal(ann, Server.usuals.declare(1, 1_000))

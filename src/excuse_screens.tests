@@ -6,10 +6,7 @@ import ./challenges
 import ./excuses
 import ./main { play }
 import ./people
-import ./scenes {
-  Contest, approve_usual, asking, back_on, declared, ending_on, entering, excuse_for, go_to_march,
-  latest_request, moving, tenth_day,
-}
+import ./scenes { Contest, approve_usual, asking, back_on, declared, ending_on, entering, excuse_for, go_to_march, latest_request, moving, ten_days_entered }
 import ./users { id_of, invited }
 import ./usuals
 
@@ -33,7 +30,7 @@ fn requests_in(tab: BrowserTab) -> List<Text> {
 
 test "a walker asks, and their days are marked as waiting until they withdraw" {
   play(() => {
-    tab = tenth_day().bo.open_tab("/")
+    tab = ten_days_entered().bo.open_tab("/")
     expect tab.has_text(css(".days .alert"), "You have 4 days to fill in.")
       and tab.is_visible(lapsing)
     tab.click("Ask to be excused")
@@ -60,7 +57,7 @@ test "a walker asks, and their days are marked as waiting until they withdraw" {
 
 test "excused days aren't to be filled in, and neither break nor lengthen a streak" {
   play(() => {
-    Contest { coordinator, bo, .. } = tenth_day()
+    Contest { coordinator, bo, .. } = ten_days_entered()
     excuse_for(coordinator, bo, 7, 13)
     tab = bo.open_tab("/")
     expect marks(tab) == List.filled(7, Text("Excused")) and tab.count(css(".days .alert")) == 0
@@ -83,7 +80,7 @@ test "excused days aren't to be filled in, and neither break nor lengthen a stre
 
 test "a coordinator finds a walker's requests, and cancels an excuse" {
   play(() => {
-    Contest { coordinator, bo, .. } = tenth_day()
+    Contest { coordinator, bo, .. } = ten_days_entered()
     excuse_for(coordinator, bo, 7, 13)
     bo.send(asking(14, 14, "Dentist"))
     tab = coordinator.open_tab("/walkers")
@@ -100,7 +97,7 @@ test "a coordinator finds a walker's requests, and cancels an excuse" {
 
 test "after the last day a waiting request has lapsed, and a past challenge keeps its requests" {
   play(() => {
-    Contest { coordinator, bo, .. } = tenth_day()
+    Contest { coordinator, bo, .. } = ten_days_entered()
     excuse_for(coordinator, bo, 14, 15)
     bo.send(asking(7, 13))
     tab = bo.open_tab("/")
@@ -122,7 +119,7 @@ test "after the last day a waiting request has lapsed, and a past challenge keep
 
 test "someone with no team can't ask, but still sees a request, and which days are ignored" {
   play(() => {
-    Contest { coordinator, hares, bo, ed, .. } = tenth_day()
+    Contest { coordinator, hares, bo, ed, .. } = ten_days_entered()
     expect ed.open_tab("/").count(css(".requests")) == 0
     excuse_for(coordinator, bo, 7, 13)
     coordinator.send(moving(bo, hares, none))
@@ -135,7 +132,7 @@ test "someone with no team can't ask, but still sees a request, and which days a
 
 test "requests wait beside the usual days, unless their walker is disabled, and are approved" {
   play(() => {
-    Contest { coordinator, bo, .. } = tenth_day()
+    Contest { coordinator, bo, .. } = ten_days_entered()
     (bo_id, _) = (id_of(bo), declared("flo", 4_000))
     bo.send(asking(7, 13))
     (today, office) = (coordinator.open_tab("/"), coordinator.open_tab("/walkers"))
@@ -163,7 +160,7 @@ fn entered_today(tab: BrowserTab) -> Text {
 
 test "\"Entered today\" leaves out a walker who is excused, but not one who has only asked" {
   play(() => {
-    Contest { coordinator, bo, .. } = tenth_day()
+    Contest { coordinator, bo, .. } = ten_days_entered()
     tab = coordinator.open_tab("/")
     expect entered_today(tab) == "2 of 4"
     bo.send(asking(7, 13))
@@ -177,7 +174,7 @@ test "\"Entered today\" leaves out a walker who is excused, but not one who has 
 
 test "an excuse only affects \"Entered today\" on its own days, and never \"On a team\"" {
   play(() => {
-    Contest { coordinator, bo, di, .. } = tenth_day()
+    Contest { coordinator, bo, di, .. } = ten_days_entered()
     excuse_for(coordinator, bo, 12, 13)
     excuse_for(coordinator, di, 13, 15)
     tab = coordinator.open_tab("/")
@@ -195,7 +192,7 @@ test "an excuse only affects \"Entered today\" on its own days, and never \"On a
 
 test "a walker sees that their request was declined, with any note" {
   play(() => {
-    Contest { coordinator, bo, .. } = tenth_day()
+    Contest { coordinator, bo, .. } = ten_days_entered()
     bo.send(asking(7, 15))
     office = coordinator.open_tab("/walkers")
     note = each("", " ", "Only the days you were off, please")
@@ -209,7 +206,7 @@ test "a walker sees that their request was declined, with any note" {
 
 test "an approval from an old screen isn't taken for the request that replaced it" {
   play(() => {
-    Contest { coordinator, bo, .. } = tenth_day()
+    Contest { coordinator, bo, .. } = ten_days_entered()
     bo.send(asking(7, 13))
     office = coordinator.open_tab("/walkers")
     office.set_network(:late_request(5s))
@@ -225,7 +222,7 @@ test "an approval from an old screen isn't taken for the request that replaced i
 
 test "a coordinator isn't offered their own request, or any once it has lapsed" {
   play(() => {
-    Contest { coordinator, owls, .. } = tenth_day()
+    Contest { coordinator, owls, .. } = ten_days_entered()
     lee = invited("lee", :coordinator).0
     lee.send(Server.usuals.declare(1, 4_000))
     approve_usual(coordinator, lee)
@@ -242,7 +239,7 @@ test "a coordinator isn't offered their own request, or any once it has lapsed" 
 
 test "the calendar goes on far enough to mark leave that's weeks away" {
   play(() => {
-    Contest { coordinator, bo, .. } = tenth_day()
+    Contest { coordinator, bo, .. } = ten_days_entered()
     _ = coordinator.send(ending_on(31))
     tab = bo.open_tab("/")
     expect tab.texts(css(".day small")).last() == "Mar 28"

@@ -6,10 +6,7 @@ import ../share/samples { encore, spring }
 import ./challenges
 import ./diaries
 import ./main { play }
-import ./scenes {
-  Contest, add_team, back_on, ending_on, entering, excuse_for, go_to_march, moving, scores,
-  tenth_day,
-}
+import ./scenes { Contest, add_team, back_on, ending_on, entering, excuse_for, go_to_march, moving, scores, ten_days_entered }
 import ./users { id_of }
 
 with scenarios, test_tabs
@@ -28,7 +25,7 @@ fn charted(tab: BrowserTab) -> List<Text> {
 
 test "someone who is excused for half the days so far counts as half a member" {
   play(() => {
-    Contest { coordinator, bo, cy, .. } = tenth_day()
+    Contest { coordinator, bo, cy, .. } = ten_days_entered()
     tab = cy.open_tab("/race")
     expect tab.texts(css(".score")) == ["18.00", "15.00"] and not tab.screen().contains("xcused")
     excuse_for(coordinator, bo, 7, 13)
@@ -54,7 +51,7 @@ test "someone who is excused for half the days so far counts as half a member" {
 
 test "days count again once an excuse is ended" {
   play(() => {
-    Contest { coordinator, bo, cy, .. } = tenth_day()
+    Contest { coordinator, bo, cy, .. } = ten_days_entered()
     excuse_for(coordinator, bo, 7, 13)
     bo.send(back_on(bo, 10))
     expect scores(cy) == ["Owls 18.00", "Hares 17.65"]
@@ -72,7 +69,7 @@ test "days count again once an excuse is ended" {
 
 test "excused days go with a walker, stop at the last day, and stay in their challenge" {
   play(() => {
-    Contest { coordinator, hares, owls, bo, cy, .. } = tenth_day()
+    Contest { coordinator, hares, owls, bo, cy, .. } = ten_days_entered()
     excuse_for(coordinator, bo, 7, 13)
     coordinator.send(moving(bo, hares, owls))
     expect scores(cy) == ["Hares 20.00", "Owls 18.40"]
@@ -92,7 +89,7 @@ test "excused days go with a walker, stop at the last day, and stay in their cha
 
 test "excused days beyond the last day count again if it's moved back" {
   play(() => {
-    Contest { coordinator, bo, cy, .. } = tenth_day()
+    Contest { coordinator, bo, cy, .. } = ten_days_entered()
     excuse_for(coordinator, bo, 7, 13)
     shorter = coordinator.send(ending_on(12))
     _ = coordinator.send(Server.challenges.change(1, Edit.of(shorter, spring())))
@@ -103,7 +100,7 @@ test "excused days beyond the last day count again if it's moved back" {
 
 test "teams with the same exact score share a place, and none counts as under half its size" {
   play(() => {
-    Contest { coordinator, bo, di, ed, .. } = tenth_day()
+    Contest { coordinator, bo, di, ed, .. } = ten_days_entered()
     excuse_for(coordinator, bo, 7, 13)
     excuse_for(coordinator, di, 10, 11)
     coordinator.send(moving(ed, none, add_team(coordinator, "Cats", :cat)))
@@ -119,7 +116,7 @@ test "teams with the same exact score share a place, and none counts as under ha
 
 test "after the last day, the days that weren't excused can still be filled in" {
   play(() => {
-    Contest { coordinator, bo, .. } = tenth_day()
+    Contest { coordinator, bo, .. } = ten_days_entered()
     go_to_march(15)
     excuse_for(coordinator, bo, 7, 13)
     go_to_march(16)

@@ -6,10 +6,7 @@ import ./diaries
 import ./main { play }
 import ./people
 import ./race
-import ./scenes {
-  Contest, approve_usual, asking, back_on, entering, excuse_for, go_to_march, latest_request,
-  lined_up, moving, refusal, scores, tenth_day, waiting_for,
-}
+import ./scenes { Contest, approve_usual, asking, back_on, entering, excuse_for, go_to_march, latest_request, lined_up, moving, refusal, scores, ten_days_entered, waiting_for }
 import ./users { id_of, invited, signed_in }
 import ./usuals
 
@@ -33,7 +30,7 @@ fn race_and_lines(client: TestClient) -> (race.Race?, List<changes.ListedLine>) 
 
 test "a request has to be for blank days of the challenge, from someone on a team" {
   play(() => {
-    Contest { bo, ed, .. } = tenth_day()
+    Contest { bo, ed, .. } = ten_days_entered()
     expect refusal(bo, asking(6, 8)) == "March 6 already has a count."
     expect refusal(bo, asking(4, 8)) == "March 4 already has a count."
     expect refusal(bo, asking(14, 16)) == "That day isn't part of the challenge."
@@ -46,7 +43,7 @@ test "a request has to be for blank days of the challenge, from someone on a tea
 
 test "a reason has 1 to 200 characters, and isn't blank" {
   play(() => {
-    bo = tenth_day().bo
+    bo = ten_days_entered().bo
     for (reason, status) in [
       ("", 400),
       ("  ", 400),
@@ -77,7 +74,7 @@ test "a walker can ask from the start through the last day" {
 
 test "a waiting day takes no count and no other request, until it's withdrawn" {
   play(() => {
-    Contest { bo, di, .. } = tenth_day()
+    Contest { bo, di, .. } = ten_days_entered()
     bo.send(asking(7, 13))
     expect refusal(bo, entering(8)) == is_waiting
     expect refusal(bo, Server.diaries.enter_today(1, march(11), 6_000)) == is_waiting
@@ -97,7 +94,7 @@ test "a waiting day takes no count and no other request, until it's withdrawn" {
 
 test "an approval makes one line, and its days then take no count and no other request" {
   play(() => {
-    Contest { coordinator, bo, cy, .. } = tenth_day()
+    Contest { coordinator, bo, cy, .. } = ten_days_entered()
     shown = race_and_lines(cy)
     bo.send(asking(7, 13))
     expect waiting_for(coordinator) == [latest_request(bo).value] and race_and_lines(cy) == shown
@@ -122,7 +119,7 @@ test "an approval makes one line, and its days then take no count and no other r
 
 test "nobody decides their own request" {
   play(() => {
-    Contest { coordinator, owls, .. } = tenth_day()
+    Contest { coordinator, owls, .. } = ten_days_entered()
     lee = invited("lee", :coordinator).0
     lee.send(Server.usuals.declare(1, 4_000))
     approve_usual(coordinator, lee)
@@ -139,7 +136,7 @@ test "nobody decides their own request" {
 
 test "a decision is for the request that was seen, and a declined one leaves no trace" {
   play(() => {
-    Contest { coordinator, bo, cy, .. } = tenth_day()
+    Contest { coordinator, bo, cy, .. } = ten_days_entered()
     (shown, bo_id) = (race_and_lines(cy), id_of(bo))
     bo.send(asking(7, 13))
     stale = latest_request(bo)
@@ -163,7 +160,7 @@ test "a decision is for the request that was seen, and a declined one leaves no 
 
 test "a request that's still waiting after the last day lapses, and its days can be filled in" {
   play(() => {
-    Contest { coordinator, bo, cy, di, .. } = tenth_day()
+    Contest { coordinator, bo, cy, di, .. } = ten_days_entered()
     go_to_march(15)
     bo.send(asking(7, 13))
     seen = latest_request(bo)
@@ -184,7 +181,7 @@ test "a request that's still waiting after the last day lapses, and its days can
 
 test "the walker ends an excuse early, and a coordinator cancels what's left" {
   play(() => {
-    Contest { coordinator, bo, cy, .. } = tenth_day()
+    Contest { coordinator, bo, cy, .. } = ten_days_entered()
     excuse_for(coordinator, bo, 7, 13)
     stale = back_on(bo, 8)
     bo.send(back_on(bo, 10))
@@ -212,7 +209,7 @@ test "the walker ends an excuse early, and a coordinator cancels what's left" {
 
 test "after the last day, nobody can end an excuse, and its days still take no count" {
   play(() => {
-    Contest { coordinator, bo, .. } = tenth_day()
+    Contest { coordinator, bo, .. } = ten_days_entered()
     go_to_march(15)
     excuse_for(coordinator, bo, 7, 13)
     go_to_march(16)

@@ -9,7 +9,7 @@ import ./changes
 import ./diaries
 import ./main { play }
 import ./scenes {
-  Contest, declared, ending_on, go_to_march, hares_and_owls, moving, refusal, scores,
+  Contest, changing_to, declared, ending_on, go_to_march, moving, refusal, scores, two_days_entered,
 }
 import ./teams
 import ./users { id_of, joined }
@@ -20,7 +20,7 @@ const fixed = "The last day has ended, so the teams and dates are fixed."
 
 test "after the last day, a missed count can change the winner, but a coordinator can't" {
   play(() => {
-    Contest { coordinator, hares, owls, ann, bo, ed, .. } = hares_and_owls()
+    Contest { coordinator, hares, owls, ann, bo, ed, .. } = two_days_entered()
     go_to_march(17)
     expect refusal(coordinator, moving(bo, hares, none)) == fixed
     expect refusal(coordinator, moving(ann, hares, owls)) == fixed
@@ -30,7 +30,7 @@ test "after the last day, a missed count can change the winner, but a coordinato
     expect scores(ed) == ["Owls 4.00", "Hares 3.00"]
 
     renamed = Challenge { ..spring(), name: "March Miles" }
-    expect coordinator.send(Server.challenges.change(1, Edit.of(spring(), renamed))) == renamed
+    expect coordinator.send(changing_to(renamed)) == renamed
     _ = bo.send(Server.diaries.enter(1, march(15), 6_000))
     expect scores(ed) == ["Hares 4.50", "Owls 4.00"]
     expect ed.send(Server.changes.list(1)).is_empty()
@@ -39,7 +39,7 @@ test "after the last day, a missed count can change the winner, but a coordinato
 
 test "the last day ends at midnight in the challenge's time zone" {
   play(() => {
-    Contest { coordinator, hares, bo, .. } = hares_and_owls("America/New_York")
+    Contest { coordinator, hares, bo, .. } = two_days_entered("America/New_York")
     move_clock(march(16).start_of_day() + 3h + 59m - Clock.now())
     coordinator.send(moving(bo, hares, none))
     move_clock(march(16).start_of_day() + 4h - Clock.now())
@@ -53,7 +53,7 @@ test "the last day ends at midnight in the challenge's time zone" {
 test "the board stops offering moves and new teams, but a team can still be renamed"
     with test_tabs {
   play(() => {
-    tab = hares_and_owls().coordinator.open_tab("/teams")
+    tab = two_days_entered().coordinator.open_tab("/teams")
     go_to_march(15)
     expect tab.is_visible("Place evenly") and tab.is_visible("Choose a team for bo")
     expect tab.is_visible("New team") and not tab.is_visible(fixed)
@@ -74,7 +74,7 @@ test "the board stops offering moves and new teams, but a team can still be rena
 
 test "a new last day that's still unsaved at the end doesn't stop a renaming" with test_tabs {
   play(() => {
-    coordinator = hares_and_owls().coordinator
+    coordinator = two_days_entered().coordinator
     tab = coordinator.open_tab("/challenge")
     go_to_march(15)
     tab.type("Last day", "2027-03-20")
@@ -89,7 +89,7 @@ test "a new last day that's still unsaved at the end doesn't stop a renaming" wi
 
 test "whoever has no team is told that it's too late, however far they got" with test_tabs {
   play(() => {
-    Contest { coordinator, bo, ed, .. } = hares_and_owls()
+    Contest { coordinator, bo, ed, .. } = two_days_entered()
     too_late = "It's too late to join a team. {fixed}"
     tabs = [ed, declared("flo", 4_000), joined("gus"), coordinator].map(it => it.open_tab("/"))
     for day in [15, 16, 19] {

@@ -4,7 +4,9 @@ import test_tabs { css, role }
 import server/scenarios { wait }
 import ./main { play }
 import ./people
-import ./scenes { Contest, declared, go_to_march, hares_and_owls, lineups, moving, refusal, scores }
+import ./scenes {
+  Contest, declared, go_to_march, lineups, moving, refusal, scores, two_days_entered,
+}
 import ./users { id_of, invited }
 
 with scenarios, test_tabs
@@ -13,7 +15,7 @@ const disabled = "Their account is disabled, so they can't be put on a team."
 
 test "a leaver isn't put back on a team, even from an old screen, until they're enabled" {
   play(() => {
-    Contest { coordinator, hares, bo, .. } = hares_and_owls()
+    Contest { coordinator, hares, bo, .. } = two_days_entered()
     (kim, bo_id) = (invited("kim", :coordinator).0, id_of(bo))
     putting_back = moving(bo, none, hares)
     coordinator.send(moving(bo, hares, none))
@@ -39,7 +41,7 @@ test "a leaver isn't put back on a team, even from an old screen, until they're 
 
 test "a leaver isn't listed or counted as waiting, for approval or for a team" {
   play(() => {
-    Contest { coordinator, bo, ed, .. } = hares_and_owls()
+    Contest { coordinator, bo, ed, .. } = two_days_entered()
     leaver_ids = [bo, ed, declared("flo", 4_000)].map(id_of)
     _ = declared("gus", 4_000)
     (today, office) = (coordinator.open_tab("/"), coordinator.open_tab("/walkers"))
@@ -60,7 +62,7 @@ test "a leaver isn't listed or counted as waiting, for approval or for a team" {
 
 test "a leaver can be taken off their team on the last day, but not moved to another" {
   play(() => {
-    Contest { coordinator, hares, owls, bo, .. } = hares_and_owls()
+    Contest { coordinator, hares, owls, bo, .. } = two_days_entered()
     to_the_owls = moving(bo, hares, owls)
     coordinator.send(Server.people.set_disabled(id_of(bo), true))
     go_to_march(15)
@@ -79,7 +81,7 @@ test "a leaver can be taken off their team on the last day, but not moved to ano
 
 test "someone who leaves after the last day stays on their team" {
   play(() => {
-    Contest { coordinator, hares, bo, .. } = hares_and_owls()
+    Contest { coordinator, hares, bo, .. } = two_days_entered()
     taking_off = moving(bo, hares, none)
     go_to_march(17)
     coordinator.send(Server.people.set_disabled(id_of(bo), true))
@@ -93,7 +95,7 @@ test "someone who leaves after the last day stays on their team" {
 
 test "someone who is placed just as they're disabled is on the team only if that was accepted" {
   play(() => {
-    Contest { coordinator, owls, ed, .. } = hares_and_owls()
+    Contest { coordinator, owls, ed, .. } = two_days_entered()
     racing = [moving(ed, none, owls), Server.people.set_disabled(id_of(ed), true)]
     answers = simulate(only: [], () => tasks.map_index(2, i => refusal(coordinator, racing[i])))
     expect answers[1] == "(it wasn't refused)"

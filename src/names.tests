@@ -1,33 +1,17 @@
 // Whatever a name holds, the rest of its sentence reads as written.
-import calls { Edit }
 import test_tabs { BrowserTab, css, role }
-import server/scenarios { TestClient, wait }
+import server/scenarios { wait }
 import ../share/samples { encore, spring }
 import ../share/schedule { Challenge }
 import ../share/team { Team }
-import ./account
 import ./challenges
 import ./main { play }
-import ./scenes {
-  Contest, approve_usual, asking, back_on, declared, excuse_for, go_to_march, lined_up, moving,
-  planned, refusal, tenth_day, walked,
-}
-import ./teams
-import ./users { id_of }
+import ./scenes { Contest, approve_usual, asking, back_on, changing_to, declared, excuse_for, go_to_march, lined_up, moving, planned, refusal, rename_team, ten_days_entered, walked }
+import ./users { id_of, rename }
 
 with scenarios, test_tabs
 
 const override = "\u{202e}"
-
-fn rename(person: TestClient, name: Str) {
-  _ = person.send(Server.account.rename(Edit.of(person.send(Server.account.me()).name, name)))
-}
-
-fn rename_team(coordinator: TestClient, id: Str, name: Str) {
-  listed = coordinator.send(Server.teams.board())?.teams else []
-  was = listed.first_where(it => it.id == id)?.team else panic("it's on the board")
-  _ = coordinator.send(Server.teams.change(1, id, Edit.of(was, Team { ..was, name })))
-}
 
 // Where the bold words of the race's lines begin, which is how a test can tell their direction.
 fn bold_words(tab: BrowserTab) -> List<F64> {
@@ -36,7 +20,7 @@ fn bold_words(tab: BrowserTab) -> List<F64> {
 
 test "the race's lines are drawn from left to right, whatever the names in them" {
   play(() => {
-    Contest { coordinator, hares, owls, bo, cy, .. } = tenth_day()
+    Contest { coordinator, hares, owls, bo, cy, .. } = ten_days_entered()
     rename(bo, "Bo")
     excuse_for(coordinator, bo, 7, 10)
     rename_team(coordinator, hares, "Hares{override}")
@@ -99,7 +83,7 @@ test "on every screen, no name can change how the words around it read" {
     }
 
     renamed = Challenge { ..spring(), name: "Stride{ending}" }
-    _ = coordinator.send(Server.challenges.change(1, Edit.of(spring(), renamed)))
+    _ = coordinator.send(changing_to(renamed))
     check_is_shut_in(refusal(coordinator, Server.challenges.plan(encore())), ending)
     tab = coordinator.open_tab("/")
     look(ann.open_tab("/"), ending, "/")
@@ -140,7 +124,7 @@ test "a form's message about someone else's new name reads as written" {
     tab = coordinator.open_tab("/challenge")
     tab.type("Name", "Mine")
     theirs = Challenge { ..spring(), name: "Theirs{override}" }
-    _ = coordinator.send(Server.challenges.change(1, Edit.of(spring(), theirs)))
+    _ = coordinator.send(changing_to(theirs))
     wait(5s)
     tab.click("Save changes")
 
@@ -153,7 +137,7 @@ test "a form's message about someone else's new name reads as written" {
 
 test "a name that would break out of a <bdi> doesn't turn the race's lines around" {
   play(() => {
-    Contest { coordinator, hares, owls, bo, cy, .. } = tenth_day()
+    Contest { coordinator, hares, owls, bo, cy, .. } = ten_days_entered()
     coordinator.send(moving(bo, hares, owls))
     tab = cy.open_tab("/race")
     for escape in ["\u{2069}", "\u{2029}", "\u{85}", "\u{1c}", "\n", "\u{2068}", "\u{202c}"] {

@@ -1,4 +1,3 @@
-import calls { Edit }
 import test_tabs { css }
 import server/scenarios { TestClient, anonymous, move_clock, wait }
 import ../share/samples { encore, march, spring }
@@ -6,7 +5,7 @@ import ../share/schedule { Challenge }
 import ./challenges
 import ./diaries
 import ./main { play }
-import ./scenes { add_team, go_to_march, moving, placed, planned, walked }
+import ./scenes { add_team, changing_to, go_to_march, moving, placed, planned, walked }
 import ./users { joined, signed_in }
 
 with scenarios
@@ -14,7 +13,7 @@ with scenarios
 data Field { coordinator: TestClient, ann: TestClient, hares: Text, snails: Text }
 
 // It's March 4. The Hares have more points than the Snails, but fewer for each member.
-fn third_day() -> Field {
+fn hares_and_snails() -> Field {
   coordinator = planned()
   hares = add_team(coordinator, "Hares")
   (snails, _) = (add_team(coordinator, "Snails", :snail), add_team(coordinator, "Nobody", :cat))
@@ -34,7 +33,7 @@ fn table_for(client: TestClient, number: Int? = none) -> List<Text> {
 
 test "everyone who is signed in sees the teams ranked by points per member" {
   play(() => {
-    _ = third_day()
+    _ = hares_and_snails()
     expect table_for(joined("ed")) == ["1 Snails 4/1", "2 Hares 8/3"]
     expect anonymous().send(Server.race.standings(none)) fails e and e.kind is :signed_out
   })
@@ -42,7 +41,7 @@ test "everyone who is signed in sees the teams ranked by points per member" {
 
 test "a walker's points go with them to another team, or out of the race" {
   play(() => {
-    Field { coordinator, ann, hares, snails } = third_day()
+    Field { coordinator, ann, hares, snails } = hares_and_snails()
     coordinator.send(moving(ann, hares, snails))
     expect table_for(ann) == ["1 Snails 7/2", "2 Hares 5/2"]
     coordinator.send(moving(ann, snails, none))
@@ -57,7 +56,7 @@ fn plan_a_second(coordinator: TestClient) {
 
 test "the next challenge starts from nothing, and the last one keeps its results" {
   play(() => {
-    Field { coordinator, ann, .. } = third_day()
+    Field { coordinator, ann, .. } = hares_and_snails()
     plan_a_second(coordinator)
     expect table_for(ann).is_empty() and ann.send(Server.diaries.mine())?.usual is none
     expect table_for(ann, 1) == ["1 Snails 4/1", "2 Hares 8/3"]
@@ -68,7 +67,7 @@ test "the next challenge starts from nothing, and the last one keeps its results
 
 test "the race shows each team's place, score, lane and walkers" with test_tabs {
   play(() => {
-    tab = third_day().ann.open_tab("/")
+    tab = hares_and_snails().ann.open_tab("/")
     tab.click("Race")
     expect tab.texts(css(".rank")) == ["1", "2"] and tab.texts(css(".score")) == ["4.00", "2.67"]
     expect tab.texts(css(".who > *")) == ["Snails", "1 member", "Hares", "3 members · Your team"]
@@ -83,7 +82,7 @@ test "the race shows each team's place, score, lane and walkers" with test_tabs 
 
 test "a walker's squares are for the last seven days, and their total is for all" with test_tabs {
   play(() => {
-    ann = third_day().ann
+    ann = hares_and_snails().ann
     go_to_march(9)
     tab = ann.open_tab("/race")
     expect tab.texts(css(".latest span")).join("") == "1300000" + "2000000" + "0200000" + "0000000"
@@ -94,7 +93,7 @@ test "a walker's squares are for the last seven days, and their total is for all
 
 test "the days that a walker's squares stand for can be read without a mouse" with test_tabs {
   play(() => {
-    tab = third_day().ann.open_tab("/race")
+    tab = hares_and_snails().ann.open_tab("/race")
     expect tab.has_text(css(".walkers-heading"), "from Tue, Mar 2 to Thu, Mar 4")
     for day in 2..=20 {
       go_to_march(day)
@@ -112,7 +111,7 @@ test "the days that a walker's squares stand for can be read without a mouse" wi
 
 test "an open screen follows the race as a team draws level" with test_tabs {
   play(() => {
-    ann = third_day().ann
+    ann = hares_and_snails().ann
     tab = ann.open_tab(each("/", "/race"))
     walked(ann, [6_000, 5_000])
     wait(5s)
@@ -122,7 +121,7 @@ test "an open screen follows the race as a team draws level" with test_tabs {
 
 test "the winners are named once the results are final, and can be looked up later" with test_tabs {
   play(() => {
-    Field { coordinator, ann, .. } = third_day()
+    Field { coordinator, ann, .. } = hares_and_snails()
     go_to_march(18)
     tab = ann.open_tab("/race")
     expect tab.count(css(".winners")) == 0
@@ -138,7 +137,7 @@ test "the winners are named once the results are final, and can be looked up lat
 
 test "the chart plots each team's points per member so far, on each day" with test_tabs {
   play(() => {
-    tab = third_day().ann.open_tab("/race")
+    tab = hares_and_snails().ann.open_tab("/race")
     expect tab.texts(css(".y-axis span")) == ["4", "3", "2", "1", "0"]
 
     // The Snails have 0, 1 and 4, and the Hares have 4/3, 6/3 and 8/3.
@@ -151,7 +150,7 @@ test "the chart plots each team's points per member so far, on each day" with te
 
 test "the chart's axis has dates between the start and today, each under its day" with test_tabs {
   play(() => {
-    tab = third_day().ann.open_tab("/race")
+    tab = hares_and_snails().ann.open_tab("/race")
     expect tab.texts(css(".x-axis span")) == ["Start", "Mar 2", "Mar 3", "Mar 4"]
     go_to_march(11)
     expect tab.texts(css(".x-axis span")) == ["Start", "Mar 5", "Mar 8", "Mar 11"]
@@ -162,9 +161,9 @@ test "the chart's axis has dates between the start and today, each under its day
 test "the axis's dates don't overlap on a phone, however long the challenge" with test_tabs {
   set_time_limit(5m)
   play(() => {
-    coordinator = third_day().coordinator
+    coordinator = hares_and_snails().coordinator
     longest = Challenge { ..spring(), last_day: march(2).plus_days(99) else panic("it's in 2027") }
-    _ = coordinator.send(Server.challenges.change(1, Edit.of(spring(), longest)))
+    _ = coordinator.send(changing_to(longest))
     for day in [2, 4, 5, 12, 15, 20, 21, 40, 60, 80, 100] {
       move_clock(march(1).start_of_day() + 24h * day + 12h - Clock.now())
       tab = signed_in("ann").open_tab("/race")  // One session wouldn't last this long.

@@ -1,63 +1,50 @@
-import calls { Edit }
 import test_tabs { BrowserTab, css }
-import server/scenarios { TestClient, becomes_true, stored_rows, wait }
+import server/scenarios { becomes_true, stored_rows, wait }
 import ../share/samples { encore, march }
 import ../share/team { Team }
-import ./account
 import ./challenges
 import ./diaries
 import ./main { play }
 import ./people
 import ./roles { Role }
 import ./scenes {
-  Contest, cells_for, excuse_for, go_to_march, lined_up, moving, rows_for, tenth_day,
+  Contest, cells_for, excuse_for, go_to_march, lined_up, moving, rename_team, rows_for,
+  ten_days_entered,
 }
-import ./teams
-import ./users { id_of }
+import ./users { id_of, rename }
 
 with scenarios
 
-fn rename_walker(walker: TestClient, name: Str) {
-  _ = walker.send(Server.account.rename(Edit.of(walker.send(Server.account.me()).name, name)))
-}
-
-fn rename_owls(contest: Contest, name: Str) {
-  owls = Team { name: "Owls", mascot: :bird }
-  renaming = Server.teams.change(1, contest.owls, Edit.of(owls, Team { ..owls, name }))
-  _ = contest.coordinator.send(renaming)
-}
-
-// The tenth day, with the walkers' names capitalized.
-fn named_field() -> Contest {
-  contest = tenth_day()
+// The walkers' names begin with capitals, as they would in a real file.
+fn ten_days_with_capitals() -> Contest {
+  contest = ten_days_entered()
   Contest { ann, bo, cy, di, ed, .. } = contest
   for (walker, name) in [(ann, "Ann"), (bo, "Bo"), (cy, "Cy"), (di, "Di"), (ed, "Ed")] {
-    rename_walker(walker, name)
+    rename(walker, name)
   }
 
   contest
 }
 
-const tenth_day_file =
-  "\u{feff}Place,Team,Score,Walker,Points,Days excused,Total steps,Best day\r\n"
-    + "1,Owls,18.00,Cy,20,0,50000,5000\r\n"
-    + "1,Owls,18.00,Di,16,0,40000,5000\r\n"
-    + "2,Hares,15.00,Ann,20,0,50000,5000\r\n"
-    + "2,Hares,15.00,Bo,10,0,25000,5000\r\n"
+const ten_days_file = "\u{feff}Place,Team,Score,Walker,Points,Days excused,Total steps,Best day\r\n"
+  + "1,Owls,18.00,Cy,20,0,50000,5000\r\n"
+  + "1,Owls,18.00,Di,16,0,40000,5000\r\n"
+  + "2,Hares,15.00,Ann,20,0,50000,5000\r\n"
+  + "2,Hares,15.00,Bo,10,0,25000,5000\r\n"
 
 test "a coordinator's file has a row for each walker in the race, and saves nothing" {
   play(() => {
-    kim = named_field().coordinator
+    kim = ten_days_with_capitals().coordinator
     before = stored_rows()
     expect kim.send(Server.results.sheet(1))
-      == Sheet { name: "results-2027-03-02.csv", text: tenth_day_file }
+      == Sheet { name: "results-2027-03-02.csv", text: ten_days_file }
     expect stored_rows() == before and not before.is_empty()
   })
 }
 
 test "the file follows an excuse, and a count that's replaced and then cleared" {
   play(() => {
-    Contest { coordinator, ann, bo, .. } = named_field()
+    Contest { coordinator, ann, bo, .. } = ten_days_with_capitals()
     excuse_for(coordinator, bo, 7, 13)
     for steps in [9_000, 7_250] { _ = ann.send(Server.diaries.enter(1, march(11), steps)) }
     expect rows_for(coordinator) == [
@@ -74,7 +61,7 @@ test "the file follows an excuse, and a count that's replaced and then cleared" 
 
 test "a walker with no team has no row, and no count isn't the same as a count of 0" {
   play(() => {
-    Contest { coordinator, owls, di, ed, .. } = named_field()
+    Contest { coordinator, owls, di, ed, .. } = ten_days_with_capitals()
     coordinator.send(moving(di, owls, none))
     coordinator.send(moving(ed, none, owls))
     expect rows_for(coordinator) == [
@@ -91,9 +78,9 @@ test "a walker with no team has no row, and no count isn't the same as a count o
 
 test "a name stays in one cell, and a formula is marked as text" {
   play(() => {
-    contest = named_field()
-    rename_walker(contest.cy, `Zoë "Cy" O'Neil, Jr.`)
-    rename_owls(contest, "=1+1")
+    contest = ten_days_with_capitals()
+    rename(contest.cy, `Zoë "Cy" O'Neil, Jr.`)
+    rename_team(contest.coordinator, contest.owls, "=1+1")
     expect cells_for(contest.coordinator)[0]
       == ["1", "'=1+1", "18.00", `Zoë "Cy" O'Neil, Jr.`, "20", "0", "50000", "5000"]
   })
@@ -114,8 +101,8 @@ test "no other name runs as a formula, turns into a number or breaks its row" {
 
 test "a walker's file has everyone's points, but only their own steps" {
   play(() => {
-    Contest { ann, bo, ed, .. } = named_field()
-    rename_walker(bo, "Ann")
+    Contest { ann, bo, ed, .. } = ten_days_with_capitals()
+    rename(bo, "Ann")
     expect rows_for(ann) == [
       "1,Owls,18.00,Cy,20,0,,",
       "1,Owls,18.00,Di,16,0,,",
@@ -142,7 +129,7 @@ test "before the start, the teams share first place, and a disabled walker keeps
 
 test "if the clock is set back, points are for the days so far, but every count is added up" {
   play(() => {
-    kim = named_field().coordinator
+    kim = ten_days_with_capitals().coordinator
     go_to_march(3)
     expect rows_for(kim)[0] == "1,Hares,4.00,Ann,4,0,50000,5000"
   })
@@ -161,13 +148,13 @@ fn download_in(tab: BrowserTab) -> Sheet {
 
 test "the button saves the figures as they stand when it's pressed" with test_tabs {
   play(() => {
-    Contest { coordinator, bo, .. } = named_field()
+    Contest { coordinator, bo, .. } = ten_days_with_capitals()
     tab = coordinator.open_tab("/race")
     before = stored_rows()
-    expect download_in(tab) == Sheet { name: "results-2027-03-02.csv", text: tenth_day_file }
+    expect download_in(tab) == Sheet { name: "results-2027-03-02.csv", text: ten_days_file }
     expect stored_rows() == before
 
-    rename_walker(bo, "Zoë")
+    rename(bo, "Zoë")
     excuse_for(coordinator, bo, 7, 13)
     expect download_in(tab).text.contains("\r\n1,Hares,20.00,Zoë,10,5,25000,5000\r\n")
     wait(5s)  // The screen follows other people's changes a little later.
@@ -177,7 +164,7 @@ test "the button saves the figures as they stand when it's pressed" with test_ta
 
 test "a race with no teams has no button, and an earlier race keeps its file" with test_tabs {
   play(() => {
-    kim = named_field().coordinator
+    kim = ten_days_with_capitals().coordinator
     go_to_march(19)
     kim.send(Server.challenges.plan(encore()))
     tab = kim.open_tab("/race")
@@ -186,7 +173,7 @@ test "a race with no teams has no button, and an earlier race keeps its file" wi
     tab.click("All challenges")
     tab.click("Spring Stride")
     expect tab.is_visible(passing_on)
-    expect download_in(tab) == Sheet { name: "results-2027-03-02.csv", text: tenth_day_file }
+    expect download_in(tab) == Sheet { name: "results-2027-03-02.csv", text: ten_days_file }
 
     tab.resize(320, 800)
     expect not tab.overflows_horizontally(css("html"))
@@ -195,7 +182,7 @@ test "a race with no teams has no button, and an earlier race keeps its file" wi
 
 test "the only walker in the race downloads her row on a phone" with test_tabs {
   play(() => {
-    Contest { coordinator, hares, owls, ann, bo, cy, di, .. } = named_field()
+    Contest { coordinator, hares, owls, ann, bo, cy, di, .. } = ten_days_with_capitals()
     for (walker, team_id) in [(bo, hares), (cy, owls), (di, owls)] {
       coordinator.send(moving(walker, team_id, none))
     }
@@ -210,9 +197,9 @@ test "the only walker in the race downloads her row on a phone" with test_tabs {
 
 test "a lost reply still saves one file" with test_tabs {
   play(() => {
-    tab = named_field().coordinator.open_tab("/race")
+    tab = ten_days_with_capitals().coordinator.open_tab("/race")
     tab.set_network(:lost_reply(1), only: "results/sheet")
-    expect download_in(tab).text == tenth_day_file
+    expect download_in(tab).text == ten_days_file
   })
 }
 
@@ -224,7 +211,7 @@ const passing_on =
 test "on a phone, a coordinator is told by the button that her file has everyone's steps"
     with test_tabs {
   play(() => {
-    Contest { coordinator, ann, .. } = named_field()
+    Contest { coordinator, ann, .. } = ten_days_with_capitals()
     tab = coordinator.open_tab("/race")
     tab.resize(320, 640)
     expect tab.is_visible(passing_on)
@@ -232,7 +219,7 @@ test "on a phone, a coordinator is told by the button that her file has everyone
       (tab.bounding_box("Download results"), tab.bounding_box(css("p", text: passing_on)))
     expect 0.0 <= note.y - (button.y + button.height) <= 24.0 and note.y + note.height <= 640.0
     expect not tab.overflows_horizontally(css("html"))
-    expect download_in(tab).text == tenth_day_file
+    expect download_in(tab).text == ten_days_file
 
     own = ann.open_tab("/race")
     expect own.is_visible("Download results") and not own.is_visible(passing_on)
@@ -243,7 +230,7 @@ test "on a phone, a coordinator is told by the button that her file has everyone
 test "the note shows just when the file has other people's steps, and names the columns with them"
     with test_tabs {
   play(() => {
-    Contest { coordinator, ann, .. } = named_field()
+    Contest { coordinator, ann, .. } = ten_days_with_capitals()
     (day, path) = each((11, "/race"), (16, "/race"), (19, "/race?challenge=1"))
     go_to_march(day)
     if day == 19 { coordinator.send(Server.challenges.plan(encore())) }
@@ -266,7 +253,7 @@ test "the note shows just when the file has other people's steps, and names the 
 test "a score that ends in half a hundredth is rounded up, on the screen and in the file"
     with test_tabs {
   play(() => {
-    Contest { coordinator, hares, owls, ann, bo, cy, di, .. } = named_field()
+    Contest { coordinator, hares, owls, ann, bo, cy, di, .. } = ten_days_with_capitals()
     go_to_march(12)
     for owl in [cy, di] { coordinator.send(moving(owl, owls, hares)) }
     excuse_for(coordinator, bo, 7, 10)

@@ -7,7 +7,6 @@ import ../share/samples { march, spring }
 import ../share/schedule { Challenge }
 import ../share/scoring { Points, Steps, UsualSteps }
 import ../share/team { Mascot, Team }
-import ./account
 import ./challenges
 import ./diaries
 import ./excuses { ListedRequest }
@@ -15,13 +14,14 @@ import ./race
 import ./results
 import ./roster { Declaration }
 import ./teams
-import ./users { id_of, joined, signed_in }
+import ./users { id_of, joined, rename, signed_in }
 import ./usuals
 
 // ## Scenes to start from
 
-// It's March 4, the challenge's third day. Ann's targets are 4,400, 5,000 and 6,000.
-pub fn coordinator_and_ann() -> (TestClient, TestClient) {
+// It's March 4, and Ann is the only walker. Her targets are 4,400, 5,000 and 6,000. This returns the
+// coordinator and her.
+pub fn ann_alone() -> (TestClient, TestClient) {
   coordinator = planned()
   ann = placed(coordinator, "ann", 4_000, add_team(coordinator, "Hares"))
   go_to_march(4)
@@ -51,8 +51,9 @@ pub fn lined_up(zone: Str = "UTC") -> Contest {
   Contest { coordinator, hares, owls, ann, bo, cy, di, ed }
 }
 
-// It's March 8, and the Owls lead the Hares by 4.00 to 3.00. Bo has entered nothing.
-pub fn hares_and_owls(zone: Str = "UTC") -> Contest {
+// It's March 8, and the Owls lead the Hares by 4.00 to 3.00. Ann, Cy and Di have entered
+// March 2 and 3, and Bo has entered nothing.
+pub fn two_days_entered(zone: Str = "UTC") -> Contest {
   contest = lined_up(zone)
   go_to_march(8)
   walked(contest.ann, [6_000, 6_000])
@@ -62,9 +63,9 @@ pub fn hares_and_owls(zone: Str = "UTC") -> Contest {
 
 // It's March 11, and the Owls lead the Hares by 18.00 to 15.00. Each count earns 2 points. Bo's
 // stop at March 6, and Di's at March 9. The coordinator is called Kim.
-pub fn tenth_day() -> Contest {
+pub fn ten_days_entered() -> Contest {
   contest = lined_up()
-  _ = contest.coordinator.send(Server.account.rename(Edit.of("Coordinator", "Kim")))
+  rename(contest.coordinator, "Kim")
   go_to_march(11)
   for (walker, days) in [(contest.ann, 10), (contest.bo, 5), (contest.cy, 10), (contest.di, 8)] {
     walked(walker, List.filled(days, Steps(5_000)))
@@ -94,6 +95,12 @@ pub fn approve_usual(coordinator: TestClient, walker: TestClient) {
 
 pub fn add_team(coordinator: TestClient, name: Str, mascot: Mascot = :rabbit) -> Text {
   coordinator.send(Server.teams.add(1, Team { name, mascot }))
+}
+
+pub fn rename_team(coordinator: TestClient, id: Str, name: Str) {
+  listed = coordinator.send(Server.teams.board())?.teams else []
+  was = listed.first_where(it => it.id == id)?.team else panic("it's on the board")
+  _ = coordinator.send(Server.teams.change(1, id, Edit.of(was, Team { ..was, name })))
 }
 
 // Returns a new walker, who is approved and on this team.
@@ -145,10 +152,14 @@ pub fn back_on(walker: TestClient, day: Int) -> ExportCall<()> {
   Server.excuses.end_early(latest_request(walker), march(day))
 }
 
+// Changes the challenge that `planned` made, from a screen that still shows it as it was then.
+pub fn changing_to(challenge: Challenge, is_confirmed: Bool = false) -> ExportCall<Challenge> {
+  Server.challenges.change(1, Edit.of(spring(), challenge), is_confirmed: is_confirmed)
+}
+
 // Moves the last day from March 15 to this day of March.
 pub fn ending_on(day: Int, is_confirmed: Bool = false) -> ExportCall<Challenge> {
-  edited = Edit.of(spring(), Challenge { ..spring(), last_day: march(day) })
-  Server.challenges.change(1, edited, is_confirmed: is_confirmed)
+  changing_to(Challenge { ..spring(), last_day: march(day) }, is_confirmed: is_confirmed)
 }
 
 // ## Reading back what the server has

@@ -1,25 +1,19 @@
 // What every screen has to cope with.
-import calls { Edit }
 import test_tabs { css }
 import server/scenarios
 import ../share/samples { spring }
 import ../share/schedule { Challenge }
-import ./account
-import ./challenges
 import ./excuses
 import ./main { play }
 import ./roster
-import ./scenes {
-  add_team, asking, coordinator_and_ann, declared, go_to_march, latest_request, moving, placed,
-  planned, seen_by, walked,
-}
-import ./users { id_of }
+import ./scenes { add_team, ann_alone, asking, changing_to, declared, go_to_march, latest_request, moving, placed, planned, seen_by, walked }
+import ./users { id_of, rename }
 
 with scenarios, test_tabs
 
 test "a walker can get back from the race to today" {
   play(() => {
-    tab = coordinator_and_ann().1.open_tab("/race")
+    tab = ann_alone().1.open_tab("/race")
     tab.click("Today")
     expect tab.address() == "/"
   })
@@ -39,9 +33,9 @@ test "each link in the navigation opens its screen, and is then marked as curren
 
 test "a challenge whose name is one long word fits on a phone" {
   play(() => {
-    (coordinator, ann) = coordinator_and_ann()
+    (coordinator, ann) = ann_alone()
     renamed = Challenge { ..spring(), name: "Frühjahrsschrittzählerwettbewerb" }
-    _ = coordinator.send(Server.challenges.change(1, Edit.of(spring(), renamed)))
+    _ = coordinator.send(changing_to(renamed))
     tab = ann.open_tab("/")
     tab.resize(360, 800)
     expect not tab.overflows_horizontally(css("html"))
@@ -53,10 +47,10 @@ test "every screen fits on a phone, with the longest names and notes" {
   play(() => {
     coordinator = planned()
     renamed = Challenge { ..spring(), name: "W".repeat(60) }
-    _ = coordinator.send(Server.challenges.change(1, Edit.of(spring(), renamed)))
+    _ = coordinator.send(changing_to(renamed))
     team_id = add_team(coordinator, "W".repeat(40))
     ann = placed(coordinator, "ann", 100_000, team_id)
-    _ = ann.send(Server.account.rename(Edit.of("ann", "W".repeat(100))))
+    rename(ann, "W".repeat(100))
     bo = declared("bo", 100)
     coordinator.send(Server.roster.send_back(seen_by(coordinator, bo), "W".repeat(300)))
 

@@ -5,9 +5,9 @@ import ./main { play }
 import ./roster
 import ./scenes {
   add_team, approve_usual, declared, go_to_march, lineups, moving, placed, planned, refusal,
-  seen_by,
+  rename_team, seen_by,
 }
-import ./users { id_of }
+import ./users { id_of, rename }
 import ./usuals
 
 with scenarios
@@ -114,23 +114,15 @@ test "neither an invisible character nor a Turkish i makes a team's name differe
     light = add_team(coordinator, "IŞIK")
     for name in ["Owls\u{200b}", "O\u{ad}wls", "Işık"] {
       adding = Server.teams.add(1, Team { name, mascot: :cat })
-      for answer in [
-        refusal(coordinator, adding),
-        refusal(coordinator, renaming(hares, "Hares", name)),
-      ] {
-        expect (name, answer) == (name, "Another team has that name.")
-      }
+      taken = "Another team has that name."
+      expect (name, refusal(coordinator, adding)) == (name, taken)
+      expect rename_team(coordinator, hares, name) fails e and (name, e.message) == (name, taken)
     }
 
-    _ = coordinator.send(renaming(light, "IŞIK", "Işık"))
+    rename_team(coordinator, light, "Işık")
     _ = add_team(coordinator, "Öwls")
     expect lineups(coordinator) == ["Hares: ", "Owls: ", "Işık: ", "Öwls: "]
   })
-}
-
-fn renaming(id: Str, from: Str, to: Str) -> calls.ExportCall<Team> {
-  was = Team { name: from, mascot: :rabbit }
-  Server.teams.change(1, id, Edit.of(was, Team { ..was, name: to }))
 }
 
 // A challenge whose teams have these names, each of which is also the team's id.
@@ -273,9 +265,7 @@ test "namesakes are told apart by their email addresses" with test_tabs {
   play(() => {
     coordinator = planned()
     hares = add_team(coordinator, "Hares")
-    for name in ["ann", "bo"] {
-      _ = placed(coordinator, name, 4_000, hares).send(Server.account.rename(Edit.of(name, "Sam")))
-    }
+    for name in ["ann", "bo"] { rename(placed(coordinator, name, 4_000, hares), "Sam") }
 
     go_to_march(3)
     tab = coordinator.open_tab("/teams")

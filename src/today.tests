@@ -1,14 +1,11 @@
 // A walker's first screen.
-import calls { Edit }
 import test_tabs { BrowserTab, css, role }
 import server/scenarios { move_clock, wait }
-import ../share/samples { march, spring }
-import ../share/schedule { Challenge }
-import ./challenges
+import ../share/samples { march }
 import ./diaries
 import ./main { play }
 import ./scenes {
-  add_team, approve_usual, coordinator_and_ann, declared, go_to_march, moving, placed, planned,
+  add_team, ann_alone, approve_usual, declared, ending_on, go_to_march, moving, placed, planned,
   walked,
 }
 import ./users { id_of, joined }
@@ -24,7 +21,7 @@ fn message(tab: BrowserTab) -> List<Text> { tab.texts(css(".message > *")) }
 
 test "a walker sees how many steps would earn their next point" {
   play(() => {
-    tab = coordinator_and_ann().1.open_tab("/")
+    tab = ann_alone().1.open_tab("/")
     expect tab.is_visible("Day 3 of 14")
     expect message(tab)
       == ["Thu, Mar 4 · Nothing entered yet", "4,400 steps to go", "for your first point today"]
@@ -48,7 +45,7 @@ test "a walker sees how many steps would earn their next point" {
 
 test "an impossible count is explained, and isn't saved" {
   play(() => {
-    tab = coordinator_and_ann().1.open_tab("/")
+    tab = ann_alone().1.open_tab("/")
     enter_today(tab, each("-1", "200001"))
     expect tab.is_visible("Enter a whole number of steps from 0 to 200,000.")
     expect message(tab)[0] == "Thu, Mar 4 · Nothing entered yet"
@@ -72,7 +69,7 @@ test "a page that's left open moves on to the start, and to each new day" {
 
 test "today's steps never replace yesterday's, though the page is a day behind" {
   play(() => {
-    (_, ann) = coordinator_and_ann()
+    (_, ann) = ann_alone()
     tab = ann.open_tab("/")
     enter_today(tab, "9000")
     tab.set_network(:offline)
@@ -87,7 +84,7 @@ test "today's steps never replace yesterday's, though the page is a day behind" 
 test "today's steps are saved for the day on which they arrive, or else stay on the screen" {
   set_time_limit(5m)
   play(() => {
-    (_, ann) = coordinator_and_ann()
+    (_, ann) = ann_alone()
     tab = ann.open_tab("/")
     enter_today(tab, "9000")
     today = each(4, 5, 9, 16)
@@ -109,7 +106,7 @@ test "today's steps are saved for the day on which they arrive, or else stay on 
 
 test "a count is saved even if its request or its reply is lost" {
   play(() => {
-    tab = coordinator_and_ann().1.open_tab("/")
+    tab = ann_alone().1.open_tab("/")
     tab.set_network(each(:lost_request(1), :lost_reply(1)))
     enter_today(tab, "5000")
     wait(45s)
@@ -119,7 +116,7 @@ test "a count is saved even if its request or its reply is lost" {
 
 test "the calendar and the totals show each day, and a blank one breaks a streak" {
   play(() => {
-    (_, ann) = coordinator_and_ann()
+    (_, ann) = ann_alone()
     go_to_march(9)
     walked(ann, [4_400, 6_000, 3_000, 5_000, 5_000, 4_500, 9_000])
     tab = ann.open_tab("/")
@@ -138,7 +135,7 @@ test "the calendar and the totals show each day, and a blank one breaks a streak
 
 test "a missed day is filled in from the calendar, until the results are final" {
   play(() => {
-    (_, ann) = coordinator_and_ann()
+    (_, ann) = ann_alone()
     go_to_march(18)
     tab = ann.open_tab("/")
     tab.click("Mon, Mar 15: not entered")
@@ -158,7 +155,7 @@ test "a missed day is filled in from the calendar, until the results are final" 
 
 test "a coordinator sees each walker's totals and days, and a colleague is turned away" {
   play(() => {
-    (coordinator, ann) = coordinator_and_ann()
+    (coordinator, ann) = ann_alone()
     walked(ann, [5_000, 6_100])
     office = coordinator.open_tab("/walkers")
     expect office.texts(css("td"))[..7]
@@ -173,7 +170,7 @@ test "a coordinator sees each walker's totals and days, and a colleague is turne
 
 test "a coordinator's first screen counts what's waiting for them" {
   play(() => {
-    (coordinator, ann) = coordinator_and_ann()
+    (coordinator, ann) = ann_alone()
     walked(ann, [0, 0, 4_000])
     walked(placed(coordinator, "bo", 4_000, add_team(coordinator, "Snails")), [6_000, 6_000])
     waiting = ["cy", "di", "ed", "flo"].map(name => declared(name, 4_000))
@@ -188,7 +185,7 @@ test "a coordinator's first screen counts what's waiting for them" {
 
 test "a walker who is taken off their team still sees their days, but can't add any" {
   play(() => {
-    (coordinator, ann) = coordinator_and_ann()
+    (coordinator, ann) = ann_alone()
     walked(ann, [5_000])
     coordinator.send(moving(ann, ann.send(Server.diaries.mine())?.team?.id, none))
     tab = ann.open_tab("/")
@@ -199,9 +196,8 @@ test "a walker who is taken off their team still sees their days, but can't add 
 
 test "the calendar puts each day under its weekday, and stops two weeks ahead" {
   play(() => {
-    (coordinator, ann) = coordinator_and_ann()
-    longer = Edit.of(spring(), Challenge { ..spring(), last_day: march(31) })
-    _ = coordinator.send(Server.challenges.change(1, longer))
+    (coordinator, ann) = ann_alone()
+    _ = coordinator.send(ending_on(31))
     tab = ann.open_tab("/")
     dates = tab.texts(css(".day small"))
     expect dates.first() == "Mar 2" and dates.last() == "Mar 21"

@@ -1,4 +1,5 @@
 // Helpers that give a scene its users. Each has the address NAME@example.com.
+import calls { Edit }
 import test_tabs { BrowserTab }
 import server/scenarios {
   Checkpoint, Reply, TestClient, anonymous, as_user, becomes_true, checkpoint, last_as_reply,
@@ -57,4 +58,8 @@ pub fn id_of(client: TestClient) -> Text { client.send(Server.account.me()).id }
 pub fn listed_id(coordinator: TestClient, name: Str) -> Text {
   everyone = coordinator.send(Server.people.list())
   copy (everyone.first_where(it => it.email == "{name}@example.com") else panic("not listed")).id
+}
+
+pub fn rename(person: TestClient, name: Str) {
+  _ = person.send(Server.account.rename(Edit.of(person.send(Server.account.me()).name, name)))
 }

@@ -6,7 +6,7 @@ import ../share/schedule { Challenge }
 import ./challenges { Season }
 import ./changes
 import ./main { play }
-import ./scenes { Contest, ending_on, go_to_march, lined_up, planned, tenth_day }
+import ./scenes { Contest, ending_on, go_to_march, lined_up, planned, ten_days_entered }
 import ./users { invited, signed_in }
 import ./usuals
 
@@ -73,7 +73,7 @@ test "a new time zone only asks if the first day has come there" {
 
 test "moving the last day to today asks first, and a later renaming doesn't" {
   play(() => {
-    kim = tenth_day().coordinator
+    kim = ten_days_entered().coordinator
     tab = kim.open_tab("/challenge")
     tab.type("Last day", "2027-03-12")
     tab.click("Save changes")
@@ -98,7 +98,7 @@ test "moving the last day to today asks first, and a later renaming doesn't" {
 
 test "a plan for today alone asks once, and a later one doesn't ask" {
   play(() => {
-    kim = tenth_day().coordinator
+    kim = ten_days_entered().coordinator
     go_to_march(19)
     tab = kim.open_tab("/challenge")
     tab.type("Name", "Encore")
@@ -167,7 +167,7 @@ fn is_last_day(season: Season?) -> Bool {
 
 test "a save that's pressed before midnight, and arrives after it, asks too" {
   play(() => {
-    coordinator = tenth_day().coordinator
+    coordinator = ten_days_entered().coordinator
     move_clock(march(12).start_of_day() - 10s - Clock.now())
     tab = coordinator.open_tab("/challenge")
     tab.type("Last day", "2027-03-12")
@@ -185,7 +185,7 @@ test "a save that's pressed before midnight, and arrives after it, asks too" {
 
 // It's March 11, and Kim is being asked about making that the last day.
 fn asked_about_ending() -> (TestClient, BrowserTab) {
-  kim = tenth_day().coordinator
+  kim = ten_days_entered().coordinator
   tab = kim.open_tab("/challenge")
   tab.type("Last day", "2027-03-11")
   tab.click("Save changes")
