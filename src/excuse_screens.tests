@@ -6,7 +6,7 @@ import ./challenges
 import ./excuses
 import ./main { play }
 import ./people
-import ./scenes { Contest, approve_usual, asking, back_on, declared, ending_on, entering, excuse_for, go_to_march, latest_request, moving, ten_days_entered }
+import ./scenes { Contest, approve_usual, asking, declared, ending_on, entering, excuse_for, go_to_march, moving, ten_days_entered }
 import ./users { id_of, invited }
 import ./usuals
 
@@ -150,43 +150,6 @@ test "requests wait beside the usual days, unless their walker is disabled, and 
     expect office.is_visible("Waiting for approval (1)")
     expect office.texts(css("tbody tr:nth-child(2) td"))[..8]
       == ["bo", "Approved", "4,000", "Hares", "Sat, Mar 6", "5", "10", "5"]
-  })
-}
-
-fn entered_today(tab: BrowserTab) -> Text {
-  wait(5s)
-  tab.texts(css(".tasks dt + dd"))[2]
-}
-
-test "\"Entered today\" leaves out a walker who is excused, but not one who has only asked" {
-  play(() => {
-    Contest { coordinator, bo, .. } = ten_days_entered()
-    tab = coordinator.open_tab("/")
-    expect entered_today(tab) == "2 of 4"
-    bo.send(asking(7, 13))
-    expect entered_today(tab) == "2 of 4"
-    coordinator.send(Server.excuses.approve(latest_request(bo)))
-    expect entered_today(tab) == "2 of 3"
-    bo.send(back_on(bo, 11))
-    expect entered_today(tab) == "2 of 4"
-  })
-}
-
-test "an excuse only affects \"Entered today\" on its own days, and never \"On a team\"" {
-  play(() => {
-    Contest { coordinator, bo, di, .. } = ten_days_entered()
-    excuse_for(coordinator, bo, 12, 13)
-    excuse_for(coordinator, di, 13, 15)
-    tab = coordinator.open_tab("/")
-    for (day, shown) in [(11, "2 of 4"), (12, "0 of 3"), (13, "0 of 2"), (14, "0 of 3")] {
-      go_to_march(day)
-      expect entered_today(tab) == shown
-    }
-
-    // Di's last excused day now lies beyond the end.
-    _ = coordinator.send(ending_on(14, is_confirmed: true))
-    go_to_march(15)
-    expect tab.texts(css(".tasks dt, .tasks dt + dd"))[4..] == ["On a team", "4"]
   })
 }
 

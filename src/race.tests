@@ -5,7 +5,10 @@ import ../share/schedule { Challenge }
 import ./challenges
 import ./diaries
 import ./main { play }
-import ./scenes { add_team, changing_to, go_to_march, moving, placed, planned, walked }
+import ./scenes {
+  Contest, add_team, cells_for, changing_to, excuse_for, go_to_march, moving, placed, planned,
+  ten_days_entered, walked,
+}
 import ./users { joined, signed_in }
 
 with scenarios
@@ -116,6 +119,28 @@ test "an open screen follows the race as a team draws level" with test_tabs {
     walked(ann, [6_000, 5_000])
     wait(5s)
     expect tab.texts(css(".rank")) == ["1", "1"] and tab.texts(css(".score")) == ["4.00", "4.00"]
+  })
+}
+
+test "a score that ends in half a hundredth is rounded up, on the screen and in the file"
+    with test_tabs {
+  play(() => {
+    Contest { coordinator, hares, owls, ann, bo, cy, di, .. } = ten_days_entered()
+    go_to_march(12)
+    for owl in [cy, di] { coordinator.send(moving(owl, owls, hares)) }
+    excuse_for(coordinator, bo, 7, 10)
+    for (walker, steps) in [(ann, 4_400), (bo, 5_000), (cy, 5_000), (di, 5_000)] {
+      _ = walker.send(Server.diaries.enter(1, march(12), steps))
+    }
+
+    tab = cy.open_tab("/race")
+    expect tab.texts(css(".team-heading small")) == ["73 points ÷ 3.64 members (4 days excused)"]
+    expect (tab.texts(css(".score"))[0], cells_for(cy)[0][2]) == ("20.08", "20.08")
+    for (walker, score) in [(cy, "19.53"), (di, "18.98")] {
+      walker.send(Server.diaries.clear(1, march(12)))
+      wait(5s)
+      expect (tab.texts(css(".score"))[0], cells_for(cy)[0][2]) == (score, score)
+    }
   })
 }
 

@@ -247,27 +247,3 @@ test "the note shows just when the file has other people's steps, and names the 
     }
   })
 }
-
-// ## Rounding
-
-test "a score that ends in half a hundredth is rounded up, on the screen and in the file"
-    with test_tabs {
-  play(() => {
-    Contest { coordinator, hares, owls, ann, bo, cy, di, .. } = ten_days_with_capitals()
-    go_to_march(12)
-    for owl in [cy, di] { coordinator.send(moving(owl, owls, hares)) }
-    excuse_for(coordinator, bo, 7, 10)
-    for (walker, steps) in [(ann, 4_400), (bo, 5_000), (cy, 5_000), (di, 5_000)] {
-      _ = walker.send(Server.diaries.enter(1, march(12), steps))
-    }
-
-    tab = cy.open_tab("/race")
-    expect tab.texts(css(".team-heading small")) == ["73 points ÷ 3.64 members (4 days excused)"]
-    expect (tab.texts(css(".score"))[0], cells_for(cy)[0][2]) == ("20.08", "20.08")
-    for (walker, score) in [(cy, "19.53"), (di, "18.98")] {
-      walker.send(Server.diaries.clear(1, march(12)))
-      wait(5s)
-      expect (tab.texts(css(".score"))[0], cells_for(cy)[0][2]) == (score, score)
-    }
-  })
-}

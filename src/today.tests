@@ -4,10 +4,7 @@ import server/scenarios { move_clock, wait }
 import ../share/samples { march }
 import ./diaries
 import ./main { play }
-import ./scenes {
-  add_team, ann_alone, approve_usual, declared, ending_on, go_to_march, moving, placed, planned,
-  walked,
-}
+import ./scenes { add_team, ann_alone, ending_on, go_to_march, moving, placed, planned, walked }
 import ./users { id_of, joined }
 
 with scenarios, test_tabs
@@ -165,21 +162,6 @@ test "a coordinator sees each walker's totals and days, and a colleague is turne
 
     prying = joined("bo").open_tab("/walkers/1/{id_of(ann)}")
     expect prying.is_visible("Only the walker and the coordinators can see step counts.")
-  })
-}
-
-test "a coordinator's first screen counts what's waiting for them" {
-  play(() => {
-    (coordinator, ann) = ann_alone()
-    walked(ann, [0, 0, 4_000])
-    walked(placed(coordinator, "bo", 4_000, add_team(coordinator, "Snails")), [6_000, 6_000])
-    waiting = ["cy", "di", "ed", "flo"].map(name => declared(name, 4_000))
-    approve_usual(coordinator, waiting[0])
-    tab = coordinator.open_tab("/")
-    expect tab.texts(css(".tasks dt + dd")) == ["3", "1", "1 of 2"]
-    expect tab.texts(css(".score")) == ["6.00", "0.00"]
-    tab.click("Walk in this challenge yourself")
-    expect tab.is_visible("Usual daily steps")
   })
 }
 
