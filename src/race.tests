@@ -6,8 +6,8 @@ import ./challenges
 import ./diaries
 import ./main { play }
 import ./scenes {
-  Contest, add_team, cells_for, changing_to, excuse_for, go_to_march, moving, placed, planned,
-  ten_days_entered, walked,
+  Contest, add_team, cells_for, changing_to, excuse_for, go_to_march, lined_up, moving, placed,
+  planned, ten_days_entered, walked,
 }
 import ./users { joined, signed_in }
 
@@ -157,6 +157,35 @@ test "the winners are named once the results are final, and can be looked up lat
     expect tab.is_visible("First place: Snails")
     tab.click("ann")
     expect tab.texts(css(".day strong")) == ["4,400", "0", "5,000"]
+  })
+}
+
+test "teams that finish level are both named as winners" with test_tabs {
+  play(() => {
+    Contest { ann, bo, .. } = ten_days_entered()
+    for day in 7..=9 { _ = bo.send(Server.diaries.enter(1, march(day), 5_000)) }
+    go_to_march(19)
+    expect ann.open_tab(each("/", "/race")).texts(css(".winners h2, .winners p"))
+      == ["First place: Hares and Owls", "18.00 points per member. Thank you all for walking!"]
+  })
+}
+
+test "if nobody has entered a count, the teams share first place, but none wins" with test_tabs {
+  play(() => {
+    ann = lined_up().ann
+    go_to_march(19)
+    tab = ann.open_tab(each("/", "/race"))
+    expect tab.texts(css(".rank, .score")) == ["1", "0.00", "1", "0.00"]
+    expect tab.count(css(".winners")) == 0
+  })
+}
+
+test "the race of a challenge that doesn't exist says so, and leads back to today" with test_tabs {
+  play(() => {
+    tab = ten_days_entered().ann.open_tab("/race?challenge=9")
+    expect tab.is_visible("There's no such challenge.")
+    tab.click("Back to today")
+    expect tab.address() == "/" and tab.is_visible("Today's total steps")
   })
 }
 

@@ -86,6 +86,16 @@ test "a name stays in one cell, and a formula is marked as text" {
   })
 }
 
+test "a ' can land inside a name in the file, but not in the race" with test_tabs {
+  play(() => {
+    Contest { coordinator, cy, .. } = ten_days_entered()
+    rename(cy, "Smith,-Jr")
+    expect coordinator.open_tab("/race").texts(css(".racers .name"))[0] == "Smith,-Jr"
+    expect cells_for(coordinator)[0]
+      == ["1", "Owls", "18.00", "Smith,'-Jr", "20", "0", "50000", "5000"]
+  })
+}
+
 test "no other name runs as a formula, turns into a number or breaks its row" {
   (name, cell) = each(
     ("+1+1", "'+1+1"),

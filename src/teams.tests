@@ -4,8 +4,8 @@ import server/scenarios { wait }
 import ./main { play }
 import ./roster
 import ./scenes {
-  add_team, approve_usual, declared, go_to_march, lineups, moving, placed, planned, refusal,
-  rename_team, seen_by,
+  Contest, add_team, approve_usual, declared, go_to_march, lineups, moving, placed, planned,
+  refusal, rename_team, seen_by, ten_days_entered,
 }
 import ./users { id_of, rename }
 import ./usuals
@@ -258,6 +258,20 @@ test "once the race has begun, a move is only made if it's confirmed" with test_
     tab.click("No team")
     tab.click(answer)
     expect lineups(coordinator) == [lineup]
+  })
+}
+
+test "placing someone with no team in mid-race asks nothing, and is listed" with test_tabs {
+  play(() => {
+    Contest { coordinator, ed, .. } = ten_days_entered()
+    rename(ed, "Ed")
+    tab = coordinator.open_tab("/teams")
+    tab.click("Choose a team for Ed")
+    tab.click(role(:menuitemradio, "Owls"))
+    expect tab.count(css("dialog[open]")) == 0
+    tab.click("Race")
+    expect tab.texts(css(".who strong, .score")) == ["Hares", "15.00", "Owls", "12.00"]
+    expect tab.texts(css(".changes li p")) == ["Kim moved Ed from no team to Owls"]
   })
 }
 

@@ -1,7 +1,9 @@
 import test_tabs { css }
 import server/scenarios
 import ./main { play }
-import ./scenes { add_team, approve_usual, declared, go_to_march, moving, planned, refusal }
+import ./scenes {
+  add_team, approve_usual, declared, go_to_march, lined_up, moving, planned, refusal,
+}
 import ./users { joined }
 
 test "a walker sees their targets as they type, and declares, changes and withdraws"
@@ -25,6 +27,20 @@ test "a walker sees their targets as they type, and declares, changes and withdr
     tab.click("Leave the challenge")
     tab.click("Leave")
     expect tab.value("Usual daily steps") == ""
+  })
+}
+
+test "a walker is told what a new figure would cost, and Cancel keeps the old one"
+    with scenarios, test_tabs {
+  play(() => {
+    tab = lined_up().ann.open_tab("/")
+    tab.click("Change it")
+    expect tab.is_visible("A new figure needs a new approval, and takes you off your team.")
+    tab.type("Usual daily steps", "4,500")
+    expect tab.texts(css(".targets strong")) == ["4,950 steps", "5,625 steps", "6,750 steps"]
+    tab.click("Cancel")
+    expect tab.texts(css(".figure")) == ["4,000 steps"]
+    expect tab.is_visible("Approved. You're walking with Hares.")
   })
 }
 
