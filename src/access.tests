@@ -15,7 +15,10 @@ import ./people
 import ./race
 import ./results
 import ./roster { Declaration }
-import ./scenes { add_team, approve_usual, asking, back_on, declared, excuse_for, go_to_march, latest_request, moving, placed, planned, seen_by, walked }
+import ./scenes {
+  add_team, approve_usual, asking, back_on, declared, excuse_for, go_to_march, latest_request,
+  moving, placed, planned, seen_by, walked,
+}
 import ./teams
 import ./users { id_of, invited, joined, signed_in }
 import ./usuals

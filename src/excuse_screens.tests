@@ -6,7 +6,10 @@ import ./challenges
 import ./excuses
 import ./main { play }
 import ./people
-import ./scenes { Contest, approve_usual, asking, declared, ending_on, entering, excuse_for, go_to_march, moving, ten_days_entered }
+import ./scenes {
+  Contest, approve_usual, asking, declared, ending_on, entering, excuse_for, go_to_march, moving,
+  ten_days_entered,
+}
 import ./users { id_of, invited }
 import ./usuals
 

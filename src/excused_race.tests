@@ -6,7 +6,10 @@ import ../share/samples { encore, spring }
 import ./challenges
 import ./diaries
 import ./main { play }
-import ./scenes { Contest, add_team, back_on, ending_on, entering, excuse_for, go_to_march, moving, scores, ten_days_entered }
+import ./scenes {
+  Contest, add_team, back_on, ending_on, entering, excuse_for, go_to_march, moving, scores,
+  ten_days_entered,
+}
 import ./users { id_of }
 
 with scenarios, test_tabs

@@ -6,7 +6,10 @@ import ./diaries
 import ./main { play }
 import ./people
 import ./race
-import ./scenes { Contest, approve_usual, asking, back_on, entering, excuse_for, go_to_march, latest_request, lined_up, moving, refusal, scores, ten_days_entered, waiting_for }
+import ./scenes {
+  Contest, approve_usual, asking, back_on, entering, excuse_for, go_to_march, latest_request,
+  lined_up, moving, refusal, scores, ten_days_entered, waiting_for,
+}
 import ./users { id_of, invited, signed_in }
 import ./usuals
 

@@ -3,10 +3,12 @@ import test_tabs { BrowserTab, css, role }
 import server/scenarios { wait }
 import ../share/samples { encore, spring }
 import ../share/schedule { Challenge }
-import ../share/team { Team }
 import ./challenges
 import ./main { play }
-import ./scenes { Contest, approve_usual, asking, back_on, changing_to, declared, excuse_for, go_to_march, lined_up, moving, planned, refusal, rename_team, ten_days_entered, walked }
+import ./scenes {
+  Contest, approve_usual, asking, back_on, changing_to, declared, excuse_for, go_to_march, lined_up,
+  moving, planned, refusal, rename_team, ten_days_entered, walked,
+}
 import ./users { id_of, rename }
 
 with scenarios, test_tabs

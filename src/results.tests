@@ -1,7 +1,6 @@
 import test_tabs { BrowserTab, css }
 import server/scenarios { becomes_true, stored_rows, wait }
 import ../share/samples { encore, march }
-import ../share/team { Team }
 import ./challenges
 import ./diaries
 import ./main { play }

@@ -19,8 +19,8 @@ import ./usuals
 
 // ## Scenes to start from
 
-// It's March 4, and Ann is the only walker. Her targets are 4,400, 5,000 and 6,000. This returns the
-// coordinator and her.
+// It's March 4, and Ann is the only walker. Her targets are 4,400, 5,000 and 6,000. This returns
+// the coordinator and her.
 pub fn ann_alone() -> (TestClient, TestClient) {
   coordinator = planned()
   ann = placed(coordinator, "ann", 4_000, add_team(coordinator, "Hares"))

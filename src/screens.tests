@@ -6,7 +6,10 @@ import ../share/schedule { Challenge }
 import ./excuses
 import ./main { play }
 import ./roster
-import ./scenes { add_team, ann_alone, asking, changing_to, declared, go_to_march, latest_request, moving, placed, planned, seen_by, walked }
+import ./scenes {
+  add_team, ann_alone, asking, changing_to, declared, go_to_march, latest_request, moving, placed,
+  planned, seen_by, walked,
+}
 import ./users { id_of, rename }
 
 with scenarios, test_tabs

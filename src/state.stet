@@ -1,7 +1,9 @@
 // What the server saves. Rows are held in memory, and each change is synced to a log on disk before
 // the reply is sent. rules.stet has the rules that every change follows.
+part lookups
 part rules
 part rule_checks
+part invariant_checks
 part validity
 
 import time { Date }
