@@ -1,6 +1,5 @@
 // A coordinator's work on the teams: making them, and placing approved walkers on them.
 import calls { Edit }
-import unicode
 import extra/text_order
 import server/backend { Now, Staff, Tx, User }
 import server/http
@@ -13,6 +12,7 @@ import ./challenges { Season }
 import ./changes
 import ./roles { Role }
 import ./state { Line, LineKey, State, WalkerKey, database }
+import ./team_names
 
 pub data Member { key id: Text, name: Text, email: Text, team_id: Text?, is_disabled: Bool }
 pub data ListedTeam { key id: Text, team: Team }
@@ -83,7 +83,7 @@ export mutation add(_staff: Staff, edit db: State, edit tx: Tx, number: Int, tea
 
   _ = challenges.still_open(db, number, tx.now)
   id = tx.new_id()
-  check_name_is_free(db, number, id, team.name)
+  team_names.check_is_free(db, number, id, team.name)
   db.teams.insert((number, id), team)
   id
 }
@@ -102,7 +102,7 @@ export mutation change(
 
   _ = challenges.still_open(db, number, now)
   changed = edited.over(existing(db, number, id))
-  check_name_is_free(db, number, id, changed.name)
+  team_names.check_is_free(db, number, id, changed.name)
   db.teams.put((number, id), changed)
   changed
 }
@@ -126,49 +126,6 @@ spec fn changes_only_team(before: State, after: State, key: (Int, Text)) -> Bool
 
 fn existing(db: State, number: Int, id: Text) -> Team {
   db.teams.get((number, id)) else fail calls.not_found("That team has been deleted.")
-}
-
-fn check_name_is_free(db: State, number: Int, id: Str, name: Str) {
-  // An earlier release may have saved two teams that clash, and each can keep its name.
-  if db.teams.get((number, id))?.name == name { return }
-
-  wanted = name_key(name)
-  if all_in(db, number).any(other => other.id != id and name_key(other.team.name) == wanted) {
-    fail calls.invalid("Another team has that name.", field: "name")
-  }
-}
-
-// Two names have the same key if they only differ in case, the size of their spaces, invisible
-// characters, or the dot on an i.
-fn name_key(name: Str) -> Text {
-  var visible = ""
-  for c in name.chars {
-    if not is_invisible(c) { visible.push_char(c) }
-  }
-
-  words = unicode.words(visible.replace(blank_braille, " "))
-  with_one_i(unicode.name_key(words.join(" ")))
-}
-
-// It's drawn as a space, though Unicode doesn't count it as one.
-const blank_braille = "\u{2800}"
-
-// Unicode's list leaves out the controls, and the three marks that go around an annotation.
-fn is_invisible(c: Char) -> Bool {
-  unicode.is_default_ignorable(c)
-    or (unicode.category(c) is :control and not c.is_space())
-    or c is '\u{fff9}'..='\u{fffb}'
-}
-
-// In lower case, I and İ have become i, the second with a separate dot above it.
-fn with_one_i(lower_case: Str) -> Text {
-  var plain = "", is_on_i = false
-  for c in unicode.nfd(lower_case.replace("ı", "i")).chars {
-    if unicode.mark_category(c) is none { is_on_i = c == 'i' }
-    if not (is_on_i and c == '\u{307}') { plain.push_char(c) }
-  }
-
-  plain
 }
 
 // ## Placing walkers
