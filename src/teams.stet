@@ -1,4 +1,6 @@
 // A coordinator's work on the teams: making them, and placing approved walkers on them.
+part teams_meaning
+
 import calls { Edit }
 import extra/text_order
 import server/backend { Now, Staff, Tx, User }
@@ -119,11 +121,6 @@ export mutation delete(_staff: Staff, edit db: State, now: Now, number: Int, id:
   db.teams.remove((number, id))
 }
 
-spec fn changes_only_team(before: State, after: State, key: (Int, Text)) -> Bool {
-  after.teams.differs_only_at(before.teams, key)
-    and identical(after, State { ..before, teams: after.teams })
-}
-
 fn existing(db: State, number: Int, id: Text) -> Team {
   db.teams.get((number, id)) else fail calls.not_found("That team has been deleted.")
 }
@@ -169,17 +166,6 @@ export mutation place(
   move(edit db, season, tx.user_id, walker_id, to)
 }
 
-spec fn may_move(db: State, tx: Tx, walker: WalkerKey, from: Text?, to: Text?) -> Bool {
-  db.is_open(walker.0, tx.now)
-    and not db.has_ended(walker.0, tx.now)
-    and db.places.row(walker) == from
-    and if to is some(team_id) {
-      db.usual_at(walker)?.review == :approved
-        and db.teams.row((walker.0, team_id)) is not none
-        and not account.is_disabled(tx.members, walker.1)
-    }
-}
-
 // `shown_ids` are the walkers whom the coordinator saw with no team. This puts each of them who is
 // still approved and enabled, and still has none, on whichever is smallest by then.
 export mutation place_the_rest(
@@ -194,12 +180,7 @@ export mutation place_the_rest(
   }
 
   claim if succeeds and staff.role >= Role.coordinator.rank() {
-    every id in shown_ids {
-      if db.usual_at((number, id))?.review == :approved
-          and not account.is_disabled(tx.members, id) {
-        db.places.row((number, id)) is not none
-      }
-    }
+    are_placed_if_ready(db, tx, number, shown_ids)
   }
 
   claim identical(db, State { ..old db, places: db.places, lines: db.lines })
@@ -213,42 +194,12 @@ export mutation place_the_rest(
   season.check_not_ended()
   (user, choices) = (User.of_staff(staff), all_in(db, number))
   for done, walker_id in shown_ids {
-    invariant every i in 0..done {
-      id = shown_ids[i]
-      if staff.role >= Role.coordinator.rank()
-          and db.usual_at((number, id))?.review == :approved
-          and not account.is_disabled(tx.members, id) {
-        db.places.row((number, id)) is not none
-      }
+    invariant if staff.role >= Role.coordinator.rank() {
+      are_placed_if_ready(db, tx, number, shown_ids[..done])
     }
 
-    // Each place that has changed so far is that of a walker who was shown, and was waiting.
-    invariant every key: WalkerKey {
-      db.places.row(key) == (old db).places.row(key)
-        or (key.0 == number
-          and shown_ids.has(key.1)
-          and (old db).places.row(key) is none
-          and db.is_approved(key)
-          and not account.is_disabled(tx.members, key.1))
-    }
-
-    // After the start, each of those walkers has one new line, and there are no others.
-    invariant every key: WalkerKey {
-      is_listed = season.has_started and db.places.row(key) != (old db).places.row(key)
-      db.lines.count_in(:under(key))
-        == (old db).lines.count_in(:under(key)) + if is_listed { 1 } else { 0 }
-    }
-
-    invariant every key: LineKey {
-      walker = (key.0, key.1)
-      change = Change.team(none, db.team_name_of(walker))
-      if db.lines.row(key) != (old db).lines.row(key) {
-        season.has_started
-          and (old db).places.row(walker) is none
-          and db.places.row(walker) is not none
-          and db.lines.row(key) == Line { date: season.today, author_id: tx.user_id, change }
-      }
-    }
+    invariant places_only_those_waiting(old db, db, tx, number, shown_ids)
+    invariant lists_each_placing(old db, db, season) and lists_only_placings(old db, db, tx, season)
 
     if db.places.has((number, walker_id))
         or not is_approved(db, user, number, walker_id)

@@ -12,6 +12,23 @@ import ./usuals
 
 with scenarios
 
+// ## Making teams
+
+test "only an empty team can be deleted, and then nobody can be placed on it" {
+  play(() => {
+    coordinator = planned()
+    hares = add_team(coordinator, "Hares")
+    ann = placed(coordinator, "ann", 4_000, hares)
+    expect refusal(coordinator, Server.teams.delete(1, hares))
+      == "Move its walkers to another team first."
+    coordinator.send(moving(ann, hares, none))
+    coordinator.send(Server.teams.delete(1, hares))
+    expect refusal(coordinator, moving(ann, none, hares)) == "That team has been deleted."
+  })
+}
+
+// ## Placing walkers
+
 test "only a coordinator places a walker, and only once they're approved" {
   play(() => {
     (coordinator, ann) = (planned(), declared("ann", 4_000))
@@ -67,19 +84,6 @@ test "of two moves of one walker at once, the second is told" {
       expect answers.count(answer => answer == "Someone else has just moved them.") == 1
       expect lineups(coordinator).count(lineup => lineup.ends_with("ann")) == 1
     })
-  })
-}
-
-test "only an empty team can be deleted, and then nobody can be placed on it" {
-  play(() => {
-    coordinator = planned()
-    hares = add_team(coordinator, "Hares")
-    ann = placed(coordinator, "ann", 4_000, hares)
-    expect refusal(coordinator, Server.teams.delete(1, hares))
-      == "Move its walkers to another team first."
-    coordinator.send(moving(ann, hares, none))
-    coordinator.send(Server.teams.delete(1, hares))
-    expect refusal(coordinator, moving(ann, none, hares)) == "That team has been deleted."
   })
 }
 
