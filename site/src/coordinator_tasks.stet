@@ -1,5 +1,6 @@
 // What's waiting for a coordinator, on their first screen.
 import ../../src/roster { Roster }
+import ./approvals { Approvals }
 import ./words
 
 pub view CoordinatorTasks() {
@@ -15,19 +16,23 @@ pub view CoordinatorTasks() {
 }
 
 view Counts(shown: Roster) {
-  live waiting = shown.walkers.filter(walker => walker.team_name is none and not walker.is_disabled)
-  live reviews = @waiting.map(walker => walker.declaration.usual.review)
+  live approvals = Approvals(shown.walkers)
+  live unplaced =
+    shown.walkers.filter(walker => walker.team_name is none and not walker.is_disabled)
   live placed = shown.walkers.filter(walker => walker.team_name is not none)
   live expected = @placed.filter(walker => not walker.is_excused_today)
-  live requests = shown.walkers.sum(walker => walker.waiting.size)
 
   <dl class="stats tasks">
     <div>
       <dt>"Waiting for approval"</dt>
-      <dd>"{@reviews.count(review => review is :waiting) + @requests}"</dd>
+      <dd>"{@approvals.count()}"</dd>
       <dd>
         <a href="/walkers">
-          if @requests > 0 { "Review usual days and requests" } else { "Review usual days" }
+          if @approvals.request_count > 0 {
+            "Review usual days and requests"
+          } else {
+            "Review usual days"
+          }
         </a>
       </dd>
     </div>
@@ -35,7 +40,7 @@ view Counts(shown: Roster) {
       <dt>
         if shown.season.phase.has_ended() { "Without a team" } else { "Waiting for a team" }
       </dt>
-      <dd>"{@reviews.count(review => review is :approved)}"</dd>
+      <dd>"{@unplaced.count(walker => walker.declaration.usual.review is :approved)}"</dd>
       if shown.season.phase.has_ended() {
         <dd>"The teams are fixed"</dd>
       } else {
@@ -56,7 +61,7 @@ view Counts(shown: Roster) {
       }
     </div>
   </dl>
-  if @requests > 0 {
+  if @approvals.request_count > 0 {
     <p class="alert warning">{words.lapsing(shown.season.challenge)}</p>
   }
 }

@@ -6,6 +6,7 @@ import ../../share/names { isolated }
 import ../../src/challenges { Season }
 import ../../src/people { Person }
 import ../../src/roster { Walker }
+import ./approvals { Approvals }
 import ./layout { Shell }
 import ./no_challenge { NoChallenge }
 import ./review { DecisionRow, ReviewRow, SendBackButton }
@@ -21,7 +22,7 @@ view WalkersScreen() at "/walkers" in Shell {
       <h1>"Walkers"</h1>
       <p>"{isolated(current.season.challenge.name)} · {words.progress(current.season)}"</p>
     </hgroup>
-    <Waiting season={current.season} walkers={current.walkers} everyone={@everyone}/>
+    <WaitingForApproval season={current.season} walkers={current.walkers} everyone={@everyone}/>
     <p class="muted">
       "Choose a name to see that walker's days, and their requests to be excused."
     </p>
@@ -31,22 +32,20 @@ view WalkersScreen() at "/walkers" in Shell {
   }
 }
 
-view Waiting(season: Season, walkers: [Walker], everyone: [Person]) {
-  live waiting =
-    walkers.filter(walker => walker.declaration.usual.review is :waiting and not walker.is_disabled)
-  live requests = walkers.sum(walker => walker.waiting.size)
+view WaitingForApproval(season: Season, walkers: [Walker], everyone: [Person]) {
+  live approvals = Approvals(walkers)
 
-  if @waiting.size + @requests > 0 and season.phase is not :final {
+  if @approvals.count() > 0 and season.phase is not :final {
     <div class="card stack">
-      <h2>"Waiting for approval ({@waiting.size + @requests})"</h2>
-      if season.has_started and not @waiting.is_empty() {
+      <h2>"Waiting for approval ({@approvals.count()})"</h2>
+      if season.has_started and not @approvals.declarers.is_empty() {
         <p class="muted">"The challenge has started, so approving a usual day can't be undone."</p>
       }
-      if @requests > 0 {
+      if @approvals.request_count > 0 {
         <p class="alert warning">{words.lapsing(season.challenge)}</p>
       }
       <ul class="list">
-        for walker in @waiting key walker.declaration.walker_id {
+        for walker in @approvals.declarers key walker.declaration.walker_id {
           person = everyone.first_where(it => it.id == walker.declaration.walker_id) else continue
           <ReviewRow person={person} walker={walker}/>
         }
