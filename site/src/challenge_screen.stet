@@ -40,12 +40,10 @@ view PlanForm(zones: [Text]) {
   action plan(challenge: Challenge, is_confirmed: Bool = false) {
     skip if running
 
-    await Server.challenges.plan(challenge, is_confirmed: is_confirmed) catch error {
-      @warning = warning_in(error)
-      return
-    }
-
-    toasts.show("It's planned. Colleagues can now declare their usual day.", kind: :success)
+    news = "It's planned. Colleagues can now declare their usual day."
+    @warning = await save_or_warn(news, () => {
+      await Server.challenges.plan(challenge, is_confirmed: is_confirmed)
+    })
   }
 
   <form
@@ -59,7 +57,7 @@ view PlanForm(zones: [Text]) {
   >
     <ChallengeFields challenge={edit @draft} zones={zones} has_started={false} has_ended={false}/>
     <footer><button class="primary">"Plan the challenge"</button></footer>
-    if @warning is some(warning) { <Question warning={warning} on.close={@warning = none}/> }
+    <Question warning={edit @warning}/>
   </form>
 }
 
@@ -85,12 +83,9 @@ view ChangeForm(season: Season, zones: [Text]) {
   action save(edited: Edit<Challenge>, is_confirmed: Bool = false) {
     skip if running
 
-    await Server.challenges.change(season.number, edited, is_confirmed: is_confirmed) catch error {
-      @warning = warning_in(error)
-      return
-    }
-
-    toasts.show("Your changes are saved.", kind: :success)
+    @warning = await save_or_warn("Your changes are saved.", () => {
+      await Server.challenges.change(season.number, edited, is_confirmed: is_confirmed)
+    })
   }
 
   <form
@@ -109,29 +104,38 @@ view ChangeForm(season: Season, zones: [Text]) {
       has_ended={season.phase.has_ended()}
     />
     <footer><button class="primary">"Save changes"</button></footer>
-    if @warning is some(warning) { <Question warning={warning} on.close={@warning = none}/> }
+    <Question warning={edit @warning}/>
   </form>
 }
 
-// The server says when to ask, since its clock says what day it is. Any other error is passed on.
-fn warning_in(error: CallError) -> Warning { Warning.from_name(error.code else "") else fail error }
+// Shows `news` if the save goes through, or else returns what has to be confirmed first. The server
+// says when to ask, since its clock says what day it is. Any other error is passed on.
+fn save_or_warn(news: Str, save: fn() fails CallError) -> Warning? {
+  await save() catch error { return Warning.from_name(error.code else "") else fail error }
+  toasts.show(news, kind: :success)
+  none
+}
 
 // This goes inside a form, which Confirm sends again with `is_confirmed`. `dialog.confirm` won't
-// do, since Stet takes a refused press's typing for unsaved until another press has saved it. Close
-// this before reading `form`, where someone else's change can end the handler.
-view Question(warning: Warning, on.close) {
-  <dialog.AlertDialog
-    aria-labelledby="question"
-    aria-describedby="question-detail"
-    on.close={on.close()}
-  >
-    <h2 id="question">{warning.question}</h2>
-    <p id="question-detail">{warning.detail}</p>
-    <div class="confirm-buttons">
-      <button type="button" autofocus on.click={on.close()}>"Cancel"</button>
-      <button class="danger" name="is_confirmed" value="true">"Confirm"</button>
-    </div>
-  </dialog.AlertDialog>
+// do, since Stet takes a refused press's typing for unsaved until another press has saved it.
+//
+// Each form clears `warning` in its own handler. That has to come before it reads `form`, where
+// someone else's change can end the handler.
+view Question(edit warning: Warning?) {
+  if @warning is some(asked) {
+    <dialog.AlertDialog
+      aria-labelledby="question"
+      aria-describedby="question-detail"
+      on.close={@warning = none}
+    >
+      <h2 id="question">{asked.question}</h2>
+      <p id="question-detail">{asked.detail}</p>
+      <div class="confirm-buttons">
+        <button type="button" autofocus on.click={@warning = none}>"Cancel"</button>
+        <button class="danger" name="is_confirmed" value="true">"Confirm"</button>
+      </div>
+    </dialog.AlertDialog>
+  }
 }
 
 view ChallengeFields(
