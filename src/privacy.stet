@@ -46,6 +46,8 @@ fn outcome<T, E>(call: fn() -> T fails E) -> Outcome<T, E> {
   :replied(call() catch refusal { return :refused(refusal) })
 }
 
+// ## Queries
+
 pub fn race_tells_nothing(
   user: User,
   db: State,
@@ -138,14 +140,25 @@ pub fn any_diary_tells_nothing(
   proof_only(identical(first, second))
 }
 
-pub type Write =
+// ## Mutations
+//
+// Each of a walker's mutations is a case of DiaryWrite or of ExcuseWrite. Those are two types, with
+// a proof each, because the prover finds no proof for all of their cases at once.
+
+pub type DiaryWrite =
   | enter(Date, Steps)
   | enter_today(Date, Steps)
   | clear(Date)
   | declare(UsualSteps)
   | withdraw
 
-fn send(user: User, edit db: State, now: Now, number: Int, write: Write) -> Points? {
+fn send_diary_write(
+  user: User,
+  edit db: State,
+  now: Now,
+  number: Int,
+  write: DiaryWrite,
+) -> Points? {
   match write {
     :enter(date, steps) => return diaries.enter(user, edit db, now, number, date, steps)
     :enter_today(date, steps) => return diaries.enter_today(user, edit db, now, number, date, steps)
@@ -157,13 +170,13 @@ fn send(user: User, edit db: State, now: Now, number: Int, write: Write) -> Poin
   none
 }
 
-pub fn writes_tell_nothing(
+pub fn diary_writes_tell_nothing(
   user: User,
   edit db: State,
   edit other: State,
   now: Now,
   number: Int,
-  write: Write,
+  write: DiaryWrite,
 ) -> ProofOnly<Bool> fails nothing {
   proved require look_alike(user, db, other)
   claim result
@@ -174,66 +187,45 @@ pub fn writes_tell_nothing(
   proof holds_agree(user, db, other, number, false)
   prove db.has_ended(number, now) == other.has_ended(number, now)
   prove db.is_open(number, now) == other.is_open(number, now)
-  first = outcome(() => send(user, edit db, now, number, write))
-  second = outcome(() => send(user, edit other, now, number, write))
+  first = outcome(() => send_diary_write(user, edit db, now, number, write))
+  second = outcome(() => send_diary_write(user, edit other, now, number, write))
   prove (first is :replied(_)) == (second is :replied(_))
   proof_only(identical(first, second))
 }
 
-pub fn asking_tells_nothing(
+pub type ExcuseWrite =
+  | ask(Date, Date, Reason)
+  | withdraw(Int)
+  | end_early(Seen<ListedRequest>, Date)
+
+fn send_excuse_write(user: User, edit db: State, now: Now, number: Int, write: ExcuseWrite) {
+  match write {
+    :ask(first, last, reason) => excuses.ask(user, edit db, now, number, first, last, reason)
+    :withdraw(position) => excuses.withdraw(user, edit db, now, number, position)
+    :end_early(seen, back_on) => excuses.end_early(user, edit db, now, seen, back_on)
+  }
+}
+
+pub fn excuse_writes_tell_nothing(
   user: User,
   edit db: State,
   edit other: State,
   now: Now,
   number: Int,
-  first_day: Date,
-  last_day: Date,
-  reason: Reason,
+  write: ExcuseWrite,
 ) -> ProofOnly<Bool> fails nothing {
   proved require look_alike(user, db, other)
   claim result
 
   proof holds_agree(user, db, other, number, false)
   prove db.is_under_way(number, now) == other.is_under_way(number, now)
-  first = outcome(() => excuses.ask(user, edit db, now, number, first_day, last_day, reason))
-  second = outcome(() => excuses.ask(user, edit other, now, number, first_day, last_day, reason))
+  first = outcome(() => send_excuse_write(user, edit db, now, number, write))
+  second = outcome(() => send_excuse_write(user, edit other, now, number, write))
   prove (first is :replied(_)) == (second is :replied(_))
   proof_only(identical(first, second))
 }
 
-pub fn withdrawing_tells_nothing(
-  user: User,
-  edit db: State,
-  edit other: State,
-  now: Now,
-  number: Int,
-  position: Int,
-) -> ProofOnly<Bool> fails nothing {
-  proved require look_alike(user, db, other)
-  claim result
-
-  first = outcome(() => excuses.withdraw(user, edit db, now, number, position))
-  second = outcome(() => excuses.withdraw(user, edit other, now, number, position))
-  prove (first is :replied(_)) == (second is :replied(_))
-  proof_only(identical(first, second))
-}
-
-pub fn ending_tells_nothing(
-  user: User,
-  edit db: State,
-  edit other: State,
-  now: Now,
-  seen: Seen<ListedRequest>,
-  back_on: Date,
-) -> ProofOnly<Bool> fails nothing {
-  proved require look_alike(user, db, other)
-  claim result
-
-  first = outcome(() => excuses.end_early(user, edit db, now, seen, back_on))
-  second = outcome(() => excuses.end_early(user, edit other, now, seen, back_on))
-  prove (first is :replied(_)) == (second is :replied(_))
-  proof_only(identical(first, second))
-}
+// ## Lemmas
 
 proof fn diaries_agree(user: User, db: State, other: State, one: Diary, two: Diary) {
   require look_alike(user, db, other) and one.season == two.season
