@@ -28,7 +28,7 @@ fn Tally.score(self) -> Fraction {
 }
 
 pub fn Tally.counted_members(self) -> Rounded {
-  claim is_rounded_from(result, @half_days_counted(), 2 * max(1, @days))
+  claim is_rounded_from(result, @scaled_divisor(), 2 * max(1, @days))
 
   @divisor().rounded()
 }
@@ -41,19 +41,20 @@ pub fn Tally.per_member(self) -> F64 {
 
 pub fn Tally.shown_score(self) -> Text {
   claim Rounded.read(result) is some(shown)
-    and is_rounded_from(shown, @points * 2 * max(1, @days), @half_days_counted())
+    and is_rounded_from(shown, @scaled_points(), @scaled_divisor())
 
   @score().rounded().text()
 }
 
-// The members that a team counts as, by NOTES.md, times twice the days so far.
-spec fn Tally.half_days_counted(self) -> Int {
-  days = max(1, @days)
-  if 2 * @excused_days > @members * days {
-    @members * days
-  } else {
-    2 * @members * days - 2 * @excused_days
-  }
+// For the claims here and in src/race_meaning.stet, a score is the first of these divided by the
+// second. Both are multiplied by twice the days so far, so that they're whole numbers. They check
+// `score` and `divisor`, so they mustn't call those.
+pub spec fn Tally.scaled_points(self) -> Int { @points * 2 * max(1, @days) }
+
+pub spec fn Tally.scaled_divisor(self) -> Int {
+  all_members = @members * 2 * max(1, @days)
+  half_the_members = @members * max(1, @days)
+  max(all_members - 2 * @excused_days, half_the_members)
 }
 
 // Whether `over` ÷ `under` is within half a hundredth of `shown`, and a half has gone up.

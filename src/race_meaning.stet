@@ -60,21 +60,11 @@ spec fn has_right_ranks(listed: [Standing]) -> Bool {
 
 // Whether `team` has a higher score than `other`.
 spec fn is_ahead(team: Tally, other: Tally) -> Bool {
-  scaled_points(team) * scaled_divisor(other) > scaled_points(other) * scaled_divisor(team)
-}
-
-// A score is the first of these divided by the second. Both are multiplied by twice the days so
-// far, so that they're whole numbers.
-spec fn scaled_points(team: Tally) -> Int { team.points * 2 * max(1, team.days) }
-
-spec fn scaled_divisor(team: Tally) -> Int {
-  all_members = team.members * 2 * max(1, team.days)
-  half_the_members = team.members * max(1, team.days)
-  max(all_members - 2 * team.excused_days, half_the_members)
+  team.scaled_points() * other.scaled_divisor() > other.scaled_points() * team.scaled_divisor()
 }
 
 spec fn is_at_most_three_a_day(team: Tally) -> Bool {
-  scaled_points(team) <= 3 * team.days * scaled_divisor(team)
+  team.scaled_points() <= 3 * team.days * team.scaled_divisor()
 }
 
 spec fn without_rank(it: Standing) -> Standing { Standing { ..it, rank: 1 } }
