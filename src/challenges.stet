@@ -3,11 +3,12 @@ import calls { Edit }
 import time { Date }
 import tzdata
 import server/backend { Now, Staff, Tx, User }
+import ../share/change { Change }
 import ../share/names { isolated }
 import ../share/schedule { Challenge, Phase }
 import ../share/warning { Warning }
 import ./changes
-import ./state { State }
+import ./state { State, no_walker }
 import ./zones
 
 // A challenge as it stands today. If the server's clock is set back, `phase` follows it, but
@@ -146,7 +147,8 @@ export mutation change(
   if not is_confirmed { check_needs_no_warning(season, challenge, now) }
   db.challenges.put(number, challenge)
   if challenge.last_day != saved.last_day {
-    changes.record(edit db, season, tx.user_id, "", :last_day(saved.last_day, challenge.last_day))
+    moved = Change.last_day(saved.last_day, challenge.last_day)
+    changes.record(edit db, season, tx.user_id, no_walker, moved)
   }
 
   challenge

@@ -25,7 +25,7 @@ export query list(_user: User, db: State, number: Int?) -> List<ListedLine> {
   listed.sorted_by(it => -it.position)
 }
 
-// `walker_id` is "" for a change to the last day.
+// `walker_id` is `state.no_walker` for a change to the last day.
 pub fn record(edit db: State, season: Season, author_id: Text, walker_id: Text, change: Change) {
   spec key = (season.number, walker_id, (old db).lines.size())
   claim identical(db, State { ..old db, lines: db.lines })

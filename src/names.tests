@@ -137,7 +137,7 @@ test "a form's message about someone else's new name reads as written" {
   })
 }
 
-test "a name that would break out of a <bdi> doesn't turn the race's lines around" {
+test "a name that tries to end its isolation early doesn't turn the race's lines around" {
   play(() => {
     Contest { coordinator, hares, owls, bo, cy, .. } = ten_days_entered()
     coordinator.send(moving(bo, hares, owls))

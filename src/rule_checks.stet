@@ -213,7 +213,7 @@ fn makes_change(before: State, after: State, about: (Int, Text), change: Change)
     :team(from, to) => before.places.get(about) != after.places.get(about)
       and before.team_name_of(about) == from
       and after.team_name_of(about) == to
-    :last_day(from, to) => about.1 == ""
+    :last_day(from, to) => about.1 == no_walker
       and from != to
       and before.challenges.get(about.0)?.last_day == from
       and after.challenges.get(about.0)?.last_day == to
@@ -248,7 +248,7 @@ fn lists_each_move_or_last_day(before: State, after: State, now: Moment) -> Bool
       earlier = old_row else return true
       new_row?.last_day == earlier.last_day
         or not before.has_started(number, now)
-        or adds_one_line(before, after, (number, ""))
+        or adds_one_line(before, after, (number, no_walker))
     })
 }
 

@@ -34,13 +34,18 @@ pub type DayKey = (Int, Text, Date)
 // A challenge's number, a walker's user id, and how many requests they had made in it before.
 pub type RequestKey = (Int, Text, Int)
 
-// A challenge's number, the id of the walker whom it's about or "" for the last day, and how many
+// A challenge's number, the id of the walker whom it's about or else `no_walker`, and how many
 // lines had been saved before this one.
 pub type LineKey = (Int, Text, Int)
+
+// A line about the last day has this in place of a walker's id, since a key can't hold none. No
+// account has this id. It's in saved keys, so it can't change.
+pub const no_walker: Text = ""
 
 // A line in the race's list of changes. Its date is in the challenge's time zone.
 pub data Line { date: Date, author_id: Text, change: Change }
 
+// Only coordinators made lines when they were first saved. The old name keeps those rows readable.
 pub Line is store.Row { author_id as "coordinator_id" }
 
 // By the challenge's number and the team's id.

@@ -78,7 +78,7 @@ fn take_di_off(edit db: State, today: Int) {
 
 fn move_last_day(edit db: State, today: Int, last_day: Int) {
   db.challenges.put(1, Challenge { ..spring(), last_day: march(last_day) })
-  add_line(edit db, "", coras_line(today, :last_day(march(15), march(last_day))))
+  add_line(edit db, no_walker, coras_line(today, :last_day(march(15), march(last_day))))
 }
 
 // Returns the name of the rule that this edit breaks, or "" if it's allowed. Cora is a coordinator.
@@ -189,7 +189,7 @@ test "a line says who changed what after the start, and when" {
   expect broken_by("cora", 9, db => add_line(edit db, "di", right)) == rule
   expect broken_by("cora", 9, db => add_line(edit db, "di", coras_line(9, :team("Hares", "Hares"))))
     == rule
-  expect broken_by("cora", 9, db => add_line(edit db, "", longer)) == rule
+  expect broken_by("cora", 9, db => add_line(edit db, no_walker, longer)) == rule
 
   wrong = each(
     Line { ..right, date: march(8) },

@@ -15,6 +15,8 @@ view PeopleScreen() at "/people" in Shell {
     data_table.column("role", "Role", filter: true),
     data_table.actions_column("Actions", width: 330),
   ]
+
+  // Names are isolated here, before they go into the table, and not where a row is drawn.
   live rows = @everyone.map(person => Person { ..person, name: isolated(person.name) })
   live table = data_table.table(@rows, person => person.id, @columns, default_sort: "name")
 
@@ -82,9 +84,14 @@ view PersonButtons(person: Person) {
   </span>
 }
 
-fn confirm_promotion(name: Str) -> Bool {
+// The name goes into a sentence as it is, so it has to have been through `isolated`.
+fn confirm_promotion(isolated_name: Str) -> Bool {
   detail = "They'll see everyone's step counts."
-  await dialog.confirm("Make {name} a coordinator?", detail: detail, accept: "Give the role")
+  await dialog.confirm(
+    "Make {isolated_name} a coordinator?",
+    detail: detail,
+    accept: "Give the role",
+  )
 }
 
 view InvitationForm() {

@@ -20,7 +20,7 @@ pub view ReviewRow(person: Person, walker: Walker) {
     <strong>{words.steps(walker.declaration.usual.steps)}</strong>
     if walker.may_review {
       <span class="row">
-        <SendBackButton name={isolated(person.name)} declaration={walker.declaration}/>
+        <SendBackButton isolated_name={isolated(person.name)} declaration={walker.declaration}/>
         <button
           class="primary"
           aria-label="Approve {isolated(person.name)}"
@@ -35,11 +35,14 @@ pub view ReviewRow(person: Person, walker: Walker) {
   </li>
 }
 
-pub view SendBackButton(name: Str, declaration: Declaration, ...button) {
+// The name goes into sentences as it is, so it has to have been through `isolated`.
+pub view SendBackButton(isolated_name: Str, declaration: Declaration, ...button) {
   var is_open = false
   live decision = calls.deciding_on(declaration)
 
-  <button aria-label="Send back to {name}" on.click={@is_open = true} ...>"Send back"</button>
+  <button aria-label="Send back to {isolated_name}" on.click={@is_open = true} ...>
+    "Send back"
+  </button>
   if @is_open {
     <dialog.Dialog aria-label="Send back a usual day" on.close={@is_open = false}>
       <form
@@ -48,7 +51,7 @@ pub view SendBackButton(name: Str, declaration: Declaration, ...button) {
           @is_open = false
         }
       >
-        <h2>"Ask {name} to look again"</h2>
+        <h2>"Ask {isolated_name} to look again"</h2>
         <p class="muted">
           "They declared {words.steps(declaration.usual.steps)}."
           if declaration.usual.review is :approved {

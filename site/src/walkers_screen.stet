@@ -65,6 +65,7 @@ view WaitingForApproval(season: Season, walkers: [Walker], everyone: [Person]) {
   }
 }
 
+// `name` and `team` are already isolated, since the table shows them as they are.
 data Row {
   id: Text,
   name: Text,
@@ -134,7 +135,7 @@ view WalkerTable(number: Int, walkers: [Walker], everyone: [Person]) {
           {row.status}
         </span>
         "actions" => if @by_id.get(row.id) is some(walker) {
-          <UndoApproval name={row.name} walker={walker}/>
+          <UndoApproval isolated_name={row.name} walker={walker}/>
         }
         else => "{@table.cell_text(row, field)}"
       }
@@ -142,8 +143,12 @@ view WalkerTable(number: Int, walkers: [Walker], everyone: [Person]) {
   </DataTable>
 }
 
-view UndoApproval(name: Str, walker: Walker) {
+view UndoApproval(isolated_name: Str, walker: Walker) {
   if walker.may_review and walker.declaration.usual.review is :approved {
-    <SendBackButton name={name} declaration={walker.declaration} class="small ghost"/>
+    <SendBackButton
+      isolated_name={isolated_name}
+      declaration={walker.declaration}
+      class="small ghost"
+    />
   }
 }
