@@ -5,9 +5,7 @@ import server/members { Members }
 import ../share/joining { anyone_may_join }
 import ./account_mail
 import ./roles
-import ./state { database, State }
-
-pub type UserName = state.UserName
+import ./state { State, UserName, database }
 
 pub fn name_of(db: State, user_id: Str) -> UserName { db.names.get(user_id) else "Someone" }
 
@@ -32,9 +30,8 @@ export mutation rename(user: User, edit db: State, name: Edit<UserName>) -> User
 }
 
 // The page calls this twice: the first call mails a code, and the second brings it. Without that, a
-// stranger could take someone's address, and be given their records by staff who go by it. The
-// function that's passed last runs in the transaction that adds the user. It can refuse them or
-// save rows.
+// stranger could take a colleague's address, which coordinators go by. The name is saved in the
+// transaction that adds the user.
 export mutation join(
   edit session: Session,
   name: UserName,

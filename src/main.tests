@@ -6,7 +6,7 @@ import ./users { joined }  // so that stet eval has it
 // Starts the server and runs a scene.
 pub fn play(scene: fn()) { scenarios.run(main, settings: scene_settings(), scene) }
 
-// Put any settings that the server needs here, as in "LIMIT=5".
+// These add the first coordinator, and send mail to a simulated relay that scenes can read.
 fn scene_settings() -> List<Text> {
   [
     "ADMIN_EMAIL=admin@example.com",

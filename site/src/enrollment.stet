@@ -135,7 +135,7 @@ view UsualForm(diary: Diary, can_cancel: Bool, on.close) {
   </div>
 }
 
-pub view Targets(usual_steps: UsualSteps, title: Str) {
+view Targets(usual_steps: UsualSteps, title: Str) {
   <div class="card stack">
     <h2>{title}</h2>
     <ul class="targets">
