@@ -25,7 +25,7 @@ Everything is saved in the folder data/. To start afresh, stop the server and de
 
 **Before the start.** A coordinator plans a challenge of 1 to 100 days, which starts today or later. Its days begin and end in its own time zone, wherever a walker is. Colleagues create their own accounts, or are invited from "All accounts". Each declares their usual day, and a coordinator approves it and places them on a team. A coordinator can appoint others, and any of them can demote or disable the rest. A coordinator may walk too, once another has approved their usual day.
 
-**During the race.** Walkers enter each day's count, and can fill in the days that they missed. A day that's left blank earns nothing, and its walker still counts as a member. Someone who is ill, injured or on leave can ask to be excused, and if a coordinator agrees, they count as just part of a member. Through the last day, latecomers can join, and a coordinator can move a walker or take them off their team. A walker's points and excused days go with them. The race lists each move, each excuse and each change to the last day.
+**During the race.** Walkers enter each day's count, and can fill in the days that they missed. A day that's left blank earns nothing, and its walker still counts as a member. Someone who is ill, injured or on leave can ask to be excused, and if a coordinator agrees, they count as just part of a member. Through the last day, latecomers can join, and a coordinator can change the last day, move a walker or take them off their team. A walker's points and excused days go with them. The race lists each move, each excuse and each change to the last day.
 
 **At the end.** Once the last day has ended, the teams, dates and excuses are fixed. Missed days can be filled in for three more days, and then the results are final. A coordinator can then plan the next challenge, which begins with no walkers or teams.
 

@@ -1,5 +1,5 @@
-// The rules in NOTES.md, written out plainly and with none of the server's code. model.tests
-// compares the server with this. A day is a day of March 2027.
+// The rules in README.md and NOTES.md, written out plainly and with none of the server's code.
+// model.tests compares the server with this. A day is a day of March 2027.
 
 pub type Who = Int where 0 <= it <= 3
 pub type Side = Int where 0 <= it <= 2
