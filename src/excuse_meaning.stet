@@ -67,7 +67,7 @@ spec fn is_taken(db: State, walker: WalkerKey, date: Date, holds: Holds) -> Bool
   db.counts.row((walker.0, walker.1, date)) is not none or holds.on(date) is not none
 }
 
-spec fn may_ask(db: State, walker: WalkerKey, now: Moment, first: Date, last: Date) -> Bool {
+pub spec fn may_ask(db: State, walker: WalkerKey, now: Moment, first: Date, last: Date) -> Bool {
   challenge = db.challenges.row(walker.0) else return false
   db.is_under_way(walker.0, now)
     and db.places.row(walker) is not none
@@ -96,7 +96,13 @@ spec fn is_blank(db: State, key: RequestKey, days: Run) -> Bool {
   }
 }
 
-spec fn may_end(db: State, user: User, now: Moment, seen: ListedRequest, back_on: Date) -> Bool {
+pub spec fn may_end(
+  db: State,
+  user: User,
+  now: Moment,
+  seen: ListedRequest,
+  back_on: Date,
+) -> Bool {
   (user.id == seen.walker_id or user.role >= Role.coordinator.rank())
     and db.is_under_way(seen.number, now)
     and seen.is_as_saved(db)

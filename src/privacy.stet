@@ -206,6 +206,16 @@ fn send_excuse_write(user: User, edit db: State, now: Now, number: Int, write: E
   }
 }
 
+// This is only a step in the proof below, which takes much longer without it.
+spec fn accepts(user: User, db: State, now: Moment, number: Int, write: ExcuseWrite) -> Bool {
+  match write {
+    :ask(first, last, _) => excuses.may_ask(db, (number, user.id), now, first, last)
+    :withdraw(position) => db.is_under_way(number, now)
+      and db.request_at((number, user.id, position))?.outcome == :waiting
+    :end_early(seen, back_on) => excuses.may_end(db, user, now, seen.value, back_on)
+  }
+}
+
 pub fn excuse_writes_tell_nothing(
   user: User,
   edit db: State,
@@ -219,9 +229,12 @@ pub fn excuse_writes_tell_nothing(
 
   proof holds_agree(user, db, other, number, false)
   prove db.is_under_way(number, now) == other.is_under_way(number, now)
+  prove accepts(user, db, now, number, write) == accepts(user, other, now, number, write)
+  spec is_accepted = accepts(user, db, now, number, write)
   first = outcome(() => send_excuse_write(user, edit db, now, number, write))
+  prove (first is :replied(_)) == is_accepted
   second = outcome(() => send_excuse_write(user, edit other, now, number, write))
-  prove (first is :replied(_)) == (second is :replied(_))
+  prove (second is :replied(_)) == is_accepted
   proof_only(identical(first, second))
 }
 
