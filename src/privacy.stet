@@ -142,8 +142,8 @@ pub fn any_diary_tells_nothing(
 
 // ## Mutations
 //
-// Each of a walker's mutations is a case of DiaryWrite or of ExcuseWrite. Those are two types, with
-// a proof each, because the prover finds no proof for all of their cases at once.
+// Each change that a walker can make to a challenge is a case of DiaryWrite or of ExcuseWrite.
+// Those are two types because the prover finds no proof for all of their cases at once.
 
 pub type DiaryWrite =
   | enter(Date, Steps)
